@@ -1,0 +1,49 @@
+// Dakar's two seasons, and how much flows into a tank over a stretch of them.
+import time { Date }
+
+// The rains, or hivernage, last from July 1 to October 31.
+const first_wet_month = 7
+const last_wet_month = 10
+const wet_days_a_year = 123
+
+pub type Season = wet | dry
+
+pub fn Season.on(day: Date) -> Season {
+  if first_wet_month <= day.month <= last_wet_month { :wet } else { :dry }
+}
+
+// The first day of a year's rains, and the first day after them.
+pub fn rains_of(year: time.Year) -> (Date, Date) {
+  (Date { year, month: first_wet_month, day: 1 }, Date { year, month: last_wet_month + 1, day: 1 })
+}
+
+pub data Days { wet: Size, dry: Size }
+
+// Counts `from` but not `to`, so that stretches which meet add up. A stretch that runs backward has
+// no days.
+pub fn Days.between(from: Date, to: Date) -> Days {
+  claim result.wet + result.dry == max(0, time.days_between(from, to))
+
+  total = time.days_between(from, to)
+  if total <= 0 { return Days { wet: 0, dry: 0 } }
+  wet = wet_days_before(to) - wet_days_before(from)
+  Days { wet, dry: total - wet }
+}
+
+pub fn Days.total(self) -> Int { @wet + @dry }
+
+// The number of wet days since the calendar began.
+fn wet_days_before(day: Date) -> Int {
+  (start, _) = rains_of(day.year)
+  day.year * wet_days_a_year + time.days_between(start, day).clamp(0, wet_days_a_year)
+}
+
+// Liters a day. It's never zero, so every tank fills in the end and none is forgotten.
+pub type Rate = Int where it >= 1
+
+pub data Rates { wet: Rate, dry: Rate }
+
+pub fn Rates.inflow(self, from: Date, to: Date) -> Size {
+  days = Days.between(from, to)
+  days.wet * @wet + days.dry * @dry
+}
