@@ -6,6 +6,9 @@ const first_wet_month = 7
 const last_wet_month = 10
 const wet_days_a_year = 123
 
+// This would fill the largest tank in a day, so there's no use for a faster rate.
+pub const max_rate = 100_000
+
 pub type Season = wet | dry
 
 pub fn Season.on(day: Date) -> Season {
@@ -39,7 +42,7 @@ fn wet_days_before(day: Date) -> Int {
 }
 
 // Liters a day. It's never zero, so every tank fills in the end and none is forgotten.
-pub type Rate = Int where it >= 1
+pub type Rate = Int where 1 <= it <= max_rate
 
 pub data Rates { wet: Rate, dry: Rate }
 

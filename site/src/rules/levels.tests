@@ -1,0 +1,67 @@
+import ./samples { date, days_after, emptied, partly_emptied, tank_with }
+
+const rates = Rates { wet: 40, dry: 20 }
+
+fn liters_left(visits: List<Visit>) -> List<Int> {
+  after_visits(tank_with(visits), rates).map(level => Int(level.liters))
+}
+
+test "a partial emptying takes off only what was removed" {
+  // 100 dry days bring 2,000 liters, and 30 more bring 600.
+  expect liters_left([
+    emptied("2026-01-01", 4000),
+    partly_emptied("2026-04-11", 500),
+    partly_emptied("2026-05-11", 1000),
+  ]) == [0, 1500, 1100]
+}
+
+test "a tank that's never been seen empty is taken to have been full" {
+  expect liters_left([partly_emptied("2026-01-01", 1500)]) == [2500]
+}
+
+test "a partial emptying that took more than was expected isn't a fresh start" {
+  expect liters_left([emptied("2026-01-01", 4000), partly_emptied("2026-04-11", 2500)]) == [0, 1500]
+  expect liters_left([emptied("2026-01-01", 4000), partly_emptied("2026-04-11", 1990)]) == [0, 400]
+  expect liters_left([partly_emptied("2026-01-01", 4000)]) == [400]
+}
+
+test "a partial emptying of unknown volume makes no room" {
+  unknown = Visit { ..partly_emptied("2026-04-11", 1), liters: none }
+  expect liters_left([emptied("2026-01-01", 4000), unknown]) == [0, 2000]
+}
+
+test "the order in which visits were written down doesn't matter" {
+  expect liters_left([
+    emptied("2026-04-11", 500),
+    partly_emptied("2026-04-11", 1500),
+    emptied("2026-01-01", 4000),
+  ]) == [0, 500, 0]
+}
+
+test "a tank fills sooner once the rains begin" {
+  // June brings 600 liters, and the other 3,400 take 85 wet days.
+  expect Level { day: date("2026-06-01"), liters: 0 }.full_on(4000, rates) == date("2026-09-24")
+  expect Level { day: date("2026-11-01"), liters: 0 }.full_on(4000, rates) == date("2027-05-20")
+}
+
+test "a tank at the end of the calendar is full on its last day" {
+  expect Level { day: date("9999-12-01"), liters: 0 }.full_on(4000, rates) == date("9999-12-31")
+}
+
+type SmallRate = Int where 5 <= it <= 500
+
+test "the day that a tank is full agrees with filling it a day at a time" (
+  offset: u16,
+  liters: u16,
+  wet: SmallRate,
+  dry: SmallRate,
+) {
+  start = Level { day: days_after(date("2000-01-01"), offset), liters: liters % 4001 }
+  var day = start.day, held = Int(start.liters)
+  while held < 4000 {
+    held += if day.month is 7..=10 { wet } else { dry }
+    day = days_after(day, 1)
+  }
+
+  expect start.full_on(4000, Rates { wet, dry }) == day
+}

@@ -1,0 +1,38 @@
+// What the owner writes down about a tank and the visits to it.
+import time { Date }
+
+// The limits are wide, and are there to catch a slip of the finger.
+pub type TankSize = Int where 100 <= it <= 100_000, "Enter a size from 100 to 100,000 liters."
+pub type Volume = Int where 1 <= it <= 100_000, "Enter from 1 to 100,000 liters."
+pub type Meters = Int where 1 <= it <= 500, "Enter from 1 to 500 meters."
+pub type People = Int where 1 <= it <= 500, "Enter from 1 to 500 people."
+
+// The last column is a rule of thumb for the dry season, in liters a day for each person. It's only
+// used while the book has nothing measured to go by.
+pub table Kind | label: Str    | usual_per_person: Int {
+  septic       | "Septic tank" | 3
+  sealed       | "Sealed tank" | 8
+  pit          | "Pit latrine" | 1
+}
+
+// `truck` is none for somebody else's truck, and then `liters` may be unknown too.
+pub data Visit { key id: Int, day: Date, truck: Int?, liters: Volume?, is_left_empty: Bool }
+
+pub data Tank {
+  key id: Int,
+  label: Text = "",
+  kind: Kind,
+  size: TankSize,
+  people: People,
+  // How much hose it takes to reach the tank from where a truck can park.
+  hose: Meters,
+  visits: List<Visit> = [],
+}
+
+// The visits in the order that they happened, whatever order they were written down in. When a job
+// takes several trips in one day, the trip that leaves the tank empty is the last.
+pub fn Tank.history(self) -> List<Visit> {
+  claim is_permutation(result, @visits)
+
+  @visits.sorted_by(visit => (visit.day.day_number(), visit.is_left_empty))
+}
