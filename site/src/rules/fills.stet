@@ -1,0 +1,93 @@
+// What a tank's own visits say about how fast it fills.
+import time { Date }
+import ./seasons { Days, Rate, Rates }
+import ./tanks { Tank, Visit }
+
+// Households change, so a fill is forgotten after two years, unless it's one of the last three.
+const days_remembered = 730
+const fills_always_remembered = 3
+
+// The wet factor is how many times faster a tank fills in the rains. This is a rule of thumb.
+pub const usual_wet_factor = 1.5
+
+// The stretch from one day that a tank was left empty to the next. All that flowed in over it was
+// pumped out over it, so `liters` is a measurement and not a guess.
+pub data Fill { from: Date, to: Date, liters: Int }
+
+pub fn Fill.days(self) -> Days { Days.between(@from, @to) }
+
+// The tank's latest fills, oldest first.
+pub fn of(tank: Tank) -> List<Fill> {
+  // A partial emptying neither begins a fill nor ends one, but its liters count toward it.
+  claim every fill in result {
+    was_left_empty(tank, fill.from)
+      and was_left_empty(tank, fill.to)
+      and fill.liters == visits_between(tank, fill.from, fill.to).sum(visit => visit.liters else 0)
+  }
+
+  empties = tank.history().filter(visit => visit.is_left_empty)
+  var found = List<Fill>()
+  for i in 1..empties.size {
+    if measure(tank, empties[i - 1].day, empties[i].day) is some(fill) { found.push(fill) }
+  }
+
+  recent(found)
+}
+
+fn recent(fills: [Fill]) -> List<Fill> {
+  latest = fills.last() else return []
+  count = fills.count(fill => time.days_between(fill.to, latest.to) < days_remembered)
+  fills[max(0, fills.size - max(count, fills_always_remembered))..]
+}
+
+spec fn was_left_empty(tank: Tank, day: Date) -> Bool {
+  any visit in tank.visits { visit.is_left_empty and visit.day == day }
+}
+
+fn visits_between(tank: Tank, after: Date, through: Date) -> List<Visit> {
+  tank.visits.filter(visit => after < visit.day <= through)
+}
+
+// There's no measurement if any of the volumes is unknown.
+fn measure(tank: Tank, from: Date, to: Date) -> Fill? {
+  visits = visits_between(tank, from, to)
+  if visits.is_empty() or visits.any(visit => visit.liters is none) { return none }
+  Fill { from, to, liters: visits.sum(visit => visit.liters else 0) }
+}
+
+// The rates that best explain these fills. Most fills run through both seasons, so this tries each
+// wet factor from 0.5 to 5, with the dry rate that makes the liters add up, and keeps the best.
+pub fn fit(fills: [Fill], likely_factor: F64 = usual_wet_factor) -> Rates {
+  require not fills.is_empty()
+
+  measured = fills.map(fill => (fill.days(), F64(fill.liters)))
+  factors = List.filled_by(46, step => F64(step + 5) / 10.0)
+  factor =
+    factors.min_by(it => misfit(measured, it, likely_factor)) else panic("there are factors to try")
+  dry = dry_rate(measured, factor)
+  Rates { wet: nearest_rate(dry * factor), dry: nearest_rate(dry) }
+}
+
+pub fn nearest_rate(liters_a_day: F64) -> Rate {
+  liters_a_day.round().to_int_clamped(1, seasons.max_rate)
+}
+
+// How many dry days would bring as much as these days do.
+fn as_dry_days(days: Days, wet_factor: F64) -> F64 { F64(days.dry) + F64(days.wet) * wet_factor }
+
+fn dry_rate(measured: [(Days, F64)], wet_factor: F64) -> F64 {
+  measured.sum(((_, liters)) => liters) / measured.sum(((days, _)) => as_dry_days(days, wet_factor))
+}
+
+// How badly a wet factor explains the fills. A longer fill counts for more. A small pull toward the
+// likely factor settles the matter when the fills can't, as when each is a whole year long.
+fn misfit(measured: [(Days, F64)], wet_factor: F64, likely_factor: F64) -> F64 {
+  dry = dry_rate(measured, wet_factor)
+  errors = measured.sum(((days, liters)) => {
+    error = (dry * as_dry_days(days, wet_factor) / liters).ln()
+    error * error * F64(days.total()) / 180.0
+  })
+
+  oddness = (wet_factor / likely_factor).ln()
+  errors + 0.01 * oddness * oddness
+}
