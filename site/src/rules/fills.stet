@@ -19,15 +19,13 @@ pub fn Fill.days(self) -> Days { Days.between(@from, @to) }
 // The tank's latest fills, oldest first.
 pub fn of(tank: Tank) -> List<Fill> {
   // A partial emptying neither begins a fill nor ends one, but its liters count toward it.
-  claim every fill in result {
-    was_left_empty(tank, fill.from)
-      and was_left_empty(tank, fill.to)
-      and fill.liters == visits_between(tank, fill.from, fill.to).sum(visit => visit.liters else 0)
-  }
+  claim every fill in result { is_empty_to_empty(tank, fill) }
 
   empties = tank.history().filter(visit => visit.is_left_empty)
   var found = List<Fill>()
   for i in 1..empties.size {
+    invariant every fill in found { is_empty_to_empty(tank, fill) }
+
     if measure(tank, empties[i - 1].day, empties[i].day) is some(fill) { found.push(fill) }
   }
 
@@ -35,9 +33,17 @@ pub fn of(tank: Tank) -> List<Fill> {
 }
 
 fn recent(fills: [Fill]) -> List<Fill> {
+  claim every fill in result { fills.has(fill) }
+
   latest = fills.last() else return []
   count = fills.count(fill => time.days_between(fill.to, latest.to) < days_remembered)
   fills[max(0, fills.size - max(count, fills_always_remembered))..]
+}
+
+spec fn is_empty_to_empty(tank: Tank, fill: Fill) -> Bool {
+  was_left_empty(tank, fill.from)
+    and was_left_empty(tank, fill.to)
+    and fill.liters == visits_between(tank, fill.from, fill.to).sum(visit => visit.liters else 0)
 }
 
 spec fn was_left_empty(tank: Tank, day: Date) -> Bool {

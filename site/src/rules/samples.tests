@@ -20,3 +20,14 @@ pub fn partly_emptied(day: Str, liters: Int) -> Visit {
 pub fn tank_with(visits: List<Visit>) -> Tank {
   Tank { id: 1, kind: :septic, size: 4000, people: 10, hose: 10, visits }
 }
+
+// Visits that measure three fills at exactly these rates: 242 dry days, 123 wet and 61 dry. The
+// last leaves the tank empty on January 1, 2027.
+pub fn seasoned_visits(wet: Int, dry: Int) -> List<Visit> {
+  [
+    emptied("2025-11-01", 4000),
+    emptied("2026-07-01", 242 * dry),
+    emptied("2026-11-01", 123 * wet),
+    emptied("2027-01-01", 61 * dry),
+  ]
+}

@@ -1,0 +1,138 @@
+// A tank's filling rates, from its own fills where they're enough and from similar households where
+// they aren't. Each estimate carries what it rests on.
+import ./fills { Fill }
+import ./seasons { Rate, Rates }
+import ./tanks { Tank }
+
+// A history is thin until it has this many fills, with this many days in each season.
+pub const enough_fills = 3
+pub const enough_days = 30
+
+const most_lenders = 3
+
+// What one tank's visits show, before anything is borrowed. `area` stands for its neighborhood.
+pub type Study { tank: Tank, area: Text, fills: List<Fill>, measured: Rates? }
+  claim @fills == fills.of(@tank)
+  claim @measured == (if @fills.is_empty() { none } else { some(fills.fit(@fills)) })
+
+pub fn Study.new(take tank: Tank, area: Str) -> Study {
+  claim result.tank == tank
+
+  found = fills.of(tank)
+  measured = if found.is_empty() { none } else { some(fills.fit(found)) }
+  Study { tank, area, fills: found, measured }
+}
+
+fn is_enough(found: [Fill]) -> Bool {
+  found.size >= enough_fills
+    and found.sum(fill => Int(fill.days().wet)) >= enough_days
+    and found.sum(fill => Int(fill.days().dry)) >= enough_days
+}
+
+pub type Basis = own | partly_own | similar | rule_of_thumb
+
+// Other files can't build or change one, so rates never get parted from their basis. `lenders` has
+// the ids of the tanks that it borrowed from.
+pub type Estimate {
+  pub readonly rates: Rates,
+  pub readonly basis: Basis,
+  pub readonly fills: List<Fill>,
+  pub readonly lenders: List<Int>,
+}
+
+// `book` has a study of every tank, and may include this one's.
+pub fn Study.estimate(self, book: [Study]) -> Estimate {
+  spec own = fills.of(@tank)
+  claim result.fills == own
+
+  // It says "own" just when the history is enough, and then no other tank has any part in it.
+  claim (result.basis == :own) == is_enough(own)
+  claim if result.basis == :own { result.rates == fills.fit(own) and result.lenders.is_empty() }
+
+  // It claims no history for a tank that has none, and names similar households only if it has
+  // some.
+  claim (result.basis is :similar | :rule_of_thumb) == own.is_empty()
+  claim if own.is_empty() { (result.basis == :similar) == not result.lenders.is_empty() }
+
+  if is_enough(@fills) and @measured is some(rates) {
+    return Estimate { rates, basis: :own, fills: @fills, lenders: [] }
+  }
+
+  lenders = @lenders_in(book)
+  borrowed = if lenders.is_empty() { rule_of_thumb(@tank) } else { median_for(@tank, lenders) }
+  ids = lenders.map(lender => lender.id)
+  if @fills.is_empty() {
+    basis: Basis = if ids.is_empty() { :rule_of_thumb } else { :similar }
+    return Estimate { rates: borrowed, basis, fills: @fills, lenders: ids }
+  }
+
+  Estimate { rates: eke_out(@fills, borrowed), basis: :partly_own, fills: @fills, lenders: ids }
+}
+
+// Makes the most of a thin history. The borrowed rates suggest how the seasons differ, and have a
+// say in how fast the tank fills.
+fn eke_out(thin: [Fill], borrowed: Rates) -> Rates {
+  own = fills.fit(thin, likely_factor: F64(borrowed.wet) / F64(borrowed.dry))
+  Rates {
+    wet: blend(own.wet, borrowed.wet, thin.size),
+    dry: blend(own.dry, borrowed.dry, thin.size),
+  }
+}
+
+// A call that's early costs a minute, and one that's late floods a courtyard. So faster neighbors
+// can bring a tank's date forward, but slower ones can't talk down what was measured.
+fn blend(own: Rate, borrowed: Rate, fill_count: Size) -> Rate {
+  claim own <= result <= max(own, borrowed)
+
+  if borrowed <= own or fill_count >= enough_fills { return own }
+  own + (borrowed - own) / if fill_count <= 1 { 2 } else { 4 }
+}
+
+// A measured tank whose rates another may borrow.
+data Lender { id: Int, people: tanks.People, rates: Rates }
+
+// The most similar tanks that have been measured: those in the same neighborhood first, since they
+// share a water table, and then those nearest in household size. Only what was measured is lent, so
+// a guess is never passed on.
+fn Study.lenders_in(self, book: [Study]) -> List<Lender> {
+  var best = List<((Bool, Int), Lender)>()
+  for other in book {
+    rates = other.measured else continue
+    if not is_similar(@tank, other.tank) { continue }
+    distance = (other.area != @area, (other.tank.people - @tank.people).abs())
+    place = best.partition_point(((known, _)) => known <= distance)
+    if place >= most_lenders { continue }
+    best.insert(place, (distance, Lender { id: other.tank.id, people: other.tank.people, rates }))
+    best.truncate(most_lenders)
+  }
+
+  best.map(((_, lender)) => lender)
+}
+
+// Another tank of the same kind, used by between half and twice as many people.
+fn is_similar(tank: Tank, other: Tank) -> Bool {
+  other.id != tank.id
+    and other.kind == tank.kind
+    and other.people <= 2 * tank.people
+    and tank.people <= 2 * other.people
+}
+
+// Scales each lender's rates to this household's size, and takes the middle one, so that one odd
+// tank can't skew the rest.
+fn median_for(tank: Tank, lenders: [Lender]) -> Rates {
+  people = F64(tank.people)
+  Rates {
+    wet: median(lenders.map(it => F64(it.rates.wet) * people / F64(it.people))),
+    dry: median(lenders.map(it => F64(it.rates.dry) * people / F64(it.people))),
+  }
+}
+
+fn median(take rates: List<F64>) -> Rate {
+  rates.sort_with((a, b) => a < b)
+  fills.nearest_rate((rates[(rates.size - 1) / 2] + rates[rates.size / 2]) / 2.0)
+}
+
+fn rule_of_thumb(tank: Tank) -> Rates {
+  dry = F64(tank.kind.usual_per_person * tank.people)
+  Rates { wet: fills.nearest_rate(dry * fills.usual_wet_factor), dry: fills.nearest_rate(dry) }
+}

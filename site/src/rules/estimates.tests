@@ -1,0 +1,88 @@
+import ./samples { emptied, partly_emptied, seasoned_visits, tank_with }
+import ./tanks { Visit }
+
+fn neighbor(id: Int, area: Str, people: Int, wet: Int, dry: Int) -> Study {
+  Study(Tank { ..tank_with(seasoned_visits(wet, dry)), id, people }, area)
+}
+
+fn estimate_in_yoff(visits: List<Visit>, others: List<Study>) -> Estimate {
+  study = Study(tank_with(visits), "yoff")
+  study.estimate([study] + others)
+}
+
+test "a tank with enough history ignores its neighbors" {
+  found = estimate_in_yoff(seasoned_visits(40, 20), [neighbor(2, "yoff", 10, 200, 100)])
+  expect found.basis == :own and found.lenders.is_empty()
+  expect found.rates == Rates { wet: 40, dry: 20 }
+}
+
+test "two fills aren't enough, even if they cover both seasons" {
+  expect estimate_in_yoff(seasoned_visits(40, 20)[..3], []).basis == :partly_own
+}
+
+test "with nothing measured anywhere, the rule of thumb is used and named" {
+  found = estimate_in_yoff([], [Study(Tank { ..tank_with([]), id: 2 }, "yoff")])
+  expect found.basis == :rule_of_thumb
+  expect found.rates == Rates { wet: 45, dry: 30 }
+}
+
+test "a new tank borrows the middle rate for each person, from its own neighborhood first" {
+  found = estimate_in_yoff(
+    [],
+    [
+      neighbor(2, "pikine", 10, 300, 150),
+      neighbor(3, "yoff", 20, 100, 50),
+      neighbor(4, "yoff", 5, 10, 5),
+      neighbor(5, "yoff", 12, 240, 120),
+    ],
+  )
+
+  expect found.basis == :similar and found.lenders == [5, 4, 3]
+  expect found.rates == Rates { wet: 50, dry: 25 }
+}
+
+test "another kind of tank, or a very different household, isn't similar" {
+  sealed = Study(Tank { ..tank_with(seasoned_visits(40, 20)), id: 2, kind: :sealed }, "yoff")
+  unlike = [sealed, neighbor(3, "yoff", 21, 40, 20), neighbor(4, "yoff", 4, 40, 20)]
+  expect estimate_in_yoff([], unlike).basis == :rule_of_thumb
+}
+
+test "partial emptyings alone aren't a history" {
+  visits = [emptied("2026-01-01", 4000), partly_emptied("2026-04-11", 2000)]
+  expect estimate_in_yoff(visits, [neighbor(2, "yoff", 10, 40, 20)]).basis == :similar
+}
+
+test "one fill is met halfway by faster neighbors, and isn't slowed by slower ones" {
+  // It measured 20 liters a day, all in the dry season, and each neighbor doubles in the rains.
+  visits = [emptied("2026-01-01", 4000), emptied("2026-04-11", 2000)]
+  faster = estimate_in_yoff(visits, [neighbor(2, "yoff", 10, 80, 40)])
+  expect faster.basis == :partly_own and faster.lenders == [2]
+  expect faster.rates == Rates { wet: 60, dry: 30 }
+  expect estimate_in_yoff(visits, [neighbor(2, "yoff", 10, 20, 10)]).rates
+    == Rates { wet: 40, dry: 20 }
+}
+
+test "a second fill leaves the neighbors a quarter of the say" {
+  visits = [emptied("2026-01-01", 4000), emptied("2026-02-20", 1000), emptied("2026-04-11", 1000)]
+  expect estimate_in_yoff(visits, [neighbor(2, "yoff", 10, 80, 40)]).rates
+    == Rates { wet: 50, dry: 25 }
+}
+
+test "a tank that's never been measured in the rains borrows only how much faster they are" {
+  visits = List.filled_by(4, n => emptied("2026-01-{10 + n * 5}", 2000))
+  found = estimate_in_yoff(visits, [neighbor(2, "yoff", 10, 40, 20)])
+  expect found.basis == :partly_own
+  expect found.rates == Rates { wet: 800, dry: 400 }
+}
+
+test "any book gives every tank an estimate that borrows only from other, measured tanks" (
+  book: List<Tank>,
+) {
+  studies = book.map(tank => Study(tank, ""))
+  for study in studies {
+    for id in study.estimate(studies).lenders {
+      expect id != study.tank.id
+      expect book.any(tank => tank.id == id and not fills.of(tank).is_empty())
+    }
+  }
+}
