@@ -1,0 +1,123 @@
+// Packs tanks into truckloads. Each tank is planned at its full size, and not at its estimated
+// level, so that a load still fits when an estimate is wrong.
+import ./tanks { Meters, Tank, Volume }
+import ./trucks { Capacity, Truck }
+
+// `liters` is less than the tank's size only if the tank takes several trips.
+pub data Stop { tank: Int, hose: Meters, liters: Volume }
+
+// One trip of one truck. Other files can't build or change one, so these hold of every load that
+// the page can show.
+pub type Load { pub readonly truck: Truck, pub readonly stops: List<Stop> }
+  claim @stops.sum(stop => Int(stop.liters)) <= @truck.capacity
+  claim every stop in @stops { stop.hose <= @truck.hose }
+  claim @truck.is_working and not @stops.is_empty()
+
+pub fn Load.liters(self) -> Int { @stops.sum(stop => Int(stop.liters)) }
+
+// Puts these stops on the smallest truck that can take them all, if any can.
+fn Load.of(take stops: List<Stop>, fleet: [Truck]) -> Load? {
+  require not stops.is_empty()
+  claim if result is some(load) { load.stops == stops and fleet.has(load.truck) }
+
+  liters = stops.sum(stop => Int(stop.liters))
+  able = fleet.filter(it => liters <= it.capacity and stops.all(stop => it.can_reach(stop.hose)))
+  Load { truck: try able.min_by(it => it.capacity), stops }
+}
+
+// Earlier tanks get the earlier loads, so give the most urgent first.
+pub fn plan(tanks: [Tank], fleet: [Truck]) -> List<Load> {
+  // The trucks and the distances are the real ones.
+  claim every load in result {
+    fleet.has(load.truck) and every stop in load.stops { is_at_one_of(stop, tanks) }
+  }
+
+  // Each tank that a truck can reach is planned for exactly its size, and no other is planned.
+  claim every id: Int { planned_for(id, result) == wanted_for(id, tanks, fleet) }
+
+  pack(stops_at(tanks, fleet), fleet)
+}
+
+// One stop for each tank in reach, or several if it's larger than any truck that reaches it.
+fn stops_at(tanks: [Tank], fleet: [Truck]) -> List<Stop> {
+  claim every stop in result { is_at_one_of(stop, tanks) }
+  claim every id: Int { taken_from(id, result) == wanted_for(id, tanks, fleet) }
+
+  var stops = List<Stop>()
+  for i, tank in tanks {
+    invariant every id: Int { taken_from(id, stops) == wanted_for(id, tanks[..i], fleet) }
+
+    largest = fleet.filter(it => it.can_reach(tank.hose)).max_by(it => it.capacity) else continue
+    stops.append(trips_to(tank, largest.capacity))
+  }
+
+  stops
+}
+
+fn trips_to(tank: Tank, capacity: Capacity) -> List<Stop> {
+  claim every stop in result { stop.tank == tank.id and stop.hose == tank.hose }
+  claim every id: Int {
+    taken_from(id, result) == (if id == tank.id { tank.size } else { 0 })
+  }
+
+  var stops = List<Stop>(), left = Int(tank.size)
+  while left > 0 {
+    invariant every id: Int {
+      taken_from(id, stops) == (if id == tank.id { tank.size - left } else { 0 })
+    }
+
+    liters = min(left, capacity)
+    stops.push(Stop { tank: tank.id, hose: tank.hose, liters })
+    left -= liters
+  }
+
+  stops
+}
+
+// Each stop joins the first load that some truck could take with it, or else starts a new one.
+fn pack(stops: [Stop], fleet: [Truck]) -> List<Load> {
+  claim every load in result {
+    fleet.has(load.truck) and every stop in load.stops { stops.has(stop) }
+  }
+
+  claim every id: Int { planned_for(id, result) == taken_from(id, stops) }
+
+  var loads = List<Load>()
+  for i, stop in stops {
+    invariant every id: Int { planned_for(id, loads) == taken_from(id, stops[..i]) }
+
+    if find_room(stop, loads, fleet) is some((place, shared)) {
+      loads[place] = shared
+    } else {
+      loads.push(Load.of([stop], fleet) else panic("each stop is cut to fit a truck"))
+    }
+  }
+
+  loads
+}
+
+fn find_room(stop: Stop, loads: [Load], fleet: [Truck]) -> (Size, Load)? {
+  for place, load in loads {
+    if Load.of(load.stops + [stop], fleet) is some(shared) { return (place, shared) }
+  }
+
+  none
+}
+
+spec fn is_at_one_of(stop: Stop, tanks: [Tank]) -> Bool {
+  any tank in tanks { tank.id == stop.tank and tank.hose == stop.hose }
+}
+
+spec fn taken_from(id: Int, stops: [Stop]) -> Int {
+  stops.sum(stop => if stop.tank == id { Int(stop.liters) } else { 0 })
+}
+
+spec fn planned_for(id: Int, loads: [Load]) -> Int { loads.sum(load => taken_from(id, load.stops)) }
+
+spec fn wanted_for(id: Int, tanks: [Tank], fleet: [Truck]) -> Int {
+  tanks.sum(tank => if tank.id == id and is_in_reach(tank, fleet) { Int(tank.size) } else { 0 })
+}
+
+spec fn is_in_reach(tank: Tank, fleet: [Truck]) -> Bool {
+  any truck in fleet { truck.is_working and tank.hose <= truck.hose }
+}

@@ -1,0 +1,14 @@
+// What the owner writes down about a truck.
+import ./tanks { Meters }
+
+pub type Capacity = Int where 500 <= it <= 50_000, "Enter a capacity from 500 to 50,000 liters."
+
+pub data Truck {
+  key id: Int,
+  name: Text,
+  capacity: Capacity,
+  hose: Meters,
+  is_working: Bool = true,
+}
+
+pub fn Truck.can_reach(self, distance: Meters) -> Bool { @is_working and distance <= @hose }
