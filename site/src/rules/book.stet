@@ -1,0 +1,117 @@
+// The customer book, which is all that the page saves, and the ways to change it.
+import json { Json }
+import text_search
+import time { Date }
+import unicode
+import ./tanks { Tank, TankSize, Visit }
+import ./trucks { Truck }
+
+pub data Contact { name: Text, phone: Text, neighborhood: Text, directions: Text = "" }
+pub data Customer { key id: Int, contact: Contact, tanks: List<Tank> = [] }
+
+pub data Book {
+  customers: List<Customer> = [],
+  trucks: List<Truck> = [],
+  // Customers, tanks, visits and trucks all take their ids from this count.
+  last_id: Int = 0,
+  is_example: Bool = false,
+}
+
+pub Book is Json
+
+// `gone` means that the thing to change was removed meanwhile, as from another tab.
+pub type Refusal = gone | future_day | no_volume | more_than_tank(TankSize) | already_emptied
+
+// The id to give a tank, a visit or a truck that's to be added. It gets a real one as it's saved.
+pub const new_id = 0
+
+fn Book.take_id(edit self) -> Int {
+  @last_id += 1
+  @last_id
+}
+
+// "Médina" and " medina" are one neighborhood.
+pub fn area_of(neighborhood: Str) -> Text { text_search.fold(unicode.trim(neighborhood)) }
+
+pub fn Book.customer(self, id: Int) -> read Customer? { @customers.first_where(it => it.id == id) }
+
+fn Book.place_of(self, customer_id: Int) -> Size {
+  @customers.find_where(it => it.id == customer_id) else fail Refusal.gone
+}
+
+fn Book.tank(self, id: Int) -> edit Tank fails Refusal {
+  for i, customer in @customers {
+    if customer.tanks.find_where(it => it.id == id) is some(j) { return @customers[i].tanks[j] }
+  }
+
+  fail Refusal.gone
+}
+
+// Returns the new customer's id.
+pub fn Book.add_customer(edit self, take contact: Contact) -> Int {
+  id = @take_id()
+  @customers.push(Customer { id, contact })
+  id
+}
+
+pub fn Book.set_contact(edit self, customer_id: Int, take contact: Contact) {
+  @customers[@place_of(customer_id)].contact = contact
+}
+
+pub fn Book.remove_customer(edit self, id: Int) { @customers.retain(it => it.id != id) }
+
+// Adds a tank or changes its description, and returns its id. What has happened to it is kept.
+pub fn Book.save_tank(edit self, customer_id: Int, tank: Tank) -> Int {
+  if tank.id == new_id {
+    place = @place_of(customer_id)
+    id = @take_id()
+    @customers[place].tanks.push(Tank { ..tank, id, visits: [] })
+    return id
+  }
+
+  edit saved = @tank(tank.id)
+  saved = Tank { ..tank, visits: saved.visits }
+  tank.id
+}
+
+pub fn Book.remove_tank(edit self, id: Int) {
+  for edit customer in @customers { customer.tanks.retain(it => it.id != id) }
+}
+
+// Adds a visit, or corrects one.
+pub fn Book.save_visit(edit self, tank_id: Int, visit: Visit, today: Date) {
+  check_visit(visit, @tank(tank_id), today)
+  id = if visit.id == new_id { @take_id() } else { visit.id }
+  edit tank = @tank(tank_id)
+  if visit.id == new_id {
+    tank.visits.push(Visit { ..visit, id })
+  } else {
+    tank.visits[tank.visits.find_where(it => it.id == id) else fail Refusal.gone] = visit
+  }
+}
+
+fn check_visit(visit: Visit, tank: Tank, today: Date) {
+  if visit.day > today { fail Refusal.future_day }
+  if visit.liters is none and visit.truck is not none { fail Refusal.no_volume }
+  if (visit.liters else 0) > tank.size { fail Refusal.more_than_tank(tank.size) }
+
+  // This is most likely one visit written down twice, which would double the tank's rate.
+  same_day = tank.visits.filter(other => other.id != visit.id and other.day == visit.day)
+  if visit.is_left_empty and same_day.any(it => it.is_left_empty) { fail Refusal.already_emptied }
+}
+
+pub fn Book.remove_visit(edit self, tank_id: Int, id: Int) {
+  @tank(tank_id).visits.retain(it => it.id != id)
+}
+
+pub fn Book.save_truck(edit self, truck: Truck) {
+  if truck.id == new_id {
+    id = @take_id()
+    @trucks.push(Truck { ..truck, id })
+  } else {
+    @trucks[@trucks.find_where(it => it.id == truck.id) else fail Refusal.gone] = truck
+  }
+}
+
+// Its visits stay, since the tanks' rates rest on them.
+pub fn Book.remove_truck(edit self, id: Int) { @trucks.retain(it => it.id != id) }

@@ -1,0 +1,50 @@
+import ./samples { date, emptied, partly_emptied, tank_with }
+
+const today = date("2027-01-08")
+const awa = Contact { name: "Awa Diop", phone: "", neighborhood: "Yoff" }
+
+// Customer 1 has tank 2, which was left empty at visit 3.
+fn small_book() -> Book {
+  var book = Book {}
+  customer = book.add_customer(awa)
+  tank = book.save_tank(customer, Tank { ..tank_with([]), id: new_id })
+  book.save_visit(tank, emptied("2026-06-01", 3000), today)
+  book
+}
+
+test "a visit that can't be right is refused, and changes nothing" {
+  var book = small_book()
+  expect book.save_visit(2, emptied("2027-01-09", 100), today) fails Refusal.future_day
+  expect book.save_visit(2, emptied("2027-01-08", 4001), today) fails Refusal.more_than_tank(4000)
+  expect book.save_visit(2, emptied("2026-06-01", 3000), today) fails Refusal.already_emptied
+  expect book.save_visit(9, emptied("2027-01-08", 100), today) fails Refusal.gone
+
+  unmeasured = Visit { ..emptied("2027-01-08", 1), liters: none }
+  expect book.save_visit(2, unmeasured, today) fails Refusal.no_volume
+  expect book == small_book()
+
+  book.save_visit(2, Visit { ..unmeasured, truck: none }, today)
+  book.save_visit(2, partly_emptied("2026-06-01", 4000), today)
+  expect book.tank(2).visits.map(it => it.id) == [3, 4, 5]
+}
+
+test "a corrected visit replaces the old one" {
+  var book = small_book()
+  corrected = Visit { ..emptied("2026-06-01", 3500), id: 3 }
+  book.save_visit(2, corrected, today)
+  expect book.tank(2).visits == [corrected]
+
+  book.remove_visit(2, 3)
+  expect book.save_visit(2, corrected, today) fails Refusal.gone
+}
+
+test "a tank keeps its visits when its description changes" {
+  var book = small_book()
+  _ = book.save_tank(1, Tank { ..tank_with([]), id: 2, size: 5000 })
+  expect book.tank(2).size == 5000 and book.tank(2).visits.size == 1
+}
+
+test "a neighborhood is the same whatever its case, accents and spaces" {
+  expect area_of(" Médina ") == area_of("MEDINA")
+  expect area_of("Médina") != area_of("Yoff")
+}
