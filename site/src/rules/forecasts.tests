@@ -1,0 +1,41 @@
+import ./book { Customer }
+import ./example
+import ./samples { date, days_after, emptied, partly_emptied, seasoned_visits, tank_with }
+import ./tanks { Visit }
+
+fn forecast(visits: List<Visit>, today: Str) -> Forecast {
+  contact = Contact { name: "Awa Diop", phone: "", neighborhood: "Yoff" }
+  of(Book { customers: [Customer { id: 9, contact, tanks: [tank_with(visits)] }] }, date(today))[0]
+}
+
+test "a tank fills from its last emptying at its own rates" {
+  // 50 days at 20 liters. It gets 3,620 by July, and the last 380 take ten wet days.
+  found = forecast(seasoned_visits(40, 20), "2027-02-20")
+  expect found.outlook?.liters == 1000 and found.percent_full() == 25
+  expect found.outlook?.full_on == date("2027-07-11")
+}
+
+test "a partial emptying puts the date off only by what it took" {
+  found = forecast(seasoned_visits(40, 20) + [partly_emptied("2027-02-20", 400)], "2027-02-20")
+  expect found.outlook?.liters == 600
+  expect found.outlook?.full_on == date("2027-07-21")
+}
+
+test "a tank with no visits has no outlook" {
+  expect forecast([], "2027-01-08").percent_full() is none
+}
+
+test "a visit from after today, as on a phone with the wrong date, breaks nothing" {
+  expect forecast([emptied("2030-01-01", 100)], "2027-01-08").percent_full() == 0
+}
+
+test "on any day, the example has tanks that are nearly full, and each kind of history" (
+  offset: u16,
+) {
+  today = days_after(date("2020-01-01"), offset)
+  found = of(example.book_on(today), today)
+  expect found.count(it => (it.percent_full() else 0) >= 90) >= 5
+  for basis in [estimates.Basis.own, :partly_own, :similar] {
+    expect found.any(it => it.estimate.basis == basis)
+  }
+}
