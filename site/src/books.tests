@@ -1,0 +1,58 @@
+// A small book whose figures can be worked out by hand, for the page's tests. In a test, today is
+// March 1, 2027.
+import json
+import test_tabs { BrowserTab, open_tab }
+import ./rules/book { Book, Contact, Customer }
+import ./rules/samples { emptied, partly_emptied, seasoned_visits }
+import ./rules/tanks { Kind, Tank, Visit }
+import ./rules/trucks { Truck }
+
+pub fn customer(
+  id: Int,
+  name: Str,
+  area: Str,
+  size: Int,
+  hose: Int,
+  take visits: List<Visit>,
+  kind: Kind = :septic,
+) -> Customer {
+  for i, edit visit in visits { visit.id = id + 2 + i }
+  Customer {
+    id,
+    contact: Contact { name, phone: "77 000 00 {id}", neighborhood: area },
+    tanks: [Tank { id: id + 1, kind, size, people: 10, hose, visits }],
+  }
+}
+
+// Awa measured 100 liters a day in the rains and 50 outside them, and everyone with a septic tank
+// borrows that. It's been 59 days since January 1.
+pub fn small_book() -> Book {
+  Book {
+    customers: [
+      // 2,950 liters, and full in 11 days.
+      customer(10, "Awa", "Yoff", 3500, 10, seasoned_visits(100, 50)),
+      // 2,950 less 300, and full in 7 days.
+      customer(20, "Binta", "Yoff", 3000, 10, [
+        emptied("2027-01-01", 3000),
+        partly_emptied("2027-02-01", 300),
+      ]),
+      // Full since February 20, and too far for the big truck.
+      customer(30, "Cheikh", "Pikine", 2500, 40, [emptied("2027-01-01", 2500)]),
+      // The rule of thumb gives 80 liters a day, so 4,720 liters, and full in 16 days.
+      customer(40, "Demba", "Pikine", 6000, 10, [emptied("2027-01-01", 6000)], kind: :sealed),
+      customer(50, "Emma", "Ngor", 4000, 10, []),
+    ],
+    trucks: [
+      Truck { id: 1, name: "Big", capacity: 8000, hose: 20 },
+      Truck { id: 2, name: "Small", capacity: 4000, hose: 40 },
+    ],
+    last_id: 100,
+  }
+}
+
+pub fn open_with(saved: Book, address: Str) -> BrowserTab {
+  tab = open_tab(address)
+  tab.store(:unsent, "book", json.encode(saved))
+  tab.reload()
+  tab
+}

@@ -1,0 +1,19 @@
+// The frame around every screen.
+import icons { Icon }
+import router
+
+pub view Layout(children: view()) {
+  live section = router.segments().first() else ""
+
+  <div class="shell">
+    <header>
+      <a class="brand" href="/"><Icon name={icons.droplets}/>"Septic Round"</a>
+      <nav>
+        <a href="/customers" aria-current={if @section == "customers" { "page" }}>
+          <Icon name={icons.book_user}/>"Customers"
+        </a>
+      </nav>
+    </header>
+    <main class="flow">children()</main>
+  </div>
+}

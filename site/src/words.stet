@@ -1,0 +1,20 @@
+// How the page puts amounts and dates into words.
+import locale
+import time { Date }
+
+pub fn liters(amount: Int) -> Text { "{amount.with_commas()} L" }
+
+// The year is left out if it's this one.
+pub fn date(day: Date, today: Date) -> Text {
+  locale.date(day, if day.year == today.year { :month_and_day } else { :medium })
+}
+
+pub fn when_full(full_on: Date, today: Date) -> Text {
+  match time.days_between(today, full_on) {
+    0 => "Full today"
+    1 => "Full tomorrow"
+    days if days < 0 => "Likely full since {date(full_on, today)}"
+    days if days <= 30 => "Full in {days} days"
+    else => "Full around {date(full_on, today)}"
+  }
+}
