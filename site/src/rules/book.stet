@@ -3,7 +3,7 @@ import json { Json }
 import text_search
 import time { Date }
 import unicode
-import ./tanks { Tank, TankSize, Visit }
+import ./tanks { Call, Tank, TankSize, Visit }
 import ./trucks { Truck }
 
 pub data Contact { name: Text, phone: Text, neighborhood: Text, directions: Text = "" }
@@ -70,7 +70,7 @@ pub fn Book.save_tank(edit self, customer_id: Int, tank: Tank) -> Int {
   }
 
   edit saved = @tank(tank.id)
-  saved = Tank { ..tank, visits: saved.visits }
+  saved = Tank { ..tank, visits: saved.visits, last_call: saved.last_call }
   tank.id
 }
 
@@ -85,6 +85,9 @@ pub fn Book.save_visit(edit self, tank_id: Int, visit: Visit, today: Date) {
   edit tank = @tank(tank_id)
   if visit.id == new_id {
     tank.visits.push(Visit { ..visit, id })
+
+    // The visit settles the call that led to it. An older one that's written down late doesn't.
+    if tank.last_call is some(call) and call.day <= visit.day { tank.last_call = none }
   } else {
     tank.visits[tank.visits.find_where(it => it.id == id) else fail Refusal.gone] = visit
   }
@@ -103,6 +106,8 @@ fn check_visit(visit: Visit, tank: Tank, today: Date) {
 pub fn Book.remove_visit(edit self, tank_id: Int, id: Int) {
   @tank(tank_id).visits.retain(it => it.id != id)
 }
+
+pub fn Book.set_call(edit self, tank_id: Int, call: Call?) { @tank(tank_id).last_call = call }
 
 pub fn Book.save_truck(edit self, truck: Truck) {
   if truck.id == new_id {

@@ -44,6 +44,15 @@ test "a tank keeps its visits when its description changes" {
   expect book.tank(2).size == 5000 and book.tank(2).visits.size == 1
 }
 
+test "a visit settles a booking, unless it's from before the call" {
+  var book = small_book()
+  book.set_call(2, Call { day: date("2027-01-07"), answer: :booked })
+  book.save_visit(2, emptied("2027-01-06", 100), today)
+  expect book.tank(2).answer(today) == :booked
+  book.save_visit(2, emptied("2027-01-07", 100), today)
+  expect book.tank(2).answer(today) is none
+}
+
 test "a neighborhood is the same whatever its case, accents and spaces" {
   expect area_of(" Médina ") == area_of("MEDINA")
   expect area_of("Médina") != area_of("Yoff")

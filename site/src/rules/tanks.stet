@@ -18,6 +18,16 @@ pub table Kind | label: Str    | usual_per_person: Int {
 // `truck` is none for somebody else's truck, and then `liters` may be unknown too.
 pub data Visit { key id: Int, day: Date, truck: Int?, liters: Volume?, is_left_empty: Bool }
 
+// How a phone call went, and for how many days that stands. Each lapses, even a booking, so that no
+// tank drops out of sight for good.
+pub table Answer | label: Str  | days: Int {
+  booked         | "Booked"    | 7
+  no_answer      | "No answer" | 1
+  not_yet        | "Not yet"   | 7
+}
+
+pub data Call { day: Date, answer: Answer }
+
 pub data Tank {
   key id: Int,
   label: Text = "",
@@ -27,6 +37,7 @@ pub data Tank {
   // How much hose it takes to reach the tank from where a truck can park.
   hose: Meters,
   visits: List<Visit> = [],
+  last_call: Call? = none,
 }
 
 // The visits in the order that they happened, whatever order they were written down in. When a job
@@ -35,4 +46,10 @@ pub fn Tank.history(self) -> List<Visit> {
   claim is_permutation(result, @visits)
 
   @visits.sorted_by(visit => (visit.day.day_number(), visit.is_left_empty))
+}
+
+// The answer to the last call, unless that has lapsed.
+pub fn Tank.answer(self, today: Date) -> Answer? {
+  call = try @last_call
+  if 0 <= time.days_between(call.day, today) < call.answer.days { call.answer } else { none }
 }
