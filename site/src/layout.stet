@@ -9,6 +9,9 @@ pub view Layout(children: view()) {
     <header>
       <a class="brand" href="/"><Icon name={icons.droplets}/>"Septic Round"</a>
       <nav>
+        <a href="/" aria-current={if @section == "" { "page" }}>
+          <Icon name={icons.phone}/>"Calls"
+        </a>
         <a href="/customers" aria-current={if @section == "customers" { "page" }}>
           <Icon name={icons.book_user}/>"Customers"
         </a>

@@ -3,6 +3,7 @@ import icons { Icon }
 import time
 import ../rules/estimates { Basis }
 import ../rules/forecasts { Forecast }
+import ../rules/tanks { Tank }
 import ../store
 import ../words
 
@@ -47,6 +48,12 @@ pub view Gauge(forecast: Forecast, ...span) {
       if @percent is some(known) { "{known}%" } else { "?" }
     </b>
   </span>
+}
+
+pub view ReachWarning(tank: Tank) {
+  if not store.book.trucks.any(truck => truck.can_reach(tank.hose)) {
+    <strong class="danger">"No working truck reaches it"</strong>
+  }
 }
 
 fn urgency(forecast: Forecast) -> Literal {

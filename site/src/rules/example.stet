@@ -25,8 +25,8 @@ table Home | owner: Str | area: Area | kind: Kind | size: Int | people: Int | ho
   babacar  | "Babacar Kane"    | :parcelles | :septic | 4000   | 12 | 22 | 30  | 93  | 4
   coumba   | "Coumba Diallo"   | :parcelles | :sealed | 4000   | 6  | 12 | 45  | 20  | 6
   pape     | "Pape Seck"       | :parcelles | :septic | 3500   | 9  | 16 | 22  | 62  | 1
-  astou    | "Astou Niang"     | :massar    | :septic | 4000   | 12 | 60 | 34  | 96  | 4
-  lamine   | "Lamine Camara"   | :massar    | :septic | 6000   | 16 | 18 | 44  | 84  | 5
+  astou    | "Astou Niang"     | :massar    | :septic | 4000   | 12 | 60 | 34  | 93  | 6
+  lamine   | "Lamine Camara"   | :massar    | :septic | 6000   | 16 | 18 | 44  | 92  | 5
   sokhna   | "Sokhna Touré"    | :massar    | :sealed | 6000   | 9  | 25 | 75  | 50  | 7
   alioune  | "Alioune Wade"    | :massar    | :septic | 3000   | 8  | 20 | 22  | 0   | 0
 }

@@ -1,0 +1,19 @@
+// One household on the call list.
+import ../rules/forecasts { Forecast }
+import ./forecast { Gauge, WhenFull }
+import ./phone { CallLink }
+
+// The children are a line of small print under the estimate.
+pub view CallRow(found: Forecast, children: view()) {
+  <li class="call">
+    <Gauge forecast={found}/>
+    <div class="about">
+      <a class="name" href="/customers/{found.customer_id}">{found.title()}</a>
+      <WhenFull forecast={found}/>
+      <small class="muted">children()</small>
+    </div>
+    <div class="buttons">
+      <CallLink contact={found.contact}/>
+    </div>
+  </li>
+}

@@ -1,0 +1,84 @@
+import test_tabs { BrowserTab, css, role, wait }
+import ../books { open_with, small_book }
+
+with test_tabs
+
+fn listed(tab: BrowserTab) -> List<Text> { tab.texts(css(".round .name")) }
+
+fn totals(tab: BrowserTab) -> List<Text> { tab.texts(css(".totals dd")) }
+
+test "the most urgent household is next, with links to ring it and to write to it" {
+  tab = open_with(small_book(), "/")
+  expect tab.texts(css(".next .who"))
+    == ["Call next · Pikine Cheikh Likely full since Feb 20 Similar households"]
+  expect tab.attribute(css(".next a.primary"), "href") == "tel:770000030"
+  expect (tab.attribute("Text a reminder", "href") else "").starts_with("sms:770000030")
+}
+
+test "calls are grouped by neighborhood, and each says what its estimate rests on" {
+  tab = open_with(small_book(), "/")
+  expect tab.texts(css(".round h2")) == ["Pikine 1 tank, 1 load", "Yoff 2 tanks, 1 load"]
+  expect tab.texts(css(".round .gauge")) == ["100%", "88%", "84%"]
+  expect tab.texts(css(".round .about")) == [
+    "Cheikh Likely full since Feb 20 Similar households 2,500 L · 40 m of hose · Load 1",
+    "Binta Full in 7 days Similar households 3,000 L · 10 m of hose · Load 1",
+    "Awa Full in 11 days Own history 3,500 L · 10 m of hose · Load 1",
+  ]
+  expect tab.texts(css(".aside .name")) == ["Emma"]
+  expect totals(tab) == ["3", "0", "2", "9,000 L"]
+}
+
+test "each load names its truck and tanks, and is drawn to scale" {
+  tab = open_with(small_book(), "/")
+  expect tab.texts(css(".load")) == [
+    "Load 1: Small Cheikh 2,500 L 2,500 of 4,000 L · 40 of 40 m of hose",
+    "Load 1: Big Binta 3,000 L Awa 3,500 L 6,500 of 8,000 L · 10 of 20 m of hose",
+  ]
+
+  // The barrel is 180 wide and begins at 6.
+  awa = css("[aria-label=Yoff] rect.band-1")
+  expect tab.attribute(awa, "x") == "73.5" and tab.attribute(awa, "width") == "78.75"
+}
+
+test "looking further ahead brings in more tanks" {
+  tab = open_with(small_book(), "/")
+  tab.click("30 days")
+  expect listed(tab) == ["Cheikh", "Demba", "Binta", "Awa"]
+  expect totals(tab) == ["4", "0", "3", "15,000 L"]
+  tab.click("7 days")
+  expect listed(tab) == ["Cheikh", "Binta"]
+}
+
+test "a tank that no hose reaches is still to be called, but is in no load" {
+  var saved = small_book()
+  saved.customers[2].tanks[0].hose = 41
+  tab = open_with(saved, "/")
+  expect listed(tab)[0] == "Cheikh"
+    and tab.count(css("strong", text: "No working truck reaches it")) == 2
+  expect totals(tab) == ["3", "0", "1", "6,500 L"]
+}
+
+test "a tank that's larger than the truck is split over loads" {
+  var saved = small_book()
+  saved.trucks[1].capacity = 1500
+  tab = open_with(saved, "/")
+  expect tab.texts(css("[aria-label=Pikine] .load li"))
+    == ["Cheikh, in part 1,500 L", "Cheikh, in part 1,000 L"]
+  expect tab.texts(css("[aria-label=Pikine] .about small"))
+    == ["2,500 L · 40 m of hose · Loads 1 and 2"]
+}
+
+test "a page that's left open moves on with the days" {
+  tab = open_with(small_book(), "/")
+  wait(48h)
+  expect listed(tab) == ["Cheikh", "Demba", "Binta", "Awa"]
+  expect tab.is_visible("Wednesday, March 3, 2027 · dry season")
+}
+
+test "with nobody due, the list says so" {
+  var saved = small_book()
+  saved.customers.truncate(1)
+  tab = open_with(saved, "/")
+  tab.click("7 days")
+  expect tab.is_visible(role(:heading, "Nobody to call"))
+}
