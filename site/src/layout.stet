@@ -1,6 +1,8 @@
 // The frame around every screen.
 import icons { Icon }
 import router
+import widgets/toasts
+import ./store
 
 pub view Layout(children: view()) {
   live section = router.segments().first() else ""
@@ -16,7 +18,11 @@ pub view Layout(children: view()) {
           <Icon name={icons.book_user}/>"Customers"
         </a>
       </nav>
+      <button class="ghost" disabled={not store.can_undo} on.click={store.undo_last_change()}>
+        <Icon name={icons.undo_2}/>"Undo"
+      </button>
     </header>
     <main class="flow">children()</main>
+    <toasts.ToastList/>
   </div>
 }

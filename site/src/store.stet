@@ -2,16 +2,45 @@
 import locale
 import storage
 import time { Date }
+import extra/undo
+import widgets/toasts
+import ./rules/book { Book, Refusal }
 import ./rules/example
 import ./rules/forecasts
 
 pub var today = local_today()
 
 // A first visit opens on the example, which isn't saved until something in it is changed.
-live slot = storage.slot("book", example.book_on(@today), area: :unsent)
+live slot =
+  storage.slot("book", example.book_on(@today), area: :unsent, on.outside_change: @history.clear())
 
+// The book as it was before a change, and the words for that change.
+data Version { book: Book, replaced_by: Text }
+
+var history = undo.History<Version>.new(max_steps: 20)
+
+pub live can_undo = @history.can_undo()
 pub live book = @slot.value
 pub live all_forecasts = forecasts.of(@book, @today)
+
+// Every change goes through here, so that it's saved, announced and can be undone.
+pub fn change<R: Owned>(what: Str, make_change: pure fn(edit Book) -> R fails Refusal) -> R {
+  before = Version { book: @book, replaced_by: what }
+  answer = @slot.change(make_change)
+  if @book != before.book {
+    @history.record(before)
+    toasts.show(what, kind: :success)
+  }
+
+  answer
+}
+
+pub fn undo_last_change() {
+  var version = Version { book: @book, replaced_by: "" }
+  if not @history.undo(edit version) { return }
+  @slot.set(version.book)
+  toasts.show("Undone. {version.replaced_by}")
+}
 
 fn local_today() -> Date { locale.local_date(Clock.now()) else time.date(Clock.now()) }
 

@@ -1,5 +1,6 @@
 // One household on the call list.
 import ../rules/forecasts { Forecast }
+import ./answers { AnswerMenu }
 import ./forecast { Gauge, WhenFull }
 import ./phone { CallLink }
 
@@ -14,6 +15,7 @@ pub view CallRow(found: Forecast, children: view()) {
     </div>
     <div class="buttons">
       <CallLink contact={found.contact}/>
+      if found.outlook is not none { <AnswerMenu found={found}/> }
     </div>
   </li>
 }

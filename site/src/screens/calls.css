@@ -18,6 +18,7 @@
 .who h2 { font-size: 1.7rem; overflow-wrap: anywhere }
 .who a { color: inherit; text-decoration: none }
 .eyebrow { color: var(--primary-text); font-size: 0.8rem; font-weight: 650; letter-spacing: 0.06em; text-transform: uppercase }
+.done { width: 3rem; height: 3rem; color: var(--primary-text) }
 .actions { grid-column: 1 / -1 }
 
 .totals { display: grid; grid-template-columns: 1fr 1.4fr; align-content: center; gap: 1rem; margin: 0 }

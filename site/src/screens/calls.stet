@@ -1,6 +1,8 @@
 // The first screen: whom to call next, and then each neighborhood's calls and loads.
+import icons { Icon }
 import locale
 import ../layout { Layout }
+import ../parts/answers { AnswerButtons }
 import ../parts/call_row { CallRow }
 import ../parts/forecast { Gauge, ReachWarning, WhenFull }
 import ../parts/load_card { LoadCard }
@@ -47,11 +49,14 @@ pub view Calls() at "/" in Layout {
     </div>
   } else {
     <div class="overview">
-      if @list.next(store.today) is some(found) { <NextCall found={found}/> }
+      if @list.next(store.today) is some(found) { <NextCall found={found}/> } else { <AllTried/> }
       <Totals list={@list}/>
     </div>
   }
   for round in @list.rounds key round.neighborhood { <RoundCard round={round}/> }
+  <SetAside title="Not yet" households={@list.put_off}>
+    "They asked to wait, and go back on the list a week after the call."
+  </SetAside>
   <SetAside title="No date yet" households={@list.undated}>
     "Ask when the tank was last emptied, and record that as a visit by another truck."
   </SetAside>
@@ -69,6 +74,17 @@ view NextCall(found: Forecast) {
     <div class="row actions">
       <CallLink contact={found.contact} is_primary={true}/>
       <TextLink contact={found.contact}/>
+      <div class="end"><AnswerButtons found={found}/></div>
+    </div>
+  </section>
+}
+
+view AllTried() {
+  <section class="next" aria-label="Call next">
+    <Icon name={icons.circle_check_big} class="done"/>
+    <div class="who">
+      <h2>"That's everyone for today"</h2>
+      <p class="muted">"Anyone who didn't answer comes up again tomorrow."</p>
     </div>
   </section>
 }
