@@ -3,6 +3,7 @@
 import calls { CallError }
 import ./layout { Layout }
 import ./screens/calls as calls_screen
+import ./screens/customer
 import ./screens/customers
 
 view NotFound(error: CallError) at else in Layout {

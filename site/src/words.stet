@@ -4,6 +4,9 @@ import time { Date }
 
 pub fn liters(amount: Int) -> Text { "{amount.with_commas()} L" }
 
+// An estimate isn't good to the liter. It's rounded up, so that a little never reads as nothing.
+pub fn rough_liters(amount: Int) -> Text { liters(amount.ceil_div(10) * 10) }
+
 // The year is left out if it's this one.
 pub fn date(day: Date, today: Date) -> Text {
   locale.date(day, if day.year == today.year { :month_and_day } else { :medium })

@@ -1,0 +1,88 @@
+// Everything about one tank: its estimate, the reasons for that, and its visits.
+import icons { Icon }
+import locale
+import ../rules/estimates { Estimate }
+import ../rules/forecasts { Forecast, Outlook }
+import ../store
+import ../words
+import ./forecast { Gauge, ReachWarning, WhenFull }
+import ./visit_table { VisitTable }
+
+pub view TankCard(found: Forecast) {
+  live tank = found.tank
+  live heading = if @tank.label.is_empty() {
+    @tank.kind.label
+  } else {
+    "{@tank.kind.label}: {@tank.label}"
+  }
+
+  <section class="tank card" aria-label={@heading}>
+    <header>
+      <hgroup>
+        <h2>{@heading}</h2>
+        <p>
+          "{words.liters(@tank.size)} · {@tank.people.with_noun("person", "people")} · "
+          "{@tank.hose} m of hose "
+          <ReachWarning tank={@tank}/>
+        </p>
+      </hgroup>
+    </header>
+    <div class="estimate">
+      <div class="level">
+        <Gauge forecast={found}/>
+        <div>
+          <WhenFull forecast={found}/>
+          <p class="muted">
+            if found.outlook is some(outlook) {
+              "{level_in_words(outlook)}"
+            } else {
+              "There's no visit to count from. Record when it was last emptied, even by another truck."
+            }
+          </p>
+        </div>
+      </div>
+      <dl class="rates">
+        <div class="dry">
+          <dt><Icon name={icons.sun}/>"Dry season"</dt>
+          <dd><b>{words.liters(found.estimate.rates.dry)}</b>" a day"</dd>
+        </div>
+        <div class="wet">
+          <dt><Icon name={icons.cloud_rain}/>"Wet season"</dt>
+          <dd><b>{words.liters(found.estimate.rates.wet)}</b>" a day"</dd>
+        </div>
+      </dl>
+    </div>
+    <p class="reasons">{reasons(found.estimate)}</p>
+    <VisitTable found={found}/>
+  </section>
+}
+
+fn level_in_words(outlook: Outlook) -> Text {
+  day = words.date(outlook.last.day, store.today)
+  now = "About {words.rough_liters(outlook.liters)} today."
+  if outlook.last.liters == 0 { return "{now} It was left empty on {day}." }
+  "{now} It was only partly emptied on {day}, which left about {words.rough_liters(outlook.last.liters)}."
+}
+
+fn reasons(estimate: Estimate) -> Text {
+  own = estimate.fills.size.with_noun("fill", "fills")
+  source = if estimate.lenders.is_empty() {
+    "a rule of thumb, since no similar household has been measured"
+  } else {
+    "similar households: {lender_names(estimate.lenders)}"
+  }
+
+  match estimate.basis {
+    :own =>
+      "These rates rest on this tank's own history alone: {own}, measured from empty to empty."
+    :partly_own => "This tank's own history is thin, with {own} measured from empty to empty. "
+      + "So these rates also draw on {source}. It takes {estimates.enough_fills} fills, with "
+      + "{estimates.enough_days} days of each season, to stand alone."
+    :similar | :rule_of_thumb => "This tank hasn't been measured from empty to empty yet, so these "
+      + "rates don't rest on its own history. They come from {source}."
+  }
+}
+
+fn lender_names(ids: [Int]) -> Text {
+  locale.list(store.all_forecasts.filter(it => ids.has(it.tank.id)).map(it => it.title()))
+}

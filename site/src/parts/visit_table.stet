@@ -1,0 +1,48 @@
+// A tank's visits, newest first.
+import fields
+import locale
+import extra/data_table
+import ../rules/forecasts { Forecast }
+import ../rules/tanks { Visit }
+import ../store
+import ../words
+
+data Row { visit: Visit, truck: Text }
+Row is fields.Fields
+
+fn truck_name(id: Int?) -> Text {
+  if id is none { return "Someone else's" }
+  store.book.trucks.first_where(it => it.id == id)?.name else "A former truck"
+}
+
+pub view VisitTable(found: Forecast) {
+  live rows =
+    found.tank.history().reversed().map(visit => Row { visit, truck: truck_name(visit.truck) })
+  live columns = [
+    data_table.column("visit.day", "Visit"),
+    data_table.column("truck", "Truck"),
+    data_table.column("visit.liters", "Removed"),
+    data_table.column("visit.is_left_empty", "Afterward"),
+  ]
+  live table = data_table.table(@rows, row => "{row.visit.id}", @columns)
+
+  <data_table.Table table={@table} label="Visits" empty="No visits yet.">
+    view cell(row, field) {
+      match field {
+        "visit.day" => "{locale.date(row.visit.day)}"
+        "truck" => "{row.truck}"
+        "visit.liters" => if row.visit.liters is some(known) {
+          "{words.liters(known)}"
+        } else {
+          "Unknown"
+        }
+        else => if row.visit.is_left_empty {
+          "Left empty"
+        } else {
+          <span class="badge warning">"Not empty"</span>
+        }
+      }
+    }
+  </data_table.Table>
+  if @table.page_count > 1 { <data_table.Footer table={@table}/> }
+}

@@ -1,0 +1,40 @@
+// One customer: how to reach them, and a card for each of their tanks.
+import ../layout { Layout }
+import ../parts/phone { CallLink }
+import ../parts/tank_card { TankCard }
+import ../rules/book { Customer }
+import ../store
+
+pub view CustomerScreen(id: Int) at "/customers/{id}" in Layout {
+  if store.book.customer(id) is some(customer) {
+    <Details customer={customer}/>
+  } else {
+    <title>"No such customer · Septic Round"</title>
+    <div class="empty">
+      <h1>"This customer isn't in the book"</h1>
+      <a href="/customers">"See all customers"</a>
+    </div>
+  }
+}
+
+view Details(customer: Customer) {
+  live contact = customer.contact
+
+  <title>"{@contact.name} · Septic Round"</title>
+  <header>
+    <hgroup>
+      <h1>{@contact.name}</h1>
+      <p>
+        {@contact.neighborhood}
+        if not @contact.directions.is_empty() { " · {@contact.directions}" }
+      </p>
+    </hgroup>
+    <div class="row">
+      <CallLink contact={@contact}/>
+    </div>
+  </header>
+  for found in store.all_forecasts if found.customer_id == customer.id key found.tank.id {
+    <TankCard found={found}/>
+  }
+  if customer.tanks.is_empty() { <p class="empty">"This customer has no tank yet."</p> }
+}

@@ -1,0 +1,46 @@
+import test_tabs { css, role }
+import ../books { open_with, small_book }
+import ../rules/samples { emptied }
+
+with test_tabs
+
+test "a measured tank shows its rates, its visits, and that they're its own" {
+  tab = open_with(small_book(), "/")
+  tab.click(css(".name", text: "Awa"))
+  expect tab.texts(css(".tank hgroup")) == ["Septic tank 3,500 L · 10 people · 10 m of hose"]
+  expect tab.texts(css(".rates div")) == ["Dry season 50 L a day", "Wet season 100 L a day"]
+  expect tab.is_visible("About 2,950 L today. It was left empty on Jan 1.")
+  expect tab.texts(css(".reasons"))
+    == ["These rates rest on this tank's own history alone: 3 fills, measured from empty to empty."]
+  expect tab.count(css("tbody tr")) == 4
+}
+
+test "a partly emptied tank says what was left, and whose rates it borrows" {
+  tab = open_with(small_book(), "/customers/20")
+  expect tab.is_visible(
+    "About 2,650 L today. It was only partly emptied on Feb 1, which left about 1,250 L."
+  )
+  expect tab.has_text(css(".reasons"), "own history. They come from similar households: Awa.")
+  expect tab.texts(css("tbody tr"))
+    == ["Feb 1, 2027 Big 300 L Not empty", "Jan 1, 2027 Big 3,000 L Left empty"]
+}
+
+test "a thin history and a rule of thumb are each owned up to" {
+  var saved = small_book()
+  saved.customers[2].tanks[0].visits.push(emptied("2027-02-20", 2000))
+  tab = open_with(saved, "/customers/30")
+  expect tab.is_visible("Partly own history")
+  expect tab.has_text(css(".reasons"), "thin, with 1 fill measured")
+
+  // It measured 40 liters a day, and Awa's 50 have half the say.
+  expect tab.texts(css(".rates b")) == ["45 L", "90 L"]
+
+  tab.visit("/customers/40")
+  expect tab.has_text(css(".reasons"), "They come from a rule of thumb")
+  expect tab.texts(css(".rates b")) == ["80 L", "120 L"]
+}
+
+test "an address that names no customer says so" {
+  tab = open_with(small_book(), "/customers/99")
+  expect tab.is_visible(role(:heading, "This customer isn't in the book"))
+}
