@@ -1,4 +1,5 @@
 // One household on the call list.
+import ../forms/visit_form { RecordVisitButton }
 import ../rules/forecasts { Forecast }
 import ./answers { AnswerMenu }
 import ./forecast { Gauge, WhenFull }
@@ -16,6 +17,7 @@ pub view CallRow(found: Forecast, children: view()) {
     <div class="buttons">
       <CallLink contact={found.contact}/>
       if found.outlook is not none { <AnswerMenu found={found}/> }
+      <RecordVisitButton found={found} class="ghost"/>
     </div>
   </li>
 }

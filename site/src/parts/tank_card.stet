@@ -1,6 +1,7 @@
 // Everything about one tank: its estimate, the reasons for that, and its visits.
 import icons { Icon }
 import locale
+import ../forms/visit_form { RecordVisitButton }
 import ../rules/estimates { Estimate }
 import ../rules/forecasts { Forecast, Outlook }
 import ../store
@@ -26,6 +27,9 @@ pub view TankCard(found: Forecast) {
           <ReachWarning tank={@tank}/>
         </p>
       </hgroup>
+      <div class="row">
+        <RecordVisitButton found={found} class="primary"/>
+      </div>
     </header>
     <div class="estimate">
       <div class="level">

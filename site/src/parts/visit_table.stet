@@ -1,7 +1,9 @@
 // A tank's visits, newest first.
 import fields
+import icons { Icon }
 import locale
 import extra/data_table
+import ../forms/visit_form { VisitForm }
 import ../rules/forecasts { Forecast }
 import ../rules/tanks { Visit }
 import ../store
@@ -16,6 +18,7 @@ fn truck_name(id: Int?) -> Text {
 }
 
 pub view VisitTable(found: Forecast) {
+  var changing: Visit? = none
   live rows =
     found.tank.history().reversed().map(visit => Row { visit, truck: truck_name(visit.truck) })
   live columns = [
@@ -23,6 +26,7 @@ pub view VisitTable(found: Forecast) {
     data_table.column("truck", "Truck"),
     data_table.column("visit.liters", "Removed"),
     data_table.column("visit.is_left_empty", "Afterward"),
+    data_table.actions_column("Change"),
   ]
   live table = data_table.table(@rows, row => "{row.visit.id}", @columns)
 
@@ -36,6 +40,13 @@ pub view VisitTable(found: Forecast) {
         } else {
           "Unknown"
         }
+        "actions" => <button
+          class="ghost icon small"
+          aria-label="Change the visit of {locale.date(row.visit.day)}"
+          on.click={@changing = row.visit}
+        >
+          <Icon name={icons.pencil}/>
+        </button>
         else => if row.visit.is_left_empty {
           "Left empty"
         } else {
@@ -45,4 +56,7 @@ pub view VisitTable(found: Forecast) {
     }
   </data_table.Table>
   if @table.page_count > 1 { <data_table.Footer table={@table}/> }
+  if @changing is some(visit) {
+    <VisitForm found={found} visit={visit} on.close={@changing = none}/>
+  }
 }

@@ -1,0 +1,37 @@
+// What all the forms share.
+import calls { CallError }
+import widgets/dialog
+import ../rules/book { Refusal }
+import ../words
+
+// A click outside doesn't close it, so a stray tap can't lose what has been typed.
+pub view FormDialog(title: Str, on.close, children: view()) {
+  <dialog.AlertDialog class="form-dialog" aria-label={title} on.close={on.close()}>
+    <h2>{title}</h2>
+    children()
+  </dialog.AlertDialog>
+}
+
+// The children are any other buttons, which go at the start.
+pub view Buttons(on.cancel, children: view()) {
+  <footer>
+    children()
+    <button type="button" on.click={on.cancel()}>"Cancel"</button>
+    <button class="primary">"Save"</button>
+  </footer>
+}
+
+// Puts a refusal into words, at the field that it's about.
+pub fn explain(refusal: Refusal) -> CallError {
+  match refusal {
+    :gone => calls.invalid("This has been removed from the book, perhaps in another tab.")
+    :future_day => calls.invalid("A visit can't be in the future.", field: "day")
+    :no_volume => calls.invalid("Enter how many liters your truck removed.", field: "liters")
+    :more_than_tank(size) => calls.invalid(
+      "This tank only holds {words.liters(size)}. If it's really larger, change its size first.",
+      field: "liters",
+    )
+    :already_emptied =>
+      calls.invalid("The book already has it left empty on that day.", field: "day")
+  }
+}

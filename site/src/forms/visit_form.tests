@@ -1,0 +1,103 @@
+import test_tabs { BrowserTab, css, open_tab, wait }
+import ../books { open_with, small_book }
+
+with test_tabs
+
+const empty = "Yes, it's empty"
+const not_empty = "No, some is left"
+
+fn record(tab: BrowserTab, name: Str, liters: Str, afterward: Str, day: Str = "2027-03-01") {
+  if not tab.is_visible(css("dialog")) { tab.click("Record visit to {name}") }
+  tab.type("Date", day)
+  tab.type(css("[name=liters]"), liters)
+  tab.click(afterward)
+  tab.click("Save")
+}
+
+fn visits(tab: BrowserTab) -> List<Text> { tab.texts(css("tbody tr")) }
+
+fn problems(tab: BrowserTab) -> List<Text> { tab.texts(css(".field-error, .form-error")) }
+
+test "a tank that's emptied leaves the call list, and gains a fill of its own" {
+  tab = open_with(small_book(), "/")
+  record(tab, "Cheikh", "2500", empty)
+
+  // Binta now borrows from Cheikh's 42 liters a day as well as Awa's 50, which makes 46.
+  expect tab.texts(css(".round .name")) == ["Awa", "Binta"]
+  expect tab.texts(css(".round .when-full strong")) == ["Full in 11 days", "Full in 13 days"]
+
+  tab.visit("/customers/30")
+  expect visits(tab)[0] == "Mar 1, 2027 Small 2,500 L Left empty"
+  expect tab.texts(css(".gauge")) == ["0%"] and tab.is_visible("Partly own history")
+}
+
+test "a tank that's partly emptied stays on the call list, with a later date" {
+  tab = open_with(small_book(), "/")
+  record(tab, "Cheikh", "600", not_empty)
+  expect tab.texts(css("[aria-label=Pikine] .gauge")) == ["76%"]
+  expect tab.texts(css("[aria-label=Pikine] .when-full")) == ["Full in 12 days Similar households"]
+}
+
+test "the form doesn't guess whether the tank was left empty" {
+  tab = open_with(small_book(), "/customers/30")
+  tab.click("Record visit to Cheikh")
+  tab.type(css("[name=liters]"), "2000")
+  tab.click("Save")
+  expect problems(tab).size == 1 and visits(tab).size == 1
+}
+
+test "mistakes are explained, and what was typed stays" {
+  tab = open_with(small_book(), "/customers/30")
+  record(tab, "Cheikh", "", empty)
+  expect problems(tab) == ["Enter how many liters your truck removed."]
+  record(tab, "Cheikh", "0", empty)
+  expect problems(tab) == ["Enter from 1 to 100,000 liters."]
+  record(tab, "Cheikh", "25000", empty)
+  expect problems(tab)
+    == ["This tank only holds 2,500 L. If it's really larger, change its size first."]
+  record(tab, "Cheikh", "2500", empty, day: "2027-03-02")
+  expect problems(tab) == ["A visit can't be in the future."]
+  record(tab, "Cheikh", "2500", empty, day: "2027-01-01")
+  expect problems(tab) == ["The book already has it left empty on that day."]
+  record(tab, "Cheikh", "2500", empty, day: "0027-01-01")
+  expect problems(tab).size == 1 and tab.value(css("[name=liters]")) == "2500"
+
+  tab.click("Cancel")
+  expect visits(tab).size == 1 and tab.is_disabled("Undo")
+}
+
+test "a date from the customer's memory puts an undated tank on the list" {
+  tab = open_with(small_book(), "/")
+  tab.click("Record visit to Emma")
+  tab.type("Truck", "Someone else's")
+
+  // 81 days at 50 liters would be 4,050.
+  record(tab, "Emma", "", empty, day: "2026-12-10")
+  expect tab.texts(css("[aria-label=Ngor] .when-full strong")) == ["Likely full since Feb 28"]
+  expect tab.count(css(".aside")) == 0
+}
+
+test "a visit can be corrected or removed" {
+  tab = open_with(small_book(), "/customers/20")
+  tab.click("Change the visit of Feb 1, 2027")
+  expect tab.value(css("[name=liters]")) == "300" and tab.is_checked(not_empty)
+  tab.type(css("[name=liters]"), "1000")
+  tab.click("Save")
+  expect visits(tab) == ["Feb 1, 2027 Big 1,000 L Not empty", "Jan 1, 2027 Big 3,000 L Left empty"]
+  expect tab.texts(css(".gauge")) == ["65%"]
+
+  tab.click("Change the visit of Feb 1, 2027")
+  tab.click("Remove visit")
+  expect tab.texts(css(".gauge")) == ["98%"]
+}
+
+test "a visit that another tab removed isn't brought back by a form that was left open" {
+  office = open_with(small_book(), "/customers/20")
+  yard = open_tab("/customers/20")
+  for tab in [office, yard] { tab.click("Change the visit of Feb 1, 2027") }
+  yard.click("Remove visit")
+  wait(1s)
+  office.click("Save")
+  expect problems(office) == ["This has been removed from the book, perhaps in another tab."]
+  expect visits(office).size == 1
+}
