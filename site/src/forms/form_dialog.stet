@@ -1,8 +1,11 @@
 // What all the forms share.
 import calls { CallError }
+import unicode
 import widgets/dialog
 import ../rules/book { Refusal }
 import ../words
+
+pub type Name = Text where not unicode.trim(it).is_empty(), "Enter a name."
 
 // A click outside doesn't close it, so a stray tap can't lose what has been typed.
 pub view FormDialog(title: Str, on.close, children: view()) {

@@ -1,6 +1,7 @@
 // Everything about one tank: its estimate, the reasons for that, and its visits.
 import icons { Icon }
 import locale
+import ../forms/tank_form { TankForm }
 import ../forms/visit_form { RecordVisitButton }
 import ../rules/estimates { Estimate }
 import ../rules/forecasts { Forecast, Outlook }
@@ -10,6 +11,7 @@ import ./forecast { Gauge, ReachWarning, WhenFull }
 import ./visit_table { VisitTable }
 
 pub view TankCard(found: Forecast) {
+  var is_changing = false
   live tank = found.tank
   live heading = if @tank.label.is_empty() {
     @tank.kind.label
@@ -28,6 +30,13 @@ pub view TankCard(found: Forecast) {
         </p>
       </hgroup>
       <div class="row">
+        <button
+          class="ghost"
+          aria-label="Change the tank of {found.title()}"
+          on.click={@is_changing = true}
+        >
+          <Icon name={icons.pencil}/>"Change"
+        </button>
         <RecordVisitButton found={found} class="primary"/>
       </div>
     </header>
@@ -59,6 +68,9 @@ pub view TankCard(found: Forecast) {
     <p class="reasons">{reasons(found.estimate)}</p>
     <VisitTable found={found}/>
   </section>
+  if @is_changing {
+    <TankForm customer_id={found.customer_id} tank={@tank} on.close={@is_changing = false}/>
+  }
 }
 
 fn level_in_words(outlook: Outlook) -> Text {

@@ -33,6 +33,19 @@ fn Book.take_id(edit self) -> Int {
 // "Médina" and " medina" are one neighborhood.
 pub fn area_of(neighborhood: Str) -> Text { text_search.fold(unicode.trim(neighborhood)) }
 
+pub fn Book.neighborhoods(self) -> List<Text> {
+  var found = Set<Text>()
+  for customer in @customers { found.add(customer.contact.neighborhood) }
+  var names = List<Text>()
+  for name in found { names.push(name) }
+  names.sorted_by(name => area_of(name))
+}
+
+// A neighborhood's name as the book already spells it, if it does.
+pub fn Book.spelling_of(self, typed: Str) -> Text {
+  @neighborhoods().first_where(known => area_of(known) == area_of(typed)) else unicode.trim(typed)
+}
+
 pub fn Book.customer(self, id: Int) -> read Customer? { @customers.first_where(it => it.id == id) }
 
 fn Book.place_of(self, customer_id: Int) -> Size {

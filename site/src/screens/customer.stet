@@ -1,4 +1,7 @@
 // One customer: how to reach them, and a card for each of their tanks.
+import icons { Icon }
+import ../forms/customer_form { ContactForm }
+import ../forms/tank_form { TankForm }
 import ../layout { Layout }
 import ../parts/phone { CallLink }
 import ../parts/tank_card { TankCard }
@@ -18,6 +21,8 @@ pub view CustomerScreen(id: Int) at "/customers/{id}" in Layout {
 }
 
 view Details(customer: Customer) {
+  var is_changing = false
+  var is_adding_tank = false
   live contact = customer.contact
 
   <title>"{@contact.name} · Septic Round"</title>
@@ -31,10 +36,22 @@ view Details(customer: Customer) {
     </hgroup>
     <div class="row">
       <CallLink contact={@contact}/>
+      <button class="ghost" on.click={@is_changing = true}>
+        <Icon name={icons.pencil}/>"Change customer"
+      </button>
+      <button class="ghost" on.click={@is_adding_tank = true}>
+        <Icon name={icons.plus}/>"Add tank"
+      </button>
     </div>
   </header>
   for found in store.all_forecasts if found.customer_id == customer.id key found.tank.id {
     <TankCard found={found}/>
   }
   if customer.tanks.is_empty() { <p class="empty">"This customer has no tank yet."</p> }
+  if @is_changing {
+    <ContactForm customer={customer} on.close={@is_changing = false}/>
+  }
+  if @is_adding_tank {
+    <TankForm customer_id={customer.id} tank={none} on.close={@is_adding_tank = false}/>
+  }
 }

@@ -1,7 +1,9 @@
 // Every customer's tanks, in a table to search and sort.
 import fields
+import icons { Icon }
 import time { Date }
 import extra/data_table { DataTable }
+import ../forms/customer_form { NewCustomerForm }
 import ../layout { Layout }
 import ../parts/forecast { Gauge, WhenFull }
 import ../rules/book { Customer }
@@ -42,6 +44,7 @@ fn bare_row(customer: Customer) -> Row {
 }
 
 pub view Customers() at "/customers" in Layout {
+  var is_adding = false
   live rows = store.all_forecasts.map(tank_row)
     + store.book.customers.filter(it => it.tanks.is_empty()).map(bare_row)
   live columns = [
@@ -67,7 +70,11 @@ pub view Customers() at "/customers" in Layout {
         {store.all_forecasts.size.with_noun("tank", "tanks")}
       </p>
     </hgroup>
+    <button class="primary" on.click={@is_adding = true}>
+      <Icon name={icons.plus}/>"Add customer"
+    </button>
   </header>
+  if @is_adding { <NewCustomerForm on.close={@is_adding = false}/> }
   <DataTable table={@table} label="Customers" empty="There's nobody in the book yet.">
     view cell(row, field) { <Cell row={row} field={field}/> }
   </DataTable>

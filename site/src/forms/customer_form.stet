@@ -1,0 +1,108 @@
+// Adding a customer with their first tank, or changing how to reach them.
+import calls
+import router
+import text_search
+import unicode
+import widgets/combobox
+import ../rules/book { Contact, Customer, new_id }
+import ../store
+import ./form_dialog { Buttons, FormDialog, Name, explain }
+import ./tank_form { TankEntry, TankFields, save_entry }
+
+data ContactEntry { name: Name, phone: Text, neighborhood: Name, directions: Text }
+
+fn contact_from(entry: ContactEntry) -> Contact {
+  phone = unicode.trim(entry.phone)
+  if not phone.is_empty() and Href.tel(phone) is none {
+    fail calls.invalid("Enter one number, such as 77 123 45 67.", field: "phone")
+  }
+
+  Contact {
+    name: unicode.trim(entry.name),
+    phone,
+    neighborhood: store.book.spelling_of(entry.neighborhood),
+    directions: unicode.trim(entry.directions),
+  }
+}
+
+pub view NewCustomerForm(on.close) {
+  fn add(who: ContactEntry, tank: TankEntry) {
+    (contact, today) = (contact_from(who), store.today)
+    id = store.change("Added {contact.name}", it => {
+      customer_id = it.add_customer(contact)
+      save_entry(edit it, customer_id, new_id, tank, today)
+      customer_id
+    }) catch refusal {
+      fail explain(refusal)
+    }
+
+    on.close()
+    router.push("/customers/{id}")
+  }
+
+  <FormDialog title="New customer" on.close={on.close()}>
+    <form on.submit={add(form)}>
+      <ContactFields contact={Contact { name: "", phone: "", neighborhood: "" }}/>
+      <TankFields tank={none}/>
+      <Buttons on.cancel={on.close()}/>
+    </form>
+  </FormDialog>
+}
+
+pub view ContactForm(customer: Customer, on.close) {
+  fn save(who: ContactEntry) {
+    (id, contact) = (customer.id, contact_from(who))
+    store.change("Saved {contact.name}", it => it.set_contact(id, contact)) catch refusal {
+      fail explain(refusal)
+    }
+
+    on.close()
+  }
+
+  fn remove() {
+    id = customer.id
+    store.change("Removed {customer.contact.name}", it => it.remove_customer(id))
+    router.replace("/customers")
+  }
+
+  <FormDialog title="Change the customer" on.close={on.close()}>
+    <form on.submit={save(form)}>
+      <ContactFields contact={customer.contact}/>
+      <Buttons on.cancel={on.close()}>
+        <button type="button" class="ghost danger remove" on.click={remove()}>
+          "Remove customer"
+        </button>
+      </Buttons>
+    </form>
+  </FormDialog>
+}
+
+view ContactFields(contact: Contact) {
+  var place = contact.neighborhood
+  live places = store.book.neighborhoods().filter(it => text_search.contains(it, @place))
+
+  <div class="pair">
+    <label>
+      "Name" <input name="name" maxlength="80" autocomplete="off" value={contact.name} autofocus/>
+    </label>
+    <label>"Phone" <input name="phone" type="tel" autocomplete="off" value={contact.phone}/></label>
+    <label>
+      "Neighborhood"
+      <combobox.Combobox
+        name="neighborhood"
+        maxlength="80"
+        text={@place}
+        options={@places}
+        no_options=""
+        on.input={@place = value}
+        on.pick={@place = value}
+      >
+        view row(known) { "{known}" }
+      </combobox.Combobox>
+    </label>
+    <label>
+      "Directions"
+      <input name="directions" placeholder="Behind the mosque" value={contact.directions}/>
+    </label>
+  </div>
+}
