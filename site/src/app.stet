@@ -5,6 +5,7 @@ import ./layout { Layout }
 import ./screens/calls as calls_screen
 import ./screens/customer
 import ./screens/customers
+import ./screens/trucks
 
 view NotFound(error: CallError) at else in Layout {
   <title>"Not found · Septic Round"</title>

@@ -17,6 +17,9 @@ pub view Layout(children: view()) {
         <a href="/customers" aria-current={if @section == "customers" { "page" }}>
           <Icon name={icons.book_user}/>"Customers"
         </a>
+        <a href="/trucks" aria-current={if @section == "trucks" { "page" }}>
+          <Icon name={icons.truck}/>"Trucks"
+        </a>
       </nav>
       <button class="ghost" disabled={not store.can_undo} on.click={store.undo_last_change()}>
         <Icon name={icons.undo_2}/>"Undo"

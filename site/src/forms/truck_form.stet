@@ -1,0 +1,50 @@
+// Adding a truck, or changing one.
+import unicode
+import ../rules/book { new_id }
+import ../rules/tanks { Meters }
+import ../rules/trucks { Capacity, Truck }
+import ../store
+import ./form_dialog { Buttons, FormDialog, Name, explain }
+
+// `truck` is none for a new one.
+pub view TruckForm(truck: Truck?, on.close) {
+  fn save(name: Name, capacity: Capacity, hose: Meters) {
+    (id, is_working) = (truck?.id else new_id, truck?.is_working else true)
+    entered = Truck { id, name: unicode.trim(name), capacity, hose, is_working }
+    store.change("Saved {entered.name}", it => it.save_truck(entered)) catch refusal {
+      fail explain(refusal)
+    }
+
+    on.close()
+  }
+
+  fn remove(saved: Truck) {
+    store.change("Removed {saved.name}", it => it.remove_truck(saved.id))
+    on.close()
+  }
+
+  <FormDialog
+    title={if truck is none { "New truck" } else { "Change the truck" }}
+    on.close={on.close()}
+  >
+    <form on.submit={save(form)}>
+      <label>
+        "Name"
+        <input name="name" maxlength="40" autocomplete="off" value={truck?.name else ""} autofocus/>
+      </label>
+      <div class="pair">
+        <label>
+          "Capacity in liters" <input name="capacity" inputmode="numeric" value={truck?.capacity}/>
+        </label>
+        <label>"Hose in meters" <input name="hose" inputmode="numeric" value={truck?.hose}/></label>
+      </div>
+      <Buttons on.cancel={on.close()}>
+        if truck is some(saved) {
+          <button type="button" class="ghost danger remove" on.click={remove(saved)}>
+            "Remove truck"
+          </button>
+        }
+      </Buttons>
+    </form>
+  </FormDialog>
+}
