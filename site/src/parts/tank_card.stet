@@ -8,6 +8,7 @@ import ../rules/forecasts { Forecast, Outlook }
 import ../store
 import ../words
 import ./forecast { Gauge, ReachWarning, WhenFull }
+import ./level_chart { LevelChart }
 import ./visit_table { VisitTable }
 
 pub view TankCard(found: Forecast) {
@@ -66,6 +67,7 @@ pub view TankCard(found: Forecast) {
       </dl>
     </div>
     <p class="reasons">{reasons(found.estimate)}</p>
+    if found.outlook is some(outlook) { <LevelChart found={found} outlook={outlook}/> }
     <VisitTable found={found}/>
   </section>
   if @is_changing {

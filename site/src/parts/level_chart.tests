@@ -1,0 +1,22 @@
+import test_tabs { css }
+import ../books { open_with, small_book }
+
+with test_tabs
+
+test "the chart climbs, drops part way at a partial emptying, and goes on to the brim" {
+  // It spans 96 days: 59 since January 1, 7 until the tank is full, and 30 more. On day 31 the
+  // level drops from 1,550 of 3,000 liters to 1,250, and today it's 2,650.
+  tab = open_with(small_book(), "/customers/20")
+  expect tab.attribute(css(".past"), "points") == "0.0,100.0 32.3,48.3 32.3,58.3 61.5,11.7"
+  expect tab.attribute(css(".future"), "points") == "61.5,11.7 68.8,0.0 100.0,0.0"
+  expect (tab.attribute(css(".plot .partial"), "style") else "").contains("top: 58.3")
+  expect tab.texts(css(".tick")) == ["Feb 2027", "Mar 2027", "Apr 2027"]
+  expect tab.count(css(".rains")) == 0
+}
+
+test "the rains are shaded, and a tank with no visits has no chart" {
+  tab = open_with(small_book(), "/customers/10")
+  expect tab.count(css(".rains")) == 1 and tab.count(css(".plot .visit")) == 4
+  tab.visit("/customers/50")
+  expect tab.count(css(".plot")) == 0
+}
