@@ -2,6 +2,7 @@
 // store.stet, and each screen has a file in screens/.
 import calls { CallError }
 import ./layout { Layout }
+import ./screens/backup
 import ./screens/calls as calls_screen
 import ./screens/customer
 import ./screens/customers

@@ -1,7 +1,9 @@
 // The frame around every screen.
 import icons { Icon }
 import router
+import widgets/dialog
 import widgets/toasts
+import ./parts/notices { Notices }
 import ./store
 
 pub view Layout(children: view()) {
@@ -20,12 +22,19 @@ pub view Layout(children: view()) {
         <a href="/trucks" aria-current={if @section == "trucks" { "page" }}>
           <Icon name={icons.truck}/>"Trucks"
         </a>
+        <a href="/backup" aria-current={if @section == "backup" { "page" }}>
+          <Icon name={icons.save}/>"Backup"
+        </a>
       </nav>
       <button class="ghost" disabled={not store.can_undo} on.click={store.undo_last_change()}>
         <Icon name={icons.undo_2}/>"Undo"
       </button>
     </header>
-    <main class="flow">children()</main>
+    <main class="flow">
+      <Notices/>
+      children()
+    </main>
+    <dialog.ConfirmDialog/>
     <toasts.ToastList/>
   </div>
 }

@@ -4,21 +4,32 @@ import storage
 import time { Date }
 import extra/undo
 import widgets/toasts
+import ./rules/backup
 import ./rules/book { Book, Refusal }
 import ./rules/example
 import ./rules/forecasts
 
+const slot_name = "book"
+
 pub var today = local_today()
 
 // A first visit opens on the example, which isn't saved until something in it is changed.
-live slot =
-  storage.slot("book", example.book_on(@today), area: :unsent, on.outside_change: @history.clear())
+live slot = storage.slot(
+  slot_name,
+  example.book_on(@today),
+  from_text: backup.read_book,
+  area: :unsent,
+  shows_notice: false,
+  on.outside_change: @history.clear(),
+)
 
 // The book as it was before a change, and the words for that change.
 data Version { book: Book, replaced_by: Text }
 
 var history = undo.History<Version>.new(max_steps: 20)
 
+pub live is_unreadable = @slot.is_unreadable
+pub live has_save_failed = @slot.has_failed
 pub live can_undo = @history.can_undo()
 pub live book = @slot.value
 pub live all_forecasts = forecasts.of(@book, @today)
@@ -29,11 +40,16 @@ pub fn change<R: Owned>(what: Str, make_change: pure fn(edit Book) -> R fails Re
   answer = @slot.change(make_change)
   if @book != before.book {
     @history.record(before)
-    toasts.show(what, kind: :success)
+    if not @has_save_failed { toasts.show(what, kind: :success) }
   }
 
   answer
 }
+
+pub fn replace_book(what: Str, other: Book) { change(what, it => it = copy other) }
+
+// The book's text as the browser has it, even if that can't be read.
+pub fn saved_text() -> Text { Storage.get(:unsent, slot_name) else "" }
 
 pub fn undo_last_change() {
   var version = Version { book: @book, replaced_by: "" }

@@ -42,7 +42,9 @@ pub view Calls() at "/" in Layout {
       </div>
     </div>
   </header>
-  if @list.rounds.is_empty() {
+  if store.book.customers.is_empty() {
+    <FirstSteps/>
+  } else if @list.rounds.is_empty() {
     <div class="empty">
       <h2>"Nobody to call"</h2>
       <p>"No tank needs a call in the next {@horizon.days} days."</p>
@@ -60,6 +62,19 @@ pub view Calls() at "/" in Layout {
   <SetAside title="No date yet" households={@list.undated}>
     "Ask when the tank was last emptied, and record that as a visit by another truck."
   </SetAside>
+}
+
+view FirstSteps() {
+  <div class="empty">
+    <h2>"Your book is ready"</h2>
+    <p>
+      "Write down your trucks and your customers. Those whose tanks are nearly full will show up here."
+    </p>
+    <div class="row">
+      if store.book.trucks.is_empty() { <a class="button" href="/trucks">"Add a truck"</a> }
+      <a class="button primary" href="/customers">"Add a customer"</a>
+    </div>
+  </div>
 }
 
 view NextCall(found: Forecast) {

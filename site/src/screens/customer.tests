@@ -1,6 +1,6 @@
 import test_tabs { css, role }
 import ../books { open_with, small_book }
-import ../rules/samples { emptied }
+import ../rules/samples { date, emptied }
 
 with test_tabs
 
@@ -27,7 +27,7 @@ test "a partly emptied tank says what was left, and whose rates it borrows" {
 
 test "a thin history and a rule of thumb are each owned up to" {
   var saved = small_book()
-  saved.customers[2].tanks[0].visits.push(emptied("2027-02-20", 2000))
+  saved.save_visit(31, emptied("2027-02-20", 2000), date("2027-03-01"))
   tab = open_with(saved, "/customers/30")
   expect tab.is_visible("Partly own history")
   expect tab.has_text(css(".reasons"), "thin, with 1 fill measured")

@@ -1,0 +1,47 @@
+// What has to be said on every screen: that the book is only an example, or that it isn't safe.
+import browser
+import router
+import widgets/dialog
+import ../rules/book { Book }
+import ../store
+
+pub action start_own_book() {
+  skip if running
+
+  count = store.book.customers.size.with_noun("customer", "customers")
+  detail = "This erases the trucks and the {count} that are here now, including any that you added."
+  if await dialog.confirm(
+    "Start an empty book?",
+    detail: detail,
+    accept: "Erase and start",
+    is_destructive: true,
+  ) {
+    store.replace_book("Started an empty book", Book {})
+    router.push("/")
+  }
+}
+
+pub view Notices() {
+  if store.is_unreadable {
+    <div class="notice problem" role="alert">
+      <p>
+        "The book that was saved here can't be read. Keep the damaged copy, and then restore a backup."
+      </p>
+      <button on.click={Files.download(File([store.saved_text()], "septic-round-damaged.txt"))}>
+        "Download the damaged copy"
+      </button>
+    </div>
+  }
+  if store.has_save_failed {
+    <div class="notice problem" role="alert">
+      <p>"This browser couldn't save the book. Download a backup before you close the page."</p>
+      <a class="button" href="/backup">"Go to Backup"</a>
+    </div>
+  }
+  if store.book.is_example {
+    <div class="notice">
+      <p><strong>"This is an example book. "</strong>"The people are made up, so try anything."</p>
+      <button on.click={start_own_book()}>"Start my own book"</button>
+    </div>
+  }
+}

@@ -1,0 +1,35 @@
+// Writing the book to a file, and reading one back without trusting it.
+import json { Json }
+import time { Date }
+import ./book { Book }
+
+// Both fields are required, so that some other JSON file can't pass for an empty book.
+pub data Backup { made_on: Date, book: Book }
+Backup is Json { is_saved = true }
+
+pub fn write(saved: Book, today: Date) -> Text {
+  json.encode(Backup { made_on: today, book: saved })
+}
+
+pub fn read_file(text: Str) -> Backup? {
+  found = try json.try_decode<Backup>(text)
+  if has_sound_ids(found.book) { found } else { none }
+}
+
+// Reads the book as the browser keeps it.
+pub fn read_book(text: Str) -> Book? {
+  found = try json.try_decode<Book>(text)
+  if has_sound_ids(found) { found } else { none }
+}
+
+// If two things shared an id, now or after the next is added, a change could land on the wrong one.
+fn has_sound_ids(saved: Book) -> Bool {
+  tanks = saved.customers.flat_map(it => it.tanks)
+  ids = saved.customers.map(it => it.id)
+    + saved.trucks.map(it => it.id)
+    + tanks.map(it => it.id)
+    + tanks.flat_map(tank => tank.visits.map(it => it.id))
+  saved.last_id >= book.new_id
+    and ids.all(id => book.new_id < id <= saved.last_id)
+    and Set.of(ids).size == ids.size
+}

@@ -1,0 +1,68 @@
+import test_tabs { BrowserTab, css, open_tab, role }
+import ../books { open_with, small_book }
+
+with test_tabs
+
+fn open_file(tab: BrowserTab, contents: [u8]) {
+  tab.add_file("backup.json", "application/json", contents)
+  tab.type(css("input[type=file]"), "backup.json")
+}
+
+fn customer_count(tab: BrowserTab) -> List<Text> {
+  tab.click("Customers")
+  tab.texts(css("hgroup p"))
+}
+
+test "a backup moves the book to another device, once that's confirmed" {
+  office = open_with(small_book(), "/backup")
+  office.click("Download a backup")
+  file = office.downloads()[0]
+  expect file.name == "septic-round-2027-03-01.json"
+
+  phone = open_tab("/backup", browser: "phone")
+  open_file(phone, file.body)
+  expect phone.is_visible(
+    "It's from Mar 1, 2027, and has 5 customers. The book that's here has 19."
+  )
+  phone.click("Cancel")
+  expect phone.is_disabled("Undo")
+
+  open_file(phone, file.body)
+  phone.click("Replace")
+  phone.reload()
+  expect customer_count(phone) == ["5 customers, 5 tanks"]
+}
+
+test "a file that isn't a backup changes nothing" {
+  tab = open_with(small_book(), "/backup")
+  open_file(tab, `{"customers": []}`)
+  expect tab.has_text(role(:alert), "isn't a Septic Round backup")
+  expect customer_count(tab) == ["5 customers, 5 tanks"]
+}
+
+test "the example gives way to an empty book, which says where to begin" {
+  tab = open_tab("/")
+  tab.click("Start my own book")
+  tab.click("Erase and start")
+  tab.reload()
+  expect not tab.is_visible("Start my own book")
+  expect tab.texts(css(".empty a")) == ["Add a truck", "Add a customer"]
+}
+
+test "a saved book that can't be read is reported, and can be rescued" {
+  tab = open_tab("/")
+  tab.store(:unsent, "book", `{"customers": [`)
+  tab.reload()
+  tab.click("Download the damaged copy")
+  expect tab.downloads()[0].text() == `{"customers": [`
+}
+
+test "a change that couldn't be saved isn't announced as done, and is in the backup" {
+  tab = open_with(small_book(), "/trucks")
+  tab.set_storage_full(true)
+  tab.click("Working: Big")
+  expect tab.count(css(".toast")) == 0
+  tab.click("Go to Backup")
+  tab.click("Download a backup")
+  expect tab.downloads()[0].text().contains(`"is_working":false`)
+}
