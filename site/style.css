@@ -15,5 +15,7 @@ h1 { font-size: 1.9rem }
 h2 { font-size: 1.25rem }
 
 dialog.form-dialog { width: min(32rem, 100vw - 1.5rem) }
-.pair { display: grid; grid-template-columns: repeat(auto-fit, minmax(9.5rem, 1fr)); align-items: start; gap: 1rem }
+.pair { display: grid; grid-template-columns: repeat(auto-fit, minmax(8.4rem, 1fr)); align-items: start; gap: 1rem 0.75rem }
+.field { display: grid; gap: 0.25rem }
+.field .field-error { margin: 0 }
 form footer .remove { margin-inline-end: auto }

@@ -6,10 +6,11 @@ import unicode
 import widgets/combobox
 import ../rules/book { Contact, Customer, new_id }
 import ../store
-import ./form_dialog { Buttons, FormDialog, Name, explain }
+import ./form_dialog { Buttons, Field, FormDialog, Name, explain }
 import ./tank_form { TankEntry, TankFields, save_entry }
 
-data ContactEntry { name: Name, phone: Text, neighborhood: Name, directions: Text }
+type Neighborhood = Text where not unicode.trim(it).is_empty(), "Enter a neighborhood."
+data ContactEntry { name: Name, phone: Text, neighborhood: Neighborhood, directions: Text }
 
 fn contact_from(entry: ContactEntry) -> Contact {
   phone = unicode.trim(entry.phone)
@@ -82,12 +83,13 @@ view ContactFields(contact: Contact) {
   live places = store.book.neighborhoods().filter(it => text_search.contains(it, @place))
 
   <div class="pair">
-    <label>
-      "Name" <input name="name" maxlength="80" autocomplete="off" value={contact.name} autofocus/>
-    </label>
-    <label>"Phone" <input name="phone" type="tel" autocomplete="off" value={contact.phone}/></label>
-    <label>
-      "Neighborhood"
+    <Field label="Name">
+      <input name="name" maxlength="80" autocomplete="off" value={contact.name} autofocus/>
+    </Field>
+    <Field label="Phone">
+      <input name="phone" type="tel" autocomplete="off" value={contact.phone}/>
+    </Field>
+    <Field label="Neighborhood">
       <combobox.Combobox
         name="neighborhood"
         maxlength="80"
@@ -99,10 +101,9 @@ view ContactFields(contact: Contact) {
       >
         view row(known) { "{known}" }
       </combobox.Combobox>
-    </label>
-    <label>
-      "Directions"
-      <input name="directions" placeholder="Behind the mosque" value={contact.directions}/>
-    </label>
+    </Field>
+    <Field label="Directions">
+      <input name="directions" placeholder="Such as a landmark" value={contact.directions}/>
+    </Field>
   </div>
 }

@@ -15,6 +15,11 @@ pub view FormDialog(title: Str, on.close, children: view()) {
   </dialog.AlertDialog>
 }
 
+// A field's message is put after its label, so the box keeps the two together in a grid.
+pub view Field(label: Str, children: view()) {
+  <div class="field"><label>{label} children()</label></div>
+}
+
 // The children are any other buttons, which go at the start.
 pub view Buttons(on.cancel, children: view()) {
   <footer>

@@ -4,7 +4,7 @@ import unicode
 import ../rules/book { Book, Refusal, new_id }
 import ../rules/tanks { Kind, Meters, People, Tank, TankSize, Visit }
 import ../store
-import ./form_dialog { Buttons, FormDialog, explain }
+import ./form_dialog { Buttons, Field, FormDialog, explain }
 
 // What TankFields asks for. `day` is when the tank was last emptied, which only a new one is asked.
 pub data TankEntry {
@@ -57,15 +57,14 @@ pub view TankForm(customer_id: Int, tank: Tank?, on.close) {
     on.close={on.close()}
   >
     <form on.submit={save(form)}>
-      <label>
-        "Label"
+      <Field label="Label">
         <input
           name="label"
           maxlength="40"
           placeholder="Only needed to tell two tanks apart"
           value={tank?.label else ""}
         />
-      </label>
+      </Field>
       <TankFields tank={tank}/>
       <Buttons on.cancel={on.close()}>
         if tank is some(saved) {
@@ -80,26 +79,27 @@ pub view TankForm(customer_id: Int, tank: Tank?, on.close) {
 
 pub view TankFields(tank: Tank?) {
   <div class="pair">
-    <label>
-      "Kind of tank"
+    <Field label="Kind of tank">
       <select name="kind" value={(tank?.kind else Kind.septic).name}>
         for kind in Kind.all { <option value={kind.name}>{kind.label}</option> }
       </select>
-    </label>
-    <label>"Size in liters" <input name="size" inputmode="numeric" value={tank?.size}/></label>
-    <label>"People using it" <input name="people" inputmode="numeric" value={tank?.people}/></label>
-    <label>
-      "Meters from parking"
+    </Field>
+    <Field label="Size in liters">
+      <input name="size" inputmode="numeric" value={tank?.size}/>
+    </Field>
+    <Field label="People using it">
+      <input name="people" inputmode="numeric" value={tank?.people}/>
+    </Field>
+    <Field label="Meters from parking">
       <input name="hose" inputmode="numeric" value={tank?.hose}/>
-    </label>
+    </Field>
   </div>
   if tank is none {
-    <label>
-      "Last left empty"
+    <Field label="Last left empty">
       <input name="day" type="date" min="2000-01-01"/>
       <small>
         "If the customer remembers, even roughly. It gives the estimate a day to count from."
       </small>
-    </label>
+    </Field>
   }
 }

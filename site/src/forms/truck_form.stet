@@ -4,7 +4,7 @@ import ../rules/book { new_id }
 import ../rules/tanks { Meters }
 import ../rules/trucks { Capacity, Truck }
 import ../store
-import ./form_dialog { Buttons, FormDialog, Name, explain }
+import ./form_dialog { Buttons, Field, FormDialog, Name, explain }
 
 // `truck` is none for a new one.
 pub view TruckForm(truck: Truck?, on.close) {
@@ -28,15 +28,16 @@ pub view TruckForm(truck: Truck?, on.close) {
     on.close={on.close()}
   >
     <form on.submit={save(form)}>
-      <label>
-        "Name"
+      <Field label="Name">
         <input name="name" maxlength="40" autocomplete="off" value={truck?.name else ""} autofocus/>
-      </label>
+      </Field>
       <div class="pair">
-        <label>
-          "Capacity in liters" <input name="capacity" inputmode="numeric" value={truck?.capacity}/>
-        </label>
-        <label>"Hose in meters" <input name="hose" inputmode="numeric" value={truck?.hose}/></label>
+        <Field label="Capacity in liters">
+          <input name="capacity" inputmode="numeric" value={truck?.capacity}/>
+        </Field>
+        <Field label="Hose in meters">
+          <input name="hose" inputmode="numeric" value={truck?.hose}/>
+        </Field>
       </div>
       <Buttons on.cancel={on.close()}>
         if truck is some(saved) {

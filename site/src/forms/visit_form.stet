@@ -6,7 +6,7 @@ import ../rules/forecasts { Forecast }
 import ../rules/tanks { Visit, Volume }
 import ../store
 import ../words
-import ./form_dialog { Buttons, FormDialog, explain }
+import ./form_dialog { Buttons, Field, FormDialog, explain }
 
 type Afterward = empty | not_empty
 
@@ -14,7 +14,7 @@ pub view RecordVisitButton(found: Forecast, ...button) {
   var is_open = false
 
   <button aria-label="Record visit to {found.title()}" on.click={@is_open = true} ...>
-    <Icon name={icons.truck}/>"Record visit"
+    <Icon name={icons.truck}/><span>"Record visit"</span>
   </button>
   if @is_open {
     <VisitForm found={found} visit={none} on.close={@is_open = false}/>
@@ -60,12 +60,10 @@ pub view VisitForm(found: Forecast, visit: Visit?, on.close) {
   <FormDialog title="Visit to {found.title()}" on.close={on.close()}>
     <form on.submit={save(form)}>
       <div class="pair">
-        <label>
-          "Date"
+        <Field label="Date">
           <input name="day" type="date" min="2000-01-01" value={visit?.day else store.today}/>
-        </label>
-        <label>
-          "Truck"
+        </Field>
+        <Field label="Truck">
           <select name="truck" value={@truck_id}>
             for truck in store.book.trucks { <option value="{truck.id}">{truck.name}</option> }
             if @truck_id is some(id) and not store.book.trucks.any(it => it.id == id) {
@@ -73,15 +71,14 @@ pub view VisitForm(found: Forecast, visit: Visit?, on.close) {
             }
             <option value="">"Someone else's"</option>
           </select>
-        </label>
+        </Field>
       </div>
-      <label>
-        "Liters removed"
+      <Field label="Liters removed">
         <input name="liters" inputmode="numeric" value={visit?.liters} autofocus/>
         <small>
           "The tank holds {words.liters(found.tank.size)}. For someone else's truck, this can be left blank."
         </small>
-      </label>
+      </Field>
       // Neither is chosen at first, since a wrong "empty" would start the count afresh.
       <fieldset name="afterward">
         <legend>"Was the tank left empty?"</legend>

@@ -24,7 +24,7 @@ action note_and_pause(found: Forecast, answer: Answer) {
 }
 
 pub view AnswerButtons(found: Forecast) {
-  <div class="row" role="group" aria-label="How the call went">
+  <div class="row answers" role="group" aria-label="How the call went">
     for answer in Answer.all {
       <button on.click={note_and_pause(found, answer)}>
         <AnswerIcon answer={answer}/>{answer.label}

@@ -17,7 +17,7 @@ pub view CallRow(found: Forecast, children: view()) {
     <div class="buttons">
       <CallLink contact={found.contact}/>
       if found.outlook is not none { <AnswerMenu found={found}/> }
-      <RecordVisitButton found={found} class="ghost"/>
+      <RecordVisitButton found={found} class="ghost record"/>
     </div>
   </li>
 }

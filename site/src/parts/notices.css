@@ -9,5 +9,5 @@
   background: var(--warning-soft);
 }
 
-.notice p { flex: 1 1 11rem; max-width: none; margin: 0 }
+.notice p { flex: 1 1 8rem; max-width: none; margin: 0 }
 .notice.problem { background: var(--destructive-soft) }

@@ -40,7 +40,10 @@ pub view Notices() {
   }
   if store.book.is_example {
     <div class="notice">
-      <p><strong>"This is an example book. "</strong>"The people are made up, so try anything."</p>
+      <p>
+        <strong>"This is an example. "</strong>
+        <span class="wide-only">"The people are made up, so try anything."</span>
+      </p>
       <button on.click={start_own_book()}>"Start my own book"</button>
     </div>
   }

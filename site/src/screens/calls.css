@@ -26,6 +26,7 @@
 .totals dt { color: var(--muted-foreground); font-size: 0.85rem; font-weight: 400 }
 .totals dd { margin: 0; font-size: 1.6rem; font-weight: 650; white-space: nowrap }
 
+.empty .row { margin-top: 1rem }
 .round { align-items: start }
 .round h2 { grid-column: 1 / -1 }
 .round h2 small { margin-inline-start: 0.4rem; font-size: 0.9rem; font-weight: 400 }
@@ -38,4 +39,14 @@
   .next { --gauge-size: 1.05rem; padding: 1rem }
   .totals { grid-template-columns: repeat(4, auto); gap: 0.5rem }
   .totals dd { font-size: 1.15rem }
+}
+
+@media screen and (max-width: 30rem) {
+  .actions > :global(*) { flex: 1 1 auto }
+  .actions > .end { flex-basis: 100% }
+}
+
+@media print {
+  .overview { display: none }
+  .round { grid-template-columns: minmax(0, 1fr) 15rem }
 }

@@ -36,8 +36,8 @@ view Details(customer: Customer) {
     </hgroup>
     <div class="row">
       <CallLink contact={@contact}/>
-      <button class="ghost" on.click={@is_changing = true}>
-        <Icon name={icons.pencil}/>"Change customer"
+      <button class="ghost" aria-label="Change customer" on.click={@is_changing = true}>
+        <Icon name={icons.pencil}/>"Change"
       </button>
       <button class="ghost" on.click={@is_adding_tank = true}>
         <Icon name={icons.plus}/>"Add tank"

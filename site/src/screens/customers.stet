@@ -50,8 +50,8 @@ pub view Customers() at "/customers" in Layout {
   live columns = [
     data_table.column("name", "Customer", also_shows: ["phone"]),
     data_table.column("neighborhood", "Neighborhood", filter: true),
-    data_table.column("size", "Tank", searchable: false),
-    data_table.column("last_visit", "Last visit", searchable: false),
+    data_table.column("size", "Tank", cell_class: "wide-only", searchable: false),
+    data_table.column("last_visit", "Last visit", cell_class: "wide-only", searchable: false),
     data_table.column("full_on", "Estimate", searchable: false),
   ]
   live table = data_table.table(
