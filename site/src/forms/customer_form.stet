@@ -6,7 +6,7 @@ import unicode
 import widgets/combobox
 import ../rules/book { Contact, Customer, new_id }
 import ../store
-import ./form_dialog { Buttons, Field, FormDialog, Name, explain }
+import ./form_dialog { Buttons, Field, FormDialog, Name, confirm_removal, explain }
 import ./tank_form { TankEntry, TankFields, save_entry }
 
 type Neighborhood = Text where not unicode.trim(it).is_empty(), "Enter a neighborhood."
@@ -61,6 +61,8 @@ pub view ContactForm(customer: Customer, on.close) {
   }
 
   fn remove() {
+    visit_count = customer.tanks.sum(tank => tank.visits.size)
+    if not await confirm_removal(customer.contact.name, visit_count) { return }
     id = customer.id
     store.change("Removed {customer.contact.name}", it => it.remove_customer(id))
     router.replace("/customers")
@@ -70,7 +72,7 @@ pub view ContactForm(customer: Customer, on.close) {
     <form on.submit={save(form)}>
       <ContactFields contact={customer.contact}/>
       <Buttons on.cancel={on.close()}>
-        <button type="button" class="ghost danger remove" on.click={remove()}>
+        <button type="button" class="ghost danger remove" on.click={await remove()}>
           "Remove customer"
         </button>
       </Buttons>

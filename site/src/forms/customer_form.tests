@@ -71,6 +71,8 @@ test "a removed customer can be brought back, with their history" {
   tab = open_with(small_book(), "/customers/10")
   tab.click("Change customer")
   tab.click("Remove customer")
+  expect tab.is_visible("That takes 4 visits out of the book too.")
+  tab.click("Remove")
   expect tab.is_visible("4 customers, 4 tanks") and not tab.is_visible("Own history")
   tab.click("Undo")
   expect tab.is_visible("5 customers, 5 tanks") and tab.is_visible("Own history")
@@ -101,4 +103,15 @@ test "a tank that turns out to be larger keeps its history, and is full later" {
   tab.type("Size in liters", "4000")
   tab.click("Save")
   expect tab.texts(css(".when-full")) == ["Full in 21 days Own history"]
+}
+
+test "a tank with a history is only removed once that's confirmed" {
+  tab = open_with(small_book(), "/customers/20")
+  tab.click("Change the tank of Binta")
+  tab.click("Remove tank")
+  tab.press("escape")
+  expect tab.count(css(".tank")) == 1
+  tab.click("Remove tank")
+  tab.click("Remove")
+  expect tab.count(css(".tank")) == 0 and tab.count(css("dialog")) == 0
 }

@@ -29,6 +29,13 @@ pub view Buttons(on.cancel, children: view()) {
   </footer>
 }
 
+// Undo doesn't outlast the page, so losing a history is asked about first.
+pub fn confirm_removal(what: Str, visit_count: Int) -> Bool {
+  if visit_count == 0 { return true }
+  detail = "That takes {visit_count.with_noun("visit", "visits")} out of the book too."
+  await dialog.confirm("Remove {what}?", detail: detail, accept: "Remove", is_destructive: true)
+}
+
 // Puts a refusal into words, at the field that it's about.
 pub fn explain(refusal: Refusal) -> CallError {
   match refusal {

@@ -4,7 +4,7 @@ import unicode
 import ../rules/book { Book, Refusal, new_id }
 import ../rules/tanks { Kind, Meters, People, Tank, TankSize, Visit }
 import ../store
-import ./form_dialog { Buttons, Field, FormDialog, explain }
+import ./form_dialog { Buttons, Field, FormDialog, confirm_removal, explain }
 
 // What TankFields asks for. `day` is when the tank was last emptied, which only a new one is asked.
 pub data TankEntry {
@@ -47,9 +47,9 @@ pub view TankForm(customer_id: Int, tank: Tank?, on.close) {
     on.close()
   }
 
-  fn remove(id: Int) {
-    store.change("Removed the tank and its visits", it => it.remove_tank(id))
-    on.close()
+  fn remove(saved: Tank) {
+    if not await confirm_removal("this tank", saved.visits.size) { return }
+    store.change("Removed the tank", it => it.remove_tank(saved.id))
   }
 
   <FormDialog
@@ -68,7 +68,7 @@ pub view TankForm(customer_id: Int, tank: Tank?, on.close) {
       <TankFields tank={tank}/>
       <Buttons on.cancel={on.close()}>
         if tank is some(saved) {
-          <button type="button" class="ghost danger remove" on.click={remove(saved.id)}>
+          <button type="button" class="ghost danger remove" on.click={await remove(saved)}>
             "Remove tank"
           </button>
         }
