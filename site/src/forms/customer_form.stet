@@ -69,6 +69,7 @@ pub view ContactForm(customer: Customer, on.close) {
   }
 
   <FormDialog title="Change the customer" on.close={on.close()}>
+    // allow(unchecked-edit): There's one user, and a field follows the book until it's typed in.
     <form on.submit={save(form)}>
       <ContactFields contact={customer.contact}/>
       <Buttons on.cancel={on.close()}>
@@ -81,7 +82,8 @@ pub view ContactForm(customer: Customer, on.close) {
 }
 
 view ContactFields(contact: Contact) {
-  var place = contact.neighborhood
+  var typed_place: Text? = none
+  live place = @typed_place else contact.neighborhood
   live places = store.book.neighborhoods().filter(it => text_search.contains(it, @place))
 
   <div class="pair">
@@ -98,8 +100,8 @@ view ContactFields(contact: Contact) {
         text={@place}
         options={@places}
         no_options=""
-        on.input={@place = value}
-        on.pick={@place = value}
+        on.input={@typed_place = value}
+        on.pick={@typed_place = value}
       >
         view row(known) { "{known}" }
       </combobox.Combobox>

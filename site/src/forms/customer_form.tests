@@ -1,4 +1,4 @@
-import test_tabs { BrowserTab, css, role }
+import test_tabs { BrowserTab, css, open_tab, role, wait }
 import ../books { open_with, small_book }
 
 with test_tabs
@@ -114,4 +114,17 @@ test "a tank with a history is only removed once that's confirmed" {
   tab.click("Remove tank")
   tab.click("Remove")
   expect tab.count(css(".tank")) == 0 and tab.count(css("dialog")) == 0
+}
+
+test "a form that was left open doesn't undo another tab's change" {
+  office = open_with(small_book(), "/customers/10")
+  yard = open_tab("/customers/10")
+  for tab in [office, yard] { tab.click("Change customer") }
+  office.type("Name", "Awa Diop")
+  yard.type("Neighborhood", "Ouakam")
+  yard.type("Directions", "Blue gate")
+  yard.click("Save")
+  wait(1s)
+  office.click("Save")
+  expect office.texts(css("main > header hgroup")) == ["Awa Diop Ouakam · Blue gate"]
 }

@@ -56,6 +56,7 @@ pub view TankForm(customer_id: Int, tank: Tank?, on.close) {
     title={if tank is none { "New tank" } else { "Change the tank" }}
     on.close={on.close()}
   >
+    // allow(unchecked-edit): There's one user, and a field follows the book until it's typed in.
     <form on.submit={save(form)}>
       <Field label="Label">
         <input

@@ -27,6 +27,7 @@ pub view TruckForm(truck: Truck?, on.close) {
     title={if truck is none { "New truck" } else { "Change the truck" }}
     on.close={on.close()}
   >
+    // allow(unchecked-edit): There's one user, and a field follows the book until it's typed in.
     <form on.submit={save(form)}>
       <Field label="Name">
         <input name="name" maxlength="40" autocomplete="off" value={truck?.name else ""} autofocus/>

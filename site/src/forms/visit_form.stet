@@ -58,6 +58,7 @@ pub view VisitForm(found: Forecast, visit: Visit?, on.close) {
   }
 
   <FormDialog title="Visit to {found.title()}" on.close={on.close()}>
+    // allow(unchecked-edit): There's one user, and a field follows the book until it's typed in.
     <form on.submit={save(form)}>
       <div class="pair">
         <Field label="Date">

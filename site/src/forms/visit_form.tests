@@ -101,3 +101,16 @@ test "a visit that another tab removed isn't brought back by a form that was lef
   expect problems(office) == ["This has been removed from the book, perhaps in another tab."]
   expect visits(office).size == 1
 }
+
+test "two tabs that correct different parts of a visit both have their way" {
+  office = open_with(small_book(), "/customers/20")
+  yard = open_tab("/customers/20")
+  for tab in [office, yard] { tab.click("Change the visit of Feb 1, 2027") }
+  office.type(css("[name=liters]"), "900")
+  yard.type("Truck", "Small")
+  yard.click(empty)
+  yard.click("Save")
+  wait(1s)
+  office.click("Save")
+  expect visits(office)[0] == "Feb 1, 2027 Small 900 L Left empty"
+}

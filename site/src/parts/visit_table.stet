@@ -56,7 +56,9 @@ pub view VisitTable(found: Forecast) {
     }
   </data_table.Table>
   if @table.page_count > 1 { <data_table.Footer table={@table}/> }
-  if @changing is some(visit) {
+  if @changing is some(opened) {
+    // Another tab may have corrected the visit since the form was opened, or removed it.
+    visit = found.tank.visits.first_where(it => it.id == opened.id) else opened
     <VisitForm found={found} visit={visit} on.close={@changing = none}/>
   }
 }
