@@ -6,6 +6,7 @@ import ./screens/backup
 import ./screens/calls as calls_screen
 import ./screens/customer
 import ./screens/customers
+import ./screens/help
 import ./screens/trucks
 
 view NotFound(error: CallError) at else in Layout {

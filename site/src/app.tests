@@ -2,7 +2,7 @@ import test_tabs { css, open_tab, role }
 
 with test_tabs
 
-const addresses: List<Text> = ["/", "/customers", "/customers/200", "/trucks", "/backup"]
+const addresses: List<Text> = ["/", "/customers", "/customers/200", "/trucks", "/backup", "/help"]
 
 test "every screen fits a small phone" {
   tab = open_tab("/")
@@ -20,6 +20,14 @@ test "a mistake's message stays under its own field" {
   field = tab.bounding_box(css("[name=neighborhood]"))
   message = tab.bounding_box(css(".field-error", text: "Enter a neighborhood."))
   expect message.x == field.x and message.y > field.y
+}
+
+test "the help explains each of the labels that an estimate can have" {
+  tab = open_tab("/")
+  tab.click("Help")
+  expect tab.texts(css("nav [aria-current]")) == ["Help"]
+  expect tab.texts(css("dt"))
+    == ["Own history", "Partly own history", "Similar households", "Rule of thumb"]
 }
 
 test "an unknown address leads back to the call list" {

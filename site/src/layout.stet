@@ -13,18 +13,15 @@ pub view Layout(children: view()) {
     <header>
       <a class="brand" href="/"><Icon name={icons.droplets}/>"Septic Round"</a>
       <nav>
-        <a href="/" aria-current={if @section == "" { "page" }}>
-          <Icon name={icons.phone}/>"Calls"
-        </a>
-        <a href="/customers" aria-current={if @section == "customers" { "page" }}>
-          <Icon name={icons.book_user}/>"Customers"
-        </a>
-        <a href="/trucks" aria-current={if @section == "trucks" { "page" }}>
-          <Icon name={icons.truck}/>"Trucks"
-        </a>
-        <a href="/backup" aria-current={if @section == "backup" { "page" }}>
-          <Icon name={icons.save}/>"Backup"
-        </a>
+        <NavLink to="/" icon={icons.phone} is_current={@section == ""}>"Calls"</NavLink>
+        <NavLink to="/customers" icon={icons.book_user} is_current={@section == "customers"}>
+          "Customers"
+        </NavLink>
+        <NavLink to="/trucks" icon={icons.truck} is_current={@section == "trucks"}>
+          "Trucks"
+        </NavLink>
+        <NavLink to="/backup" icon={icons.save} is_current={@section == "backup"}>"Backup"</NavLink>
+        <NavLink to="/help" icon={icons.lightbulb} is_current={@section == "help"}>"Help"</NavLink>
       </nav>
       <button class="ghost" disabled={not store.can_undo} on.click={store.undo_last_change()}>
         <Icon name={icons.undo_2}/>"Undo"
@@ -37,4 +34,10 @@ pub view Layout(children: view()) {
     <dialog.ConfirmDialog/>
     <toasts.ToastList/>
   </div>
+}
+
+view NavLink(to: Href, icon: icons.Drawing, is_current: Bool, children: view()) {
+  <a href={to} aria-current={if is_current { "page" }}>
+    <Icon name={icon}/>children()
+  </a>
 }

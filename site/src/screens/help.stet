@@ -1,0 +1,62 @@
+// How the page reaches its answers, for an owner who has to decide whether to trust them.
+import ../layout { Layout }
+import ../parts/forecast { BasisBadge }
+import ../rules/estimates { Basis, enough_days, enough_fills }
+
+fn meaning(basis: Basis) -> Text {
+  match basis {
+    :own =>
+      "At least {enough_fills} fills, with {enough_days} days of each season. No other tank counts."
+    :partly_own => "Fewer than that. Faster neighbors bring the date forward, and they show how much the rains matter."
+    :similar => "No fill yet. It borrows from up to three measured tanks of its kind and household size, nearby ones first."
+    :rule_of_thumb => "No fill yet, and nobody to borrow from. Treat it as a rough guess."
+  }
+}
+
+pub view Help() at "/help" in Layout {
+  <title>"How it works · Septic Round"</title>
+  <header><h1>"How it works"</h1></header>
+  <section>
+    <h2>"It learns from empty to empty"</h2>
+    <p>
+      "The time from one visit that left a tank empty to the next is a " <em>"fill"</em> ". "
+      "All that flowed in was pumped out, so the liters that you record measure it. From the last "
+      "two years' fills, the book works out one rate for the rains, July to October, and one for "
+      "the dry season."
+    </p>
+    <p>
+      "If another truck came in between, record that too, or the tank will seem slower than it is."
+    </p>
+  </section>
+  <section>
+    <h2>"Every estimate says what it rests on"</h2>
+    <dl>
+      for basis in Basis.all {
+        <dt><BasisBadge basis={basis}/></dt>
+        <dd>{meaning(basis)}</dd>
+      }
+    </dl>
+  </section>
+  <section>
+    <h2>"A partial emptying isn't a fresh start"</h2>
+    <p>
+      "It takes off only the liters that were removed, and at least a tenth of the tank is taken to "
+      "be left. If more came out than the book expected, it assumes that the tank was full."
+    </p>
+  </section>
+  <section>
+    <h2>"A load always fits"</h2>
+    <p>
+      "Each tank is counted at its full size, in case the estimate is low. Tanks in one "
+      "neighborhood share a load if a working truck can hold them all, and its hose reaches each "
+      "one. A tank that's larger than the truck takes several loads."
+    </p>
+  </section>
+  <section>
+    <h2>"Nobody is forgotten"</h2>
+    <p>
+      "Someone who didn't answer comes up again tomorrow, and someone who said “not yet” in a week. "
+      "A booking lapses after a week too, if no visit has been recorded."
+    </p>
+  </section>
+}
