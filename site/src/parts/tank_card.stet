@@ -90,15 +90,18 @@ fn reasons(estimate: Estimate) -> Text {
     "similar households: {lender_names(estimate.lenders)}"
   }
 
-  match estimate.basis {
-    :own =>
-      "These rates rest on this tank's own history alone: {own}, measured from empty to empty."
-    :partly_own => "This tank's own history is thin, with {own} measured from empty to empty. "
+  story = if estimate.basis == :own {
+    "These rates rest on this tank's own history alone: {own}, measured from empty to empty."
+  } else if not estimate.fills.is_empty() {
+    "This tank's own history is thin, with {own} measured from empty to empty. "
       + "So these rates also draw on {source}. It takes {estimates.enough_fills} fills, with "
       + "{estimates.enough_days} days of each season, to stand alone."
-    :similar | :rule_of_thumb => "This tank hasn't been measured from empty to empty yet, so these "
-      + "rates don't rest on its own history. They come from {source}."
+  } else {
+    "This tank hasn't been measured from empty to empty yet, so its rates come from {source}."
   }
+
+  if not estimate.is_raised { return story }
+  "{story} They've been raised, since its partial emptyings took more than they'd account for."
 }
 
 fn lender_names(ids: [Int]) -> Text {

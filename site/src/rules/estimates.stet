@@ -32,12 +32,14 @@ fn is_enough(found: [Fill]) -> Bool {
 pub type Basis = own | partly_own | similar | rule_of_thumb
 
 // Other files can't build or change one, so rates never get parted from their basis. `lenders` has
-// the ids of the tanks that it borrowed from.
+// the ids of the tanks that it borrowed from, and `is_raised` says that partial emptyings showed
+// the rates to be too slow.
 pub type Estimate {
   pub readonly rates: Rates,
   pub readonly basis: Basis,
   pub readonly fills: List<Fill>,
   pub readonly lenders: List<Int>,
+  pub readonly is_raised: Bool,
 }
 
 // `book` has a study of every tank, and may include this one's.
@@ -47,26 +49,40 @@ pub fn Study.estimate(self, book: [Study]) -> Estimate {
 
   // It says "own" just when the history is enough, and then no other tank has any part in it.
   claim (result.basis == :own) == is_enough(own)
-  claim if result.basis == :own { result.rates == fills.fit(own) and result.lenders.is_empty() }
-
-  // It claims no history for a tank that has none, and names similar households only if it has
-  // some.
-  claim (result.basis is :similar | :rule_of_thumb) == own.is_empty()
-  claim if own.is_empty() { (result.basis == :similar) == not result.lenders.is_empty() }
-
-  if is_enough(@fills) and @measured is some(rates) {
-    return Estimate { rates, basis: :own, fills: @fills, lenders: [] }
+  claim if result.basis == :own {
+    result.rates == fills.keep_up(fills.fit(own), @tank) and result.lenders.is_empty()
   }
 
-  lenders = @lenders_in(book)
+  // It credits the tank's history only if that has shown something, and similar households only if
+  // there are some.
+  claim (result.basis is :own | :partly_own) == (result.is_raised or not own.is_empty())
+  claim if result.basis == :similar { not result.lenders.is_empty() }
+  claim if result.basis == :rule_of_thumb { result.lenders.is_empty() }
+
+  stands_alone = is_enough(@fills)
+  lenders = if stands_alone { [] } else { @lenders_in(book) }
+  first = if stands_alone and @measured is some(measured) {
+    measured
+  } else {
+    @borrow_from(lenders)
+  }
+
+  rates = fills.keep_up(first, @tank)
+  is_raised = rates != first
+  basis = basis_for(stands_alone, is_raised or not @fills.is_empty(), not lenders.is_empty())
+  Estimate { rates, basis, fills: @fills, lenders: lenders.map(it => it.id), is_raised }
+}
+
+table basis_for(stands_alone: Bool, has_history: Bool, has_lenders: Bool) -> Basis {
+  true | _    | _    => :own
+  _    | true | _    => :partly_own
+  _    | _    | true => :similar
+  _    | _    | _    => :rule_of_thumb
+}
+
+fn Study.borrow_from(self, lenders: [Lender]) -> Rates {
   borrowed = if lenders.is_empty() { rule_of_thumb(@tank) } else { median_for(@tank, lenders) }
-  ids = lenders.map(lender => lender.id)
-  if @fills.is_empty() {
-    basis: Basis = if ids.is_empty() { :rule_of_thumb } else { :similar }
-    return Estimate { rates: borrowed, basis, fills: @fills, lenders: ids }
-  }
-
-  Estimate { rates: eke_out(@fills, borrowed), basis: :partly_own, fills: @fills, lenders: ids }
+  if @fills.is_empty() { borrowed } else { eke_out(@fills, borrowed) }
 }
 
 // Makes the most of a thin history. The borrowed rates suggest how the seasons differ, and have a

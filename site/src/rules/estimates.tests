@@ -47,9 +47,27 @@ test "another kind of tank, or a very different household, isn't similar" {
   expect estimate_in_yoff([], unlike).basis == :rule_of_thumb
 }
 
-test "partial emptyings alone aren't a history" {
+test "a partial emptying that's no surprise isn't a history" {
   visits = [emptied("2026-01-01", 4000), partly_emptied("2026-04-11", 2000)]
   expect estimate_in_yoff(visits, [neighbor(2, "yoff", 10, 40, 20)]).basis == :similar
+}
+
+test "a partial emptying that took more than the rates allow raises them" {
+  visits = [emptied("2026-01-01", 4000), partly_emptied("2026-04-11", 3000)]
+  found = estimate_in_yoff(visits, [neighbor(2, "yoff", 10, 40, 20)])
+  expect found.basis == :partly_own and found.is_raised
+  expect found.rates == Rates { wet: 60, dry: 30 }
+
+  // A settled tank is corrected too: 2,000 liters came in 50 days.
+  settled = estimate_in_yoff(seasoned_visits(40, 20) + [partly_emptied("2027-02-20", 2000)], [])
+  expect settled.basis == :own and settled.rates == Rates { wet: 80, dry: 40 }
+}
+
+test "a tank that's never left empty still teaches the book" {
+  // 10,000 liters came out over 120 days, of which 4,000 may have been there at the start.
+  days = ["2026-01-01", "2026-01-31", "2026-03-02", "2026-04-01", "2026-05-01"]
+  found = estimate_in_yoff(days.map(day => partly_emptied(day, 2000)), [])
+  expect found.basis == :partly_own and found.rates == Rates { wet: 75, dry: 50 }
 }
 
 test "one fill is met halfway by faster neighbors, and isn't slowed by slower ones" {

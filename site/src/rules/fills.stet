@@ -61,6 +61,33 @@ fn measure(tank: Tank, from: Date, to: Date) -> Fill? {
   Fill { from, to, liters: visits.sum(visit => visit.liters else 0) }
 }
 
+// The fill that's still under way, if partial emptyings show anything of it. Its liters are only
+// the least that can have flowed in. A tank that's never been left empty may have started full.
+fn unfinished(tank: Tank) -> Fill? {
+  history = tank.history()
+  to = (try history.last()).day
+  if history.last_where(visit => visit.is_left_empty) is some(empty) {
+    liters = visits_between(tank, empty.day, to).sum(visit => visit.liters else 0)
+    return Fill { from: empty.day, to, liters }
+  }
+
+  Fill { from: history[0].day, to, liters: history.sum(visit => visit.liters else 0) - tank.size }
+}
+
+// Raises the rates if more has been pumped out than they could have brought in. Without this, a
+// tank that's only ever partly emptied could overflow time after time, and teach the book nothing.
+pub fn keep_up(rates: Rates, tank: Tank) -> Rates {
+  claim result.wet >= rates.wet and result.dry >= rates.dry
+
+  least = unfinished(tank) else return rates
+  expected = rates.inflow(least.from, least.to)
+  if expected == 0 or least.liters <= expected { return rates }
+  Rates {
+    wet: min(rates.wet * least.liters / expected, seasons.max_rate),
+    dry: min(rates.dry * least.liters / expected, seasons.max_rate),
+  }
+}
+
 // The rates that best explain these fills. Most fills run through both seasons, so this tries each
 // wet factor from 0.5 to 5, with the dry rate that makes the liters add up, and keeps the best.
 pub fn fit(fills: [Fill], likely_factor: F64 = usual_wet_factor) -> Rates {

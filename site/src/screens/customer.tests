@@ -1,6 +1,6 @@
 import test_tabs { css, role }
 import ../books { open_with, small_book }
-import ../rules/samples { date, emptied }
+import ../rules/samples { date, emptied, partly_emptied }
 
 with test_tabs
 
@@ -20,7 +20,7 @@ test "a partly emptied tank says what was left, and whose rates it borrows" {
   expect tab.is_visible(
     "About 2,650 L today. It was only partly emptied on Feb 1, which left about 1,250 L."
   )
-  expect tab.has_text(css(".reasons"), "own history. They come from similar households: Awa.")
+  expect tab.has_text(css(".reasons"), "so its rates come from similar households: Awa.")
   expect tab.texts(css("tbody tr"))
     == ["Feb 1, 2027 Big 300 L Not empty", "Jan 1, 2027 Big 3,000 L Left empty"]
 }
@@ -36,8 +36,18 @@ test "a thin history and a rule of thumb are each owned up to" {
   expect tab.texts(css(".rates b")) == ["45 L", "90 L"]
 
   tab.visit("/customers/40")
-  expect tab.has_text(css(".reasons"), "They come from a rule of thumb")
+  expect tab.has_text(css(".reasons"), "its rates come from a rule of thumb")
   expect tab.texts(css(".rates b")) == ["80 L", "120 L"]
+}
+
+test "a surprisingly large partial emptying raises the rates, and the page says why" {
+  // 2,000 liters came out after 20 days, so the tank is taken to have been full.
+  var saved = small_book()
+  saved.save_visit(41, partly_emptied("2027-01-21", 2000), date("2027-03-01"))
+  tab = open_with(saved, "/customers/40")
+  expect tab.texts(css(".rates b")) == ["100 L", "150 L"]
+  expect tab.texts(css(".when-full")) == ["Likely full since Feb 10 Partly own history"]
+  expect tab.has_text(css(".reasons"), "They've been raised")
 }
 
 test "an address that names no customer says so" {

@@ -7,7 +7,7 @@ fn meaning(basis: Basis) -> Text {
   match basis {
     :own =>
       "At least {enough_fills} fills, with {enough_days} days of each season. No other tank counts."
-    :partly_own => "Fewer than that. Faster neighbors bring the date forward, and they show how much the rains matter."
+    :partly_own => "Less than that. Similar households show how much the rains matter, and faster ones bring the date forward."
     :similar => "No fill yet. It borrows from up to three measured tanks of its kind and household size, nearby ones first."
     :rule_of_thumb => "No fill yet, and nobody to borrow from. Treat it as a rough guess."
   }
@@ -41,7 +41,8 @@ pub view Help() at "/help" in Layout {
     <h2>"A partial emptying isn't a fresh start"</h2>
     <p>
       "It takes off only the liters that were removed, and at least a tenth of the tank is taken to "
-      "be left. If more came out than the book expected, it assumes that the tank was full."
+      "be left. If more came out than the book expected, it assumes that the tank was full, "
+      "and raises its rates to match."
     </p>
   </section>
   <section>
