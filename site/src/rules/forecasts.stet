@@ -1,7 +1,8 @@
 // Puts the pieces together: for each tank in the book, how full it is and when it'll be full.
 import time { Date }
-import ./book { Book, Contact }
+import ./book { Book, Contact, Customer }
 import ./estimates { Estimate, Study }
+import ./fills
 import ./levels { Level }
 import ./tanks { Tank }
 
@@ -18,27 +19,31 @@ pub data Forecast {
 }
 
 pub fn of(saved: Book, today: Date) -> List<Forecast> {
-  studies = saved.customers.flat_map(customer => {
-    area = book.area_of(customer.contact.neighborhood)
-    customer.tanks.map(tank => Study(tank, area))
-  })
-
-  var found = List<Forecast>()
-  for customer in saved.customers {
-    for tank in customer.tanks {
-      estimate = studies[found.size].estimate(studies)
-      outlook = outlook_of(tank, estimate, today)
-      found.push(Forecast {
-        customer_id: customer.id,
-        contact: copy customer.contact,
-        tank,
-        estimate,
-        outlook,
-      })
+  // Every tank has a forecast, which is made from that tank's own visits.
+  claim every customer in saved.customers {
+    every tank in customer.tanks {
+      any it in result { it.tank == tank and it.contact == customer.contact }
     }
   }
 
-  found
+  claim every it in result {
+    it.estimate.fills == fills.of(it.tank) and it.outlook == outlook_of(it.tank, it.estimate, today)
+  }
+
+  studies = saved.customers.flat_map(customer => customer.tanks.map(tank => study(customer, tank)))
+  saved.customers.flat_map(
+    customer => customer.tanks.map(tank => for_tank(customer, tank, studies, today))
+  )
+}
+
+fn study(customer: Customer, tank: Tank) -> Study {
+  Study(tank, book.area_of(customer.contact.neighborhood))
+}
+
+fn for_tank(customer: Customer, tank: Tank, studies: [Study], today: Date) -> Forecast {
+  estimate = study(customer, tank).estimate(studies)
+  outlook = outlook_of(tank, estimate, today)
+  Forecast { customer_id: customer.id, contact: customer.contact, tank, estimate, outlook }
 }
 
 fn outlook_of(tank: Tank, estimate: Estimate, today: Date) -> Outlook? {

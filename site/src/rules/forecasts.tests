@@ -1,4 +1,3 @@
-import ./book { Customer }
 import ./example
 import ./samples { date, days_after, emptied, partly_emptied, seasoned_visits, tank_with }
 import ./tanks { Visit }
