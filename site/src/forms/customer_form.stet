@@ -107,7 +107,7 @@ view ContactFields(contact: Contact) {
       </combobox.Combobox>
     </Field>
     <Field label="Directions">
-      <input name="directions" placeholder="Such as a landmark" value={contact.directions}/>
+      <input name="directions" placeholder="A landmark" value={contact.directions}/>
     </Field>
   </div>
 }

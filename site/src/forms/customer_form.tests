@@ -6,7 +6,7 @@ with test_tabs
 fn fill_tank(tab: BrowserTab, size: Str, people: Str) {
   tab.type("Size in liters", size)
   tab.type("People using it", people)
-  tab.type("Meters from parking", "15")
+  tab.type("Meters of hose", "15")
 }
 
 fn fill_customer(tab: BrowserTab, name: Str, neighborhood: Str) {

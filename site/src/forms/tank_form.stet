@@ -91,7 +91,7 @@ pub view TankFields(tank: Tank?) {
     <Field label="People using it">
       <input name="people" inputmode="numeric" value={tank?.people}/>
     </Field>
-    <Field label="Meters from parking">
+    <Field label="Meters of hose">
       <input name="hose" inputmode="numeric" value={tank?.hose}/>
     </Field>
   </div>

@@ -1,14 +1,18 @@
 .load {
   display: grid;
-  gap: 0.5rem;
+  grid-template-columns: minmax(0, 1fr) 10rem;
+  align-content: start;
+  align-items: center;
+  gap: 0.4rem 0.5rem;
   margin: 0;
-  padding: 0.9rem 1rem;
+  padding: 0.75rem 1rem;
   border-radius: var(--radius);
   background: var(--secondary);
   break-inside: avoid;
 }
 
-figcaption { color: inherit }
+figcaption { display: grid; margin: 0; color: inherit; overflow-wrap: anywhere }
+ul, .fit { grid-column: 1 / -1 }
 ul { display: grid; gap: 0.15rem; margin: 0; padding: 0; list-style: none }
 li { display: flex; align-items: center; gap: 0.5rem; margin: 0 }
 .number { white-space: nowrap }

@@ -9,7 +9,9 @@ const barrel_width = 180.0
 // `calls` has a forecast for each of the load's tanks.
 pub view LoadCard(load: Load, number: Int, calls: [Forecast]) {
   <figure class="load">
-    <figcaption><strong>"Load {number}: {load.truck.name}"</strong></figcaption>
+    <figcaption>
+      <small class="muted">"Load {number}"</small><strong>{load.truck.name}</strong>
+    </figcaption>
     <TruckDrawing capacity={load.truck.capacity} bands={load.stops.map(stop => Int(stop.liters))}/>
     <ul>
       for i, stop in load.stops key i {
@@ -20,7 +22,7 @@ pub view LoadCard(load: Load, number: Int, calls: [Forecast]) {
         </li>
       }
     </ul>
-    <small class="muted">
+    <small class="fit muted">
       "{load.liters().with_commas()} of {words.liters(load.truck.capacity)} · "
       "{load.stops.map(stop => stop.hose).max() else 0} of {load.truck.hose} m of hose"
     </small>

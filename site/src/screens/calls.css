@@ -1,4 +1,4 @@
-.overview, .round { display: grid; grid-template-columns: minmax(0, 1fr) 19rem; gap: 0.5rem 1.5rem }
+.overview, .round { display: grid; grid-template-columns: minmax(0, 1fr) 20rem; gap: 0.5rem 1.5rem }
 
 .next {
   --gauge-size: 1.35rem;
@@ -31,7 +31,7 @@
 .round h2 { grid-column: 1 / -1 }
 .round h2 small { margin-inline-start: 0.4rem; font-size: 0.9rem; font-weight: 400 }
 .calls { margin: 0; padding: 0; list-style: none }
-.loads { display: grid; grid-template-columns: repeat(auto-fit, minmax(14rem, 1fr)); gap: 0.75rem }
+.loads { display: grid; grid-template-columns: repeat(auto-fit, minmax(min(17rem, 100%), 1fr)); gap: 0.75rem }
 
 @media screen and (max-width: 56rem) {
   .overview, .round { grid-template-columns: minmax(0, 1fr) }
@@ -48,5 +48,5 @@
 
 @media print {
   .overview { display: none }
-  .round { grid-template-columns: minmax(0, 1fr) 15rem }
+  .round { grid-template-columns: minmax(0, 1fr) 17rem }
 }

@@ -31,8 +31,8 @@ test "calls are grouped by neighborhood, and each says what its estimate rests o
 test "each load names its truck and tanks, and is drawn to scale" {
   tab = open_with(small_book(), "/")
   expect tab.texts(css(".load")) == [
-    "Load 1: Small Cheikh 2,500 L 2,500 of 4,000 L · 40 of 40 m of hose",
-    "Load 1: Big Binta 3,000 L Awa 3,500 L 6,500 of 8,000 L · 10 of 20 m of hose",
+    "Load 1 Small Cheikh 2,500 L 2,500 of 4,000 L · 40 of 40 m of hose",
+    "Load 1 Big Binta 3,000 L Awa 3,500 L 6,500 of 8,000 L · 10 of 20 m of hose",
   ]
 
   // The barrel is 180 wide and begins at 6.

@@ -16,7 +16,7 @@ test "each truck shows how many tanks its hose reaches" {
 test "the loads are planned again when a truck goes off the road" {
   tab = open_with(small_book(), "/trucks")
   tab.click("Working: Big")
-  expect loads(tab) == ["Load 1: Small", "Load 1: Small", "Load 2: Small"]
+  expect loads(tab) == ["Load 1 Small", "Load 1 Small", "Load 2 Small"]
 }
 
 test "a new truck that's just big enough takes the load" {
@@ -29,7 +29,7 @@ test "a new truck that's just big enough takes the load" {
   expect tab.is_visible("Enter a capacity from 500 to 50,000 liters.")
   tab.type("Capacity in liters", "6500")
   tab.click("Save")
-  expect loads(tab) == ["Load 1: Small", "Load 1: Middle"]
+  expect loads(tab) == ["Load 1 Small", "Load 1 Middle"]
 }
 
 test "a shortened hose loses the tank that it no longer reaches" {
@@ -37,7 +37,7 @@ test "a shortened hose loses the tank that it no longer reaches" {
   tab.click("Change Small")
   tab.type("Hose in meters", "39")
   tab.click("Save")
-  expect loads(tab) == ["Load 1: Big"]
+  expect loads(tab) == ["Load 1 Big"]
 }
 
 test "a removed truck's visits stay in the book, and can still be corrected" {
