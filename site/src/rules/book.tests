@@ -38,10 +38,12 @@ test "a corrected visit replaces the old one" {
   expect book.save_visit(2, corrected, today) fails Refusal.gone
 }
 
-test "a tank keeps its visits when its description changes" {
+test "a tank keeps its visits and its booking when its description changes" {
   var book = small_book()
+  book.set_call(2, Call { day: today, answer: :booked })
   _ = book.save_tank(1, Tank { ..tank_with([]), id: 2, size: 5000 })
   expect book.tank(2).size == 5000 and book.tank(2).visits.size == 1
+  expect book.tank(2).answer(today) == :booked
 }
 
 test "a visit settles a booking, unless it's from before the call" {

@@ -20,6 +20,11 @@ test "two fills aren't enough, even if they cover both seasons" {
   expect estimate_in_yoff(seasoned_visits(40, 20)[..3], []).basis == :partly_own
 }
 
+test "three fills aren't enough if they were all in the rains" {
+  visits = List.filled_by(4, n => emptied("2026-{(7 + n).zero_pad(2)}-01", 2000))
+  expect estimate_in_yoff(visits, []).basis == :partly_own
+}
+
 test "with nothing measured anywhere, the rule of thumb is used and named" {
   found = estimate_in_yoff([], [Study(Tank { ..tank_with([]), id: 2 }, "yoff")])
   expect found.basis == :rule_of_thumb

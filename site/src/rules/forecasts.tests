@@ -1,3 +1,4 @@
+import ../books { customer }
 import ./example
 import ./samples { date, days_after, emptied, partly_emptied, seasoned_visits, tank_with }
 import ./tanks { Visit }
@@ -18,6 +19,13 @@ test "a partial emptying puts the date off only by what it took" {
   found = forecast(seasoned_visits(40, 20) + [partly_emptied("2027-02-20", 400)], "2027-02-20")
   expect found.outlook?.liters == 600
   expect found.outlook?.full_on == date("2027-07-21")
+}
+
+test "a new tank borrows from its own neighborhood, however that's spelled" {
+  homes = [("Yoff", 10), ("Yoff", 20), ("Yoff", 30), ("Médina", 40), ("medina", 50)]
+  measured = homes.map(((area, id)) => customer(id, "", area, 4000, 10, seasoned_visits(40, 20)))
+  saved = Book { customers: [customer(60, "", "MEDINA", 4000, 10, [])] + measured }
+  expect of(saved, date("2027-03-01"))[0].estimate.lenders == [41, 51, 11]
 }
 
 test "a tank with no visits has no outlook" {

@@ -1,5 +1,7 @@
-import test_tabs { BrowserTab, css, role, wait }
+import test_tabs { BrowserTab, css, open_tab, role, wait }
 import ../books { open_with, small_book }
+import ../rules/samples { emptied }
+import ../rules/tanks { Visit }
 
 with test_tabs
 
@@ -81,4 +83,41 @@ test "with nobody due, the list says so" {
   tab = open_with(saved, "/")
   tab.click("7 days")
   expect tab.is_visible(role(:heading, "Nobody to call"))
+}
+
+test "a load needs the hose of its farthest tank" {
+  var saved = small_book()
+  saved.customers[0].tanks[0].hose = 18
+  expect open_with(saved, "/").texts(css("[aria-label=Yoff] .fit"))
+    == ["6,500 of 8,000 L · 18 of 20 m of hose"]
+}
+
+test "a tank turns amber in its last week, and red on the day that it's full" {
+  // These two are full today and tomorrow, Binta in 7 days and Awa in 11.
+  var saved = small_book()
+  saved.customers[2].tanks[0].size = 2950
+  saved.customers[3].tanks[0].size = 4800
+  tab = open_with(saved, "/")
+  expect tab.texts(css(".round strong.full")) == ["Full today"]
+  expect tab.texts(css(".round strong.soon")) == ["Full tomorrow", "Full in 7 days"]
+  expect tab.texts(css(".round .gauge.calm")) == ["84%"]
+}
+
+test "in the rains the page says so, and counts at the wet rate" {
+  // Awa's tank is emptied on July 1, and takes 35 days at 100 liters.
+  var saved = small_book()
+  saved.customers.truncate(1)
+  saved.customers[0].tanks[0].visits.push(Visit {
+    ..emptied("2027-07-01", 1),
+    id: 99,
+    truck: none,
+    liters: none,
+  })
+
+  open_with(saved, "/").close()
+  wait(24h * 122)
+  tab = open_tab("/")
+  expect tab.is_visible("Thursday, July 1, 2027 · wet season")
+  tab.click("Customers")
+  expect tab.is_visible("Full around Aug 5")
 }

@@ -16,6 +16,10 @@ test "each truck shows how many tanks its hose reaches" {
 test "the loads are planned again when a truck goes off the road" {
   tab = open_with(small_book(), "/trucks")
   tab.click("Working: Big")
+
+  // Saving its details doesn't put it back on the road.
+  tab.click("Change Big")
+  tab.click("Save")
   expect loads(tab) == ["Load 1 Small", "Load 1 Small", "Load 2 Small"]
 }
 
