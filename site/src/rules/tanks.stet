@@ -44,12 +44,25 @@ pub data Tank {
 // takes several trips in one day, the trip that leaves the tank empty is the last.
 pub fn Tank.history(self) -> List<Visit> {
   claim is_permutation(result, @visits)
+  claim every j, later in result {
+    every earlier in result[..j] {
+      earlier.day < later.day
+        or earlier.day == later.day and (later.is_left_empty or not earlier.is_left_empty)
+    }
+  }
 
   @visits.sorted_by(visit => (visit.day.day_number(), visit.is_left_empty))
 }
 
 // The answer to the last call, unless that has lapsed.
 pub fn Tank.answer(self, today: Date) -> Answer? {
+  // It's what the customer said, and nothing stands for more than a week.
+  claim if result is some(answer) {
+    @last_call is some(call)
+      and call.answer == answer
+      and 0 <= time.days_between(call.day, today) < 7
+  }
+
   call = try @last_call
   if 0 <= time.days_between(call.day, today) < call.answer.days { call.answer } else { none }
 }
