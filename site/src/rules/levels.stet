@@ -62,10 +62,19 @@ pub fn after_visits(tank: Tank, rates: Rates) -> List<Level> {
 
 // The first day on which the tank is full, or the calendar's last if it isn't full by then.
 pub fn Level.full_on(self, size: TankSize, rates: Rates) -> Date {
+  claim is_first_full_day(result, self, size, rates)
+
   // A tank gains at least a liter a day, so it's full after `size` days.
   var low: time.DayNumber = @day.day_number()
   var high: time.DayNumber = min(low + size, last_day_number)
+  proof time.date_round_trip_from_day(high)
   while low < high {
+    invariant @day.day_number() <= low <= high
+    invariant high == last_day_number
+      or @liters + rates.inflow(@day, Date.from_day_number(high)) >= size
+    invariant low == @day.day_number()
+      or @liters + rates.inflow(@day, Date.from_day_number(low - 1)) < size
+
     middle = low + (high - low) / 2
     if @on(Date.from_day_number(middle), size, rates) == size {
       high = middle
@@ -74,5 +83,23 @@ pub fn Level.full_on(self, size: TankSize, rates: Rates) -> Date {
     }
   }
 
+  prove every day: Date {
+    if @day.day_number() <= day.day_number() < low { @liters + rates.inflow(@day, day) < size }
+  } by {
+    seasons.stretches_add_up(rates, @day, day, Date.from_day_number(low - 1))
+  }
+
   Date.from_day_number(low)
+}
+
+// What was left, with what has flowed in since, fills the tank on `full_on` and on no earlier day.
+pub spec fn is_first_full_day(full_on: Date, start: Level, size: TankSize, rates: Rates) -> Bool {
+  time.days_between(start.day, full_on) >= 0
+    and (start.liters + rates.inflow(start.day, full_on) >= size
+      or full_on.day_number() == last_day_number)
+    and every day: Date {
+      if time.days_between(start.day, day) >= 0 and time.days_between(day, full_on) > 0 {
+        start.liters + rates.inflow(start.day, day) < size
+      }
+    }
 }

@@ -12,6 +12,8 @@ pub const max_rate = 100_000
 pub type Season = wet | dry
 
 pub fn Season.on(day: Date) -> Season {
+  claim (result == :wet) == (day.month is 7..=10)
+
   if first_wet_month <= day.month <= last_wet_month { :wet } else { :dry }
 }
 
@@ -47,6 +49,26 @@ pub type Rate = Int where 1 <= it <= max_rate
 pub data Rates { wet: Rate, dry: Rate }
 
 pub fn Rates.inflow(self, from: Date, to: Date) -> Size {
+  claim never panics
+  claim (result == 0) == (time.days_between(from, to) <= 0)
+  claim result >= time.days_between(from, to)
+
   days = Days.between(from, to)
   days.wet * @wet + days.dry * @dry
+}
+
+// This and the next say that the inflow is what a count of the days, one by one, would give.
+pub proof fn a_day_brings_its_seasons_rate(rates: Rates, day: Date, next: Date) {
+  require time.days_between(day, next) == 1
+  claim Days.between(day, next).wet == (if Season.on(day) == :wet { 1 } else { 0 })
+  claim rates.inflow(day, next) == (if Season.on(day) == :wet { rates.wet } else { rates.dry })
+
+  time.epoch_day_is_monotonic(day, next)
+  time.year_length(day.year)
+}
+
+pub proof fn stretches_add_up(rates: Rates, from: Date, middle: Date, to: Date) {
+  require time.days_between(from, middle) >= 0 and time.days_between(middle, to) >= 0
+  claim Days.between(from, to).wet == Days.between(from, middle).wet + Days.between(middle, to).wet
+  claim rates.inflow(from, to) == rates.inflow(from, middle) + rates.inflow(middle, to)
 }
