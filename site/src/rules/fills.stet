@@ -41,13 +41,9 @@ fn recent(fills: [Fill]) -> List<Fill> {
 }
 
 spec fn is_empty_to_empty(tank: Tank, fill: Fill) -> Bool {
-  was_left_empty(tank, fill.from)
-    and was_left_empty(tank, fill.to)
+  tank.was_left_empty(fill.from)
+    and tank.was_left_empty(fill.to)
     and fill.liters == visits_between(tank, fill.from, fill.to).sum(visit => visit.liters else 0)
-}
-
-spec fn was_left_empty(tank: Tank, day: Date) -> Bool {
-  any visit in tank.visits { visit.is_left_empty and visit.day == day }
 }
 
 fn visits_between(tank: Tank, after: Date, through: Date) -> List<Visit> {

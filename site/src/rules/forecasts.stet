@@ -19,10 +19,13 @@ pub data Forecast {
 }
 
 pub fn of(saved: Book, today: Date) -> List<Forecast> {
-  // Every tank has a forecast, which is made from that tank's own visits.
+  // Every tank has one forecast, which is made from that tank's own visits.
+  claim result.map(it => it.tank) == saved.customers.flat_map(customer => customer.tanks)
   claim every customer in saved.customers {
     every tank in customer.tanks {
-      any it in result { it.tank == tank and it.contact == customer.contact }
+      any it in result {
+        it.tank == tank and it.contact == customer.contact and it.customer_id == customer.id
+      }
     }
   }
 
@@ -54,8 +57,29 @@ fn outlook_of(tank: Tank, estimate: Estimate, today: Date) -> Outlook? {
     visit.is_left_empty or outlook.liters > 0
   }
 
-  after_visits = levels.after_visits(tank, estimate.rates)
-  last = try after_visits.last()
+  // The level and the date both go on from what the latest visit left in the tank.
+  claim if result is some(outlook) {
+    outlook.last == levels.latest(tank, estimate.rates)
+      and outlook.liters
+        == min(outlook.last.liters + estimate.rates.inflow(outlook.last.day, today), tank.size)
+      and levels.is_first_full_day(outlook.full_on, outlook.last, tank.size, estimate.rates)
+  }
+
+  // Since the tank was last left empty, no liter is forgotten unless it was pumped out or spilled.
+  // So the level that's shown isn't too low, and the date isn't too late.
+  claim every from: Date {
+    if result is some(outlook) and levels.is_never_emptied_after(from, tank.visits) {
+      outlook.liters >= min(least_on(today, from, outlook.last.day, tank, estimate), tank.size)
+        and every day: Date {
+          if day >= outlook.last.day
+              and least_on(day, from, outlook.last.day, tank, estimate) >= tank.size {
+            outlook.full_on <= day
+          }
+        }
+    }
+  }
+
+  last = try levels.latest(tank, estimate.rates)
   Outlook {
     last,
     liters: last.on(today, tank.size, estimate.rates),
@@ -63,8 +87,21 @@ fn outlook_of(tank: Tank, estimate: Estimate, today: Date) -> Outlook? {
   }
 }
 
+// The least that can have gathered by `day`, counting from `from` through the latest visit.
+spec fn least_on(day: Date, from: Date, last_visit: Date, tank: Tank, estimate: Estimate) -> Int {
+  levels.least_left(from, last_visit, tank.visits, tank.size, estimate.rates)
+    + estimate.rates.inflow(last_visit, day)
+}
+
 // It's rounded down, so that 100 means full, but only an empty tank gets 0.
 pub fn Forecast.percent_full(self) -> Int? {
+  claim (result is none) == (@outlook is none)
+  claim if result is some(percent) and @outlook is some(outlook) {
+    (percent == 0) == (outlook.liters == 0)
+      and (percent >= 100) == (outlook.liters >= @tank.size)
+      and (percent * @tank.size - outlook.liters * 100).abs() < @tank.size
+  }
+
   liters = (try @outlook).liters
   if liters == 0 { 0 } else { max(1, liters * 100 / @tank.size) }
 }

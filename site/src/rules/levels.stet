@@ -51,6 +51,21 @@ pub fn after_visits(tank: Tank, rates: Rates) -> List<Level> {
         >= result[i - 1].on(history[i].day, tank.size, rates) - (history[i].liters else 0)
   }
 
+  // That goes for a first visit too, and the level never falls below a tenth of the tank.
+  claim if history.first() is some(first) and not first.is_left_empty {
+    result[0].liters >= tank.size - (first.liters else 0)
+  }
+
+  claim every i, level in result {
+    history[i].is_left_empty or tank.size / 10 <= level.liters <= tank.size
+  }
+
+  // Otherwise it gets credit for all that it took, so the rule isn't kept by always saying "full".
+  claim every i in 1..result.size {
+    rest = result[i - 1].on(history[i].day, tank.size, rates) - (history[i].liters else 0)
+    history[i].is_left_empty or rest < tank.size / 10 or result[i].liters == rest
+  }
+
   var levels = List<Level>()
   for visit in tank.history() {
     expected = levels.last()?.on(visit.day, tank.size, rates) else tank.size
@@ -58,6 +73,85 @@ pub fn after_visits(tank: Tank, rates: Rates) -> List<Level> {
   }
 
   levels
+}
+
+// The level after the latest visit, if there has been one.
+pub fn latest(tank: Tank, rates: Rates) -> Level? {
+  claim result == after_visits(tank, rates).last()
+  claim (result is none) == tank.visits.is_empty()
+  claim if result is some(last) {
+    any visit in tank.visits { visit.day == last.day }
+      and every visit in tank.visits { visit.day <= last.day }
+  }
+
+  // It's zero just when the tank was left empty on that day.
+  claim if result is some(last) { (last.liters == 0) == tank.was_left_empty(last.day) }
+
+  // However many partial emptyings there have been, they make no more room than they took.
+  claim every from: Date {
+    if result is some(last) and is_never_emptied_after(from, tank.visits) {
+      last.liters >= least_left(from, last.day, tank.visits, tank.size, rates)
+    }
+  }
+
+  levels = after_visits(tank, rates)
+  prove every from: Date {
+    if levels.last() is some(last) and is_never_emptied_after(from, tank.history()) {
+      last.liters >= least_left(from, last.day, tank.history(), tank.size, rates)
+    }
+  } by {
+    nothing_is_forgotten(from, tank.history(), levels, tank.size, rates, levels.size - 1)
+  }
+
+  levels.last()
+}
+
+pub spec fn is_never_emptied_after(from: Date, visits: [Visit]) -> Bool {
+  every visit in visits { not (visit.is_left_empty and visit.day > from) }
+}
+
+// What flowed in between two days, up to the brim, less all that was pumped out after the first.
+pub spec fn least_left(from: Date, to: Date, visits: [Visit], size: TankSize, rates: Rates) -> Int {
+  min(rates.inflow(from, to), size)
+    - visits.sum(it => if it.day > from { it.liters else 0 } else { 0 })
+}
+
+// Goes through the visits up to `at`, given what `after_visits` claims of each one.
+proof fn nothing_is_forgotten(
+  from: Date,
+  history: [Visit],
+  levels: [Level],
+  size: TankSize,
+  rates: Rates,
+  at: Int,
+) {
+  require 0 <= at < levels.size and levels.size == history.size
+  require is_never_emptied_after(from, history)
+  require every i, level in levels { level.day == history[i].day }
+  require every i in 1..history.size { history[i - 1].day <= history[i].day }
+  require history[0].is_left_empty or levels[0].liters >= size - (history[0].liters else 0)
+  require every i in 1..levels.size {
+    history[i].is_left_empty
+      or levels[i].liters
+        >= levels[i - 1].on(history[i].day, size, rates) - (history[i].liters else 0)
+  }
+
+  claim levels[at].liters >= least_left(from, levels[at].day, history[..at + 1], size, rates)
+
+  time.epoch_day_is_monotonic(from, history[at].day)
+  if at > 0 {
+    (before, day) = (history[at - 1].day, history[at].day)
+    nothing_is_forgotten(from, history, levels, size, rates, at - 1)
+    time.epoch_day_is_monotonic(day, before)
+    time.epoch_day_is_monotonic(from, before)
+    if day > from {
+      if before > from {
+        seasons.stretches_add_up(rates, from, before, day)
+      } else {
+        seasons.stretches_add_up(rates, before, from, day)
+      }
+    }
+  }
 }
 
 // The first day on which the tank is full, or the calendar's last if it isn't full by then.

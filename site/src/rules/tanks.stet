@@ -54,6 +54,10 @@ pub fn Tank.history(self) -> List<Visit> {
   @visits.sorted_by(visit => (visit.day.day_number(), visit.is_left_empty))
 }
 
+pub spec fn Tank.was_left_empty(self, day: Date) -> Bool {
+  any visit in @visits { visit.is_left_empty and visit.day == day }
+}
+
 // The answer to the last call, unless that has lapsed.
 pub fn Tank.answer(self, today: Date) -> Answer? {
   // It's what the customer said, and nothing stands for more than a week.
