@@ -19,6 +19,8 @@ pub fn Load.liters(self) -> Int { @stops.sum(stop => Int(stop.liters)) }
 fn Load.of(take stops: List<Stop>, fleet: [Truck]) -> Load? {
   require not stops.is_empty()
   claim if result is some(load) { load.stops == stops and fleet.has(load.truck) }
+  claim if result is some(load) { has_smallest_truck(load, fleet) }
+  claim (result is none) == every truck in fleet { not can_take(truck, stops) }
 
   liters = stops.sum(stop => Int(stop.liters))
   able = fleet.filter(it => liters <= it.capacity and stops.all(stop => it.can_reach(stop.hose)))
@@ -34,6 +36,10 @@ pub fn plan(tanks: [Tank], fleet: [Truck]) -> List<Load> {
 
   // Each tank that a truck can reach is planned for exactly its size, and no other is planned.
   claim every id: Int { planned_for(id, result) == wanted_for(id, tanks, fleet) }
+
+  // Small jobs are paired, and no truck is larger than it has to be.
+  claim are_all_needed(result, fleet)
+  claim every load in result { has_smallest_truck(load, fleet) }
 
   pack(stops_at(tanks, fleet), fleet)
 }
@@ -81,12 +87,24 @@ fn pack(stops: [Stop], fleet: [Truck]) -> List<Load> {
   }
 
   claim every id: Int { planned_for(id, result) == taken_from(id, stops) }
+  claim are_all_needed(result, fleet)
+  claim every load in result { has_smallest_truck(load, fleet) }
 
   var loads = List<Load>()
   for i, stop in stops {
     invariant every id: Int { planned_for(id, loads) == taken_from(id, stops[..i]) }
+    invariant are_all_needed(loads, fleet)
 
     if find_room(stop, loads, fleet) is some((place, shared)) {
+      spec ours = loads[place].stops
+      prove every other in loads {
+        (could_share(ours, other.stops, fleet) or not could_share(shared.stops, other.stops, fleet))
+          and (could_share(other.stops, ours, fleet)
+            or not could_share(other.stops, shared.stops, fleet))
+      } by {
+        another_stop_makes_no_room(ours, other.stops, stop, fleet)
+      }
+
       loads[place] = shared
     } else {
       loads.push(Load.of([stop], fleet) else panic("each stop is cut to fit a truck"))
@@ -97,11 +115,44 @@ fn pack(stops: [Stop], fleet: [Truck]) -> List<Load> {
 }
 
 fn find_room(stop: Stop, loads: [Load], fleet: [Truck]) -> (Size, Load)? {
+  claim if result is none {
+    every load in loads { not could_share(load.stops, [stop], fleet) }
+  }
+
   for place, load in loads {
     if Load.of(load.stops + [stop], fleet) is some(shared) { return (place, shared) }
   }
 
   none
+}
+
+spec fn can_take(truck: Truck, stops: [Stop]) -> Bool {
+  truck.is_working
+    and stops.sum(stop => Int(stop.liters)) <= truck.capacity
+    and every stop in stops { stop.hose <= truck.hose }
+}
+
+spec fn has_smallest_truck(load: Load, fleet: [Truck]) -> Bool {
+  every truck in fleet {
+    not can_take(truck, load.stops) or load.truck.capacity <= truck.capacity
+  }
+}
+
+// No two loads could have been one.
+spec fn are_all_needed(loads: [Load], fleet: [Truck]) -> Bool {
+  every j, later in loads {
+    every earlier in loads[..j] { not could_share(earlier.stops, later.stops, fleet) }
+  }
+}
+
+spec fn could_share(ours: [Stop], theirs: [Stop], fleet: [Truck]) -> Bool {
+  opaque
+  any truck in fleet { can_take(truck, ours + theirs) }
+}
+
+proof fn another_stop_makes_no_room(ours: [Stop], theirs: [Stop], stop: Stop, fleet: [Truck]) {
+  claim if not could_share(ours, theirs, fleet) { not could_share(ours + [stop], theirs, fleet) }
+  claim if not could_share(theirs, ours, fleet) { not could_share(theirs, ours + [stop], fleet) }
 }
 
 spec fn is_at_one_of(stop: Stop, tanks: [Tank]) -> Bool {
