@@ -1,7 +1,7 @@
 // A tank's filling rates, from its own fills where they're enough and from similar households where
 // they aren't. Each estimate carries what it rests on.
 import ./fills { Fill }
-import ./seasons { Rate, Rates }
+import ./seasons { Days, Rate, Rates }
 import ./tanks { Tank }
 
 // A history is thin until it has this many fills, with this many days in each season.
@@ -24,9 +24,18 @@ pub fn Study.new(take tank: Tank, area: Str) -> Study {
 }
 
 fn is_enough(found: [Fill]) -> Bool {
+  claim result == covers_both_seasons(found)
+
   found.size >= enough_fills
     and found.sum(fill => Int(fill.days().wet)) >= enough_days
     and found.sum(fill => Int(fill.days().dry)) >= enough_days
+}
+
+// The figures are README.md's, written out so that a slip in the constants is noticed.
+pub spec fn covers_both_seasons(found: [Fill]) -> Bool {
+  found.size >= 3
+    and found.sum(fill => Int(Days.between(fill.from, fill.to).wet)) >= 30
+    and found.sum(fill => Int(Days.between(fill.from, fill.to).dry)) >= 30
 }
 
 pub type Basis = own | partly_own | similar | rule_of_thumb
@@ -48,7 +57,7 @@ pub fn Study.estimate(self, book: [Study]) -> Estimate {
   claim result.fills == own
 
   // It says "own" just when the history is enough, and then no other tank has any part in it.
-  claim (result.basis == :own) == is_enough(own)
+  claim (result.basis == :own) == covers_both_seasons(own)
   claim if result.basis == :own {
     result.rates == fills.keep_up(fills.fit(own), @tank) and result.lenders.is_empty()
   }
@@ -58,6 +67,21 @@ pub fn Study.estimate(self, book: [Study]) -> Estimate {
   claim (result.basis is :own | :partly_own) == (result.is_raised or not own.is_empty())
   claim if result.basis == :similar { not result.lenders.is_empty() }
   claim if result.basis == :rule_of_thumb { result.lenders.is_empty() }
+
+  // A tank with no fill counts as partly its own only if its partial emptyings show something.
+  claim if result.is_raised {
+    any visit in @tank.visits { not visit.is_left_empty }
+  }
+
+  // It borrows from up to three similar tanks that were measured, and does so whenever it can.
+  claim result.lenders.size <= 3
+  claim every id in result.lenders {
+    any other in book { other.tank.id == id and can_lend(other, @tank) }
+  }
+
+  claim if result.basis != :own and result.lenders.is_empty() {
+    every other in book { not can_lend(other, @tank) }
+  }
 
   stands_alone = is_enough(@fills)
   lenders = if stands_alone { [] } else { @lenders_in(book) }
@@ -111,6 +135,15 @@ data Lender { id: Int, people: tanks.People, rates: Rates }
 // share a water table, and then those nearest in household size. Only what was measured is lent, so
 // a guess is never passed on.
 fn Study.lenders_in(self, book: [Study]) -> List<Lender> {
+  claim result.size <= 3
+  claim every lender in result {
+    any other in book { other.tank.id == lender.id and can_lend(other, @tank) }
+  }
+
+  claim if result.is_empty() {
+    every other in book { not can_lend(other, @tank) }
+  }
+
   var best = List<((Bool, Int), Lender)>()
   for other in book {
     rates = other.measured else continue
@@ -131,6 +164,13 @@ fn is_similar(tank: Tank, other: Tank) -> Bool {
     and other.kind == tank.kind
     and other.people <= 2 * tank.people
     and tank.people <= 2 * other.people
+}
+
+spec fn can_lend(other: Study, to: Tank) -> Bool {
+  other.tank.id != to.id
+    and not other.fills.is_empty()
+    and other.tank.kind == to.kind
+    and max(other.tank.people, to.people) <= 2 * min(other.tank.people, to.people)
 }
 
 // Scales each lender's rates to this household's size, and takes the middle one, so that one odd

@@ -10,6 +10,10 @@ fn estimate_in_yoff(visits: List<Visit>, others: List<Study>) -> Estimate {
   study.estimate([study] + others)
 }
 
+fn basis_after(days: [Str]) -> Basis {
+  estimate_in_yoff(days.map(day => emptied(day, 2000)), []).basis
+}
+
 test "a tank with enough history ignores its neighbors" {
   found = estimate_in_yoff(seasoned_visits(40, 20), [neighbor(2, "yoff", 10, 200, 100)])
   expect found.basis == :own and found.lenders.is_empty()
@@ -23,6 +27,15 @@ test "two fills aren't enough, even if they cover both seasons" {
 test "three fills aren't enough if they were all in the rains" {
   visits = List.filled_by(4, n => emptied("2026-{(7 + n).zero_pad(2)}-01", 2000))
   expect estimate_in_yoff(visits, []).basis == :partly_own
+}
+
+test "it takes 30 days of each season, to the day" {
+  (dry, wet) =
+    (["2026-01-01", "2026-03-01", "2026-05-01"], ["2026-07-01", "2026-08-01", "2026-09-01"])
+  expect basis_after(dry + ["2026-07-30"]) == :partly_own
+  expect basis_after(dry + ["2026-07-31"]) == :own
+  expect basis_after(wet + ["2026-11-30"]) == :partly_own
+  expect basis_after(wet + ["2026-12-01"]) == :own
 }
 
 test "with nothing measured anywhere, the rule of thumb is used and named" {

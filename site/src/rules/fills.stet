@@ -176,6 +176,7 @@ fn unfinished(tank: Tank) -> Fill? {
 // tank that's only ever partly emptied could overflow time after time, and teach the book nothing.
 pub fn keep_up(rates: Rates, tank: Tank) -> Rates {
   claim result.wet >= rates.wet and result.dry >= rates.dry
+  claim result == rates or any visit in tank.visits { not visit.is_left_empty }
 
   least = unfinished(tank) else return rates
   expected = rates.inflow(least.from, least.to)

@@ -33,6 +33,15 @@ pub fn of(saved: Book, today: Date) -> List<Forecast> {
     it.estimate.fills == fills.of(it.tank) and it.outlook == outlook_of(it.tank, it.estimate, today)
   }
 
+  // Its label is true of that tank, and "own" rates come from no other.
+  claim every it in result {
+    (it.estimate.basis == :own) == estimates.covers_both_seasons(it.estimate.fills)
+      and (it.estimate.fills.is_empty() or it.estimate.basis is :own | :partly_own)
+      and if it.estimate.basis == :own {
+        it.estimate.rates == fills.keep_up(fills.fit(it.estimate.fills), it.tank)
+      }
+  }
+
   studies = saved.customers.flat_map(customer => customer.tanks.map(tank => study(customer, tank)))
   saved.customers.flat_map(
     customer => customer.tanks.map(tank => for_tank(customer, tank, studies, today))

@@ -27,6 +27,7 @@ pub data Days { wet: Size, dry: Size }
 // Counts `from` but not `to`, so that stretches which meet add up. A stretch that runs backward has
 // no days.
 pub fn Days.between(from: Date, to: Date) -> Days {
+  claim never panics
   claim result.wet + result.dry == max(0, time.days_between(from, to))
 
   total = time.days_between(from, to)
