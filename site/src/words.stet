@@ -1,6 +1,7 @@
 // How the page puts amounts and dates into words.
 import locale
 import time { Date }
+import ./rules/book { Fault, Mistake }
 
 pub fn liters(amount: Int) -> Text { "{amount.with_commas()} L" }
 
@@ -20,4 +21,15 @@ pub fn when_full(full_on: Date, today: Date) -> Text {
     days if days <= 30 => "Full in {days} days"
     else => "Full around {date(full_on, today)}"
   }
+}
+
+pub fn mistake(found: Mistake) -> Text {
+  "The visit to {found.name} on {locale.date(found.day)} {what_is_wrong(found.fault)}"
+}
+
+table what_is_wrong(fault: Fault) -> Str {
+  :future_day      => "is in the future, unless this device's date is wrong."
+  :long_ago        => "is from before 2000."
+  :no_volume       => "was by your own truck, but has no liters."
+  :already_emptied => "leaves the tank empty a second time that day."
 }

@@ -40,13 +40,15 @@ pub fn confirm_removal(what: Str, visit_count: Int) -> Bool {
 pub fn explain(refusal: Refusal) -> CallError {
   match refusal {
     :gone => calls.invalid("This has been removed from the book, perhaps in another tab.")
-    :future_day => calls.invalid("A visit can't be in the future.", field: "day")
-    :no_volume => calls.invalid("Enter how many liters your truck removed.", field: "liters")
+    :faulty(:long_ago) => calls.invalid("A visit can't be from before 2000.", field: "day")
+    :faulty(:future_day) => calls.invalid("A visit can't be in the future.", field: "day")
+    :faulty(:no_volume) =>
+      calls.invalid("Enter how many liters your truck removed.", field: "liters")
     :more_than_tank(size) => calls.invalid(
       "This tank only holds {words.liters(size)}. If it's really larger, change its size first.",
       field: "liters",
     )
-    :already_emptied =>
+    :faulty(:already_emptied) =>
       calls.invalid("The book already has it left empty on that day.", field: "day")
   }
 }

@@ -1,7 +1,7 @@
 // Writing the book to a file, and reading one back without trusting it.
 import json { Json }
 import time { Date }
-import ./book { Book }
+import ./book { Book, Mistake }
 
 // Both fields are required, so that some other JSON file can't pass for an empty book.
 pub data Backup { made_on: Date, book: Book }
@@ -11,12 +11,19 @@ pub fn write(saved: Book, today: Date) -> Text {
   json.encode(Backup { made_on: today, book: saved })
 }
 
-pub fn read_file(text: Str) -> Backup? {
-  found = try json.try_decode<Backup>(text)
-  if has_sound_ids(found.book) { found } else { none }
+pub type Unusable = damaged | mistaken(Mistake)
+
+pub fn read_file(text: Str, today: Date) -> Backup fails Unusable {
+  claim if succeeds { result.book.has_sound_visits(today) }
+
+  found = json.try_decode<Backup>(text) else fail Unusable.damaged
+  if not has_sound_ids(found.book) { fail Unusable.damaged }
+  if found.book.first_mistake(today) is some(mistake) { fail Unusable.mistaken(mistake) }
+  found
 }
 
-// Reads the book as the browser keeps it.
+// Reads the book as the browser keeps it. A mistaken visit doesn't make that unreadable, or a clock
+// that was set back would shut the owner out.
 pub fn read_book(text: Str) -> Book? {
   found = try json.try_decode<Book>(text)
   if has_sound_ids(found) { found } else { none }

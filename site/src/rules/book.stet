@@ -19,8 +19,17 @@ pub data Book {
 
 pub Book is Json
 
+// Why a visit can't have happened as it's written down.
+pub type Fault = future_day | long_ago | no_volume | already_emptied
+
+// A visit with a fault, in a book that was restored or was kept while the clock was wrong.
+pub data Mistake { customer_id: Int, name: Text, day: Date, fault: Fault }
+
+// An earlier year is a slip of the finger.
+const first_year = 2000
+
 // `gone` means that the thing to change was removed meanwhile, as from another tab.
-pub type Refusal = gone | future_day | no_volume | more_than_tank(TankSize) | already_emptied
+pub type Refusal = gone | more_than_tank(TankSize) | faulty(Fault)
 
 // The id to give a tank, a visit or a truck that's to be added. It gets a real one as it's saved.
 pub const new_id = 0
@@ -93,6 +102,8 @@ pub fn Book.remove_tank(edit self, id: Int) {
 
 // Adds a visit, or corrects one.
 pub fn Book.save_visit(edit self, tank_id: Int, visit: Visit, today: Date) {
+  claim if succeeds { is_possible(visit, today) }
+
   check_visit(visit, @tank(tank_id), today)
   id = if visit.id == new_id { @take_id() } else { visit.id }
   edit tank = @tank(tank_id)
@@ -107,13 +118,77 @@ pub fn Book.save_visit(edit self, tank_id: Int, visit: Visit, today: Date) {
 }
 
 fn check_visit(visit: Visit, tank: Tank, today: Date) {
-  if visit.day > today { fail Refusal.future_day }
-  if visit.liters is none and visit.truck is not none { fail Refusal.no_volume }
+  spec is_second_emptying = any other in tank.visits {
+    other.id != visit.id and are_twins(visit, other)
+  }
+
+  claim succeeds
+    == (is_possible(visit, today) and (visit.liters else 0) <= tank.size and not is_second_emptying)
+
+  others = tank.visits.filter(other => other.id != visit.id)
+  if fault_in(visit, others, today) is some(fault) { fail Refusal.faulty(fault) }
   if (visit.liters else 0) > tank.size { fail Refusal.more_than_tank(tank.size) }
+}
+
+// `others` are visits to the same tank.
+fn fault_in(visit: Visit, others: [Visit], today: Date) -> Fault? {
+  claim (result is none)
+    == (is_possible(visit, today) and every other in others { not are_twins(visit, other) })
+
+  if visit.day > today { return :future_day }
+  if visit.day.year < first_year { return :long_ago }
+  if visit.liters is none and visit.truck is not none { return :no_volume }
 
   // This is most likely one visit written down twice, which would double the tank's rate.
-  same_day = tank.visits.filter(other => other.id != visit.id and other.day == visit.day)
-  if visit.is_left_empty and same_day.any(it => it.is_left_empty) { fail Refusal.already_emptied }
+  if visit.is_left_empty and others.any(it => it.is_left_empty and it.day == visit.day) {
+    return :already_emptied
+  }
+
+  none
+}
+
+// Gives every visit the checks that a typed one gets, apart from the tank's size. That may have
+// been changed since, and a book with a tank that's been made smaller has to be restorable.
+pub fn Book.first_mistake(self, today: Date) -> Mistake? {
+  claim (result is none) == @has_sound_visits(today)
+
+  for customer in @customers {
+    for tank in customer.tanks {
+      for i, visit in tank.visits {
+        fault = fault_in(visit, tank.visits[..i], today) else continue
+        return Mistake {
+          customer_id: customer.id,
+          name: customer.contact.name,
+          day: visit.day,
+          fault,
+        }
+      }
+    }
+  }
+
+  none
+}
+
+pub spec fn Book.has_sound_visits(self, today: Date) -> Bool {
+  every customer in @customers {
+    every tank in customer.tanks {
+      every i, visit in tank.visits {
+        is_possible(visit, today)
+          and every other in tank.visits[..i] { not are_twins(visit, other) }
+      }
+    }
+  }
+}
+
+spec fn is_possible(visit: Visit, today: Date) -> Bool {
+  visit.day.year >= 2000
+    and visit.day <= today
+    and (visit.truck is none or visit.liters is not none)
+}
+
+// Both left the tank empty, on the same day.
+spec fn are_twins(visit: Visit, other: Visit) -> Bool {
+  visit.is_left_empty and other.is_left_empty and visit.day == other.day
 }
 
 pub fn Book.remove_visit(edit self, tank_id: Int, id: Int) {

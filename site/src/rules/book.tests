@@ -14,13 +14,16 @@ fn small_book() -> Book {
 
 test "a visit that can't be right is refused, and changes nothing" {
   var book = small_book()
-  expect book.save_visit(2, emptied("2027-01-09", 100), today) fails Refusal.future_day
+  expect book.save_visit(2, emptied("2027-01-09", 100), today) fails Refusal.faulty(:future_day)
   expect book.save_visit(2, emptied("2027-01-08", 4001), today) fails Refusal.more_than_tank(4000)
-  expect book.save_visit(2, emptied("2026-06-01", 3000), today) fails Refusal.already_emptied
+  expect book.save_visit(2, emptied("2026-06-01", 3000), today) fails Refusal.faulty(
+    :already_emptied
+  )
+  expect book.save_visit(2, emptied("1999-12-31", 100), today) fails Refusal.faulty(:long_ago)
   expect book.save_visit(9, emptied("2027-01-08", 100), today) fails Refusal.gone
 
   unmeasured = Visit { ..emptied("2027-01-08", 1), liters: none }
-  expect book.save_visit(2, unmeasured, today) fails Refusal.no_volume
+  expect book.save_visit(2, unmeasured, today) fails Refusal.faulty(:no_volume)
   expect book == small_book()
 
   book.save_visit(2, Visit { ..unmeasured, truck: none }, today)

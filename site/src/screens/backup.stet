@@ -6,8 +6,9 @@ import uploads
 import widgets/dialog
 import ../layout { Layout }
 import ../parts/notices
-import ../rules/backup { Backup }
+import ../rules/backup { Backup, Unusable }
 import ../store
+import ../words
 
 fn download() {
   Files.download(File([backup.write(store.book, store.today)], "septic-round-{store.today}.json"))
@@ -26,14 +27,19 @@ fn confirm_restore(found: Backup) -> Bool {
 }
 
 pub view BackupScreen() at "/backup" in Layout {
-  var is_refused = false
+  var refusal: Unusable? = none
   var opened: Backup? = none
 
   action open_file(file: File) {
     restart if running
 
-    @opened = backup.read_file(await Files.read_text(file) else "")
-    @is_refused = @opened is none
+    text = await Files.read_text(file) else ""
+    @opened = none
+    @refusal = none
+    @opened = backup.read_file(text, store.today) catch why {
+      @refusal = why
+      return
+    }
   }
 
   task ask_to_restore {
@@ -82,9 +88,13 @@ pub view BackupScreen() at "/backup" in Layout {
       </button>
     </article>
   </div>
-  if @is_refused {
+  if @refusal is some(why) {
     <p class="alert danger" role="alert">
-      "That file isn't a Septic Round backup, or it's damaged. Nothing was changed."
+      match why {
+        :damaged => "That file isn't a Septic Round backup, or it's damaged."
+        :mistaken(found) => "That backup can't be used. {words.mistake(found)}"
+      }
+      " Nothing was changed."
     </p>
   }
 }

@@ -1,5 +1,6 @@
 import test_tabs { BrowserTab, css, open_tab, role }
 import ../books { open_with, small_book }
+import ../rules/samples { date }
 
 with test_tabs
 
@@ -37,6 +38,25 @@ test "a file that isn't a backup changes nothing" {
   tab = open_with(small_book(), "/backup")
   open_file(tab, `{"customers": []}`)
   expect tab.has_text(role(:alert), "isn't a Septic Round backup")
+  expect customer_count(tab) == ["5 customers, 5 tanks"]
+}
+
+test "a backup with a visit that can't be right changes nothing, and the page says which" {
+  tab = open_tab("/backup")
+  good = backup.write(small_book(), date("2027-03-01"))
+  open_file(tab, good.replace("2027-02-01", "2028-02-01"))
+  expect tab.texts(role(:alert)) == [
+    "That backup can't be used. The visit to Binta on Feb 1, 2028 is in the future, "
+      + "unless this device's date is wrong. Nothing was changed.",
+  ]
+
+  open_file(tab, good.replace("2026-11-01", "2026-07-01"))
+  expect tab.has_text(role(:alert), "Awa on Jul 1, 2026 leaves the tank empty a second time")
+  expect tab.count(css("dialog")) == 0 and tab.is_disabled("Undo")
+
+  open_file(tab, good)
+  tab.click("Replace")
+  expect tab.count(role(:alert)) == 0
   expect customer_count(tab) == ["5 customers, 5 tanks"]
 }
 
