@@ -32,6 +32,7 @@ pub live is_unreadable = @slot.is_unreadable
 pub live has_save_failed = @slot.has_failed
 pub live can_undo = @history.can_undo()
 pub live book = @slot.value
+pub live mistake = @book.first_mistake(@today)
 pub live all_forecasts = forecasts.of(@book, @today)
 
 // Every change goes through here, so that it's saved, announced and can be undone.

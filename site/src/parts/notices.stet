@@ -1,9 +1,10 @@
-// What has to be said on every screen: that the book is only an example, or that it isn't safe.
+// What has to be said on every screen: that the book is only an example, or isn't safe or right.
 import browser
 import router
 import widgets/dialog
 import ../rules/book { Book }
 import ../store
+import ../words
 
 pub action start_own_book() {
   skip if running
@@ -36,6 +37,14 @@ pub view Notices() {
     <div class="notice problem" role="alert">
       <p>"This browser couldn't save the book. Download a backup before you close the page."</p>
       <a class="button" href="/backup">"Go to Backup"</a>
+    </div>
+  }
+  if store.mistake is some(found) {
+    <div class="notice problem" role="alert">
+      <p>
+        "{words.mistake(found)} Until that's put right, the estimate may be off, and a backup won't restore."
+      </p>
+      <a class="button" href="/customers/{found.customer_id}">"Go to the visits"</a>
     </div>
   }
   if store.book.is_example {
