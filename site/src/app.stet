@@ -2,6 +2,7 @@
 // store.stet, and each screen has a file in screens/.
 import calls { CallError }
 import site
+import widgets/dialog
 import ./layout { Layout }
 import ./screens/backup
 import ./screens/calls as calls_screen
@@ -9,6 +10,10 @@ import ./screens/customer
 import ./screens/customers
 import ./screens/help
 import ./screens/trucks
+import ./store
+
+// No screen erases the book, or puts a backup in its place, without asking first.
+claim before store.replace_book(_, _) { dialog.confirm returned true }
 
 // It's used from the cab of a truck, so it opens with no signal, and can go on a home screen.
 const config = site.Config {

@@ -30,6 +30,18 @@ test "the help explains each of the labels that an estimate can have" {
     == ["Own history", "Partly own history", "Similar households", "Rule of thumb"]
 }
 
+test "on every screen, each tank's level has a label beside it that says what it rests on" {
+  // One household is set aside, so that those rows are looked at too.
+  tab = open_tab("/")
+  tab.click(css(".next button", text: "Not yet"))
+  expect tab.count(css(".aside")) == 2
+  for address in ["/", "/customers", "/customers/200"] {
+    tab.visit(address)
+    expect tab.count(css(".gauge")) > 0
+    expect tab.count(css(".when-full .basis")) == tab.count(css(".gauge"))
+  }
+}
+
 test "an unknown address leads back to the call list" {
   tab = open_tab("/nowhere")
   tab.click("Go to the call list")
