@@ -72,3 +72,9 @@ test "a tank that was made smaller than its old visits doesn't spoil the backup"
   _ = saved.save_tank(20, tanks.Tank { ..saved.customers[1].tanks[0], size: 2000 })
   expect read_file(write(saved, today), today).book == saved
 }
+
+test "the browser's own copy is unreadable if two things share an id, but not for a wrong date" {
+  expect read_book(json.encode(small_book()).replace(`"id":21`, `"id":11`)) is none
+  early = with_visit_to_binta(emptied("2028-03-01", 100))
+  expect read_book(json.encode(early)) == early
+}

@@ -62,3 +62,13 @@ test "a neighborhood is the same whatever its case, accents and spaces" {
   expect area_of(" Médina ") == area_of("MEDINA")
   expect area_of("Médina") != area_of("Yoff")
 }
+
+test "a change to something that's gone is refused, and doesn't land on something else" {
+  var book = small_book()
+  expect book.set_contact(9, awa) fails Refusal.gone
+  expect book.save_tank(9, Tank { ..tank_with([]), id: new_id }) fails Refusal.gone
+  expect book.save_tank(1, Tank { ..tank_with([]), id: 9 }) fails Refusal.gone
+  expect book.set_call(9, Call { day: today, answer: :booked }) fails Refusal.gone
+  expect book.save_truck(Truck { id: 9, name: "Big", capacity: 8000, hose: 20 }) fails Refusal.gone
+  expect book == small_book()
+}
