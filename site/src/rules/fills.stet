@@ -53,7 +53,6 @@ fn all_of(tank: Tank) -> List<Fill> {
     every earlier in empties[..j] { earlier.day <= later.day }
   }
 
-  prove every visit in tank.visits { not visit.is_left_empty or empties.has(visit) }
   prove every visit in empties { tank.was_left_empty(visit.day) }
   var found = List<Fill>()
   for i in 1..empties.size {
@@ -61,7 +60,6 @@ fn all_of(tank: Tank) -> List<Fill> {
       is_empty_to_empty(tank, fill) and fill.to <= empties[i - 1].day
     }
 
-    invariant are_in_order(found)
     invariant every from: Date {
       every to: Date {
         if was_measured(tank, from, to) and to <= empties[i - 1].day {

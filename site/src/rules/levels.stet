@@ -96,11 +96,14 @@ pub fn latest(tank: Tank, rates: Rates) -> Level? {
 
   levels = after_visits(tank, rates)
   prove every from: Date {
-    if levels.last() is some(last) and is_never_emptied_after(from, tank.history()) {
-      last.liters >= least_left(from, last.day, tank.history(), tank.size, rates)
+    if levels.last() is some(last) and is_never_emptied_after(from, tank.visits) {
+      last.liters >= least_left(from, last.day, tank.visits, tank.size, rates)
     }
   } by {
     nothing_is_forgotten(from, tank.history(), levels, tank.size, rates, levels.size - 1)
+
+    // The order of the visits makes no difference to what they took.
+    prove taken_after(from, tank.history()) == taken_after(from, tank.visits)
   }
 
   levels.last()
@@ -112,8 +115,11 @@ pub spec fn is_never_emptied_after(from: Date, visits: [Visit]) -> Bool {
 
 // What flowed in between two days, up to the brim, less all that was pumped out after the first.
 pub spec fn least_left(from: Date, to: Date, visits: [Visit], size: TankSize, rates: Rates) -> Int {
-  min(rates.inflow(from, to), size)
-    - visits.sum(it => if it.day > from { it.liters else 0 } else { 0 })
+  min(rates.inflow(from, to), size) - taken_after(from, visits)
+}
+
+spec fn taken_after(from: Date, visits: [Visit]) -> Int {
+  visits.sum(it => if it.day > from { it.liters else 0 } else { 0 })
 }
 
 // Goes through the visits up to `at`, given what `after_visits` claims of each one.
@@ -138,12 +144,9 @@ proof fn nothing_is_forgotten(
 
   claim levels[at].liters >= least_left(from, levels[at].day, history[..at + 1], size, rates)
 
-  time.epoch_day_is_monotonic(from, history[at].day)
   if at > 0 {
     (before, day) = (history[at - 1].day, history[at].day)
     nothing_is_forgotten(from, history, levels, size, rates, at - 1)
-    time.epoch_day_is_monotonic(day, before)
-    time.epoch_day_is_monotonic(from, before)
     if day > from {
       if before > from {
         seasons.stretches_add_up(rates, from, before, day)
@@ -161,7 +164,6 @@ pub fn Level.full_on(self, size: TankSize, rates: Rates) -> Date {
   // A tank gains at least a liter a day, so it's full after `size` days.
   var low: time.DayNumber = @day.day_number()
   var high: time.DayNumber = min(low + size, last_day_number)
-  proof time.date_round_trip_from_day(high)
   while low < high {
     invariant @day.day_number() <= low <= high
     invariant high == last_day_number

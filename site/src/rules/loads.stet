@@ -93,9 +93,9 @@ fn pack(stops: [Stop], fleet: [Truck]) -> List<Load> {
   var loads = List<Load>()
   for i, stop in stops {
     invariant every id: Int { planned_for(id, loads) == taken_from(id, stops[..i]) }
-    invariant are_all_needed(loads, fleet)
 
     if find_room(stop, loads, fleet) is some((place, shared)) {
+      // A load that couldn't be paired with another still can't once it has grown.
       spec ours = loads[place].stops
       prove every other in loads {
         (could_share(ours, other.stops, fleet) or not could_share(shared.stops, other.stops, fleet))

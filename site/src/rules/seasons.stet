@@ -63,9 +63,6 @@ pub proof fn a_day_brings_its_seasons_rate(rates: Rates, day: Date, next: Date) 
   require time.days_between(day, next) == 1
   claim Days.between(day, next).wet == (if Season.on(day) == :wet { 1 } else { 0 })
   claim rates.inflow(day, next) == (if Season.on(day) == :wet { rates.wet } else { rates.dry })
-
-  time.epoch_day_is_monotonic(day, next)
-  time.year_length(day.year)
 }
 
 pub proof fn stretches_add_up(rates: Rates, from: Date, middle: Date, to: Date) {

@@ -24,9 +24,6 @@ pub fn points(tank: Tank, rates: Rates, from: Date, to: Date) -> List<Level> {
     prove start.day <= end
     line.push(start)
     for day in bends(start, end, tank, rates) + [end] {
-      invariant every point in line { point.liters > 0 or tank.was_left_empty(point.day) }
-
-      prove start.day <= day
       proof time.epoch_day_is_monotonic(start.day, day)
       line.push(Level { day, liters: start.on(day, tank.size, rates) })
     }
