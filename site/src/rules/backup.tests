@@ -1,7 +1,7 @@
 import ../books { small_book }
 import ./book { Fault }
 import ./example
-import ./samples { date, emptied, partly_emptied }
+import ./samples { date, days_after, emptied, partly_emptied }
 import ./tanks { Call, Visit }
 
 const today = date("2027-03-01")
@@ -77,4 +77,9 @@ test "the browser's own copy is unreadable if two things share an id, but not fo
   expect read_book(json.encode(small_book()).replace(`"id":21`, `"id":11`)) is none
   early = with_visit_to_binta(emptied("2028-03-01", 100))
   expect read_book(json.encode(early)) == early
+}
+
+test "on any day, the example passes the checks that a backup gets" (offset: u16) {
+  day = days_after(date("2020-01-01"), offset)
+  expect read_file(write(example.book_on(day), day), day) succeeds
 }

@@ -27,6 +27,12 @@ pub fn of(all: [Forecast], fleet: [Truck], today: Date, days_ahead: Size) -> Cal
   }
 
   claim every found in result.put_off { found.tank.answer(today) == :not_yet }
+  claim every found in all {
+    if found.tank.answer(today) == :booked {
+      any round in result.rounds { round.calls.has(found) }
+    }
+  }
+
   claim every found in all { found.outlook is not none or result.undated.has(found) }
   claim every round in result.rounds { is_planned(round, fleet) }
 
