@@ -28,6 +28,10 @@ The brief is silent on these, so they're guesses for the owner to correct.
   day for each person for a septic tank, 8 for a sealed tank and 1 for a pit, and half as much again
   in the rains. They don't come from any survey.
 - **Should it be in French?** The page is in English. Only the text message to a customer is French.
+- **Should one wrong visit stop a whole backup from being restored?** It does now. A backup from a phone
+  whose date was ahead can be restored by setting this device's date forward, and then corrected.
+- **May a tank be made smaller than a visit that's already recorded?** It may, since a tank can be
+  rebuilt. So a backup isn't refused for a visit that took more than the tank holds today.
 
 ## How it decides
 
@@ -44,44 +48,80 @@ The brief is silent on these, so they're guesses for the owner to correct.
   one neighborhood, and goes to the smallest working truck that can take it. A tank that's larger than
   the truck is split over loads. One that no hose reaches is still listed, with a warning.
 - "No answer" lasts for the day. "Booked" and "Not yet" lapse after a week, or when a visit is recorded.
-- A visit is refused if it's in the future, takes more than the tank holds, or leaves the tank empty
-  a second time in a day. It may be more than one truckload. For someone else's truck the liters can
-  be left blank, and then that fill isn't measured.
+- A visit is refused if it's in the future or before 2000, takes more than the tank holds, or leaves
+  the tank empty a second time in a day. It may be more than one truckload. For someone else's truck
+  the liters can be left blank, and then that fill isn't measured.
+- A backup's visits get the same checks, apart from the tank's size. If one fails, the page names it
+  and restores nothing. If the browser's own copy has such a visit, as after a wrong clock, the book
+  still opens and the visit still counts, but every screen warns of it until it's corrected.
 
 It can't see an emptying that nobody recorded, or what was lost to an overflow. Either makes a tank
 seem slower than it is.
 
 ## The rules, and what's proved
 
-The proofs are about the code in `site/src/rules/`, for every input on which it returns.
+The proofs are about the code in `site/src/rules/`, for every input on which it returns. They don't
+rule out a panic, and they stop at the values that the screens are given.
 
 **A partial emptying is never treated as a fresh start.**
-Proved: the level after a visit is zero just when the visit left the tank empty, and any other visit
-makes no more room than the liters that it took. A tank whose last visit was partial never has a level
-of zero today. A fill begins and ends only on a day when the tank was left empty, and includes the
-liters of the partial emptyings in between.
-Only tested: that visits are put in date order, and that no fill is missed.
+Proved:
+- Visits are taken in date order, and the one that leaves a tank empty is the last of its day.
+- The level after a visit is zero just when it left the tank empty. Any other visit leaves at least a
+  tenth of the tank, and makes no more room than the liters that it took.
+- Today's level is what the latest visit left, plus each day's inflow at its season's rate, up to the
+  brim. The "full on" date is the first day on which that fills the tank.
+- So today's level is never less than what has flowed in since the tank was last left empty, up to the
+  brim, less what has been pumped out since. The date is never later than that count allows.
+- The gauge is within one percent of the level, and is 0% only for a level of zero. The chart's points
+  are at zero only on a day when the tank was left empty.
+- A fill runs from one day when the tank was left empty to the next, and includes the liters of the
+  partial emptyings in between. Every such stretch whose volumes are known is found, once. It's dropped
+  just when it ended 730 days or more before the latest, and three came after it.
+
+Only tested: that a surprisingly large partial emptying means that the tank was full, how far it raises
+the rates (it's proved not to lower them), and the rest of the chart.
 
 **No suggested load exceeds the truck's capacity, or includes a tank beyond its hose's reach.**
 Proved: that holds of every load that can be built, and the call list's loads use the book's own working
-trucks and its tanks' own distances. Each listed tank that a truck can reach is planned for exactly its
-size, so the rule isn't kept by leaving jobs out.
-Only tested: that no two loads in a neighborhood could have been one, and that a load gets the smallest
-truck. The number of loads isn't always the least possible.
+trucks and its tanks' own distances. Each tank in a round that a truck can reach is planned for exactly
+its size, so the rule isn't kept by leaving jobs out. No two loads in a round could have been one, and
+each goes to the smallest truck that can take it. The number of loads isn't always the least possible.
+
+**The list is by neighborhood.**
+Proved: a round has just its own neighborhood's calls, each once and most urgent first, and no
+neighborhood has two rounds. A round's loads have only its own tanks. "Call next" is the most urgent
+household in any round that has no standing answer.
+Only tested: which spellings are one neighborhood, and the order of the rounds.
 
 **Every estimate says whether it rests on the tank's own history.**
-Proved: an estimate is marked "Own history" just when the tank's own fills are enough, and then its rates
-come from that tank's visits alone. One for a tank that has a measured fill is never marked as wholly
-borrowed.
-Only tested: what counts as enough, which households are similar, and that each screen shows the label.
+Proved: an estimate is marked "Own history" just when the tank has three fills with 30 days of each
+season, and then its rates come from that tank's visits alone. One for a tank that has a measured fill
+is never marked as wholly borrowed. An estimate names at most three lenders, each another measured tank
+of its kind with half to twice as many people.
+Only tested: which of the similar tanks are chosen, that the borrowed rates are theirs, and that each
+screen shows the label.
 
 **No tank that's due is left off the list.**
-Proved: every tank gets a forecast, and one that's forecast to be full within the days chosen is in a
-round, or else is listed under "Not yet" because that's what the customer said.
-Only tested: the rates and the date themselves, against figures worked by hand and a day-by-day model.
-They've never been compared with real tanks.
+Proved: every tank gets one forecast. One that's forecast to be full within the days chosen is in a
+round, or else is listed under "Not yet" because the customer said so in the last week. One that's
+booked is in a round, and one with no visits is under "No date yet".
+Only tested: the rates themselves, against figures worked by hand. They've never been compared with real
+tanks, and a date is only as good as its rates.
 
-Everything on the screens is only tested, as are saving, backups and two tabs at once. Opening with no
+**A visit that can't be right isn't taken in.**
+Proved: the check on a typed visit passes just when the rules above allow it. A backup that's accepted
+has no visit that's in the future, from before 2000, by the owner's truck with no liters, or a second
+full emptying of its tank in a day.
+Only tested: that a typed visit is checked against the right tank and saved there, that ids are unique,
+and that a book which the page has made can be restored. Those are tried with random changes against a
+plain model.
+
+One claim is about the page itself, and rests on Stet's experimental model of pages: `store.replace_book`,
+by which the book is erased or restored, is only called after a yes in a dialog. No claim is left to
+tests or to a check at run time. The limits on sizes, volumes, people and hoses are checked as a form or
+a file is read.
+
+Everything else on the screens is only tested, as are saving, backups and two tabs at once. Opening with no
 signal was tried by hand, as was a book of 1,500 customers, in which a change took about a tenth of a
 second on a desktop machine. That book took 1 MB, and a browser allows about 5.
 
