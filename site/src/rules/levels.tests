@@ -25,6 +25,12 @@ test "a partial emptying that took more than was expected isn't a fresh start" {
   expect liters_left([partly_emptied("2026-01-01", 4000)]) == [400]
 }
 
+test "two trips on one day both make room, even if the second is a surprise" {
+  // 2,000 liters were expected, and 3,000 came out. A full tank would have 1,000 left.
+  trip = partly_emptied("2026-04-11", 1500)
+  expect liters_left([emptied("2026-01-01", 4000), trip, trip]) == [0, 500, 1000]
+}
+
 test "a partial emptying of unknown volume makes no room" {
   unknown = Visit { ..partly_emptied("2026-04-11", 1), liters: none }
   expect liters_left([emptied("2026-01-01", 4000), unknown]) == [0, 2000]
