@@ -46,3 +46,39 @@ test "on any day, the example has tanks that are nearly full, and each kind of h
     expect found.any(it => it.estimate.basis == basis)
   }
 }
+
+// A visit to a 4,000-liter tank, some weeks after the one before.
+type Weeks = Int where 1 <= it <= 12
+type Hundreds = Int where 1 <= it <= 39
+data Job { weeks: Weeks, hundreds: Hundreds, is_left_empty: Bool = false }
+
+const first_day = date("2020-01-01")
+
+fn visits_for(jobs: [Job]) -> List<Visit> {
+  var visits = List<Visit>(), day = first_day
+  for job in jobs {
+    day = days_after(day, job.weeks * 7)
+    visits.push(Visit { ..emptied("{day}", job.hundreds * 100), is_left_empty: job.is_left_empty })
+  }
+
+  visits
+}
+
+// The forecast on the day of the last of these visits.
+fn forecast_after(visits: List<Visit>) -> Forecast {
+  forecast(visits, "{visits[visits.size - 1].day}")
+}
+
+test "it makes no difference how many trips a job took" (jobs: List<Job>, last: Job, share: u8) {
+  whole = visits_for(jobs + [last])
+  split = whole.flat_map(visit => {
+    liters = visit.liters else panic("each job has its liters")
+    first = 1 + (liters - 2) * share / 255
+    [
+      Visit { ..visit, liters: first, is_left_empty: false },
+      Visit { ..visit, liters: liters - first },
+    ]
+  })
+
+  expect forecast_after(split).outlook == forecast_after(whole).outlook
+}

@@ -66,6 +66,11 @@ pub fn after_visits(tank: Tank, rates: Rates) -> List<Level> {
     history[i].is_left_empty or rest < tank.size / 10 or result[i].liters == rest
   }
 
+  // Nothing flows in between one day's trips, so the tank has room for all that they took.
+  claim every i, level in result {
+    level.liters <= max(tank.size - taken_on(level.day, history[..i + 1]), tank.size / 10)
+  }
+
   var levels = List<Level>()
   for visit in tank.history() {
     expected = levels.last()?.on(visit.day, tank.size, rates) else tank.size
@@ -73,6 +78,10 @@ pub fn after_visits(tank: Tank, rates: Rates) -> List<Level> {
   }
 
   levels
+}
+
+spec fn taken_on(day: Date, visits: [Visit]) -> Int {
+  visits.sum(it => if it.day == day { it.liters else 0 } else { 0 })
 }
 
 // The level after the latest visit, if there has been one.
