@@ -15,16 +15,8 @@ pub fn Level.on(self, day: Date, size: TankSize, rates: Rates) -> Size {
   min(@liters + rates.inflow(@day, day), size)
 }
 
-// `expected` is what the tank was thought to hold as the truck arrived.
-fn left_after(visit: Visit, expected: Size, size: TankSize) -> Size {
-  claim (result == 0) == visit.is_left_empty
-  claim visit.is_left_empty or result >= expected - (visit.liters else 0)
-
-  if visit.is_left_empty { return 0 }
-
-  // A volume that nobody knows earns the tank no room.
-  removed = visit.liters else 0
-
+// What a partial emptying leaves. `expected` is what the tank was thought to hold before it.
+fn left_after(removed: Int, expected: Size, size: TankSize) -> Size {
   // If the truck took all that was expected and still left some, the estimate was too low. The safe
   // guess is then that the tank was full.
   before = if removed < expected { expected } else { size }
@@ -71,10 +63,29 @@ pub fn after_visits(tank: Tank, rates: Rates) -> List<Level> {
     level.liters <= max(tank.size - taken_on(level.day, history[..i + 1]), tank.size / 10)
   }
 
-  var levels = List<Level>()
-  for visit in tank.history() {
-    expected = levels.last()?.on(visit.day, tank.size, rates) else tank.size
-    levels.push(Level { day: visit.day, liters: left_after(visit, expected, tank.size) })
+  // A day's trips are one job, so these are what was expected before its first, and their total.
+  var levels = List<Level>(), expected: Size = tank.size, removed = 0
+  for at, visit in tank.history() {
+    invariant levels.size == at and expected <= tank.size and removed >= 0
+    invariant if at == 0 {
+      expected == tank.size and removed == 0
+    } else {
+      removed >= taken_on(history[at - 1].day, history[..at])
+        and (history[at - 1].is_left_empty
+          or levels[at - 1].liters == left_after(removed, expected, tank.size))
+    }
+
+    if levels.last() is some(last) and last.day != visit.day {
+      expected = last.on(visit.day, tank.size, rates)
+      removed = 0
+      prove every earlier in history[..at] { earlier.day != visit.day }
+      prove taken_on(visit.day, history[..at]) == 0
+    }
+
+    // A volume that nobody knows earns the tank no room.
+    removed += visit.liters else 0
+    liters = if visit.is_left_empty { 0 } else { left_after(removed, expected, tank.size) }
+    levels.push(Level { day: visit.day, liters })
   }
 
   levels
