@@ -88,6 +88,21 @@ test "a tank that's never left empty still teaches the book" {
   expect found.basis == :partly_own and found.rates == Rates { wet: 75, dry: 50 }
 }
 
+test "a later partial emptying doesn't undo what an earlier one showed" {
+  // 2,000 liters came in ten days, and the tank was spilling long before the truck came back.
+  visits = [emptied("2027-01-01", 4000), partly_emptied("2027-01-11", 2000)]
+  expect estimate_in_yoff(visits, []).rates == Rates { wet: 300, dry: 200 }
+  expect estimate_in_yoff(visits + [partly_emptied("2027-03-02", 2000)], []).rates
+    == Rates { wet: 300, dry: 200 }
+}
+
+test "an emptying long ago doesn't hide what this year's partial emptyings show" {
+  // 9,000 liters came out over 40 days, of which 4,000 may have been there at the start.
+  partials = ["2027-01-01", "2027-01-21", "2027-02-10"].map(day => partly_emptied(day, 3000))
+  found = estimate_in_yoff([emptied("2024-01-01", 4000)] + partials, [])
+  expect found.basis == :partly_own and found.rates.dry == 125
+}
+
 test "one fill is met halfway by faster neighbors, and isn't slowed by slower ones" {
   // It measured 20 liters a day, all in the dry season, and each neighbor doubles in the rains.
   visits = [emptied("2026-01-01", 4000), emptied("2026-04-11", 2000)]
