@@ -82,3 +82,22 @@ test "it makes no difference how many trips a job took" (jobs: List<Job>, last: 
 
   expect forecast_after(split).outlook == forecast_after(whole).outlook
 }
+
+test "at its rates, a tank held what each partial emptying took since it was last left empty" (
+  jobs: List<Job>,
+  last: Job,
+) {
+  visits = visits_for(jobs + [last])
+  rates = forecast_after(visits).estimate.rates
+  var held = 4000, day = first_day
+  for visit in visits[visits.find_last_where(it => it.is_left_empty) else 0..] {
+    while day < visit.day {
+      // The extra liter allows for rounding.
+      held = min(held + 1 + if day.month is 7..=10 { rates.wet } else { rates.dry }, 4000)
+      day = days_after(day, 1)
+    }
+
+    held = if visit.is_left_empty { 0 } else { held - (visit.liters else 0) }
+    expect held >= 0
+  }
+}
