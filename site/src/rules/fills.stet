@@ -157,31 +157,37 @@ fn measure(tank: Tank, from: Date, to: Date) -> Fill? {
   Fill { from, to, liters: visits.sum(visit => visit.liters else 0) }
 }
 
-// The fill that's still under way, if partial emptyings show anything of it. Its liters are only
-// the least that can have flowed in. A tank that's never been left empty may have started full.
-fn unfinished(tank: Tank) -> Fill? {
-  history = tank.history()
-  to = (try history.last()).day
-  if history.last_where(visit => visit.is_left_empty) is some(empty) {
-    liters = visits_between(tank, empty.day, to).sum(visit => visit.liters else 0)
-    return Fill { from: empty.day, to, liters }
-  }
-
-  Fill { from: history[0].day, to, liters: history.sum(visit => visit.liters else 0) - tank.size }
-}
-
 // Raises the rates if more has been pumped out than they could have brought in. Without this, a
 // tank that's only ever partly emptied could overflow time after time, and teach the book nothing.
 pub fn keep_up(rates: Rates, tank: Tank) -> Rates {
   claim result.wet >= rates.wet and result.dry >= rates.dry
   claim result == rates or any visit in tank.visits { not visit.is_left_empty }
 
-  least = unfinished(tank) else return rates
-  expected = rates.inflow(least.from, least.to)
-  if expected == 0 or least.liters <= expected { return rates }
+  history = tank.history()
+  unfinished = history[history.find_last_where(visit => visit.is_left_empty) else 0..]
+
+  // Each stretch between two visits is tried, since a long one may include time that the tank stood
+  // full. Unless it was left empty, it may have been full as the stretch began.
+  var raised = rates
+  for i, first in unfinished {
+    var least = if first.is_left_empty { 0 } else { (first.liters else 0) - tank.size }
+    for last in unfinished[i + 1..] {
+      least += last.liters else 0
+      needed = raised_to_bring(least, Days.between(first.day, last.day), rates)
+      raised = Rates { wet: max(raised.wet, needed.wet), dry: max(raised.dry, needed.dry) }
+    }
+  }
+
+  raised
+}
+
+// Raises both rates in proportion, if they'd bring less than these liters in these days.
+fn raised_to_bring(liters: Int, days: Days, rates: Rates) -> Rates {
+  expected = days.wet * rates.wet + days.dry * rates.dry
+  if expected == 0 or liters <= expected { return rates }
   Rates {
-    wet: min(rates.wet * least.liters / expected, seasons.max_rate),
-    dry: min(rates.dry * least.liters / expected, seasons.max_rate),
+    wet: min(rates.wet * liters / expected, seasons.max_rate),
+    dry: min(rates.dry * liters / expected, seasons.max_rate),
   }
 }
 
