@@ -21,6 +21,14 @@ test "a partial emptying puts the date off only by what it took" {
   expect found.outlook?.full_on == date("2027-07-21")
 }
 
+test "a partial emptying that raises the rates doesn't turn a full tank into an empty one" {
+  // The first was a surprise, and left 2,500 liters. At 50 a day, the tank is full 30 days later.
+  visits = [emptied("2027-01-01", 4000), partly_emptied("2027-01-31", 1500)]
+  expect forecast(visits, "2027-03-02").outlook?.liters == 4000
+  after = forecast(visits + [partly_emptied("2027-03-02", 1600)], "2027-03-02")
+  expect after.outlook?.liters == 2400
+}
+
 test "a new tank borrows from its own neighborhood, however that's spelled" {
   homes = [("Yoff", 10), ("Yoff", 20), ("Yoff", 30), ("Médina", 40), ("medina", 50)]
   measured = homes.map(((area, id)) => customer(id, "", area, 4000, 10, seasoned_visits(40, 20)))
