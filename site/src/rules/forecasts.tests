@@ -109,3 +109,17 @@ test "at its rates, a tank held what each partial emptying took since it was las
     expect held >= 0
   }
 }
+
+test "recording a partial emptying takes no more off the level that was shown than it removed" (
+  jobs: List<Job>,
+  first: Job,
+) {
+  visits = visits_for([first] + jobs)
+  for i, visit in visits {
+    if i == 0 or visit.is_left_empty { continue }
+    (before, after) = (forecast(visits[..i], "{visit.day}"), forecast_after(visits[..i + 1]))
+    expect (after.outlook?.liters else 0) >= (before.outlook?.liters else 0) - (visit.liters else 0)
+    expect after.estimate.rates.dry >= before.estimate.rates.dry
+    expect after.estimate.rates.wet >= before.estimate.rates.wet
+  }
+}
