@@ -40,6 +40,10 @@ fn frame_for(found: Forecast, outlook: Outlook, today: Date) -> Frame {
   Frame { from: min(first?.day else outlook.last.day, today), to, size: found.tank.size }
 }
 
+fn line_of(found: Forecast, from: Date, to: Date) -> List<Level> {
+  timeline.points(found.tank, found.estimate.rates, found.estimate.unraised, from, to)
+}
+
 // A full emptying is marked at the liters that came out, which shows how good the estimate was. Any
 // other visit is marked where the line goes on from.
 fn mark_height(visit: Visit, line: [Level]) -> Int {
@@ -49,8 +53,8 @@ fn mark_height(visit: Visit, line: [Level]) -> Int {
 
 pub view LevelChart(found: Forecast, outlook: Outlook) {
   live frame = frame_for(found, outlook, store.today)
-  live past = timeline.points(found.tank, found.estimate.rates, @frame.from, store.today)
-  live whole = timeline.points(found.tank, found.estimate.rates, @frame.from, @frame.to)
+  live past = line_of(found, @frame.from, store.today)
+  live whole = line_of(found, @frame.from, @frame.to)
   live future =
     [Level { day: store.today, liters: outlook.liters }] + @whole.filter(it => it.day > store.today)
   live now = @frame.x(store.today)

@@ -1,5 +1,6 @@
 import test_tabs { css }
 import ../books { open_with, small_book }
+import ../rules/samples { date, partly_emptied }
 
 with test_tabs
 
@@ -19,4 +20,16 @@ test "the rains are shaded, and a tank with no visits has no chart" {
   expect tab.count(css(".rains")) == 1 and tab.count(css(".plot .visit")) == 4
   tab.visit("/customers/50")
   expect tab.count(css(".plot")) == 0
+}
+
+test "the chart agrees with the gauge once the rates have been raised" {
+  // Demba's 6,000-liter tank was a surprise on January 21, and is full again by today.
+  var saved = small_book()
+  for visit in [partly_emptied("2027-01-21", 1800), partly_emptied("2027-03-01", 4200)] {
+    saved.save_visit(41, visit, date("2027-03-01"))
+  }
+
+  tab = open_with(saved, "/customers/40")
+  expect tab.texts(css(".gauge")) == ["30%"]
+  expect (tab.attribute(css(".past"), "points") else "").ends_with(",70.0")
 }

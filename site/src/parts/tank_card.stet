@@ -100,7 +100,7 @@ fn reasons(estimate: Estimate) -> Text {
     "This tank hasn't been measured from empty to empty yet, so its rates come from {source}."
   }
 
-  if not estimate.is_raised { return story }
+  if not estimate.is_raised() { return story }
   "{story} They've been raised, since its partial emptyings took more than they'd account for."
 }
 

@@ -41,20 +41,23 @@ pub spec fn covers_both_seasons(found: [Fill]) -> Bool {
 pub type Basis = own | partly_own | similar | rule_of_thumb
 
 // Other files can't build or change one, so rates never get parted from their basis. `lenders` has
-// the ids of the tanks that it borrowed from, and `is_raised` says that partial emptyings showed
-// the rates to be too slow.
+// the ids of the tanks that it borrowed from, and `unraised` is what the rates were before
+// partial emptyings showed them to be too slow, if they did.
 pub type Estimate {
   pub readonly rates: Rates,
+  pub readonly unraised: Rates,
   pub readonly basis: Basis,
   pub readonly fills: List<Fill>,
   pub readonly lenders: List<Int>,
-  pub readonly is_raised: Bool,
 }
+
+pub fn Estimate.is_raised(self) -> Bool { @rates != @unraised }
 
 // `book` has a study of every tank, and may include this one's.
 pub fn Study.estimate(self, book: [Study]) -> Estimate {
   spec own = fills.of(@tank)
   claim result.fills == own
+  claim result.rates == fills.keep_up(result.unraised, @tank)
 
   // It says "own" just when the history is enough, and then no other tank has any part in it.
   claim (result.basis == :own) == covers_both_seasons(own)
@@ -64,12 +67,12 @@ pub fn Study.estimate(self, book: [Study]) -> Estimate {
 
   // It credits the tank's history only if that has shown something, and similar households only if
   // there are some.
-  claim (result.basis is :own | :partly_own) == (result.is_raised or not own.is_empty())
+  claim (result.basis is :own | :partly_own) == (result.is_raised() or not own.is_empty())
   claim if result.basis == :similar { not result.lenders.is_empty() }
   claim if result.basis == :rule_of_thumb { result.lenders.is_empty() }
 
   // A tank with no fill counts as partly its own only if its partial emptyings show something.
-  claim if result.is_raised {
+  claim if result.is_raised() {
     any visit in @tank.visits { not visit.is_left_empty }
   }
 
@@ -85,16 +88,16 @@ pub fn Study.estimate(self, book: [Study]) -> Estimate {
 
   stands_alone = is_enough(@fills)
   lenders = if stands_alone { [] } else { @lenders_in(book) }
-  first = if stands_alone and @measured is some(measured) {
+  unraised = if stands_alone and @measured is some(measured) {
     measured
   } else {
     @borrow_from(lenders)
   }
 
-  rates = fills.keep_up(first, @tank)
-  is_raised = rates != first
+  rates = fills.keep_up(unraised, @tank)
+  is_raised = rates != unraised
   basis = basis_for(stands_alone, is_raised or not @fills.is_empty(), not lenders.is_empty())
-  Estimate { rates, basis, fills: @fills, lenders: lenders.map(it => it.id), is_raised }
+  Estimate { rates, unraised, basis, fills: @fills, lenders: lenders.map(it => it.id) }
 }
 
 table basis_for(stands_alone: Bool, has_history: Bool, has_lenders: Bool) -> Basis {

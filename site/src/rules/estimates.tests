@@ -73,7 +73,7 @@ test "a partial emptying that's no surprise isn't a history" {
 test "a partial emptying that took more than the rates allow raises them" {
   visits = [emptied("2026-01-01", 4000), partly_emptied("2026-04-11", 3000)]
   found = estimate_in_yoff(visits, [neighbor(2, "yoff", 10, 40, 20)])
-  expect found.basis == :partly_own and found.is_raised
+  expect found.basis == :partly_own and found.is_raised()
   expect found.rates == Rates { wet: 60, dry: 30 }
 
   // A settled tank is corrected too: 2,000 liters came in 50 days.

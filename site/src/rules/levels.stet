@@ -25,9 +25,47 @@ fn left_after(removed: Int, expected: Size, size: TankSize) -> Size {
   max(before - removed, size / 10)
 }
 
-// The level after each visit in the tank's history. Nothing is known of the time before the first,
+// The level after each visit in the tank's history. `unraised` are the rates before partial
+// emptyings raised them. A surprise is judged by those, since the raised ones were made to fit it,
+// and would have each visit leave the tank all but empty.
+pub fn after_visits(tank: Tank, rates: Rates, unraised: Rates) -> List<Level> {
+  spec history = tank.history()
+  claim result.size == history.size
+
+  // Only a visit that left the tank empty is a fresh start.
+  claim every i, level in result {
+    level.day == history[i].day and (level.liters == 0) == history[i].is_left_empty
+  }
+
+  // Any other visit makes no more room than the liters that it took. It gets credit for all of
+  // them, unless that would leave less than the unraised rates do.
+  claim every i in 1..result.size {
+    rest = result[i - 1].on(history[i].day, tank.size, rates) - (history[i].liters else 0)
+    history[i].is_left_empty or result[i].liters == max(rest, replay(tank, unraised)[i].liters)
+  }
+
+  // That goes for a first visit too, and the level never falls below a tenth of the tank.
+  claim if history.first() is some(first) and not first.is_left_empty {
+    result[0].liters >= tank.size - (first.liters else 0)
+  }
+
+  claim every i, level in result {
+    history[i].is_left_empty or tank.size / 10 <= level.liters <= tank.size
+  }
+
+  var levels = replay(tank, unraised)
+  for i, visit in tank.history() {
+    if i == 0 or visit.is_left_empty { continue }
+    rest = levels[i - 1].on(visit.day, tank.size, rates) - (visit.liters else 0)
+    levels[i].liters = max(rest, levels[i].liters)
+  }
+
+  levels
+}
+
+// The level after each visit, by one set of rates. Nothing is known of the time before the first,
 // so the tank is taken to have been full.
-pub fn after_visits(tank: Tank, rates: Rates) -> List<Level> {
+fn replay(tank: Tank, rates: Rates) -> List<Level> {
   spec history = tank.history()
   claim result.size == history.size
 
@@ -96,8 +134,8 @@ spec fn taken_on(day: Date, visits: [Visit]) -> Int {
 }
 
 // The level after the latest visit, if there has been one.
-pub fn latest(tank: Tank, rates: Rates) -> Level? {
-  claim result == after_visits(tank, rates).last()
+pub fn latest(tank: Tank, rates: Rates, unraised: Rates) -> Level? {
+  claim result == after_visits(tank, rates, unraised).last()
   claim (result is none) == tank.visits.is_empty()
   claim if result is some(last) {
     any visit in tank.visits { visit.day == last.day }
@@ -114,7 +152,7 @@ pub fn latest(tank: Tank, rates: Rates) -> Level? {
     }
   }
 
-  levels = after_visits(tank, rates)
+  levels = after_visits(tank, rates, unraised)
   prove every from: Date {
     if levels.last() is some(last) and is_never_emptied_after(from, tank.visits) {
       last.liters >= least_left(from, last.day, tank.visits, tank.size, rates)

@@ -3,7 +3,7 @@ import ./samples { date, days_after, emptied, partly_emptied, tank_with }
 const rates = Rates { wet: 40, dry: 20 }
 
 fn liters_left(visits: List<Visit>) -> List<Int> {
-  after_visits(tank_with(visits), rates).map(level => Int(level.liters))
+  after_visits(tank_with(visits), rates, unraised: rates).map(level => Int(level.liters))
 }
 
 test "a partial emptying takes off only what was removed" {
