@@ -15,6 +15,13 @@ test "a tank fills from its last emptying at its own rates" {
   expect found.outlook?.full_on == date("2027-07-11")
 }
 
+test "a slow tank that's been full every New Year's Day isn't forecast to last longer" {
+  visits = List.filled_by(4, n => emptied("{2024 + n}-01-01", 1450))
+  saved = Book { customers: [customer(10, "", "Yoff", 1450, 10, visits, kind: :pit)] }
+  outlook = of(saved, date("2027-03-01"))[0].outlook else panic("it has visits")
+  expect outlook.full_on <= date("2028-01-01")
+}
+
 test "a partial emptying puts the date off only by what it took" {
   found = forecast(seasoned_visits(40, 20) + [partly_emptied("2027-02-20", 400)], "2027-02-20")
   expect found.outlook?.liters == 600
