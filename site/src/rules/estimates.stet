@@ -59,6 +59,9 @@ pub fn Study.estimate(self, book: [Study]) -> Estimate {
   claim result.fills == own
   claim result.rates == fills.keep_up(result.unraised, @tank)
 
+  // Neither rounding nor slower neighbors make a tank slower than it was measured to be.
+  claim fills.account_for(result.rates, own)
+
   // It says "own" just when the history is enough, and then no other tank has any part in it.
   claim (result.basis == :own) == covers_both_seasons(own)
   claim if result.basis == :own {

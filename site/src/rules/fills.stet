@@ -195,6 +195,7 @@ fn raised_to_bring(liters: Int, days: Days, rates: Rates) -> Rates {
 // wet factor from 0.5 to 5, with the dry rate that makes the liters add up, and keeps the best.
 pub fn fit(fills: [Fill], likely_factor: F64 = usual_wet_factor) -> Rates {
   require not fills.is_empty()
+  claim account_for(result, fills)
 
   measured = fills.map(fill => (fill.days(), F64(fill.liters)))
   factors = List.filled_by(46, step => F64(step + 5) / 10.0)
@@ -202,6 +203,15 @@ pub fn fit(fills: [Fill], likely_factor: F64 = usual_wet_factor) -> Rates {
     factors.min_by(it => misfit(measured, it, likely_factor)) else panic("there are factors to try")
   dry = dry_rate(measured, factor)
   Rates { wet: nearest_rate(dry * factor), dry: nearest_rate(dry) }
+}
+
+// Over the days of these fills, the rates bring in at least the liters that were pumped out, unless
+// one is as fast as a rate can be.
+pub spec fn account_for(rates: Rates, fills: [Fill]) -> Bool {
+  fills.sum(it => Int(it.days().wet)) * rates.wet + fills.sum(it => Int(it.days().dry)) * rates.dry
+    >= fills.sum(it => it.liters)
+    or max(rates.wet, rates.dry) == 100_000
+    or fills.sum(it => it.days().total()) == 0
 }
 
 pub fn nearest_rate(liters_a_day: F64) -> Rate {

@@ -107,8 +107,7 @@ test "at its rates, a tank held what each partial emptying took since it was las
   var held = 4000, day = first_day
   for visit in visits[visits.find_last_where(it => it.is_left_empty) else 0..] {
     while day < visit.day {
-      // The extra liter allows for rounding.
-      held = min(held + 1 + if day.month is 7..=10 { rates.wet } else { rates.dry }, 4000)
+      held = min(held + if day.month is 7..=10 { rates.wet } else { rates.dry }, 4000)
       day = days_after(day, 1)
     }
 
