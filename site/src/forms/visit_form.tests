@@ -22,9 +22,9 @@ test "a tank that's emptied leaves the call list, and gains a fill of its own" {
   tab = open_with(small_book(), "/")
   record(tab, "Cheikh", "2500", empty)
 
-  // Binta now borrows from Cheikh's 42 liters a day as well as Awa's 50, which makes 46.
+  // Binta now borrows from Cheikh's 43 liters a day as well as Awa's 50, which makes 47.
   expect tab.texts(css(".round .name")) == ["Awa", "Binta"]
-  expect tab.texts(css(".round .when-full strong")) == ["Full in 11 days", "Full in 13 days"]
+  expect tab.texts(css(".round .when-full strong")) == ["Full in 11 days", "Full in 12 days"]
 
   tab.visit("/customers/30")
   expect visits(tab)[0] == "Mar 1, 2027 Small 2,500 L Left empty"

@@ -14,6 +14,7 @@ const most_lenders = 3
 pub type Study { tank: Tank, area: Text, fills: List<Fill>, measured: Rates? }
   claim @fills == fills.of(@tank)
   claim @measured == (if @fills.is_empty() { none } else { some(fills.fit(@fills)) })
+  claim if @measured is some(rates) { fills.account_for(rates, @fills) }
 
 pub fn Study.new(take tank: Tank, area: Str) -> Study {
   claim result.tank == tank
@@ -98,6 +99,7 @@ pub fn Study.estimate(self, book: [Study]) -> Estimate {
   }
 
   rates = fills.keep_up(unraised, @tank)
+  proof fills.faster_rates_account_too(unraised, rates, @fills)
   is_raised = rates != unraised
   basis = basis_for(stands_alone, is_raised or not @fills.is_empty(), not lenders.is_empty())
   Estimate { rates, unraised, basis, fills: @fills, lenders: lenders.map(it => it.id) }
@@ -118,11 +120,16 @@ fn Study.borrow_from(self, lenders: [Lender]) -> Rates {
 // Makes the most of a thin history. The borrowed rates suggest how the seasons differ, and have a
 // say in how fast the tank fills.
 fn eke_out(thin: [Fill], borrowed: Rates) -> Rates {
+  claim fills.account_for(result, thin)
+
   own = fills.fit(thin, likely_factor: F64(borrowed.wet) / F64(borrowed.dry))
-  Rates {
+  blended = Rates {
     wet: blend(own.wet, borrowed.wet, thin.size),
     dry: blend(own.dry, borrowed.dry, thin.size),
   }
+
+  proof fills.faster_rates_account_too(own, blended, thin)
+  blended
 }
 
 // A call that's early costs a minute, and one that's late floods a courtyard. So faster neighbors
@@ -191,10 +198,12 @@ fn median_for(tank: Tank, lenders: [Lender]) -> Rates {
 
 fn median(take rates: List<F64>) -> Rate {
   rates.sort_with((a, b) => a < b)
-  fills.nearest_rate((rates[(rates.size - 1) / 2] + rates[rates.size / 2]) / 2.0)
+  rounded_up((rates[(rates.size - 1) / 2] + rates[rates.size / 2]) / 2.0)
 }
+
+fn rounded_up(liters_a_day: F64) -> Rate { liters_a_day.ceil().to_int_clamped(1, seasons.max_rate) }
 
 fn rule_of_thumb(tank: Tank) -> Rates {
   dry = F64(tank.kind.usual_per_person * tank.people)
-  Rates { wet: fills.nearest_rate(dry * fills.usual_wet_factor), dry: fills.nearest_rate(dry) }
+  Rates { wet: rounded_up(dry * fills.usual_wet_factor), dry: rounded_up(dry) }
 }

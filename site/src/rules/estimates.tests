@@ -59,6 +59,10 @@ test "a new tank borrows the middle rate for each person, from its own neighborh
   expect found.rates == Rates { wet: 50, dry: 25 }
 }
 
+test "a borrowed rate is rounded up" {
+  expect estimate_in_yoff([], [neighbor(2, "yoff", 16, 7, 4)]).rates == Rates { wet: 5, dry: 3 }
+}
+
 test "another kind of tank, or a very different household, isn't similar" {
   sealed = Study(Tank { ..tank_with(seasoned_visits(40, 20)), id: 2, kind: :sealed }, "yoff")
   unlike = [sealed, neighbor(3, "yoff", 21, 40, 20), neighbor(4, "yoff", 4, 40, 20)]

@@ -183,12 +183,52 @@ pub fn keep_up(rates: Rates, tank: Tank) -> Rates {
 
 // Raises both rates in proportion, if they'd bring less than these liters in these days.
 fn raised_to_bring(liters: Int, days: Days, rates: Rates) -> Rates {
+  claim result.wet >= rates.wet and result.dry >= rates.dry
+  claim can_bring(result, liters, days.wet, days.dry)
+
   expected = days.wet * rates.wet + days.dry * rates.dry
   if expected == 0 or liters <= expected { return rates }
-  Rates {
-    wet: min(rates.wet * liters / expected, seasons.max_rate),
-    dry: min(rates.dry * liters / expected, seasons.max_rate),
+  wet = (rates.wet * liters).ceil_div(expected)
+  dry = (rates.dry * liters).ceil_div(expected)
+  prove wet * expected >= rates.wet * liters and dry * expected >= rates.dry * liters
+  prove wet >= rates.wet and dry >= rates.dry by {
+    prove wet * expected >= rates.wet * expected and dry * expected >= rates.dry * expected
   }
+
+  prove days.wet * wet * expected >= days.wet * rates.wet * liters
+  prove days.dry * dry * expected >= days.dry * rates.dry * liters
+  prove (days.wet * wet + days.dry * dry) * expected >= expected * liters
+  prove days.wet * wet + days.dry * dry >= liters
+  Rates { wet: min(wet, seasons.max_rate), dry: min(dry, seasons.max_rate) }
+}
+
+// The rates bring in at least these liters, unless there are no days or a rate is at its limit.
+spec fn can_bring(rates: Rates, liters: Int, wet_days: Int, dry_days: Int) -> Bool {
+  opaque
+  wet_days * rates.wet + dry_days * rates.dry >= liters
+    or wet_days + dry_days == 0
+    or max(rates.wet, rates.dry) == 100_000
+}
+
+// Over the days of these fills, the rates bring in all the liters that were pumped out.
+pub spec fn account_for(rates: Rates, fills: [Fill]) -> Bool {
+  can_bring(
+    rates,
+    fills.sum(fill => fill.liters),
+    fills.sum(fill => Int(fill.days().wet)),
+    fills.sum(fill => Int(fill.days().dry)),
+  )
+}
+
+pub proof fn faster_rates_account_too(slow: Rates, fast: Rates, fills: [Fill]) {
+  claim if fills.is_empty()
+      or account_for(slow, fills) and fast.wet >= slow.wet and fast.dry >= slow.dry {
+    account_for(fast, fills)
+  }
+
+  wet_days = fills.sum(fill => Int(fill.days().wet))
+  dry_days = fills.sum(fill => Int(fill.days().dry))
+  prove wet_days >= 0 and dry_days >= 0
 }
 
 // The rates that best explain these fills. Most fills run through both seasons, so this tries each
@@ -202,19 +242,19 @@ pub fn fit(fills: [Fill], likely_factor: F64 = usual_wet_factor) -> Rates {
   factor =
     factors.min_by(it => misfit(measured, it, likely_factor)) else panic("there are factors to try")
   dry = dry_rate(measured, factor)
-  Rates { wet: nearest_rate(dry * factor), dry: nearest_rate(dry) }
+  raised_to_account_for(fills, Rates { wet: nearest_rate(dry * factor), dry: nearest_rate(dry) })
 }
 
-// Over the days of these fills, the rates bring in at least the liters that were pumped out, unless
-// one is as fast as a rate can be.
-pub spec fn account_for(rates: Rates, fills: [Fill]) -> Bool {
-  fills.sum(it => Int(it.days().wet)) * rates.wet + fills.sum(it => Int(it.days().dry)) * rates.dry
-    >= fills.sum(it => it.liters)
-    or max(rates.wet, rates.dry) == 100_000
-    or fills.sum(it => it.days().total()) == 0
+// Half a liter a day is weeks for a slow tank, so rounding mustn't lose any of what was measured.
+fn raised_to_account_for(fills: [Fill], rounded: Rates) -> Rates {
+  claim account_for(result, fills)
+
+  wet = fills.sum(fill => Int(fill.days().wet))
+  dry = fills.sum(fill => Int(fill.days().dry))
+  raised_to_bring(fills.sum(fill => fill.liters), Days { wet, dry }, rounded)
 }
 
-pub fn nearest_rate(liters_a_day: F64) -> Rate {
+fn nearest_rate(liters_a_day: F64) -> Rate {
   liters_a_day.round().to_int_clamped(1, seasons.max_rate)
 }
 
