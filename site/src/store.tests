@@ -1,0 +1,35 @@
+import json
+import test_tabs { BrowserTab, css, wait }
+import ./books { open_with, small_book }
+
+with test_tabs
+
+fn saved_book(tab: BrowserTab) -> Book {
+  backup.read_book(tab.stored(:unsent, "book") else "") else panic("the book was saved")
+}
+
+// A tab that's frozen in the background doesn't hear of what another saves.
+fn rename_awa_elsewhere(tab: BrowserTab, name: Str, is_heard: Bool) {
+  var changed = saved_book(tab)
+  changed.customers[0].contact.name = name
+  tab.hide()
+  tab.store(:unsent, "book", json.encode(changed), is_heard: is_heard)
+  tab.show()
+}
+
+test "Undo doesn't erase what was saved while this tab was frozen" {
+  tab = open_with(small_book(), "/trucks")
+  tab.click("Working: Big")
+  rename_awa_elsewhere(tab, "Awa Diop", is_heard: false)
+  if not tab.is_disabled("Undo") { tab.click("Undo") }
+  expect saved_book(tab).customers[0].contact.name == "Awa Diop"
+}
+
+test "nor does undoing a change that was made afterward" {
+  tab = open_with(small_book(), "/trucks")
+  rename_awa_elsewhere(tab, "Awa Diop", is_heard: false)
+  tab.click("Working: Big")
+  tab.click("Undo")
+  expect saved_book(tab).customers[0].contact.name == "Awa Diop"
+  expect tab.is_checked("Working: Big")
+}
