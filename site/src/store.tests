@@ -33,3 +33,34 @@ test "nor does undoing a change that was made afterward" {
   expect saved_book(tab).customers[0].contact.name == "Awa Diop"
   expect tab.is_checked("Working: Big")
 }
+
+type Step = change_here | refuse_here | undo | change_elsewhere(is_heard: Bool)
+
+test "however two tabs take turns, Undo only takes back this tab's changes" (steps: List<Step>) {
+  tab = open_with(small_book(), "/customers/10")
+  var name = "Awa"
+  for i, step in steps[..min(steps.size, 8)] {
+    match step {
+      :change_here => {
+        tab.click("Change the tank of {shown_name(tab)}")
+        tab.type("Size in liters", "{5000 + i}")
+        tab.click("Save")
+      }
+      :refuse_here => {
+        tab.click("Record visit to {shown_name(tab)}")
+        tab.click("Yes, it's empty")
+        tab.click("Save")
+        tab.click("Cancel")
+      }
+      :undo => if not tab.is_disabled("Undo") { tab.click("Undo") }
+      :change_elsewhere(is_heard) => {
+        name = "Awa {i}"
+        rename_awa_elsewhere(tab, name, is_heard)
+      }
+    }
+
+    expect saved_book(tab).customers[0].contact.name == name
+  }
+}
+
+fn shown_name(tab: BrowserTab) -> Text { tab.texts(css("h1"))[0] }
