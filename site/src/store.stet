@@ -28,6 +28,10 @@ data Version { book: Book, replaced_by: Text }
 
 var history = undo.History<Version>.new(max_steps: 20)
 
+// The book that the history leads back from. A frozen tab doesn't hear of another's saves, so the
+// history is only used while this is still what's saved.
+var last_made: Book? = none
+
 pub live is_unreadable = @slot.is_unreadable
 pub live has_save_failed = @slot.has_failed
 pub live can_undo = @history.can_undo()
@@ -37,10 +41,11 @@ pub live all_forecasts = forecasts.of(@book, @today)
 
 // Every change goes through here, so that it's saved, announced and can be undone.
 pub fn change<R: Owned>(what: Str, make_change: pure fn(edit Book) -> R fails Refusal) -> R {
-  before = Version { book: @book, replaced_by: what }
-  answer = @slot.change(make_change)
-  if @book != before.book {
-    @history.record(before)
+  (before, answer) = @slot.change(it => (copy it, make_change(edit it)))
+  if @last_made != before { @history.clear() }
+  @last_made = @book
+  if @book != before {
+    @history.record(Version { book: before, replaced_by: what })
     if not @has_save_failed { toasts.show(what, kind: :success) }
   }
 
@@ -55,8 +60,20 @@ pub fn saved_text() -> Text { Storage.get(:unsent, slot_name) else "" }
 pub fn undo_last_change() {
   var version = Version { book: @book, replaced_by: "" }
   if not @history.undo(edit version) { return }
-  @slot.set(version.book)
-  toasts.show("Undone. {version.replaced_by}")
+  expected = @last_made
+  is_undone = @slot.change(it => {
+    if expected != it { return false }
+    it = copy version.book
+    true
+  })
+
+  if is_undone {
+    @last_made = @book
+    toasts.show("Undone. {version.replaced_by}")
+  } else {
+    @history.clear()
+    toasts.show("Another tab has changed the book, so nothing was undone.")
+  }
 }
 
 fn local_today() -> Date { locale.local_date(Clock.now()) else time.date(Clock.now()) }

@@ -1,5 +1,5 @@
 import json
-import test_tabs { BrowserTab, css, wait }
+import test_tabs { BrowserTab, css }
 import ./books { open_with, small_book }
 
 with test_tabs
@@ -21,8 +21,9 @@ test "Undo doesn't erase what was saved while this tab was frozen" {
   tab = open_with(small_book(), "/trucks")
   tab.click("Working: Big")
   rename_awa_elsewhere(tab, "Awa Diop", is_heard: false)
-  if not tab.is_disabled("Undo") { tab.click("Undo") }
+  tab.click("Undo")
   expect saved_book(tab).customers[0].contact.name == "Awa Diop"
+  expect tab.is_visible("Another tab has changed the book, so nothing was undone.")
 }
 
 test "nor does undoing a change that was made afterward" {
@@ -32,6 +33,14 @@ test "nor does undoing a change that was made afterward" {
   tab.click("Undo")
   expect saved_book(tab).customers[0].contact.name == "Awa Diop"
   expect tab.is_checked("Working: Big")
+}
+
+test "a change that couldn't be saved can be undone" {
+  tab = open_with(small_book(), "/trucks")
+  tab.set_storage_full(true)
+  for truck in ["Big", "Small"] { tab.click("Working: {truck}") }
+  tab.click("Undo")
+  expect tab.is_checked("Working: Small") and not tab.is_checked("Working: Big")
 }
 
 type Step = change_here | refuse_here | undo | change_elsewhere(is_heard: Bool)
