@@ -77,6 +77,16 @@ test "a saved book that can't be read is reported, and can be rescued" {
   expect tab.downloads()[0].text() == `{"customers": [`
 }
 
+test "a tap on the example that stands in for a damaged book doesn't lose that book" {
+  tab = open_tab("/")
+  tab.store(:unsent, "book", `{"customers": [`)
+  tab.reload()
+  tab.click(css(".next button", text: "Booked"))
+  expect tab.count(role(:alert)) == 1
+  tab.click("Download the damaged copy")
+  expect tab.downloads()[0].text() == `{"customers": [`
+}
+
 test "a change that couldn't be saved isn't announced as done, and is in the backup" {
   tab = open_with(small_book(), "/trucks")
   tab.set_storage_full(true)
