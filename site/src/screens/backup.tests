@@ -87,6 +87,37 @@ test "a tap on the example that stands in for a damaged book doesn't lose that b
   expect tab.downloads()[0].text() == `{"customers": [`
 }
 
+type Write = change | undo | erase | restore
+
+test "whatever is saved over a damaged book, it can still be downloaded" (writes: List<Write>) {
+  tab = open_tab("/backup")
+  expect not tab.is_visible("Download the damaged copy")
+  tab.store(:unsent, "book", `{"customers": [`)
+  for write in writes[..min(writes.size, 3)] {
+    match write {
+      :change => {
+        tab.click("Trucks")
+        if tab.count(css(".truck")) > 0 { tab.click(css(".truck:first-child input")) }
+        tab.click("Backup")
+      }
+      :undo => if not tab.is_disabled("Undo") { tab.click("Undo") }
+      :erase => {
+        tab.click("Erase the book")
+        tab.click("Erase and start")
+        tab.click("Backup")
+      }
+      :restore => {
+        open_file(tab, backup.write(small_book(), date("2027-03-01")))
+        tab.click("Replace")
+      }
+    }
+  }
+
+  tab.reload()
+  tab.click("Download the damaged copy")
+  expect tab.downloads()[0].text() == `{"customers": [`
+}
+
 test "a change that couldn't be saved isn't announced as done, and is in the backup" {
   tab = open_with(small_book(), "/trucks")
   tab.set_storage_full(true)
