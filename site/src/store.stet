@@ -32,7 +32,12 @@ var history = undo.History<Version>.new(max_steps: 20)
 // history is only used while this is still what's saved.
 var last_made: Book? = none
 
-pub live is_unreadable = @slot.is_unreadable
+// A slot keeps text that it couldn't read under this key, once something is saved in its place.
+live unread = storage.slot("book.unread", Text(), from_text: as_written, area: :unsent)
+
+fn as_written(text: Str) -> Text? { text }
+
+pub live has_damaged_copy = @slot.is_unreadable or not @unread.value.is_empty()
 pub live has_save_failed = @slot.has_failed
 pub live can_undo = @history.can_undo()
 pub live book = @slot.value
@@ -54,8 +59,10 @@ pub fn change<R: Owned>(what: Str, make_change: pure fn(edit Book) -> R fails Re
 
 pub fn replace_book(what: Str, other: Book) { change(what, it => it = copy other) }
 
-// The book's text as the browser has it, even if that can't be read.
-pub fn saved_text() -> Text { Storage.get(:unsent, slot_name) else "" }
+// The text of the book that couldn't be read.
+pub fn damaged_copy() -> Text {
+  if @slot.is_unreadable { Storage.get(:unsent, slot_name) else "" } else { @unread.value }
+}
 
 pub fn undo_last_change() {
   var version = Version { book: @book, replaced_by: "" }

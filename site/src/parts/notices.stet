@@ -22,15 +22,20 @@ pub action start_own_book() {
   }
 }
 
+pub view DamagedCopyButton() {
+  <button on.click={Files.download(File([store.damaged_copy()], "septic-round-damaged.txt"))}>
+    "Download the damaged copy"
+  </button>
+}
+
 pub view Notices() {
-  if store.is_unreadable {
+  // The example stands in for a damaged book until another is started or restored.
+  if store.has_damaged_copy and store.book.is_example {
     <div class="notice problem" role="alert">
       <p>
         "The book that was saved here can't be read. Keep the damaged copy, and then restore a backup."
       </p>
-      <button on.click={Files.download(File([store.saved_text()], "septic-round-damaged.txt"))}>
-        "Download the damaged copy"
-      </button>
+      <DamagedCopyButton/>
     </div>
   }
   if store.has_save_failed {

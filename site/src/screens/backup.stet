@@ -87,6 +87,13 @@ pub view BackupScreen() at "/backup" in Layout {
         <Icon name={icons.trash_2}/>"Erase the book"
       </button>
     </article>
+    if store.has_damaged_copy and not store.book.is_example {
+      <article class="card stack">
+        <h2>"An earlier book"</h2>
+        <p>"It couldn't be read, and was set aside. Someone may be able to mend it."</p>
+        <notices.DamagedCopyButton/>
+      </article>
+    }
   </div>
   if @refusal is some(why) {
     <p class="alert danger" role="alert">
