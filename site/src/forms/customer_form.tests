@@ -67,6 +67,14 @@ test "a customer can move to a neighborhood that's suggested" {
   expect tab.texts(css("[aria-label=Pikine] .name")) == ["Cheikh", "Awa"]
 }
 
+test "a neighborhood's spelling can be corrected" {
+  tab = open_with(small_book(), "/customers/50")
+  tab.click("Change customer")
+  tab.type("Neighborhood", "NGor")
+  tab.click("Save")
+  expect tab.texts(css("main > header hgroup")) == ["Emma NGor"]
+}
+
 test "a removed customer can be brought back, with their history" {
   tab = open_with(small_book(), "/customers/10")
   tab.click("Change customer")

@@ -39,6 +39,15 @@ test "two spellings of a neighborhood make one round" {
   expect rounds(list_for(saved, 14)) == ["Pikine: Cheikh", "Yoff: Binta Awa"]
 }
 
+test "an extra space or a hyphen doesn't split a neighborhood's load" {
+  var saved = small_book()
+  saved.customers[1].contact.neighborhood = "Grand Yoff"
+  for spelling in ["Grand  Yoff", "Grand-Yoff"] {
+    saved.customers[0].contact.neighborhood = spelling
+    expect rounds(list_for(saved, 14)) == ["Pikine: Cheikh", "Grand Yoff: Binta Awa"]
+  }
+}
+
 test "tanks that would fit together aren't paired across neighborhoods" {
   var saved = small_book()
   expect list_for(saved, 14).rounds.map(it => it.loads.size) == [1, 1]
