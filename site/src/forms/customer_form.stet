@@ -12,23 +12,27 @@ import ./tank_form { TankEntry, TankFields, save_entry }
 type Neighborhood = Text where not unicode.trim(it).is_empty(), "Enter a neighborhood."
 data ContactEntry { name: Name, phone: Text, neighborhood: Neighborhood, directions: Text }
 
-fn contact_from(entry: ContactEntry) -> Contact {
+// `current` is the neighborhood that the customer is in now, if they're in the book.
+fn contact_from(entry: ContactEntry, current: Str?) -> Contact {
   phone = unicode.trim(entry.phone)
   if not phone.is_empty() and Href.tel(phone) is none {
     fail calls.invalid("Enter one number, such as 77 123 45 67.", field: "phone")
   }
 
+  // A new spelling of their own neighborhood is a correction, so it's kept as it's typed.
+  typed = unicode.trim(entry.neighborhood)
+  is_same_place = current is some(known) and book.area_of(known) == book.area_of(typed)
   Contact {
     name: unicode.trim(entry.name),
     phone,
-    neighborhood: store.book.spelling_of(entry.neighborhood),
+    neighborhood: if is_same_place { typed } else { store.book.spelling_of(typed) },
     directions: unicode.trim(entry.directions),
   }
 }
 
 pub view NewCustomerForm(on.close) {
   fn add(who: ContactEntry, tank: TankEntry) {
-    (contact, today) = (contact_from(who), store.today)
+    (contact, today) = (contact_from(who, none), store.today)
     id = store.change("Added {contact.name}", it => {
       customer_id = it.add_customer(contact)
       save_entry(edit it, customer_id, new_id, tank, today)
@@ -52,7 +56,7 @@ pub view NewCustomerForm(on.close) {
 
 pub view ContactForm(customer: Customer, on.close) {
   fn save(who: ContactEntry) {
-    (id, contact) = (customer.id, contact_from(who))
+    (id, contact) = (customer.id, contact_from(who, customer.contact.neighborhood))
     store.change("Saved {contact.name}", it => it.set_contact(id, contact)) catch refusal {
       fail explain(refusal)
     }

@@ -39,8 +39,10 @@ fn Book.take_id(edit self) -> Int {
   @last_id
 }
 
-// "Médina" and " medina" are one neighborhood.
-pub fn area_of(neighborhood: Str) -> Text { text_search.fold(unicode.trim(neighborhood)) }
+// "Médina" and " medina" are one neighborhood, and so are "Grand Yoff" and "Grand-Yoff".
+pub fn area_of(neighborhood: Str) -> Text {
+  text_search.fold(unicode.trim(neighborhood)).replace("-", " ").words().list().join(" ")
+}
 
 pub fn Book.neighborhoods(self) -> List<Text> {
   var found = Set<Text>()
