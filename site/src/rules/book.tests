@@ -58,6 +58,14 @@ test "a visit settles a booking, unless it's from before the call" {
   expect book.tank(2).answer(today) is none
 }
 
+test "a visit that's given the wrong date settles the booking once that's corrected" {
+  var book = small_book()
+  book.set_call(2, Call { day: date("2027-01-07"), answer: :booked })
+  book.save_visit(2, emptied("2026-12-08", 3000), today)
+  book.save_visit(2, Visit { ..emptied("2027-01-08", 3000), id: 4 }, today)
+  expect book.tank(2).answer(today) is none
+}
+
 test "a neighborhood is the same whatever its case, accents and spaces" {
   expect area_of(" Médina ") == area_of("MEDINA")
   expect area_of("Médina") != area_of("Yoff")
