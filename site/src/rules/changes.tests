@@ -26,7 +26,7 @@ type Step =
   | note_call(Pick)
   | replace_truck
 
-data ModelTank { id: Int, size: Int, visits: List<Visit> }
+data ModelTank { id: Int, size: Int, visits: List<Visit>, is_booked: Bool = false }
 
 fn visit_of(entry: Entry, id: Int) -> Visit {
   Visit {
@@ -74,7 +74,9 @@ fn take_step(step: Step, edit saved: Book, edit model: List<ModelTank>) {
       visit = visit_of(entry, new_id)
       is_expected = is_allowed(visit, tank)
       expect is_saved(edit saved, tank.id, visit) == is_expected
-      if is_expected { tank.visits.push(Visit { ..visit, id: saved.last_id }) }
+      if not is_expected { return }
+      tank.visits.push(Visit { ..visit, id: saved.last_id })
+      if visit.day == today { tank.is_booked = false }
     }
     :correct_visit(pick, which, entry) => {
       edit tank = model[pick % model.size]
@@ -83,15 +85,22 @@ fn take_step(step: Step, edit saved: Book, edit model: List<ModelTank>) {
       visit = visit_of(entry, tank.visits[place].id)
       is_expected = is_allowed(visit, tank)
       expect is_saved(edit saved, tank.id, visit) == is_expected
-      if is_expected { tank.visits[place] = visit }
+      if not is_expected { return }
+
+      // A booking that was made after today's visit is for another one.
+      if visit.day == today and tank.visits[place].day != today { tank.is_booked = false }
+      tank.visits[place] = visit
     }
     :remove_visit(pick, which) => {
       edit tank = model[pick % model.size]
       if tank.visits.is_empty() { return }
       saved.remove_visit(tank.id, tank.visits.remove(which % tank.visits.size).id)
     }
-    :note_call(pick) =>
-      saved.set_call(model[pick % model.size].id, Call { day: today, answer: :booked })
+    :note_call(pick) => {
+      edit tank = model[pick % model.size]
+      tank.is_booked = true
+      saved.set_call(tank.id, Call { day: today, answer: :booked })
+    }
     :replace_truck => {
       if saved.trucks.first()?.id is some(id) { saved.remove_truck(id) }
       saved.save_truck(Truck { id: new_id, name: "Big", capacity: 8000, hose: 20 })
@@ -105,12 +114,19 @@ test "each change lands on its own tank, and leaves a book that can be restored"
   var saved = Book {}, model = List<ModelTank>()
   for _ in 0..3 { add_tank(edit saved, edit model) }
 
-  // Each tank starts with a visit for later ones to clash with.
+  // Each tank starts with a visit for later ones to clash with, and a booking for them to settle.
   first = Entry { days_ago: 1, is_own_truck: true, thousands: 3, is_left_empty: true }
-  for step in [Step.add_visit(0, first), :add_visit(1, first), :add_visit(2, first)] + steps {
+  opening = [0, 1, 2].flat_map(pick => [Step.add_visit(pick, first), :note_call(pick)])
+  for step in opening + steps {
     take_step(step, edit saved, edit model)
     all = saved.customers.flat_map(it => it.tanks)
-    expect all.map(it => ModelTank { id: it.id, size: it.size, visits: it.visits }) == model
+    expect all.map(it => ModelTank {
+      id: it.id,
+      size: it.size,
+      visits: it.visits,
+      is_booked: it.answer(today) == :booked,
+    }) == model
+
     expect backup.read_file(backup.write(saved, today), today).book == saved
   }
 }
