@@ -109,13 +109,19 @@ pub fn Book.save_visit(edit self, tank_id: Int, visit: Visit, today: Date) {
   check_visit(visit, @tank(tank_id), today)
   id = if visit.id == new_id { @take_id() } else { visit.id }
   edit tank = @tank(tank_id)
+  var replaced_day: Date? = none
   if visit.id == new_id {
     tank.visits.push(Visit { ..visit, id })
-
-    // The visit settles the call that led to it. An older one that's written down late doesn't.
-    if tank.last_call is some(call) and call.day <= visit.day { tank.last_call = none }
   } else {
-    tank.visits[tank.visits.find_where(it => it.id == id) else fail Refusal.gone] = visit
+    edit saved = tank.visits[tank.visits.find_where(it => it.id == id) else fail Refusal.gone]
+    replaced_day = saved.day
+    saved = visit
+  }
+
+  // The visit settles the call that led to it. An older one that's written down late doesn't, and
+  // nor does correcting one that the call came after.
+  if tank.last_call is some(call) and call.day <= visit.day {
+    if not (replaced_day is some(day) and call.day <= day) { tank.last_call = none }
   }
 }
 
