@@ -1,5 +1,5 @@
 import json
-import test_tabs { BrowserTab, css }
+import test_tabs { BrowserTab, css, open_tab, wait }
 import ./books { open_with, small_book }
 
 with test_tabs
@@ -41,6 +41,19 @@ test "a change that couldn't be saved can be undone" {
   for truck in ["Big", "Small"] { tab.click("Working: {truck}") }
   tab.click("Undo")
   expect tab.is_checked("Working: Small") and not tab.is_checked("Working: Big")
+}
+
+test "the date is right as soon as the page is looked at again" {
+  // A sleeping phone stops a page's timers, so they mustn't be waited for.
+  tab = open_tab("/")
+  wait(15h - 20s)
+  tab.reload()
+  expect tab.is_visible("Monday, March 1, 2027 · dry season")
+  tab.hide()
+  wait(30s)
+  tab.show()
+  tab.click("Record visit to Awa Diop")
+  expect tab.value("Date") == "2027-03-02"
 }
 
 type Step = change_here | refuse_here | undo | change_elsewhere(is_heard: Bool)
