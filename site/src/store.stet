@@ -89,6 +89,18 @@ fn local_today() -> Date { locale.local_date(Clock.now()) else time.date(Clock.n
 task follow_the_date {
   loop {
     await sleep(1m)
-    if local_today() != @today { @today = local_today() }
+    check_the_date()
   }
+}
+
+// That timer stands still while a phone sleeps.
+task catch_up_on_waking {
+  loop {
+    await Window.wait_for(["visibilitychange", "focus"])
+    check_the_date()
+  }
+}
+
+fn check_the_date() {
+  if local_today() != @today { @today = local_today() }
 }
