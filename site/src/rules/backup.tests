@@ -28,6 +28,11 @@ test "a file that isn't a sound backup is refused" {
   }
 }
 
+test "a backup whose count of ids has run out is damaged" {
+  spent = Book { ..small_book(), last_id: Int.max_value() }
+  expect read_file(write(spent, today), today) fails Unusable.damaged
+}
+
 // Binta's tank was left empty on January 1, and partly emptied on February 1.
 fn with_visit_to_binta(visit: Visit) -> Book {
   var saved = small_book()
