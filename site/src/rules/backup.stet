@@ -16,6 +16,9 @@ pub type Unusable = damaged | mistaken(Mistake)
 pub fn read_file(text: Str, today: Date) -> Backup fails Unusable {
   claim if succeeds { result.book.has_sound_visits(today) }
 
+  // There are ids left for more than anyone could ever enter.
+  claim if succeeds { result.book.last_id + 1_000_000_000_000 <= Int.max_value() }
+
   found = json.try_decode<Backup>(text) else fail Unusable.damaged
   if not has_sound_ids(found.book) { fail Unusable.damaged }
   if found.book.first_mistake(today) is some(mistake) { fail Unusable.mistaken(mistake) }
