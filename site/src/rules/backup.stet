@@ -11,6 +11,9 @@ pub fn write(saved: Book, today: Date) -> Text {
   json.encode(Backup { made_on: today, book: saved })
 }
 
+// No book that was kept by hand comes near this.
+const most_ids = Int.max_value() / 2
+
 pub type Unusable = damaged | mistaken(Mistake)
 
 pub fn read_file(text: Str, today: Date) -> Backup fails Unusable {
@@ -20,7 +23,7 @@ pub fn read_file(text: Str, today: Date) -> Backup fails Unusable {
   claim if succeeds { result.book.last_id + 1_000_000_000_000 <= Int.max_value() }
 
   found = json.try_decode<Backup>(text) else fail Unusable.damaged
-  if not has_sound_ids(found.book) { fail Unusable.damaged }
+  if not has_sound_ids(found.book) or found.book.last_id > most_ids { fail Unusable.damaged }
   if found.book.first_mistake(today) is some(mistake) { fail Unusable.mistaken(mistake) }
   found
 }
