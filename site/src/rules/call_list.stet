@@ -152,6 +152,10 @@ pub fn CallList.next(self, today: Date) -> Forecast? {
 
 // The positions of the loads that this tank is in. There are none if no truck can reach it.
 pub fn Round.loads_with(self, tank_id: Int) -> List<Int> {
+  claim every i: Int {
+    result.has(i) == (0 <= i < @loads.size and any stop in @loads[i].stops { stop.tank == tank_id })
+  }
+
   var found = List<Int>()
   for i, load in @loads {
     if load.stops.any(stop => stop.tank == tank_id) { found.push(i) }

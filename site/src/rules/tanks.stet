@@ -60,11 +60,11 @@ pub spec fn Tank.was_left_empty(self, day: Date) -> Bool {
 
 // The answer to the last call, unless that has lapsed.
 pub fn Tank.answer(self, today: Date) -> Answer? {
-  // It's what the customer said, and nothing stands for more than a week.
-  claim if result is some(answer) {
-    @last_call is some(call)
-      and call.answer == answer
-      and 0 <= time.days_between(call.day, today) < 7
+  // It's what the customer said. "No answer" stands for the day, and the others for a week.
+  claim if result is some(answer) { @last_call is some(call) and call.answer == answer }
+  claim if @last_call is some(call) {
+    age = time.days_between(call.day, today)
+    (result is not none) == (if call.answer == :no_answer { age == 0 } else { 0 <= age < 7 })
   }
 
   call = try @last_call
