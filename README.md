@@ -21,8 +21,23 @@ back the last 20 changes, until the page is reloaded or another tab changes the 
 
 ## Open questions
 
-The brief is silent on these, so they're guesses for the owner to correct.
+The brief is silent on these, so they're guesses for the owner to correct. The first four can each make
+a call months late, so settle them before relying on the dates. The figures are for a 4,000-liter tank.
 
+- **After any partial emptying, should the tank be taken to have been full?** It's only so taken if the
+  truck removed all that was expected. With 900 liters expected, removing 900 leaves 3,100, but removing
+  890 leaves 400, and the call comes three months later. A faster neighbor can tip it that way too.
+  Always assuming that it was full would be safe, and would mean more early calls.
+- **Should a very long fill be left out?** It counts now, since the page can't see an emptying that
+  nobody recorded, or what was lost to an overflow. One three-year gap turns 40 liters a day into 11,
+  and the call comes eight months late, marked "Own history". The page could ask about such a fill.
+- **Should a very small full emptying be questioned?** Typing 4 for 4 cubic meters is accepted as 4
+  liters, and can put the next call off by six months. The form could ask first.
+- **Should raised rates outlast an emptying that wasn't measured?** They end once the tank is left empty,
+  even by another truck with the liters blank. A tank that had shown 200 liters a day can go back to 30.
+- **Should the label say when the wet rate is a guess?** If a tank's fills can't tell the seasons apart,
+  as when each is a year long, the rains are taken to be half as fast again. That's still marked "Own
+  history", and a neighbor that was only measured in the dry season lends such a wet rate.
 - **Are the rains July 1 to October 31?** The dates are fixed, in `rules/seasons.stet`.
 - **Are the rules of thumb sensible?** With nothing measured to borrow from, it assumes 3 liters a
   day for each person for a septic tank, 8 for a sealed tank and 1 for a pit, and half as much again
@@ -31,19 +46,23 @@ The brief is silent on these, so they're guesses for the owner to correct.
 - **Should one wrong visit stop a whole backup from being restored?** It does now. A backup from a phone
   whose date was ahead can be restored by setting this device's date forward, and then corrected.
 - **May a tank be made smaller than a visit that's already recorded?** It may, since a tank can be
-  rebuilt. So a backup isn't refused for a visit that took more than the tank holds today.
+  rebuilt. So a backup isn't refused for a visit that took more than the tank holds today, and a wrong
+  one makes calls early.
 
 ## How it decides
 
 - A *fill* runs from one visit that left a tank empty to the next, and counts every liter pumped in
   between. The two rates are fitted to the last two years' fills, or the last three if that's more.
+  They're whole liters a day, rounded so that none of what was measured is lost.
 - A tank stands on its **own history** once it has three fills, with 30 days of each season. Until
   then it borrows from up to three measured tanks of its kind, used by half to twice as many people,
   and from its own neighborhood first. Once it has a fill, neighbors can show how its seasons differ
   and can speed it up, but can't make it slower than it was measured to be.
-- A partial emptying takes off the liters removed, and leaves at least a tenth of the tank. If it took
-  more than was expected, the tank is taken to have been full, and the rates are raised to match. A
-  tank with no earlier visit is taken to have been full too.
+- A partial emptying takes off the liters removed, and leaves at least a tenth of the tank. A day's
+  trips count as one. If it took all that the usual rates would have brought, the tank is taken to have
+  been full, and so is a tank with no earlier visit. Until it's next left empty, the rates are raised as
+  far as it takes to have supplied every partial emptying.
+- Case, accents, extra spaces and hyphens make no difference to which neighborhood a name means.
 - A load counts each tank at its **full size**, so it fits even when an estimate is low. It stays in
   one neighborhood, and goes to the smallest working truck that can take it. A tank that's larger than
   the truck is split over loads. One that no hose reaches is still listed, with a warning.
@@ -54,9 +73,8 @@ The brief is silent on these, so they're guesses for the owner to correct.
 - A backup's visits get the same checks, apart from the tank's size. If one fails, the page names it
   and restores nothing. If the browser's own copy has such a visit, as after a wrong clock, the book
   still opens and the visit still counts, but every screen warns of it until it's corrected.
-
-It can't see an emptying that nobody recorded, or what was lost to an overflow. Either makes a tank
-seem slower than it is.
+- If the browser's copy can't be read at all, the example stands in for it. The damaged copy can be
+  downloaded from the warning, and from Backup once another book has been started or restored.
 
 ## The rules, and what's proved
 
@@ -78,8 +96,10 @@ Proved:
   partial emptyings in between. Every such stretch whose volumes are known is found, once. It's dropped
   just when it ended 730 days or more before the latest, and three came after it.
 
-Only tested: that a surprisingly large partial emptying means that the tank was full, how far it raises
-the rates (it's proved not to lower them), and the rest of the chart.
+Each of those is about one estimate, and recording a visit makes a new one. Only tested: that recording a
+partial emptying lowers the level that was shown by no more than it took, that the number of trips makes
+no difference, that a surprisingly large one means that the tank was full, how far it raises the rates
+(it's proved not to lower them), and the rest of the chart.
 
 **No suggested load exceeds the truck's capacity, or includes a tank beyond its hose's reach.**
 Proved: that holds of every load that can be built, and the call list's loads use the book's own working
@@ -95,7 +115,7 @@ Only tested: which spellings are one neighborhood, and the order of the rounds.
 
 **Every estimate says whether it rests on the tank's own history.**
 Proved: an estimate is marked "Own history" just when the tank has three fills with 30 days of each
-season, and then its rates come from that tank's visits alone. One for a tank that has a measured fill
+season, and then no other tank has any part in its rates. One for a tank that has a measured fill
 is never marked as wholly borrowed. An estimate names at most three lenders, each another measured tank
 of its kind with half to twice as many people.
 Only tested: which of the similar tanks are chosen, that the borrowed rates are theirs, and that each
@@ -104,9 +124,11 @@ screen shows the label.
 **No tank that's due is left off the list.**
 Proved: every tank gets one forecast. One that's forecast to be full within the days chosen is in a
 round, or else is listed under "Not yet" because the customer said so in the last week. One that's
-booked is in a round, and one with no visits is under "No date yet".
-Only tested: the rates themselves, against figures worked by hand. They've never been compared with real
-tanks, and a date is only as good as its rates.
+booked in the last week is in a round, and one with no visits is under "No date yet". Over the days of a
+tank's remembered fills, its rates bring in at least the liters that were pumped out, unless a rate is at
+its limit of 100,000 a day.
+Only tested: how that's shared between the seasons, and that the rates aren't too fast, against figures
+worked by hand. They've never been compared with real tanks, and a date is only as good as its rates.
 
 **A visit that can't be right isn't taken in.**
 Proved: the check on a typed visit passes just when the rules above allow it. A backup that's accepted
@@ -117,9 +139,10 @@ and that a book which the page has made can be restored. Those are tried with ra
 plain model.
 
 One claim is about the page itself, and rests on Stet's experimental model of pages: `store.replace_book`,
-by which the book is erased or restored, is only called after a yes in a dialog. No claim is left to
-tests or to a check at run time. The limits on sizes, volumes, people and hoses are checked as a form or
-a file is read.
+by which the book is erased or restored, is only called after a yes in a dialog. That needn't be the latest
+answer, and the claim doesn't cover Undo or other changes to the book. No claim is left to tests or to a
+check at run time. The limits on sizes, volumes, people and hoses are checked as a form or a file is
+read.
 
 Everything else on the screens is only tested, as are saving, backups and two tabs at once. Opening with no
 signal was tried by hand, as was a book of 1,500 customers, in which a change took about a tenth of a

@@ -145,8 +145,8 @@ fn blend(own: Rate, borrowed: Rate, fill_count: Size) -> Rate {
 data Lender { id: Int, people: tanks.People, rates: Rates }
 
 // The most similar tanks that have been measured: those in the same neighborhood first, since they
-// share a water table, and then those nearest in household size. Only what was measured is lent, so
-// a guess is never passed on.
+// share a water table, and then those nearest in household size. Only rates that were fitted to a
+// tank's own fills are lent, so a borrowed rate is never passed on.
 fn Study.lenders_in(self, book: [Study]) -> List<Lender> {
   claim result.size <= 3
   claim every lender in result {
