@@ -190,13 +190,9 @@ fn raised_to_bring(liters: Int, days: Days, rates: Rates) -> Rates {
   if expected == 0 or liters <= expected { return rates }
   wet = (rates.wet * liters).ceil_div(expected)
   dry = (rates.dry * liters).ceil_div(expected)
-  prove wet * expected >= rates.wet * liters and dry * expected >= rates.dry * liters
-  prove wet >= rates.wet and dry >= rates.dry by {
-    prove wet * expected >= rates.wet * expected and dry * expected >= rates.dry * expected
-  }
 
-  prove days.wet * wet * expected >= days.wet * rates.wet * liters
-  prove days.dry * dry * expected >= days.dry * rates.dry * liters
+  // Each rate grows by at least liters / expected, and so the inflow does too.
+  prove wet * expected >= rates.wet * liters and dry * expected >= rates.dry * liters
   prove (days.wet * wet + days.dry * dry) * expected >= expected * liters
   prove days.wet * wet + days.dry * dry >= liters
   Rates { wet: min(wet, seasons.max_rate), dry: min(dry, seasons.max_rate) }
@@ -225,10 +221,6 @@ pub proof fn faster_rates_account_too(slow: Rates, fast: Rates, fills: [Fill]) {
       or account_for(slow, fills) and fast.wet >= slow.wet and fast.dry >= slow.dry {
     account_for(fast, fills)
   }
-
-  wet_days = fills.sum(fill => Int(fill.days().wet))
-  dry_days = fills.sum(fill => Int(fill.days().dry))
-  prove wet_days >= 0 and dry_days >= 0
 }
 
 // The rates that best explain these fills. Most fills run through both seasons, so this tries each
