@@ -19,38 +19,11 @@ It opens on a made-up example. Press **Start my own book** when you've seen enou
 The book is kept in this browser and nowhere else, so download a **backup** now and then. Undo takes
 back the last 20 changes, until the page is reloaded or another tab changes the book.
 
-## Open questions
-
-The brief is silent on these, so they're guesses for the owner to correct. The first four can each make
-a call months late, so settle them before relying on the dates. The figures are for a 4,000-liter tank.
-
-- **After any partial emptying, should the tank be taken to have been full?** It's only so taken if the
-  truck removed all that was expected. With 900 liters expected, removing 900 leaves 3,100, but removing
-  890 leaves 400, and the call comes three months later. A faster neighbor can tip it that way too.
-  Always assuming that it was full would be safe, and would mean more early calls.
-- **Should a very long fill be left out?** It counts now, since the page can't see an emptying that
-  nobody recorded, or what was lost to an overflow. One three-year gap turns 40 liters a day into 11,
-  and the call comes eight months late, marked "Own history". The page could ask about such a fill.
-- **Should a very small full emptying be questioned?** Typing 4 for 4 cubic meters is accepted as 4
-  liters, and can put the next call off by six months. The form could ask first.
-- **Should raised rates outlast an emptying that wasn't measured?** They end once the tank is left empty,
-  even by another truck with the liters blank. A tank that had shown 200 liters a day can go back to 30.
-- **Should the label say when the wet rate is a guess?** If a tank's fills can't tell the seasons apart,
-  as when each is a year long, the rains are taken to be half as fast again. That's still marked "Own
-  history", and a neighbor that was only measured in the dry season lends such a wet rate.
-- **Are the rains July 1 to October 31?** The dates are fixed, in `rules/seasons.stet`.
-- **Are the rules of thumb sensible?** With nothing measured to borrow from, it assumes 3 liters a
-  day for each person for a septic tank, 8 for a sealed tank and 1 for a pit, and half as much again
-  in the rains. They don't come from any survey.
-- **Should it be in French?** The page is in English. Only the text message to a customer is French.
-- **Should one wrong visit stop a whole backup from being restored?** It does now. A backup from a phone
-  whose date was ahead can be restored by setting this device's date forward, and then corrected.
-- **May a tank be made smaller than a visit that's already recorded?** It may, since a tank can be
-  rebuilt. So a backup isn't refused for a visit that took more than the tank holds today, and a wrong
-  one makes calls early.
-
 ## How it decides
 
+An early call costs a minute, and a late one floods a courtyard, so a doubt goes to the earlier date.
+
+- The rains are July 1 to October 31. The dates are fixed, in `rules/seasons.stet`.
 - A *fill* runs from one visit that left a tank empty to the next, and counts every liter pumped in
   between. The two rates are fitted to the last two years' fills, or the last three if that's more.
   They're whole liters a day, rounded so that none of what was measured is lost.
@@ -58,6 +31,12 @@ a call months late, so settle them before relying on the dates. The figures are 
   then it borrows from up to three measured tanks of its kind, used by half to twice as many people,
   and from its own neighborhood first. Once it has a fill, neighbors can show how its seasons differ
   and can speed it up, but can't make it slower than it was measured to be.
+- If the shares of wet days in a tank's counted fills are all less than ten percentage points apart, the
+  fills can't tell the seasons apart. "Own history" then keeps its label and its rates, but the tank's
+  page says that the difference between the seasons is assumed.
+- With nothing measured to borrow from, it assumes 3 liters a day for each person for a septic tank, 8
+  for a sealed tank and 1 for a pit, and half as much again in the rains. These rules of thumb don't come
+  from any survey.
 - A partial emptying takes off the liters removed, and leaves at least a tenth of the tank. A day's
   trips count as one. If it took all that the usual rates would have brought, the tank is taken to have
   been full, and so is a tank with no earlier visit. Until it's next left empty, the rates are raised as
@@ -67,14 +46,17 @@ a call months late, so settle them before relying on the dates. The figures are 
   one neighborhood, and goes to the smallest working truck that can take it. A tank that's larger than
   the truck is split over loads. One that no hose reaches is still listed, with a warning.
 - "No answer" lasts for the day. "Booked" and "Not yet" lapse after a week, or when a visit is recorded.
-- A visit is refused if it's in the future or before 2000, takes more than the tank holds, or leaves
-  the tank empty a second time in a day. It may be more than one truckload. For someone else's truck
-  the liters can be left blank, and then that fill isn't measured.
-- A backup's visits get the same checks, apart from the tank's size. If one fails, the page names it
-  and restores nothing. If the browser's own copy has such a visit, as after a wrong clock, the book
-  still opens and the visit still counts, but every screen warns of it until it's corrected.
+- A visit is refused if it's in the future or before 2000, takes fewer than 50 liters or more than the
+  tank holds, or leaves the tank empty a second time in a day. It may be more than one truckload. For
+  someone else's truck the liters can be left blank, and then that fill isn't measured.
+- A tank may be made smaller than a past visit, since it can be rebuilt. So visits that are already in a
+  book or a backup get those checks apart from the tank's size. A book with a wrong visit still opens and
+  the visit still counts, but every screen warns of the first such visit until it's corrected.
+- A wrong visit doesn't stop a backup from being restored, and the dialog names the first one. A damaged
+  file is refused.
 - If the browser's copy can't be read at all, the example stands in for it. The damaged copy can be
   downloaded from the warning, and from Backup once another book has been started or restored.
+- The page is in English. Only the text message to a customer is French.
 
 ## The rules, and what's proved
 
