@@ -36,6 +36,38 @@ test "a partial emptying that raises the rates doesn't turn a full tank into an 
   expect after.outlook?.liters == 2400
 }
 
+fn level_and_date(found: Forecast) -> Text {
+  outlook = found.outlook else panic("it has visits")
+  "{outlook.liters} {outlook.full_on}"
+}
+
+test "a partial emptying found the tank full, whatever was expected" {
+  // 900 liters are expected today.
+  start = emptied("2027-01-30", 4000)
+  blank = Visit { ..partly_emptied("2027-03-01", 1), truck: none, liters: none }
+  for (visit, expected) in [
+    (partly_emptied("2027-03-01", 890), "3110 2027-03-31"),
+    (partly_emptied("2027-03-01", 900), "3100 2027-03-31"),
+    (blank, "900 2027-06-13"),
+  ] {
+    expect level_and_date(forecast([start, visit], "2027-03-01")) == expected
+  }
+}
+
+test "partial emptyings are one job if they're at most three days apart" {
+  for (began, left) in [("2027-02-25", 8000), ("2027-02-26", 2225), ("2027-03-01", 2000)] {
+    var home = customer(10, "", "Yoff", 14_000, 10, [
+      emptied("2026-07-01", 14_000),
+      partly_emptied(began, 6000),
+      partly_emptied("2027-03-01", 6000),
+    ])
+
+    home.tanks[0].people = 25
+    found = of(Book { customers: [home] }, date("2027-03-01"))[0]
+    expect found.estimate.rates.dry == 75 and found.outlook?.liters == left
+  }
+}
+
 test "a new tank borrows from its own neighborhood, however that's spelled" {
   homes = [("Yoff", 10), ("Yoff", 20), ("Yoff", 30), ("Médina", 40), ("medina", 50)]
   measured = homes.map(((area, id)) => customer(id, "", area, 4000, 10, seasoned_visits(40, 20)))
