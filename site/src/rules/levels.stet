@@ -53,6 +53,15 @@ pub fn after_visits(tank: Tank, rates: Rates, unraised: Rates) -> List<Level> {
     history[i].is_left_empty or tank.size / 10 <= level.liters <= tank.size
   }
 
+  // However low the rates are, the tank has no more room after a partial emptying than the truck
+  // made, unless another truck came in the three days before.
+  claim every i, visit in history {
+    if not visit.is_left_empty and visit.liters is some(removed) {
+      result[i].liters >= tank.size - removed
+        or i > 0 and time.days_between(history[i - 1].day, visit.day) <= 3
+    }
+  }
+
   var levels = replay(tank, unraised)
   for i, visit in tank.history() {
     if i == 0 or visit.is_left_empty { continue }

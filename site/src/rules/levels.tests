@@ -71,3 +71,39 @@ test "the day that a tank is full agrees with filling it a day at a time" (
 
   expect start.full_on(4000, Rates { wet, dry }) == day
 }
+
+// The gaps fall on both sides of three days, and a gap of none makes another trip on the same day.
+type Gap = Int where 0 <= it <= 5
+type Hundreds = Int where 1 <= it <= 40
+data Trip { gap: Gap, hundreds: Hundreds?, is_left_empty: Bool }
+
+test "the level agrees with following the tank a day at a time" (trips: List<Trip>) {
+  // This is a few days before the rains.
+  start = date("2026-06-25")
+  var visits = List<Visit>(), day = start
+  for trip in trips {
+    day = days_after(day, trip.gap)
+    liters: tanks.Volume? = if trip.hundreds is some(hundreds) { hundreds * 100 } else { none }
+    visits.push(Visit { id: 0, day, truck: none, liters, is_left_empty: trip.is_left_empty })
+  }
+
+  found = after_visits(tank_with(visits), rates, unraised: rates)
+  var held = 4000, job_days_left = 0
+  for offset in 0..=time.days_between(start, day) {
+    today = days_after(start, offset)
+    todays = visits.filter(it => it.day == today)
+    removed = todays.sum(it => Int(it.liters else 0))
+    if todays.any(it => it.is_left_empty) {
+      held = 0
+      job_days_left = 0
+    } else if not todays.is_empty() {
+      if removed > 0 and job_days_left <= 0 { held = 4000 }
+      held = max(held - removed, 400)
+      job_days_left = if removed > 0 { 4 } else { 0 }
+    }
+
+    if found.last_where(it => it.day == today) is some(level) { expect level.liters == held }
+    held = min(held + if today.month is 7..=10 { 40 } else { 20 }, 4000)
+    job_days_left -= 1
+  }
+}
