@@ -37,10 +37,13 @@ An early call costs a minute, and a late one floods a courtyard, so a doubt goes
 - With nothing measured to borrow from, it assumes 3 liters a day for each person for a septic tank, 8
   for a sealed tank and 1 for a pit, and half as much again in the rains. These rules of thumb don't come
   from any survey.
-- A partial emptying takes off the liters removed, and leaves at least a tenth of the tank. A day's
-  trips count as one. If it took all that the usual rates would have brought, the tank is taken to have
-  been full, and so is a tank with no earlier visit. Until it's next left empty, the rates are raised as
-  far as it takes to have supplied every partial emptying.
+- A partial emptying is taken to have found the tank full, and leaves its size less the liters removed.
+  But if the visit before it was a partial emptying with known liters, at most three days earlier, the
+  same job is going on, and its liters come off the level on that day. At least a tenth of the tank is
+  left. Blank liters take nothing off the level, which is the tank's size if there's no earlier visit.
+- A day's trips count as one visit, whose liters are those that are known.
+- Until the tank is next left empty, its rates are raised as far as it takes to have supplied every partial
+  emptying.
 - Case, accents, extra spaces and hyphens make no difference to which neighborhood a name means.
 - A load counts each tank at its **full size**, so it fits even when an estimate is low. It stays in
   one neighborhood, and goes to the smallest working truck that can take it. A tank that's larger than

@@ -31,10 +31,10 @@ pub fn small_book() -> Book {
     customers: [
       // 2,950 liters, and full in 11 days.
       customer(10, "Awa", "Yoff", 3500, 10, seasoned_visits(100, 50)),
-      // 2,950 less 300, and full in 7 days.
+      // 1,750 were left on February 11, so 2,650 liters, and full in 7 days.
       customer(20, "Binta", "Yoff", 3000, 10, [
         emptied("2027-01-01", 3000),
-        partly_emptied("2027-02-01", 300),
+        partly_emptied("2027-02-11", 1250),
       ]),
       // Full since February 20, and too far for the big truck.
       customer(30, "Cheikh", "Pikine", 2500, 40, [emptied("2027-01-01", 2500)]),

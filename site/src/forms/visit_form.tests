@@ -23,8 +23,8 @@ test "a tank that's emptied leaves the call list, and gains a fill of its own" {
   record(tab, "Cheikh", "2500", empty)
 
   // Binta now borrows from Cheikh's 43 liters a day as well as Awa's 50, which makes 47.
-  expect tab.texts(css(".round .name")) == ["Awa", "Binta"]
-  expect tab.texts(css(".round .when-full strong")) == ["Full in 11 days", "Full in 12 days"]
+  expect tab.texts(css(".round .name")) == ["Binta", "Awa"]
+  expect tab.texts(css(".round .when-full strong")) == ["Full in 9 days", "Full in 11 days"]
 
   tab.visit("/customers/30")
   expect visits(tab)[0] == "Mar 1, 2027 Small 2,500 L Left empty"
@@ -79,14 +79,14 @@ test "a date from the customer's memory puts an undated tank on the list" {
 
 test "a visit can be corrected or removed" {
   tab = open_with(small_book(), "/customers/20")
-  tab.click("Change the visit of Feb 1, 2027")
-  expect tab.value(css("[name=liters]")) == "300" and tab.is_checked(not_empty)
+  tab.click("Change the visit of Feb 11, 2027")
+  expect tab.value(css("[name=liters]")) == "1250" and tab.is_checked(not_empty)
   tab.type(css("[name=liters]"), "1000")
   tab.click("Save")
-  expect visits(tab) == ["Feb 1, 2027 Big 1,000 L Not empty", "Jan 1, 2027 Big 3,000 L Left empty"]
-  expect tab.texts(css(".gauge")) == ["65%"]
+  expect visits(tab) == ["Feb 11, 2027 Big 1,000 L Not empty", "Jan 1, 2027 Big 3,000 L Left empty"]
+  expect tab.texts(css(".gauge")) == ["96%"]
 
-  tab.click("Change the visit of Feb 1, 2027")
+  tab.click("Change the visit of Feb 11, 2027")
   tab.click("Remove visit")
   expect tab.texts(css(".gauge")) == ["98%"]
 }
@@ -94,7 +94,7 @@ test "a visit can be corrected or removed" {
 test "a visit that another tab removed isn't brought back by a form that was left open" {
   office = open_with(small_book(), "/customers/20")
   yard = open_tab("/customers/20")
-  for tab in [office, yard] { tab.click("Change the visit of Feb 1, 2027") }
+  for tab in [office, yard] { tab.click("Change the visit of Feb 11, 2027") }
   yard.click("Remove visit")
   wait(1s)
   office.click("Save")
@@ -105,12 +105,12 @@ test "a visit that another tab removed isn't brought back by a form that was lef
 test "two tabs that correct different parts of a visit both have their way" {
   office = open_with(small_book(), "/customers/20")
   yard = open_tab("/customers/20")
-  for tab in [office, yard] { tab.click("Change the visit of Feb 1, 2027") }
+  for tab in [office, yard] { tab.click("Change the visit of Feb 11, 2027") }
   office.type(css("[name=liters]"), "900")
   yard.type("Truck", "Small")
   yard.click(empty)
   yard.click("Save")
   wait(1s)
   office.click("Save")
-  expect visits(office)[0] == "Feb 1, 2027 Small 900 L Left empty"
+  expect visits(office)[0] == "Feb 11, 2027 Small 900 L Left empty"
 }

@@ -5,12 +5,12 @@ import ../rules/samples { date, partly_emptied }
 with test_tabs
 
 test "the chart climbs, drops part way at a partial emptying, and goes on to the brim" {
-  // It spans 96 days: 59 since January 1, 7 until the tank is full, and 30 more. On day 31 the
-  // level drops from 1,550 of 3,000 liters to 1,250, and today it's 2,650.
+  // It spans 96 days: 59 since January 1, 7 until the tank is full, and 30 more. On day 41 the
+  // level drops from 2,050 of 3,000 liters to 1,750, and today it's 2,650.
   tab = open_with(small_book(), "/customers/20")
-  expect tab.attribute(css(".past"), "points") == "0.0,100.0 32.3,48.3 32.3,58.3 61.5,11.7"
+  expect tab.attribute(css(".past"), "points") == "0.0,100.0 42.7,31.7 42.7,41.7 61.5,11.7"
   expect tab.attribute(css(".future"), "points") == "61.5,11.7 68.8,0.0 100.0,0.0"
-  expect (tab.attribute(css(".plot .partial"), "style") else "").contains("top: 58.3")
+  expect (tab.attribute(css(".plot .partial"), "style") else "").contains("top: 41.6")
   expect tab.texts(css(".tick")) == ["Feb 2027", "Mar 2027", "Apr 2027"]
   expect tab.count(css(".rains")) == 0
 }
@@ -23,7 +23,7 @@ test "the rains are shaded, and a tank with no visits has no chart" {
 }
 
 test "the chart agrees with the gauge once the rates have been raised" {
-  // Demba's 6,000-liter tank was a surprise on January 21, and is full again by today.
+  // Demba's 6,000-liter tank raised its rates on January 21, and is full again by today.
   var saved = small_book()
   for visit in [partly_emptied("2027-01-21", 1800), partly_emptied("2027-03-01", 4200)] {
     saved.save_visit(41, visit, date("2027-03-01"))

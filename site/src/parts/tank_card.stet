@@ -5,6 +5,7 @@ import ../forms/tank_form { TankForm }
 import ../forms/visit_form { RecordVisitButton }
 import ../rules/estimates { Estimate }
 import ../rules/forecasts { Forecast, Outlook }
+import ../rules/tanks { Tank }
 import ../store
 import ../words
 import ./forecast { Gauge, ReachWarning, WhenFull }
@@ -48,7 +49,7 @@ pub view TankCard(found: Forecast) {
           <WhenFull forecast={found}/>
           <p class="muted">
             if found.outlook is some(outlook) {
-              "{level_in_words(outlook)}"
+              "{level_in_words(outlook, @tank)}"
             } else {
               "There's no visit to count from. Record when it was last emptied, even by another truck."
             }
@@ -75,11 +76,18 @@ pub view TankCard(found: Forecast) {
   }
 }
 
-fn level_in_words(outlook: Outlook) -> Text {
+fn level_in_words(outlook: Outlook, tank: Tank) -> Text {
   day = words.date(outlook.last.day, store.today)
   now = "About {words.rough_liters(outlook.liters)} today."
   if outlook.last.liters == 0 { return "{now} It was left empty on {day}." }
-  "{now} It was only partly emptied on {day}, which left about {words.rough_liters(outlook.last.liters)}."
+  left = words.rough_liters(outlook.last.liters)
+  why = if tank.visits.any(it => it.day == outlook.last.day and it.liters is not none) {
+    "It's taken to have been full when that job began."
+  } else {
+    "The liters removed aren't known, so nothing was taken off."
+  }
+
+  "{now} It was only partly emptied on {day}, which left about {left}. {why}"
 }
 
 fn reasons(estimate: Estimate) -> Text {

@@ -33,7 +33,7 @@ test "a backup whose count of ids has run out is damaged" {
   expect read_file(write(spent, today), today) fails Unusable.damaged
 }
 
-// Binta's tank was left empty on January 1, and partly emptied on February 1.
+// Binta's tank was left empty on January 1, and partly emptied on February 11.
 fn with_visit_to_binta(visit: Visit) -> Book {
   var saved = small_book()
   saved.customers[1].tanks[0].visits.push(Visit { ..visit, id: 99 })
@@ -58,7 +58,7 @@ test "a backup is read if its visits only come close to being refused" {
   for visit in [
     emptied("2027-03-01", 100),
     emptied("2000-01-01", 100),
-    emptied("2027-02-01", 100),
+    emptied("2027-02-11", 100),
     partly_emptied("2027-01-01", 100),
     Visit { ..emptied("2027-02-10", 1), truck: none, liters: none },
   ] {

@@ -22,14 +22,14 @@ test "a slow tank that's been full every New Year's Day isn't forecast to last l
   expect outlook.full_on <= date("2028-01-01")
 }
 
-test "a partial emptying puts the date off only by what it took" {
+test "a partial emptying leaves only as long as it takes to replace what it took" {
   found = forecast(seasoned_visits(40, 20) + [partly_emptied("2027-02-20", 400)], "2027-02-20")
-  expect found.outlook?.liters == 600
-  expect found.outlook?.full_on == date("2027-07-21")
+  expect found.outlook?.liters == 3600
+  expect found.outlook?.full_on == date("2027-03-12")
 }
 
 test "a partial emptying that raises the rates doesn't turn a full tank into an empty one" {
-  // The first was a surprise, and left 2,500 liters. At 50 a day, the tank is full 30 days later.
+  // The first left 2,500 liters. At 50 a day, the tank is full 30 days later.
   visits = [emptied("2027-01-01", 4000), partly_emptied("2027-01-31", 1500)]
   expect forecast(visits, "2027-03-02").outlook?.liters == 4000
   after = forecast(visits + [partly_emptied("2027-03-02", 1600)], "2027-03-02")
@@ -159,5 +159,40 @@ test "recording a partial emptying takes no more off the level that was shown th
     expect (after.outlook?.liters else 0) >= (before.outlook?.liters else 0) - (visit.liters else 0)
     expect after.estimate.rates.dry >= before.estimate.rates.dry
     expect after.estimate.rates.wet >= before.estimate.rates.wet
+  }
+}
+
+// A visit by anyone's truck, which may be another trip on the same day or part of the same job.
+table Gap  | days: Int {
+  same_day | 0
+  next_day | 1
+  in_job   | 3
+  past_job | 4
+  weeks    | 40
+  year     | 400
+}
+
+data Trip { gap: Gap, hundreds: Hundreds?, is_left_empty: Bool }
+
+fn visits_on(trips: [Trip]) -> List<Visit> {
+  var visits = List<Visit>(), day = first_day
+  for trip in trips {
+    day = days_after(day, trip.gap.days)
+    liters: tanks.Volume? = if trip.hundreds is some(hundreds) { hundreds * 100 } else { none }
+    visits.push(Visit { id: 0, day, truck: none, liters, is_left_empty: trip.is_left_empty })
+  }
+
+  visits
+}
+
+test "within a job or beside blank liters, a partial emptying still makes only the room it took" (
+  first: Trip,
+  trips: List<Trip>,
+) {
+  visits = visits_on([first] + trips)
+  for i, visit in visits {
+    if i == 0 or visit.is_left_empty { continue }
+    (before, after) = (forecast(visits[..i], "{visit.day}"), forecast_after(visits[..i + 1]))
+    expect (after.outlook?.liters else 0) >= (before.outlook?.liters else 0) - (visit.liters else 0)
   }
 }

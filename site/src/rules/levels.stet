@@ -5,6 +5,9 @@ import ./tanks { Tank, TankSize, Visit }
 
 const last_day_number = Date { year: 9999, month: 12, day: 31 }.day_number()
 
+// Partial emptyings that are further apart than this are separate jobs.
+const most_days_between_trips = 3
+
 // What was in the tank as the truck drove away.
 pub data Level { day: Date, liters: Size }
 
@@ -15,20 +18,8 @@ pub fn Level.on(self, day: Date, size: TankSize, rates: Rates) -> Size {
   min(@liters + rates.inflow(@day, day), size)
 }
 
-// What a partial emptying leaves. `expected` is what the tank was thought to hold before it.
-fn left_after(removed: Int, expected: Size, size: TankSize) -> Size {
-  // If the truck took all that was expected and still left some, the estimate was too low. The safe
-  // guess is then that the tank was full.
-  before = if removed < expected { expected } else { size }
-
-  // Even when the sum says that next to nothing is left, the driver has seen otherwise.
-  max(before - removed, size / 10)
-}
-
-// The level after each visit in the tank's history. `unraised` are the rates before partial
-// emptyings raised them. A surprise is judged by those, since the raised ones were made to fit it,
-// and would have each visit leave the tank all but empty.
-pub fn after_visits(tank: Tank, rates: Rates, unraised: Rates) -> List<Level> {
+// The level after each visit in the tank's history.
+pub fn after_visits(tank: Tank, rates: Rates) -> List<Level> {
   spec history = tank.history()
   claim result.size == history.size
 
@@ -37,20 +28,23 @@ pub fn after_visits(tank: Tank, rates: Rates, unraised: Rates) -> List<Level> {
     level.day == history[i].day and (level.liters == 0) == history[i].is_left_empty
   }
 
-  // Any other visit makes no more room than the liters that it took. It gets credit for all of
-  // them, unless that would leave less than the unraised rates do.
+  // Any other visit found the tank full, unless its liters are blank or it carries on a job. Its
+  // liters come off what it found, and at least a tenth of the tank is left.
+  claim every i, visit in history {
+    found = if i > 0 and (visit.liters is none or is_same_job(history[..i], visit.day)) {
+      result[i - 1].on(visit.day, tank.size, rates)
+    } else {
+      tank.size
+    }
+
+    visit.is_left_empty or result[i].liters == max(found - (visit.liters else 0), tank.size / 10)
+  }
+
+  // So it makes no more room than the liters that it took.
   claim every i in 1..result.size {
-    rest = result[i - 1].on(history[i].day, tank.size, rates) - (history[i].liters else 0)
-    history[i].is_left_empty or result[i].liters == max(rest, replay(tank, unraised)[i].liters)
-  }
-
-  // That goes for a first visit too, and the level never falls below a tenth of the tank.
-  claim if history.first() is some(first) and not first.is_left_empty {
-    result[0].liters >= tank.size - (first.liters else 0)
-  }
-
-  claim every i, level in result {
-    history[i].is_left_empty or tank.size / 10 <= level.liters <= tank.size
+    history[i].is_left_empty
+      or result[i].liters
+        >= result[i - 1].on(history[i].day, tank.size, rates) - (history[i].liters else 0)
   }
 
   // However low the rates are, the tank has no more room after a partial emptying than the truck
@@ -62,34 +56,6 @@ pub fn after_visits(tank: Tank, rates: Rates, unraised: Rates) -> List<Level> {
     }
   }
 
-  var levels = replay(tank, unraised)
-  for i, visit in tank.history() {
-    if i == 0 or visit.is_left_empty { continue }
-    rest = levels[i - 1].on(visit.day, tank.size, rates) - (visit.liters else 0)
-    levels[i].liters = max(rest, levels[i].liters)
-  }
-
-  levels
-}
-
-// The level after each visit, by one set of rates. Nothing is known of the time before the first,
-// so the tank is taken to have been full.
-fn replay(tank: Tank, rates: Rates) -> List<Level> {
-  spec history = tank.history()
-  claim result.size == history.size
-
-  // Only a visit that left the tank empty is a fresh start.
-  claim every i, level in result {
-    level.day == history[i].day and (level.liters == 0) == history[i].is_left_empty
-  }
-
-  // Any other visit makes no more room than the liters that it took.
-  claim every i in 1..result.size {
-    history[i].is_left_empty
-      or result[i].liters
-        >= result[i - 1].on(history[i].day, tank.size, rates) - (history[i].liters else 0)
-  }
-
   // That goes for a first visit too, and the level never falls below a tenth of the tank.
   claim if history.first() is some(first) and not first.is_left_empty {
     result[0].liters >= tank.size - (first.liters else 0)
@@ -99,43 +65,50 @@ fn replay(tank: Tank, rates: Rates) -> List<Level> {
     history[i].is_left_empty or tank.size / 10 <= level.liters <= tank.size
   }
 
-  // Otherwise it gets credit for all that it took, so the rule isn't kept by always saying "full".
-  claim every i in 1..result.size {
-    rest = result[i - 1].on(history[i].day, tank.size, rates) - (history[i].liters else 0)
-    history[i].is_left_empty or rest < tank.size / 10 or result[i].liters == rest
-  }
-
   // Nothing flows in between one day's trips, so the tank has room for all that they took.
   claim every i, level in result {
     level.liters <= max(tank.size - taken_on(level.day, history[..i + 1]), tank.size / 10)
   }
 
-  // A day's trips are one job, so these are what was expected before its first, and their total.
-  var levels = List<Level>(), expected: Size = tank.size, removed = 0
-  for at, visit in tank.history() {
-    invariant levels.size == at and expected <= tank.size and removed >= 0
-    invariant if at == 0 {
-      expected == tank.size and removed == 0
-    } else {
-      removed >= taken_on(history[at - 1].day, history[..at])
-        and (history[at - 1].is_left_empty
-          or levels[at - 1].liters == left_after(removed, expected, tank.size))
+  visits = tank.history()
+  var levels = List<Level>()
+  for at, visit in visits {
+    // The expected level is only an estimate, so the safe guess is that the tank was full.
+    var before: Size = tank.size
+    if levels.last() is some(last)
+        and (visit.liters is none or carries_on(visits[..at], visit.day)) {
+      before = last.on(visit.day, tank.size, rates)
     }
 
-    if levels.last() is some(last) and last.day != visit.day {
-      expected = last.on(visit.day, tank.size, rates)
-      removed = 0
-      prove every earlier in history[..at] { earlier.day != visit.day }
-      prove taken_on(visit.day, history[..at]) == 0
-    }
-
-    // A volume that nobody knows earns the tank no room.
-    removed += visit.liters else 0
-    liters = if visit.is_left_empty { 0 } else { left_after(removed, expected, tank.size) }
-    levels.push(Level { day: visit.day, liters })
+    // Even when the sum says that next to nothing is left, the driver has seen otherwise.
+    left = max(before - (visit.liters else 0), tank.size / 10)
+    levels.push(Level { day: visit.day, liters: if visit.is_left_empty { 0 } else { left } })
   }
 
   levels
+}
+
+// Whether a partial emptying on this day carries on the job of the visits before it. A day's trips
+// count as one, so a blank trip only ends a job if no trip that day has its liters.
+fn carries_on(earlier: [Visit], day: Date) -> Bool {
+  claim result == is_same_job(earlier, day)
+
+  last = earlier.last_where(it => it.is_left_empty or it.liters is not none) else return false
+  not last.is_left_empty
+    and time.days_between(last.day, day) <= most_days_between_trips
+    and not earlier.any(it => last.day < it.day < day)
+}
+
+// A partial emptying with known liters came at most three days earlier. Since then the tank hasn't
+// been left empty, and it had no visit on the days between.
+spec fn is_same_job(earlier: [Visit], day: Date) -> Bool {
+  any i, trip in earlier {
+    trip.liters is not none
+      and time.days_between(trip.day, day) <= 3
+      and every other in earlier[i..] {
+        not other.is_left_empty and not (trip.day < other.day < day)
+      }
+  }
 }
 
 spec fn taken_on(day: Date, visits: [Visit]) -> Int {
@@ -143,8 +116,8 @@ spec fn taken_on(day: Date, visits: [Visit]) -> Int {
 }
 
 // The level after the latest visit, if there has been one.
-pub fn latest(tank: Tank, rates: Rates, unraised: Rates) -> Level? {
-  claim result == after_visits(tank, rates, unraised).last()
+pub fn latest(tank: Tank, rates: Rates) -> Level? {
+  claim result == after_visits(tank, rates).last()
   claim (result is none) == tank.visits.is_empty()
   claim if result is some(last) {
     any visit in tank.visits { visit.day == last.day }
@@ -161,7 +134,7 @@ pub fn latest(tank: Tank, rates: Rates, unraised: Rates) -> Level? {
     }
   }
 
-  levels = after_visits(tank, rates, unraised)
+  levels = after_visits(tank, rates)
   prove every from: Date {
     if levels.last() is some(last) and is_never_emptied_after(from, tank.visits) {
       last.liters >= least_left(from, last.day, tank.visits, tank.size, rates)

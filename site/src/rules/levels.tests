@@ -3,16 +3,15 @@ import ./samples { date, days_after, emptied, partly_emptied, tank_with }
 const rates = Rates { wet: 40, dry: 20 }
 
 fn liters_left(visits: List<Visit>) -> List<Int> {
-  after_visits(tank_with(visits), rates, unraised: rates).map(level => Int(level.liters))
+  after_visits(tank_with(visits), rates).map(level => Int(level.liters))
 }
 
-test "a partial emptying takes off only what was removed" {
-  // 100 dry days bring 2,000 liters, and 30 more bring 600.
+test "a partial emptying leaves the tank's size less what was removed" {
   expect liters_left([
     emptied("2026-01-01", 4000),
     partly_emptied("2026-04-11", 500),
     partly_emptied("2026-05-11", 1000),
-  ]) == [0, 1500, 1100]
+  ]) == [0, 3500, 3000]
 }
 
 test "a tank that's never been seen empty is taken to have been full" {
@@ -21,14 +20,13 @@ test "a tank that's never been seen empty is taken to have been full" {
 
 test "a partial emptying that took more than was expected isn't a fresh start" {
   expect liters_left([emptied("2026-01-01", 4000), partly_emptied("2026-04-11", 2500)]) == [0, 1500]
-  expect liters_left([emptied("2026-01-01", 4000), partly_emptied("2026-04-11", 1990)]) == [0, 400]
+  expect liters_left([emptied("2026-01-01", 4000), partly_emptied("2026-04-11", 1990)]) == [0, 2010]
   expect liters_left([partly_emptied("2026-01-01", 4000)]) == [400]
 }
 
-test "two trips on one day both make room, even if the second is a surprise" {
-  // 2,000 liters were expected, and 3,000 came out. A full tank would have 1,000 left.
+test "two trips on one day both make room" {
   trip = partly_emptied("2026-04-11", 1500)
-  expect liters_left([emptied("2026-01-01", 4000), trip, trip]) == [0, 500, 1000]
+  expect liters_left([emptied("2026-01-01", 4000), trip, trip]) == [0, 2500, 1000]
 }
 
 test "a partial emptying of unknown volume makes no room" {
@@ -36,12 +34,23 @@ test "a partial emptying of unknown volume makes no room" {
   expect liters_left([emptied("2026-01-01", 4000), unknown]) == [0, 2000]
 }
 
+test "a job goes on from day to day, until a day's liters are blank or the tank is left empty" {
+  (first, last) = (partly_emptied("2026-04-11", 1000), partly_emptied("2026-04-14", 500))
+  between = partly_emptied("2026-04-12", 700)
+  blank = Visit { ..between, liters: none }
+  expect liters_left([first, between, last]) == [3000, 2320, 1860]
+  expect liters_left([first, blank, last]) == [3000, 3020, 3500]
+  expect liters_left([first, emptied("2026-04-12", 3000), last]) == [3000, 0, 3500]
+  expect liters_left([first, blank, between, last]).last() == 1860
+  expect liters_left([first, between, blank, last]).last() == 1860
+}
+
 test "the order in which visits were written down doesn't matter" {
   expect liters_left([
     emptied("2026-04-11", 500),
     partly_emptied("2026-04-11", 1500),
     emptied("2026-01-01", 4000),
-  ]) == [0, 500, 0]
+  ]) == [0, 2500, 0]
 }
 
 test "a tank fills sooner once the rains begin" {
@@ -87,7 +96,7 @@ test "the level agrees with following the tank a day at a time" (trips: List<Tri
     visits.push(Visit { id: 0, day, truck: none, liters, is_left_empty: trip.is_left_empty })
   }
 
-  found = after_visits(tank_with(visits), rates, unraised: rates)
+  found = after_visits(tank_with(visits), rates)
   var held = 4000, job_days_left = 0
   for offset in 0..=time.days_between(start, day) {
     today = days_after(start, offset)

@@ -44,7 +44,7 @@ test "a file that isn't a backup changes nothing" {
 test "a backup with a visit that can't be right changes nothing, and the page says which" {
   tab = open_tab("/backup")
   good = backup.write(small_book(), date("2027-03-01"))
-  open_file(tab, good.replace("2027-02-01", "2028-02-01"))
+  open_file(tab, good.replace("2027-02-11", "2028-02-01"))
   expect tab.texts(role(:alert)) == [
     "That backup can't be used. The visit to Binta on Feb 1, 2028 is in the future, "
       + "unless this device's date is wrong. Nothing was changed.",

@@ -1,6 +1,7 @@
 import test_tabs { css, role }
 import ../books { open_with, small_book }
 import ../rules/samples { date, emptied, partly_emptied }
+import ../rules/tanks { Visit }
 
 with test_tabs
 
@@ -18,11 +19,22 @@ test "a measured tank shows its rates, its visits, and that they're its own" {
 test "a partly emptied tank says what was left, and whose rates it borrows" {
   tab = open_with(small_book(), "/customers/20")
   expect tab.is_visible(
-    "About 2,650 L today. It was only partly emptied on Feb 1, which left about 1,250 L."
+    "About 2,650 L today. It was only partly emptied on Feb 11, which left about 1,750 L. "
+      + "It's taken to have been full when that job began."
   )
   expect tab.has_text(css(".reasons"), "so its rates come from similar households: Awa.")
   expect tab.texts(css("tbody tr"))
-    == ["Feb 1, 2027 Big 300 L Not empty", "Jan 1, 2027 Big 3,000 L Left empty"]
+    == ["Feb 11, 2027 Big 1,250 L Not empty", "Jan 1, 2027 Big 3,000 L Left empty"]
+}
+
+test "a partial emptying with blank liters isn't said to have found the tank full" {
+  var saved = small_book()
+  blank = Visit { ..partly_emptied("2027-02-20", 1), truck: none, liters: none }
+  saved.save_visit(11, blank, date("2027-03-01"))
+  expect open_with(saved, "/customers/10").is_visible(
+    "About 2,950 L today. It was only partly emptied on Feb 20, which left about 2,500 L. "
+      + "The liters removed aren't known, so nothing was taken off."
+  )
 }
 
 test "a thin history and a rule of thumb are each owned up to" {
@@ -41,7 +53,7 @@ test "a thin history and a rule of thumb are each owned up to" {
 }
 
 test "a surprisingly large partial emptying raises the rates, and the page says why" {
-  // 2,000 liters came out after 20 days, so the tank is taken to have been full.
+  // 2,000 liters came out after 20 days, so it takes 20 more to be full again.
   var saved = small_book()
   saved.save_visit(41, partly_emptied("2027-01-21", 2000), date("2027-03-01"))
   tab = open_with(saved, "/customers/40")

@@ -8,7 +8,7 @@ test "each tank is listed with its level, its date and what they rest on" {
   tab = open_with(small_book(), "/customers")
   expect tab.texts(css("tbody tr")) == [
     "Awa 77 000 00 10 Yoff 3,500 L Jan 1 84% Full in 11 days Own history",
-    "Binta 77 000 00 20 Yoff 3,000 L Feb 1 88% Full in 7 days Similar households",
+    "Binta 77 000 00 20 Yoff 3,000 L Feb 11 88% Full in 7 days Similar households",
     "Cheikh 77 000 00 30 Pikine 2,500 L Jan 1 100% Likely full since Feb 20 Similar households",
     "Demba 77 000 00 40 Pikine 6,000 L Jan 1 78% Full in 16 days Rule of thumb",
     "Emma 77 000 00 50 Ngor 4,000 L None ? No date yet Similar households",

@@ -40,9 +40,13 @@ pub view Help() at "/help" in Layout {
   <section>
     <h2>"A partial emptying isn't a fresh start"</h2>
     <p>
-      "It takes off only the liters that were removed, and at least a tenth of the tank is taken to "
-      "be left. If more came out than the book expected, it assumes that the tank was full, "
-      "and raises its rates to match."
+      "The book takes the tank to have been full, and takes off only the liters that were removed. "
+      "If the visit before was a partial emptying with known liters, at most three days earlier, "
+      "it's the same job, and they come off what the tank held that day. At least a tenth of the "
+      "tank is taken to be left, and blank liters take nothing off."
+    </p>
+    <p>
+      "If more came out than the rates could have brought, the book raises them to match."
     </p>
   </section>
   <section>
