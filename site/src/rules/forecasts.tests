@@ -1,6 +1,7 @@
 import ../books { customer }
 import ./example
 import ./samples { date, days_after, emptied, partly_emptied, seasoned_visits, tank_with }
+import ./seasons { Rates }
 import ./tanks { Visit }
 
 fn forecast(visits: List<Visit>, today: Str) -> Forecast {
@@ -66,6 +67,20 @@ test "partial emptyings are one job if they're at most three days apart" {
     found = of(Book { customers: [home] }, date("2027-03-01"))[0]
     expect found.estimate.rates.dry == 75 and found.outlook?.liters == left
   }
+}
+
+test "an emptying that nobody recorded doesn't spoil the rates" {
+  days = ["2023-11-01", "2024-02-09", "2024-05-19", "2027-02-01"]
+  found = forecast(days.map(day => emptied(day, 4000)), "2027-03-01")
+  expect level_and_date(found) == "1120 2027-05-12"
+  expect found.estimate.basis == :partly_own and found.estimate.fills.size == 2
+  expect found.estimate.rates == Rates { wet: 60, dry: 40 }
+}
+
+test "no fill is left out if more than half of them would be" {
+  days = ["2025-11-01", "2026-02-09", "2026-05-20", "2026-05-30"]
+  found = forecast(days.map(day => emptied(day, 4000)), "2027-03-01").estimate
+  expect found.fills.size == 3 and found.rates == Rates { wet: 87, dry: 58 }
 }
 
 test "a new tank borrows from its own neighborhood, however that's spelled" {
