@@ -211,3 +211,24 @@ test "within a job or beside blank liters, a partial emptying still makes only t
     expect (after.outlook?.liters else 0) >= (before.outlook?.liters else 0) - (visit.liters else 0)
   }
 }
+
+type DryRate = Int where 50 <= it <= 100
+type Place = Int where 1 <= it <= 19
+type Missed = Int where 1 <= it <= 8
+
+test "wherever a steady tank's emptyings went unrecorded, it's called within a tenth of a fill" (
+  offset: u16,
+  dry: DryRate,
+  place: Place,
+  missed: Missed,
+) {
+  truth = Rates { wet: dry * 3 / 2, dry }
+  var visits = List<Visit>(), day = days_after(first_day, offset)
+  for n in 0..=19 + missed {
+    if not (place <= n < place + missed) { visits.push(emptied("{day}", 4000)) }
+    day = Level { day, liters: 0 }.full_on(4000, truth)
+  }
+
+  outlook = forecast_after(visits).outlook else panic("it has visits")
+  expect truth.inflow(outlook.last.day, outlook.full_on) <= 4400
+}
