@@ -27,8 +27,19 @@ An early call costs a minute, and a late one floods a courtyard, so a doubt goes
 - A *fill* runs from one visit that left a tank empty to the next, and counts every liter pumped in
   between. The two rates are fitted to the last two years' fills, or the last three if that's more.
   They're whole liters a day, rounded so that none of what was measured is lost.
-- A tank stands on its **own history** once it has three fills, with 30 days of each season. Until
-  then it borrows from up to three measured tanks of its kind, used by half to twice as many people,
+- An emptying that nobody recorded makes two fills look like one slow one. So the remembered fills are
+  first fitted by themselves, and each that gave less than three quarters of what those rates would have
+  brought is *left out*, unless more than half would be. That's done once, and no older fill comes back.
+  The rest are *counted*, and only they have a part in the tank's rates, its label and what it lends. The
+  tank's page gives the dates of each that's left out. This is a guess, and has these limits:
+  - It misses a gap in a tank's only fill, gaps in more than half of its fills, and one that makes a fill
+    only a little longer. With few fills the gap drags the first fit down, and so is harder to see.
+  - It can take a gap for a slow season. Two dry fills of 100 days, and one of 165 through the rains, are
+    marked "Own history" at 40 liters a dry day and 20 a wet one. In all of these the call can be late.
+  - It can't tell a gap from an overflow or a family that was away, and one fill that's far too fast can
+    have sound ones left out. Those mostly make the call early.
+- A tank stands on its **own history** once it has three counted fills, with 30 days of each season.
+  Until then it borrows from up to three measured tanks of its kind, used by half to twice as many people,
   and from its own neighborhood first. Once it has a fill, neighbors can show how its seasons differ
   and can speed it up, but can't make it slower than it was measured to be.
 - If the shares of wet days in a tank's counted fills are all less than ten percentage points apart, the

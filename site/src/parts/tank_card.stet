@@ -68,6 +68,12 @@ pub view TankCard(found: Forecast) {
       </dl>
     </div>
     <p class="reasons">{reasons(found.estimate)}</p>
+    for fill in found.estimate.left_out key fill.from {
+      <p class="reasons">
+        "The fill from {locale.date(fill.from)} to {locale.date(fill.to)} was left out, because an "
+        "emptying may have been missed. If you can find out when, record that visit."
+      </p>
+    }
     if found.outlook is some(outlook) { <LevelChart found={found} outlook={outlook}/> }
     <VisitTable found={found}/>
   </section>

@@ -1,6 +1,6 @@
 // A tank's filling rates, from its own fills where they're enough and from similar households where
 // they aren't. Each estimate carries what it rests on.
-import ./fills { Fill }
+import ./fills { Fill, Sifted }
 import ./seasons { Days, Rate, Rates }
 import ./tanks { Tank }
 
@@ -10,18 +10,20 @@ pub const enough_days = 30
 
 const most_lenders = 3
 
-// What one tank's visits show, before anything is borrowed. `area` stands for its neighborhood.
-pub type Study { tank: Tank, area: Text, fills: List<Fill>, measured: Rates? }
-  claim @fills == fills.of(@tank)
+// What one tank's visits show, before anything is borrowed. `area` stands for its neighborhood, and
+// `fills` has just those that count.
+pub type Study { tank: Tank, area: Text, fills: List<Fill>, left_out: List<Fill>, measured: Rates? }
+  claim @fills == fills.sift(fills.of(@tank)).counted
+  claim @left_out == fills.sift(fills.of(@tank)).left_out
   claim @measured == (if @fills.is_empty() { none } else { some(fills.fit(@fills)) })
   claim if @measured is some(rates) { fills.account_for(rates, @fills) }
 
 pub fn Study.new(take tank: Tank, area: Str) -> Study {
   claim result.tank == tank
 
-  found = fills.of(tank)
-  measured = if found.is_empty() { none } else { some(fills.fit(found)) }
-  Study { tank, area, fills: found, measured }
+  Sifted { counted, left_out } = fills.sift(fills.of(tank))
+  measured = if counted.is_empty() { none } else { some(fills.fit(counted)) }
+  Study { tank, area, fills: counted, left_out, measured }
 }
 
 fn is_enough(found: [Fill]) -> Bool {
@@ -49,6 +51,7 @@ pub type Estimate {
   pub readonly unraised: Rates,
   pub readonly basis: Basis,
   pub readonly fills: List<Fill>,
+  pub readonly left_out: List<Fill>,
   pub readonly lenders: List<Int>,
 }
 
@@ -56,8 +59,8 @@ pub fn Estimate.is_raised(self) -> Bool { @rates != @unraised }
 
 // `book` has a study of every tank, and may include this one's.
 pub fn Study.estimate(self, book: [Study]) -> Estimate {
-  spec own = fills.of(@tank)
-  claim result.fills == own
+  spec own = fills.sift(fills.of(@tank)).counted
+  claim result.fills == own and result.left_out == fills.sift(fills.of(@tank)).left_out
   claim result.rates == fills.keep_up(result.unraised, @tank)
 
   // Neither rounding nor slower neighbors make a tank slower than it was measured to be.
@@ -102,7 +105,14 @@ pub fn Study.estimate(self, book: [Study]) -> Estimate {
   proof fills.faster_rates_account_too(unraised, rates, @fills)
   is_raised = rates != unraised
   basis = basis_for(stands_alone, is_raised or not @fills.is_empty(), not lenders.is_empty())
-  Estimate { rates, unraised, basis, fills: @fills, lenders: lenders.map(it => it.id) }
+  Estimate {
+    rates,
+    unraised,
+    basis,
+    fills: @fills,
+    left_out: @left_out,
+    lenders: lenders.map(it => it.id),
+  }
 }
 
 table basis_for(stands_alone: Bool, has_history: Bool, has_lenders: Bool) -> Basis {

@@ -1,4 +1,5 @@
-import ./samples { emptied, partly_emptied, seasoned_visits, tank_with }
+import time
+import ./samples { date, emptied, partly_emptied, seasoned_visits, tank_with }
 import ./tanks { Visit }
 
 fn neighbor(id: Int, area: Str, people: Int, wet: Int, dry: Int) -> Study {
@@ -10,8 +11,14 @@ fn estimate_in_yoff(visits: List<Visit>, others: List<Study>) -> Estimate {
   study.estimate([study] + others)
 }
 
+// The tank fills at a steady 20 liters a day, so that no fill is left out.
 fn basis_after(days: [Str]) -> Basis {
-  estimate_in_yoff(days.map(day => emptied(day, 2000)), []).basis
+  var visits: List<Visit> = [emptied(days[0], 2000)]
+  for i in 1..days.size {
+    visits.push(emptied(days[i], 20 * time.days_between(date(days[i - 1]), date(days[i]))))
+  }
+
+  estimate_in_yoff(visits, []).basis
 }
 
 test "a tank with enough history ignores its neighbors" {
@@ -36,6 +43,19 @@ test "it takes 30 days of each season, to the day" {
   expect basis_after(dry + ["2026-07-31"]) == :own
   expect basis_after(wet + ["2026-11-30"]) == :partly_own
   expect basis_after(wet + ["2026-12-01"]) == :own
+}
+
+test "a fill that's left out isn't lent, and no forgotten one takes its place" {
+  // There are five fills, and then a gap so long that all but two of them are forgotten.
+  days = ["2022-11-01", "2023-02-09", "2023-06-01", "2023-11-01", "2024-02-09", "2024-05-19"]
+  visits = (days[..] + ["2027-02-01"]).map(day => emptied(day, 4000))
+  found = estimate_in_yoff(visits, [])
+  expect found.basis == :partly_own
+  expect found.fills.map(it => "{it.to}") == ["2024-02-09", "2024-05-19"]
+  expect found.left_out.map(it => "{it.to}") == ["2027-02-01"]
+
+  lender = Study(Tank { ..tank_with(visits), id: 2 }, "yoff")
+  expect estimate_in_yoff([], [lender]).rates == Rates { wet: 60, dry: 40 }
 }
 
 test "with nothing measured anywhere, the rule of thumb is used and named" {

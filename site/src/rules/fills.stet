@@ -157,6 +157,37 @@ fn measure(tank: Tank, from: Date, to: Date) -> Fill? {
   Fill { from, to, liters: visits.sum(visit => visit.liters else 0) }
 }
 
+// A tank's remembered fills, split into those that its rates rest on and those that they don't.
+pub data Sifted { counted: List<Fill>, left_out: List<Fill> }
+
+// An emptying that nobody recorded makes two fills look like one slow one, so a fill that gave far
+// less than the others is left out.
+pub fn sift(remembered: [Fill]) -> Sifted {
+  claim result.left_out == remembered.filter(fill => is_left_out(fill, remembered))
+  claim result.counted == remembered.filter(fill => not is_left_out(fill, remembered))
+
+  // A tank never loses more than half of its history, and no fill is in both lists.
+  claim 2 * result.counted.size >= remembered.size
+  claim every fill in result.counted { remembered.has(fill) and not result.left_out.has(fill) }
+
+  if remembered.is_empty() { return Sifted { counted: [], left_out: [] } }
+  rates = fit(remembered)
+  short = remembered.filter(fill => fill.falls_short_of(rates))
+  if 2 * short.size > remembered.size { return Sifted { counted: remembered, left_out: [] } }
+  Sifted { counted: remembered.filter(fill => not fill.falls_short_of(rates)), left_out: short }
+}
+
+fn Fill.falls_short_of(self, rates: Rates) -> Bool { 4 * @liters < 3 * rates.inflow(@from, @to) }
+
+// It gave less than three quarters of what the fills' own rates would have brought in its days, and
+// no more than half of them did.
+spec fn is_left_out(fill: Fill, remembered: [Fill]) -> Bool {
+  rates = fit(remembered)
+  fill.liters * 4 < rates.inflow(fill.from, fill.to) * 3
+    and remembered.count(it => it.liters * 4 < rates.inflow(it.from, it.to) * 3) * 2
+      <= remembered.size
+}
+
 // Raises the rates if more has been pumped out than they could have brought in. Without this, a
 // tank that's only ever partly emptied could overflow time after time, and teach the book nothing.
 pub fn keep_up(rates: Rates, tank: Tank) -> Rates {

@@ -30,7 +30,14 @@ pub fn of(saved: Book, today: Date) -> List<Forecast> {
   }
 
   claim every it in result {
-    it.estimate.fills == fills.of(it.tank) and it.outlook == outlook_of(it.tank, it.estimate, today)
+    it.estimate.fills == fills.sift(fills.of(it.tank)).counted
+      and it.estimate.left_out == fills.sift(fills.of(it.tank)).left_out
+      and it.outlook == outlook_of(it.tank, it.estimate, today)
+  }
+
+  // A fill that's left out isn't one of those that the label and the rates rest on.
+  claim every it in result {
+    every fill in it.estimate.fills { not it.estimate.left_out.has(fill) }
   }
 
   // Its label is true of that tank, and "own" rates come from no other.

@@ -1,5 +1,6 @@
-import test_tabs { css, role }
-import ../books { open_with, small_book }
+import test_tabs { BrowserTab, css, role }
+import ../books { customer, open_with, small_book }
+import ../rules/book { Book }
 import ../rules/samples { date, emptied, partly_emptied }
 import ../rules/tanks { Visit }
 
@@ -50,6 +51,23 @@ test "a thin history and a rule of thumb are each owned up to" {
   tab.visit("/customers/40")
   expect tab.has_text(css(".reasons"), "its rates come from a rule of thumb")
   expect tab.texts(css(".rates b")) == ["80 L", "120 L"]
+}
+
+// The page of the only customer in the book, whose 4,000-liter tank was full on each of these days.
+fn open_emptied_on(days: [Str]) -> BrowserTab {
+  awa = customer(10, "Awa", "Yoff", 4000, 10, days.map(day => emptied(day, 4000)))
+  open_with(Book { customers: [awa], last_id: 100 }, "/customers/10")
+}
+
+test "a fill that's left out is named, and isn't counted" {
+  tab = open_emptied_on(["2023-11-01", "2024-02-09", "2024-05-19", "2027-02-01"])
+  expect tab.texts(css(".when-full")) == ["Full around May 12 Partly own history"]
+  expect tab.texts(css(".rates b")) == ["40 L", "60 L"]
+  [story, left_out] = tab.texts(css(".reasons")) else panic("there's one of each")
+  expect story.contains("thin, with 2 fills measured")
+  expect left_out
+    == "The fill from May 19, 2024 to Feb 1, 2027 was left out, because an emptying "
+      + "may have been missed. If you can find out when, record that visit."
 }
 
 test "a surprisingly large partial emptying raises the rates, and the page says why" {

@@ -25,7 +25,9 @@ pub view Help() at "/help" in Layout {
       "the dry season."
     </p>
     <p>
-      "If another truck came in between, record that too, or the tank will seem slower than it is."
+      "If another truck came in between, record that too, or the tank will seem slower than it is. "
+      "A fill that gave far less than the tank's others is left out in case that happened, and the "
+      "tank's page says so. That's only a guess, and can miss one."
     </p>
   </section>
   <section>
