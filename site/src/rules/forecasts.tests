@@ -83,6 +83,18 @@ test "no fill is left out if more than half of them would be" {
   expect found.fills.size == 3 and found.rates == Rates { wet: 87, dry: 58 }
 }
 
+test "raised rates last until the tank next completes a measured fill" {
+  blank = Visit { ..emptied("2027-02-20", 1), truck: none, liters: none }
+  visits: List<Visit> = [emptied("2027-01-01", 4000), partly_emptied("2027-01-11", 2000), blank]
+  found = forecast(visits, "2027-03-01")
+  expect found.estimate.basis == :partly_own
+  expect found.estimate.rates == Rates { wet: 300, dry: 200 }
+  expect level_and_date(found) == "1800 2027-03-12"
+
+  measured = forecast(visits + [emptied("2027-03-01", 900)], "2027-03-01")
+  expect measured.estimate.rates == Rates { wet: 150, dry: 100 }
+}
+
 test "a new tank borrows from its own neighborhood, however that's spelled" {
   homes = [("Yoff", 10), ("Yoff", 20), ("Yoff", 30), ("Médina", 40), ("medina", 50)]
   measured = homes.map(((area, id)) => customer(id, "", area, 4000, 10, seasoned_visits(40, 20)))
