@@ -244,3 +244,13 @@ test "wherever a steady tank's emptyings went unrecorded, it's called within a t
   outlook = forecast_after(visits).outlook else panic("it has visits")
   expect truth.inflow(outlook.last.day, outlook.full_on) <= 4400
 }
+
+test "only a new fill that counts can lower a tank's rates" (first: Trip, trips: List<Trip>) {
+  visits = visits_on([first] + trips)
+  for i in 1..visits.size {
+    before = forecast_after(visits[..i]).estimate
+    after = forecast_after(visits[..i + 1]).estimate
+    if after.fills != before.fills { continue }
+    expect after.rates.dry >= before.rates.dry and after.rates.wet >= before.rates.wet
+  }
+}
