@@ -53,8 +53,9 @@ An early call costs a minute, and a late one floods a courtyard, so a doubt goes
   same job is going on, and its liters come off the level on that day. At least a tenth of the tank is
   left. Blank liters take nothing off the level, which is the tank's size if there's no earlier visit.
 - A day's trips count as one visit, whose liters are those that are known.
-- Until the tank is next left empty, its rates are raised as far as it takes to have supplied every partial
-  emptying.
+- The rates are raised as far as it takes to have supplied every partial emptying, and stay raised until
+  the tank next completes a measured fill. One that's left out doesn't end that. Nor does a day's last
+  trip, so a job that measures no fill can give an earlier date if it's entered trip by trip.
 - Case, accents, extra spaces and hyphens make no difference to which neighborhood a name means.
 - A load counts each tank at its **full size**, so it fits even when an estimate is low. It stays in
   one neighborhood, and goes to the smallest working truck that can take it. A tank that's larger than

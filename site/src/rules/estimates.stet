@@ -61,7 +61,7 @@ pub fn Estimate.is_raised(self) -> Bool { @rates != @unraised }
 pub fn Study.estimate(self, book: [Study]) -> Estimate {
   spec own = fills.sift(fills.of(@tank)).counted
   claim result.fills == own and result.left_out == fills.sift(fills.of(@tank)).left_out
-  claim result.rates == fills.keep_up(result.unraised, @tank)
+  claim result.rates == fills.keep_up(result.unraised, @tank, own)
 
   // Neither rounding nor slower neighbors make a tank slower than it was measured to be.
   claim fills.account_for(result.rates, own)
@@ -69,7 +69,7 @@ pub fn Study.estimate(self, book: [Study]) -> Estimate {
   // It says "own" just when the history is enough, and then no other tank has any part in it.
   claim (result.basis == :own) == covers_both_seasons(own)
   claim if result.basis == :own {
-    result.rates == fills.keep_up(fills.fit(own), @tank) and result.lenders.is_empty()
+    result.rates == fills.keep_up(fills.fit(own), @tank, own) and result.lenders.is_empty()
   }
 
   // It credits the tank's history only if that has shown something, and similar households only if
@@ -101,7 +101,7 @@ pub fn Study.estimate(self, book: [Study]) -> Estimate {
     @borrow_from(lenders)
   }
 
-  rates = fills.keep_up(unraised, @tank)
+  rates = fills.keep_up(unraised, @tank, @fills)
   proof fills.faster_rates_account_too(unraised, rates, @fills)
   is_raised = rates != unraised
   basis = basis_for(stands_alone, is_raised or not @fills.is_empty(), not lenders.is_empty())

@@ -120,6 +120,18 @@ test "a later partial emptying doesn't undo what an earlier one showed" {
     == Rates { wet: 300, dry: 200 }
 }
 
+test "a fill that's left out doesn't undo it either" {
+  visits = seasoned_visits(40, 20) + [partly_emptied("2027-01-11", 2000)]
+  found = estimate_in_yoff(visits + [emptied("2029-01-01", 4000)], [])
+  expect found.left_out.size == 1 and found.rates.dry >= 200
+}
+
+test "nor does a last trip that leaves the tank empty, if that measures no fill" {
+  visits: List<Visit> = [partly_emptied("2027-01-01", 3000), partly_emptied("2027-01-21", 3000)]
+  expect estimate_in_yoff(visits, []).rates.dry == 100
+  expect estimate_in_yoff(visits + [emptied("2027-01-21", 900)], []).rates.dry == 100
+}
+
 test "an emptying long ago doesn't hide what this year's partial emptyings show" {
   // 9,000 liters came out over 40 days, of which 4,000 may have been there at the start.
   partials = ["2027-01-01", "2027-01-21", "2027-02-10"].map(day => partly_emptied(day, 3000))

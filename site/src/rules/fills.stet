@@ -190,19 +190,22 @@ spec fn is_left_out(fill: Fill, remembered: [Fill]) -> Bool {
 
 // Raises the rates if more has been pumped out than they could have brought in. Without this, a
 // tank that's only ever partly emptied could overflow time after time, and teach the book nothing.
-pub fn keep_up(rates: Rates, tank: Tank) -> Rates {
+// What the partial emptyings showed stands until one of the `counted` fills ends after them.
+pub fn keep_up(rates: Rates, tank: Tank, counted: [Fill]) -> Rates {
   claim result.wet >= rates.wet and result.dry >= rates.dry
   claim result == rates or any visit in tank.visits { not visit.is_left_empty }
 
   history = tank.history()
-  unfinished = history[history.find_last_where(visit => visit.is_left_empty) else 0..]
+  measured_to = counted.last()?.to
+  unmeasured = history[history.find_last_where(visit => visit.day == measured_to) else 0..]
 
   // Each stretch between two visits is tried, since a long one may include time that the tank stood
   // full. Unless it was left empty, it may have been full as the stretch began.
   var raised = rates
-  for i, first in unfinished {
+  for i, first in unmeasured {
     var least = if first.is_left_empty { 0 } else { (first.liters else 0) - tank.size }
-    for last in unfinished[i + 1..] {
+    for last in unmeasured[i + 1..] {
+      if last.is_left_empty { break }
       least += last.liters else 0
       needed = raised_to_bring(least, Days.between(first.day, last.day), rates)
       raised = Rates { wet: max(raised.wet, needed.wet), dry: max(raised.dry, needed.dry) }

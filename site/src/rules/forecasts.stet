@@ -45,7 +45,7 @@ pub fn of(saved: Book, today: Date) -> List<Forecast> {
     (it.estimate.basis == :own) == estimates.covers_both_seasons(it.estimate.fills)
       and (it.estimate.fills.is_empty() or it.estimate.basis is :own | :partly_own)
       and if it.estimate.basis == :own {
-        it.estimate.rates == fills.keep_up(fills.fit(it.estimate.fills), it.tank)
+        it.estimate.rates == fills.keep_up(fills.fit(it.estimate.fills), it.tank, it.estimate.fills)
       }
   }
 

@@ -154,17 +154,27 @@ test "it makes no difference how many trips a job took" (jobs: List<Job>, last: 
     ]
   })
 
-  expect forecast_after(split).outlook == forecast_after(whole).outlook
+  (by_trips, at_once) = (forecast_after(split), forecast_after(whole))
+  last_emptied = whole.last_where(it => it.is_left_empty)?.day
+  if last_emptied == at_once.estimate.fills.last()?.to {
+    expect by_trips.outlook == at_once.outlook
+  } else {
+    // That emptying ended no counted fill, so rates that its first trip raised stay raised.
+    early = by_trips.outlook else panic("it has visits")
+    plain = at_once.outlook else panic("it has visits")
+    expect early.last == plain.last and early.full_on <= plain.full_on
+  }
 }
 
-test "at its rates, a tank held what each partial emptying took since it was last left empty" (
+test "at its rates, a tank held what each partial emptying took since its last counted fill" (
   jobs: List<Job>,
   last: Job,
 ) {
   visits = visits_for(jobs + [last])
-  rates = forecast_after(visits).estimate.rates
+  estimate = forecast_after(visits).estimate
+  rates = estimate.rates
   var held = 4000, day = first_day
-  for visit in visits[visits.find_last_where(it => it.is_left_empty) else 0..] {
+  for visit in visits.filter(it => it.day >= (estimate.fills.last()?.to else first_day)) {
     while day < visit.day {
       held = min(held + if day.month is 7..=10 { rates.wet } else { rates.dry }, 4000)
       day = days_after(day, 1)

@@ -48,7 +48,8 @@ pub view Help() at "/help" in Layout {
       "tank is taken to be left, and blank liters take nothing off."
     </p>
     <p>
-      "If more came out than the rates could have brought, the book raises them to match."
+      "If more came out than the rates could have brought, the book raises them to match. They "
+      "stay raised until the tank completes a fill that counts."
     </p>
   </section>
   <section>
