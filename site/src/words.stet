@@ -31,5 +31,6 @@ table what_is_wrong(fault: Fault) -> Str {
   :future_day      => "is in the future, unless this device's date is wrong."
   :long_ago        => "is from before 2000."
   :no_volume       => "was by your own truck, but has no liters."
+  :too_little      => "removed fewer than 50 liters. One cubic meter is 1,000 liters."
   :already_emptied => "leaves the tank empty a second time that day."
 }

@@ -44,6 +44,10 @@ pub fn explain(refusal: Refusal) -> CallError {
     :faulty(:future_day) => calls.invalid("A visit can't be in the future.", field: "day")
     :faulty(:no_volume) =>
       calls.invalid("Enter how many liters your truck removed.", field: "liters")
+    :faulty(:too_little) => calls.invalid(
+      "Enter at least {book.least_liters} liters. One cubic meter is 1,000 liters.",
+      field: "liters",
+    )
     :more_than_tank(size) => calls.invalid(
       "This tank only holds {words.liters(size)}. If it's really larger, change its size first.",
       field: "liters",

@@ -51,7 +51,7 @@ test "mistakes are explained, and what was typed stays" {
   record(tab, "Cheikh", "", empty)
   expect problems(tab) == ["Enter how many liters your truck removed."]
   record(tab, "Cheikh", "0", empty)
-  expect problems(tab) == ["Enter from 1 to 100,000 liters."]
+  expect problems(tab) == ["Enter from 50 to 100,000 liters. One cubic meter is 1,000 liters."]
   record(tab, "Cheikh", "25000", empty)
   expect problems(tab)
     == ["This tank only holds 2,500 L. If it's really larger, change its size first."]
@@ -64,6 +64,21 @@ test "mistakes are explained, and what was typed stays" {
 
   tab.click("Cancel")
   expect visits(tab).size == 1 and tab.is_disabled("Undo")
+}
+
+test "fewer than 50 liters are refused, whoever's truck it was" {
+  truck = each("Small", "Someone else's")
+  tab = open_with(small_book(), "/customers/30")
+  tab.click("Record visit to Cheikh")
+  tab.type("Truck", truck)
+  for (liters, afterward) in [("4", empty), ("49", empty), ("49", not_empty)] {
+    record(tab, "Cheikh", liters, afterward)
+    expect problems(tab) == ["Enter at least 50 liters. One cubic meter is 1,000 liters."]
+  }
+
+  expect visits(tab).size == 1
+  record(tab, "Cheikh", "50", empty)
+  expect visits(tab)[0] == "Mar 1, 2027 {truck} 50 L Left empty"
 }
 
 test "a date from the customer's memory puts an undated tank on the list" {

@@ -30,6 +30,22 @@ test "a saved book with a tank left empty twice in a day still opens, and says s
   expect tab.has_text(role(:alert), "Cheikh on Jan 1, 2027 leaves the tank empty a second time")
 }
 
+test "a saved visit of 4 liters counts, and every screen warns of it until it's corrected" {
+  var saved = with_cheikh_emptied("2027-02-20")
+  saved.customers[2].tanks[0].visits[1].liters = 4
+  tab = open_with(saved, "/")
+  for address in ["/", "/customers", "/trucks", "/backup", "/help", "/customers/30"] {
+    tab.visit(address)
+    expect tab.has_text(role(:alert), "Cheikh on Feb 20, 2027 removed fewer than 50 liters")
+  }
+
+  expect tab.has_text(css(".reasons"), "with 1 fill measured")
+  tab.click("Change the visit of Feb 20, 2027")
+  tab.type(css("[name=liters]"), "2000")
+  tab.click("Save")
+  expect tab.count(role(:alert)) == 0
+}
+
 test "the warning goes once the clock catches up" {
   tab = open_with(with_cheikh_emptied("2027-03-02"), "/")
   expect tab.count(role(:alert)) == 1

@@ -20,13 +20,16 @@ pub data Book {
 pub Book is Json
 
 // Why a visit can't have happened as it's written down.
-pub type Fault = future_day | long_ago | no_volume | already_emptied
+pub type Fault = future_day | long_ago | no_volume | too_little | already_emptied
 
 // A visit with a fault, in a book that was restored or was kept while the clock was wrong.
 pub data Mistake { customer_id: Int, name: Text, day: Date, fault: Fault }
 
 // An earlier year is a slip of the finger.
 const first_year = 2000
+
+// A smaller volume was most likely meant as cubic meters.
+pub const least_liters = 50
 
 // `gone` means that the thing to change was removed meanwhile, as from another tab.
 pub type Refusal = gone | more_than_tank(TankSize) | faulty(Fault)
@@ -146,6 +149,7 @@ fn fault_in(visit: Visit, others: [Visit], today: Date) -> Fault? {
   if visit.day > today { return :future_day }
   if visit.day.year < first_year { return :long_ago }
   if visit.liters is none and visit.truck is not none { return :no_volume }
+  if visit.liters is some(liters) and liters < least_liters { return :too_little }
 
   // This is most likely one visit written down twice, which would double the tank's rate.
   if visit.is_left_empty and others.any(it => it.is_left_empty and it.day == visit.day) {
@@ -191,7 +195,7 @@ pub spec fn Book.has_sound_visits(self, today: Date) -> Bool {
 spec fn is_possible(visit: Visit, today: Date) -> Bool {
   visit.day.year >= 2000
     and visit.day <= today
-    and (visit.truck is none or visit.liters is not none)
+    and (if visit.liters is some(liters) { liters >= 50 } else { visit.truck is none })
 }
 
 // Both left the tank empty, on the same day.

@@ -14,7 +14,14 @@ type Pick = Int where 0 <= it <= 3
 type DaysAgo = Int where -1 <= it <= 2
 type Thousands = Int where 1 <= it <= 5
 
-data Entry { days_ago: DaysAgo, is_own_truck: Bool, thousands: Thousands?, is_left_empty: Bool }
+// With `is_slip`, the thousands are typed as they are, as if they were cubic meters.
+data Entry {
+  days_ago: DaysAgo,
+  is_own_truck: Bool,
+  thousands: Thousands?,
+  is_slip: Bool = false,
+  is_left_empty: Bool,
+}
 
 type Step =
   | add_tank
@@ -29,11 +36,12 @@ type Step =
 data ModelTank { id: Int, size: Int, visits: List<Visit>, is_booked: Bool = false }
 
 fn visit_of(entry: Entry, id: Int) -> Visit {
+  unit = if entry.is_slip { 1 } else { 1000 }
   Visit {
     id,
     day: days_after(today, -entry.days_ago),
     truck: if entry.is_own_truck { 1 } else { none },
-    liters: if entry.thousands is some(thousands) { thousands * 1000 } else { none },
+    liters: if entry.thousands is some(thousands) { thousands * unit } else { none },
     is_left_empty: entry.is_left_empty,
   }
 }
@@ -41,7 +49,7 @@ fn visit_of(entry: Entry, id: Int) -> Visit {
 fn is_allowed(visit: Visit, tank: ModelTank) -> Bool {
   emptied_on = tank.visits.filter(it => it.id != visit.id and it.is_left_empty).map(it => it.day)
   visit.day <= today
-    and (if visit.liters is some(liters) { liters <= tank.size } else { visit.truck is none })
+    and (if visit.liters is some(liters) { 50 <= liters <= tank.size } else { visit.truck is none })
     and not (visit.is_left_empty and emptied_on.has(visit.day))
 }
 
