@@ -46,9 +46,7 @@ pub view Notices() {
   }
   if store.mistake is some(found) {
     <div class="notice problem" role="alert">
-      <p>
-        "{words.mistake(found)} Until that's put right, the estimate may be off, and a backup won't restore."
-      </p>
+      <p>"{words.mistake(found)} Until that's put right, the estimate may be off."</p>
       <a class="button" href="/customers/{found.customer_id}">"Go to the visits"</a>
     </div>
   }

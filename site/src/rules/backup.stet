@@ -1,7 +1,7 @@
 // Writing the book to a file, and reading one back without trusting it.
 import json { Json }
 import time { Date }
-import ./book { Book, Mistake }
+import ./book { Book }
 
 // Both fields are required, so that some other JSON file can't pass for an empty book.
 pub data Backup { made_on: Date, book: Book }
@@ -14,18 +14,19 @@ pub fn write(saved: Book, today: Date) -> Text {
 // No book that was kept by hand comes near this.
 const most_ids = Int.max_value() / 2
 
-pub type Unusable = damaged | mistaken(Mistake)
-
-pub fn read_file(text: Str, today: Date) -> Backup fails Unusable {
-  claim if succeeds { result.book.has_sound_visits(today) }
-
+// Gives none if the file is damaged. A wrong visit isn't damage, since this may be the only copy.
+pub fn read_file(text: Str) -> Backup? {
   // There are ids left for more than anyone could ever enter.
-  claim if succeeds { result.book.last_id + 1_000_000_000_000 <= Int.max_value() }
+  claim if result is some(found) { found.book.last_id + 1_000_000_000_000 <= Int.max_value() }
 
-  found = json.try_decode<Backup>(text) else fail Unusable.damaged
-  if not has_sound_ids(found.book) or found.book.last_id > most_ids { fail Unusable.damaged }
-  if found.book.first_mistake(today) is some(mistake) { fail Unusable.mistaken(mistake) }
-  found
+  found = try json.try_decode<Backup>(text)
+  if has_sound_ids(found.book) and found.book.last_id <= most_ids { found } else { none }
+}
+
+// Whatever its visits say, a book is restored just as it was backed up.
+pub proof fn every_backup_restores(saved: Book, today: Date) {
+  require has_sound_ids(saved) and saved.last_id <= most_ids
+  claim read_file(write(saved, today)) == some(Backup { made_on: today, book: saved })
 }
 
 // Reads the book as the browser keeps it. A mistaken visit doesn't make that unreadable, or a clock

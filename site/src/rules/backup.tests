@@ -1,5 +1,5 @@
-import ../books { small_book }
-import ./book { Fault }
+import ../books { customer, small_book }
+import ./book { Fault, Mistake }
 import ./example
 import ./samples { date, days_after, emptied, partly_emptied }
 import ./tanks { Call, Visit }
@@ -10,7 +10,7 @@ test "a book reads back as it was written" {
   var called = small_book()
   called.set_call(11, Call { day: today, answer: :booked })
   for saved in [Book {}, called, example.book_on(today)] {
-    expect read_file(write(saved, today), today) == Backup { made_on: today, book: saved }
+    expect read_file(write(saved, today)) == Backup { made_on: today, book: saved }
   }
 }
 
@@ -19,18 +19,19 @@ test "a file that isn't a sound backup is refused" {
   for text in [
     "",
     "\{}",
+    good[..good.size / 2],
     good[..good.size - 5],
     good.replace(`"size":3500`, `"size":0`),
     good.replace(`"id":21`, `"id":11`),
     good.replace(`"last_id":100`, `"last_id":20`),
   ] {
-    expect read_file(text, today) fails Unusable.damaged
+    expect read_file(text) is none
   }
 }
 
 test "a backup whose count of ids has run out is damaged" {
   spent = Book { ..small_book(), last_id: Int.max_value() }
-  expect read_file(write(spent, today), today) fails Unusable.damaged
+  expect read_file(write(spent, today)) is none
 }
 
 // Binta's tank was left empty on January 1, and partly emptied on February 11.
@@ -40,42 +41,49 @@ fn with_visit_to_binta(visit: Visit) -> Book {
   saved
 }
 
-test "a backup is refused for a visit that couldn't have been typed" {
+// Expects the book to be restored whole, and gives the first wrong visit that it then has.
+fn mistake_once_restored(saved: Book, made_on: Date = today) -> Mistake? {
+  found = read_file(write(saved, made_on)) else panic("every backup can be restored")
+  expect found.book == saved
+  found.book.first_mistake(today)
+}
+
+test "a backup is restored with a visit that couldn't have been typed, and that's found" {
   for (visit, fault) in [
     (emptied("2028-03-01", 100), Fault.future_day),
     (partly_emptied("2027-03-02", 100), Fault.future_day),
     (emptied("1999-12-31", 100), Fault.long_ago),
     (emptied("2027-01-01", 100), Fault.already_emptied),
     (Visit { ..emptied("2027-02-10", 1), liters: none }, Fault.no_volume),
+    (partly_emptied("2027-02-10", 49), Fault.too_little),
   ] {
-    expect read_file(write(with_visit_to_binta(visit), today), today) fails Unusable.mistaken(
-      Mistake { customer_id: 20, name: "Binta", day: visit.day, fault }
-    )
+    expect mistake_once_restored(with_visit_to_binta(visit))
+      == Mistake { customer_id: 20, name: "Binta", day: visit.day, fault }
   }
 }
 
-test "a backup is read if its visits only come close to being refused" {
+test "a backup has no mistake if its visits only come close to being refused" {
   for visit in [
     emptied("2027-03-01", 100),
     emptied("2000-01-01", 100),
     emptied("2027-02-11", 100),
     partly_emptied("2027-01-01", 100),
+    partly_emptied("2027-02-10", 50),
     Visit { ..emptied("2027-02-10", 1), truck: none, liters: none },
   ] {
-    saved = with_visit_to_binta(visit)
-    expect read_file(write(saved, today), today).book == saved
+    expect mistake_once_restored(with_visit_to_binta(visit)) is none
   }
 }
 
 test "a visit is judged by today's date, and not by the day that the backup says it was made" {
   saved = with_visit_to_binta(emptied("2028-03-01", 100))
-  expect read_file(write(saved, date("2028-03-02")), today) fails Unusable.mistaken(_)
+  expect mistake_once_restored(saved, made_on: date("2028-03-02"))?.fault == :future_day
 }
 
 test "a tank that was made smaller than its old visits doesn't spoil the backup" {
   var saved = small_book()
   _ = saved.save_tank(20, tanks.Tank { ..saved.customers[1].tanks[0], size: 2000 })
-  expect read_file(write(saved, today), today).book == saved
+  expect mistake_once_restored(saved) is none
 }
 
 test "the browser's own copy is unreadable if two things share an id, but not for a wrong date" {
@@ -86,5 +94,19 @@ test "the browser's own copy is unreadable if two things share an id, but not fo
 
 test "on any day, the example passes the checks that a backup gets" (offset: u16) {
   day = days_after(date("2020-01-01"), offset)
-  expect read_file(write(example.book_on(day), day), day) succeeds
+  saved = example.book_on(day)
+  expect read_file(write(saved, day))?.book == saved and saved.first_mistake(day) is none
+}
+
+test "a backup is restored whatever its visits and its names say" (
+  visits: List<Visit>,
+  name: Text,
+  made_on: Date,
+) {
+  saved = Book {
+    customers: [customer(10, name, name, 4000, 10, visits)],
+    last_id: 12 + visits.size,
+  }
+
+  expect read_file(write(saved, made_on)) == Backup { made_on, book: saved }
 }

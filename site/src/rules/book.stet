@@ -159,8 +159,8 @@ fn fault_in(visit: Visit, others: [Visit], today: Date) -> Fault? {
   none
 }
 
-// Gives every visit the checks that a typed one gets, apart from the tank's size. That may have
-// been changed since, and a book with a tank that's been made smaller has to be restorable.
+// Gives every visit the checks that a typed one gets, apart from the tank's size. A tank can be
+// rebuilt, so it may be smaller now than a visit that was right.
 pub fn Book.first_mistake(self, today: Date) -> Mistake? {
   claim (result is none) == @has_sound_visits(today)
 
@@ -181,7 +181,7 @@ pub fn Book.first_mistake(self, today: Date) -> Mistake? {
   none
 }
 
-pub spec fn Book.has_sound_visits(self, today: Date) -> Bool {
+spec fn Book.has_sound_visits(self, today: Date) -> Bool {
   every customer in @customers {
     every tank in customer.tanks {
       every i, visit in tank.visits {

@@ -135,6 +135,7 @@ test "each change lands on its own tank, and leaves a book that can be restored"
       is_booked: it.answer(today) == :booked,
     }) == model
 
-    expect backup.read_file(backup.write(saved, today), today).book == saved
+    expect backup.read_file(backup.write(saved, today))?.book == saved
+    expect saved.first_mistake(today) is none
   }
 }

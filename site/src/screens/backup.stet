@@ -6,7 +6,7 @@ import uploads
 import widgets/dialog
 import ../layout { Layout }
 import ../parts/notices
-import ../rules/backup { Backup, Unusable }
+import ../rules/backup { Backup }
 import ../store
 import ../words
 
@@ -16,8 +16,12 @@ fn download() {
 
 fn confirm_restore(found: Backup) -> Bool {
   theirs = found.book.customers.size.with_noun("customer", "customers")
-  detail = "It's from {locale.date(found.made_on)}, and has {theirs}. "
+  var detail = "It's from {locale.date(found.made_on)}, and has {theirs}. "
     + "The book that's here has {store.book.customers.size}."
+  if found.book.first_mistake(store.today) is some(mistake) {
+    detail += " {words.mistake(mistake)} You can correct that once the backup is restored."
+  }
+
   await dialog.confirm(
     "Replace the book with this backup?",
     detail: detail,
@@ -27,19 +31,15 @@ fn confirm_restore(found: Backup) -> Bool {
 }
 
 pub view BackupScreen() at "/backup" in Layout {
-  var refusal: Unusable? = none
+  var is_refused = false
   var opened: Backup? = none
 
   action open_file(file: File) {
     restart if running
 
     text = await Files.read_text(file) else ""
-    @opened = none
-    @refusal = none
-    @opened = backup.read_file(text, store.today) catch why {
-      @refusal = why
-      return
-    }
+    @opened = backup.read_file(text)
+    @is_refused = @opened is none
   }
 
   task ask_to_restore {
@@ -95,13 +95,9 @@ pub view BackupScreen() at "/backup" in Layout {
       </article>
     }
   </div>
-  if @refusal is some(why) {
+  if @is_refused {
     <p class="alert danger" role="alert">
-      match why {
-        :damaged => "That file isn't a Septic Round backup, or it's damaged."
-        :mistaken(found) => "That backup can't be used. {words.mistake(found)}"
-      }
-      " Nothing was changed."
+      "That file isn't a Septic Round backup, or it's damaged. Nothing was changed."
     </p>
   }
 }

@@ -1,6 +1,7 @@
 import test_tabs { BrowserTab, css, open_tab, role }
 import ../books { open_with, small_book }
-import ../rules/samples { date }
+import ../rules/samples { date, emptied }
+import ../rules/tanks { Visit }
 
 with test_tabs
 
@@ -41,23 +42,68 @@ test "a file that isn't a backup changes nothing" {
   expect customer_count(tab) == ["5 customers, 5 tanks"]
 }
 
-test "a backup with a visit that can't be right changes nothing, and the page says which" {
+test "a file that's cut off halfway changes nothing" {
   tab = open_tab("/backup")
   good = backup.write(small_book(), date("2027-03-01"))
-  open_file(tab, good.replace("2027-02-11", "2028-02-01"))
-  expect tab.texts(role(:alert)) == [
-    "That backup can't be used. The visit to Binta on Feb 1, 2028 is in the future, "
-      + "unless this device's date is wrong. Nothing was changed.",
-  ]
-
-  open_file(tab, good.replace("2026-11-01", "2026-07-01"))
-  expect tab.has_text(role(:alert), "Awa on Jul 1, 2026 leaves the tank empty a second time")
+  open_file(tab, good[..good.size / 2])
+  expect tab.texts(role(:alert))
+    == ["That file isn't a Septic Round backup, or it's damaged. Nothing was changed."]
   expect tab.count(css("dialog")) == 0 and tab.is_disabled("Undo")
 
   open_file(tab, good)
   tab.click("Replace")
   expect tab.count(role(:alert)) == 0
   expect customer_count(tab) == ["5 customers, 5 tanks"]
+}
+
+test "a backup with a wrong visit is restored, and the page warns until that's corrected" {
+  tab = open_tab("/backup")
+  file = backup.write(small_book(), date("2027-03-01")).replace("2027-02-11", "2027-03-05")
+  wrong = "The visit to Binta on Mar 5, 2027 is in the future, unless this device's date is wrong."
+  open_file(tab, file)
+  expect tab.has_text(css("dialog"), wrong)
+  tab.click("Cancel")
+  expect tab.count(role(:alert)) == 0 and tab.is_disabled("Undo")
+
+  open_file(tab, file)
+  tab.click("Replace")
+  expect customer_count(tab) == ["5 customers, 5 tanks"]
+  for address in ["/", "/customers", "/trucks", "/backup", "/help", "/customers/20"] {
+    tab.visit(address)
+    expect tab.has_text(role(:alert), "{wrong} Until that's put right, the estimate may be off.")
+  }
+
+  tab.click("Change the visit of Mar 5, 2027")
+  tab.type("Date", "2027-02-11")
+  tab.click("Save")
+  expect tab.count(role(:alert)) == 0
+}
+
+test "the dialog names the first of several wrong visits" {
+  tab = open_tab("/backup")
+  good = backup.write(small_book(), date("2027-03-01"))
+  open_file(tab, good.replace("2026-11-01", "2026-07-01").replace("2027-02-11", "2028-02-01"))
+  expect tab.has_text(css("dialog"), "Awa on Jul 1, 2026 leaves the tank empty a second time")
+  expect not tab.has_text(css("dialog"), "Binta")
+}
+
+test "a restored visit from either end of the calendar can be reached and removed" {
+  day = each("0000-01-01", "9999-12-31")
+  is_left_empty = each(true, false)
+  place = each(0, 4)
+  var saved = small_book()
+  saved.customers[place].tanks[0].visits.push(Visit { ..emptied(day, 2000), id: 99, is_left_empty })
+  tab = open_tab("/backup")
+  open_file(tab, backup.write(saved, date("2027-03-01")))
+  tab.click("Replace")
+  tab.click("Calls")
+  expect tab.is_visible(role(:heading, "Whom to call"))
+  tab.click("Go to the visits")
+  expect tab.count(css(".plot")) == 1
+  row = if day.starts_with("9") { "first" } else { "last" }
+  tab.click(css("tbody tr:{row}-child button"))
+  tab.click("Remove visit")
+  expect tab.count(role(:alert)) == 0
 }
 
 test "the example gives way to an empty book, which says where to begin" {
