@@ -4,6 +4,7 @@ import locale
 import ../forms/tank_form { TankForm }
 import ../forms/visit_form { RecordVisitButton }
 import ../rules/estimates { Estimate }
+import ../rules/fills
 import ../rules/forecasts { Forecast, Outlook }
 import ../rules/tanks { Tank }
 import ../store
@@ -104,8 +105,11 @@ fn reasons(estimate: Estimate) -> Text {
     "similar households: {lender_names(estimate.lenders)}"
   }
 
-  story = if estimate.basis == :own {
+  story = if estimate.basis == :own and fills.tell_seasons_apart(estimate.fills) {
     "These rates rest on this tank's own history alone: {own}, measured from empty to empty."
+  } else if estimate.basis == :own {
+    "This tank has {own} of its own, measured from empty to empty. Each had about the same share "
+      + "of wet days, so the difference between the seasons is assumed."
   } else if not estimate.fills.is_empty() {
     "This tank's own history is thin, with {own} measured from empty to empty. "
       + "So these rates also draw on {source}. It takes {estimates.enough_fills} fills, with "

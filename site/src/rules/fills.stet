@@ -257,6 +257,18 @@ pub proof fn faster_rates_account_too(slow: Rates, fast: Rates, fills: [Fill]) {
   }
 }
 
+// Whether the fills' shares of wet days are ten percentage points apart, or more. If they aren't,
+// any wet factor explains them about as well as any other.
+pub fn tell_seasons_apart(fills: [Fill]) -> Bool {
+  spans = fills.map(fill => fill.days())
+  spans.any(wetter => spans.any(drier => is_a_tenth_wetter(wetter, drier)))
+}
+
+// The shares are compared in whole numbers, so that exactly ten points isn't lost to rounding.
+fn is_a_tenth_wetter(days: Days, other: Days) -> Bool {
+  10 * (days.wet * other.total() - other.wet * days.total()) >= days.total() * other.total()
+}
+
 // The rates that best explain these fills. Most fills run through both seasons, so this tries each
 // wet factor from 0.5 to 5, with the dry rate that makes the liters add up, and keeps the best.
 pub fn fit(fills: [Fill], likely_factor: F64 = usual_wet_factor) -> Rates {

@@ -82,6 +82,18 @@ test "fills that can't tell the seasons apart get the likely factor" {
   expect fit(dry_only, likely_factor: 2.5) == Rates { wet: 50, dry: 20 }
 }
 
+test "it takes ten percentage points of wet days to tell the seasons apart" {
+  // Each is 100 days long, of which 20, 25, 29 and 30 are wet.
+  [twenty, middle, short, thirty] = [20, 25, 29, 30].map(wet => {
+    to = days_after(date("2026-07-01"), wet)
+    Fill { from: days_after(to, -100), to, liters: 4000 }
+  }) else panic("there are four")
+
+  expect tell_seasons_apart([twenty, middle, thirty]) and tell_seasons_apart([thirty, twenty])
+  expect not tell_seasons_apart([twenty, middle, short])
+  expect not tell_seasons_apart([thirty]) and not tell_seasons_apart([])
+}
+
 test "a trickle and a flood both give a usable rate" {
   expect fit([fill("2000-01-01", "2026-01-01", 1)]) == Rates { wet: 1, dry: 1 }
   expect fit([fill("2026-01-01", "2026-01-02", 900_000)]) == Rates { wet: 100_000, dry: 100_000 }

@@ -70,6 +70,22 @@ test "a fill that's left out is named, and isn't counted" {
       + "may have been missed. If you can find out when, record that visit."
 }
 
+test "if the fills can't tell the seasons apart, the page says that the difference is assumed" {
+  tab = open_emptied_on(["2024-01-01", "2025-01-01", "2026-01-01", "2027-01-01"])
+  expect tab.is_visible("Own history") and tab.texts(css(".rates b")) == ["10 L", "15 L"]
+  expect tab.texts(css(".reasons")) == [
+    "This tank has 3 fills of its own, measured from empty to empty. Each had about the same "
+      + "share of wet days, so the difference between the seasons is assumed.",
+  ]
+}
+
+test "fills in different seasons measure the difference, so nothing is said to be assumed" {
+  tab = open_emptied_on(["2026-03-23", "2026-07-01", "2026-08-20", "2026-10-09"])
+  expect tab.is_visible("Own history") and tab.texts(css(".rates b")) == ["40 L", "80 L"]
+  expect tab.texts(css(".reasons"))
+    == ["These rates rest on this tank's own history alone: 3 fills, measured from empty to empty."]
+}
+
 test "a surprisingly large partial emptying raises the rates, and the page says why" {
   // 2,000 liters came out after 20 days, so it takes 20 more to be full again.
   var saved = small_book()

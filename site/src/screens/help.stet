@@ -22,7 +22,8 @@ pub view Help() at "/help" in Layout {
       "The time from one visit that left a tank empty to the next is a " <em>"fill"</em> ". "
       "All that flowed in was pumped out, so the liters that you record measure it. From the last "
       "two years' fills, the book works out one rate for the rains, July to October, and one for "
-      "the dry season."
+      "the dry season. If the fills can't tell the seasons apart, as when each is a year long, the "
+      "difference is assumed."
     </p>
     <p>
       "If another truck came in between, record that too, or the tank will seem slower than it is. "
