@@ -163,29 +163,38 @@ pub data Sifted { counted: List<Fill>, left_out: List<Fill> }
 // An emptying that nobody recorded makes two fills look like one slow one, so a fill that gave far
 // less than the others is left out.
 pub fn sift(remembered: [Fill]) -> Sifted {
-  claim result.left_out == remembered.filter(fill => is_left_out(fill, remembered))
-  claim result.counted == remembered.filter(fill => not is_left_out(fill, remembered))
+  // Those that fall short of the fills' own rates are left out, unless that's more than half.
+  claim if not remembered.is_empty() {
+    rates = fit(remembered)
+    short = remembered.filter(fill => fill.falls_short_of(rates))
+    if short.size * 2 > remembered.size {
+      result.counted == remembered and result.left_out.is_empty()
+    } else {
+      result.counted == remembered.filter(fill => not fill.falls_short_of(rates))
+        and result.left_out == short
+    }
+  }
 
-  // A tank never loses more than half of its history, and no fill is in both lists.
-  claim 2 * result.counted.size >= remembered.size
+  // Each fill is in one list or the other, and a tank never loses more than half of its history.
+  claim result.counted.size + result.left_out.size == remembered.size
+  claim result.counted.size >= result.left_out.size
   claim every fill in result.counted { remembered.has(fill) and not result.left_out.has(fill) }
 
   if remembered.is_empty() { return Sifted { counted: [], left_out: [] } }
   rates = fit(remembered)
   short = remembered.filter(fill => fill.falls_short_of(rates))
   if 2 * short.size > remembered.size { return Sifted { counted: remembered, left_out: [] } }
+  prove remembered.count(fill => fill.falls_short_of(rates))
+      + remembered.count(fill => not fill.falls_short_of(rates))
+    == remembered.size
   Sifted { counted: remembered.filter(fill => not fill.falls_short_of(rates)), left_out: short }
 }
 
-fn Fill.falls_short_of(self, rates: Rates) -> Bool { 4 * @liters < 3 * rates.inflow(@from, @to) }
+// Whether it gave less than three quarters of what the rates would have brought in its days.
+fn Fill.falls_short_of(self, rates: Rates) -> Bool {
+  claim result == (100 * @liters < 75 * rates.inflow(@from, @to))
 
-// It gave less than three quarters of what the fills' own rates would have brought in its days, and
-// no more than half of them did.
-spec fn is_left_out(fill: Fill, remembered: [Fill]) -> Bool {
-  rates = fit(remembered)
-  fill.liters * 4 < rates.inflow(fill.from, fill.to) * 3
-    and remembered.count(it => it.liters * 4 < rates.inflow(it.from, it.to) * 3) * 2
-      <= remembered.size
+  4 * @liters < 3 * rates.inflow(@from, @to)
 }
 
 // Raises the rates if more has been pumped out than they could have brought in. Without this, a

@@ -73,15 +73,30 @@ pub fn after_visits(tank: Tank, rates: Rates) -> List<Level> {
   visits = tank.history()
   var levels = List<Level>()
   for at, visit in visits {
+    invariant every i, level in levels {
+      level.liters <= max(tank.size - taken_on(level.day, history[..i + 1]), tank.size / 10)
+    }
+
+    invariant levels.size == at and every i, level in levels { level.day == history[i].day }
+
+    proof a_days_trips_are_one_job(history, at)
+
     // The expected level is only an estimate, so the safe guess is that the tank was full.
     var before: Size = tank.size
     if levels.last() is some(last)
         and (visit.liters is none or carries_on(visits[..at], visit.day)) {
       before = last.on(visit.day, tank.size, rates)
+      prove last.day == history[at - 1].day
+      prove last.liters <= max(tank.size - taken_on(last.day, history[..at]), tank.size / 10)
+      prove last.day != visit.day or before <= last.liters
     }
 
     // Even when the sum says that next to nothing is left, the driver has seen otherwise.
     left = max(before - (visit.liters else 0), tank.size / 10)
+    prove taken_on(visit.day, history[..at + 1])
+      == taken_on(visit.day, history[..at]) + (visit.liters else 0)
+    prove visit.is_left_empty
+      or before <= max(tank.size - taken_on(visit.day, history[..at]), tank.size / 10)
     levels.push(Level { day: visit.day, liters: if visit.is_left_empty { 0 } else { left } })
   }
 
@@ -91,6 +106,10 @@ pub fn after_visits(tank: Tank, rates: Rates) -> List<Level> {
 // Whether a partial emptying on this day carries on the job of the visits before it. A day's trips
 // count as one, so a blank trip only ends a job if no trip that day has its liters.
 fn carries_on(earlier: [Visit], day: Date) -> Bool {
+  proved require every j, later in earlier {
+    every it in earlier[..j] { it.day <= later.day }
+  }
+
   claim result == is_same_job(earlier, day)
 
   last = earlier.last_where(it => it.is_left_empty or it.liters is not none) else return false
@@ -113,6 +132,27 @@ spec fn is_same_job(earlier: [Visit], day: Date) -> Bool {
 
 spec fn taken_on(day: Date, visits: [Visit]) -> Int {
   visits.sum(it => if it.day == day { it.liters else 0 } else { 0 })
+}
+
+proof fn a_days_trips_are_one_job(history: [Visit], at: Int) {
+  require 0 <= at < history.size
+  require every j, later in history {
+    every earlier in history[..j] {
+      earlier.day < later.day
+        or earlier.day == later.day and (later.is_left_empty or not earlier.is_left_empty)
+    }
+  }
+
+  claim history[at].is_left_empty
+    or taken_on(history[at].day, history[..at]) == 0
+    or history[at - 1].day == history[at].day and is_same_job(history[..at], history[at].day)
+
+  day = history[at].day
+  if history[..at].find_where(it => it.day == day and it.liters is not none) is some(i) {
+    prove every other in history[..at][i..] { other.day == day }
+  } else {
+    prove taken_on(day, history[..at]) == 0
+  }
 }
 
 // The level after the latest visit, if there has been one.

@@ -7,7 +7,8 @@ pub type Meters = Int where 1 <= it <= 500, "Enter from 1 to 500 meters."
 pub type People = Int where 1 <= it <= 500, "Enter from 1 to 500 people."
 
 // The book refuses a visit of under 50 liters, but one that's already saved still has to be read.
-pub type Volume = Int where 1 <= it <= 100_000, "Enter from 50 to 100,000 liters. One cubic meter is 1,000 liters."
+pub type Volume = Int
+  where 1 <= it <= 100_000, "Enter from 50 to 100,000 liters. One cubic meter is 1,000 liters."
 
 // The last column is a rule of thumb for the dry season, in liters a day for each person. It's only
 // used while the book has nothing measured to go by.
