@@ -21,9 +21,8 @@ pub type Study { tank: Tank, area: Text, fills: List<Fill>, left_out: List<Fill>
 pub fn Study.new(take tank: Tank, area: Str) -> Study {
   claim result.tank == tank
 
-  Sifted { counted, left_out } = fills.sift(fills.of(tank))
-  measured = if counted.is_empty() { none } else { some(fills.fit(counted)) }
-  Study { tank, area, fills: counted, left_out, measured }
+  Sifted { counted, left_out, rates } = fills.sift(fills.of(tank))
+  Study { tank, area, fills: counted, left_out, measured: rates }
 }
 
 fn is_enough(found: [Fill]) -> Bool {

@@ -158,7 +158,8 @@ fn measure(tank: Tank, from: Date, to: Date) -> Fill? {
 }
 
 // A tank's remembered fills, split into those that its rates rest on and those that they don't.
-pub data Sifted { counted: List<Fill>, left_out: List<Fill> }
+// `rates` are fitted to the counted ones, if there are any.
+pub data Sifted { counted: List<Fill>, left_out: List<Fill>, rates: Rates? }
 
 // An emptying that nobody recorded makes two fills look like one slow one, so a fill that gave far
 // less than the others is left out.
@@ -179,15 +180,20 @@ pub fn sift(remembered: [Fill]) -> Sifted {
   claim result.counted.size + result.left_out.size == remembered.size
   claim result.counted.size >= result.left_out.size
   claim every fill in result.counted { remembered.has(fill) and not result.left_out.has(fill) }
+  claim result.rates == (if result.counted.is_empty() { none } else { some(fit(result.counted)) })
 
-  if remembered.is_empty() { return Sifted { counted: [], left_out: [] } }
+  if remembered.is_empty() { return Sifted { counted: [], left_out: [], rates: none } }
   rates = fit(remembered)
   short = remembered.filter(fill => fill.falls_short_of(rates))
-  if 2 * short.size > remembered.size { return Sifted { counted: remembered, left_out: [] } }
+  if short.is_empty() or 2 * short.size > remembered.size {
+    return Sifted { counted: remembered, left_out: [], rates }
+  }
+
   prove remembered.count(fill => fill.falls_short_of(rates))
       + remembered.count(fill => not fill.falls_short_of(rates))
     == remembered.size
-  Sifted { counted: remembered.filter(fill => not fill.falls_short_of(rates)), left_out: short }
+  counted = remembered.filter(fill => not fill.falls_short_of(rates))
+  Sifted { counted, left_out: short, rates: fit(counted) }
 }
 
 // Whether it gave less than three quarters of what the rates would have brought in its days.
