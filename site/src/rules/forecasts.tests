@@ -110,6 +110,13 @@ test "a visit from after today, as on a phone with the wrong date, breaks nothin
   expect forecast([emptied("2030-01-01", 100)], "2027-01-08").percent_full() == 0
 }
 
+test "today's partial emptying doesn't join an earlier job to one that's dated in the future" {
+  visits: List<Visit> = [partly_emptied("2027-02-27", 1000), partly_emptied("2027-03-03", 500)]
+  expect forecast(visits, "2027-03-01").outlook?.liters == 3500
+  expect forecast(visits + [partly_emptied("2027-03-01", 100)], "2027-03-01").outlook?.liters
+    == 3500
+}
+
 test "on any day, the example has tanks that are nearly full, and each kind of history" (
   offset: u16,
 ) {
@@ -263,4 +270,17 @@ test "only a new fill that counts can lower a tank's rates" (first: Trip, trips:
     if after.fills != before.fills { continue }
     expect after.rates.dry >= before.rates.dry and after.rates.wet >= before.rates.wet
   }
+}
+
+test "beside a visit in the future, today's partial emptying still makes only the room it took" (
+  trips: List<Trip>,
+  todays: Trip,
+  future: Trip,
+) {
+  visits = visits_on(trips + [Trip { ..todays, is_left_empty: false }, future])
+  (past, recorded, wrong) = (visits[..trips.size], visits[trips.size], visits[trips.size + 1])
+  before = forecast(past + [wrong], "{recorded.day}")
+  after = forecast(past + [wrong, recorded], "{recorded.day}")
+  expect (after.outlook?.liters else 0)
+    >= (before.outlook?.liters else 0) - (recorded.liters else 0)
 }
