@@ -53,6 +53,8 @@ An early call costs a minute, and a late one floods a courtyard, so a doubt goes
   same job is going on, and its liters come off the level on that day. At least a tenth of the tank is
   left. Blank liters take nothing off the level, which is the tank's size if there's no earlier visit.
 - A day's trips count as one visit, whose liters are those that are known.
+- A partial emptying that's wrongly dated in the future finds the tank full, even within a job or with
+  blank liters. Otherwise recording today's could lower the level shown by more than it removed.
 - The rates are raised as far as it takes to have supplied every partial emptying, and stay raised until
   the tank next completes a measured fill. One that's left out doesn't end that. Nor does a day's last
   trip, so a job that measures no fill can give an earlier date if it's entered trip by trip.

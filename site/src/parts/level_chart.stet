@@ -41,7 +41,7 @@ fn frame_for(found: Forecast, outlook: Outlook, today: Date) -> Frame {
 }
 
 fn line_of(found: Forecast, from: Date, to: Date) -> List<Level> {
-  timeline.points(found.tank, found.estimate.rates, from, to)
+  timeline.points(found.tank, found.estimate.rates, store.today, from, to)
 }
 
 // A full emptying is marked at the liters that came out, which shows how good the estimate was. Any

@@ -75,7 +75,7 @@ fn outlook_of(tank: Tank, estimate: Estimate, today: Date) -> Outlook? {
 
   // The level and the date both go on from what the latest visit left in the tank.
   claim if result is some(outlook) {
-    outlook.last == levels.latest(tank, estimate.rates)
+    outlook.last == levels.latest(tank, estimate.rates, today)
       and outlook.liters
         == min(outlook.last.liters + estimate.rates.inflow(outlook.last.day, today), tank.size)
       and levels.is_first_full_day(outlook.full_on, outlook.last, tank.size, estimate.rates)
@@ -95,7 +95,7 @@ fn outlook_of(tank: Tank, estimate: Estimate, today: Date) -> Outlook? {
     }
   }
 
-  last = try levels.latest(tank, estimate.rates)
+  last = try levels.latest(tank, estimate.rates, today)
   Outlook {
     last,
     liters: last.on(today, tank.size, estimate.rates),

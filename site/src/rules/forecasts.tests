@@ -117,6 +117,14 @@ test "today's partial emptying doesn't join an earlier job to one that's dated i
     == 3500
 }
 
+test "today's partial emptying doesn't lower a future visit's level by changing the rates" {
+  blank = Visit { ..partly_emptied("2027-04-20", 1), truck: none, liters: none }
+  visits: List<Visit> = [emptied("2027-01-20", 4000), emptied("2027-03-01", 4000), blank]
+  todays = Visit { ..blank, day: date("2027-03-01") }
+  expect forecast(visits, "2027-03-01").outlook?.liters == 4000
+  expect forecast(visits + [todays], "2027-03-01").outlook?.liters == 4000
+}
+
 test "on any day, the example has tanks that are nearly full, and each kind of history" (
   offset: u16,
 ) {

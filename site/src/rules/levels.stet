@@ -19,7 +19,7 @@ pub fn Level.on(self, day: Date, size: TankSize, rates: Rates) -> Size {
 }
 
 // The level after each visit in the tank's history.
-pub fn after_visits(tank: Tank, rates: Rates) -> List<Level> {
+pub fn after_visits(tank: Tank, rates: Rates, today: Date) -> List<Level> {
   spec history = tank.history()
   claim result.size == history.size
 
@@ -28,10 +28,13 @@ pub fn after_visits(tank: Tank, rates: Rates) -> List<Level> {
     level.day == history[i].day and (level.liters == 0) == history[i].is_left_empty
   }
 
-  // Any other visit found the tank full, unless its liters are blank or it carries on a job. Its
-  // liters come off what it found, and at least a tenth of the tank is left.
+  // Any other visit found the tank full, unless its liters are blank or it carries on a job. A day
+  // in the future always starts full. The liters come off what was found, and leave at least a
+  // tenth.
   claim every i, visit in history {
-    found = if i > 0 and (visit.liters is none or is_same_job(history[..i], visit.day)) {
+    found = if i > 0
+        and (visit.day <= today or visit.day == history[i - 1].day)
+        and (visit.liters is none or is_same_job(history[..i], visit.day)) {
       result[i - 1].on(visit.day, tank.size, rates)
     } else {
       tank.size
@@ -81,9 +84,12 @@ pub fn after_visits(tank: Tank, rates: Rates) -> List<Level> {
 
     proof a_days_trips_are_one_job(history, at)
 
-    // The expected level is only an estimate, so the safe guess is that the tank was full.
+    // The expected level is only an estimate, so the safe guess is that the tank was full. That
+    // goes for any day in the future too, or recording today's visit could change what that one
+    // left, and so lower the level that's shown by more than it removed.
     var before: Size = tank.size
     if levels.last() is some(last)
+        and (visit.day <= today or visit.day == last.day)
         and (visit.liters is none or carries_on(visits[..at], visit.day)) {
       before = last.on(visit.day, tank.size, rates)
       prove last.day == history[at - 1].day
@@ -156,8 +162,8 @@ proof fn a_days_trips_are_one_job(history: [Visit], at: Int) {
 }
 
 // The level after the latest visit, if there has been one.
-pub fn latest(tank: Tank, rates: Rates) -> Level? {
-  claim result == after_visits(tank, rates).last()
+pub fn latest(tank: Tank, rates: Rates, today: Date) -> Level? {
+  claim result == after_visits(tank, rates, today).last()
   claim (result is none) == tank.visits.is_empty()
   claim if result is some(last) {
     any visit in tank.visits { visit.day == last.day }
@@ -174,7 +180,7 @@ pub fn latest(tank: Tank, rates: Rates) -> Level? {
     }
   }
 
-  levels = after_visits(tank, rates)
+  levels = after_visits(tank, rates, today)
   prove every from: Date {
     if levels.last() is some(last) and is_never_emptied_after(from, tank.visits) {
       last.liters >= least_left(from, last.day, tank.visits, tank.size, rates)

@@ -3,7 +3,7 @@ import ./samples { date, days_after, emptied, partly_emptied, tank_with }
 const rates = Rates { wet: 40, dry: 20 }
 
 fn liters_left(visits: List<Visit>) -> List<Int> {
-  after_visits(tank_with(visits), rates).map(level => Int(level.liters))
+  after_visits(tank_with(visits), rates, date("2027-03-01")).map(level => Int(level.liters))
 }
 
 test "a partial emptying leaves the tank's size less what was removed" {
@@ -96,7 +96,7 @@ test "the level agrees with following the tank a day at a time" (trips: List<Tri
     visits.push(Visit { id: 0, day, truck: none, liters, is_left_empty: trip.is_left_empty })
   }
 
-  found = after_visits(tank_with(visits), rates)
+  found = after_visits(tank_with(visits), rates, today: day)
   var held = 4000, job_days_left = 0
   for offset in 0..=time.days_between(start, day) {
     today = days_after(start, offset)

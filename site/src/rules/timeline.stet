@@ -6,11 +6,11 @@ import ./tanks { Tank }
 
 // The line from the first visit on or after `from`, through `to`. It goes straight to what each
 // visit left, and between visits it bends only where a season changes or the tank is full.
-pub fn points(tank: Tank, rates: Rates, from: Date, to: Date) -> List<Level> {
+pub fn points(tank: Tank, rates: Rates, today: Date, from: Date, to: Date) -> List<Level> {
   // The line touches the bottom only on a day when the tank was left empty.
   claim every point in result { point.liters > 0 or tank.was_left_empty(point.day) }
 
-  after_visits = levels.after_visits(tank, rates).filter(level => from <= level.day <= to)
+  after_visits = levels.after_visits(tank, rates, today).filter(level => from <= level.day <= to)
   prove every point in after_visits { point.liters > 0 or tank.was_left_empty(point.day) }
   prove every j, later in after_visits {
     every earlier in after_visits[..j] { earlier.day <= later.day }

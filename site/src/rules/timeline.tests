@@ -8,7 +8,7 @@ test "the line bends at the rains and at the brim, and drops part way at a parti
   ])
 
   rates = Rates { wet: 40, dry: 20 }
-  line = points(tank, rates, date("2026-01-01"), date("2026-11-21"))
+  line = points(tank, rates, date("2026-11-21"), date("2026-01-01"), date("2026-11-21"))
   expect line.map(point => "{point.day} {point.liters}") == [
     "2026-06-01 0",
     "2026-07-01 600",
