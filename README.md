@@ -19,9 +19,14 @@ It opens on a made-up example. Press **Start my own book** when you've seen enou
 The book is kept in this browser and nowhere else, so download a **backup** now and then. Undo takes
 back the last 20 changes, until the page is reloaded or another tab changes the book.
 
-## How it decides
+## Open questions
 
-An early call costs a minute, and a late one floods a courtyard, so a doubt goes to the earlier date.
+- **Should a fill that's left out end raised rates?** It doesn't, since it's to have no part in the rates.
+  So they stay raised until a fill counts, which can mean early calls.
+- **Should a tank that seems slower in the rains be questioned?** An emptying that was missed in the rains
+  can pass for a slow wet season, as the limits below show, and then the call is late.
+
+## How it decides
 
 - The rains are July 1 to October 31. The dates are fixed, in `rules/seasons.stet`.
 - A *fill* runs from one visit that left a tank empty to the next, and counts every liter pumped in
@@ -85,6 +90,8 @@ Proved:
 - Visits are taken in date order, and the one that leaves a tank empty is the last of its day.
 - The level after a visit is zero just when it left the tank empty. Any other visit leaves at least a
   tenth of the tank, and makes no more room than the liters that it took.
+- A partial emptying leaves exactly what the rules above say. Whatever the rates, one with known liters
+  leaves at least the tank's size less those, unless another visit came in the three days before.
 - Today's level is what the latest visit left, plus each day's inflow at its season's rate, up to the
   brim. The "full on" date is the first day on which that fills the tank.
 - So today's level is never less than what has flowed in since the tank was last left empty, up to the
@@ -95,10 +102,11 @@ Proved:
   partial emptyings in between. Every such stretch whose volumes are known is found, once. It's dropped
   just when it ended 730 days or more before the latest, and three came after it.
 
-Each of those is about one estimate, and recording a visit makes a new one. Only tested: that recording a
-partial emptying lowers the level that was shown by no more than it took, that the number of trips makes
-no difference, that a surprisingly large one means that the tank was full, how far it raises the rates
-(it's proved not to lower them), and the rest of the chart.
+Each of those is about one estimate, and recording a visit makes a new one. Only tested, on drawn visits:
+that recording today's partial emptying never lowers the level shown by more than it removed, that the
+number of trips makes no difference to what a job leaves, how far the rates are raised (it's proved that
+raising doesn't lower them), and that they stay raised until a fill counts. The rest of the chart is only
+tested too.
 
 **No suggested load exceeds the truck's capacity, or includes a tank beyond its hose's reach.**
 Proved: that holds of every load that can be built, and the call list's loads use the book's own working
@@ -113,29 +121,36 @@ household in any round that has no standing answer.
 Only tested: which spellings are one neighborhood, and the order of the rounds.
 
 **Every estimate says whether it rests on the tank's own history.**
-Proved: an estimate is marked "Own history" just when the tank has three fills with 30 days of each
-season, and then no other tank has any part in its rates. One for a tank that has a measured fill
-is never marked as wholly borrowed. An estimate names at most three lenders, each another measured tank
-of its kind with half to twice as many people.
-Only tested: which of the similar tanks are chosen, that the borrowed rates are theirs, and that each
-screen shows the label.
+Proved: an estimate is marked "Own history" just when the tank has three counted fills with 30 days of
+each season, and then no other tank has any part in its rates. The fills that are left out are just those
+that the rule above names, given the first fit, and are never more than half. None of them counts toward
+the label, or is in the fit that's used and lent. An estimate for a tank that has a counted fill is never
+marked as wholly borrowed. It names at most three lenders, each another measured tank of its kind with
+half to twice as many people.
+Only tested: that a missed emptying is caught, which of the similar tanks are chosen, that the borrowed
+rates are theirs, when the seasons are said to be assumed, and that each screen shows the label.
 
 **No tank that's due is left off the list.**
 Proved: every tank gets one forecast. One that's forecast to be full within the days chosen is in a
 round, or else is listed under "Not yet" because the customer said so in the last week. One that's
 booked in the last week is in a round, and one with no visits is under "No date yet". Over the days of a
-tank's remembered fills, its rates bring in at least the liters that were pumped out, unless a rate is at
+tank's counted fills, its rates bring in at least the liters that were pumped out, unless a rate is at
 its limit of 100,000 a day.
 Only tested: how that's shared between the seasons, and that the rates aren't too fast, against figures
 worked by hand. They've never been compared with real tanks, and a date is only as good as its rates.
 
-**A visit that can't be right isn't taken in.**
-Proved: the check on a typed visit passes just when the rules above allow it. A backup that's accepted
-has no visit that's in the future, from before 2000, by the owner's truck with no liters, or a second
-full emptying of its tank in a day.
-Only tested: that a typed visit is checked against the right tank and saved there, that ids are unique,
-and that a book which the page has made can be restored. Those are tried with random changes against a
-plain model.
+**A visit that can't be right is refused, or warned of if it's already in the book.**
+Proved: the check on a typed visit passes just when the rules above allow it. A wrong visit is found in a
+book just when it has one that's in the future, from before 2000, of fewer than 50 liters, by the owner's
+truck with no liters, or a second full emptying of its tank in a day.
+Only tested: that a typed visit is checked against the right tank and saved there, which is tried with
+random changes against a plain model, and that the warning and the dialog name the visit.
+
+**Every backup that the page makes can be restored.**
+Proved: whatever its visits say, a book reads back from its backup just as it was, if it passes the check
+on its ids. They have to be unique, and their count under 2^62, which only editing a file could reach.
+Only tested: that the page's changes keep a book's ids passing that check, and that a damaged file is
+refused.
 
 One claim is about the page itself, and rests on Stet's experimental model of pages: `store.replace_book`,
 by which the book is erased or restored, is only called after a yes in a dialog. That needn't be the latest
@@ -143,7 +158,7 @@ answer, and the claim doesn't cover Undo or other changes to the book. No claim 
 check at run time. The limits on sizes, volumes, people and hoses are checked as a form or a file is
 read.
 
-Everything else on the screens is only tested, as are saving, backups and two tabs at once. Opening with no
+Everything else on the screens is only tested, as are saving, backup files and two tabs at once. Opening with no
 signal was tried by hand, as was a book of 1,500 customers, in which a change took about a tenth of a
 second on a desktop machine. That book took 1 MB, and a browser allows about 5.
 
