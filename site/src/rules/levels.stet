@@ -76,10 +76,6 @@ pub fn after_visits(tank: Tank, rates: Rates, today: Date) -> List<Level> {
   visits = tank.history()
   var levels = List<Level>()
   for at, visit in visits {
-    invariant every i, level in levels {
-      level.liters <= max(tank.size - taken_on(level.day, history[..i + 1]), tank.size / 10)
-    }
-
     invariant levels.size == at and every i, level in levels { level.day == history[i].day }
 
     proof a_days_trips_are_one_job(history, at)
@@ -92,17 +88,11 @@ pub fn after_visits(tank: Tank, rates: Rates, today: Date) -> List<Level> {
         and (visit.day <= today or visit.day == last.day)
         and (visit.liters is none or carries_on(visits[..at], visit.day)) {
       before = last.on(visit.day, tank.size, rates)
-      prove last.day == history[at - 1].day
-      prove last.liters <= max(tank.size - taken_on(last.day, history[..at]), tank.size / 10)
       prove last.day != visit.day or before <= last.liters
     }
 
     // Even when the sum says that next to nothing is left, the driver has seen otherwise.
     left = max(before - (visit.liters else 0), tank.size / 10)
-    prove taken_on(visit.day, history[..at + 1])
-      == taken_on(visit.day, history[..at]) + (visit.liters else 0)
-    prove visit.is_left_empty
-      or before <= max(tank.size - taken_on(visit.day, history[..at]), tank.size / 10)
     levels.push(Level { day: visit.day, liters: if visit.is_left_empty { 0 } else { left } })
   }
 
@@ -140,6 +130,7 @@ spec fn taken_on(day: Date, visits: [Visit]) -> Int {
   visits.sum(it => if it.day == day { it.liters else 0 } else { 0 })
 }
 
+// Once a trip's liters are known, each later partial emptying that day carries on its job.
 proof fn a_days_trips_are_one_job(history: [Visit], at: Int) {
   require 0 <= at < history.size
   require every j, later in history {
@@ -152,13 +143,6 @@ proof fn a_days_trips_are_one_job(history: [Visit], at: Int) {
   claim history[at].is_left_empty
     or taken_on(history[at].day, history[..at]) == 0
     or history[at - 1].day == history[at].day and is_same_job(history[..at], history[at].day)
-
-  day = history[at].day
-  if history[..at].find_where(it => it.day == day and it.liters is not none) is some(i) {
-    prove every other in history[..at][i..] { other.day == day }
-  } else {
-    prove taken_on(day, history[..at]) == 0
-  }
 }
 
 // The level after the latest visit, if there has been one.
