@@ -57,7 +57,7 @@ back the last 20 changes, until the page is reloaded or another tab changes the 
   But if the visit before it was a partial emptying with known liters, at most three days earlier, the
   same job is going on, and its liters come off the level on that day. At least a tenth of the tank is
   left. Blank liters take nothing off the level, which is the tank's size if there's no earlier visit.
-- A day's trips count as one visit, whose liters are those that are known.
+- For the level, a day's trips count as one visit, whose liters are those that are known.
 - A partial emptying that's wrongly dated in the future finds the tank full, even within a job or with
   blank liters. Otherwise recording today's could lower the level shown by more than it removed.
 - The rates are raised as far as it takes to have supplied every partial emptying, and stay raised until
