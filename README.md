@@ -13,18 +13,19 @@ It opens on a made-up example. Press **Start my own book** when you've seen enou
 1. Add your **trucks**, with each one's capacity and hose.
 2. Add your **customers** and their tanks. If they remember when a tank was last emptied, enter that.
 3. Work down **Calls**. It's grouped by neighborhood, most urgent first, with the loads that those
-   tanks would make. Note each answer, and the next household comes up.
-4. After each job, **record the visit**: the liters removed, and whether the tank was left empty.
+   tanks would make. Note each answer, and the next household comes up. **Booked** asks for a day.
+4. The **Diary** has each day's loads. Copy a truck's day, and send it to its driver.
+5. After each job, **record the visit**: the liters removed, and whether the tank was left empty.
 
 The book is kept in this browser and nowhere else, so download a **backup** now and then. Undo takes
 back the last 20 changes, until the page is reloaded or another tab changes the book.
 
 ## Open questions
 
-- **Should a fill that's left out end raised rates?** It doesn't, since it's to have no part in the rates.
-  So they stay raised until a fill counts, which can mean early calls.
-- **Should a tank that seems slower in the rains be questioned?** An emptying that was missed in the rains
-  can pass for a slow wet season, as the limits below show, and then the call is late.
+- **Should an emptying that's already recorded end a booking made later that day?** By its date it would,
+  and the booking would vanish as it was saved. It doesn't, so that a tank that's done can be booked again.
+- **What if a tank is booked again, and then the visit that did its job is removed?** Only one booking can
+  be open, so the newer one is. The older takes no room, is named beside it, and reopens if that's canceled.
 
 ## How it decides
 
@@ -39,8 +40,9 @@ back the last 20 changes, until the page is reloaded or another tab changes the 
   tank's page gives the dates of each that's left out. This is a guess, and has these limits:
   - It misses a gap in a tank's only fill, gaps in more than half of its fills, and one that makes a fill
     only a little longer. With few fills the gap drags the first fit down, and so is harder to see.
-  - It can take a gap for a slow season. Two dry fills of 100 days, and one of 165 through the rains, are
-    marked "Own history" at 40 liters a dry day and 20 a wet one. In all of these the call can be late.
+  - A tank may seem slower in the rains, and that isn't questioned, so a gap can pass for a slow season.
+    Two dry fills of 100 days, and one of 165 through the rains, are marked "Own history" at 40 liters a
+    dry day and 20 a wet one. In all of these the call can be late.
   - It can't tell a gap from an overflow or a family that was away, and one fill that's far too fast can
     have sound ones left out. Those mostly make the call early.
 - A tank stands on its **own history** once it has three counted fills, with 30 days of each season.
@@ -61,13 +63,14 @@ back the last 20 changes, until the page is reloaded or another tab changes the 
 - A partial emptying that's wrongly dated in the future finds the tank full, even within a job or with
   blank liters. Otherwise recording today's could lower the level shown by more than it removed.
 - The rates are raised as far as it takes to have supplied every partial emptying, and stay raised until
-  the tank next completes a measured fill. One that's left out doesn't end that. Nor does a day's last
-  trip, so a job that measures no fill can give an earlier date if it's entered trip by trip.
+  the tank next completes a measured fill. One that's left out doesn't end that, which can mean early
+  calls. Nor does a day's last trip, so a job that measures no fill can give an earlier date if it's
+  entered trip by trip.
 - Case, accents, extra spaces and hyphens make no difference to which neighborhood a name means.
 - A load counts each tank at its **full size**, so it fits even when an estimate is low. It stays in
   one neighborhood, and goes to the smallest working truck that can take it. A tank that's larger than
   the truck is split over loads. One that no hose reaches is still listed, with a warning.
-- "No answer" lasts for the day. "Booked" and "Not yet" lapse after a week, or when a visit is recorded.
+- "No answer" lasts for the day. "Not yet" lapses after a week, or when a visit is recorded.
 - A visit is refused if it's in the future or before 2000, takes fewer than 50 liters or more than the
   tank holds, or leaves the tank empty a second time in a day. It may be more than one truckload. For
   someone else's truck the liters can be left blank, and then that fill isn't measured.
@@ -79,6 +82,40 @@ back the last 20 changes, until the page is reloaded or another tab changes the 
 - If the browser's copy can't be read at all, the example stands in for it. The damaged copy can be
   downloaded from the warning, and from Backup once another book has been started or restored.
 - The page is in English. Only the text message to a customer is French.
+
+## Bookings and the Diary
+
+- Any tank can be booked, from Calls or from its page, for a day from today to 60 days ahead. It has one
+  open booking at most, which can be moved or canceled. "Not yet" cancels it, as does removing the tank,
+  and "No answer" doesn't. Bookings change no estimate.
+- Each truck makes from 1 to 12 trips a day, and 4 until that's changed. A load is one trip.
+- **A day's plan** takes its bookings in the order that they were made or moved there, each at its tank's
+  full size. Saving a booking with the day that it already has keeps its place.
+  - A tank joins the first load in its neighborhood that some truck could take with it, or else starts
+    one. That load goes to the smallest working truck with the capacity, the hose and a trip for it.
+  - Failing both, it fills the largest working truck that reaches it and has a trip left, and the rest is
+    placed likewise. Ties go to the truck that's listed first.
+  - A tank that can't be placed whole takes no room. It's listed under "No room" with the reason, and
+    Calls warns of it until it's done or missed.
+  - Plans follow every change to trucks, tanks and bookings, so a sheet that was copied can go out of date.
+  - **A plan isn't always the best possible.** Another order could take fewer trips, or fit a tank that's
+    under "No room". It knows nothing of distances or hours.
+- **The day that's suggested** is the first, from tomorrow through the tank's full date, on which it fits
+  without adding a trip. Failing that, or with no full date, it's the first from tomorrow with room, if
+  any of the 60 has. A day with no room, or after the full date, gets a warning but can be booked.
+- **Done.** Any visit dated on the booked day marks the job done, even one that was recorded first. It
+  keeps its place in that day's plan, and the tank can be booked again, but only for a later day.
+- A visit dated later ends the booking. An earlier one ends it only if it left the tank empty, and isn't
+  dated before the booking was first made, wherever it has been moved since. A visit on the booked day
+  doesn't bring back a booking that has ended. One that's wrongly dated in the future settles nothing yet.
+- Removing or correcting a visit reopens what it settled. But booking a tank again forgets its settled
+  bookings, apart from a job that was done today.
+- **Missed.** A booking never lapses. One that's open after its day is marked "Missed", and is in no day's
+  plan. "Call next" offers those first, most urgent first, except those with "No answer" today.
+- A tank with an open booking is in its round, due or not. Unless it's missed, it's left out of "Call
+  next" and of the round's suggested loads.
+- A "Booked" from before bookings had days shows "Needs a day". It's in its round's suggested loads and in
+  no day's plan, and lapses after a week, or when a visit is recorded, unless it's given a day.
 
 ## The rules, and what's proved
 
