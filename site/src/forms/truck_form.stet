@@ -2,15 +2,15 @@
 import unicode
 import ../rules/book { new_id }
 import ../rules/tanks { Meters }
-import ../rules/trucks { Capacity, Truck }
+import ../rules/trucks { Capacity, Trips, Truck, usual_trips }
 import ../store
 import ./form_dialog { Buttons, Field, FormDialog, Name, explain }
 
 // `truck` is none for a new one.
 pub view TruckForm(truck: Truck?, on.close) {
-  fn save(name: Name, capacity: Capacity, hose: Meters) {
+  fn save(name: Name, capacity: Capacity, hose: Meters, trips: Trips) {
     (id, is_working) = (truck?.id else new_id, truck?.is_working else true)
-    entered = Truck { id, name: unicode.trim(name), capacity, hose, is_working }
+    entered = Truck { id, name: unicode.trim(name), capacity, hose, is_working, trips }
     store.change("Saved {entered.name}", it => it.save_truck(entered)) catch refusal {
       fail explain(refusal)
     }
@@ -38,6 +38,9 @@ pub view TruckForm(truck: Truck?, on.close) {
         </Field>
         <Field label="Hose in meters">
           <input name="hose" inputmode="numeric" value={truck?.hose}/>
+        </Field>
+        <Field label="Trips a day">
+          <input name="trips" inputmode="numeric" value={truck?.trips else usual_trips}/>
         </Field>
       </div>
       <Buttons on.cancel={on.close()}>

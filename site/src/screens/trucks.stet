@@ -51,6 +51,7 @@ view TruckCard(truck: Truck) {
     <dl>
       <div><dt>"Holds"</dt><dd>{words.liters(truck.capacity)}</dd></div>
       <div><dt>"Hose"</dt><dd>"{truck.hose} m"</dd></div>
+      <div><dt>"Trips a day"</dt><dd>{truck.trips}</dd></div>
       <div><dt>"Tanks in reach"</dt><dd>"{@in_reach} of {@tanks}"</dd></div>
     </dl>
     <div class="row">

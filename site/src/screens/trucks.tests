@@ -10,7 +10,8 @@ fn loads(tab: BrowserTab) -> List<Text> {
 
 test "each truck shows how many tanks its hose reaches" {
   tab = open_with(small_book(), "/trucks")
-  expect tab.texts(css(".truck dd")) == ["8,000 L", "20 m", "4 of 5", "4,000 L", "40 m", "5 of 5"]
+  expect tab.texts(css(".truck dd"))
+    == ["8,000 L", "20 m", "4", "4 of 5", "4,000 L", "40 m", "4", "5 of 5"]
 }
 
 test "the loads are planned again when a truck goes off the road" {
@@ -53,4 +54,22 @@ test "a removed truck's visits stay in the book, and can still be corrected" {
   tab.type(css("[name=liters]"), "2400")
   tab.click("Save")
   expect tab.texts(css("tbody tr")) == ["Jan 1, 2027 A former truck 2,400 L Left empty"]
+}
+
+test "a truck makes 4 trips a day until that's changed, to anything from 1 to 12" {
+  trips = each("1", "12")
+  tab = open_with(small_book(), "/trucks")
+  tab.click("Change Big")
+  expect tab.value("Trips a day") == "4"
+  for wrong in ["0", "13"] {
+    tab.type("Trips a day", wrong)
+    tab.click("Save")
+    expect tab.is_visible("Enter from 1 to 12 trips.")
+  }
+
+  tab.type("Trips a day", trips)
+  tab.click("Save")
+  tab.click("Working: Big")
+  tab.reload()
+  expect tab.texts(css(".truck:first-child dd")) == ["8,000 L", "20 m", trips, "4 of 5"]
 }
