@@ -3,7 +3,7 @@
 import json
 import test_tabs { BrowserTab, open_tab }
 import ./rules/book { Book, Contact, Customer }
-import ./rules/samples { emptied, partly_emptied, seasoned_visits }
+import ./rules/samples { date, emptied, march, partly_emptied, seasoned_visits }
 import ./rules/tanks { Kind, Tank, Visit }
 import ./rules/trucks { Truck }
 
@@ -48,6 +48,44 @@ pub fn small_book() -> Book {
     ],
     last_id: 100,
   }
+}
+
+// The ids of the tanks in `diary_book`.
+pub const awa = 11
+pub const binta = 21
+pub const cheikh = 31
+pub const demba = 41
+pub const emma = 51
+pub const fatou = 61
+
+pub fn emptied_by_another(day: Str) -> Visit {
+  Visit { id: 0, day: date(day), truck: none, liters: none, is_left_empty: true }
+}
+
+// A book with few trips to go round. Awa is full on March 6, Binta on the 11th and Cheikh on the
+// 3rd. On March 1, the `booked` tanks are booked in turn for `day` of that month.
+pub fn diary_book(booked: [Int] = [], day: Int = 4) -> Book {
+  var saved = Book {
+    customers: [
+      customer(10, "Awa", "Yoff", 3000, 10, [emptied_by_another("2026-11-26")]),
+      customer(20, "Binta", "Yoff", 3000, 10, [emptied_by_another("2026-12-01")]),
+      customer(30, "Cheikh", "Pikine", 3000, 40, [emptied_by_another("2026-11-23")]),
+      customer(40, "Demba", "Pikine", 6000, 10, []),
+      customer(50, "Emma", "Ngor", 4000, 10, []),
+      customer(60, "Fatou", "Ngor", 14_000, 10, []),
+    ],
+    trucks: [
+      Truck { id: 1, name: "Big", capacity: 8000, hose: 20, trips: 1 },
+      Truck { id: 2, name: "Small", capacity: 4000, hose: 40, trips: 2 },
+    ],
+    last_id: 100,
+  }
+
+  for tank in booked {
+    saved.save_booking(tank, march(day), march(1)) catch _ { panic("that day can be booked") }
+  }
+
+  saved
 }
 
 pub fn open_with(saved: Book, address: Str) -> BrowserTab {

@@ -43,6 +43,7 @@ fn has_sound_ids(saved: Book) -> Bool {
     + saved.trucks.map(it => it.id)
     + tanks.map(it => it.id)
     + tanks.flat_map(tank => tank.visits.map(it => it.id))
+    + tanks.flat_map(tank => tank.bookings.map(it => it.id))
   saved.last_id >= book.new_id
     and ids.all(id => book.new_id < id <= saved.last_id)
     and Set.of(ids).size == ids.size

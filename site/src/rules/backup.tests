@@ -1,4 +1,4 @@
-import ../books { customer, small_book }
+import ../books { awa, binta, customer, diary_book, small_book }
 import ./book { Fault, Mistake }
 import ./example
 import ./samples { date, days_after, emptied, partly_emptied }
@@ -9,7 +9,7 @@ const today = date("2027-03-01")
 test "a book reads back as it was written" {
   var called = small_book()
   called.set_call(11, Call { day: today, answer: :booked })
-  for saved in [Book {}, called, example.book_on(today)] {
+  for saved in [Book {}, called, diary_book([binta, awa]), example.book_on(today)] {
     expect read_file(write(saved, today)) == Backup { made_on: today, book: saved }
   }
 }
@@ -109,4 +109,16 @@ test "a backup is restored whatever its visits and its names say" (
   }
 
   expect read_file(write(saved, made_on)) == Backup { made_on, book: saved }
+}
+
+test "a backup is damaged if its trips or its bookings' ids can't be right" {
+  good = write(diary_book([awa, binta]), today)
+  for text in [
+    good.replace(`"trips":2`, `"trips":0`),
+    good.replace(`"trips":2`, `"trips":13`),
+    good.replace(`"id":102`, `"id":101`),
+    good.replace(`"id":102`, `"id":103`),
+  ] {
+    expect read_file(text) is none
+  }
 }

@@ -3,6 +3,7 @@ import json { Json }
 import text_search
 import time { Date }
 import unicode
+import ./bookings { Booking }
 import ./tanks { Call, Tank, TankSize, Visit }
 import ./trucks { Truck }
 
@@ -12,7 +13,7 @@ pub data Customer { key id: Int, contact: Contact, tanks: List<Tank> = [] }
 pub data Book {
   customers: List<Customer> = [],
   trucks: List<Truck> = [],
-  // Customers, tanks, visits and trucks all take their ids from this count.
+  // Customers, tanks, visits, bookings and trucks all take their ids from this count.
   last_id: Int = 0,
   is_example: Bool = false,
 }
@@ -32,7 +33,7 @@ const first_year = 2000
 pub const least_liters = 50
 
 // `gone` means that the thing to change was removed meanwhile, as from another tab.
-pub type Refusal = gone | more_than_tank(TankSize) | faulty(Fault)
+pub type Refusal = gone | more_than_tank(TankSize) | faulty(Fault) | unbookable_day | already_done
 
 // The id to give a tank, a visit or a truck that's to be added. It gets a real one as it's saved.
 pub const new_id = 0
@@ -92,12 +93,18 @@ pub fn Book.save_tank(edit self, customer_id: Int, tank: Tank) -> Int {
   if tank.id == new_id {
     place = @place_of(customer_id)
     id = @take_id()
-    @customers[place].tanks.push(Tank { ..tank, id, visits: [] })
+    @customers[place].tanks.push(Tank { ..tank, id, visits: [], bookings: [] })
     return id
   }
 
   edit saved = @tank(tank.id)
-  saved = Tank { ..tank, visits: saved.visits, last_call: saved.last_call }
+  saved = Tank {
+    ..tank,
+    visits: saved.visits,
+    last_call: saved.last_call,
+    bookings: saved.bookings,
+  }
+
   tank.id
 }
 
@@ -207,7 +214,79 @@ pub fn Book.remove_visit(edit self, tank_id: Int, id: Int) {
   @tank(tank_id).visits.retain(it => it.id != id)
 }
 
-pub fn Book.set_call(edit self, tank_id: Int, call: Call?) { @tank(tank_id).last_call = call }
+pub fn Book.set_call(edit self, tank_id: Int, call: Call?) {
+  edit tank = @tank(tank_id)
+  tank.last_call = call
+  if call is some(made) and made.answer == :not_yet {
+    canceled = tank.unsettled(made.day)
+    tank.bookings.retain(it => not canceled.has(it))
+  }
+}
+
+// Books the tank for a day, or moves its open booking there.
+pub fn Book.save_booking(edit self, tank_id: Int, day: Date, today: Date) {
+  check_booking(day, @tank(tank_id), today)
+  if @tank(tank_id).open_booking(today)?.day != day {
+    id = @take_id()
+    put_booking(edit @tank(tank_id), id, day, today)
+  }
+
+  @tank(tank_id).last_call = none
+}
+
+pub fn check_booking(day: Date, tank: Tank, today: Date) {
+  claim succeeds
+    == (0 <= time.days_between(today, day) <= 60
+      and (day != today or tank.done_today(today) is none))
+
+  days_ahead = time.days_between(today, day)
+  if days_ahead < 0 or days_ahead > bookings.most_days_ahead { fail Refusal.unbookable_day }
+  if day == today and tank.done_today(today) is not none { fail Refusal.already_done }
+}
+
+fn put_booking(edit tank: Tank, id: Int, day: Date, today: Date) {
+  require day >= today
+
+  // No visit that's already recorded makes the booking vanish as it's saved.
+  claim tank.bookings.last() is some(it)
+    and it.id == id
+    and it.day == day
+    and it.outcome(tank.visits, today) != :ended
+
+  // Apart from the one that's moved, no booking is lost that's unsettled or was done today.
+  claim every it in old tank.bookings {
+    tank.bookings.has(it)
+      or (old tank).open_booking(today) == it
+      or match it.outcome(tank.visits, today) {
+        :unsettled => false
+        :done => it.day < today
+        :ended => true
+      }
+  }
+
+  open = tank.open_booking(today)
+  booking = if open is some(moved) {
+    Booking { ..moved, id, day }
+  } else {
+    follows_emptying = tank.visits.any(it => it.is_left_empty and it.day == today)
+    Booking { id, day, made_on: today, follows_emptying }
+  }
+
+  // Settled bookings are let go here, so that they don't pile up over the years.
+  kept = tank.bookings.filter(it => match it.outcome(tank.visits, today) {
+    :unsettled => open != it
+    :done => it.day == today
+    :ended => false
+  })
+
+  tank.bookings = kept + [booking]
+}
+
+pub fn Book.cancel_booking(edit self, tank_id: Int, today: Date) {
+  edit tank = @tank(tank_id)
+  open = tank.open_booking(today)
+  tank.bookings.retain(it => open != it)
+}
 
 pub fn Book.save_truck(edit self, truck: Truck) {
   if truck.id == new_id {

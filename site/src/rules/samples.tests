@@ -4,6 +4,8 @@ import ./tanks { Tank, Visit }
 
 pub fn date(text: Str) -> Date { Date.parse(text) else panic("that isn't a date") }
 
+pub fn march(day: Int) -> Date { date("2027-03-{day.zero_pad(2)}") }
+
 pub fn days_after(day: Date, count: Int) -> Date {
   day.plus_days(count) else panic("that's off the calendar")
 }

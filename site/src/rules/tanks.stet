@@ -1,5 +1,6 @@
 // What the owner writes down about a tank and the visits to it.
 import time { Date }
+import ./bookings { Booking }
 
 // The limits are wide, and are there to catch a slip of the finger.
 pub type TankSize = Int where 100 <= it <= 100_000, "Enter a size from 100 to 100,000 liters."
@@ -21,8 +22,8 @@ pub table Kind | label: Str    | usual_per_person: Int {
 // `truck` is none for somebody else's truck, and then `liters` may be unknown too.
 pub data Visit { key id: Int, day: Date, truck: Int?, liters: Volume?, is_left_empty: Bool }
 
-// How a phone call went, and for how many days that stands. Each lapses, even a booking, so that no
-// tank drops out of sight for good.
+// How a phone call went, and for how many days that stands. Each lapses, so that no tank drops out
+// of sight for good. Only an older book has a call that says `booked`, since that has no day.
 pub table Answer | label: Str  | days: Int {
   booked         | "Booked"    | 7
   no_answer      | "No answer" | 1
@@ -41,6 +42,8 @@ pub data Tank {
   hose: Meters,
   visits: List<Visit> = [],
   last_call: Call? = none,
+  // Oldest first. One that a visit has settled is kept, in case that visit is removed.
+  bookings: List<Booking> = [],
 }
 
 // The visits in the order that they happened, whatever order they were written down in. When a job
@@ -72,4 +75,24 @@ pub fn Tank.answer(self, today: Date) -> Answer? {
 
   call = try @last_call
   if 0 <= time.days_between(call.day, today) < call.answer.days { call.answer } else { none }
+}
+
+// There's more than one only if the tank was booked again, and then a visit was removed or changed.
+pub fn Tank.unsettled(self, today: Date) -> List<Booking> {
+  @bookings.filter(it => it.outcome(@visits, today) == :unsettled)
+}
+
+pub fn Tank.open_booking(self, today: Date) -> Booking? {
+  claim (result is none) == every it in @bookings { it.outcome(@visits, today) != :unsettled }
+  claim if result is some(it) { @bookings.has(it) and it.outcome(@visits, today) == :unsettled }
+
+  @unsettled(today).last()
+}
+
+pub fn Tank.is_missed(self, today: Date) -> Bool {
+  @open_booking(today) is some(booking) and booking.day < today
+}
+
+pub fn Tank.done_today(self, today: Date) -> Booking? {
+  @bookings.last_where(it => it.day == today and it.outcome(@visits, today) == :done)
 }

@@ -1,0 +1,50 @@
+// A job that's booked for a day. Whether it's settled is worked out from the tank's visits, and
+// never saved, so that correcting or removing a visit puts the booking right too.
+import time { Date }
+import ./tanks { Visit }
+
+pub const most_days_ahead = 60
+
+pub data Booking {
+  // It gets a new id when it's moved, so a day's ids give the order of its jobs.
+  key id: Int,
+  day: Date,
+  made_on: Date,
+  // The tank had already been left empty on `made_on`, so this is for the emptying after that.
+  follows_emptying: Bool = false,
+}
+
+pub type Outcome = unsettled | done | ended
+
+// A visit that's wrongly dated in the future hasn't happened, so it settles nothing yet.
+pub fn Booking.outcome(self, visits: [Visit], today: Date) -> Outcome {
+  spec is_needless = any visit in visits {
+    visit.is_left_empty
+      and @made_on <= visit.day < @day
+      and visit.day <= today
+      and not (visit.day == @made_on and @follows_emptying)
+  }
+
+  claim (result == :done)
+    == (not is_needless and @day <= today and any visit in visits { visit.day == @day })
+  claim (result == :unsettled)
+    == (not is_needless and every visit in visits { not (@day <= visit.day <= today) })
+
+  if visits.any(it => it.day <= today and @is_made_needless_by(it)) { return :ended }
+  if @day > today { return :unsettled }
+  if visits.any(it => it.day == @day) { return :done }
+  if visits.any(it => @day < it.day <= today) { :ended } else { :unsettled }
+}
+
+fn Booking.is_made_needless_by(self, visit: Visit) -> Bool {
+  is_since = if @follows_emptying { visit.day > @made_on } else { visit.day >= @made_on }
+  visit.is_left_empty and is_since and visit.day < @day
+}
+
+// However many days pass, it takes a visit to settle a booking.
+pub proof fn never_lapses(booking: Booking, visits: [Visit], today: Date, later: Date) {
+  require today <= later and every visit in visits { visit.day <= today }
+  claim if booking.outcome(visits, today) == :unsettled {
+    booking.outcome(visits, later) == :unsettled
+  }
+}
