@@ -16,7 +16,7 @@ pub type Load { pub readonly truck: Truck, pub readonly stops: List<Stop> }
 pub fn Load.liters(self) -> Int { @stops.sum(stop => Int(stop.liters)) }
 
 // Puts these stops on the smallest truck that can take them all, if any can.
-fn Load.of(take stops: List<Stop>, fleet: [Truck]) -> Load? {
+pub fn Load.of(take stops: List<Stop>, fleet: [Truck]) -> Load? {
   require not stops.is_empty()
   claim if result is some(load) { load.stops == stops and fleet.has(load.truck) }
   claim if result is some(load) { has_smallest_truck(load, fleet) }
@@ -159,7 +159,7 @@ spec fn is_at_one_of(stop: Stop, tanks: [Tank]) -> Bool {
   any tank in tanks { tank.id == stop.tank and tank.hose == stop.hose }
 }
 
-spec fn taken_from(id: Int, stops: [Stop]) -> Int {
+pub spec fn taken_from(id: Int, stops: [Stop]) -> Int {
   stops.sum(stop => if stop.tank == id { Int(stop.liters) } else { 0 })
 }
 
