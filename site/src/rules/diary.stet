@@ -1,0 +1,120 @@
+// The booked days with their plans, and the choice of a day for another booking.
+import time { Date }
+import ./book
+import ./bookings { Booking }
+import ./day_plan { Fit, Job, Plan }
+import ./forecasts { Forecast }
+import ./trucks { Truck }
+
+// `booked` is in the order of booking, and includes the jobs that are done.
+pub data Day { key date: Date, booked: List<Forecast>, plan: Plan }
+
+// `days` has today, and then each later day that has bookings.
+pub data Diary { missed: List<Forecast>, days: List<Day> }
+
+// A booking that has a place in a day's plan.
+data Entry { found: Forecast, booking: Booking }
+
+pub fn of(all: [Forecast], fleet: [Truck], today: Date) -> Diary {
+  // No open booking is out of sight, and nor is a job that was done today.
+  claim every found in all {
+    if found.tank.open_booking(today) is some(booking) {
+      if booking.day < today { result.missed.has(found) } else { result.lists(found, booking.day) }
+    }
+  }
+
+  claim every found in all {
+    found.tank.done_today(today) is none or result.lists(found, today)
+  }
+
+  claim every day in result.days { day.plan == plan_for(day.booked, fleet) }
+
+  entries = entries_of(all, today).sorted_by(it => it.booking.id)
+  Diary {
+    missed: all.filter(it => it.tank.is_missed(today)),
+    days: dates_of(entries, today).map(date => day_of(date, entries, fleet)),
+  }
+}
+
+spec fn Diary.lists(self, found: Forecast, date: Date) -> Bool {
+  any day in @days { day.date == date and day.booked.has(found) }
+}
+
+fn entries_of(all: [Forecast], today: Date) -> List<Entry> {
+  var entries = List<Entry>()
+  for found in all {
+    if found.tank.done_today(today) is some(booking) { entries.push(Entry { found, booking }) }
+    if found.tank.open_booking(today) is some(booking) and booking.day >= today {
+      entries.push(Entry { found, booking })
+    }
+  }
+
+  entries
+}
+
+fn dates_of(entries: [Entry], today: Date) -> List<Date> {
+  var dates: List<Date> = [today]
+  for entry in entries {
+    if not dates.has(entry.booking.day) { dates.push(entry.booking.day) }
+  }
+
+  dates.sorted()
+}
+
+fn day_of(date: Date, entries: [Entry], fleet: [Truck]) -> Day {
+  booked = entries.filter(it => it.booking.day == date).map(it => it.found)
+  Day { date, booked, plan: plan_for(booked, fleet) }
+}
+
+fn plan_for(booked: [Forecast], fleet: [Truck]) -> Plan { day_plan.of(booked.map(job_for), fleet) }
+
+pub fn job_for(found: Forecast) -> Job {
+  Job {
+    tank: found.tank.id,
+    area: book.area_of(found.contact.neighborhood),
+    size: found.tank.size,
+    hose: found.tank.hose,
+  }
+}
+
+pub fn Day.household(self, tank_id: Int) -> read Forecast {
+  @booked.first_where(it => it.tank.id == tank_id) else panic("a plan has only its day's tanks")
+}
+
+// Whether the tank would be planned if its booking were saved with this date.
+pub fn Diary.has_room(self, found: Forecast, date: Date, fleet: [Truck]) -> Bool {
+  id = found.tank.id
+  if @days.first_where(it => it.date == date) is some(day)
+      and day.booked.any(it => it.tank.id == id) {
+    return not day.plan.no_room.any(job => job.tank == id)
+  }
+
+  @fit(found, date, fleet) != :no_room
+}
+
+// How the tank would fit after all the day's others.
+fn Diary.fit(self, found: Forecast, date: Date, fleet: [Truck]) -> Fit {
+  var others = List<Job>()
+  if @days.first_where(it => it.date == date) is some(day) {
+    others = day.booked.map(job_for).filter(job => job.tank != found.tank.id)
+  }
+
+  day_plan.of(others, fleet).fit(job_for(found), fleet)
+}
+
+pub fn Diary.suggest(self, found: Forecast, fleet: [Truck], today: Date) -> Date? {
+  claim if result is some(date) {
+    1 <= time.days_between(today, date) <= 60 and @fit(found, date, fleet) != :no_room
+  }
+
+  var first_with_room: Date? = none
+  for days_ahead in 1..=bookings.most_days_ahead {
+    date = today.plus_days(days_ahead) else break
+    fit = @fit(found, date, fleet)
+    is_in_time = found.outlook is some(outlook) and date <= outlook.full_on
+    if fit == :shares_a_trip and is_in_time { return date }
+    if fit != :no_room and first_with_room is none { first_with_room = date }
+  }
+
+  first_with_room
+}
