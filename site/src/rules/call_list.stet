@@ -3,9 +3,11 @@ import time { Date }
 import ./book
 import ./forecasts { Forecast }
 import ./loads { Load }
+import ./tanks { Tank }
 import ./trucks { Truck }
 
-// One neighborhood's calls, most urgent first. A load never leaves its neighborhood.
+// One neighborhood's calls, most urgent first. A load never leaves its neighborhood, and leaves out
+// the tanks that are in a day's plan.
 pub data Round { neighborhood: Text, calls: List<Forecast>, loads: List<Load> }
 
 pub data CallList {
@@ -26,15 +28,18 @@ pub fn of(all: [Forecast], fleet: [Truck], today: Date, days_ahead: Size) -> Cal
     }
   }
 
-  claim every found in result.put_off { found.tank.answer(today) == :not_yet }
+  claim every found in result.put_off {
+    found.tank.answer(today) == :not_yet and found.tank.open_booking(today) is none
+  }
+
   claim every found in all {
-    if found.tank.answer(today) == :booked {
+    if found.tank.open_booking(today) is not none or found.tank.answer(today) == :booked {
       any round in result.rounds { round.calls.has(found) }
     }
   }
 
   claim every found in all { found.outlook is not none or result.undated.has(found) }
-  claim every round in result.rounds { is_planned(round, fleet) }
+  claim every round in result.rounds { is_planned(round, fleet, today) }
 
   // A round has its own neighborhood's calls, each once, and no others.
   claim every round in result.rounds {
@@ -48,7 +53,7 @@ pub fn of(all: [Forecast], fleet: [Truck], today: Date, days_ahead: Size) -> Cal
   claim every round in result.rounds { is_most_urgent_first(round.calls) }
 
   sorted = all.sorted_by(urgency)
-  due = sorted.filter(it => is_due(it, today, days_ahead) and it.tank.answer(today) != :not_yet)
+  due = sorted.filter(it => is_due(it, today, days_ahead) and not is_put_off(it, today))
   prove every j, later in sorted {
     every earlier in sorted[..j] { urgency(earlier) <= urgency(later) }
   }
@@ -57,22 +62,30 @@ pub fn of(all: [Forecast], fleet: [Truck], today: Date, days_ahead: Size) -> Cal
     every earlier in due[..j] { urgency(earlier) <= urgency(later) }
   }
 
-  prove every round in rounds_of(due, fleet) { is_most_urgent_first(round.calls) } by {
+  prove every round in rounds_of(due, fleet, today) { is_most_urgent_first(round.calls) } by {
     prove every j, later in round.calls {
       every earlier in round.calls[..j] { urgency(earlier) <= urgency(later) }
     }
   }
 
   CallList {
-    rounds: rounds_of(due, fleet),
-    put_off: sorted.filter(it => it.tank.answer(today) == :not_yet),
+    rounds: rounds_of(due, fleet, today),
+    put_off: sorted.filter(it => is_put_off(it, today)),
     undated: all.filter(it => it.outlook is none),
   }
 }
 
 fn is_due(found: Forecast, today: Date, days_ahead: Size) -> Bool {
-  if found.tank.answer(today) == :booked { return true }
+  if found.tank.open_booking(today) is not none or found.tank.answer(today) == :booked {
+    return true
+  }
+
   found.outlook is some(outlook) and time.days_between(today, outlook.full_on) <= days_ahead
+}
+
+// "Not yet" cancels a booking, but removing a visit afterward can reopen one.
+fn is_put_off(found: Forecast, today: Date) -> Bool {
+  found.tank.answer(today) == :not_yet and found.tank.open_booking(today) is none
 }
 
 // A smaller number is more urgent.
@@ -82,23 +95,32 @@ fn urgency(found: Forecast) -> Int {
 
 fn area(found: Forecast) -> Text { book.area_of(found.contact.neighborhood) }
 
-fn rounds_of(due: [Forecast], fleet: [Truck]) -> List<Round> {
+fn rounds_of(due: [Forecast], fleet: [Truck], today: Date) -> List<Round> {
   claim every found in due {
     any round in result { round.calls.has(found) }
   }
 
-  claim every round in result { is_planned(round, fleet) }
+  claim every round in result { is_planned(round, fleet, today) }
   claim every round in result { round.calls == due.filter(it => is_in(it, round)) }
   claim have_a_neighborhood_each(result)
 
   due.group_by(area).values().map(calls => Round {
     neighborhood: calls[0].contact.neighborhood,
     calls,
-    loads: loads.plan(calls.map(it => it.tank), fleet),
+    loads: loads.plan(to_suggest(calls, today), fleet),
   })
 }
 
+fn to_suggest(calls: [Forecast], today: Date) -> List<Tank> {
+  claim result == calls
+    .map(it => it.tank)
+    .filter(tank => not (tank.open_booking(today) is some(booking) and booking.day >= today))
+
+  calls.map(it => it.tank).filter(tank => not tank.is_booked_ahead(today))
+}
+
 spec fn is_wanted(found: Forecast, today: Date, days_ahead: Size) -> Bool {
+  if found.tank.open_booking(today) is not none { return true }
   match found.tank.answer(today) {
     some(:booked) => true
     some(:not_yet) => false
@@ -132,22 +154,43 @@ spec fn is_as_urgent(found: Forecast, other: Forecast) -> Bool {
   found.outlook is some(ours) and time.days_between(ours.full_on, theirs.full_on) >= 0
 }
 
-spec fn is_planned(round: Round, fleet: [Truck]) -> Bool {
-  round.loads == loads.plan(round.calls.map(it => it.tank), fleet)
+spec fn is_planned(round: Round, fleet: [Truck], today: Date) -> Bool {
+  round.loads == loads.plan(to_suggest(round.calls, today), fleet)
 }
 
 pub fn CallList.calls(self) -> List<Forecast> { @rounds.flat_map(round => round.calls) }
 
-// The most urgent household that hasn't been booked, or tried today.
+// The most urgent missed booking, or else the most urgent household that hasn't been booked. Nobody
+// is tried twice in a day.
 pub fn CallList.next(self, today: Date) -> Forecast? {
-  claim if result is some(first) { @calls().has(first) and first.tank.answer(today) is none }
+  claim if result is some(first) { @calls().has(first) and awaits_a_call(first.tank, today) }
   claim every round in @rounds {
     every found in round.calls {
-      found.tank.answer(today) is not none or result is some(first) and is_as_urgent(first, found)
+      not awaits_a_call(found.tank, today)
+        or result is some(first) and goes_first(first, found, today)
     }
   }
 
-  @calls().filter(it => it.tank.answer(today) is none).min_by(urgency)
+  waiting = @calls().filter(it => needs_a_call(it.tank, today))
+  waiting.min_by(it => (not it.tank.is_missed(today), urgency(it)))
+}
+
+fn needs_a_call(tank: Tank, today: Date) -> Bool {
+  if tank.is_missed(today) { return tank.answer(today) != :no_answer }
+  tank.answer(today) is none and not tank.is_booked_ahead(today)
+}
+
+spec fn awaits_a_call(tank: Tank, today: Date) -> Bool {
+  booking = tank.open_booking(today) else return tank.answer(today) is none
+  booking.day < today and tank.answer(today) != :no_answer
+}
+
+spec fn goes_first(found: Forecast, other: Forecast, today: Date) -> Bool {
+  if found.tank.is_missed(today) == other.tank.is_missed(today) {
+    is_as_urgent(found, other)
+  } else {
+    found.tank.is_missed(today)
+  }
 }
 
 // The positions of the loads that this tank is in. There are none if no truck can reach it.

@@ -1,6 +1,6 @@
-import ../books { small_book }
+import ../books { awa, binta, cheikh, diary_book, emma, small_book }
 import ./book { Book }
-import ./samples { date }
+import ./samples { date, emptied, march }
 import ./tanks { Answer, Call }
 
 const today = date("2027-03-01")
@@ -76,4 +76,40 @@ test "a booked tank is listed before it's due, and a forgotten booking lapses" {
 
 test "a call dated in the future, by a wrong clock, hides nobody" {
   expect after_call(31, "2031-01-01", :not_yet).next(today)?.contact.name == "Cheikh"
+}
+
+fn list_on(day: Date, saved: Book) -> CallList {
+  of(forecasts.of(saved, day), saved.trucks, day, 7)
+}
+
+fn next_on(day: Date, saved: Book) -> Text? { list_on(day, saved).next(day)?.contact.name }
+
+fn in_loads(list: CallList) -> List<Int> {
+  list.rounds.flat_map(it => it.loads).flat_map(it => it.stops).map(it => it.tank)
+}
+
+test "a booked tank is in its round, due or not, and only in its loads once it's missed" {
+  saved = diary_book([cheikh, binta, emma], day: 1)
+  list = list_on(march(1), saved)
+  expect rounds(list) == ["Pikine: Cheikh", "Yoff: Awa Binta", "Ngor: Emma"]
+  expect in_loads(list) == [awa] and next_on(march(1), saved) == "Awa"
+  expect in_loads(list_on(march(2), saved)) == [cheikh, awa, binta, emma]
+}
+
+test "missed bookings are called first, most urgent first, and once a day" {
+  var saved = diary_book([emma, binta, awa], day: 2)
+  for (id, name) in [(awa, "Awa"), (binta, "Binta"), (emma, "Emma"), (cheikh, "Cheikh")] {
+    expect next_on(march(3), saved) == name
+    saved.set_call(id, Call { day: march(3), answer: :no_answer })
+  }
+
+  expect next_on(march(4), saved) == "Awa" and next_on(date("2037-01-01"), saved) == "Awa"
+}
+
+test "a booking that's reopened isn't hidden by a not yet" {
+  var saved = diary_book([emma], day: 1)
+  saved.save_visit(emma, emptied("2027-03-01", 4000), today)
+  saved.set_call(emma, Call { day: today, answer: :not_yet })
+  saved.remove_visit(emma, 102)
+  expect next_on(march(2), saved) == "Emma" and list_on(march(2), saved).put_off.is_empty()
 }

@@ -93,6 +93,11 @@ pub fn Tank.is_missed(self, today: Date) -> Bool {
   @open_booking(today) is some(booking) and booking.day < today
 }
 
+// It's booked for today or later, and that job isn't done yet.
+pub fn Tank.is_booked_ahead(self, today: Date) -> Bool {
+  @open_booking(today) is some(booking) and booking.day >= today
+}
+
 pub fn Tank.done_today(self, today: Date) -> Booking? {
   @bookings.last_where(it => it.day == today and it.outcome(@visits, today) == :done)
 }
