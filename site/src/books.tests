@@ -88,6 +88,12 @@ pub fn diary_book(booked: [Int] = [], day: Int = 4) -> Book {
   saved
 }
 
+// Fills in the booking form, which has to be open.
+pub fn save_day(tab: BrowserTab, day: Str) {
+  tab.type("Day", day)
+  tab.click("Save")
+}
+
 pub fn open_with(saved: Book, address: Str) -> BrowserTab {
   tab = open_tab(address)
   tab.store(:unsent, "book", json.encode(saved))

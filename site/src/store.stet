@@ -6,6 +6,7 @@ import extra/undo
 import widgets/toasts
 import ./rules/backup
 import ./rules/book { Book, Refusal }
+import ./rules/diary
 import ./rules/example
 import ./rules/forecasts
 
@@ -43,6 +44,7 @@ pub live can_undo = @history.can_undo()
 pub live book = @slot.value
 pub live mistake = @book.first_mistake(@today)
 pub live all_forecasts = forecasts.of(@book, @today)
+pub live diary = diary.of(@all_forecasts, @book.trucks, @today)
 
 // Every change goes through here, so that it's saved, announced and can be undone.
 pub fn change<R: Owned>(what: Str, make_change: pure fn(edit Book) -> R fails Refusal) -> R {

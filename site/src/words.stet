@@ -2,6 +2,7 @@
 import locale
 import time { Date }
 import ./rules/book { Fault, Mistake }
+import ./rules/day_plan { Reason }
 
 pub fn liters(amount: Int) -> Text { "{amount.with_commas()} L" }
 
@@ -11,6 +12,17 @@ pub fn rough_liters(amount: Int) -> Text { liters(amount.ceil_div(10) * 10) }
 // The year is left out if it's this one.
 pub fn date(day: Date, today: Date) -> Text {
   locale.date(day, if day.year == today.year { :month_and_day } else { :medium })
+}
+
+// A day to work on is easier to place by its weekday.
+pub fn day(booked: Date, today: Date) -> Text {
+  "{locale.date(booked, :short_weekday)}, {date(booked, today)}"
+}
+
+pub table no_room(reason: Reason) -> Str {
+  :out_of_reach  => "No working truck reaches it."
+  :too_large     => "It's more than the working trucks that reach it can haul in a day."
+  :no_trips_left => "The working trucks that reach it have too few trips left."
 }
 
 pub fn when_full(full_on: Date, today: Date) -> Text {

@@ -65,8 +65,7 @@ pub view ContactForm(customer: Customer, on.close) {
   }
 
   fn remove() {
-    visit_count = customer.tanks.sum(tank => tank.visits.size)
-    if not await confirm_removal(customer.contact.name, visit_count) { return }
+    if not await confirm_removal(customer.contact.name, customer.tanks) { return }
     id = customer.id
     store.change("Removed {customer.contact.name}", it => it.remove_customer(id))
     router.replace("/customers")

@@ -4,6 +4,8 @@ import unicode
 import widgets/dialog
 import ../rules/book { Refusal }
 import ../rules/bookings
+import ../rules/tanks { Tank }
+import ../store
 import ../words
 
 pub type Name = Text where not unicode.trim(it).is_empty(), "Enter a name."
@@ -30,10 +32,15 @@ pub view Buttons(on.cancel, children: view()) {
   </footer>
 }
 
-// Undo doesn't outlast the page, so losing a history is asked about first.
-pub fn confirm_removal(what: Str, visit_count: Int) -> Bool {
-  if visit_count == 0 { return true }
-  detail = "That takes {visit_count.with_noun("visit", "visits")} out of the book too."
+// Undo doesn't outlast the page, so losing a history or a booking is asked about first.
+pub fn confirm_removal(what: Str, removed: [Tank]) -> Bool {
+  visit_count = removed.sum(tank => tank.visits.size)
+  booking_count = removed.count(tank => tank.open_booking(store.today) is not none)
+  var lost = List<Text>()
+  if visit_count > 0 { lost.push(visit_count.with_noun("visit", "visits")) }
+  if booking_count > 0 { lost.push(booking_count.with_noun("booking", "bookings")) }
+  if lost.is_empty() { return true }
+  detail = "That takes {lost.join(" and ")} out of the book too."
   await dialog.confirm("Remove {what}?", detail: detail, accept: "Remove", is_destructive: true)
 }
 

@@ -48,7 +48,7 @@ pub view TankForm(customer_id: Int, tank: Tank?, on.close) {
   }
 
   fn remove(saved: Tank) {
-    if not await confirm_removal("this tank", saved.visits.size) { return }
+    if not await confirm_removal("this tank", [saved]) { return }
     store.change("Removed the tank", it => it.remove_tank(saved.id))
   }
 

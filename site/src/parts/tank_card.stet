@@ -1,6 +1,7 @@
 // Everything about one tank: its estimate, the reasons for that, and its visits.
 import icons { Icon }
 import locale
+import ../forms/booking_form { BookButton }
 import ../forms/tank_form { TankForm }
 import ../forms/visit_form { RecordVisitButton }
 import ../rules/estimates { Estimate }
@@ -9,6 +10,7 @@ import ../rules/forecasts { Forecast, Outlook }
 import ../rules/tanks { Tank }
 import ../store
 import ../words
+import ./booking_badge { BookingBadge }
 import ./forecast { Gauge, ReachWarning, WhenFull }
 import ./level_chart { LevelChart }
 import ./visit_table { VisitTable }
@@ -31,6 +33,7 @@ pub view TankCard(found: Forecast) {
           "{@tank.hose} m of hose "
           <ReachWarning tank={@tank}/>
         </p>
+        <BookingBadge tank={@tank}/>
       </hgroup>
       <div class="row">
         <button
@@ -40,6 +43,7 @@ pub view TankCard(found: Forecast) {
         >
           <Icon name={icons.pencil}/>"Change"
         </button>
+        <BookButton found={found}/>
         <RecordVisitButton found={found} class="primary"/>
       </div>
     </header>
