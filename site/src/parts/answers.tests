@@ -1,5 +1,5 @@
 import test_tabs { BrowserTab, css, open_tab, role, wait }
-import ../books { open_with, small_book }
+import ../books { diary_book, emma, open_with, save_day, small_book }
 
 with test_tabs
 
@@ -7,6 +7,7 @@ fn next(tab: BrowserTab) -> List<Text> { tab.texts(css(".next h2")) }
 
 fn answer(tab: BrowserTab, label: Str) {
   tab.click(css(".next button", text: label))
+  if label == "Booked" { tab.click("Save") }
   wait(1s)
 }
 
@@ -22,12 +23,14 @@ test "each answer moves on to the next household, until all have been tried" {
   tab.reload()
   expect tab.texts(css(".round .answer")) == ["Booked", "No answer"]
   expect tab.texts(css("[aria-label='Not yet'] .name")) == ["Awa"]
-  expect tab.texts(css(".totals dd")) == ["1", "1", "2", "5,500 L"]
+  expect tab.texts(css(".totals dd")) == ["1", "1", "1", "3,000 L"]
 }
 
-test "a double click doesn't book the next household too" {
+test "a double click doesn't answer for the next household too" {
+  label = each("Booked", "No answer", "Not yet")
   tab = open_with(small_book(), "/")
-  tab.double_click(css(".next button", text: "Booked"))
+  tab.double_click(css(".next button", text: label))
+  if label == "Booked" { tab.click("Save") }
   expect next(tab) == ["Binta"]
 }
 
@@ -62,4 +65,31 @@ test "two tabs share the list, and neither can undo over the other's work" {
   yard.click("Undo")
   wait(1s)
   expect office.texts(css(".round .answer")) == ["Booked", "Not called", "Not called"]
+}
+
+test "a form that's open books its own household, even if another tab brings up the next" {
+  office = open_with(small_book(), "/")
+  office.click(css(".next button", text: "Booked"))
+  answer(open_tab("/"), "No answer")
+  office.click("Save")
+  expect office.texts(css(".round .answer")) == ["Booked", "Not called", "Not called"]
+}
+
+test "a booking outlasts no answer, and can be moved or canceled from its row" {
+  tab = open_with(diary_book([emma]), "/")
+  menu = css("[aria-label=Ngor] .answer")
+  badge = css("[aria-label=Ngor] .booking")
+  for item in ["No answer", "Not called"] {
+    tab.click(menu)
+    tab.click(role(:menuitemradio, item))
+    expect tab.texts(badge) == ["Booked for Thu, Mar 4"]
+  }
+
+  tab.click(menu)
+  tab.click("Move booking")
+  save_day(tab, "2027-03-05")
+  expect tab.texts(badge) == ["Booked for Fri, Mar 5"]
+  tab.click(menu)
+  tab.click(each(role(:menuitemradio, "Not yet"), role(:menuitem, "Cancel booking")))
+  expect tab.count(css(".booking")) == 0
 }

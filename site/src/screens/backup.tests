@@ -128,6 +128,7 @@ test "a tap on the example that stands in for a damaged book doesn't lose that b
   tab.store(:unsent, "book", `{"customers": [`)
   tab.reload()
   tab.click(css(".next button", text: "Booked"))
+  tab.click("Save")
   expect tab.count(role(:alert)) == 1
   tab.click("Download the damaged copy")
   expect tab.downloads()[0].text() == `{"customers": [`

@@ -3,6 +3,7 @@ import icons { Icon }
 import locale
 import ../layout { Layout }
 import ../parts/answers { AnswerButtons }
+import ../parts/booking_badge { BookingBadge }
 import ../parts/call_row { CallRow }
 import ../parts/forecast { Gauge, ReachWarning, WhenFull }
 import ../parts/load_card { LoadCard }
@@ -84,6 +85,7 @@ view NextCall(found: Forecast) {
       <p class="eyebrow">"Call next · {found.contact.neighborhood}"</p>
       <h2><a href="/customers/{found.customer_id}">{found.title()}</a></h2>
       <WhenFull forecast={found}/>
+      <BookingBadge tank={found.tank}/>
       <ReachWarning tank={found.tank}/>
     </div>
     <div class="row actions">
@@ -107,7 +109,9 @@ view AllTried() {
 view Totals(list: CallList) {
   live calls = list.calls()
   live loads = list.rounds.flat_map(round => round.loads)
-  live booked = @calls.count(it => it.tank.answer(store.today) == :booked)
+  live booked = @calls.count(
+    it => it.tank.is_booked_ahead(store.today) or it.tank.answer(store.today) == :booked
+  )
 
   <dl class="totals">
     <div><dt>"To call"</dt><dd>{@calls.size - @booked}</dd></div>
@@ -143,7 +147,9 @@ view Placing(found: Forecast, round: Round) {
   live numbers = round.loads_with(found.tank.id).map(place => "{place + 1}")
 
   "{words.liters(found.tank.size)} · {found.tank.hose} m of hose · "
-  if @numbers.is_empty() {
+  if found.tank.is_booked_ahead(store.today) {
+    "In the Diary " <ReachWarning tank={found.tank}/>
+  } else if @numbers.is_empty() {
     <ReachWarning tank={found.tank}/>
   } else if @numbers.size == 1 {
     "Load {@numbers[0]}"

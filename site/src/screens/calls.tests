@@ -1,5 +1,5 @@
 import test_tabs { BrowserTab, css, open_tab, role, wait }
-import ../books { open_with, small_book }
+import ../books { awa, binta, diary_book, emma, open_with, save_day, small_book }
 import ../rules/samples { emptied }
 import ../rules/tanks { Visit }
 
@@ -38,8 +38,8 @@ test "each load names its truck and tanks, and is drawn to scale" {
   ]
 
   // The barrel is 180 wide and begins at 6.
-  awa = css("[aria-label=Yoff] rect.band-1")
-  expect tab.attribute(awa, "x") == "73.5" and tab.attribute(awa, "width") == "78.75"
+  awas_band = css("[aria-label=Yoff] rect.band-1")
+  expect tab.attribute(awas_band, "x") == "73.5" and tab.attribute(awas_band, "width") == "78.75"
 }
 
 test "looking further ahead brings in more tanks" {
@@ -120,4 +120,75 @@ test "in the rains the page says so, and counts at the wet rate" {
   expect tab.is_visible("Thursday, July 1, 2027 · wet season")
   tab.click("Customers")
   expect tab.is_visible("Full around Aug 5")
+}
+
+test "booked tanks show their day, and are in no suggested load" {
+  tab = open_with(diary_book([awa, binta]), "/")
+  expect tab.texts(css("[aria-label=Yoff] .about")) == [
+    "Awa Full in 5 days Rule of thumb Booked for Thu, Mar 4 3,000 L · 10 m of hose · In the Diary",
+    "Binta Full in 10 days Rule of thumb Booked for Thu, Mar 4 3,000 L · 10 m of hose · In the Diary",
+  ]
+  expect tab.count(css("[aria-label=Yoff] .load")) == 0
+  expect totals(tab) == ["1", "2", "1", "3,000 L"]
+}
+
+fn days_later(tab: BrowserTab, days: Int) -> BrowserTab {
+  tab.close()
+  wait(24h * days)
+  open_tab("/")
+}
+
+fn next(tab: BrowserTab) -> List<Text> { tab.texts(css(".who h2, .who .booking")) }
+
+test "a missed booking is called first, day after day, until it's moved" {
+  missed: List<Text> = ["Emma", "Missed Tue, Mar 2"]
+  var tab = days_later(open_with(diary_book([emma], day: 2), "/"), 1)
+  expect next(tab) == ["Cheikh"]
+  tab = days_later(tab, 1)
+  expect next(tab) == missed and tab.texts(css("[aria-label=Ngor] .load li")) == ["Emma 4,000 L"]
+  tab.click(css(".next button", text: "No answer"))
+  expect next(tab) == ["Cheikh"] and tab.texts(css(".round .booking")) == ["Missed Tue, Mar 2"]
+  for days in [1, 42] {
+    tab = days_later(tab, days)
+    expect next(tab) == missed
+  }
+
+  tab.click(css(".next button", text: "Booked"))
+  tab.click("Save")
+  expect next(tab) == ["Cheikh"] and tab.texts(css(".round .booking")) == ["Booked for Fri, Apr 16"]
+}
+
+// This is how a book was written before bookings had days, and trucks had trips.
+const older_book = `{"customers":[{"id":2,"contact":{"name":"Awa","phone":"","neighborhood":"Yoff",`
+  + `"directions":""},"tanks":[{"id":3,"label":"","kind":"septic","size":3000,"people":10,"hose":10,`
+  + `"visits":[],"last_call":{"day":"2027-02-26","answer":"booked"}}]}],"trucks":[{"id":1,`
+  + `"name":"Big","capacity":8000,"hose":20,"is_working":true}],"last_id":3,"is_example":false}`
+
+test "an older book's Booked needs a day, and lapses after a week unless it gets one" {
+  var tab = open_tab("/backup")
+  if each(true, false) {
+    tab.store(:unsent, "book", older_book)
+  } else {
+    tab.add_file(
+      "old.json",
+      "application/json",
+      `{"made_on":"2027-02-27","book":` + older_book + `}`,
+    )
+    tab.type(css("input[type=file]"), "old.json")
+    tab.click("Replace")
+  }
+
+  tab.visit("/trucks")
+  expect tab.texts(css(".truck dd")) == ["8,000 L", "20 m", "4", "1 of 1"]
+  tab = days_later(tab, 3)
+  expect tab.texts(css(".round .booking, .load li")) == ["Needs a day", "Awa 3,000 L"]
+  var expected = List<Text>()
+  if each(true, false) {
+    tab.click(css(".round .answer"))
+    tab.click(role(:menuitemradio, "Booked"))
+    save_day(tab, "2027-03-08")
+    expected = ["Booked for Mon, Mar 8"]
+  }
+
+  expect days_later(tab, 1).texts(css(".round .booking, .load li")) == expected
 }
