@@ -8,6 +8,7 @@ import ./screens/backup
 import ./screens/calls as calls_screen
 import ./screens/customer
 import ./screens/customers
+import ./screens/diary
 import ./screens/help
 import ./screens/trucks
 import ./store

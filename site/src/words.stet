@@ -1,8 +1,11 @@
 // How the page puts amounts and dates into words.
 import locale
 import time { Date }
-import ./rules/book { Fault, Mistake }
+import ./rules/book { Contact, Fault, Mistake }
 import ./rules/day_plan { Reason }
+import ./rules/loads { Load }
+import ./rules/tanks { Tank }
+import ./rules/trucks { Truck }
 
 pub fn liters(amount: Int) -> Text { "{amount.with_commas()} L" }
 
@@ -23,6 +26,25 @@ pub table no_room(reason: Reason) -> Str {
   :out_of_reach  => "No working truck reaches it."
   :too_large     => "It's more than the working trucks that reach it can haul in a day."
   :no_trips_left => "The working trucks that reach it have too few trips left."
+}
+
+pub fn trips_used(count: Int, truck: Truck) -> Text {
+  "{count} of {truck.trips.with_noun("trip", "trips")}"
+}
+
+pub fn load_title(number: Int, load: Load) -> Text {
+  "Load {number}: {load.liters().with_commas()} of {liters(load.truck.capacity)}"
+}
+
+pub fn whereabouts(contact: Contact) -> Text {
+  if contact.directions.is_empty() { return contact.neighborhood }
+  "{contact.neighborhood} · {contact.directions}"
+}
+
+// What's to be done at a stop, which may be only a part of the tank.
+pub fn work(amount: Int, tank: Tank) -> Text {
+  part = if amount < tank.size { " of the tank's {liters(tank.size)}" } else { "" }
+  "{liters(amount)}{part} · {tank.hose} m of hose"
 }
 
 pub fn when_full(full_on: Date, today: Date) -> Text {

@@ -10,20 +10,30 @@ import ./form_dialog { Buttons, Field, FormDialog, explain }
 
 type Afterward = empty | not_empty
 
-pub view RecordVisitButton(found: Forecast, ...button) {
+// `planned_truck` is the id of the truck that the Diary gave the job to.
+pub view RecordVisitButton(found: Forecast, planned_truck: Int? = none, ...button) {
   var is_open = false
 
   <button aria-label="Record visit to {found.title()}" on.click={@is_open = true} ...>
     <Icon name={icons.truck}/><span>"Record visit"</span>
   </button>
   if @is_open {
-    <VisitForm found={found} visit={none} on.close={@is_open = false}/>
+    <VisitForm
+      found={found}
+      visit={none}
+      planned_truck={planned_truck}
+      on.close={@is_open = false}
+    />
   }
 }
 
 // `visit` is none for a new one.
-pub view VisitForm(found: Forecast, visit: Visit?, on.close) {
-  live truck_id = if visit is some(saved) { saved.truck } else { likely_truck(found) }
+pub view VisitForm(found: Forecast, visit: Visit?, planned_truck: Int? = none, on.close) {
+  live truck_id = if visit is some(saved) {
+    saved.truck
+  } else {
+    planned_truck else likely_truck(found)
+  }
 
   fn save(day: Date, truck: Int?, liters: Volume?, afterward: Afterward) {
     entered = Visit {

@@ -81,6 +81,15 @@ pub fn Day.household(self, tank_id: Int) -> read Forecast {
   @booked.first_where(it => it.tank.id == tank_id) else panic("a plan has only its day's tanks")
 }
 
+pub fn Day.is_done(self, tank_id: Int, today: Date) -> Bool {
+  @date == today and @household(tank_id).tank.done_today(today) is not none
+}
+
+// The households that have no room, and are still waiting for a truck.
+pub fn Day.stranded(self, today: Date) -> List<Forecast> {
+  @plan.no_room.filter(job => not @is_done(job.tank, today)).map(job => copy @household(job.tank))
+}
+
 // Whether the tank would be planned if its booking were saved with this date.
 pub fn Diary.has_room(self, found: Forecast, date: Date, fleet: [Truck]) -> Bool {
   id = found.tank.id

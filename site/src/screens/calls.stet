@@ -9,6 +9,7 @@ import ../parts/forecast { Gauge, ReachWarning, WhenFull }
 import ../parts/load_card { LoadCard }
 import ../parts/phone { CallLink, TextLink }
 import ../rules/call_list { CallList, Round }
+import ../rules/diary { Day }
 import ../rules/forecasts { Forecast }
 import ../rules/seasons { Season }
 import ../store
@@ -43,6 +44,7 @@ pub view Calls() at "/" in Layout {
       </div>
     </div>
   </header>
+  for day in store.diary.days { <NoRoomWarning day={day}/> }
   if store.book.customers.is_empty() {
     <FirstSteps/>
   } else if @list.rounds.is_empty() {
@@ -63,6 +65,19 @@ pub view Calls() at "/" in Layout {
   <SetAside title="No date yet" households={@list.undated}>
     "Ask when the tank was last emptied, and record that as a visit by another truck."
   </SetAside>
+}
+
+view NoRoomWarning(day: Day) {
+  live names = day.stranded(store.today).map(it => it.title())
+
+  if not @names.is_empty() {
+    <p class="alert danger" role="alert">
+      <span>
+        "No room on {words.day(day.date, store.today)} for {locale.list(@names)}. "
+        <a href="/diary">"See the Diary"</a>
+      </span>
+    </p>
+  }
 }
 
 view FirstSteps() {

@@ -1,0 +1,168 @@
+import test_tabs { BrowserTab, css, open_tab, role, wait }
+import ../books { awa, binta, cheikh, demba, diary_book, emma, open_with, save_day }
+import ../rules/samples { march }
+import ../rules/tanks { Call }
+
+with test_tabs
+
+// Each truck with its trips, and then its stops.
+fn plan(tab: BrowserTab, day: Str) -> Text {
+  tab.texts(css("[aria-label='{day}'] h3, [aria-label='{day}'] .title")).join(", ")
+}
+
+fn days(tab: BrowserTab) -> List<Text> { tab.texts(css(".day h2")) }
+
+fn record(tab: BrowserTab, name: Str, day: Str, liters: Int, is_left_empty: Bool) {
+  tab.click("Record visit to {name}")
+  tab.type("Date", day)
+  tab.type(css("[name=liters]"), "{liters}")
+  tab.click(if is_left_empty { "Yes, it's empty" } else { "No, some is left" })
+  tab.click("Save")
+  tab.reload()
+}
+
+fn days_later(tab: BrowserTab, count: Int) -> BrowserTab {
+  tab.close()
+  wait(24h * count)
+  open_tab("/diary")
+}
+
+const first_plan = "Big 1 of 1 trip, Awa, Binta, Small 2 of 2 trips, Demba, Demba"
+
+test "the Diary has today, and each later day that has bookings" {
+  var saved = diary_book([awa], day: 9)
+  saved.save_booking(emma, march(4), march(1))
+  saved.set_call(binta, Call { day: march(1), answer: :booked })
+  tab = open_with(saved, "/diary")
+  expect days(tab)
+    == ["Today · Monday, March 1, 2027", "Thursday, March 4, 2027", "Tuesday, March 9, 2027"]
+  expect tab.has_text(css(".empty"), "Nothing is booked for today.")
+  expect plan(tab, "Mar 9") == "Big 0 of 1 trip, Small 1 of 2 trips, Awa"
+}
+
+test "each stop has all that the driver needs" {
+  var saved = diary_book([awa, binta, demba])
+  saved.customers[0].tanks[0].label = "Yard"
+  saved.customers[0].contact.directions = "Behind the mosque"
+  tab = open_with(saved, "/diary")
+  expect tab.texts(css("h4, .about, .stop a.button")) == [
+    "Load 1: 6,000 of 8,000 L",
+    "Awa (Yard) Yoff · Behind the mosque 3,000 L · 10 m of hose",
+    "77 000 00 10",
+    "Binta Yoff 3,000 L · 10 m of hose",
+    "77 000 00 20",
+    "Load 1: 4,000 of 4,000 L",
+    "Demba Pikine 4,000 L of the tank's 6,000 L · 10 m of hose",
+    "77 000 00 40",
+    "Load 2: 2,000 of 4,000 L",
+    "Demba Pikine 2,000 L of the tank's 6,000 L · 10 m of hose",
+    "77 000 00 40",
+  ]
+}
+
+test "a job with no room is listed and warned of, until another is canceled" {
+  tab = open_with(diary_book([awa, binta, demba, cheikh]), "/")
+  expect tab.texts(role(:alert)) == ["No room on Thu, Mar 4 for Cheikh. See the Diary"]
+  tab.click("See the Diary")
+  expect plan(tab, "Mar 4") == "No room, Cheikh, {first_plan}"
+  expect tab.texts(css(".reason")) == ["The working trucks that reach it have too few trips left."]
+  tab.click("Move or cancel Binta")
+  tab.click("Cancel booking")
+  expect plan(tab, "Mar 4") == "Big 1 of 1 trip, Demba, Small 2 of 2 trips, Awa, Cheikh"
+  tab.click("Calls")
+  expect tab.count(role(:alert)) == 0
+  tab.click("Diary")
+  tab.click("Undo")
+  expect plan(tab, "Mar 4") == "No room, Cheikh, {first_plan}"
+}
+
+test "the plan follows a truck that another tab takes off the road, and a booking that's moved" {
+  tab = open_with(diary_book([awa, binta, demba]), "/diary")
+  yard = open_tab("/trucks")
+  yard.click("Working: Big")
+  wait(1s)
+  expect plan(tab, "Mar 4")
+    == "No room, Demba, Big 0 of 1 trip · Not working, Small 2 of 2 trips, Awa, Binta"
+  yard.click("Working: Big")
+  wait(1s)
+  expect plan(tab, "Mar 4") == first_plan
+  for day in ["2027-03-05", "2027-03-04"] {
+    tab.click("Move or cancel Awa")
+    save_day(tab, day)
+    tab.reload()
+  }
+
+  expect plan(tab, "Mar 4") == "Big 1 of 1 trip, Demba, Small 2 of 2 trips, Binta, Awa"
+}
+
+test "a visit from a stop has its truck chosen, and marks the job done until it's removed" {
+  tab = open_with(diary_book([awa, binta, demba], day: 1), "/diary")
+  tab.click(css("[aria-label=Small] ul:last-child button", text: "Record visit"))
+  expect tab.value("Truck") == "2"
+  tab.click("Cancel")
+
+  record(tab, "Awa", "2027-03-01", 2800, true)
+  record(tab, "Binta", "2027-03-01", 1000, false)
+  done = "Big 1 of 1 trip, Awa Done, Binta Done, Small 2 of 2 trips, Demba, Demba"
+  expect plan(tab, "Mar 1") == done
+  tab.visit("/customers/30")
+  tab.click("Book Cheikh")
+  tab.type("Day", "2027-03-01")
+  expect tab.has_text(role(:alert), "There's no room that day.")
+
+  tab.visit("/customers/20")
+  expect tab.has_text(css(".level"), "About 2,000 L today.")
+  tab.click("Book Binta")
+  save_day(tab, "2027-03-02")
+  tab.visit("/diary")
+  expect plan(tab, "Mar 1") == done
+  expect plan(tab, "Mar 2") == "Big 0 of 1 trip, Small 1 of 2 trips, Binta"
+
+  tab.visit("/customers/10")
+  tab.click("Change the visit of Mar 1, 2027")
+  tab.click("Remove visit")
+  expect tab.texts(css(".booking")) == ["Booked for Mon, Mar 1"]
+  tab.visit("/diary")
+  expect plan(tab, "Mar 1") == done.replace("Awa Done", "Awa")
+}
+
+test "a job with no room that's done anyway is no longer warned of" {
+  tab = open_with(diary_book([awa, binta, demba, cheikh], day: 1), "/diary")
+  record(tab, "Cheikh", "2027-03-01", 3000, true)
+  expect plan(tab, "Mar 1") == "No room, Cheikh Done, {first_plan}"
+  tab.click("Calls")
+  expect tab.count(role(:alert)) == 0
+}
+
+test "an early visit ends a booking only if it left the tank empty since that was made" {
+  var tab = open_with(diary_book([emma], day: 20), "/diary")
+  record(tab, "Emma", "2027-02-20", 4000, true)
+  tab = days_later(tab, 9)
+  record(tab, "Emma", "2027-03-10", 500, false)
+  expect days(tab) == ["Today · Wednesday, March 10, 2027", "Saturday, March 20, 2027"]
+  record(tab, "Emma", "2027-03-10", 500, true)
+  expect days(tab) == ["Today · Wednesday, March 10, 2027"]
+}
+
+type Remedy = move | cancel | visit_that_day | later_visit
+
+test "a booking stays missed until it's moved, canceled or visited" {
+  remedy = each(Remedy.move, :cancel, :visit_that_day, :later_visit)
+  var tab = open_with(diary_book([emma], day: 2), "/diary")
+  for count in [2, 43] {
+    tab = days_later(tab, count)
+    expect tab.texts(css(".missed .about"))
+      == ["Emma Ngor 4,000 L · 10 m of hose Missed Tue, Mar 2"]
+  }
+
+  match remedy {
+    :move | :cancel => {
+      tab.click("Move or cancel Emma")
+      tab.click(if remedy == :move { "Save" } else { "Cancel booking" })
+    }
+    :visit_that_day => record(tab, "Emma", "2027-03-02", 500, false)
+    :later_visit => record(tab, "Emma", "2027-04-01", 500, false)
+  }
+
+  expect tab.count(css(".missed")) == 0
+}
