@@ -1,5 +1,7 @@
 // The missed bookings, and then a sheet for today and for each later day that has bookings.
+import icons { Icon }
 import locale
+import widgets/toasts
 import ../forms/booking_form { BookButton }
 import ../forms/visit_form { RecordVisitButton }
 import ../layout { Layout }
@@ -83,6 +85,14 @@ view TruckSheet(day: Day, truck: Truck) {
           if not truck.is_working { " · Not working" }
         </small>
       </h3>
+      if not @loads.is_empty() {
+        <button
+          aria-label="Copy for the driver of {truck.name} on {words.date(day.date, store.today)}"
+          on.click={copy_sheet(sheet_text(day, truck))}
+        >
+          <Icon name={icons.clipboard_copy}/>"Copy for the driver"
+        </button>
+      }
     </header>
     for i, load in @loads key i {
       <h4>{words.load_title(i + 1, load)}</h4>
@@ -101,6 +111,38 @@ view TruckSheet(day: Day, truck: Truck) {
       </ul>
     }
   </article>
+}
+
+fn sheet_text(day: Day, truck: Truck) -> Text {
+  loads = day.plan.loads_of(truck)
+  var paragraphs: List<Text> = [
+    "{locale.date(day.date, :full)}\n{truck.name}: {words.trips_used(loads.size, truck)}",
+  ]
+  for i, load in loads {
+    paragraphs.push(words.load_title(i + 1, load))
+    for stop in load.stops {
+      found = day.household(stop.tank)
+      lines: List<Text> = [
+        if day.is_done(stop.tank, store.today) { "{found.title()} · Done" } else { found.title() },
+        if found.contact.phone.is_empty() { "No phone number" } else { found.contact.phone },
+        words.whereabouts(found.contact),
+        words.work(stop.liters, found.tank),
+      ]
+      paragraphs.push(lines.join("\n"))
+    }
+  }
+
+  paragraphs.join("\n\n")
+}
+
+action copy_sheet(text: Text) {
+  restart if running
+
+  if await Clipboard.write(text) {
+    toasts.show("Copied. Paste it into a message to the driver.", kind: :success)
+  } else {
+    toasts.show("This browser wouldn't copy the sheet.", kind: :error)
+  }
 }
 
 // The children are anything more that has to be said of the job.

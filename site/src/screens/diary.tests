@@ -1,6 +1,6 @@
 import test_tabs { BrowserTab, css, open_tab, role, wait }
 import ../books { awa, binta, cheikh, demba, diary_book, emma, open_with, save_day }
-import ../rules/samples { march }
+import ../rules/samples { emptied, march }
 import ../rules/tanks { Call }
 
 with test_tabs
@@ -165,4 +165,33 @@ test "a booking stays missed until it's moved, canceled or visited" {
   }
 
   expect tab.count(css(".missed")) == 0
+}
+
+test "one truck's day is copied as plain text, with all that its stops show" {
+  var saved = diary_book([awa, binta, demba], day: 1)
+  saved.customers[0].tanks[0].label = "Yard"
+  saved.customers[0].contact.directions = "Behind the mosque"
+  saved.customers[1].contact.phone = ""
+  saved.save_visit(binta, emptied("2027-03-01", 2800), march(1))
+  tab = open_with(saved, "/diary")
+  tab.click("Copy for the driver of Big on Mar 1")
+  expect tab.copied() == """
+    Monday, March 1, 2027
+    Big: 1 of 1 trip
+
+    Load 1: 6,000 of 8,000 L
+
+    Awa (Yard)
+    77 000 00 10
+    Yoff · Behind the mosque
+    3,000 L · 10 m of hose
+
+    Binta · Done
+    No phone number
+    Yoff
+    3,000 L · 10 m of hose
+    """
+
+  tab.click("Copy for the driver of Small on Mar 1")
+  expect (tab.copied() else "").ends_with("Pikine\n2,000 L of the tank's 6,000 L · 10 m of hose")
 }
