@@ -2,7 +2,9 @@ import test_tabs { css, open_tab, role }
 
 with test_tabs
 
-const addresses: List<Text> = ["/", "/diary", "/customers", "/customers/200", "/trucks", "/backup", "/help"]
+const addresses: List<Text> = [
+  "/", "/diary", "/customers", "/customers/200", "/trucks", "/backup", "/help",
+]
 
 test "every screen fits a small phone" {
   tab = open_tab("/")

@@ -3,6 +3,7 @@
 import random
 import time { Date }
 import ./book { Book, Contact, Customer }
+import ./bookings { Booking }
 import ./seasons { Rates }
 import ./tanks { Kind, Tank, Visit }
 import ./trucks { Truck }
@@ -42,7 +43,7 @@ table Area  | label: Str            | wet_percent: Int {
 const big_truck = Truck { id: 1, name: "Gaïndé", capacity: 10_000, hose: 25 }
 const small_truck = Truck { id: 2, name: "Ndank Ndank", capacity: 6000, hose: 45 }
 
-// Each home has a hundred ids to itself, for the customer, the tank and the visits.
+// Each home has a hundred ids to itself, for the customer, the tank, the visits and a booking.
 pub fn book_on(today: Date) -> Book {
   Book {
     customers: Home.all.map(home => customer(home, id: (Int(home) + 1) * 100, today: today)),
@@ -62,10 +63,22 @@ fn customer(home: Home, id: Int, today: Date) -> Customer {
     people: home.people,
     hose: home.hose,
     visits: history(home, id + 2, today),
+    bookings: bookings_for(home, id + 99, today),
   }
 
   contact = Contact { name: home.owner, phone, neighborhood: home.area.label }
   Customer { id, contact, tanks: [tank] }
+}
+
+fn bookings_for(home: Home, id: Int, today: Date) -> List<Booking> {
+  days_ahead = match home {
+    :mariama | :ndeye | :babacar => 0
+    :lamine => 2
+    else => return []
+  }
+
+  day = today.plus_days(days_ahead) else return []
+  [Booking { id, day, made_on: today }]
 }
 
 fn history(home: Home, first_id: Int, today: Date) -> List<Visit> {

@@ -195,3 +195,10 @@ test "one truck's day is copied as plain text, with all that its stops show" {
   tab.click("Copy for the driver of Small on Mar 1")
   expect (tab.copied() else "").ends_with("Pikine\n2,000 L of the tank's 6,000 L · 10 m of hose")
 }
+
+test "the example has a few bookings" {
+  tab = open_tab("/diary")
+  expect plan(tab, "Mar 1")
+    == "Gaïndé 1 of 4 trips, Ndèye Cissé, Babacar Kane, Ndank Ndank 1 of 4 trips, Mariama Gueye"
+  expect plan(tab, "Mar 3") == "Gaïndé 0 of 4 trips, Ndank Ndank 1 of 4 trips, Lamine Camara"
+}

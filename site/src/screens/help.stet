@@ -62,10 +62,25 @@ pub view Help() at "/help" in Layout {
     </p>
   </section>
   <section>
+    <h2>"First booked, first planned"</h2>
+    <p>
+      "The Diary takes a day's bookings in the order that you made them or moved them there. Each "
+      "load is one trip, and goes to the smallest truck that can take it and has a trip left. A tank "
+      "that doesn't fit whole is listed under “No room”. Another order might fit more."
+    </p>
+    <p>
+      "The day that's suggested is the first on which the tank can share a trip by the time it's "
+      "full, or else the first with room. A new booking can move a load to another truck, so copy "
+      "a driver's sheet again if its day has changed."
+    </p>
+  </section>
+  <section>
     <h2>"Nobody is forgotten"</h2>
     <p>
       "Someone who didn't answer comes up again tomorrow, and someone who said “not yet” in a week. "
-      "A booking lapses after a week too, if no visit has been recorded."
+      "A booking for a day never lapses. A visit on that day marks it done, and without one it's "
+      "marked “Missed” and comes up first. A later visit ends it, and so does an earlier one that "
+      "left the tank empty since you booked. One that shows “Needs a day” lapses after a week."
     </p>
   </section>
 }
