@@ -1,5 +1,6 @@
 .sheets { display: grid; grid-template-columns: repeat(auto-fill, minmax(min(28rem, 100%), 1fr)); align-items: start; gap: 1rem }
 .missed, .no-room { border-color: var(--destructive) }
+.no-room { grid-column: 1 / -1 }
 .sheet header { display: flex; flex-wrap: wrap; align-items: center; justify-content: space-between; gap: 0.5rem }
 h3 { margin: 0; font-size: 1.15rem; overflow-wrap: anywhere }
 h3 small { margin-inline-start: 0.3rem; font-size: 0.9rem; font-weight: 400; white-space: nowrap }

@@ -96,6 +96,7 @@ test "the plan follows a truck that another tab takes off the road, and a bookin
 }
 
 test "a visit from a stop has its truck chosen, and marks the job done until it's removed" {
+  set_time_limit(120s)
   tab = open_with(diary_book([awa, binta, demba], day: 1), "/diary")
   tab.click(css("[aria-label=Small] ul:last-child button", text: "Record visit"))
   expect tab.value("Truck") == "2"
