@@ -14,7 +14,9 @@ pub view Layout(children: view()) {
       <a class="brand" href="/"><Icon name={icons.droplets}/>"Septic Round"</a>
       <nav>
         <NavLink to="/" icon={icons.phone} is_current={@section == ""}>"Calls"</NavLink>
-        <NavLink to="/diary" icon={icons.calendar_days} is_current={@section == "diary"}>"Diary"</NavLink>
+        <NavLink to="/diary" icon={icons.calendar_days} is_current={@section == "diary"}>
+          "Diary"
+        </NavLink>
         <NavLink to="/customers" icon={icons.book_user} is_current={@section == "customers"}>
           "Customers"
         </NavLink>

@@ -62,8 +62,10 @@ pub fn explain(refusal: Refusal) -> CallError {
     )
     :faulty(:already_emptied) =>
       calls.invalid("The book already has it left empty on that day.", field: "day")
-    :unbookable_day =>
-      calls.invalid("Choose a day from today to {bookings.most_days_ahead} days ahead.", field: "day")
+    :unbookable_day => calls.invalid(
+      "Choose a day from today to {bookings.most_days_ahead} days ahead.",
+      field: "day",
+    )
     :already_done =>
       calls.invalid("Today's job at this tank is done. Choose a later day.", field: "day")
   }

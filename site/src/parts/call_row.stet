@@ -9,7 +9,8 @@ import ./phone { CallLink }
 
 // The children are a line of small print under the estimate.
 pub view CallRow(found: Forecast, children: view()) {
-  live has_answer = found.tank.answer(store.today) is not none or found.tank.open_booking(store.today) is not none
+  live has_answer =
+    found.tank.answer(store.today) is not none or found.tank.open_booking(store.today) is not none
 
   <li class="call">
     <Gauge forecast={found}/>

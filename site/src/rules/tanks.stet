@@ -84,7 +84,9 @@ pub fn Tank.unsettled(self, today: Date) -> List<Booking> {
 
 pub fn Tank.open_booking(self, today: Date) -> Booking? {
   claim (result is none) == every it in @bookings { it.outcome(@visits, today) != :unsettled }
-  claim if result is some(it) { @bookings.has(it) and it.outcome(@visits, today) == :unsettled }
+  claim if result is some(it) {
+    @bookings.has(it) and it.outcome(@visits, today) == :unsettled
+  }
 
   @unsettled(today).last()
 }

@@ -64,7 +64,9 @@ pub view BackupScreen() at "/backup" in Layout {
   <div class="columns">
     <article class="card stack">
       <h2>"Keep a copy"</h2>
-      <p>"One file holds every customer, tank, visit, booking and truck. Send it to yourself each week."</p>
+      <p>
+        "One file holds every customer, tank, visit, booking and truck. Send it to yourself each week."
+      </p>
       <button class="primary" on.click={download()}>
         <Icon name={icons.download}/>"Download a backup"
       </button>
