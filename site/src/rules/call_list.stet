@@ -104,7 +104,12 @@ fn rounds_of(due: [Forecast], fleet: [Truck], today: Date) -> List<Round> {
   claim every round in result { round.calls == due.filter(it => is_in(it, round)) }
   claim have_a_neighborhood_each(result)
 
-  due.group_by(area).values().map(calls => Round {
+  groups = due.group_by(area).values()
+  prove every calls in groups {
+    calls.size > 0 and calls == due.filter(it => area(it) == area(calls[0]))
+  }
+
+  groups.map(calls => Round {
     neighborhood: calls[0].contact.neighborhood,
     calls,
     loads: loads.plan(to_suggest(calls, today), fleet),

@@ -15,24 +15,18 @@ pub type Plan { pub readonly trips: List<Trip>, pub readonly no_room: List<Job> 
 
 pub fn of(jobs: [Job], fleet: [Truck]) -> Plan {
   // The trucks and the distances are the real ones, and no load leaves its neighborhood.
-  claim every trip in result.trips {
-    fleet.has(trip.load.truck) and every stop in trip.load.stops {
-      any job in jobs { is_for(job, stop, trip.area) }
-    }
-  }
+  claim are_real(result.trips, jobs, fleet)
 
   // A job is planned for exactly its size, or else is listed and takes no room.
-  claim every id: Int {
-    planned_for(id, result.trips) + asked_for(id, result.no_room) == asked_for(id, jobs)
-  }
-
-  claim every job in result.no_room { jobs.has(job) }
+  claim result.accounts_for(jobs)
 
   var plan = Plan { trips: [], no_room: [] }
   for i, job in jobs {
     invariant every id: Int {
       planned_for(id, plan.trips) + asked_for(id, plan.no_room) == asked_for(id, jobs[..i])
     }
+
+    invariant are_real(plan.trips, jobs, fleet)
 
     plan.add(job, fleet)
   }
@@ -48,13 +42,33 @@ fn Plan.add(edit self, job: Job, fleet: [Truck]) {
 
   claim @no_room == old @no_room or @no_room == old @no_room + [job] and @trips == old @trips
 
+  // Nor is a job turned away while a truck that could take it has a trip left.
+  claim if has_a_truck(job, old @trips, fleet) { @no_room == old @no_room }
+
   if place(job, @trips, fleet) is some(trips) { @trips = trips } else { @no_room.push(job) }
 }
 
 // The day's trips once the job is among them, or none if it can't be placed whole.
 fn place(job: Job, earlier: [Trip], fleet: [Truck]) -> List<Trip>? {
+  claim every id: Int {
+    if result is some(placed) {
+      planned_for(id, placed)
+        == planned_for(id, earlier) + (if id == job.tank { job.size } else { 0 })
+    }
+  }
+
+  claim if result is some(placed) { only_adds(job, earlier, placed, fleet) }
+  claim if has_a_truck(job, earlier, fleet) { result is not none }
+
   var trips: List<Trip> = earlier, left = Int(job.size)
   loop {
+    invariant only_adds(job, earlier, trips, fleet)
+    invariant if has_a_truck(job, earlier, fleet) { left == job.size and trips == earlier }
+    invariant every id: Int {
+      planned_for(id, trips)
+        == planned_for(id, earlier) + (if id == job.tank { job.size - left } else { 0 })
+    }
+
     rest = Stop { tank: job.tank, hose: job.hose, liters: left }
     if join(edit trips, rest, job.area, fleet) or start(edit trips, rest, job.area, fleet) {
       return trips
@@ -118,8 +132,39 @@ spec fn are_within_trips(trips: [Trip]) -> Bool {
   every truck: Truck { trips.count(it => it.load.truck == truck) <= truck.trips }
 }
 
-spec fn is_for(job: Job, stop: Stop, area: Str) -> Bool {
-  job.tank == stop.tank and job.hose == stop.hose and job.area == area
+pub spec fn Plan.accounts_for(self, jobs: [Job]) -> Bool {
+  every id: Int {
+    planned_for(id, @trips) + asked_for(id, @no_room) == asked_for(id, jobs)
+  } and every job in @no_room { jobs.has(job) }
+}
+
+pub spec fn are_real(trips: [Trip], jobs: [Job], fleet: [Truck]) -> Bool {
+  every trip in trips {
+    fleet.has(trip.load.truck) and every stop in trip.load.stops {
+      any job in jobs {
+        job.tank == stop.tank and job.hose == stop.hose and job.area == trip.area
+      }
+    }
+  }
+}
+
+spec fn has_a_truck(job: Job, trips: [Trip], fleet: [Truck]) -> Bool {
+  any truck in fleet {
+    truck.is_working
+      and job.hose <= truck.hose
+      and job.size <= truck.capacity
+      and trips.count(it => it.load.truck == truck) < truck.trips
+  }
+}
+
+// Each truck and each stop was there before, or else is the fleet's or the job's.
+spec fn only_adds(job: Job, earlier: [Trip], trips: [Trip], fleet: [Truck]) -> Bool {
+  every trip in trips {
+    (fleet.has(trip.load.truck) or earlier.has(trip)) and every stop in trip.load.stops {
+      job.tank == stop.tank and job.hose == stop.hose and job.area == trip.area
+        or any other in earlier { other.area == trip.area and other.load.stops.has(stop) }
+    }
+  }
 }
 
 spec fn planned_for(id: Int, trips: [Trip]) -> Int {

@@ -19,28 +19,56 @@ pub fn of(all: [Forecast], fleet: [Truck], today: Date) -> Diary {
   // No open booking is out of sight, and nor is a job that was done today.
   claim every found in all {
     if found.tank.open_booking(today) is some(booking) {
-      if booking.day < today { result.missed.has(found) } else { result.lists(found, booking.day) }
+      if booking.day < today {
+        result.missed.has(found)
+      } else {
+        is_listed(found, booking.day, result.days)
+      }
     }
   }
 
   claim every found in all {
-    found.tank.done_today(today) is none or result.lists(found, today)
+    found.tank.done_today(today) is none or is_listed(found, today, result.days)
   }
 
-  claim every day in result.days { day.plan == plan_for(day.booked, fleet) }
+  claim every day in result.days { day.is_planned(fleet) }
 
   entries = entries_of(all, today).sorted_by(it => it.booking.id)
-  Diary {
-    missed: all.filter(it => it.tank.is_missed(today)),
-    days: dates_of(entries, today).map(date => day_of(date, entries, fleet)),
+  dates = dates_of(entries, today)
+  var days = List<Day>()
+  for i, date in dates {
+    invariant every entry in entries {
+      not dates[..i].has(entry.booking.day) or is_listed(entry.found, entry.booking.day, days)
+    }
+
+    days.push(day_of(date, entries, fleet))
   }
+
+  prove every entry in entries { is_listed(entry.found, entry.booking.day, days) }
+  Diary { missed: all.filter(it => it.tank.is_missed(today)), days }
 }
 
-spec fn Diary.lists(self, found: Forecast, date: Date) -> Bool {
-  any day in @days { day.date == date and day.booked.has(found) }
+spec fn is_listed(found: Forecast, date: Date, days: [Day]) -> Bool {
+  any day in days { day.date == date and day.booked.has(found) }
+}
+
+spec fn Day.is_planned(self, fleet: [Truck]) -> Bool {
+  opaque
+  jobs = @booked.map(job_for)
+  day_plan.are_real(@plan.trips, jobs, fleet) and @plan.accounts_for(jobs)
 }
 
 fn entries_of(all: [Forecast], today: Date) -> List<Entry> {
+  claim every found in all {
+    if found.tank.done_today(today) is some(booking) { result.has(Entry { found, booking }) }
+  }
+
+  claim every found in all {
+    if found.tank.open_booking(today) is some(booking) and booking.day >= today {
+      result.has(Entry { found, booking })
+    }
+  }
+
   var entries = List<Entry>()
   for found in all {
     if found.tank.done_today(today) is some(booking) { entries.push(Entry { found, booking }) }
@@ -53,6 +81,8 @@ fn entries_of(all: [Forecast], today: Date) -> List<Entry> {
 }
 
 fn dates_of(entries: [Entry], today: Date) -> List<Date> {
+  claim every entry in entries { result.has(entry.booking.day) }
+
   var dates: List<Date> = [today]
   for entry in entries {
     if not dates.has(entry.booking.day) { dates.push(entry.booking.day) }
@@ -62,13 +92,19 @@ fn dates_of(entries: [Entry], today: Date) -> List<Date> {
 }
 
 fn day_of(date: Date, entries: [Entry], fleet: [Truck]) -> Day {
+  claim result.date == date and result.is_planned(fleet)
+  claim every entry in entries { entry.booking.day != date or result.booked.has(entry.found) }
+
   booked = entries.filter(it => it.booking.day == date).map(it => it.found)
-  Day { date, booked, plan: plan_for(booked, fleet) }
+  Day { date, booked, plan: day_plan.of(booked.map(job_for), fleet) }
 }
 
-fn plan_for(booked: [Forecast], fleet: [Truck]) -> Plan { day_plan.of(booked.map(job_for), fleet) }
-
 pub fn job_for(found: Forecast) -> Job {
+  // However full the tank is thought to be, the job is its whole size.
+  claim result.tank == found.tank.id
+    and result.size == found.tank.size
+    and result.hose == found.tank.hose
+
   Job {
     tank: found.tank.id,
     area: book.area_of(found.contact.neighborhood),
