@@ -58,6 +58,7 @@ fn place(job: Job, earlier: [Trip], fleet: [Truck]) -> List<Trip>? {
   }
 
   claim if result is some(placed) { only_adds(job, earlier, placed, fleet) }
+  claim if are_within_trips(earlier) and result is some(placed) { are_within_trips(placed) }
   claim if has_a_truck(job, earlier, fleet) { result is not none }
 
   var trips: List<Trip> = earlier, left = Int(job.size)

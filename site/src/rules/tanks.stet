@@ -101,5 +101,8 @@ pub fn Tank.is_booked_ahead(self, today: Date) -> Bool {
 }
 
 pub fn Tank.done_today(self, today: Date) -> Booking? {
+  claim (result is not none)
+    == any it in @bookings { it.day == today and it.outcome(@visits, today) == :done }
+
   @bookings.last_where(it => it.day == today and it.outcome(@visits, today) == :done)
 }
