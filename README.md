@@ -148,13 +148,36 @@ tested too.
 **No suggested load exceeds the truck's capacity, or includes a tank beyond its hose's reach.**
 Proved: that holds of every load that can be built, and the call list's loads use the book's own working
 trucks and its tanks' own distances. Each tank in a round that a truck can reach is planned for exactly
-its size, so the rule isn't kept by leaving jobs out. No two loads in a round could have been one, and
-each goes to the smallest truck that can take it. The number of loads isn't always the least possible.
+its size, unless it's booked for today or later, and then it's in none. No two loads in a round could have
+been one, and each goes to the smallest truck that can take it. The number of loads isn't always the least
+possible.
+
+**No day's plan exceeds a truck's capacity, hose or trips.**
+Proved: that holds of every plan that can be built, and the Diary's plans use the book's own working
+trucks and its tanks' own distances.
+
+**Every job on a day is planned whole or listed under "No room", and a new booking never takes an earlier
+one's room.**
+Proved: a tank's liters in a day's loads, plus its size if it's under "No room", are exactly what's booked
+for it that day. Adding a job to a plan changes no other tank's liters, and puts no other under "No room".
+A job isn't turned away while a truck that could take it whole has a trip left.
+Only tested, against plain models: that jobs are added in the order of booking, each once, and which load
+and truck each gets. Only tested, on examples: the reasons, the warnings and which day is suggested.
+
+**A booking that isn't canceled, and that no visit has settled, never drops out of sight.**
+Proved: a booking is done or ended just when the rules above say, and never just because days have passed.
+A tank with any unsettled booking has an open one, and is in a round, and in the Diary on that day or
+under "Missed". Booking a tank loses none of its unsettled bookings but the one that's moved, and no visit
+that's already recorded ends the new one as it's saved. The check on its day passes just when that's from
+today to 60 days ahead, and the tank has no job done on it.
+Only tested: that the booking lands on the right tank, that other changes to the book keep it, and that
+an older unsettled booking is named beside the open one.
 
 **The list is by neighborhood.**
 Proved: a round has just its own neighborhood's calls, each once and most urgent first, and no
 neighborhood has two rounds. A round's loads have only its own tanks. "Call next" is the most urgent
-household in any round that has no standing answer.
+missed booking without "No answer" today, or else the most urgent household in any round that has no
+booking or standing answer.
 Only tested: which spellings are one neighborhood, and the order of the rounds.
 
 **Every estimate says whether it rests on the tank's own history.**
@@ -170,7 +193,7 @@ rates are theirs, when the seasons are said to be assumed, and that each screen 
 **No tank that's due is left off the list.**
 Proved: every tank gets one forecast. One that's forecast to be full within the days chosen is in a
 round, or else is listed under "Not yet" because the customer said so in the last week. One that's
-booked in the last week is in a round, and one with no visits is under "No date yet". Over the days of a
+booked or "Needs a day" is in a round, and one with no visits is under "No date yet". Over the days of a
 tank's counted fills, its rates bring in at least the liters that were pumped out, unless a rate is at
 its limit of 100,000 a day.
 Only tested: how that's shared between the seasons, and that the rates aren't too fast, against figures
@@ -197,7 +220,9 @@ read.
 
 Everything else on the screens is only tested, as are saving, backup files and two tabs at once. Opening with no
 signal was tried by hand, as was a book of 1,500 customers, in which a change took about a tenth of a
-second on a desktop machine. That book took 1 MB, and a browser allows about 5.
+second on a desktop machine. That book took 1 MB, and a browser allows about 5. With 200 of its tanks
+booked a change took about 0.15 seconds, and with all of them booked, Calls and the Diary each took about
+a second to open.
 
 ## Working on it
 
@@ -214,4 +239,5 @@ layout of the saved book, so that a change can't make it unreadable.
 
 It uses Stet's look, data table, dialogs, toasts, menus, combobox, file button, icons and undo. It leaves
 out the tabs widget, since each screen has an address and the row of 7, 14 and 30 days is a filter with
-no panel. The chart and the trucks are drawn by hand, since there's no part for charts.
+no panel. The chart and the trucks are drawn by hand, since there's no part for charts. The Diary's stops
+are lists and not data tables, since each load has only a few, in a fixed order.
