@@ -127,6 +127,104 @@ test "a visit from a stop has its truck chosen, and marks the job done until it'
   expect plan(tab, "Mar 1") == done.replace("Awa Done", "Awa")
 }
 
+// Records today's visit from the job's last stop, by the truck that the Diary has for it.
+fn do_job(tab: BrowserTab, name: Str) {
+  tab.click(css("ul:last-child [aria-label='Record visit to {name}']"))
+  tab.type(css("[name=liters]"), "2800")
+  tab.click("Yes, it's empty")
+  tab.click("Save")
+}
+
+// Returns whether the form warned that there's no room.
+fn book_today(tab: BrowserTab, name: Str, tank: Int) -> Bool {
+  tab.visit("/customers/{tank - 1}")
+  tab.click("Book {name}")
+  tab.type("Day", "2027-03-01")
+  is_warned = tab.texts(role(:alert)).any(it => it.starts_with("There's no room that day."))
+  tab.click("Save")
+  tab.click("Diary")
+  is_warned
+}
+
+fn cancel(tab: BrowserTab, name: Str) {
+  tab.click("Move or cancel {name}")
+  tab.click("Cancel booking")
+}
+
+fn switch_truck(tab: BrowserTab, name: Str) {
+  tab.click("Trucks")
+  tab.click("Working: {name}")
+  tab.click("Diary")
+}
+
+fn warnings_on_calls(tab: BrowserTab) -> List<Text> {
+  tab.click("Calls")
+  tab.texts(role(:alert))
+}
+
+test "a new booking doesn't join a load that's done, or move it to another truck" {
+  set_time_limit(120s)
+  tab = open_with(diary_book([awa], day: 1), "/diary")
+  do_job(tab, "Awa")
+  expect not book_today(tab, "Binta", binta)
+  expect plan(tab, "Mar 1") == "Big 0 of 1 trip, Small 2 of 2 trips, Awa Done, Binta"
+  tab.click("Copy for the driver of Small on Mar 1")
+  expect (tab.copied() else "").lines().filter(it => not it.is_empty()) == [
+    "Monday, March 1, 2027",
+    "Small: 2 of 2 trips",
+    "Load 1: 3,000 of 4,000 L",
+    "Awa · Done",
+    "77 000 00 10",
+    "Yoff",
+    "3,000 L · 10 m of hose",
+    "Load 2: 3,000 of 4,000 L",
+    "Binta",
+    "77 000 00 20",
+    "Yoff",
+    "3,000 L · 10 m of hose",
+  ]
+
+  expect not book_today(tab, "Demba", demba)
+  expect book_today(tab, "Cheikh", cheikh)
+  full = "No room, Cheikh, Big 1 of 1 trip, Demba, Small 2 of 2 trips, Awa Done, Binta"
+  expect plan(tab, "Mar 1") == full
+  tab.reload()
+  expect plan(tab, "Mar 1") == full
+
+  tab.click("Backup")
+  tab.click("Download a backup")
+  phone = open_tab("/backup", browser: "phone")
+  phone.add_file("backup.json", "application/json", tab.downloads()[0].body)
+  phone.type(css("input[type=file]"), "backup.json")
+  phone.click("Replace")
+  phone.click("Diary")
+  expect plan(phone, "Mar 1") == full
+}
+
+test "a truck that breaks down keeps the load that it has done" {
+  set_time_limit(120s)
+  tab = open_with(diary_book([awa, binta, demba], day: 1), "/diary")
+  for name in ["Awa", "Binta"] { do_job(tab, name) }
+  switch_truck(tab, "Big")
+  expect plan(tab, "Mar 1")
+    == "Big 1 of 1 trip · Not working, Awa Done, Binta Done, Small 2 of 2 trips, Demba, Demba"
+  expect tab.texts(css("h4"))
+    == ["Load 1: 6,000 of 8,000 L", "Load 1: 4,000 of 4,000 L", "Load 2: 2,000 of 4,000 L"]
+  expect warnings_on_calls(tab).is_empty()
+}
+
+test "a cancellation doesn't give back the trips that were made" {
+  set_time_limit(120s)
+  tab = open_with(diary_book([awa, binta, demba], day: 1), "/diary")
+  do_job(tab, "Demba")
+  cancel(tab, "Binta")
+  after = "Big 1 of 1 trip, Awa, Small 2 of 2 trips, Demba Done, Demba Done"
+  expect plan(tab, "Mar 1") == after
+  expect book_today(tab, "Cheikh", cheikh)
+  expect plan(tab, "Mar 1") == "No room, Cheikh, {after}"
+  expect warnings_on_calls(tab) == ["No room on Mon, Mar 1 for Cheikh. See the Diary"]
+}
+
 test "a job with no room that's done anyway is no longer warned of" {
   tab = open_with(diary_book([awa, binta, demba, cheikh], day: 1), "/diary")
   record(tab, "Cheikh", "2027-03-01", 3000, true)
