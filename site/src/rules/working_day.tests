@@ -1,0 +1,231 @@
+// Goes through a day's work at random, and compares today's plan after each change with the one
+// before it. It only looks at what the Diary shows.
+import time { Date }
+import ../books { customer }
+import ./backup
+import ./book { Book, Contact, new_id }
+import ./day_plan { Job }
+import ./diary { Diary }
+import ./forecasts
+import ./samples { days_after, emptied, march }
+import ./tanks { Call, Tank, Visit }
+import ./trucks { Truck }
+
+const today = march(1)
+const yesterday = days_after(today, -1)
+
+type TankPick = Int where 0 <= it <= 5
+type TruckPick = Int where 0 <= it <= 2
+type Thousands = Int where 1 <= it <= 8
+type Few = Int where 1 <= it <= 3
+
+type Step =
+  | book_today(TankPick)
+  | book_tomorrow(TankPick)
+  | cancel(TankPick)
+  | not_yet(TankPick)
+  | visit_today(TankPick, is_left_empty: Bool)
+  | emptied_yesterday(TankPick)
+  | redate_visit(TankPick)
+  | remove_visit(TankPick)
+  | switch_truck(TruckPick)
+  | add_truck
+  | rename_truck(TruckPick)
+  | change_area(TankPick)
+  | correct(Correction)
+
+// These may plan the day afresh.
+type Correction =
+  | tank_figures(TankPick, size: Thousands, hose: Few)
+  | truck_figures(TruckPick, capacity: Thousands, hose: Few, trips: Few)
+  | remove_tank(TankPick)
+  | remove_truck(TruckPick)
+
+// Each stop is a tank's id with its liters.
+data Run { truck: Int, stops: List<(Int, Int)> }
+data Sheet { jobs: List<Job>, done: List<Int>, runs: List<Run>, no_room: List<Int> }
+
+fn diary_for(saved: Book) -> Diary { diary.of(forecasts.of(saved, today), saved.trucks, today) }
+
+fn runs_of(plan: day_plan.Plan) -> List<Run> {
+  plan.trips.map(trip => Run {
+    truck: trip.load.truck.id,
+    stops: trip.load.stops.map(it => (it.tank, Int(it.liters))),
+  })
+}
+
+fn sheet_of(saved: Book) -> Sheet {
+  days = diary_for(saved).days
+  day = days[0]
+  Sheet {
+    jobs: day.booked.map(diary.job_for),
+    done: day.booked.map(it => it.tank.id).filter(id => day.is_done(id, today)),
+    runs: runs_of(day.plan),
+    no_room: day.plan.no_room.map(it => it.tank),
+  }
+}
+
+fn Run.is_started(self, done: [Int]) -> Bool { @stops.any(it => done.has(it.0)) }
+fn Sheet.is_booked(self, id: Int) -> Bool { @jobs.any(it => it.tank == id) }
+fn Sheet.has_room(self, id: Int) -> Bool { @is_booked(id) and not @no_room.has(id) }
+
+fn liters_of(id: Int, runs: [Run]) -> Int {
+  runs.sum(run => run.stops.sum(it => if it.0 == id { it.1 } else { 0 }))
+}
+
+fn tank_id(pick: Int) -> Int { pick * 10 + 11 }
+
+fn truck_of(saved: Book, id: Int) -> read Truck {
+  saved.trucks.first_where(it => it.id == id) else panic("a plan has only the book's trucks")
+}
+
+fn tank_of(saved: Book, pick: Int) -> read Tank {
+  saved.customers[pick].tanks.first() else fail book.Refusal.gone
+}
+
+fn make(step: Step, edit saved: Book) {
+  match step {
+    :book_today(pick) => saved.save_booking(tank_id(pick), today, today)
+    :book_tomorrow(pick) => saved.save_booking(tank_id(pick), march(2), today)
+    :cancel(pick) => saved.cancel_booking(tank_id(pick), today)
+    :not_yet(pick) => saved.set_call(tank_id(pick), Call { day: today, answer: :not_yet })
+    :visit_today(pick, is_left_empty) =>
+      saved.save_visit(tank_id(pick), Visit { ..emptied("{today}", 500), is_left_empty }, today)
+    :emptied_yesterday(pick) => saved.save_visit(tank_id(pick), emptied("{yesterday}", 500), today)
+    :redate_visit(pick) => {
+      visit = copy tank_of(saved, pick).visits.last() else return
+      day = if visit.day == today { yesterday } else { today }
+      saved.save_visit(tank_id(pick), Visit { ..visit, day }, today)
+    }
+    :remove_visit(pick) => {
+      id = tank_of(saved, pick).visits.last()?.id else return
+      saved.remove_visit(tank_id(pick), id)
+    }
+    :switch_truck(pick) => {
+      truck = copy saved.trucks.get(pick) else return
+      saved.save_truck(Truck { ..truck, is_working: not truck.is_working })
+    }
+    :add_truck =>
+      saved.save_truck(Truck { id: new_id, name: "Hired", capacity: 2000, hose: 20, trips: 1 })
+    :rename_truck(pick) => {
+      truck = copy saved.trucks.get(pick) else return
+      saved.save_truck(Truck { ..truck, name: "{truck.name} II" })
+    }
+    :change_area(pick) => {
+      contact = copy saved.customers[pick].contact
+      neighborhood = if contact.neighborhood == "Yoff" { "Ngor" } else { "Yoff" }
+      saved.set_contact(tank_id(pick) - 1, Contact { ..contact, neighborhood })
+    }
+    :correct(:tank_figures(pick, size, hose)) => {
+      tank = Tank { ..tank_of(saved, pick), size: size * 1000, hose: hose * 10 }
+      _ = saved.save_tank(tank.id - 1, tank)
+    }
+    :correct(:truck_figures(pick, capacity, hose, trips)) => {
+      truck = copy saved.trucks.get(pick) else return
+      saved.save_truck(Truck { ..truck, capacity: capacity * 1000, hose: hose * 10, trips })
+    }
+    :correct(:remove_tank(pick)) => saved.remove_tank(tank_id(pick))
+    :correct(:remove_truck(pick)) => {
+      id = saved.trucks.get(pick)?.id else return
+      saved.remove_truck(id)
+    }
+  }
+}
+
+fn expect_sound(sheet: Sheet, saved: Book) {
+  for truck in saved.trucks {
+    expect sheet.runs.count(it => it.truck == truck.id) <= truck.trips
+  }
+
+  for run in sheet.runs {
+    truck = truck_of(saved, run.truck)
+    expect 0 < run.stops.sum(it => it.1) <= truck.capacity
+    for (id, _) in run.stops {
+      expect truck.is_working or sheet.done.has(id)
+      expect sheet.jobs.any(it => it.tank == id and it.hose <= truck.hose)
+      expect run.stops.count(it => it.0 == id) == 1
+    }
+  }
+
+  for job in sheet.jobs {
+    expected = if sheet.no_room.has(job.tank) { 0 } else { Int(job.size) }
+    expect liters_of(job.tank, sheet.runs) == expected
+  }
+}
+
+fn expect_done_work_kept(before: Sheet, after: Sheet, saved: Book, step: Step) {
+  started = before.runs.filter(it => it.is_started(after.done))
+
+  // A job has to be planned whole, even if a breakdown leaves no room for the rest of it.
+  let_go = before.jobs
+    .filter(it => step is :switch_truck(_) and liters_of(it.tank, started) < it.size)
+    .map(it => it.tank)
+    .filter(id => after.no_room.has(id))
+
+  expected = started.map(run => Run {
+    ..run,
+    stops: run.stops.filter(
+      ((id, _)) => after.done.has(id)
+        or after.is_booked(id) and truck_of(saved, run.truck).is_working and not let_go.has(id)
+    ),
+  })
+
+  was_booked_and_done = after.done.filter(id => before.is_booked(id))
+  expect after.runs.filter(it => it.is_started(was_booked_and_done)) == expected
+  expect before.no_room.all(id => not after.done.has(id) or after.no_room.has(id))
+}
+
+fn take_step(step: Step, edit saved: Book) {
+  before = sheet_of(saved)
+  var is_promised_room = false
+  if step is :book_today(pick) {
+    found = forecasts.of(saved, today).first_where(it => it.tank.id == tank_id(pick)) else return
+    is_promised_room = diary_for(saved).has_room(found, today, saved.trucks)
+  }
+
+  make(step, edit saved) catch _ { return }
+  after = sheet_of(saved)
+  expect_sound(after, saved)
+  if step is not :correct(_) { expect_done_work_kept(before, after, saved, step) }
+  if step is :book_today(pick) { expect after.has_room(tank_id(pick)) == is_promised_room }
+  if step is :book_today(_) | :visit_today(_, _) {
+    expect after.no_room.all(id => not before.has_room(id))
+  }
+
+  if step is :visit_today(_, _) | :rename_truck(_) and after.jobs == before.jobs {
+    expect after.runs == before.runs and after.no_room == before.no_room
+  }
+}
+
+// All but the last tank were booked yesterday, for today.
+fn morning(tanks: [(Thousands, Few, Bool)], rigs: [(Thousands, Few, Few)]) -> Book {
+  var saved = Book { last_id: 100 }
+  for i, (capacity, hose, trips) in rigs {
+    saved.trucks.push(Truck {
+      id: i + 1,
+      name: "Truck",
+      capacity: capacity * 1000,
+      hose: hose * 10 + 10,
+      trips,
+    })
+  }
+
+  for i, (size, hose, is_in_yoff) in tanks {
+    area = if is_in_yoff { "Yoff" } else { "Ngor" }
+    saved.customers.push(customer(tank_id(i) - 1, "Awa", area, size * 1000, hose * 10, []))
+    if i < tanks.size - 1 { saved.save_booking(tank_id(i), today, yesterday) }
+  }
+
+  saved
+}
+
+test "whatever happens in a day, work that's done keeps its truck and its trip" (
+  tanks: [(Thousands, Few, Bool); 6],
+  rigs: [(Thousands, Few, Few); 3],
+  first_done: TankPick,
+  steps: List<Step>,
+) {
+  var saved = morning(tanks, rigs)
+  for step in [Step.visit_today(first_done, true)] + steps { take_step(step, edit saved) }
+  expect backup.read_file(backup.write(saved, today))?.book == saved
+}
