@@ -1,6 +1,6 @@
 // Puts one day's jobs on the trucks, first come first served, within the trips that each can make.
 import ./loads { Load, Stop }
-import ./tanks { Meters, TankSize }
+import ./tanks { Meters, TankSize, Volume }
 import ./trucks { Truck }
 
 // `tank` is an id, and `area` stands for the tank's neighborhood.
@@ -8,30 +8,77 @@ pub data Job { tank: Int, area: Text, size: TankSize, hose: Meters }
 
 pub data Trip { area: Text, load: Load }
 
+// Here and below, `done` has the ids of the tanks whose jobs are done.
+fn Trip.is_started(self, done: [Int]) -> Bool { @load.stops.any(stop => done.has(stop.tank)) }
+
 // Other files can't build or change one, so this holds of every plan that the page can show. A
 // Load has its own claims on capacity and hose.
-pub type Plan { pub readonly trips: List<Trip>, pub readonly no_room: List<Job> }
+pub type Plan {
+  pub readonly trips: List<Trip>,
+  pub readonly no_room: List<Job>,
+  pub readonly done: List<Int>,
+}
   claim are_within_trips(@trips)
+  // No waiting job is on a truck that isn't working.
+  claim every trip in @trips { trip.can_be_made(@done) }
 
-pub fn of(jobs: [Job], fleet: [Truck]) -> Plan {
+// Plans the day afresh, so a job that's done is placed like any other.
+pub fn of(jobs: [Job], fleet: [Truck], done: [Int] = []) -> Plan {
   // The trucks and the distances are the real ones, and no load leaves its neighborhood.
-  claim are_real(result.trips, jobs, fleet)
+  claim are_real(result.trips, jobs, fleet, [])
 
   // A job is planned for exactly its size, or else is listed and takes no room.
-  claim result.accounts_for(jobs)
+  claim result.accounts_for(jobs) and result.done == done
 
-  var plan = Plan { trips: [], no_room: [] }
+  var plan = Plan { trips: [], no_room: [], done: [] }
   for i, job in jobs {
     invariant every id: Int {
       planned_for(id, plan.trips) + asked_for(id, plan.no_room) == asked_for(id, jobs[..i])
     }
 
-    invariant are_real(plan.trips, jobs, fleet)
+    invariant are_real(plan.trips, jobs, fleet, [])
 
     plan.add(job, fleet)
   }
 
+  Plan { ..plan, done }
+}
+
+// Plans what's left of the jobs around the `kept` trips, apart from the tanks that are `left_out`.
+// Gives none if those trips can't be part of a plan for these jobs.
+pub fn around(kept: [Trip], left_out: [Int], jobs: [Job], fleet: [Truck], done: [Int]) -> Plan? {
+  if not can_keep(kept, jobs, done) { return none }
+
+  var plan = Plan { trips: kept, no_room: [], done }
+  for job in jobs {
+    held = liters_for(job.tank, kept)
+    if held > 0 {
+      if held < job.size { plan.add_rest(job, job.size - held, fleet) }
+    } else if left_out.has(job.tank) {
+      plan.no_room.push(job)
+    } else {
+      plan.add(job, fleet)
+    }
+  }
+
   plan
+}
+
+fn can_keep(kept: [Trip], jobs: [Job], done: [Int]) -> Bool {
+  kept.all(trip => trips_by(trip.load.truck, kept) <= trip.load.truck.trips)
+    and kept.all(trip => trip.can_be_made(done))
+    and jobs.all(job => {
+      held = liters_for(job.tank, kept)
+      if done.has(job.tank) { held == 0 or held == job.size } else { held <= job.size }
+    })
+}
+
+fn Trip.can_be_made(self, done: [Int]) -> Bool {
+  @load.truck.is_working or @load.stops.all(stop => done.has(stop.tank))
+}
+
+fn liters_for(tank_id: Int, trips: [Trip]) -> Int {
+  trips.sum(trip => trip.load.stops.sum(it => if it.tank == tank_id { Int(it.liters) } else { 0 }))
 }
 
 fn Plan.add(edit self, job: Job, fleet: [Truck]) {
@@ -45,33 +92,51 @@ fn Plan.add(edit self, job: Job, fleet: [Truck]) {
   // Nor is a job turned away while a truck that could take it has a trip left.
   claim if has_a_truck(job, old @trips, fleet) { @no_room == old @no_room }
 
-  if place(job, @trips, fleet) is some(trips) { @trips = trips } else { @no_room.push(job) }
+  placed = place(job, job.size, @trips, fleet, @done)
+  if placed is some(trips) { @trips = trips } else { @no_room.push(job) }
 }
 
-// The day's trips once the job is among them, or none if it can't be placed whole.
-fn place(job: Job, earlier: [Trip], fleet: [Truck]) -> List<Trip>? {
+// A job is planned whole or not at all, so if the rest has no room, it gives up the stops it had.
+fn Plan.add_rest(edit self, job: Job, liters: Volume, fleet: [Truck]) {
+  if place(job, liters, @trips, fleet, @done) is some(trips) {
+    @trips = trips
+  } else {
+    @trips = without(job.tank, @trips)
+    @no_room.push(job)
+  }
+}
+
+fn without(tank_id: Int, trips: [Trip]) -> List<Trip> {
+  trips.filter_map(trip => Trip { area: trip.area, load: try trip.load.without(tank_id) })
+}
+
+// The day's trips once these liters of the job are among them, or none if they can't all be placed.
+fn place(job: Job, liters: Volume, earlier: [Trip], fleet: [Truck], done: [Int]) -> List<Trip>? {
   claim every id: Int {
     if result is some(placed) {
       planned_for(id, placed)
-        == planned_for(id, earlier) + (if id == job.tank { job.size } else { 0 })
+        == planned_for(id, earlier) + (if id == job.tank { liters } else { 0 })
     }
   }
 
   claim if result is some(placed) { only_adds(job, earlier, placed, fleet) }
   claim if are_within_trips(earlier) and result is some(placed) { are_within_trips(placed) }
-  claim if has_a_truck(job, earlier, fleet) { result is not none }
+  claim if liters <= job.size and has_a_truck(job, earlier, fleet) { result is not none }
 
-  var trips: List<Trip> = earlier, left = Int(job.size)
+  var trips: List<Trip> = earlier, left = Int(liters)
   loop {
     invariant only_adds(job, earlier, trips, fleet)
-    invariant if has_a_truck(job, earlier, fleet) { left == job.size and trips == earlier }
+    invariant if liters <= job.size and has_a_truck(job, earlier, fleet) {
+      left == liters and trips == earlier
+    }
+
     invariant every id: Int {
       planned_for(id, trips)
-        == planned_for(id, earlier) + (if id == job.tank { job.size - left } else { 0 })
+        == planned_for(id, earlier) + (if id == job.tank { liters - left } else { 0 })
     }
 
     rest = Stop { tank: job.tank, hose: job.hose, liters: left }
-    if join(edit trips, rest, job.area, fleet) or start(edit trips, rest, job.area, fleet) {
+    if join(edit trips, rest, job.area, fleet, done) or start(edit trips, rest, job.area, fleet) {
       return trips
     }
 
@@ -84,9 +149,9 @@ fn place(job: Job, earlier: [Trip], fleet: [Truck]) -> List<Trip>? {
   }
 }
 
-fn join(edit trips: List<Trip>, stop: Stop, area: Str, fleet: [Truck]) -> Bool {
+fn join(edit trips: List<Trip>, stop: Stop, area: Str, fleet: [Truck], done: [Int]) -> Bool {
   for i in 0..trips.size {
-    if trips[i].area != area { continue }
+    if trips[i].area != area or trips[i].is_started(done) { continue }
 
     // The truck that has the load now needs no other trip to keep it.
     free = fleet.filter(it => it == trips[i].load.truck or trips_by(it, trips) < it.trips)
@@ -117,7 +182,7 @@ pub fn Plan.loads_of(self, truck: Truck) -> List<Load> {
 pub type Fit = shares_a_trip | adds_a_trip | no_room
 
 pub fn Plan.fit(self, job: Job, fleet: [Truck]) -> Fit {
-  trips = place(job, @trips, fleet) else return :no_room
+  trips = place(job, job.size, @trips, fleet, @done) else return :no_room
   if trips.size == @trips.size { :shares_a_trip } else { :adds_a_trip }
 }
 
@@ -126,7 +191,7 @@ pub type Reason = out_of_reach | too_large | no_trips_left
 
 pub fn Job.why_no_room(self, fleet: [Truck]) -> Reason {
   if not fleet.any(it => it.can_reach(@hose)) { return :out_of_reach }
-  if place(self, [], fleet) is none { :too_large } else { :no_trips_left }
+  if place(self, @size, [], fleet, []) is none { :too_large } else { :no_trips_left }
 }
 
 spec fn are_within_trips(trips: [Trip]) -> Bool {
@@ -139,11 +204,14 @@ pub spec fn Plan.accounts_for(self, jobs: [Job]) -> Bool {
   } and every job in @no_room { jobs.has(job) }
 }
 
-pub spec fn are_real(trips: [Trip], jobs: [Job], fleet: [Truck]) -> Bool {
+// A started load keeps its stops even if one's neighborhood is changed.
+pub spec fn are_real(trips: [Trip], jobs: [Job], fleet: [Truck], done: [Int]) -> Bool {
   every trip in trips {
     fleet.has(trip.load.truck) and every stop in trip.load.stops {
       any job in jobs {
-        job.tank == stop.tank and job.hose == stop.hose and job.area == trip.area
+        job.tank == stop.tank
+          and job.hose == stop.hose
+          and (job.area == trip.area or trip.is_started(done))
       }
     }
   }

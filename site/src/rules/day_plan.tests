@@ -6,8 +6,9 @@ fn job(tank: Int, size: Int, area: Str = "yoff", hose: Int = 10) -> Job {
 }
 
 // Writes each load as "Big 1:4000 2:3000", and then each job that has no room.
-fn planned(jobs: [Job], fleet: [Truck]) -> List<Text> {
-  plan = of(jobs, fleet)
+fn planned(jobs: [Job], fleet: [Truck]) -> List<Text> { lines_of(of(jobs, fleet)) }
+
+fn lines_of(plan: Plan) -> List<Text> {
   plan.trips.map(it => written(it.load.truck, it.load.stops))
     + plan.no_room.map(it => "No room {it.tank}")
 }
@@ -48,6 +49,42 @@ test "the reason for having no room says whether another day would help" {
   expect job(1, 100).why_no_room([Truck { ..big, is_working: false }]) == :out_of_reach
   expect job(1, 16_001).why_no_room([big, small]) == :too_large
   expect job(1, 16_000).why_no_room([big, small]) == :no_trips_left
+}
+
+// Each stop is a tank's id with its liters.
+fn trip(truck: Truck, stops: [(Int, Int)]) -> Trip {
+  load = Load.on(truck, stops.map(((tank, liters)) => Stop { tank, hose: 10, liters }))
+  Trip { area: "yoff", load: load else panic("the stops fit the truck") }
+}
+
+// Tank 1's job is the one that's done.
+fn planned_around(kept: [Trip], jobs: [Job], fleet: [Truck], left_out: [Int] = []) -> List<Text>? {
+  lines_of(try around(kept, left_out, jobs, fleet, [1]))
+}
+
+test "a started load uses a trip, and no job joins it" {
+  jobs = [job(1, 1000), job(2, 1000), job(3, 1000), job(4, 1000, area: "ngor")]
+  expect planned_around([trip(small, [(1, 1000)])], jobs, [small])
+    == some(["Small 1:1000", "Small 2:1000 3:1000", "No room 4"])
+  expect planned_around([], jobs[..2], [small], left_out: [1])
+    == some(["Small 2:1000", "No room 1"])
+}
+
+test "the rest of a job that's partly in a started load is planned, or else none of it is" {
+  (kept, jobs) = ([trip(small, [(1, 2000), (2, 2000)])], [job(1, 2000), job(2, 10_000)])
+  expect planned_around(kept, jobs, [big, small]) == some(["Small 1:2000 2:2000", "Big 2:8000"])
+  expect planned_around(kept, jobs, [small]) == some(["Small 1:2000", "No room 2"])
+}
+
+test "trips aren't kept if they break a rule" {
+  jobs = [job(1, 3000), job(2, 3000)]
+  idle = Truck { ..big, is_working: false }
+  expect planned_around([trip(idle, [(1, 3000)])], jobs, [idle])
+    == some(["Big 1:3000", "No room 2"])
+  expect planned_around([trip(idle, [(1, 3000), (2, 3000)])], jobs, [idle]) is none
+  expect planned_around([trip(big, [(1, 3000)]), trip(big, [(2, 3000)])], jobs, [big]) is none
+  expect planned_around([trip(big, [(2, 3001)])], jobs, [big]) is none
+  expect planned_around([trip(big, [(1, 2999)])], jobs, [big]) is none
 }
 
 // A plain model of the rule in README.md. `truck` is a position in the fleet.

@@ -55,7 +55,7 @@ spec fn is_listed(found: Forecast, date: Date, days: [Day]) -> Bool {
 spec fn Day.is_planned(self, fleet: [Truck]) -> Bool {
   opaque
   jobs = @booked.map(job_for)
-  day_plan.are_real(@plan.trips, jobs, fleet) and @plan.accounts_for(jobs)
+  day_plan.are_real(@plan.trips, jobs, fleet, @plan.done) and @plan.accounts_for(jobs)
 }
 
 fn entries_of(all: [Forecast], today: Date) -> List<Entry> {

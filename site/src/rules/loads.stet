@@ -7,11 +7,11 @@ import ./trucks { Capacity, Truck }
 pub data Stop { tank: Int, hose: Meters, liters: Volume }
 
 // One trip of one truck. Other files can't build or change one, so these hold of every load that
-// the page can show.
+// the page can show. Its truck may have stopped working since it made the trip.
 pub type Load { pub readonly truck: Truck, pub readonly stops: List<Stop> }
   claim @stops.sum(stop => Int(stop.liters)) <= @truck.capacity
   claim every stop in @stops { stop.hose <= @truck.hose }
-  claim @truck.is_working and not @stops.is_empty()
+  claim not @stops.is_empty()
 
 pub fn Load.liters(self) -> Int { @stops.sum(stop => Int(stop.liters)) }
 
@@ -19,7 +19,7 @@ pub fn Load.liters(self) -> Int { @stops.sum(stop => Int(stop.liters)) }
 pub fn Load.of(take stops: List<Stop>, fleet: [Truck]) -> Load? {
   require not stops.is_empty()
   claim if result is some(load) { load.stops == stops and fleet.has(load.truck) }
-  claim if result is some(load) { has_smallest_truck(load, fleet) }
+  claim if result is some(load) { load.truck.is_working and has_smallest_truck(load, fleet) }
   claim (result is none) == every truck in fleet { not can_take(truck, stops) }
 
   liters = stops.sum(stop => Int(stop.liters))
@@ -27,11 +27,28 @@ pub fn Load.of(take stops: List<Stop>, fleet: [Truck]) -> Load? {
   Load { truck: try able.min_by(it => it.capacity), stops }
 }
 
+// Puts these stops on this truck, working or not, if they fit it.
+pub fn Load.on(truck: Truck, take stops: List<Stop>) -> Load? {
+  require not stops.is_empty()
+  claim if result is some(load) { load.truck == truck and load.stops == stops }
+
+  if stops.sum(stop => Int(stop.liters)) > truck.capacity { return none }
+  if stops.any(stop => stop.hose > truck.hose) { return none }
+  Load { truck, stops }
+}
+
+pub fn Load.without(self, tank_id: Int) -> Load? {
+  stops = @stops.filter(stop => stop.tank != tank_id)
+  if stops.is_empty() { none } else { Load { truck: @truck, stops } }
+}
+
 // Earlier tanks get the earlier loads, so give the most urgent first.
 pub fn plan(tanks: [Tank], fleet: [Truck]) -> List<Load> {
   // The trucks and the distances are the real ones.
   claim every load in result {
-    fleet.has(load.truck) and every stop in load.stops { is_at_one_of(stop, tanks) }
+    fleet.has(load.truck)
+      and load.truck.is_working
+      and every stop in load.stops { is_at_one_of(stop, tanks) }
   }
 
   // Each tank that a truck can reach is planned for exactly its size, and no other is planned.
@@ -83,7 +100,7 @@ fn trips_to(tank: Tank, capacity: Capacity) -> List<Stop> {
 // Each stop joins the first load that some truck could take with it, or else starts a new one.
 fn pack(stops: [Stop], fleet: [Truck]) -> List<Load> {
   claim every load in result {
-    fleet.has(load.truck) and every stop in load.stops { stops.has(stop) }
+    fleet.has(load.truck) and load.truck.is_working and every stop in load.stops { stops.has(stop) }
   }
 
   claim every id: Int { planned_for(id, result) == taken_from(id, stops) }
