@@ -44,10 +44,19 @@ pub live can_undo = @history.can_undo()
 pub live book = @slot.value
 pub live mistake = @book.first_mistake(@today)
 pub live all_forecasts = forecasts.of(@book, @today)
-pub live diary = diary.of(@all_forecasts, @book.trucks, @today)
+pub live diary = diary.of(@all_forecasts, @book.trucks, @book.plan, @today)
 
-// Every change goes through here, so that it's saved, announced and can be undone.
+// Every change to the book goes through here, so that today's plan follows it.
 pub fn change<R: Owned>(what: Str, make_change: pure fn(edit Book) -> R fails Refusal) -> R {
+  day = @today
+  save(what, it => diary.change(edit it, day, make_change))
+}
+
+// The other book brings its own plan.
+pub fn replace_book(what: Str, other: Book) { save(what, it => it = copy other) }
+
+// Saves a change and announces it, and lets it be undone.
+fn save<R: Owned>(what: Str, make_change: pure fn(edit Book) -> R fails Refusal) -> R {
   (before, answer) = @slot.change(it => (copy it, make_change(edit it)))
   if @last_made != before { @history.clear() }
   @last_made = @book
@@ -58,8 +67,6 @@ pub fn change<R: Owned>(what: Str, make_change: pure fn(edit Book) -> R fails Re
 
   answer
 }
-
-pub fn replace_book(what: Str, other: Book) { change(what, it => it = copy other) }
 
 // The text of the book that couldn't be read.
 pub fn damaged_copy() -> Text {

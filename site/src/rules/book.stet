@@ -4,6 +4,7 @@ import text_search
 import time { Date }
 import unicode
 import ./bookings { Booking }
+import ./saved_plan { SavedPlan }
 import ./tanks { Call, Tank, TankSize, Visit }
 import ./trucks { Truck }
 
@@ -16,6 +17,8 @@ pub data Book {
   // Customers, tanks, visits, bookings and trucks all take their ids from this count.
   last_id: Int = 0,
   is_example: Bool = false,
+  // The plan for the latest day whose own work was changed. `diary.change` keeps it.
+  plan: SavedPlan? = none,
 }
 
 pub Book is Json

@@ -1,9 +1,11 @@
 // The booked days with their plans, and the choice of a day for another booking.
 import time { Date }
-import ./book
+import ./book { Book, Contact, Refusal }
 import ./bookings { Booking }
 import ./day_plan { Fit, Job, Plan }
 import ./forecasts { Forecast }
+import ./saved_plan { SavedPlan, Work }
+import ./tanks { Tank }
 import ./trucks { Truck }
 
 // `booked` is in the order of booking, and includes the jobs that are done.
@@ -15,7 +17,7 @@ pub data Diary { missed: List<Forecast>, days: List<Day> }
 // A booking that has a place in a day's plan.
 data Entry { found: Forecast, booking: Booking }
 
-pub fn of(all: [Forecast], fleet: [Truck], today: Date) -> Diary {
+pub fn of(all: [Forecast], fleet: [Truck], saved: SavedPlan?, today: Date) -> Diary {
   // No open booking is out of sight, and nor is a job that was done today.
   claim every found in all {
     if found.tank.open_booking(today) is some(booking) {
@@ -41,7 +43,7 @@ pub fn of(all: [Forecast], fleet: [Truck], today: Date) -> Diary {
       not dates[..i].has(entry.booking.day) or is_listed(entry.found, entry.booking.day, days)
     }
 
-    days.push(day_of(date, entries, fleet))
+    days.push(day_of(date, entries, fleet, saved, today))
   }
 
   prove every entry in entries { is_listed(entry.found, entry.booking.day, days) }
@@ -91,12 +93,53 @@ fn dates_of(entries: [Entry], today: Date) -> List<Date> {
   dates.sorted()
 }
 
-fn day_of(date: Date, entries: [Entry], fleet: [Truck]) -> Day {
+fn day_of(date: Date, entries: [Entry], fleet: [Truck], saved: SavedPlan?, today: Date) -> Day {
   claim result.date == date and result.is_planned(fleet)
   claim every entry in entries { entry.booking.day != date or result.booked.has(entry.found) }
 
   booked = entries.filter(it => it.booking.day == date).map(it => it.found)
-  Day { date, booked, plan: day_plan.of(booked.map(job_for), fleet) }
+  done = booked.filter(it => date == today and it.tank.done_today(today) is not none)
+  work = Work { day: date, jobs: booked.map(job_for), done: done.map(it => it.tank.id), fleet }
+  Day { date, booked, plan: work.plan(if date == today { saved } else { none }) }
+}
+
+// Makes a change to the book, and has today's plan go on from what it was just before.
+pub fn change<R: Owned>(
+  edit saved: Book,
+  today: Date,
+  make_change: pure fn(edit Book) -> R fails Refusal,
+) -> R {
+  before = todays_work(saved, today)
+  answer = make_change(edit saved)
+  after = todays_work(saved, today)
+  if after != before {
+    earlier = saved_plan.of(before, before.plan(saved.plan))
+    saved.plan = saved_plan.of(after, after.plan(earlier))
+  }
+
+  answer
+}
+
+// What `of` finds for today, without the cost of a forecast for every tank.
+fn todays_work(saved: Book, today: Date) -> Work {
+  var booked = List<(Int, Job, Bool)>()
+  for customer in saved.customers {
+    for tank in customer.tanks {
+      done = tank.done_today(today)
+      booking = done else (tank.open_booking(today) else continue)
+      if booking.day == today {
+        booked.push((booking.id, job_at(tank, customer.contact), done is not none))
+      }
+    }
+  }
+
+  booked.sort_by(it => it.0)
+  Work {
+    day: today,
+    jobs: booked.map(it => it.1),
+    done: booked.filter(it => it.2).map(it => it.1.tank),
+    fleet: saved.trucks,
+  }
 }
 
 pub fn job_for(found: Forecast) -> Job {
@@ -105,12 +148,11 @@ pub fn job_for(found: Forecast) -> Job {
     and result.size == found.tank.size
     and result.hose == found.tank.hose
 
-  Job {
-    tank: found.tank.id,
-    area: book.area_of(found.contact.neighborhood),
-    size: found.tank.size,
-    hose: found.tank.hose,
-  }
+  job_at(found.tank, found.contact)
+}
+
+fn job_at(tank: Tank, contact: Contact) -> Job {
+  Job { tank: tank.id, area: book.area_of(contact.neighborhood), size: tank.size, hose: tank.hose }
 }
 
 pub fn Day.household(self, tank_id: Int) -> read Forecast {
@@ -129,15 +171,15 @@ pub fn Day.stranded(self, today: Date) -> List<Forecast> {
 // Whether the tank would be planned if its booking were saved with this date.
 pub fn Diary.has_room(self, found: Forecast, date: Date, fleet: [Truck]) -> Bool {
   id = found.tank.id
-  if @days.first_where(it => it.date == date) is some(day)
-      and day.booked.any(it => it.tank.id == id) {
+  day = @days.first_where(it => it.date == date) else return @fit(found, date, fleet) != :no_room
+  if day.booked.any(it => it.tank.id == id) {
     return not day.plan.no_room.any(job => job.tank == id)
   }
 
-  @fit(found, date, fleet) != :no_room
+  day.plan.fit(job_for(found), fleet) != :no_room
 }
 
-// How the tank would fit after all the day's others.
+// How the tank would fit after all the others, on a day that has no started loads.
 fn Diary.fit(self, found: Forecast, date: Date, fleet: [Truck]) -> Fit {
   var others = List<Job>()
   if @days.first_where(it => it.date == date) is some(day) {

@@ -7,7 +7,7 @@ import ./tanks { Call, Visit }
 const today = march(1)
 
 fn diary_for(saved: Book, on: Date = today) -> Diary {
-  of(forecasts.of(saved, on), saved.trucks, on)
+  of(forecasts.of(saved, on), saved.trucks, saved.plan, on)
 }
 
 fn planned(saved: Book, date: Int) -> List<Text> {

@@ -45,7 +45,9 @@ type Correction =
 data Run { truck: Int, stops: List<(Int, Int)> }
 data Sheet { jobs: List<Job>, done: List<Int>, runs: List<Run>, no_room: List<Int> }
 
-fn diary_for(saved: Book) -> Diary { diary.of(forecasts.of(saved, today), saved.trucks, today) }
+fn diary_for(saved: Book) -> Diary {
+  diary.of(forecasts.of(saved, today), saved.trucks, saved.plan, today)
+}
 
 fn runs_of(plan: day_plan.Plan) -> List<Run> {
   plan.trips.map(trip => Run {
@@ -183,7 +185,7 @@ fn take_step(step: Step, edit saved: Book) {
     is_promised_room = diary_for(saved).has_room(found, today, saved.trucks)
   }
 
-  make(step, edit saved) catch _ { return }
+  diary.change(edit saved, today, it => make(step, edit it)) catch _ { return }
   after = sheet_of(saved)
   expect_sound(after, saved)
   if step is not :correct(_) { expect_done_work_kept(before, after, saved, step) }

@@ -1,0 +1,85 @@
+// Today's plan as the book keeps it, and how it follows a change. The bookings alone can't say
+// which truck has done a job, since that depends on what else was booked at the time.
+import time { Date }
+import ./day_plan { Job, Plan, Trip }
+import ./loads { Load, Stop }
+import ./tanks { Volume }
+import ./trucks { Truck }
+
+// All that a day's plan is made from. `jobs` is in the order of booking, and `done` has tanks' ids.
+pub data Work { day: Date, jobs: List<Job>, done: List<Int>, fleet: List<Truck> }
+
+// `tank` and `truck` are ids. `part` is none if the stop takes the whole tank, whatever its size.
+pub data SavedStop { tank: Int, part: Volume? }
+pub data SavedLoad { truck: Int, stops: List<SavedStop> }
+
+// A job that's in none of the loads had no room. A file may hold anything, so the loads are checked
+// each time that they're used.
+pub data SavedPlan { work: Work, loads: List<SavedLoad> }
+
+pub fn of(work: Work, plan: Plan) -> SavedPlan {
+  loads = plan.trips.map(trip => SavedLoad {
+    truck: trip.load.truck.id,
+    stops: trip.load.stops.map(stop => {
+      is_whole = work.jobs.any(job => job.tank == stop.tank and job.size == stop.liters)
+      SavedStop { tank: stop.tank, part: if is_whole { none } else { stop.liters } }
+    }),
+  })
+
+  SavedPlan { work, loads }
+}
+
+// The plan for this work, which goes on from the saved one if that's for the same day.
+pub fn Work.plan(self, saved: SavedPlan?) -> Plan {
+  if saved is some(earlier) and earlier.work.day == @day and earlier.follow(self) is some(plan) {
+    return plan
+  }
+
+  day_plan.of(@jobs, @fleet, done: @done)
+}
+
+// Gives none if a started load can't be kept, as when its truck is removed or is made too small.
+fn SavedPlan.follow(self, work: Work) -> Plan? {
+  had_no_room = @work.jobs.map(it => it.tank).filter(id => not @loads.any(it => it.has(id)))
+
+  // Planning the waiting jobs again could move them, or even leave one out, since a started load
+  // would come ahead of them. So a job that's done or newly booked doesn't bring that about.
+  if work.only_adds_to(@work) and work.plan_around(@loads, had_no_room) is some(plan) {
+    return plan
+  }
+
+  started = @loads.filter(load => load.stops.any(stop => work.done.has(stop.tank)))
+  work.plan_around(started, had_no_room.filter(id => work.done.has(id)))
+}
+
+fn SavedLoad.has(self, tank_id: Int) -> Bool { @stops.any(stop => stop.tank == tank_id) }
+
+// Nothing has changed, except that jobs may have been done, or booked after the others.
+fn Work.only_adds_to(self, earlier: Work) -> Bool {
+  // A visit can bring in an older booking, already done, from behind the tank's open one.
+  in_turn = @jobs.filter(job => not @done.has(job.tank) or earlier.jobs.has(job))
+  in_turn.size >= earlier.jobs.size
+    and in_turn[..earlier.jobs.size] == earlier.jobs
+    and earlier.done.all(id => @done.has(id))
+    and @fleet.map(unnamed) == earlier.fleet.map(unnamed)
+}
+
+fn unnamed(truck: Truck) -> Truck { Truck { ..truck, name: "" } }
+
+// A stop is let go if its job has left the day, or is waiting for a truck that isn't working.
+fn Work.plan_around(self, loads: [SavedLoad], left_out: [Int]) -> Plan? {
+  var kept = List<Trip>()
+  for load in loads {
+    truck = try @fleet.first_where(it => it.id == load.truck)
+    jobs = @jobs.filter(job => load.has(job.tank) and (truck.is_working or @done.has(job.tank)))
+    first = jobs.first() else continue
+    kept.push(Trip { area: first.area, load: try Load.on(truck, jobs.map(job => load.stop_at(job))) })
+  }
+
+  day_plan.around(kept, left_out, @jobs, @fleet, @done)
+}
+
+fn SavedLoad.stop_at(self, job: Job) -> Stop {
+  part = @stops.first_where(it => it.tank == job.tank)?.part
+  Stop { tank: job.tank, hose: job.hose, liters: part else job.size }
+}
