@@ -66,7 +66,12 @@ view NoRoom(day: Day) {
           liters={job.size}
           is_done={day.is_done(job.tank, store.today)}
         >
-          <span class="reason danger">{words.no_room(job.why_no_room(store.book.trucks))}</span>
+          // A job that's done stays here even once there's room, so no reason would hold.
+          if day.is_done(job.tank, store.today) {
+            <span class="reason muted">"It takes none of the trucks' trips."</span>
+          } else {
+            <span class="reason danger">{words.no_room(job.why_no_room(store.book.trucks))}</span>
+          }
         </StopRow>
       }
     </ul>

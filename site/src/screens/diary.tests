@@ -130,6 +130,11 @@ test "a visit from a stop has its truck chosen, and marks the job done until it'
 // Records today's visit from the job's last stop, by the truck that the Diary has for it.
 fn do_job(tab: BrowserTab, name: Str) {
   tab.click(css("ul:last-child [aria-label='Record visit to {name}']"))
+  save_visit(tab)
+}
+
+// Fills in the visit form, which has to be open.
+fn save_visit(tab: BrowserTab) {
   tab.type(css("[name=liters]"), "2800")
   tab.click("Yes, it's empty")
   tab.click("Save")
@@ -223,6 +228,83 @@ test "a cancellation doesn't give back the trips that were made" {
   expect book_today(tab, "Cheikh", cheikh)
   expect plan(tab, "Mar 1") == "No room, Cheikh, {after}"
   expect warnings_on_calls(tab) == ["No room on Mon, Mar 1 for Cheikh. See the Diary"]
+}
+
+test "a waiting stop leaves a started load if its truck stops, or if it's moved" {
+  set_time_limit(120s)
+  tab = open_with(diary_book([awa, binta], day: 1), "/diary")
+  do_job(tab, "Awa")
+  together = "Big 1 of 1 trip, Awa Done, Binta, Small 0 of 2 trips"
+  expect plan(tab, "Mar 1") == together
+  switch_truck(tab, "Big")
+  expect plan(tab, "Mar 1") == "Big 1 of 1 trip · Not working, Awa Done, Small 1 of 2 trips, Binta"
+  expect tab.texts(css("h4")) == ["Load 1: 3,000 of 8,000 L", "Load 1: 3,000 of 4,000 L"]
+  tab.click("Undo")
+  expect plan(tab, "Mar 1") == together
+  for day in ["2027-03-02", "2027-03-01"] {
+    tab.reload()
+    tab.click("Move or cancel Binta")
+    save_day(tab, day)
+  }
+
+  expect plan(tab, "Mar 1") == "Big 1 of 1 trip, Awa Done, Small 1 of 2 trips, Binta"
+}
+
+test "a load is no longer started once its visit is removed" {
+  set_time_limit(120s)
+  tab = open_with(diary_book([awa], day: 1), "/diary")
+  do_job(tab, "Awa")
+  _ = book_today(tab, "Binta", binta)
+  tab.click("Awa")
+  tab.click("Change the visit of Mar 1, 2027")
+  tab.click("Remove visit")
+  tab.click("Diary")
+  expect plan(tab, "Mar 1") == "Big 1 of 1 trip, Awa, Binta, Small 0 of 2 trips"
+  expect tab.texts(css("h4")) == ["Load 1: 6,000 of 8,000 L"]
+}
+
+test "recording a visit changes no load, and the form's warning goes by the loads as they are" {
+  set_time_limit(120s)
+  var saved = diary_book([awa, emma, binta], day: 1)
+  saved.trucks[0].trips = 2
+  saved.trucks[1].trips = 1
+  tab = open_with(saved, "/diary")
+  expect plan(tab, "Mar 1") == "Big 2 of 2 trips, Awa, Binta, Emma, Small 0 of 1 trip"
+  tab.click("Record visit to Awa")
+  save_visit(tab)
+  expect plan(tab, "Mar 1") == "Big 2 of 2 trips, Awa Done, Binta, Emma, Small 0 of 1 trip"
+  expect not book_today(tab, "Cheikh", cheikh)
+  expect plan(tab, "Mar 1") == "Big 2 of 2 trips, Awa Done, Binta, Emma, Small 1 of 1 trip, Cheikh"
+}
+
+test "a job that's done under No room stays there, and takes no trip" {
+  set_time_limit(120s)
+  tab = open_with(diary_book([awa, binta, demba, cheikh], day: 1), "/diary")
+  tab.click("Record visit to Cheikh")
+  tab.type("Truck", "Someone else's")
+  save_visit(tab)
+  cancel(tab, "Binta")
+  cancel(tab, "Demba")
+  expect plan(tab, "Mar 1") == "No room, Cheikh Done, Big 0 of 1 trip, Small 1 of 2 trips, Awa"
+  expect tab.texts(css(".reason")) == ["It takes none of the trucks' trips."]
+  expect warnings_on_calls(tab).is_empty()
+}
+
+test "a started load stays put whichever truck the visit names, and later days don't mind it" {
+  set_time_limit(120s)
+  tab = open_with(diary_book([awa], day: 1), "/diary")
+  tab.click("Record visit to Awa")
+  tab.type("Truck", "Big")
+  save_visit(tab)
+  for (name, id) in [("Awa", 10), ("Binta", 20)] {
+    tab.visit("/customers/{id}")
+    tab.click("Book {name}")
+    save_day(tab, "2027-03-04")
+  }
+
+  tab.click("Diary")
+  expect plan(tab, "Mar 1") == "Big 0 of 1 trip, Small 1 of 2 trips, Awa Done"
+  expect plan(tab, "Mar 4") == "Big 1 of 1 trip, Awa, Binta, Small 0 of 2 trips"
 }
 
 test "a job with no room that's done anyway is no longer warned of" {
