@@ -25,7 +25,7 @@ pub type Plan {
 // Plans the day afresh, so a job that's done is placed like any other.
 pub fn of(jobs: [Job], fleet: [Truck], done: [Int] = []) -> Plan {
   // The trucks and the distances are the real ones, and no load leaves its neighborhood.
-  claim are_real(result.trips, jobs, fleet, [])
+  claim are_real(result.trips, jobs, fleet) and keep_to_their_areas(result.trips, jobs)
 
   // A job is planned for exactly its size, or else is listed and takes no room.
   claim result.accounts_for(jobs) and result.done == done
@@ -36,7 +36,7 @@ pub fn of(jobs: [Job], fleet: [Truck], done: [Int] = []) -> Plan {
       planned_for(id, plan.trips) + asked_for(id, plan.no_room) == asked_for(id, jobs[..i])
     }
 
-    invariant are_real(plan.trips, jobs, fleet, [])
+    invariant are_real(plan.trips, jobs, fleet) and keep_to_their_areas(plan.trips, jobs)
 
     plan.add(job, fleet)
   }
@@ -47,7 +47,7 @@ pub fn of(jobs: [Job], fleet: [Truck], done: [Int] = []) -> Plan {
 // Plans what's left of the jobs around the `kept` trips, apart from the tanks that are `left_out`.
 // Gives none if those trips can't be part of a plan for these jobs.
 pub fn around(kept: [Trip], left_out: [Int], jobs: [Job], fleet: [Truck], done: [Int]) -> Plan? {
-  if not can_keep(kept, jobs, done) { return none }
+  if not can_keep(kept, jobs, fleet, done) { return none }
 
   var plan = Plan { trips: kept, no_room: [], done }
   for job in jobs {
@@ -64,9 +64,9 @@ pub fn around(kept: [Trip], left_out: [Int], jobs: [Job], fleet: [Truck], done: 
   plan
 }
 
-fn can_keep(kept: [Trip], jobs: [Job], done: [Int]) -> Bool {
+fn can_keep(kept: [Trip], jobs: [Job], fleet: [Truck], done: [Int]) -> Bool {
   kept.all(trip => trips_by(trip.load.truck, kept) <= trip.load.truck.trips)
-    and kept.all(trip => trip.can_be_made(done))
+    and kept.all(trip => trip.can_be_made(done) and trip.is_real(jobs, fleet))
     and jobs.all(job => {
       held = liters_for(job.tank, kept)
       if done.has(job.tank) { held == 0 or held == job.size } else { held <= job.size }
@@ -75,6 +75,11 @@ fn can_keep(kept: [Trip], jobs: [Job], done: [Int]) -> Bool {
 
 fn Trip.can_be_made(self, done: [Int]) -> Bool {
   @load.truck.is_working or @load.stops.all(stop => done.has(stop.tank))
+}
+
+fn Trip.is_real(self, jobs: [Job], fleet: [Truck]) -> Bool {
+  fleet.has(@load.truck)
+    and @load.stops.all(stop => jobs.any(job => job.tank == stop.tank and job.hose == stop.hose))
 }
 
 fn liters_for(tank_id: Int, trips: [Trip]) -> Int {
@@ -204,15 +209,18 @@ pub spec fn Plan.accounts_for(self, jobs: [Job]) -> Bool {
   } and every job in @no_room { jobs.has(job) }
 }
 
-// A started load keeps its stops even if one's neighborhood is changed.
-pub spec fn are_real(trips: [Trip], jobs: [Job], fleet: [Truck], done: [Int]) -> Bool {
+pub spec fn are_real(trips: [Trip], jobs: [Job], fleet: [Truck]) -> Bool {
   every trip in trips {
     fleet.has(trip.load.truck) and every stop in trip.load.stops {
-      any job in jobs {
-        job.tank == stop.tank
-          and job.hose == stop.hose
-          and (job.area == trip.area or trip.is_started(done))
-      }
+      any job in jobs { job.tank == stop.tank and job.hose == stop.hose }
+    }
+  }
+}
+
+pub spec fn keep_to_their_areas(trips: [Trip], jobs: [Job]) -> Bool {
+  every trip in trips {
+    every stop in trip.load.stops {
+      any job in jobs { job.tank == stop.tank and job.area == trip.area }
     }
   }
 }

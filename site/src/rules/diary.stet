@@ -33,7 +33,7 @@ pub fn of(all: [Forecast], fleet: [Truck], saved: SavedPlan?, today: Date) -> Di
     found.tank.done_today(today) is none or is_listed(found, today, result.days)
   }
 
-  claim every day in result.days { day.is_planned(fleet) }
+  claim every day in result.days { day.is_planned(fleet, today) }
 
   entries = entries_of(all, today).sorted_by(it => it.booking.id)
   dates = dates_of(entries, today)
@@ -54,10 +54,13 @@ spec fn is_listed(found: Forecast, date: Date, days: [Day]) -> Bool {
   any day in days { day.date == date and day.booked.has(found) }
 }
 
-spec fn Day.is_planned(self, fleet: [Truck]) -> Bool {
+// A load of today's that was started keeps its stops, even if one's neighborhood is changed.
+spec fn Day.is_planned(self, fleet: [Truck], today: Date) -> Bool {
   opaque
   jobs = @booked.map(job_for)
-  day_plan.are_real(@plan.trips, jobs, fleet, @plan.done) and @plan.accounts_for(jobs)
+  day_plan.are_real(@plan.trips, jobs, fleet)
+    and @plan.accounts_for(jobs)
+    and (@date == today or day_plan.keep_to_their_areas(@plan.trips, jobs))
 }
 
 fn entries_of(all: [Forecast], today: Date) -> List<Entry> {
@@ -94,7 +97,7 @@ fn dates_of(entries: [Entry], today: Date) -> List<Date> {
 }
 
 fn day_of(date: Date, entries: [Entry], fleet: [Truck], saved: SavedPlan?, today: Date) -> Day {
-  claim result.date == date and result.is_planned(fleet)
+  claim result.date == date and result.is_planned(fleet, today)
   claim every entry in entries { entry.booking.day != date or result.booked.has(entry.found) }
 
   booked = entries.filter(it => it.booking.day == date).map(it => it.found)
@@ -109,15 +112,20 @@ pub fn change<R: Owned>(
   today: Date,
   make_change: pure fn(edit Book) -> R fails Refusal,
 ) -> R {
-  before = todays_work(saved, today)
+  (before, visits_before) = (todays_work(saved, today), visit_count(saved))
   answer = make_change(edit saved)
   after = todays_work(saved, today)
   if after != before {
     earlier = saved_plan.of(before, before.plan(saved.plan))
-    saved.plan = saved_plan.of(after, after.plan(earlier))
+    is_by_visit = visit_count(saved) > visits_before
+    saved.plan = saved_plan.of(after, after.plan(earlier, is_by_visit: is_by_visit))
   }
 
   answer
+}
+
+fn visit_count(saved: Book) -> Int {
+  saved.customers.sum(customer => customer.tanks.sum(tank => Int(tank.visits.size)))
 }
 
 // What `of` finds for today, without the cost of a forecast for every tank.

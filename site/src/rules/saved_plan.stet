@@ -30,8 +30,11 @@ pub fn of(work: Work, plan: Plan) -> SavedPlan {
 }
 
 // The plan for this work, which goes on from the saved one if that's for the same day.
-pub fn Work.plan(self, saved: SavedPlan?) -> Plan {
-  if saved is some(earlier) and earlier.work.day == @day and earlier.follow(self) is some(plan) {
+// `is_by_visit` says that it's a new visit that has changed the work.
+pub fn Work.plan(self, saved: SavedPlan?, is_by_visit: Bool = false) -> Plan {
+  if saved is some(earlier)
+      and earlier.work.day == @day
+      and earlier.follow(self, is_by_visit) is some(plan) {
     return plan
   }
 
@@ -39,7 +42,7 @@ pub fn Work.plan(self, saved: SavedPlan?) -> Plan {
 }
 
 // Gives none if a started load can't be kept, as when its truck is removed or is made too small.
-fn SavedPlan.follow(self, work: Work) -> Plan? {
+fn SavedPlan.follow(self, work: Work, is_by_visit: Bool) -> Plan? {
   had_no_room = @work.jobs.map(it => it.tank).filter(id => not @loads.any(it => it.has(id)))
 
   // Planning the waiting jobs again could move them, or even leave one out, since a started load
@@ -49,7 +52,23 @@ fn SavedPlan.follow(self, work: Work) -> Plan? {
   }
 
   started = @loads.filter(load => load.stops.any(stop => work.done.has(stop.tank)))
-  work.plan_around(started, had_no_room.filter(id => work.done.has(id)))
+  left_out = had_no_room.filter(id => work.done.has(id))
+  replanned = try work.plan_around(started, left_out)
+
+  // Planned again, an earlier job can take a later one's room. That mustn't come of a visit, so
+  // then the loads stay as they were.
+  if is_by_visit and strands(replanned, @loads) { return work.plan_around(@loads, left_out) }
+
+  // Nor should it take a waiting stop out of a started load, so then the rest of that job goes
+  // first.
+  running = started.filter(load => work.fleet.any(it => it.id == load.truck and it.is_working))
+  if not strands(replanned, running) { return replanned }
+  jobs = work.jobs.sorted_by(job => not running.any(load => load.has(job.tank)))
+  Work { ..work, jobs }.plan_around(started, left_out)
+}
+
+fn strands(plan: Plan, loads: [SavedLoad]) -> Bool {
+  plan.no_room.any(job => loads.any(load => load.has(job.tank)))
 }
 
 fn SavedLoad.has(self, tank_id: Int) -> Bool { @stops.any(stop => stop.tank == tank_id) }
@@ -73,7 +92,10 @@ fn Work.plan_around(self, loads: [SavedLoad], left_out: [Int]) -> Plan? {
     truck = try @fleet.first_where(it => it.id == load.truck)
     jobs = @jobs.filter(job => load.has(job.tank) and (truck.is_working or @done.has(job.tank)))
     first = jobs.first() else continue
-    kept.push(Trip { area: first.area, load: try Load.on(truck, jobs.map(job => load.stop_at(job))) })
+    kept.push(Trip {
+      area: first.area,
+      load: try Load.on(truck, jobs.map(job => load.stop_at(job))),
+    })
   }
 
   day_plan.around(kept, left_out, @jobs, @fleet, @done)

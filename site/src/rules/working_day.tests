@@ -9,7 +9,7 @@ import ./diary { Diary }
 import ./forecasts
 import ./samples { days_after, emptied, march }
 import ./tanks { Call, Tank, Visit }
-import ./trucks { Truck }
+import ./trucks { Trips, Truck }
 
 const today = march(1)
 const yesterday = days_after(today, -1)
@@ -155,12 +155,23 @@ fn expect_sound(sheet: Sheet, saved: Book) {
   }
 }
 
-fn expect_done_work_kept(before: Sheet, after: Sheet, saved: Book, step: Step) {
+fn haul_left(job: Job, started: [Run], saved: Book) -> Int {
+  able = saved.trucks.filter(it => it.is_working and job.hose <= it.hose)
+  able.sum(truck => truck.capacity * (truck.trips - started.count(it => it.truck == truck.id)))
+}
+
+fn expect_done_work_kept(before: Sheet, after: Sheet, saved: Book) {
   started = before.runs.filter(it => it.is_started(after.done))
 
-  // A job has to be planned whole, even if a breakdown leaves no room for the rest of it.
-  let_go = before.jobs
-    .filter(it => step is :switch_truck(_) and liters_of(it.tank, started) < it.size)
+  // A job is planned whole, so it's let go if the trips left can't haul the rest of it. Two such
+  // jobs may need the same trip.
+  staying = started.filter(it => truck_of(saved, it.truck).is_working)
+  split = after.jobs.filter(it => 0 < liters_of(it.tank, staying) < it.size)
+  let_go = split
+    .filter(
+      job => split.size > 1
+        or job.size - liters_of(job.tank, staying) > haul_left(job, started, saved)
+    )
     .map(it => it.tank)
     .filter(id => after.no_room.has(id))
 
@@ -177,6 +188,20 @@ fn expect_done_work_kept(before: Sheet, after: Sheet, saved: Book, step: Step) {
   expect before.no_room.all(id => not after.done.has(id) or after.no_room.has(id))
 }
 
+// The waiting jobs are planned as a day of their own would be, for trucks with the trips left.
+fn expect_planned_afresh(sheet: Sheet, saved: Book) {
+  started = sheet.runs.filter(it => it.is_started(sheet.done))
+  if sheet.jobs.any(it => 0 < liters_of(it.tank, started) < it.size) { return }
+  waiting =
+    sheet.jobs.filter(it => not sheet.done.has(it.tank) and liters_of(it.tank, started) == 0)
+  fleet = saved.trucks.filter_map(truck => Truck {
+    ..truck,
+    trips: try Trips.of(truck.trips - started.count(it => it.truck == truck.id)),
+  })
+
+  expect sheet.runs == started + runs_of(day_plan.of(waiting, fleet))
+}
+
 fn take_step(step: Step, edit saved: Book) {
   before = sheet_of(saved)
   var is_promised_room = false
@@ -188,11 +213,21 @@ fn take_step(step: Step, edit saved: Book) {
   diary.change(edit saved, today, it => make(step, edit it)) catch _ { return }
   after = sheet_of(saved)
   expect_sound(after, saved)
-  if step is not :correct(_) { expect_done_work_kept(before, after, saved, step) }
+  if step is not :correct(_) { expect_done_work_kept(before, after, saved) }
   if step is :book_today(pick) { expect after.has_room(tank_id(pick)) == is_promised_room }
-  if step is :book_today(_) | :visit_today(_, _) {
+  if step is :book_today(_) | :visit_today(_, _) | :emptied_yesterday(_) {
     expect after.no_room.all(id => not before.has_room(id))
   }
+
+  needs_a_new_plan = match step {
+    :switch_truck(pick) => pick < saved.trucks.size
+    :add_truck => true
+    :cancel(_) => after.jobs.size < before.jobs.size
+    :remove_visit(_) => after.done.size < before.done.size
+    else => false
+  }
+
+  if needs_a_new_plan { expect_planned_afresh(after, saved) }
 
   if step is :visit_today(_, _) | :rename_truck(_) and after.jobs == before.jobs {
     expect after.runs == before.runs and after.no_room == before.no_room
