@@ -1,10 +1,11 @@
 import json
 import ../books { awa, binta, cheikh, demba, diary_book, emma, fatou }
 import ./backup
-import ./book { Book, Contact }
+import ./book { Book }
 import ./diary
 import ./forecasts
 import ./samples { days_after, emptied, march }
+import ./tanks { Tank }
 import ./trucks { Truck }
 
 const today = march(1)
@@ -91,4 +92,90 @@ test "a visit that brings back an older booking takes no other job's room" {
   for tank in [awa, demba] { book_today(edit saved, tank) }
   do_job(edit saved, fatou)
   expect planned(saved) == ["Big: Awa 3000", "Big: Demba 6000", "No room: Fatou"]
+}
+
+// Small has done Awa, and has Binta next. Planned afresh, they'd share a load on Big.
+fn under_way() -> Book {
+  var saved = diary_book([awa], day: 1)
+  do_job(edit saved, awa)
+  book_today(edit saved, binta)
+  saved
+}
+
+const afresh: List<Text> = ["Big: Awa 3000, Binta 3000"]
+
+test "a correction keeps the started loads if they still fit, and else plans the day afresh" {
+  var saved = under_way()
+  save_truck(edit saved, Truck { ..saved.trucks[1], name: "Little", trips: 1 })
+  expect planned(saved) == ["Little: Awa 3000", "Big: Binta 3000"]
+  save_truck(edit saved, Truck { ..saved.trucks[1], capacity: 2900 })
+  expect planned(saved) == afresh
+
+  for (size, loads) in [
+    (3500, "Small: Awa 3500; Small: Binta 3000"),
+    (4500, "Big: Awa 4500, Binta 3000"),
+  ] {
+    saved = under_way()
+    tank = Tank { ..saved.customers[0].tanks[0], size }
+    _ = diary.change(edit saved, today, it => it.save_tank(10, tank))
+    expect planned(saved).join("; ") == loads
+  }
+
+  saved = under_way()
+  diary.change(edit saved, today, it => it.remove_truck(2))
+  expect planned(saved) == afresh
+}
+
+test "a waiting stop doesn't go back to its started load when the truck is working again" {
+  var saved = diary_book([awa, binta], day: 1)
+  do_job(edit saved, awa)
+  for is_working in [false, true] {
+    save_truck(edit saved, Truck { ..saved.trucks[0], is_working })
+  }
+
+  expect planned(saved) == ["Big: Awa 3000", "Small: Binta 3000"]
+}
+
+test "an older book has the plan that it had, and its done jobs stay put from then on" {
+  text = json.encode(Book { ..under_way(), plan: none }).replace(`,"plan":null`, "")
+  expect not text.contains("plan")
+  var saved = backup.read_book(text) else panic("an older book opens")
+  expect planned(saved) == afresh
+  cancel(edit saved, binta)
+  expect planned(saved) == ["Big: Awa 3000"]
+}
+
+test "today's plan has no part in tomorrow's" {
+  var saved = under_way()
+  for tank in [awa, binta] {
+    diary.change(edit saved, today, it => it.save_booking(tank, march(2), today))
+  }
+
+  expect planned(saved, on: march(2)) == afresh
+}
+
+test "a change that leaves today's work alone doesn't touch the saved plan" {
+  var saved = diary_book([awa], day: 1)
+  book_today(edit saved, awa)
+  expect saved == diary_book([awa], day: 1)
+}
+
+type Pick = Int where 1 <= it <= 3
+
+test "whatever loads a file holds, every job is planned whole or has no room" (
+  drawn: [(Pick, [(Pick, Volume?)])],
+) {
+  var saved = under_way()
+  loads = drawn.map(((truck, stops)) => SavedLoad {
+    truck,
+    stops: stops.map(((pick, part)) => SavedStop { tank: pick * 10 + 1, part }),
+  })
+
+  saved.plan = saved.plan.map(it => SavedPlan { ..it, loads })
+  plan = diary.of(forecasts.of(saved, today), saved.trucks, saved.plan, today).days[0].plan
+  for tank in [awa, binta] {
+    stops = plan.trips.flat_map(it => it.load.stops).filter(it => it.tank == tank)
+    expect stops.sum(it => Int(it.liters)) + plan.no_room.count(it => it.tank == tank) * 3000
+      == 3000
+  }
 }
