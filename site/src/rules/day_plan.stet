@@ -24,11 +24,7 @@ pub type Plan {
 
 // Plans the day afresh, so a job that's done is placed like any other.
 pub fn of(jobs: [Job], fleet: [Truck], done: [Int] = []) -> Plan {
-  // The trucks and the distances are the real ones, and no load leaves its neighborhood.
-  claim are_real(result.trips, jobs, fleet) and keep_to_their_areas(result.trips, jobs)
-
-  // A job is planned for exactly its size, or else is listed and takes no room.
-  claim result.accounts_for(jobs) and result.done == done
+  claim result.is_for(jobs, fleet, done) and keep_to_their_areas(result.trips, jobs)
 
   var plan = Plan { trips: [], no_room: [], done: [] }
   for i, job in jobs {
@@ -47,10 +43,42 @@ pub fn of(jobs: [Job], fleet: [Truck], done: [Int] = []) -> Plan {
 // Plans what's left of the jobs around the `kept` trips, apart from the tanks that are `left_out`.
 // Gives none if those trips can't be part of a plan for these jobs.
 pub fn around(kept: [Trip], left_out: [Int], jobs: [Job], fleet: [Truck], done: [Int]) -> Plan? {
+  claim (result is not none) == can_keep(kept, jobs, fleet, done)
+  claim if result is some(plan) { plan.is_for(jobs, fleet, done) }
+
+  // A started load keeps its truck and its done stops, and no other job joins it.
+  claim if result is some(plan) { keeps_started(kept, plan.trips, done) }
+
+  // A job that's whole in those trips keeps its room, and one that's left out takes none.
+  claim if result is some(plan) {
+    every job in plan.no_room { planned_for(job.tank, kept) < job.size }
+  }
+
+  claim every job in jobs {
+    if result is some(plan) and left_out.has(job.tank) and planned_for(job.tank, kept) == 0 {
+      plan.no_room.has(job)
+    }
+  }
+
   if not can_keep(kept, jobs, fleet, done) { return none }
 
   var plan = Plan { trips: kept, no_room: [], done }
-  for job in jobs {
+  for i, job in jobs {
+    invariant every id: Int {
+      if asked_for(id, jobs[..i]) == 0 {
+        planned_for(id, plan.trips) == planned_for(id, kept) and asked_for(id, plan.no_room) == 0
+      } else {
+        planned_for(id, plan.trips) + asked_for(id, plan.no_room) == asked_for(id, jobs[..i])
+      }
+    }
+
+    invariant are_real(plan.trips, jobs, fleet) and plan.done == done
+    invariant keeps_started(kept, plan.trips, done)
+    invariant every it in plan.no_room { jobs.has(it) and planned_for(it.tank, kept) < it.size }
+    invariant every it in jobs[..i] {
+      if left_out.has(it.tank) and planned_for(it.tank, kept) == 0 { plan.no_room.has(it) }
+    }
+
     held = liters_for(job.tank, kept)
     if held > 0 {
       if held < job.size { plan.add_rest(job, job.size - held, fleet) }
@@ -67,6 +95,7 @@ pub fn around(kept: [Trip], left_out: [Int], jobs: [Job], fleet: [Truck], done: 
 fn can_keep(kept: [Trip], jobs: [Job], fleet: [Truck], done: [Int]) -> Bool {
   kept.all(trip => trips_by(trip.load.truck, kept) <= trip.load.truck.trips)
     and kept.all(trip => trip.can_be_made(done) and trip.is_real(jobs, fleet))
+    and jobs.all(job => jobs.count(it => it.tank == job.tank) == 1)
     and jobs.all(job => {
       held = liters_for(job.tank, kept)
       if done.has(job.tank) { held == 0 or held == job.size } else { held <= job.size }
@@ -83,6 +112,8 @@ fn Trip.is_real(self, jobs: [Job], fleet: [Truck]) -> Bool {
 }
 
 fn liters_for(tank_id: Int, trips: [Trip]) -> Int {
+  claim result == planned_for(tank_id, trips)
+
   trips.sum(trip => trip.load.stops.sum(it => if it.tank == tank_id { Int(it.liters) } else { 0 }))
 }
 
@@ -103,6 +134,16 @@ fn Plan.add(edit self, job: Job, fleet: [Truck]) {
 
 // A job is planned whole or not at all, so if the rest has no room, it gives up the stops it had.
 fn Plan.add_rest(edit self, job: Job, liters: Volume, fleet: [Truck]) {
+  claim every jobs: List<Job> {
+    if are_real(old @trips, jobs, fleet) and jobs.has(job) { are_real(@trips, jobs, fleet) }
+  }
+
+  claim every kept: List<Trip> {
+    if keeps_started(kept, old @trips, @done) and not @done.has(job.tank) {
+      keeps_started(kept, @trips, @done)
+    }
+  }
+
   if place(job, liters, @trips, fleet, @done) is some(trips) {
     @trips = trips
   } else {
@@ -112,7 +153,32 @@ fn Plan.add_rest(edit self, job: Job, liters: Volume, fleet: [Truck]) {
 }
 
 fn without(tank_id: Int, trips: [Trip]) -> List<Trip> {
-  trips.filter_map(trip => Trip { area: trip.area, load: try trip.load.without(tank_id) })
+  claim every id: Int {
+    planned_for(id, result) == (if id == tank_id { 0 } else { planned_for(id, trips) })
+  }
+
+  claim if are_within_trips(trips) { are_within_trips(result) }
+  claim every ours in result {
+    any trip in trips { is_part_of(ours, trip, tank_id) }
+  }
+
+  claim every trip in trips {
+    trip.load.stops.all(it => it.tank == tank_id)
+      or any ours in result { is_part_of(ours, trip, tank_id) }
+  }
+
+  var rest = List<Trip>()
+  for i, trip in trips {
+    invariant every truck: Truck { trips_by(truck, rest) <= trips_by(truck, trips[..i]) }
+    invariant every id: Int {
+      planned_for(id, rest) == (if id == tank_id { 0 } else { planned_for(id, trips[..i]) })
+    }
+
+    load = trip.load.without(tank_id) else continue
+    rest.push(Trip { area: trip.area, load })
+  }
+
+  rest
 }
 
 // The day's trips once these liters of the job are among them, or none if they can't all be placed.
@@ -125,12 +191,17 @@ fn place(job: Job, liters: Volume, earlier: [Trip], fleet: [Truck], done: [Int])
   }
 
   claim if result is some(placed) { only_adds(job, earlier, placed, fleet) }
+  claim if result is some(placed) {
+    every trip in earlier { not trip.is_started(done) or placed.has(trip) }
+  }
+
   claim if are_within_trips(earlier) and result is some(placed) { are_within_trips(placed) }
   claim if liters <= job.size and has_a_truck(job, earlier, fleet) { result is not none }
 
   var trips: List<Trip> = earlier, left = Int(liters)
   loop {
     invariant only_adds(job, earlier, trips, fleet)
+    invariant every trip in earlier { not trip.is_started(done) or trips.has(trip) }
     invariant if liters <= job.size and has_a_truck(job, earlier, fleet) {
       left == liters and trips == earlier
     }
@@ -203,13 +274,19 @@ spec fn are_within_trips(trips: [Trip]) -> Bool {
   every truck: Truck { trips.count(it => it.load.truck == truck) <= truck.trips }
 }
 
-pub spec fn Plan.accounts_for(self, jobs: [Job]) -> Bool {
+// The trucks and the distances are the real ones. Each job is planned for exactly its size, or else
+// is listed and takes no room.
+pub spec fn Plan.is_for(self, jobs: [Job], fleet: [Truck], done: [Int]) -> Bool {
+  are_real(@trips, jobs, fleet) and @accounts_for(jobs) and @done == done
+}
+
+spec fn Plan.accounts_for(self, jobs: [Job]) -> Bool {
   every id: Int {
     planned_for(id, @trips) + asked_for(id, @no_room) == asked_for(id, jobs)
   } and every job in @no_room { jobs.has(job) }
 }
 
-pub spec fn are_real(trips: [Trip], jobs: [Job], fleet: [Truck]) -> Bool {
+spec fn are_real(trips: [Trip], jobs: [Job], fleet: [Truck]) -> Bool {
   every trip in trips {
     fleet.has(trip.load.truck) and every stop in trip.load.stops {
       any job in jobs { job.tank == stop.tank and job.hose == stop.hose }
@@ -225,6 +302,23 @@ pub spec fn keep_to_their_areas(trips: [Trip], jobs: [Job]) -> Bool {
   }
 }
 
+pub spec fn keeps_started(kept: [Trip], trips: [Trip], done: [Int]) -> Bool {
+  every ours in kept {
+    not ours.is_started(done) or any trip in trips {
+      trip.load.truck == ours.load.truck
+        and every stop in trip.load.stops { ours.load.stops.has(stop) }
+        and every stop in ours.load.stops { trip.load.stops.has(stop) or not done.has(stop.tank) }
+    }
+  }
+}
+
+// It's the same trip, but for any stop at that tank.
+spec fn is_part_of(part: Trip, trip: Trip, tank_id: Int) -> Bool {
+  part.load.truck == trip.load.truck
+    and every stop in part.load.stops { trip.load.stops.has(stop) }
+    and every stop in trip.load.stops { part.load.stops.has(stop) or stop.tank == tank_id }
+}
+
 spec fn has_a_truck(job: Job, trips: [Trip], fleet: [Truck]) -> Bool {
   any truck in fleet {
     truck.is_working
@@ -237,10 +331,11 @@ spec fn has_a_truck(job: Job, trips: [Trip], fleet: [Truck]) -> Bool {
 // Each truck and each stop was there before, or else is the fleet's or the job's.
 spec fn only_adds(job: Job, earlier: [Trip], trips: [Trip], fleet: [Truck]) -> Bool {
   every trip in trips {
-    (fleet.has(trip.load.truck) or earlier.has(trip)) and every stop in trip.load.stops {
-      job.tank == stop.tank and job.hose == stop.hose and job.area == trip.area
-        or any other in earlier { other.area == trip.area and other.load.stops.has(stop) }
-    }
+    (fleet.has(trip.load.truck) and trip.load.truck.is_working or earlier.has(trip))
+      and every stop in trip.load.stops {
+        job.tank == stop.tank and job.hose == stop.hose and job.area == trip.area
+          or any other in earlier { other.area == trip.area and other.load.stops.has(stop) }
+      }
   }
 }
 

@@ -58,8 +58,8 @@ spec fn is_listed(found: Forecast, date: Date, days: [Day]) -> Bool {
 spec fn Day.is_planned(self, fleet: [Truck], today: Date) -> Bool {
   opaque
   jobs = @booked.map(job_for)
-  day_plan.are_real(@plan.trips, jobs, fleet)
-    and @plan.accounts_for(jobs)
+  done = @booked.filter(it => @date == today and it.tank.done_today(today) is not none)
+  @plan.is_for(jobs, fleet, done.map(it => it.tank.id))
     and (@date == today or day_plan.keep_to_their_areas(@plan.trips, jobs))
 }
 

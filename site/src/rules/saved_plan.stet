@@ -32,6 +32,9 @@ pub fn of(work: Work, plan: Plan) -> SavedPlan {
 // The plan for this work, which goes on from the saved one if that's for the same day.
 // `is_by_visit` says that it's a new visit that has changed the work.
 pub fn Work.plan(self, saved: SavedPlan?, is_by_visit: Bool = false) -> Plan {
+  claim result.is_for(@jobs, @fleet, @done)
+  claim saved is not none or day_plan.keep_to_their_areas(result.trips, @jobs)
+
   if saved is some(earlier)
       and earlier.work.day == @day
       and earlier.follow(self, is_by_visit) is some(plan) {
@@ -43,6 +46,11 @@ pub fn Work.plan(self, saved: SavedPlan?, is_by_visit: Bool = false) -> Plan {
 
 // Gives none if a started load can't be kept, as when its truck is removed or is made too small.
 fn SavedPlan.follow(self, work: Work, is_by_visit: Bool) -> Plan? {
+  claim if result is some(plan) { plan.is_for(work.jobs, work.fleet, work.done) }
+
+  // Whatever has changed, a job that's done stays on each truck that had it.
+  claim if result is some(plan) { keeps_done_jobs(@loads, plan.trips, work) }
+
   had_no_room = @work.jobs.map(it => it.tank).filter(id => not @loads.any(it => it.has(id)))
 
   // Planning the waiting jobs again could move them, or even leave one out, since a started load
@@ -87,8 +95,13 @@ fn unnamed(truck: Truck) -> Truck { Truck { ..truck, name: "" } }
 
 // A stop is let go if its job has left the day, or is waiting for a truck that isn't working.
 fn Work.plan_around(self, loads: [SavedLoad], left_out: [Int]) -> Plan? {
+  claim if result is some(plan) { plan.is_for(@jobs, @fleet, @done) }
+  claim if result is some(plan) { keeps_done_jobs(loads, plan.trips, self) }
+
   var kept = List<Trip>()
-  for load in loads {
+  for i, load in loads {
+    invariant keeps_done_jobs(loads[..i], kept, self)
+
     truck = try @fleet.first_where(it => it.id == load.truck)
     jobs = @jobs.filter(job => load.has(job.tank) and (truck.is_working or @done.has(job.tank)))
     first = jobs.first() else continue
@@ -99,6 +112,20 @@ fn Work.plan_around(self, loads: [SavedLoad], left_out: [Int]) -> Plan? {
   }
 
   day_plan.around(kept, left_out, @jobs, @fleet, @done)
+}
+
+spec fn keeps_done_jobs(loads: [SavedLoad], trips: [Trip], work: Work) -> Bool {
+  every load in loads {
+    every job in work.jobs {
+      if work.done.has(job.tank) and load.has(job.tank) { is_on(load.truck, job.tank, trips) }
+    }
+  }
+}
+
+spec fn is_on(truck_id: Int, tank_id: Int, trips: [Trip]) -> Bool {
+  any trip in trips {
+    trip.load.truck.id == truck_id and any stop in trip.load.stops { stop.tank == tank_id }
+  }
 }
 
 fn SavedLoad.stop_at(self, job: Job) -> Stop {
