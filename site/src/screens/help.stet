@@ -73,6 +73,12 @@ pub view Help() at "/help" in Layout {
       "full, or else the first with room. A new booking can move a load to another truck, so copy "
       "a driver's sheet again if its day has changed."
     </p>
+    <p>
+      "Once a stop of today's is done, its load is started. It keeps its truck and its trip, even if "
+      "that truck stops working, and no other job joins it. It stays with the truck that the Diary "
+      "had for it, whichever one the visit names. Correcting or removing a truck or a tank may plan "
+      "the day afresh."
+    </p>
   </section>
   <section>
     <h2>"Nobody is forgotten"</h2>
