@@ -22,10 +22,11 @@ back the last 20 changes, until the page is reloaded or another tab changes the 
 
 ## Open questions
 
-- **Should an emptying that's already recorded end a booking made later that day?** By its date it would,
-  and the booking would vanish as it was saved. It doesn't, so that a tank that's done can be booked again.
-- **What if a tank is booked again, and then the visit that did its job is removed?** Only one booking can
-  be open, so the newer one is. The older takes no room, is named beside it, and reopens if that's canceled.
+- **May a visit cost another job its room on a later day?** An early emptying ends that tank's booking, and
+  its day is planned again, as after a cancellation. A job that had no room may then get it, and leave
+  none for one that was booked after it. Today's plan never allows that, but later days' plans still do.
+- **Should a waiting stop go back to its started load when the truck is working again?** It doesn't, since
+  no job joins a started load. Undo does put it back.
 
 ## How it decides
 
@@ -97,7 +98,8 @@ back the last 20 changes, until the page is reloaded or another tab changes the 
     placed likewise. Ties go to the truck that's listed first.
   - A tank that can't be placed whole takes no room. It's listed under "No room" with the reason, and
     Calls warns of it until it's done or missed.
-  - Plans follow every change to trucks, tanks and bookings, so a sheet that was copied can go out of date.
+  - Apart from today's started loads, plans follow every change to trucks, tanks and bookings, so a sheet
+    that was copied can go out of date.
   - **A plan isn't always the best possible.** Another order could take fewer trips, or fit a tank that's
     under "No room". It knows nothing of distances or hours.
 - **The day that's suggested** is the first, from tomorrow through the tank's full date, on which it fits
@@ -108,14 +110,39 @@ back the last 20 changes, until the page is reloaded or another tab changes the 
 - A visit dated later ends the booking. An earlier one ends it only if it left the tank empty, and isn't
   dated before the booking was first made, wherever it has been moved since. A visit on the booked day
   doesn't bring back a booking that has ended. One that's wrongly dated in the future settles nothing yet.
+- An emptying that's already recorded doesn't end a booking that's made later that day.
 - Removing or correcting a visit reopens what it settled. But booking a tank again forgets its settled
   bookings, apart from a job that was done today.
+- If that leaves a tank with two unsettled bookings, the newer is the open one. The older takes no room, is
+  named beside it, and reopens if that's canceled.
 - **Missed.** A booking never lapses. One that's open after its day is marked "Missed", and is in no day's
   plan. "Call next" offers those first, most urgent first, except those with "No answer" today.
 - A tank with an open booking is in its round, due or not. Unless it's missed, it's left out of "Call
   next" and of the round's suggested loads.
 - A "Booked" from before bookings had days shows "Needs a day". It's in its round's suggested loads and in
   no day's plan, and lapses after a week, or when a visit is recorded, unless it's given a day.
+
+### Today's started loads
+
+- A load of today's is **started** once any of its stops is done. It keeps its truck and its done stops, and
+  uses one of that truck's trips, even if the truck stops working. No other job joins it. It's no longer
+  started once none of its stops is done, as when a visit is removed or redated.
+- Its waiting stops stay in it, unless they're moved or canceled, or the truck stops working. Then they're
+  planned with the other waiting jobs.
+- Recording the visit for one of today's jobs changes no load. A job that's done under "No room" stays
+  there, and takes no trip.
+- A new booking is added to the plan as it stands, which is what the form's warning goes by. After any
+  other change to today's jobs or to the trucks, or once a job is no longer done, the waiting jobs are
+  planned again, in the order of booking, on the trips that are left. Started loads then come first on a
+  truck's sheet. There are two exceptions:
+  - If a new visit ends a booking, and planning again would take another job's room, the loads stay.
+  - If a tank is split, and planning again would take its stop out of a started load, the rest of it is
+    planned first. If that still has no room, the whole job goes under "No room".
+- The book saves today's plan, so reloading, Undo and backups keep all of this. An older book has none, and
+  starts from the plan that its bookings give.
+- There are two limits. A started load stays with the truck that the Diary had for it, whichever truck the
+  visit names. And correcting a truck's or a tank's figures, or removing either, may plan the day afresh,
+  done jobs and all. That happens if the started loads no longer fit their trucks or their tanks.
 
 ## The rules, and what's proved
 
@@ -152,17 +179,27 @@ its size, unless it's booked for today or later, and then it's in none. No two l
 been one, and each goes to the smallest truck that can take it. The number of loads isn't always the least
 possible.
 
-**No day's plan exceeds a truck's capacity, hose or trips.**
-Proved: that holds of every plan that can be built, and the Diary's plans use the book's own working
-trucks and its tanks' own distances.
+**No day's plan exceeds a truck's capacity, hose or trips, counting started loads, and no waiting job is on
+a truck that isn't working.**
+Proved: that holds of every plan that can be built, and the Diary's plans use the book's own trucks, its
+tanks' own distances, and the jobs that are really done.
 
-**Every job on a day is planned whole or listed under "No room", and a new booking never takes an earlier
-one's room.**
+**No booking, cancellation or breakdown moves a done job to another truck, or gives back its trip.**
+Proved: whenever today's plan goes on from the saved one, each done job is on every truck that had it. A
+started load that's handed to the planner keeps its truck and its done stops, and no job joins it.
+Only tested, on drawn days and on examples: that each change saves the plan that was shown, that only a
+correction or a removal plans the day afresh, that a split job keeps all its trips, and which waiting
+stops stay.
+
+**Every job on a day is planned whole or listed under "No room". A new booking never takes another job's
+room, and nor does a recorded visit on today's plan.**
 Proved: a tank's liters in a day's loads, plus its size if it's under "No room", are exactly what's booked
 for it that day. Adding a job to a plan changes no other tank's liters, and puts no other under "No room".
 A job isn't turned away while a truck that could take it whole has a trip left.
 Only tested, against plain models: that jobs are added in the order of booking, each once, and which load
-and truck each gets. Only tested, on examples: the reasons, the warnings and which day is suggested.
+and truck each gets. Only tested, on drawn days: that a booking or a visit leaves today's other jobs their
+room, that a visit changes no load, and that the form's warning agrees with today's plan. Only tested, on
+examples: the reasons, the other warnings and which day is suggested.
 
 **A booking that isn't canceled, and that no visit has settled, never drops out of sight.**
 Proved: a booking is done or ended just when the rules above say, and never just because days have passed.
@@ -222,7 +259,7 @@ Everything else on the screens is only tested, as are saving, backup files and t
 signal was tried by hand, as was a book of 1,500 customers, in which a change took about a tenth of a
 second on a desktop machine. That book took 1 MB, and a browser allows about 5. With 200 of its tanks
 booked a change took about 0.15 seconds, and with all of them booked, Calls and the Diary each took about
-a second to open.
+a second to open. Keeping today's plan added about 20 ms to a change when all were booked for today.
 
 ## Working on it
 
