@@ -17,7 +17,7 @@ pub data Book {
   // Customers, tanks, visits, bookings and trucks all take their ids from this count.
   last_id: Int = 0,
   is_example: Bool = false,
-  // The plan for the latest day whose own work was changed. `diary.change` keeps it.
+  // Today's plan, which `diary.change` keeps up. One that's left from another day isn't used.
   plan: SavedPlan? = none,
 }
 

@@ -24,7 +24,10 @@ pub type Plan {
 
 // Plans the day afresh, so a job that's done is placed like any other.
 pub fn of(jobs: [Job], fleet: [Truck], done: [Int] = []) -> Plan {
-  claim result.is_for(jobs, fleet, done) and keep_to_their_areas(result.trips, jobs)
+  claim result.is_for(jobs, fleet, done)
+
+  // No load leaves its neighborhood.
+  claim keep_to_their_areas(result.trips, jobs)
 
   var plan = Plan { trips: [], no_room: [], done: [] }
   for i, job in jobs {
@@ -302,7 +305,7 @@ pub spec fn keep_to_their_areas(trips: [Trip], jobs: [Job]) -> Bool {
   }
 }
 
-pub spec fn keeps_started(kept: [Trip], trips: [Trip], done: [Int]) -> Bool {
+spec fn keeps_started(kept: [Trip], trips: [Trip], done: [Int]) -> Bool {
   every ours in kept {
     not ours.is_started(done) or any trip in trips {
       trip.load.truck == ours.load.truck
