@@ -16,17 +16,18 @@ It opens on a made-up example. Press **Start my own book** when you've seen enou
    tanks would make. Note each answer, and the next household comes up. **Booked** asks for a day.
 4. The **Diary** has each day's loads. Copy a truck's day, and send it to its driver.
 5. After each job, **record the visit**: the liters removed, and whether the tank was left empty.
+6. When a household leaves for good, press **Mark as former** on its page.
 
 The book is kept in this browser and nowhere else, so download a **backup** now and then. Undo takes
 back the last 20 changes, until the page is reloaded or another tab changes the book.
 
 ## Open questions
 
-- **May a visit cost another job its room on a later day?** An early emptying ends that tank's booking, and
-  its day is planned again, as after a cancellation. A job that had no room may then get it, and leave
-  none for one that was booked after it. Today's plan never allows that, but later days' plans still do.
-- **Should a waiting stop go back to its started load when the truck is working again?** It doesn't, since
-  no job joins a started load. Undo does put it back.
+- **Should marking a customer as former cancel their bookings?** It doesn't, since a booking that nobody
+  canceled mustn't drop out of sight. It stays in the Diary and keeps its room until you cancel it.
+- **May a load that's no longer started stay in two neighborhoods, to save a job's room?** Say that you change
+  a neighborhood in a started load, and then record an earlier emptying that ends the booking of its done stop.
+  If splitting the load would leave a job with no room, it stays whole, since a visit mustn't take a job's room.
 
 ## How it decides
 
@@ -84,11 +85,23 @@ back the last 20 changes, until the page is reloaded or another tab changes the 
   downloaded from the warning, and from Backup once another book has been started or restored.
 - The page is in English. Only the text message to a customer is French.
 
+## Former customers
+
+- "Mark as former" covers all of a customer's tanks, including any added later, and only "Bring back" ends it.
+  Their details, tanks and visits can still be changed, and their history still lends to similar households.
+- Calls leaves their tanks out of the rounds, the loads, the totals, "Call next", "Not yet" and "No date yet".
+  It ends with a folded list of them, which has each customer once, alphabetically, even one with no tank.
+- They stay in Customers. There and on their own page they're marked "Former".
+- Their tanks can't be booked. A booking that's already open stays in the Diary and on their page, where it
+  can be moved or canceled. Calls still warns if it has no room, but doesn't offer a call if it's missed.
+- Once brought back, they're on Calls by the usual rules, with any answer that hasn't lapsed.
+- Older books and backups open with nobody former.
+
 ## Bookings and the Diary
 
-- Any tank can be booked, from Calls or from its page, for a day from today to 60 days ahead. It has one
-  open booking at most, which can be moved or canceled. "Not yet" cancels it, as does removing the tank,
-  and "No answer" doesn't. Bookings change no estimate.
+- Any tank but a former customer's can be booked, from Calls or from its page, for a day from today to 60
+  days ahead. It has one open booking at most, which can be moved or canceled. "Not yet" cancels it, as does
+  removing the tank, and "No answer" doesn't. Bookings change no estimate.
 - Each truck makes from 1 to 12 trips a day, and 4 until that's changed. A load is one trip.
 - **A day's plan** takes its bookings in the order that they were made or moved there, each at its tank's
   full size. Saving a booking with the day that it already has keeps its place.
@@ -110,6 +123,8 @@ back the last 20 changes, until the page is reloaded or another tab changes the 
 - A visit dated later ends the booking. An earlier one ends it only if it left the tank empty, and isn't
   dated before the booking was first made, wherever it has been moved since. A visit on the booked day
   doesn't bring back a booking that has ended. One that's wrongly dated in the future settles nothing yet.
+- An early emptying that ends a later day's booking has that day planned again, as a cancellation does. A job
+  that had no room may then get it, and leave none for one that was booked after it.
 - An emptying that's already recorded doesn't end a booking that's made later that day.
 - Removing or correcting a visit reopens what it settled. But booking a tank again forgets its settled
   bookings, apart from a job that was done today.
@@ -128,14 +143,18 @@ back the last 20 changes, until the page is reloaded or another tab changes the 
   uses one of that truck's trips, even if the truck stops working. No other job joins it. It's no longer
   started once none of its stops is done, as when a visit is removed or redated.
 - Its waiting stops stay in it, unless they're moved or canceled, or the truck stops working. Then they're
-  planned with the other waiting jobs.
+  planned with the other waiting jobs, and don't go back when the truck is repaired. Undo does put them back.
+- It keeps its stops even if a customer's neighborhood is changed, which is the only way for a load to get into
+  two neighborhoods. Once it's no longer started it's split, unless a new visit brought that about and a job
+  would lose its room. Then it stays, and no job joins it, until the waiting jobs are next planned again.
 - Recording the visit for one of today's jobs changes no load. A job that's done under "No room" stays
   there, and takes no trip.
 - A new booking is added to the plan as it stands, which is what the form's warning goes by. After any
   other change to today's jobs or to the trucks, or once a job is no longer done, the waiting jobs are
   planned again, in the order of booking, on the trips that are left. Started loads then come first on a
   truck's sheet. There are two exceptions:
-  - If a new visit ends a booking, and planning again would take another job's room, the loads stay.
+  - If a new visit ends a booking, and planning again would take another job's room, the loads stay. One that's
+    left in two neighborhoods is planned again by itself, if every job then keeps its room.
   - If a tank is split, and planning again would take its stop out of a started load, the rest of it is
     planned first. If that still has no room, the whole job goes under "No room".
 - The book saves today's plan, so reloading, Undo and backups keep all of this. An older book has none, and
