@@ -122,3 +122,12 @@ test "a backup is damaged if its trips or its bookings' ids can't be right" {
     expect read_file(text) is none
   }
 }
+
+test "a backup keeps who is former, and an older book or backup has nobody former" {
+  var saved = small_book()
+  saved.set_former(20, true)
+  expect read_file(write(saved, today))?.book == saved
+  older = json.encode(small_book()).replace(`,"is_former":false`, "")
+  expect not older.contains("former") and read_book(older) == small_book()
+  expect read_file(`{"made_on":"2027-02-27","book":` + older + `}`)?.book == small_book()
+}

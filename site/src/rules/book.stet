@@ -9,7 +9,9 @@ import ./tanks { Call, Tank, TankSize, Visit }
 import ./trucks { Truck }
 
 pub data Contact { name: Text, phone: Text, neighborhood: Text, directions: Text = "" }
-pub data Customer { key id: Int, contact: Contact, tanks: List<Tank> = [] }
+
+// A former customer has left. They're kept for their history, which their neighbors borrow from.
+pub data Customer { key id: Int, contact: Contact, tanks: List<Tank> = [], is_former: Bool = false }
 
 pub data Book {
   customers: List<Customer> = [],
@@ -87,6 +89,10 @@ pub fn Book.add_customer(edit self, take contact: Contact) -> Int {
 
 pub fn Book.set_contact(edit self, customer_id: Int, take contact: Contact) {
   @customers[@place_of(customer_id)].contact = contact
+}
+
+pub fn Book.set_former(edit self, customer_id: Int, is_former: Bool) {
+  @customers[@place_of(customer_id)].is_former = is_former
 }
 
 pub fn Book.remove_customer(edit self, id: Int) { @customers.retain(it => it.id != id) }

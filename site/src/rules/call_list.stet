@@ -19,11 +19,22 @@ pub data CallList {
   undated: List<Forecast>,
 }
 
-// Lists the tanks that will be full within `days_ahead`, and any others that are booked.
+// Lists the tanks that will be full within `days_ahead`, and any others that are booked, apart from
+// former customers'.
 pub fn of(all: [Forecast], fleet: [Truck], today: Date, days_ahead: Size) -> CallList {
-  // No tank that's about to overflow is missing, even if no truck can reach it.
+  // No former customer is anywhere on the list.
+  claim every round in result.rounds {
+    every found in round.calls { not found.is_former }
+  }
+
+  claim every found in result.put_off { not found.is_former }
+  claim every found in result.undated { not found.is_former }
+
+  // No other tank that's about to overflow is missing, even if no truck can reach it.
   claim every found in all {
-    if found.outlook is some(outlook) and time.days_between(today, outlook.full_on) <= days_ahead {
+    if not found.is_former
+        and found.outlook is some(outlook)
+        and time.days_between(today, outlook.full_on) <= days_ahead {
       result.put_off.has(found) or any round in result.rounds { round.calls.has(found) }
     }
   }
@@ -34,11 +45,14 @@ pub fn of(all: [Forecast], fleet: [Truck], today: Date, days_ahead: Size) -> Cal
 
   claim every found in all {
     if found.tank.open_booking(today) is not none or found.tank.answer(today) == :booked {
-      any round in result.rounds { round.calls.has(found) }
+      found.is_former or any round in result.rounds { round.calls.has(found) }
     }
   }
 
-  claim every found in all { found.outlook is not none or result.undated.has(found) }
+  claim every found in all {
+    found.is_former or found.outlook is not none or result.undated.has(found)
+  }
+
   claim every round in result.rounds { is_planned(round, fleet, today) }
 
   // A round has its own neighborhood's calls, each once, and no others.
@@ -52,7 +66,8 @@ pub fn of(all: [Forecast], fleet: [Truck], today: Date, days_ahead: Size) -> Cal
   claim have_a_neighborhood_each(result.rounds)
   claim every round in result.rounds { is_most_urgent_first(round.calls) }
 
-  sorted = all.sorted_by(urgency)
+  current = all.filter(it => not it.is_former)
+  sorted = current.sorted_by(urgency)
   due = sorted.filter(it => is_due(it, today, days_ahead) and not is_put_off(it, today))
   prove every j, later in sorted {
     every earlier in sorted[..j] { urgency(earlier) <= urgency(later) }
@@ -71,7 +86,7 @@ pub fn of(all: [Forecast], fleet: [Truck], today: Date, days_ahead: Size) -> Cal
   CallList {
     rounds: rounds_of(due, fleet, today),
     put_off: sorted.filter(it => is_put_off(it, today)),
-    undated: all.filter(it => it.outlook is none),
+    undated: current.filter(it => it.outlook is none),
   }
 }
 
@@ -125,6 +140,7 @@ fn to_suggest(calls: [Forecast], today: Date) -> List<Tank> {
 }
 
 spec fn is_wanted(found: Forecast, today: Date, days_ahead: Size) -> Bool {
+  if found.is_former { return false }
   if found.tank.open_booking(today) is not none { return true }
   match found.tank.answer(today) {
     some(:booked) => true

@@ -1,5 +1,6 @@
 import ../books { awa, binta, cheikh, diary_book, emma, small_book }
 import ./book { Book }
+import ./example
 import ./samples { date, emptied, march }
 import ./tanks { Answer, Call }
 
@@ -112,4 +113,32 @@ test "a booking that's reopened isn't hidden by a not yet" {
   saved.set_call(emma, Call { day: today, answer: :not_yet })
   saved.remove_visit(emma, 102)
   expect next_on(march(2), saved) == "Emma" and list_on(march(2), saved).put_off.is_empty()
+}
+
+test "a former customer is nowhere on the list, whether due, missed, put off or undated" {
+  var saved = diary_book([binta], day: 1)
+  saved.set_call(awa, Call { day: today, answer: :not_yet })
+  before = list_on(march(2), saved)
+  expect rounds(before) == ["Pikine: Cheikh", "Yoff: Binta"] and names(before.put_off) == "Awa"
+  for id in [10, 20, 30, 50] { saved.set_former(id, true) }
+  list = list_on(march(2), saved)
+  expect list.rounds.is_empty() and list.put_off.is_empty() and names(list.undated) == "Demba Fatou"
+  expect list.next(march(2)) is none
+  for id in [10, 20, 30, 50] { saved.set_former(id, false) }
+  expect list_on(march(2), saved) == before
+}
+
+test "whoever is marked, the others are listed as before, and no estimate changes" (
+  marks: [Bool; 19],
+  days_ahead: u8,
+) {
+  var saved = example.book_on(today)
+  before = forecasts.of(saved, today)
+  left = before.map(it => it.customer_id).filter(id => marks[id % marks.size])
+  for id in left { saved.set_former(id, true) }
+  after = forecasts.of(saved, today)
+  expect after == before.map(it => Forecast { ..it, is_former: left.has(it.customer_id) })
+
+  others = before.filter(it => not left.has(it.customer_id))
+  expect of(after, saved.trucks, today, days_ahead) == of(others, saved.trucks, today, days_ahead)
 }

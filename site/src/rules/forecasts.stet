@@ -13,6 +13,7 @@ pub data Outlook { last: Level, liters: Size, full_on: Date }
 pub data Forecast {
   customer_id: Int,
   contact: Contact,
+  is_former: Bool,
   tank: Tank,
   estimate: Estimate,
   outlook: Outlook?,
@@ -24,7 +25,7 @@ pub fn of(saved: Book, today: Date) -> List<Forecast> {
   claim every customer in saved.customers {
     every tank in customer.tanks {
       any it in result {
-        it.tank == tank and it.contact == customer.contact and it.customer_id == customer.id
+        it.tank == tank and it.contact == customer.contact and it.customer_id == customer.id and it.is_former == customer.is_former
       }
     }
   }
@@ -62,7 +63,7 @@ fn study(customer: Customer, tank: Tank) -> Study {
 fn for_tank(customer: Customer, tank: Tank, studies: [Study], today: Date) -> Forecast {
   estimate = study(customer, tank).estimate(studies)
   outlook = outlook_of(tank, estimate, today)
-  Forecast { customer_id: customer.id, contact: customer.contact, tank, estimate, outlook }
+  Forecast { customer_id: customer.id, contact: customer.contact, is_former: customer.is_former, tank, estimate, outlook }
 }
 
 fn outlook_of(tank: Tank, estimate: Estimate, today: Date) -> Outlook? {
