@@ -12,11 +12,14 @@ import ./form_dialog { Buttons, Field, FormDialog, explain }
 
 pub view BookButton(found: Forecast, ...button) {
   var is_open = false
-  live label = if found.tank.open_booking(store.today) is none { "Book" } else { "Move or cancel" }
+  live is_booked = found.tank.open_booking(store.today) is not none
+  live label = if @is_booked { "Move or cancel" } else { "Book" }
 
-  <button aria-label="{@label} {found.title()}" on.click={@is_open = true} ...>
-    <Icon name={icons.calendar_check}/>{@label}
-  </button>
+  if @is_booked or not found.is_former {
+    <button aria-label="{@label} {found.title()}" on.click={@is_open = true} ...>
+      <Icon name={icons.calendar_check}/>{@label}
+    </button>
+  }
   if @is_open {
     <BookingForm opened={found} on.close={@is_open = false}/>
   }

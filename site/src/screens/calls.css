@@ -32,6 +32,9 @@
 .round h2 small { margin-inline-start: 0.4rem; font-size: 0.9rem; font-weight: 400 }
 .calls { margin: 0; padding: 0; list-style: none }
 .loads { display: grid; grid-template-columns: repeat(auto-fit, minmax(min(17rem, 100%), 1fr)); gap: 0.75rem }
+.former summary { font-weight: 600 }
+.former ul { columns: 14rem; padding: 0; list-style: none; overflow-wrap: anywhere }
+.former li { padding-block: 0.3rem; break-inside: avoid }
 
 @media screen and (max-width: 56rem) {
   .overview, .round { grid-template-columns: minmax(0, 1fr) }

@@ -8,6 +8,7 @@ import ../parts/call_row { CallRow }
 import ../parts/forecast { Gauge, ReachWarning, WhenFull }
 import ../parts/load_card { LoadCard }
 import ../parts/phone { CallLink, TextLink }
+import ../rules/book { Customer }
 import ../rules/call_list { CallList, Round }
 import ../rules/diary { Day }
 import ../rules/forecasts { Forecast }
@@ -65,6 +66,7 @@ pub view Calls() at "/" in Layout {
   <SetAside title="No date yet" households={@list.undated}>
     "Ask when the tank was last emptied, and record that as a visit by another truck."
   </SetAside>
+  <FormerCustomers/>
 }
 
 view NoRoomWarning(day: Day) {
@@ -186,4 +188,24 @@ view SetAside(title: Str, households: [Forecast], children: view()) {
       </ul>
     </section>
   }
+}
+
+view FormerCustomers() {
+  live former = by_name(store.book.customers.filter(it => it.is_former))
+
+  if not @former.is_empty() {
+    <details class="former">
+      <summary>"Former customers ({@former.size.with_commas()})"</summary>
+      <ul>
+        for customer in @former {
+          <li><a href="/customers/{customer.id}">{customer.contact.name}</a></li>
+        }
+      </ul>
+    </details>
+  }
+}
+
+fn by_name(take customers: List<Customer>) -> List<Customer> {
+  locale.sort_by(edit customers, it => it.contact.name)
+  customers
 }

@@ -25,11 +25,18 @@ view Details(customer: Customer) {
   var is_adding_tank = false
   live contact = customer.contact
 
+  fn set_former(is_former: Bool) {
+    (id, name) = (customer.id, @contact.name)
+    what = if is_former { "Marked {name} as former" } else { "Brought back {name}" }
+    store.change(what, it => it.set_former(id, is_former))
+  }
+
   <title>"{@contact.name} · Septic Round"</title>
   <header>
     <hgroup>
       <h1>{@contact.name}</h1>
       <p>
+        if customer.is_former { <span class="badge warning">"Former"</span> " " }
         {@contact.neighborhood}
         if not @contact.directions.is_empty() { " · {@contact.directions}" }
       </p>
@@ -42,6 +49,16 @@ view Details(customer: Customer) {
       <button class="ghost" on.click={@is_adding_tank = true}>
         <Icon name={icons.plus}/>"Add tank"
       </button>
+      // These are two buttons, so that a double press on one doesn't land on the other.
+      if customer.is_former {
+        <button class="ghost" on.click={set_former(false)}>
+          <Icon name={icons.user_check}/>"Bring back"
+        </button>
+      } else {
+        <button class="ghost" on.click={set_former(true)}>
+          <Icon name={icons.user_minus}/>"Mark as former"
+        </button>
+      }
     </div>
   </header>
   for found in store.all_forecasts if found.customer_id == customer.id key found.tank.id {

@@ -18,6 +18,7 @@ data Row {
   name: Text,
   phone: Text,
   neighborhood: Text,
+  is_former: Bool,
   size: Int? = none,
   last_visit: Date? = none,
   full_on: Date? = none,
@@ -32,6 +33,7 @@ fn tank_row(found: Forecast) -> Row {
     name: found.title(),
     phone: found.contact.phone,
     neighborhood: found.contact.neighborhood,
+    is_former: found.is_former,
     size: found.tank.size,
     last_visit: found.outlook?.last.day,
     full_on: found.outlook?.full_on,
@@ -40,7 +42,13 @@ fn tank_row(found: Forecast) -> Row {
 
 fn bare_row(customer: Customer) -> Row {
   it = customer.contact
-  Row { customer_id: customer.id, name: it.name, phone: it.phone, neighborhood: it.neighborhood }
+  Row {
+    customer_id: customer.id,
+    name: it.name,
+    phone: it.phone,
+    neighborhood: it.neighborhood,
+    is_former: customer.is_former,
+  }
 }
 
 pub view Customers() at "/customers" in Layout {
@@ -87,6 +95,7 @@ view Cell(row: Row, field: Str) {
     "name" => <span class="who">
       <a class="row-link" href="/customers/{row.customer_id}">{row.name}</a>
       <small class="muted">{row.phone}</small>
+      if row.is_former { <span class="badge warning">"Former"</span> }
     </span>
     "neighborhood" => "{row.neighborhood}"
     "size" => if row.size is some(size) { {words.liters(size)} } else { "No tank" }

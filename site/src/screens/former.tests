@@ -1,0 +1,157 @@
+// Marking a customer as former and bringing them back, as each screen shows it.
+import test_tabs { BrowserTab, css, open_tab, role }
+import ../books { awa, binta, cheikh, customer, diary_book, emma, open_with }
+import ../rules/book { Book, Customer }
+import ../rules/samples { emptied, march }
+
+with test_tabs
+
+// Awa, Binta and Cheikh are due, and Emma has no date.
+fn four_customers() -> Book {
+  var saved = diary_book()
+  for id in [40, 60] { saved.remove_customer(id) }
+  saved
+}
+
+// Presses a button on the page of this tank's customer, and goes back to Calls.
+fn press(tab: BrowserTab, tank: Int, button: Str) {
+  tab.visit("/customers/{tank - 1}")
+  tab.click(button)
+  tab.click("Calls")
+}
+
+fn mark(tab: BrowserTab, tank: Int) { press(tab, tank, "Mark as former") }
+fn bring_back(tab: BrowserTab, tank: Int) { press(tab, tank, "Bring back") }
+
+// Unfolds the list, and gives its heading and its names.
+fn former(tab: BrowserTab) -> List<Text> {
+  if tab.count(css("summary")) > 0 { tab.click(css("summary")) }
+  tab.texts(css("summary, .former a"))
+}
+
+fn totals(tab: BrowserTab) -> List<Text> { tab.texts(css(".totals dd")) }
+fn set_aside(tab: BrowserTab) -> List<Text> { tab.texts(css(".aside h2, .aside .name")) }
+
+test "a former customer leaves the rounds, the totals and Call next, until that's undone" {
+  tab = open_with(four_customers(), "/")
+  expect totals(tab) == ["3", "0", "2", "9,000 L"] and former(tab).is_empty()
+  mark(tab, cheikh)
+  expect tab.texts(css(".round h2")) == ["Yoff 2 tanks, 1 load"]
+  expect tab.texts(css(".next h2")) == ["Awa"] and totals(tab) == ["2", "0", "1", "6,000 L"]
+  expect not tab.is_visible(css(".former a"))
+  expect former(tab) == ["Former customers (1)", "Cheikh"]
+  expect tab.attribute(css("main > :last-child a"), "href") == "/customers/30"
+  tab.click("Undo")
+  expect tab.texts(css(".next h2")) == ["Cheikh"] and former(tab).is_empty()
+}
+
+test "a former customer is still found, and keeps an estimate, but can't be booked" {
+  tab = open_with(four_customers(), "/")
+  mark(tab, awa)
+  expect tab.texts(css("[aria-label=Yoff] .name, [aria-label=Yoff] .load"))
+    == ["Binta", "Load 1 Small Binta 3,000 L 3,000 of 4,000 L · 10 of 40 m of hose"]
+  tab.click("Customers")
+  expect tab.count(css(".badge", text: "Former")) == 1
+  tab.type(css("input[type=search]"), "Awa")
+  expect test_tabs.becomes_true(1s, () => tab.texts(css("tbody a, .badge")) == ["Awa", "Former"])
+  tab.click("Awa")
+  expect tab.texts(css("hgroup .badge, .when-full")) == ["Former", "Full in 5 days Rule of thumb"]
+  expect not tab.is_visible("Book Awa")
+  tab.click("Bring back")
+  expect tab.is_visible("Book Awa") and not tab.is_visible("Former")
+  tab.click("Calls")
+  expect tab.texts(css("[aria-label=Yoff] .load"))
+    == ["Load 1 Big Awa 3,000 L Binta 3,000 L 6,000 of 8,000 L · 10 of 20 m of hose"]
+}
+
+test "a tank that's added later is former too, and its customer is listed once" {
+  tab = open_with(four_customers(), "/")
+  for tank in [emma, awa] { mark(tab, tank) }
+  tab.visit("/customers/10")
+  tab.click("Add tank")
+  tab.type(css("[name=label]"), "Yard")
+  tab.type("Size in liters", "2000")
+  tab.type("People using it", "10")
+  tab.type("Meters of hose", "10")
+  tab.click("Save")
+  expect tab.count(css(".tank")) == 2 and not tab.is_visible("Book Awa (Yard)")
+  tab.click("Calls")
+  expect set_aside(tab).is_empty() and former(tab) == ["Former customers (2)", "Awa", "Emma"]
+  bring_back(tab, awa)
+  expect set_aside(tab) == ["No date yet", "Awa (Yard)"]
+}
+
+test "a not yet is hidden while the customer is former, and stands again once they're back" {
+  tab = open_with(four_customers(), "/")
+  tab.click("Answer from Binta: Not called")
+  tab.click(role(:menuitemradio, "Not yet"))
+  mark(tab, binta)
+  expect tab.texts(css(".name")) == ["Cheikh", "Awa", "Emma"]
+  expect former(tab) == ["Former customers (1)", "Binta"]
+  bring_back(tab, binta)
+  expect set_aside(tab) == ["Not yet", "Binta", "No date yet", "Emma"]
+}
+
+test "a former customer's history still lends" {
+  var saved = four_customers()
+  saved.save_visit(awa, emptied("2027-01-25", 3000), march(1))
+  tab = open_with(saved, "/")
+  if each(false, true) { mark(tab, awa) }
+  tab.visit("/customers/20")
+  expect tab.texts(css(".when-full, .rates b"))
+    == ["Likely full since Jan 30 Similar households", "50 L", "75 L"]
+  expect tab.has_text(css(".reasons"), "similar households: Awa.")
+}
+
+test "changing a former customer's details or visits doesn't bring them back" {
+  tab = open_with(four_customers(), "/customers/30")
+  tab.click("Mark as former")
+  tab.click("Change customer")
+  tab.type("Phone", "77 123 45 67")
+  tab.click("Save")
+  tab.click("Record visit to Cheikh")
+  tab.type("Truck", "Someone else's")
+  tab.type(css("[name=liters]"), "")
+  tab.click("Yes, it's empty")
+  tab.click("Save")
+  expect tab.is_visible("77 123 45 67")
+  expect tab.texts(css("hgroup .badge, .when-full strong")) == ["Former", "Full around Jun 9"]
+}
+
+test "with everyone who's due marked there's nobody to call, after a reload or a restore too" {
+  set_time_limit(120s)
+  tab = open_with(four_customers(), "/")
+  for tank in [awa, binta, cheikh] { mark(tab, tank) }
+  tab.reload()
+  tab.click("Backup")
+  tab.click("Download a backup")
+  phone = open_tab("/backup", browser: "phone")
+  phone.add_file("backup.json", "application/json", tab.downloads()[0].body)
+  phone.type(css("input[type=file]"), "backup.json")
+  phone.click("Replace")
+  for shown in [tab, phone] {
+    shown.click("Calls")
+    expect shown.is_visible(role(:heading, "Nobody to call"))
+    expect set_aside(shown) == ["No date yet", "Emma"]
+    expect former(shown) == ["Former customers (3)", "Awa", "Binta", "Cheikh"]
+  }
+}
+
+test "the list is alphabetical whatever the case or accents, and has namesakes and those with no tank" {
+  var saved = Book { last_id: 100 }
+  for i, name in ["Fatou", "Émile", "awa", "Binta", "Fatou"] {
+    known = customer(i * 10 + 10, name, "Yoff", 3000, 10, [])
+    saved.customers.push(Customer { ..known, tanks: [], is_former: true })
+  }
+
+  tab = open_with(saved, "/")
+  expect former(tab) == ["Former customers (5)", "awa", "Binta", "Émile", "Fatou", "Fatou"]
+  tab.click("Customers")
+  expect tab.count(css(".badge", text: "Former")) == 5
+}
+
+test "a double press marks a customer, and doesn't bring them back" {
+  tab = open_with(four_customers(), "/customers/10")
+  tab.double_click("Mark as former")
+  expect tab.is_visible("Former")
+}
