@@ -68,5 +68,6 @@ pub fn explain(refusal: Refusal) -> CallError {
     )
     :already_done =>
       calls.invalid("Today's job at this tank is done. Choose a later day.", field: "day")
+    :former_customer => calls.invalid("This is a former customer. Bring them back to book a day.")
   }
 }

@@ -38,7 +38,7 @@ const first_year = 2000
 pub const least_liters = 50
 
 // `gone` means that the thing to change was removed meanwhile, as from another tab.
-pub type Refusal = gone | more_than_tank(TankSize) | faulty(Fault) | unbookable_day | already_done
+pub type Refusal = gone | more_than_tank(TankSize) | faulty(Fault) | unbookable_day | already_done | former_customer
 
 // The id to give a tank, a visit or a truck that's to be added. It gets a real one as it's saved.
 pub const new_id = 0
@@ -232,8 +232,10 @@ pub fn Book.set_call(edit self, tank_id: Int, call: Call?) {
   }
 }
 
-// Books the tank for a day, or moves its open booking there.
+// Books the tank for a day, or moves its open booking there. A former customer's can only be moved.
 pub fn Book.save_booking(edit self, tank_id: Int, day: Date, today: Date) {
+  is_former = @customers.any(it => it.is_former and it.tanks.any(tank => tank.id == tank_id))
+  if is_former and @tank(tank_id).open_booking(today) is none { fail Refusal.former_customer }
   check_booking(day, @tank(tank_id), today)
   if @tank(tank_id).open_booking(today)?.day != day {
     id = @take_id()

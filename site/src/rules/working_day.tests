@@ -32,6 +32,7 @@ type Step =
   | add_truck
   | rename_truck(TruckPick)
   | change_area(TankPick)
+  | switch_former(TankPick)
   | correct(Correction)
 
 // These may plan the day afresh.
@@ -118,6 +119,7 @@ fn make(step: Step, edit saved: Book) {
       neighborhood = if contact.neighborhood == "Yoff" { "Ngor" } else { "Yoff" }
       saved.set_contact(tank_id(pick) - 1, Contact { ..contact, neighborhood })
     }
+    :switch_former(pick) => saved.set_former(tank_id(pick) - 1, not saved.customers[pick].is_former)
     :correct(:tank_figures(pick, size, hose)) => {
       tank = Tank { ..tank_of(saved, pick), size: size * 1000, hose: hose * 10 }
       _ = saved.save_tank(tank.id - 1, tank)
@@ -213,6 +215,7 @@ fn take_step(step: Step, edit saved: Book) {
   diary.change(edit saved, today, it => make(step, edit it)) catch _ { return }
   after = sheet_of(saved)
   expect_sound(after, saved)
+  if step is :switch_former(_) { expect after == before }
   if step is not :correct(_) { expect_done_work_kept(before, after, saved) }
   if step is :book_today(pick) { expect after.has_room(tank_id(pick)) == is_promised_room }
   if step is :book_today(_) | :visit_today(_, _) | :emptied_yesterday(_) {

@@ -1,6 +1,6 @@
 // Marking a customer as former and bringing them back, as each screen shows it.
-import test_tabs { BrowserTab, css, open_tab, role }
-import ../books { awa, binta, cheikh, customer, diary_book, emma, open_with }
+import test_tabs { BrowserTab, css, open_tab, role, wait }
+import ../books { awa, binta, cheikh, customer, demba, diary_book, emma, open_with, save_day }
 import ../rules/book { Book, Customer }
 import ../rules/samples { emptied, march }
 
@@ -154,4 +154,42 @@ test "a double press marks a customer, and doesn't bring them back" {
   tab = open_with(four_customers(), "/customers/10")
   tab.double_click("Mark as former")
   expect tab.is_visible("Former")
+}
+
+test "a former customer's booking stays in the Diary, to be moved or canceled" {
+  tab = open_with(diary_book([awa, binta]), "/")
+  mark(tab, awa)
+  expect tab.texts(css(".round .name")) == ["Cheikh", "Binta"]
+  expect totals(tab) == ["1", "1", "1", "3,000 L"]
+  tab.click("Diary")
+  expect tab.texts(css("[aria-label='Mar 4'] .title")) == ["Awa", "Binta"]
+  tab.click("Move or cancel Awa")
+  save_day(tab, "2027-03-05")
+  tab.click("Awa")
+  expect tab.texts(css("hgroup .badge")) == ["Former", "Booked for Fri, Mar 5"]
+  tab.click("Move or cancel Awa")
+  tab.click("Cancel booking")
+  expect tab.texts(css("hgroup .badge")) == ["Former"] and not tab.is_visible("Book Awa")
+}
+
+test "Calls warns if a former customer's booking has no room, but has no call once it's missed" {
+  var tab = open_with(diary_book([awa, binta, demba, cheikh], day: 1), "/")
+  mark(tab, cheikh)
+  expect tab.texts(role(:alert)) == ["No room on Mon, Mar 1 for Cheikh. See the Diary"]
+  tab.close()
+  wait(24h)
+  tab = open_tab("/")
+  expect tab.texts(css(".next h2, .round .name")) == ["Awa", "Awa", "Binta", "Demba"]
+  tab.click("Diary")
+  expect tab.texts(css(".missed .name")) == ["Awa", "Binta", "Cheikh", "Demba"]
+}
+
+test "a form that's open doesn't book a customer whom another tab has marked" {
+  tab = open_with(four_customers(), "/customers/10")
+  tab.click("Book Awa")
+  mark(open_tab("/"), awa)
+  wait(1s)
+  tab.click("Save")
+  expect tab.is_visible("This is a former customer. Bring them back to book a day.")
+  expect tab.count(css(".booking")) == 0
 }
