@@ -6,7 +6,8 @@ import ./trucks { Truck }
 // `tank` is an id, and `area` stands for the tank's neighborhood.
 pub data Job { tank: Int, area: Text, size: TankSize, hose: Meters }
 
-pub data Trip { area: Text, load: Load }
+// `area` is none if the stops are no longer all in one neighborhood, and then no job can join them.
+pub data Trip { area: Text?, load: Load }
 
 // Here and below, `done` has the ids of the tanks whose jobs are done.
 fn Trip.is_started(self, done: [Int]) -> Bool { @load.stops.any(stop => done.has(stop.tank)) }

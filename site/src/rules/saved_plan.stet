@@ -51,21 +51,19 @@ fn SavedPlan.follow(self, work: Work, is_by_visit: Bool) -> Plan? {
   // Whatever has changed, a job that's done stays on each truck that had it.
   claim if result is some(plan) { keeps_done_jobs(@loads, plan.trips, work) }
 
-  had_no_room = @work.jobs.map(it => it.tank).filter(id => not @loads.any(it => it.has(id)))
+  had_no_room = @had_no_room()
 
   // Planning the waiting jobs again could move them, or even leave one out, since a started load
   // would come ahead of them. So a job that's done or newly booked doesn't bring that about.
-  if work.only_adds_to(@work) and work.plan_around(@loads, had_no_room) is some(plan) {
-    return plan
-  }
+  if work.only_adds_to(@work) and @keep_loads(work, had_no_room) is some(plan) { return plan }
 
-  started = @loads.filter(load => load.stops.any(stop => work.done.has(stop.tank)))
+  started = @loads.filter(load => work.has_started(load))
   left_out = had_no_room.filter(id => work.done.has(id))
   replanned = try work.plan_around(started, left_out)
 
   // Planned again, an earlier job can take a later one's room. That mustn't come of a visit, so
   // then the loads stay as they were.
-  if is_by_visit and strands(replanned, @loads) { return work.plan_around(@loads, left_out) }
+  if is_by_visit and strands(replanned, @loads) { return @keep_loads(work, left_out) }
 
   // Nor should it take a waiting stop out of a started load, so then the rest of that job goes
   // first.
@@ -74,6 +72,33 @@ fn SavedPlan.follow(self, work: Work, is_by_visit: Bool) -> Plan? {
   jobs = work.jobs.sorted_by(job => not running.any(load => load.has(job.tank)))
   Work { ..work, jobs }.plan_around(started, left_out)
 }
+
+// Leaves the loads as they are, but for any that's in two neighborhoods and is no longer started.
+// That's split, unless a job would lose its room.
+fn SavedPlan.keep_loads(self, work: Work, left_out: [Int]) -> Plan? {
+  if @loads.any(load => work.should_split(load)) {
+    split = try @split(work)
+    if not strands(split, @loads) { return split }
+  }
+
+  work.plan_around(@loads, left_out)
+}
+
+fn SavedPlan.split(self, work: Work) -> Plan? {
+  work.plan_around(@loads.filter(load => not work.should_split(load)), @had_no_room())
+}
+
+fn SavedPlan.had_no_room(self) -> List<Int> {
+  @work.jobs.map(it => it.tank).filter(id => not @loads.any(it => it.has(id)))
+}
+
+fn Work.has_started(self, load: SavedLoad) -> Bool { load.stops.any(stop => @done.has(stop.tank)) }
+
+fn Work.should_split(self, load: SavedLoad) -> Bool {
+  not @has_started(load) and are_apart(@jobs.filter(job => load.has(job.tank)))
+}
+
+fn are_apart(jobs: [Job]) -> Bool { jobs.any(job => job.area != jobs[0].area) }
 
 fn strands(plan: Plan, loads: [SavedLoad]) -> Bool {
   plan.no_room.any(job => loads.any(load => load.has(job.tank)))
@@ -106,7 +131,7 @@ fn Work.plan_around(self, loads: [SavedLoad], left_out: [Int]) -> Plan? {
     jobs = @jobs.filter(job => load.has(job.tank) and (truck.is_working or @done.has(job.tank)))
     first = jobs.first() else continue
     kept.push(Trip {
-      area: first.area,
+      area: if are_apart(jobs) { none } else { first.area },
       load: try Load.on(truck, jobs.map(job => load.stop_at(job))),
     })
   }

@@ -1,7 +1,7 @@
 import json
 import ../books { awa, binta, cheikh, demba, diary_book, emma, fatou }
 import ./backup
-import ./book { Book }
+import ./book { Book, Contact }
 import ./diary
 import ./forecasts
 import ./samples { days_after, emptied, march }
@@ -92,6 +92,45 @@ test "a visit that brings back an older booking takes no other job's room" {
   for tank in [awa, demba] { book_today(edit saved, tank) }
   do_job(edit saved, fatou)
   expect planned(saved) == ["Big: Awa 3000", "Big: Demba 6000", "No room: Fatou"]
+}
+
+// Big has started a load of Awa, Binta and Emma in Yoff, and Emma is then found to be in Ngor.
+// Fatou was booked second, and would take all of Big's trips.
+fn with_a_stray(trips: Int) -> Book {
+  var saved = with_three_trips([awa, fatou, binta, emma])
+  saved.trucks[0].trips = trips
+  for i in [0, 1, 3, 4] {
+    saved.customers[i].tanks[0].size = 2000
+    saved.customers[i].contact.neighborhood = "Yoff"
+  }
+
+  saved.customers[5].tanks[0].size = 8000 * trips
+  do_job(edit saved, awa)
+  contact = Contact { ..saved.customers[4].contact, neighborhood: "Ngor" }
+  diary.change(edit saved, today, it => it.set_contact(50, contact))
+  saved
+}
+
+test "a load in two neighborhoods stays whole while it's started, and is split once it isn't" {
+  var saved = with_a_stray(3)
+  expect planned(saved) == ["Big: Awa 2000, Binta 2000, Emma 2000", "No room: Fatou"]
+  if each(true, false) {
+    do_job(edit saved, awa, on: days_after(today, -1))
+    expect planned(saved) == ["Big: Binta 2000", "Big: Emma 2000", "No room: Fatou"]
+  } else {
+    visit = saved.last_id
+    diary.change(edit saved, today, it => it.remove_visit(awa, visit))
+    expect planned(saved) == ["Big: Awa 2000, Binta 2000", "Big: Emma 2000", "No room: Fatou"]
+  }
+}
+
+test "a visit doesn't split it if that takes a job's room, and then no other job joins it" {
+  var saved = with_a_stray(1)
+  do_job(edit saved, awa, on: days_after(today, -1))
+  book_today(edit saved, demba)
+  expect planned(saved) == ["Big: Binta 2000, Emma 2000", "No room: Fatou", "No room: Demba"]
+  cancel(edit saved, fatou)
+  expect planned(saved) == ["Big: Binta 2000, Demba 2000", "No room: Emma"]
 }
 
 // Small has done Awa, and has Binta next. Planned afresh, they'd share a load on Big.

@@ -190,6 +190,25 @@ fn expect_done_work_kept(before: Sheet, after: Sheet, saved: Book) {
   expect before.no_room.all(id => not after.done.has(id) or after.no_room.has(id))
 }
 
+fn Sheet.is_spread(self, run: Run) -> Bool {
+  Set.of(@jobs.filter(job => run.stops.any(it => it.0 == job.tank)).map(it => it.area)).size > 1
+}
+
+// A load gets into two neighborhoods only when one is changed after it's started. It then gains no
+// stop, and only a visit can leave it waiting.
+fn expect_loads_stay_local(step: Step, before: Sheet, after: Sheet) {
+  for run in after.runs.filter(it => after.is_spread(it)) {
+    origins =
+      before.runs.filter(ours => run.stops.all(((id, _)) => ours.stops.any(it => it.0 == id)))
+
+    expect origins.any(it => step is :change_area(_) or before.is_spread(it))
+    if not run.is_started(after.done) {
+      was_waiting = origins.any(it => before.is_spread(it) and not it.is_started(before.done))
+      expect step is :emptied_yesterday(_) or was_waiting
+    }
+  }
+}
+
 // The waiting jobs are planned as a day of their own would be, for trucks with the trips left.
 fn expect_planned_afresh(sheet: Sheet, saved: Book) {
   started = sheet.runs.filter(it => it.is_started(sheet.done))
@@ -215,6 +234,7 @@ fn take_step(step: Step, edit saved: Book) {
   diary.change(edit saved, today, it => make(step, edit it)) catch _ { return }
   after = sheet_of(saved)
   expect_sound(after, saved)
+  expect_loads_stay_local(step, before, after)
   if step is :switch_former(_) { expect after == before }
   if step is not :correct(_) { expect_done_work_kept(before, after, saved) }
   if step is :book_today(pick) { expect after.has_room(tank_id(pick)) == is_promised_room }
