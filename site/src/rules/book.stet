@@ -38,7 +38,13 @@ const first_year = 2000
 pub const least_liters = 50
 
 // `gone` means that the thing to change was removed meanwhile, as from another tab.
-pub type Refusal = gone | more_than_tank(TankSize) | faulty(Fault) | unbookable_day | already_done | former_customer
+pub type Refusal =
+  | gone
+  | more_than_tank(TankSize)
+  | faulty(Fault)
+  | unbookable_day
+  | already_done
+  | former_customer
 
 // The id to give a tank, a visit or a truck that's to be added. It gets a real one as it's saved.
 pub const new_id = 0
@@ -92,7 +98,22 @@ pub fn Book.set_contact(edit self, customer_id: Int, take contact: Contact) {
 }
 
 pub fn Book.set_former(edit self, customer_id: Int, is_former: Bool) {
+  claim @differs_only_in_marks(old self)
+  claim every i, customer in @customers {
+    is_chosen = @customers.find_where(it => it.id == customer_id) == i
+    customer.is_former == (if is_chosen { is_former } else { (old @customers)[i].is_former })
+  }
+
   @customers[@place_of(customer_id)].is_former = is_former
+}
+
+// Every tank, visit, booking and plan is the same in both.
+pub spec fn Book.differs_only_in_marks(self, other: Book) -> Bool {
+  self == Book { ..other, customers: @customers }
+    and @customers.size == other.customers.size
+    and every i, it in @customers {
+      it == Customer { ..other.customers[i], is_former: it.is_former }
+    }
 }
 
 pub fn Book.remove_customer(edit self, id: Int) { @customers.retain(it => it.id != id) }

@@ -66,9 +66,10 @@ pub fn of(all: [Forecast], fleet: [Truck], today: Date, days_ahead: Size) -> Cal
   claim have_a_neighborhood_each(result.rounds)
   claim every round in result.rounds { is_most_urgent_first(round.calls) }
 
-  current = all.filter(it => not it.is_former)
-  sorted = current.sorted_by(urgency)
-  due = sorted.filter(it => is_due(it, today, days_ahead) and not is_put_off(it, today))
+  sorted = all.sorted_by(urgency)
+  due = sorted.filter(
+    it => not it.is_former and is_due(it, today, days_ahead) and not is_put_off(it, today)
+  )
   prove every j, later in sorted {
     every earlier in sorted[..j] { urgency(earlier) <= urgency(later) }
   }
@@ -77,16 +78,11 @@ pub fn of(all: [Forecast], fleet: [Truck], today: Date, days_ahead: Size) -> Cal
     every earlier in due[..j] { urgency(earlier) <= urgency(later) }
   }
 
-  prove every round in rounds_of(due, fleet, today) { is_most_urgent_first(round.calls) } by {
-    prove every j, later in round.calls {
-      every earlier in round.calls[..j] { urgency(earlier) <= urgency(later) }
-    }
-  }
-
+  prove is_most_urgent_first(due)
   CallList {
     rounds: rounds_of(due, fleet, today),
-    put_off: sorted.filter(it => is_put_off(it, today)),
-    undated: current.filter(it => it.outlook is none),
+    put_off: sorted.filter(it => not it.is_former and is_put_off(it, today)),
+    undated: all.filter(it => not it.is_former and it.outlook is none),
   }
 }
 
@@ -118,6 +114,9 @@ fn rounds_of(due: [Forecast], fleet: [Truck], today: Date) -> List<Round> {
   claim every round in result { is_planned(round, fleet, today) }
   claim every round in result { round.calls == due.filter(it => is_in(it, round)) }
   claim have_a_neighborhood_each(result)
+  claim if is_most_urgent_first(due) {
+    every round in result { is_most_urgent_first(round.calls) }
+  }
 
   groups = due.group_by(area).values()
   prove every calls in groups {
@@ -177,6 +176,17 @@ spec fn is_as_urgent(found: Forecast, other: Forecast) -> Bool {
 
 spec fn is_planned(round: Round, fleet: [Truck], today: Date) -> Bool {
   round.loads == loads.plan(to_suggest(round.calls, today), fleet)
+}
+
+// A round's loads have only its own tanks, so they have no former customer's, and none from another
+// neighborhood.
+pub proof fn loads_are_for_calls(round: Round, fleet: [Truck], today: Date) {
+  require is_planned(round, fleet, today)
+  claim every load in round.loads {
+    every stop in load.stops {
+      any found in round.calls { found.tank.id == stop.tank }
+    }
+  }
 }
 
 pub fn CallList.calls(self) -> List<Forecast> { @rounds.flat_map(round => round.calls) }

@@ -25,8 +25,19 @@ pub fn of(saved: Book, today: Date) -> List<Forecast> {
   claim every customer in saved.customers {
     every tank in customer.tanks {
       any it in result {
-        it.tank == tank and it.contact == customer.contact and it.customer_id == customer.id and it.is_former == customer.is_former
+        it.tank == tank
+          and it.contact == customer.contact
+          and it.customer_id == customer.id
+          and it.is_former == customer.is_former
       }
+    }
+  }
+
+  claim every it in result {
+    any customer in saved.customers {
+      customer.tanks.has(it.tank)
+        and customer.id == it.customer_id
+        and customer.is_former == it.is_former
     }
   }
 
@@ -34,6 +45,11 @@ pub fn of(saved: Book, today: Date) -> List<Forecast> {
     it.estimate.fills == fills.sift(fills.of(it.tank)).counted
       and it.estimate.left_out == fills.sift(fills.of(it.tank)).left_out
       and it.outlook == outlook_of(it.tank, it.estimate, today)
+  }
+
+  // An estimate rests on the book's tanks and their neighborhoods, and on nothing else.
+  claim every it in result {
+    if estimate_among(homes_in(saved), it) returns some(expected) { it.estimate == expected }
   }
 
   // A fill that's left out isn't one of those that the label and the rates rest on.
@@ -50,10 +66,36 @@ pub fn of(saved: Book, today: Date) -> List<Forecast> {
       }
   }
 
-  studies = saved.customers.flat_map(customer => customer.tanks.map(tank => study(customer, tank)))
+  studies = homes_in(saved).map(it => Study(it.0, it.1))
   saved.customers.flat_map(
     customer => customer.tanks.map(tank => for_tank(customer, tank, studies, today))
   )
+}
+
+// Each tank with its neighborhood, which is all that the estimates are made from.
+fn homes_in(saved: Book) -> List<(Tank, Text)> {
+  saved.customers.flat_map(
+    it => it.tanks.map(tank => (tank, book.area_of(it.contact.neighborhood)))
+  )
+}
+
+// So marking a customer or bringing them back changes no estimate, theirs or anyone else's.
+pub proof fn marks_change_no_estimate(saved: Book, marked: Book) {
+  require marked.differs_only_in_marks(saved)
+  claim homes_in(marked) == homes_in(saved)
+
+  flat_map_same(
+    marked.customers,
+    it => it.tanks.map(tank => (tank, book.area_of(it.contact.neighborhood))),
+    saved.customers,
+    it => it.tanks.map(tank => (tank, book.area_of(it.contact.neighborhood))),
+  )
+}
+
+// This is only for a claim of `of`. Its result is optional, since a proof can't rule out a panic.
+fn estimate_among(homes: [(Tank, Text)], found: Forecast) -> Estimate? {
+  Study(found.tank, book.area_of(found.contact.neighborhood))
+    .estimate(homes.map(it => Study(it.0, it.1)))
 }
 
 fn study(customer: Customer, tank: Tank) -> Study {
@@ -63,7 +105,14 @@ fn study(customer: Customer, tank: Tank) -> Study {
 fn for_tank(customer: Customer, tank: Tank, studies: [Study], today: Date) -> Forecast {
   estimate = study(customer, tank).estimate(studies)
   outlook = outlook_of(tank, estimate, today)
-  Forecast { customer_id: customer.id, contact: customer.contact, is_former: customer.is_former, tank, estimate, outlook }
+  Forecast {
+    customer_id: customer.id,
+    contact: customer.contact,
+    is_former: customer.is_former,
+    tank,
+    estimate,
+    outlook,
+  }
 }
 
 fn outlook_of(tank: Tank, estimate: Estimate, today: Date) -> Outlook? {
