@@ -10,7 +10,7 @@ pub data Job { tank: Int, area: Text, size: TankSize, hose: Meters }
 pub data Trip { area: Text?, load: Load }
 
 // Here and below, `done` has the ids of the tanks whose jobs are done.
-fn Trip.is_started(self, done: [Int]) -> Bool { @load.stops.any(stop => done.has(stop.tank)) }
+pub fn Trip.is_started(self, done: [Int]) -> Bool { @load.stops.any(stop => done.has(stop.tank)) }
 
 // Other files can't build or change one, so this holds of every plan that the page can show. A
 // Load has its own claims on capacity and hose.
@@ -53,6 +53,13 @@ pub fn around(kept: [Trip], left_out: [Int], jobs: [Job], fleet: [Truck], done: 
   // A started load keeps its truck and its done stops, and no other job joins it.
   claim if result is some(plan) { keeps_started(kept, plan.trips, done) }
 
+  // No load leaves its neighborhood, apart from what's left of a kept one that already had.
+  claim if result is some(plan) and have_true_areas(kept, jobs) {
+    have_true_areas(plan.trips, jobs)
+  }
+
+  claim if result is some(plan) { spreads_no_load(kept, plan.trips, done) }
+
   // A job that's whole in those trips keeps its room, and one that's left out takes none.
   claim if result is some(plan) {
     every job in plan.no_room { planned_for(job.tank, kept) < job.size }
@@ -77,7 +84,8 @@ pub fn around(kept: [Trip], left_out: [Int], jobs: [Job], fleet: [Truck], done: 
     }
 
     invariant are_real(plan.trips, jobs, fleet) and plan.done == done
-    invariant keeps_started(kept, plan.trips, done)
+    invariant keeps_started(kept, plan.trips, done) and spreads_no_load(kept, plan.trips, done)
+    invariant if have_true_areas(kept, jobs) { have_true_areas(plan.trips, jobs) }
     invariant every it in plan.no_room { jobs.has(it) and planned_for(it.tank, kept) < it.size }
     invariant every it in jobs[..i] {
       if left_out.has(it.tank) and planned_for(it.tank, kept) == 0 { plan.no_room.has(it) }
@@ -145,6 +153,16 @@ fn Plan.add_rest(edit self, job: Job, liters: Volume, fleet: [Truck]) {
   claim every kept: List<Trip> {
     if keeps_started(kept, old @trips, @done) and not @done.has(job.tank) {
       keeps_started(kept, @trips, @done)
+    }
+  }
+
+  claim every jobs: List<Job> {
+    if have_true_areas(old @trips, jobs) and jobs.has(job) { have_true_areas(@trips, jobs) }
+  }
+
+  claim every kept: List<Trip> {
+    if spreads_no_load(kept, old @trips, @done) and not @done.has(job.tank) {
+      spreads_no_load(kept, @trips, @done)
     }
   }
 
@@ -298,10 +316,27 @@ spec fn are_real(trips: [Trip], jobs: [Job], fleet: [Truck]) -> Bool {
   }
 }
 
+pub spec fn Trip.keeps_to_its_area(self, jobs: [Job]) -> Bool {
+  every stop in @load.stops {
+    any job in jobs { job.tank == stop.tank and job.area == @area }
+  }
+}
+
 pub spec fn keep_to_their_areas(trips: [Trip], jobs: [Job]) -> Bool {
+  every trip in trips { trip.keeps_to_its_area(jobs) }
+}
+
+pub spec fn have_true_areas(trips: [Trip], jobs: [Job]) -> Bool {
+  every trip in trips { trip.area is none or trip.keeps_to_its_area(jobs) }
+}
+
+// A trip with no area was kept that way. It has gained no stop, and is still started if it was.
+spec fn spreads_no_load(kept: [Trip], trips: [Trip], done: [Int]) -> Bool {
   every trip in trips {
-    every stop in trip.load.stops {
-      any job in jobs { job.tank == stop.tank and job.area == trip.area }
+    trip.area is not none or any ours in kept {
+      ours.area is none
+        and every stop in trip.load.stops { ours.load.stops.has(stop) }
+        and (trip.is_started(done) or not ours.is_started(done))
     }
   }
 }
@@ -319,6 +354,7 @@ spec fn keeps_started(kept: [Trip], trips: [Trip], done: [Int]) -> Bool {
 // It's the same trip, but for any stop at that tank.
 spec fn is_part_of(part: Trip, trip: Trip, tank_id: Int) -> Bool {
   part.load.truck == trip.load.truck
+    and part.area == trip.area
     and every stop in part.load.stops { trip.load.stops.has(stop) }
     and every stop in trip.load.stops { part.load.stops.has(stop) or stop.tank == tank_id }
 }
@@ -335,7 +371,8 @@ spec fn has_a_truck(job: Job, trips: [Trip], fleet: [Truck]) -> Bool {
 // Each truck and each stop was there before, or else is the fleet's or the job's.
 spec fn only_adds(job: Job, earlier: [Trip], trips: [Trip], fleet: [Truck]) -> Bool {
   every trip in trips {
-    (fleet.has(trip.load.truck) and trip.load.truck.is_working or earlier.has(trip))
+    (fleet.has(trip.load.truck) and trip.load.truck.is_working and trip.area == job.area
+        or earlier.has(trip))
       and every stop in trip.load.stops {
         job.tank == stop.tank and job.hose == stop.hose and job.area == trip.area
           or any other in earlier { other.area == trip.area and other.load.stops.has(stop) }

@@ -33,7 +33,7 @@ pub fn of(all: [Forecast], fleet: [Truck], saved: SavedPlan?, today: Date) -> Di
     found.tank.done_today(today) is none or is_listed(found, today, result.days)
   }
 
-  claim every day in result.days { day.is_planned(fleet, today) }
+  claim every day in result.days { day.is_planned(fleet, saved, today) }
 
   entries = entries_of(all, today).sorted_by(it => it.booking.id)
   dates = dates_of(entries, today)
@@ -54,12 +54,13 @@ spec fn is_listed(found: Forecast, date: Date, days: [Day]) -> Bool {
   any day in days { day.date == date and day.booked.has(found) }
 }
 
-// A load of today's that was started keeps its stops, even if one's neighborhood is changed.
-spec fn Day.is_planned(self, fleet: [Truck], today: Date) -> Bool {
+spec fn Day.is_planned(self, fleet: [Truck], saved: SavedPlan?, today: Date) -> Bool {
   opaque
   jobs = @booked.map(job_for)
   done = @booked.filter(it => @date == today and it.tank.done_today(today) is not none)
-  @plan.is_for(jobs, fleet, done.map(it => it.tank.id))
+  work = Work { day: @date, jobs, done: done.map(it => it.tank.id), fleet }
+  @plan.is_for(jobs, fleet, work.done)
+    and work.keeps_to_areas(@plan, saved, false)
     and (@date == today or day_plan.keep_to_their_areas(@plan.trips, jobs))
 }
 
@@ -97,7 +98,7 @@ fn dates_of(entries: [Entry], today: Date) -> List<Date> {
 }
 
 fn day_of(date: Date, entries: [Entry], fleet: [Truck], saved: SavedPlan?, today: Date) -> Day {
-  claim result.date == date and result.is_planned(fleet, today)
+  claim result.date == date and result.is_planned(fleet, saved, today)
   claim every entry in entries { entry.booking.day != date or result.booked.has(entry.found) }
 
   booked = entries.filter(it => it.booking.day == date).map(it => it.found)
@@ -155,6 +156,8 @@ pub fn job_for(found: Forecast) -> Job {
   claim result.tank == found.tank.id
     and result.size == found.tank.size
     and result.hose == found.tank.hose
+
+  claim result.area == book.area_of(found.contact.neighborhood)
 
   job_at(found.tank, found.contact)
 }

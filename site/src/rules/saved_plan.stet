@@ -18,6 +18,13 @@ pub data SavedLoad { truck: Int, stops: List<SavedStop> }
 pub data SavedPlan { work: Work, loads: List<SavedLoad> }
 
 pub fn of(work: Work, plan: Plan) -> SavedPlan {
+  claim result.work == work
+  claim every load in result.loads {
+    any trip in plan.trips {
+      load.stops.map(it => it.tank) == trip.load.stops.map(it => it.tank)
+    }
+  }
+
   loads = plan.trips.map(trip => SavedLoad {
     truck: trip.load.truck.id,
     stops: trip.load.stops.map(stop => {
@@ -33,7 +40,7 @@ pub fn of(work: Work, plan: Plan) -> SavedPlan {
 // `is_by_visit` says that it's a new visit that has changed the work.
 pub fn Work.plan(self, saved: SavedPlan?, is_by_visit: Bool = false) -> Plan {
   claim result.is_for(@jobs, @fleet, @done)
-  claim saved is not none or day_plan.keep_to_their_areas(result.trips, @jobs)
+  claim @keeps_to_areas(result, saved, is_by_visit)
 
   if saved is some(earlier)
       and earlier.work.day == @day
@@ -44,9 +51,68 @@ pub fn Work.plan(self, saved: SavedPlan?, is_by_visit: Bool = false) -> Plan {
   day_plan.of(@jobs, @fleet, done: @done)
 }
 
+// No load leaves its neighborhood, apart from what's left of a saved load whose tanks
+// are now in different ones. That has to be started, or else needed to keep a job's room.
+pub spec fn Work.keeps_to_areas(self, plan: Plan, saved: SavedPlan?, is_by_visit: Bool) -> Bool {
+  every trip in plan.trips {
+    trip.keeps_to_its_area(@jobs)
+      or saved is some(earlier)
+        and any load in earlier.loads { @is_left_of_spread(trip, load) }
+        and (trip.is_started(@done) or earlier.cannot_be_split(self, is_by_visit))
+  }
+}
+
+spec fn Work.is_left_of_spread(self, trip: Trip, load: SavedLoad) -> Bool {
+  every stop in trip.load.stops { load.has(stop.tank) } and any job in @jobs {
+    any other in @jobs {
+      load.has(job.tank) and load.has(other.tank) and job.area != other.area
+    }
+  }
+}
+
+// Splitting would take a job's room. That only counts after a new visit, or for as long as none of
+// the saved jobs is changed, taken off the day or reopened.
+spec fn SavedPlan.cannot_be_split(self, work: Work, is_by_visit: Bool) -> Bool {
+  (is_by_visit or work.has_all_of(@work)) and @split(work) is some(plan) and strands(plan, @loads)
+}
+
+spec fn Work.has_all_of(self, earlier: Work) -> Bool {
+  every job in earlier.jobs { @jobs.has(job) } and every id in earlier.done { @done.has(id) }
+}
+
+// From one plan to the next, a load gets into two neighborhoods only if one of its tanks' is
+// changed.
+pub proof fn only_a_move_spreads_a_load(
+  before: Work,
+  plan: Plan,
+  after: Work,
+  next: Plan,
+  is_by_visit: Bool,
+) {
+  require after.keeps_to_areas(next, of(before, plan), is_by_visit)
+  claim every trip in next.trips {
+    trip.keeps_to_its_area(after.jobs) or any ours in plan.trips {
+      every stop in trip.load.stops {
+        any it in ours.load.stops { it.tank == stop.tank }
+      } and (not ours.keeps_to_its_area(before.jobs) or has_moved(ours, before, after))
+    }
+  }
+}
+
+spec fn has_moved(trip: Trip, before: Work, after: Work) -> Bool {
+  any stop in trip.load.stops {
+    any was in before.jobs {
+      any job in after.jobs {
+        was.tank == stop.tank and job.tank == stop.tank and job.area != was.area
+      }
+    }
+  }
+}
+
 // Gives none if a started load can't be kept, as when its truck is removed or is made too small.
 fn SavedPlan.follow(self, work: Work, is_by_visit: Bool) -> Plan? {
   claim if result is some(plan) { plan.is_for(work.jobs, work.fleet, work.done) }
+  claim if result is some(plan) { work.keeps_to_areas(plan, self, is_by_visit) }
 
   // Whatever has changed, a job that's done stays on each truck that had it.
   claim if result is some(plan) { keeps_done_jobs(@loads, plan.trips, work) }
@@ -76,6 +142,10 @@ fn SavedPlan.follow(self, work: Work, is_by_visit: Bool) -> Plan? {
 // Leaves the loads as they are, but for any that's in two neighborhoods and is no longer started.
 // That's split, unless a job would lose its room.
 fn SavedPlan.keep_loads(self, work: Work, left_out: [Int]) -> Plan? {
+  claim if result is some(plan) { plan.is_for(work.jobs, work.fleet, work.done) }
+  claim if result is some(plan) { keeps_done_jobs(@loads, plan.trips, work) }
+  claim if result is some(plan) { work.keeps_to_areas(plan, self, true) }
+
   if @loads.any(load => work.should_split(load)) {
     split = try @split(work)
     if not strands(split, @loads) { return split }
@@ -92,7 +162,9 @@ fn SavedPlan.had_no_room(self) -> List<Int> {
   @work.jobs.map(it => it.tank).filter(id => not @loads.any(it => it.has(id)))
 }
 
-fn Work.has_started(self, load: SavedLoad) -> Bool { load.stops.any(stop => @done.has(stop.tank)) }
+fn Work.has_started(self, load: SavedLoad) -> Bool {
+  @jobs.any(job => load.has(job.tank) and @done.has(job.tank))
+}
 
 fn Work.should_split(self, load: SavedLoad) -> Bool {
   not @has_started(load) and are_apart(@jobs.filter(job => load.has(job.tank)))
@@ -108,6 +180,8 @@ fn SavedLoad.has(self, tank_id: Int) -> Bool { @stops.any(stop => stop.tank == t
 
 // Nothing has changed, except that jobs may have been done, or booked after the others.
 fn Work.only_adds_to(self, earlier: Work) -> Bool {
+  claim if result { @has_all_of(earlier) }
+
   // A visit can bring in an older booking, already done, from behind the tank's open one.
   in_turn = @jobs.filter(job => not @done.has(job.tank) or earlier.jobs.has(job))
   in_turn.size >= earlier.jobs.size
@@ -122,21 +196,37 @@ fn unnamed(truck: Truck) -> Truck { Truck { ..truck, name: "" } }
 fn Work.plan_around(self, loads: [SavedLoad], left_out: [Int]) -> Plan? {
   claim if result is some(plan) { plan.is_for(@jobs, @fleet, @done) }
   claim if result is some(plan) { keeps_done_jobs(loads, plan.trips, self) }
+  claim if result is some(plan) {
+    day_plan.have_true_areas(plan.trips, @jobs) and @accounts_for_spread(plan.trips, loads)
+  }
 
   var kept = List<Trip>()
   for i, load in loads {
     invariant keeps_done_jobs(loads[..i], kept, self)
+    invariant day_plan.have_true_areas(kept, @jobs) and @accounts_for_spread(kept, loads)
 
     truck = try @fleet.first_where(it => it.id == load.truck)
     jobs = @jobs.filter(job => load.has(job.tank) and (truck.is_working or @done.has(job.tank)))
     first = jobs.first() else continue
-    kept.push(Trip {
+    trip = Trip {
       area: if are_apart(jobs) { none } else { first.area },
       load: try Load.on(truck, jobs.map(job => load.stop_at(job))),
-    })
+    }
+
+    prove trip.area is not none or @is_left_of_spread(trip, load)
+    prove trip.is_started(@done) or not @has_started(load)
+    kept.push(trip)
   }
 
   day_plan.around(kept, left_out, @jobs, @fleet, @done)
+}
+
+spec fn Work.accounts_for_spread(self, trips: [Trip], loads: [SavedLoad]) -> Bool {
+  every trip in trips {
+    trip.area is not none or any load in loads {
+      @is_left_of_spread(trip, load) and (trip.is_started(@done) or not @has_started(load))
+    }
+  }
 }
 
 spec fn keeps_done_jobs(loads: [SavedLoad], trips: [Trip], work: Work) -> Bool {
