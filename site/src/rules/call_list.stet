@@ -70,13 +70,6 @@ pub fn of(all: [Forecast], fleet: [Truck], today: Date, days_ahead: Size) -> Cal
   due = sorted.filter(
     it => not it.is_former and is_due(it, today, days_ahead) and not is_put_off(it, today)
   )
-  prove every j, later in sorted {
-    every earlier in sorted[..j] { urgency(earlier) <= urgency(later) }
-  }
-
-  prove every j, later in due {
-    every earlier in due[..j] { urgency(earlier) <= urgency(later) }
-  }
 
   prove is_most_urgent_first(due)
   CallList {
