@@ -63,6 +63,22 @@ test "a late booking has no room until an earlier one is canceled" {
   expect planned(saved, 4) == ["Small: Awa 3000", "Big: Demba 6000", "Small: Cheikh 3000"]
 }
 
+test "an early emptying plans its later day again, as a cancellation does" {
+  var saved = diary_book([emma, awa, fatou, demba])
+  saved.trucks[0].trips = 3
+  saved.trucks[1].is_working = false
+  expect planned(saved, 4)
+    == ["Big: Emma 4000", "Big: Awa 3000", "Big: Demba 6000", "No room: Fatou"]
+  if each(true, false) {
+    change(edit saved, today, it => it.save_visit(emma, emptied("2027-03-01", 4000), today))
+  } else {
+    change(edit saved, today, it => it.cancel_booking(emma, today))
+  }
+
+  expect planned(saved, 4)
+    == ["Big: Awa 3000", "Big: Fatou 8000", "Big: Fatou 6000", "No room: Demba"]
+}
+
 test "a large tank takes several trucks, or none" {
   expect planned(diary_book([fatou], day: 5), 5)
     == ["Big: Fatou 8000", "Small: Fatou 4000", "Small: Fatou 2000"]
