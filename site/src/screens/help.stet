@@ -89,4 +89,12 @@ pub view Help() at "/help" in Layout {
       "left the tank empty since you booked. One that shows “Needs a day” lapses after a week."
     </p>
   </section>
+  <section>
+    <h2>"When a customer leaves"</h2>
+    <p>
+      "Press “Mark as former” on their page. Calls then leaves their tanks out, and they can't be "
+      "booked until you bring them back. Their history stays, and similar households still borrow "
+      "from it. A booking that they already have stays in the Diary, so cancel it if it's off."
+    </p>
+  </section>
 }
