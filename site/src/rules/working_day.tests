@@ -177,12 +177,15 @@ fn expect_done_work_kept(before: Sheet, after: Sheet, saved: Book) {
     .map(it => it.tank)
     .filter(id => after.no_room.has(id))
 
+  // A load's stops are in the order of booking, which changes if an older booking reopens.
   expected = started.map(run => Run {
     ..run,
-    stops: run.stops.filter(
-      ((id, _)) => after.done.has(id)
-        or after.is_booked(id) and truck_of(saved, run.truck).is_working and not let_go.has(id)
-    ),
+    stops: run.stops
+      .filter(
+        ((id, _)) => after.done.has(id)
+          or after.is_booked(id) and truck_of(saved, run.truck).is_working and not let_go.has(id)
+      )
+      .sorted_by(((id, _)) => after.jobs.find_where(it => it.tank == id) else panic("it's booked")),
   })
 
   was_booked_and_done = after.done.filter(id => before.is_booked(id))
@@ -288,4 +291,24 @@ test "whatever happens in a day, work that's done keeps its truck and its trip" 
   var saved = morning(tanks, rigs)
   for step in [Step.visit_today(first_done, true)] + steps { take_step(step, edit saved) }
   expect backup.read_file(backup.write(saved, today))?.book == saved
+}
+
+test "a stop whose older booking reopens for today takes that booking's place in its started load" {
+  var saved = morning(List.filled(6, (1, 1, false)), List.filled(3, (1, 1, 1)))
+  steps: List<Step> = [
+    :visit_today(0, true),
+    :emptied_yesterday(1),
+    :redate_visit(1),
+    :book_tomorrow(1),
+    :remove_visit(1),
+    :book_today(1),
+    :add_truck,
+    :add_truck,
+    :visit_today(4, false),
+  ]
+
+  for step in steps { take_step(step, edit saved) }
+  expect sheet_of(saved).runs.any(it => it.stops == [(51, 1000), (21, 1000)])
+  take_step(:cancel(1), edit saved)
+  expect sheet_of(saved).runs.any(it => it.stops == [(21, 1000), (51, 1000)])
 }
