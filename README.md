@@ -132,8 +132,8 @@ back the last 20 changes, until the page is reloaded or another tab changes the 
   named beside it, and reopens if that's canceled.
 - **Missed.** A booking never lapses. One that's open after its day is marked "Missed", and is in no day's
   plan. "Call next" offers those first, most urgent first, except those with "No answer" today.
-- A tank with an open booking is in its round, due or not. Unless it's missed, it's left out of "Call
-  next" and of the round's suggested loads.
+- A tank with an open booking is in its round, due or not, apart from a former customer's. Unless it's
+  missed, it's left out of "Call next" and of the round's suggested loads.
 - A "Booked" from before bookings had days shows "Needs a day". It's in its round's suggested loads and in
   no day's plan, and lapses after a week, or when a visit is recorded, unless it's given a day.
 
@@ -222,10 +222,10 @@ examples: the reasons, the other warnings and which day is suggested.
 
 **A booking that isn't canceled, and that no visit has settled, never drops out of sight.**
 Proved: a booking is done or ended just when the rules above say, and never just because days have passed.
-A tank with any unsettled booking has an open one, and is in a round, and in the Diary on that day or
-under "Missed". Booking a tank loses none of its unsettled bookings but the one that's moved, and no visit
-that's already recorded ends the new one as it's saved. The check on its day passes just when that's from
-today to 60 days ahead, and the tank has no job done on it.
+A tank with any unsettled booking has an open one, and is in the Diary on that day or under "Missed". It's
+in a round too, unless its customer is former. Booking a tank loses none of its unsettled bookings but the
+one that's moved, and no visit that's already recorded ends the new one as it's saved. The check on its day
+passes just when that's from today to 60 days ahead, and the tank has no job done on it.
 Only tested: that the booking lands on the right tank, that other changes to the book keep it, and that
 an older unsettled booking is named beside the open one.
 
@@ -235,6 +235,31 @@ neighborhood has two rounds. A round's loads have only its own tanks. "Call next
 missed booking without "No answer" today, or else the most urgent household in any round that has no
 booking or standing answer.
 Only tested: which spellings are one neighborhood, and the order of the rounds.
+
+**No load leaves its neighborhood, except a started load in which a customer's neighborhood was changed.**
+Proved:
+- Each load on Calls, on a later day, or in a plan that's made afresh is in one neighborhood.
+- So is each of today's, unless it's what's left of a saved load whose tanks are now in different ones. No
+  job has joined such a load.
+- From one plan to the next, a load gets into two neighborhoods only if one of its tanks' is changed.
+- Such a load is started, except in the case under Open questions. There, splitting it was tried and took a
+  job's room. That can only follow a new visit, and lasts only until a job is changed, leaves the day or is
+  no longer done.
+
+Only tested, on drawn days and on examples: that each change saves the plan that was shown, that it tells
+a new visit from other changes, and that a load is split when there's room. If a backup's plan is edited
+by hand, its loads get the same two exceptions, since the book keeps no record of earlier neighborhoods.
+
+**Calls never suggests a call or a load for a former customer.**
+Proved: each forecast has its own customer's mark, and no former customer's tank is in a round, under "Not
+yet" or under "No date yet". The loads and "Call next" are taken from the rounds' tanks alone.
+Only tested: the totals, the list of former customers, the "Former" labels, that other changes keep the
+mark, and that a former customer's tank can't be booked.
+
+**Marking a customer or bringing them back changes no visit and no estimate.**
+Proved: it sets that customer's mark, and changes nothing else in the book. Each estimate is worked out from
+the book's tanks and their neighborhoods alone, and those are the same whoever is marked.
+Only tested, on drawn days: that it leaves today's plan as it was.
 
 **Every estimate says whether it rests on the tank's own history.**
 Proved: an estimate is marked "Own history" just when the tank has three counted fills with 30 days of
@@ -246,12 +271,12 @@ half to twice as many people.
 Only tested: that a missed emptying is caught, which of the similar tanks are chosen, that the borrowed
 rates are theirs, when the seasons are said to be assumed, and that each screen shows the label.
 
-**No tank that's due is left off the list.**
-Proved: every tank gets one forecast. One that's forecast to be full within the days chosen is in a
-round, or else is listed under "Not yet" because the customer said so in the last week. One that's
-booked or "Needs a day" is in a round, and one with no visits is under "No date yet". Over the days of a
-tank's counted fills, its rates bring in at least the liters that were pumped out, unless a rate is at
-its limit of 100,000 a day.
+**No tank that's due is left off the list, unless its customer is former.**
+Proved: every tank gets one forecast. Apart from former customers', one that's forecast to be full within
+the days chosen is in a round, or else is listed under "Not yet" because the customer said so in the last
+week. One that's booked or "Needs a day" is in a round, and one with no visits is under "No date yet". Over
+the days of a tank's counted fills, its rates bring in at least the liters that were pumped out, unless a
+rate is at its limit of 100,000 a day.
 Only tested: how that's shared between the seasons, and that the rates aren't too fast, against figures
 worked by hand. They've never been compared with real tanks, and a date is only as good as its rates.
 
@@ -296,4 +321,5 @@ layout of the saved book, so that a change can't make it unreadable.
 It uses Stet's look, data table, dialogs, toasts, menus, combobox, file button, icons and undo. It leaves
 out the tabs widget, since each screen has an address and the row of 7, 14 and 30 days is a filter with
 no panel. The chart and the trucks are drawn by hand, since there's no part for charts. The Diary's stops
-are lists and not data tables, since each load has only a few, in a fixed order.
+are lists and not data tables, since each load has only a few, in a fixed order. "Former
+customers" is a plain list too, since it has only names.
