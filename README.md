@@ -165,8 +165,13 @@ back the last 20 changes, until the page is reloaded or another tab changes the 
 
 ## The rules, and what's proved
 
-The proofs are about the code in `site/src/rules/`, for every input on which it returns. They don't
-rule out a panic, and they stop at the values that the screens are given.
+The proofs cover the rules in `site/src/rules/`, for every input, but don't rule out a panic. Levels and dates
+are proved to follow from the estimated rates, and not to match the real tank.
+
+Many of these rules also rely on three things that are only tested:
+- showing the answers, which includes adding up totals and picking out each truck's loads for its sheet
+- saving today's plan, as it was shown, with each change
+- telling which spellings are one neighborhood. The filter in Customers gets that wrong (REVIEWS.md, bug 2).
 
 **A partial emptying is never treated as a fresh start.**
 Proved:
@@ -182,94 +187,99 @@ Proved:
 - The gauge is within one percent of the level, and is 0% only for a level of zero. The chart's points
   are at zero only on a day when the tank was left empty.
 - A fill runs from one day when the tank was left empty to the next, and includes the liters of the
-  partial emptyings in between. Every such stretch whose volumes are known is found, once. It's dropped
-  just when it ended 730 days or more before the latest, and three came after it.
+  partial emptyings in between. Every fill whose liters are known is found, once. It's forgotten just
+  when it ended 730 days or more before the latest, and three came after it.
 
-Each of those is about one estimate, and recording a visit makes a new one. Only tested, on drawn visits:
-that recording today's partial emptying never lowers the level shown by more than it removed, that the
-number of trips makes no difference to what a job leaves, how far the rates are raised (it's proved that
-raising doesn't lower them), and that they stay raised until a fill counts. The rest of the chart is only
-tested too.
+Recording a visit can change the rates, and the proofs don't compare the estimates before and after. So it's
+only tested that recording today's partial emptying never lowers the level shown by more than it removed. Also
+only tested: that the number of trips makes no difference to what a job leaves, how far the rates are raised,
+that they stay raised until a fill counts, and the rest of the chart.
 
 **No suggested load exceeds the truck's capacity, or includes a tank beyond its hose's reach.**
-Proved: that holds of every load that can be built, and the call list's loads use the book's own working
-trucks and its tanks' own distances. Each tank in a round that a truck can reach is planned for exactly
-its size, unless it's booked for today or later, and then it's in none. No two loads in a round could have
-been one, and each goes to the smallest truck that can take it. The number of loads isn't always the least
-possible.
+Proved:
+- That holds of every load on Calls, for the book's own working trucks and its tanks' own distances.
+- Each tank in a round is planned for exactly its size, unless no truck reaches it, or it's booked for today
+  or later. Then it's in no load.
+- No two loads in a round could have been one, and each goes to the smallest truck that can take it. That
+  isn't always the fewest loads possible.
 
 **No day's plan exceeds a truck's capacity, hose or trips, counting started loads, and no waiting job is on
 a truck that isn't working.**
-Proved: that holds of every plan that can be built, and the Diary's plans use the book's own trucks, its
-tanks' own distances, and the jobs that are really done.
+Proved: that holds of every plan in the Diary, for the book's own trucks, its tanks' own distances, and the
+jobs that are really done.
 
 **No booking, cancellation or breakdown moves a done job to another truck, or gives back its trip.**
-Proved: whenever today's plan goes on from the saved one, each done job is on every truck that had it. A
-started load that's handed to the planner keeps its truck and its done stops, and no job joins it.
-Only tested, on drawn days and on examples: that each change saves the plan that was shown, that only a
-correction or a removal plans the day afresh, that a split job keeps all its trips, and which waiting
-stops stay.
+Proved: unless the day is planned afresh, each done job stays on every truck that had it. A started load
+that's kept has the same truck and done stops, and no job joins it.
+Only tested: that the day is planned afresh only after a correction or a removal, that every started load is
+otherwise kept, even for a job of several trips, and which waiting stops stay in it.
 
 **Every job on a day is planned whole or listed under "No room". A new booking never takes another job's
 room, and nor does a recorded visit on today's plan.**
-Proved: a tank's liters in a day's loads, plus its size if it's under "No room", are exactly what's booked
-for it that day. Adding a job to a plan changes no other tank's liters, and puts no other under "No room".
-A job isn't turned away while a truck that could take it whole has a trip left.
-Only tested, against plain models: that jobs are added in the order of booking, each once, and which load
-and truck each gets. Only tested, on drawn days: that a booking or a visit leaves today's other jobs their
-room, that a visit changes no load, and that the form's warning agrees with today's plan. Only tested, on
-examples: the reasons, the other warnings and which day is suggested.
+Proved: each of a day's jobs is in its loads for exactly the tank's size, or else is under "No room" and in
+no load. Adding one job to a plan takes no other job's room, and it gets room if a truck that could take it
+whole has a trip left at that moment. A trip that's freed later isn't offered to it, so a job can be under "No
+room" while a truck stands idle (REVIEWS.md, bug 1).
+Only tested:
+- that a day has only its own bookings, and that each is added in that way, once, in the order of booking
+- which load and truck each job gets
+- that a booking or a visit leaves today's other jobs their room, and that a visit changes no load
+- the reasons for "No room", the warnings, and which day is suggested
 
 **A booking that isn't canceled, and that no visit has settled, never drops out of sight.**
-Proved: a booking is done or ended just when the rules above say, and never just because days have passed.
-A tank with any unsettled booking has an open one, and is in the Diary on that day or under "Missed". It's
-in a round too, unless its customer is former. Booking a tank loses none of its unsettled bookings but the
-one that's moved, and no visit that's already recorded ends the new one as it's saved. The check on its day
-passes just when that's from today to 60 days ahead, and the tank has no job done on it.
-Only tested: that the booking lands on the right tank, that other changes to the book keep it, and that
-an older unsettled booking is named beside the open one.
+Proved:
+- A booking is done or ended just when the rules above say, and never just because days have passed.
+- A tank with any unsettled booking has an open one, and is in the Diary on that day or under "Missed". It's
+  in a round too, unless its customer is former.
+- Booking a tank loses none of its unsettled bookings but the one that's moved, and no visit that's already
+  recorded ends the new one as it's saved.
+- The check on a booking's day passes just when that's from today to 60 days ahead, and the tank has no job
+  done on it.
+
+Only tested: that a booking gets that check and lands on the right tank, that moving it keeps the date when it
+was first made, that other changes to the book keep it, and that an older unsettled one is named beside it.
 
 **The list is by neighborhood.**
 Proved: a round has just its own neighborhood's calls, each once and most urgent first, and no
 neighborhood has two rounds. A round's loads have only its own tanks. "Call next" is the most urgent
 missed booking without "No answer" today, or else the most urgent household in any round that has no
 booking or standing answer.
-Only tested: which spellings are one neighborhood, and the order of the rounds.
+Only tested: the order of the rounds.
 
 **No load leaves its neighborhood, except a started load in which a customer's neighborhood was changed.**
+There's a second exception, under Open questions: such a load can stay whole once it's no longer started.
 Proved:
 - Each load on Calls, on a later day, or in a plan that's made afresh is in one neighborhood.
-- So is each of today's, unless it's what's left of a saved load whose tanks are now in different ones. No
-  job has joined such a load.
-- From one plan to the next, a load gets into two neighborhoods only if one of its tanks' is changed.
-- Such a load is started, except in the case under Open questions. There, splitting it was tried and took a
-  job's room. That can only follow a new visit, and lasts only until a job is changed, leaves the day or is
-  no longer done.
+- A load of today's gets into two only when the neighborhood of one of its stops is changed. No job joins it then.
+- Such a load is a started one, with one exception: a new visit has left it no longer started, and splitting it
+  was tried and took a job's room.
 
-Only tested, on drawn days and on examples: that each change saves the plan that was shown, that it tells
-a new visit from other changes, and that a load is split when there's room. If a backup's plan is edited
-by hand, its loads get the same two exceptions, since the book keeps no record of earlier neighborhoods.
+Only tested: that a new visit is told from other changes, and that the load is split when there's room. A backup
+that's edited by hand can put two neighborhoods in such a load, since the book doesn't record earlier ones.
 
 **Calls never suggests a call or a load for a former customer.**
 Proved: each forecast has its own customer's mark, and no former customer's tank is in a round, under "Not
 yet" or under "No date yet". The loads and "Call next" are taken from the rounds' tanks alone.
-Only tested: the totals, the list of former customers, the "Former" labels, that other changes keep the
-mark, and that a former customer's tank can't be booked.
+Only tested: the list of former customers, that other changes keep the mark, and that a former customer's
+tank can't be booked.
 
 **Marking a customer or bringing them back changes no visit and no estimate.**
 Proved: it sets that customer's mark, and changes nothing else in the book. Each estimate is worked out from
 the book's tanks and their neighborhoods alone, and those are the same whoever is marked.
-Only tested, on drawn days: that it leaves today's plan as it was.
+Only tested: that saving the mark leaves today's plan as it was.
 
 **Every estimate says whether it rests on the tank's own history.**
-Proved: an estimate is marked "Own history" just when the tank has three counted fills with 30 days of
-each season, and then no other tank has any part in its rates. The fills that are left out are just those
-that the rule above names, given the first fit, and are never more than half. None of them counts toward
-the label, or is in the fit that's used and lent. An estimate for a tank that has a counted fill is never
-marked as wholly borrowed. It names at most three lenders, each another measured tank of its kind with
-half to twice as many people.
-Only tested: that a missed emptying is caught, which of the similar tanks are chosen, that the borrowed
-rates are theirs, when the seasons are said to be assumed, and that each screen shows the label.
+Proved:
+- An estimate is marked "Own history" just when the tank has three counted fills with 30 days of each season.
+  Then no other tank has any part in its rates.
+- A tank that has a counted fill is never marked "Similar households" or "Rule of thumb".
+- A fill is left out just when the rule above says, and at least half of the fills always count. One that's
+  left out has no part in the label, or in the rates that are then fitted and lent.
+- An estimate names at most three lenders. Each is another measured tank of its kind, with half to twice as
+  many people.
+
+Only tested: that leaving fills out catches a missed emptying, which of the similar tanks are chosen, that the
+borrowed rates are theirs, and when the seasons are said to be assumed.
 
 **No tank that's due is left off the list, unless its customer is former.**
 Proved: every tank gets one forecast. Apart from former customers', one that's forecast to be full within
@@ -278,14 +288,16 @@ week. One that's booked or "Needs a day" is in a round, and one with no visits i
 the days of a tank's counted fills, its rates bring in at least the liters that were pumped out, unless a
 rate is at its limit of 100,000 a day.
 Only tested: how that's shared between the seasons, and that the rates aren't too fast, against figures
-worked by hand. They've never been compared with real tanks, and a date is only as good as its rates.
+worked by hand. They've never been compared with real tanks, and a date is only as good as its rates. So a
+tank that's really full can be off the list, as when it borrows from a neighbor who had an unrecorded emptying.
 
 **A visit that can't be right is refused, or warned of if it's already in the book.**
 Proved: the check on a typed visit passes just when the rules above allow it. A wrong visit is found in a
 book just when it has one that's in the future, from before 2000, of fewer than 50 liters, by the owner's
-truck with no liters, or a second full emptying of its tank in a day.
-Only tested: that a typed visit is checked against the right tank and saved there, which is tried with
-random changes against a plain model, and that the warning and the dialog name the visit.
+truck with no liters, or a second full emptying of its tank in a day. Nothing else is checked, so a partial
+emptying that's entered twice counts as two trips, even if they add up to more than the tank holds.
+Only tested: that a typed visit is checked against the right tank and saved there, and that the warning and
+the dialog name the visit.
 
 **Every backup that the page makes can be restored.**
 Proved: whatever its visits say, a book reads back from its backup just as it was, if it passes the check
@@ -293,17 +305,19 @@ on its ids. They have to be unique, and their count under 2^62, which only editi
 Only tested: that the page's changes keep a book's ids passing that check, and that a damaged file is
 refused.
 
-One claim is about the page itself, and rests on Stet's experimental model of pages: `store.replace_book`,
-by which the book is erased or restored, is only called after a yes in a dialog. That needn't be the latest
-answer, and the claim doesn't cover Undo or other changes to the book. No claim is left to tests or to a
-check at run time. The limits on sizes, volumes, people and hoses are checked as a form or a file is
-read.
+**The book isn't erased or replaced by a backup without asking.**
+Proved, on Stet's experimental model of pages: that only happens after a yes in a dialog.
+Only tested: that the yes was to that question, and not an earlier one. The proof doesn't cover Undo or other
+changes to the book.
 
-Everything else on the screens is only tested, as are saving, backup files and two tabs at once. Opening with no
-signal was tried by hand, as was a book of 1,500 customers, in which a change took about a tenth of a
-second on a desktop machine. That book took 1 MB, and a browser allows about 5. With 200 of its tanks
-booked a change took about 0.15 seconds, and with all of them booked, Calls and the Diary each took about
-a second to open. Keeping today's plan added about 20 ms to a change when all were booked for today.
+No claim is left to tests or to a check at run time. The limits on sizes, volumes, people and hoses are checked
+as a form or a file is read.
+
+Saving, backup files and two tabs at once are only tested. Opening with no signal was tried by hand, as was a
+book of 1,500 customers, in which a change took about a tenth of a second on a desktop machine. That book took
+1 MB, and a browser allows about 5. With 200 of its tanks booked a change took about 0.15 seconds, and with
+all of them booked, Calls and the Diary each took about a second to open. Keeping today's plan added about 20
+ms to a change when all were booked for today.
 
 ## Working on it
 
