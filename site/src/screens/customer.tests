@@ -1,5 +1,8 @@
 import test_tabs { BrowserTab, css, role }
-import ../books { customer, open_with, small_book }
+import ../books {
+  awa, binta, cheikh, customer, demba, diary_book, emma, emptied_by_another, fatou, open_with,
+  small_book,
+}
 import ../rules/book { Book }
 import ../rules/samples { date, emptied, partly_emptied }
 import ../rules/tanks { Visit }
@@ -55,8 +58,8 @@ test "a thin history and a rule of thumb are each owned up to" {
 
 // The page of the only customer in the book, whose 4,000-liter tank was full on each of these days.
 fn open_emptied_on(days: [Str]) -> BrowserTab {
-  awa = customer(10, "Awa", "Yoff", 4000, 10, days.map(day => emptied(day, 4000)))
-  open_with(Book { customers: [awa], last_id: 100 }, "/customers/10")
+  home = customer(10, "Awa", "Yoff", 4000, 10, days.map(day => emptied(day, 4000)))
+  open_with(Book { customers: [home], last_id: 100 }, "/customers/10")
 }
 
 test "a fill that's left out is named, and isn't counted" {
@@ -99,4 +102,53 @@ test "a surprisingly large partial emptying raises the rates, and the page says 
 test "an address that names no customer says so" {
   tab = open_with(small_book(), "/customers/99")
   expect tab.is_visible(role(:heading, "This customer isn't in the book"))
+}
+
+// The date with its label, and then the dry rate and the wet one.
+fn estimate(tab: BrowserTab, tank: Int) -> List<Text> {
+  tab.visit("/customers/{tank - 1}")
+  tab.texts(css(".when-full, .rates b"))
+}
+
+fn with_awas_visits(take visits: List<Visit>) -> Book {
+  var saved = diary_book()
+  saved.customers[0] = customer(10, "Awa", "Yoff", 3000, 10, visits)
+  saved
+}
+
+test "one slow tank doesn't take similar households off Calls" {
+  saved = with_awas_visits([emptied_by_another("2025-03-01"), emptied("2027-03-01", 3000)])
+  tab = open_with(saved, "/")
+  expect tab.texts(css(".round .name")) == ["Cheikh", "Binta"]
+  expect estimate(tab, awa)[1..] == ["17 L", "25 L"]
+  expect estimate(tab, binta) == ["Full in 10 days Rule of thumb", "30 L", "45 L"]
+  expect estimate(tab, cheikh) == ["Full in 2 days Rule of thumb", "30 L", "45 L"]
+  expect tab.texts(css(".reasons")) == [
+    "This tank hasn't been measured from empty to empty yet, so its rates come from a rule of "
+      + "thumb, since fewer than three similar households have been measured, and borrowing from "
+      + "Awa would make it slower.",
+  ]
+}
+
+test "one tank that's faster than the rule of thumb still lends" {
+  saved = with_awas_visits([emptied_by_another("2026-11-26"), emptied("2027-01-25", 3000)])
+  tab = open_with(saved, "/")
+  expect estimate(tab, binta) == ["Likely full since Jan 30 Similar households", "50 L", "75 L"]
+  expect estimate(tab, cheikh) == ["Likely full since Jan 22 Similar households", "50 L", "75 L"]
+}
+
+test "it takes three lenders to make a tank slower than the rule of thumb" {
+  (measured, expected) = each(
+    (2, "Full in 2 days Rule of thumb, 30 L, 45 L"),
+    (3, "Full around Apr 22 Similar households, 20 L, 30 L"),
+  )
+
+  var saved = diary_book()
+  for tank in [demba, emma, fatou][..measured] {
+    for visit in [emptied_by_another("2026-11-21"), emptied("2027-03-01", 2000)] {
+      saved.save_visit(tank, visit, date("2027-03-01"))
+    }
+  }
+
+  expect estimate(open_with(saved, "/"), cheikh).join(", ") == expected
 }
