@@ -65,6 +65,12 @@ pub fn Study.estimate(self, book: [Study]) -> Estimate {
   // Neither rounding nor slower neighbors make a tank slower than it was measured to be.
   claim fills.account_for(result.rates, own)
 
+  // One or two other tanks can't make an unmeasured one slower than the rule of thumb.
+  claim if own.is_empty() and result.lenders.size < 3 {
+    usual = @tank.kind.usual_per_person * @tank.people
+    result.rates.dry >= usual and 2 * result.rates.wet >= 3 * usual
+  }
+
   // It says "own" just when the history is enough, and then no other tank has any part in it.
   claim (result.basis == :own) == covers_both_seasons(own)
   claim if result.basis == :own {
