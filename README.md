@@ -57,6 +57,13 @@ back the last 20 changes, until the page is reloaded or another tab changes the 
 - With nothing measured to borrow from, it assumes 3 liters a day for each person for a septic tank, 8
   for a sealed tank and 1 for a pit, and half as much again in the rains. These rules of thumb don't come
   from any survey.
+- While fewer than three tanks lend to a tank, each rate that it borrows is at least the rule of thumb's, and its
+  page says where that stands in. If the lenders are below it in both seasons, they have no part in the rates, and
+  a tank whose own visits show nothing is marked "Rule of thumb". Lenders that just equal it still count. This is
+  a guess, and has these limits:
+  - Households that really are slower are called early, until they or three similar tanks have been measured.
+  - A tank that's faster than the rule of thumb can still be called late. So can one with three lenders, if two of
+    them are too slow, since there's no floor then.
 - A partial emptying is taken to have found the tank full, and leaves its size less the liters removed.
   But if the visit before it was a partial emptying with known liters, at most three days earlier, the
   same job is going on, and its liters come off the level on that day. At least a tenth of the tank is
@@ -277,9 +284,11 @@ Proved:
   left out has no part in the label, or in the rates that are then fitted and lent.
 - An estimate names at most three lenders. Each is another measured tank of its kind, with half to twice as
   many people.
+- With fewer than three lenders, no borrowed rate is below the rule of thumb's, and a tank with no counted fill is
+  never slower than that. One that's marked "Rule of thumb" has exactly those rates.
 
 Only tested: that leaving fills out catches a missed emptying, which of the similar tanks are chosen, that the
-borrowed rates are theirs, and when the seasons are said to be assumed.
+borrowed rates are otherwise theirs, the reasons on a tank's page, and when the seasons are said to be assumed.
 
 **No tank that's due is left off the list, unless its customer is former.**
 Proved: every tank gets one forecast. Apart from former customers', one that's forecast to be full within
@@ -289,7 +298,7 @@ the days of a tank's counted fills, its rates bring in at least the liters that 
 rate is at its limit of 100,000 a day.
 Only tested: how that's shared between the seasons, and that the rates aren't too fast, against figures
 worked by hand. They've never been compared with real tanks, and a date is only as good as its rates. So a
-tank that's really full can be off the list, as when it borrows from a neighbor who had an unrecorded emptying.
+tank that's really full can be off the list, as when it borrows from neighbors who had unrecorded emptyings.
 
 **A visit that can't be right is refused, or warned of if it's already in the book.**
 Proved: the check on a typed visit passes just when the rules above allow it. A wrong visit is found in a

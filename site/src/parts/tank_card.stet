@@ -103,12 +103,7 @@ fn level_in_words(outlook: Outlook, tank: Tank) -> Text {
 
 fn reasons(estimate: Estimate) -> Text {
   own = estimate.fills.size.with_noun("fill", "fills")
-  source = if estimate.lenders.is_empty() {
-    "a rule of thumb, since no similar household has been measured"
-  } else {
-    "similar households: {lender_names(estimate.lenders)}"
-  }
-
+  source = source_of(estimate)
   story = if estimate.basis == :own and fills.tell_seasons_apart(estimate.fills) {
     "These rates rest on this tank's own history alone: {own}, measured from empty to empty."
   } else if estimate.basis == :own {
@@ -124,6 +119,23 @@ fn reasons(estimate: Estimate) -> Text {
 
   if not estimate.is_raised() { return story }
   "{story} They've been raised, since its partial emptyings took more than they'd account for."
+}
+
+// Where the rates come from, as far as they aren't the tank's own.
+fn source_of(estimate: Estimate) -> Text {
+  if estimate.lenders.is_empty() {
+    return "a rule of thumb, since no similar household has been measured"
+  }
+
+  names = lender_names(estimate.lenders)
+  floor = "a rule of thumb, since fewer than three similar households have been measured, and "
+    + "borrowing from {names} would make it slower"
+  match estimate.floored {
+    :neither => "similar households: {names}"
+    :dry => "similar households: {names}. In the dry season it goes by {floor}"
+    :wet => "similar households: {names}. In the wet season it goes by {floor}"
+    :both => floor
+  }
 }
 
 fn lender_names(ids: [Int]) -> Text {

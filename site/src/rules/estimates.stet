@@ -10,6 +10,9 @@ pub const enough_days = 30
 
 const most_lenders = 3
 
+// It takes this many lenders for their middle rate to pass over one odd tank.
+const enough_lenders = 3
+
 // What one tank's visits show, before anything is borrowed. `area` stands for its neighborhood, and
 // `fills` has just those that count.
 pub type Study { tank: Tank, area: Text, fills: List<Fill>, left_out: List<Fill>, measured: Rates? }
@@ -42,8 +45,11 @@ pub spec fn covers_both_seasons(found: [Fill]) -> Bool {
 
 pub type Basis = own | partly_own | similar | rule_of_thumb
 
+// The seasons in which the rule of thumb stands in for lenders that are too few and too slow.
+pub type Floored = neither | dry | wet | both
+
 // Other files can't build or change one, so rates never get parted from their basis. `lenders` has
-// the ids of the tanks that it borrowed from, and `unraised` is what the rates were before
+// the ids of the tanks that lend to it, and `unraised` is what the rates were before
 // partial emptyings showed them to be too slow, if they did.
 pub type Estimate {
   pub readonly rates: Rates,
@@ -52,6 +58,7 @@ pub type Estimate {
   pub readonly fills: List<Fill>,
   pub readonly left_out: List<Fill>,
   pub readonly lenders: List<Int>,
+  pub readonly floored: Floored,
 }
 
 pub fn Estimate.is_raised(self) -> Bool { @rates != @unraised }
@@ -78,10 +85,14 @@ pub fn Study.estimate(self, book: [Study]) -> Estimate {
   }
 
   // It credits the tank's history only if that has shown something, and similar households only if
-  // there are some.
+  // there are some, and a rate is theirs.
   claim (result.basis is :own | :partly_own) == (result.is_raised() or not own.is_empty())
-  claim if result.basis == :similar { not result.lenders.is_empty() }
-  claim if result.basis == :rule_of_thumb { result.lenders.is_empty() }
+  claim if result.basis == :similar { not result.lenders.is_empty() and result.floored != :both }
+  claim if result.basis == :rule_of_thumb {
+    result.rates == rule_of_thumb(@tank) and (result.lenders.is_empty() or result.floored == :both)
+  }
+
+  claim result.floored == :neither or 0 < result.lenders.size < 3
 
   // A tank with no fill counts as partly its own only if its partial emptyings show something.
   claim if result.is_raised() {
@@ -100,16 +111,18 @@ pub fn Study.estimate(self, book: [Study]) -> Estimate {
 
   stands_alone = is_enough(@fills)
   lenders = if stands_alone { [] } else { @lenders_in(book) }
-  unraised = if stands_alone and @measured is some(measured) {
-    measured
+  (borrowed, floored) = borrow(@tank, lenders)
+  unraised = if @measured is some(measured) {
+    if stands_alone { measured } else { eke_out(@fills, borrowed) }
   } else {
-    @borrow_from(lenders)
+    borrowed
   }
 
   rates = fills.keep_up(unraised, @tank, @fills)
   proof fills.faster_rates_account_too(unraised, rates, @fills)
   is_raised = rates != unraised
-  basis = basis_for(stands_alone, is_raised or not @fills.is_empty(), not lenders.is_empty())
+  uses_lenders = not lenders.is_empty() and floored != :both
+  basis = basis_for(stands_alone, is_raised or not @fills.is_empty(), uses_lenders)
   Estimate {
     rates,
     unraised,
@@ -117,19 +130,37 @@ pub fn Study.estimate(self, book: [Study]) -> Estimate {
     fills: @fills,
     left_out: @left_out,
     lenders: lenders.map(it => it.id),
+    floored,
   }
 }
 
-table basis_for(stands_alone: Bool, has_history: Bool, has_lenders: Bool) -> Basis {
+table basis_for(stands_alone: Bool, has_history: Bool, uses_lenders: Bool) -> Basis {
   true | _    | _    => :own
   _    | true | _    => :partly_own
   _    | _    | true => :similar
   _    | _    | _    => :rule_of_thumb
 }
 
-fn Study.borrow_from(self, lenders: [Lender]) -> Rates {
-  borrowed = if lenders.is_empty() { rule_of_thumb(@tank) } else { median_for(@tank, lenders) }
-  if @fills.is_empty() { borrowed } else { eke_out(@fills, borrowed) }
+// One or two lenders may be odd, or have an emptying that nobody recorded. So they can't make a
+// tank slower than the rule of thumb, which would have it called late.
+fn borrow(tank: Tank, lenders: [Lender]) -> (Rates, Floored) {
+  claim if lenders.size < 3 {
+    result.0.wet >= rule_of_thumb(tank).wet and result.0.dry >= rule_of_thumb(tank).dry
+  }
+
+  usual = rule_of_thumb(tank)
+  if lenders.is_empty() { return (usual, :neither) }
+  lent = median_for(tank, lenders)
+  if lenders.size >= enough_lenders { return (lent, :neither) }
+  rates = Rates { wet: max(lent.wet, usual.wet), dry: max(lent.dry, usual.dry) }
+  (rates, floored_in(lent.wet < usual.wet, lent.dry < usual.dry))
+}
+
+table floored_in(wet: Bool, dry: Bool) -> Floored {
+  true  | true  => :both
+  true  | false => :wet
+  false | true  => :dry
+  false | false => :neither
 }
 
 // Makes the most of a thin history. The borrowed rates suggest how the seasons differ, and have a
@@ -219,6 +250,6 @@ fn median(take rates: List<F64>) -> Rate {
 fn rounded_up(liters_a_day: F64) -> Rate { liters_a_day.ceil().to_int_clamped(1, seasons.max_rate) }
 
 fn rule_of_thumb(tank: Tank) -> Rates {
-  dry = F64(tank.kind.usual_per_person * tank.people)
-  Rates { wet: rounded_up(dry * fills.usual_wet_factor), dry: rounded_up(dry) }
+  dry = tank.kind.usual_per_person * tank.people
+  Rates { wet: (dry * fills.usual_wet_tenths).ceil_div(10), dry }
 }

@@ -6,6 +6,11 @@ fn neighbor(id: Int, area: Str, people: Int, wet: Int, dry: Int) -> Study {
   Study(Tank { ..tank_with(seasoned_visits(wet, dry)), id, people }, area)
 }
 
+// Enough alike neighbors for their rates to be borrowed, however slow they are.
+fn three_neighbors(people: Int, wet: Int, dry: Int) -> List<Study> {
+  [2, 3, 4].map(id => neighbor(id, "yoff", people, wet, dry))
+}
+
 fn estimate_in_yoff(visits: List<Visit>, others: List<Study>) -> Estimate {
   study = Study(tank_with(visits), "yoff")
   study.estimate([study] + others)
@@ -80,7 +85,26 @@ test "a new tank borrows the middle rate for each person, from its own neighborh
 }
 
 test "a borrowed rate is rounded up" {
-  expect estimate_in_yoff([], [neighbor(2, "yoff", 16, 7, 4)]).rates == Rates { wet: 5, dry: 3 }
+  expect estimate_in_yoff([], three_neighbors(16, 7, 4)).rates == Rates { wet: 5, dry: 3 }
+}
+
+test "one or two lenders are each season's rate only if that's at least the rule of thumb's" {
+  (wet, dry, rates, floored, basis) = each(
+    (44, 29, Rates { wet: 45, dry: 30 }, Floored.both, Basis.rule_of_thumb),
+    (45, 30, Rates { wet: 45, dry: 30 }, Floored.neither, Basis.similar),
+    (50, 25, Rates { wet: 50, dry: 30 }, Floored.dry, Basis.similar),
+    (40, 40, Rates { wet: 45, dry: 40 }, Floored.wet, Basis.similar),
+  )
+
+  found = estimate_in_yoff([], three_neighbors(10, wet, dry)[..each(1, 2)])
+  expect found.rates == rates and found.floored == floored and found.basis == basis
+}
+
+test "a thin history draws on the rule of thumb as if one or two slow lenders weren't there" {
+  visits = [emptied("2026-01-01", 4000), emptied("2026-04-11", 2000)]
+  found = estimate_in_yoff(visits, three_neighbors(10, 20, 10)[..each(1, 2)])
+  expect found.basis == :partly_own and found.floored == :both
+  expect found.rates == estimate_in_yoff(visits, []).rates
 }
 
 test "another kind of tank, or a very different household, isn't similar" {
@@ -91,12 +115,12 @@ test "another kind of tank, or a very different household, isn't similar" {
 
 test "a partial emptying that's no surprise isn't a history" {
   visits = [emptied("2026-01-01", 4000), partly_emptied("2026-04-11", 2000)]
-  expect estimate_in_yoff(visits, [neighbor(2, "yoff", 10, 40, 20)]).basis == :similar
+  expect estimate_in_yoff(visits, three_neighbors(10, 40, 20)).basis == :similar
 }
 
 test "a partial emptying that took more than the rates allow raises them" {
   visits = [emptied("2026-01-01", 4000), partly_emptied("2026-04-11", 3000)]
-  found = estimate_in_yoff(visits, [neighbor(2, "yoff", 10, 40, 20)])
+  found = estimate_in_yoff(visits, three_neighbors(10, 40, 20))
   expect found.basis == :partly_own and found.is_raised()
   expect found.rates == Rates { wet: 60, dry: 30 }
 
@@ -145,8 +169,7 @@ test "one fill is met halfway by faster neighbors, and isn't slowed by slower on
   faster = estimate_in_yoff(visits, [neighbor(2, "yoff", 10, 80, 40)])
   expect faster.basis == :partly_own and faster.lenders == [2]
   expect faster.rates == Rates { wet: 60, dry: 30 }
-  expect estimate_in_yoff(visits, [neighbor(2, "yoff", 10, 20, 10)]).rates
-    == Rates { wet: 40, dry: 20 }
+  expect estimate_in_yoff(visits, three_neighbors(10, 20, 10)).rates == Rates { wet: 40, dry: 20 }
 }
 
 test "a second fill leaves the neighbors a quarter of the say" {
@@ -157,7 +180,7 @@ test "a second fill leaves the neighbors a quarter of the say" {
 
 test "a tank that's never been measured in the rains borrows only how much faster they are" {
   visits = List.filled_by(4, n => emptied("2026-01-{10 + n * 5}", 2000))
-  found = estimate_in_yoff(visits, [neighbor(2, "yoff", 10, 40, 20)])
+  found = estimate_in_yoff(visits, three_neighbors(10, 40, 20))
   expect found.basis == :partly_own
   expect found.rates == Rates { wet: 800, dry: 400 }
 }

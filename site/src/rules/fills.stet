@@ -8,7 +8,8 @@ const days_remembered = 730
 const fills_always_remembered = 3
 
 // The wet factor is how many times faster a tank fills in the rains. This is a rule of thumb.
-pub const usual_wet_factor = 1.5
+pub const usual_wet_tenths = 15
+const usual_wet_factor = F64(usual_wet_tenths) / 10.0
 
 // The stretch from one day that a tank was left empty to the next. All that flowed in over it was
 // pumped out over it, so `liters` is a measurement and not a guess.

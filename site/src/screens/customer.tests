@@ -4,7 +4,7 @@ import ../books {
   small_book,
 }
 import ../rules/book { Book }
-import ../rules/samples { date, emptied, partly_emptied }
+import ../rules/samples { date, emptied, partly_emptied, seasoned_visits }
 import ../rules/tanks { Visit }
 
 with test_tabs
@@ -135,6 +135,16 @@ test "one tank that's faster than the rule of thumb still lends" {
   tab = open_with(saved, "/")
   expect estimate(tab, binta) == ["Likely full since Jan 30 Similar households", "50 L", "75 L"]
   expect estimate(tab, cheikh) == ["Likely full since Jan 22 Similar households", "50 L", "75 L"]
+}
+
+test "the page names the season in which the rule of thumb stands in for a lender" {
+  (wet, dry, season) = each((50, 25, "dry"), (40, 40, "wet"))
+  tab = open_with(with_awas_visits(seasoned_visits(wet, dry)), "/customers/20")
+  expect tab.is_visible("Similar households")
+  expect tab.has_text(
+    css(".reasons"),
+    "similar households: Awa. In the {season} season it goes by a rule of thumb, since fewer",
+  )
 }
 
 test "it takes three lenders to make a tank slower than the rule of thumb" {

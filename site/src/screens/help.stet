@@ -9,7 +9,7 @@ fn meaning(basis: Basis) -> Text {
       "At least {enough_fills} fills, with {enough_days} days of each season. No other tank counts."
     :partly_own => "Less than that. Similar households show how much the rains matter, and faster ones bring the date forward."
     :similar => "No fill yet. It borrows from up to three measured tanks of its kind and household size, nearby ones first."
-    :rule_of_thumb => "No fill yet, and nobody to borrow from. Treat it as a rough guess."
+    :rule_of_thumb => "No fill yet, and nobody to borrow from, or only one or two tanks that are slower than this. Treat it as a rough guess."
   }
 }
 
