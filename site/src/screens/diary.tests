@@ -1,5 +1,5 @@
 import test_tabs { BrowserTab, css, open_tab, role, wait }
-import ../books { awa, binta, cheikh, demba, diary_book, emma, open_with, save_day }
+import ../books { awa, binta, cheikh, demba, diary_book, emma, fatou, open_with, save_day }
 import ../rules/samples { emptied, march }
 import ../rules/tanks { Call }
 
@@ -375,6 +375,42 @@ test "one truck's day is copied as plain text, with all that its stops show" {
 
   tab.click("Copy for the driver of Small on Mar 1")
   expect (tab.copied() else "").ends_with("Pikine\n2,000 L of the tank's 6,000 L · 10 m of hose")
+}
+
+// Records one of Fatou's trips today, from her stop on Big.
+fn make_trip(tab: BrowserTab, liters: Int, is_left_empty: Bool) {
+  tab.click(css("[aria-label=Big] [aria-label='Record visit to Fatou']"))
+  tab.type(css("[name=liters]"), "{liters}")
+  tab.click(if is_left_empty { "Yes, it's empty" } else { "No, some is left" })
+  tab.click("Save")
+}
+
+// The lines of the driver's text for today that name this household.
+fn told(tab: BrowserTab, truck: Str, name: Str) -> List<Text> {
+  tab.click("Copy for the driver of {truck} on Mar 1")
+  (tab.copied() else "").lines().filter(it => it.starts_with(name)).map(it => "{it}")
+}
+
+test "a job of several loads counts its trips, and is only done after the last" {
+  set_time_limit(120s)
+  tab = open_with(diary_book([fatou], day: 1), "/diary")
+  for (liters, is_left_empty, mark) in [
+    (8000, false, "1 of 3 trips made"),
+    (4000, false, "2 of 3 trips made"),
+    (2000, each(true, false), "Done"),
+  ] {
+    make_trip(tab, liters, is_left_empty)
+    expect plan(tab, "Mar 1")
+      == "Big 1 of 1 trip, Fatou {mark}, Small 2 of 2 trips, Fatou {mark}, Fatou {mark}"
+    expect told(tab, "Small", "Fatou") == ["Fatou · {mark}", "Fatou · {mark}"]
+    expect not tab.is_visible("Move or cancel Fatou")
+  }
+}
+
+test "a job of several loads is done at once if its first trip leaves the tank empty" {
+  tab = open_with(diary_book([fatou], day: 1), "/diary")
+  make_trip(tab, 8000, true)
+  expect tab.texts(css(".title")) == ["Fatou Done", "Fatou Done", "Fatou Done"]
 }
 
 test "the example has a few bookings" {
