@@ -1,7 +1,7 @@
 import test_tabs { BrowserTab, css, open_tab, role, wait }
 import ../books { awa, binta, cheikh, demba, diary_book, emma, fatou, open_with, save_day }
 import ../rules/samples { emptied, march }
-import ../rules/tanks { Call }
+import ../rules/tanks { Call, Visit }
 
 with test_tabs
 
@@ -411,6 +411,48 @@ test "a job of several loads is done at once if its first trip leaves the tank e
   tab = open_with(diary_book([fatou], day: 1), "/diary")
   make_trip(tab, 8000, true)
   expect tab.texts(css(".title")) == ["Fatou Done", "Fatou Done", "Fatou Done"]
+}
+
+// These take one, two and three loads, and the last has no room.
+table Bulk  | liters: Int {
+  one_load  | 3000
+  two_loads | 12_000
+  three     | 14_000
+  too_much  | 17_000
+}
+
+data Trip { is_today: Bool = true, is_own_truck: Bool, is_left_empty: Bool = false }
+type Trips = List<Trip> where it.size <= 4
+
+test "whatever visits are recorded, no stop says Done while its tank waits for a trip" (
+  bulk: Bulk,
+  trips: Trips,
+) {
+  set_time_limit(180s)
+  var saved = diary_book([fatou], day: 1)
+  saved.customers[5].tanks[0].size = bulk.liters
+  for trip in trips {
+    day = if trip.is_today { "2027-03-01" } else { "2027-02-28" }
+    truck = if trip.is_own_truck { some(1) } else { none }
+    visit = Visit { ..emptied(day, 1000), truck, is_left_empty: trip.is_left_empty }
+    saved.save_visit(fatou, visit, march(1)) catch refusal {
+      expect refusal == :faulty(:already_emptied)
+    }
+  }
+
+  tab = open_with(saved, "/diary")
+  stops = tab.count(css(".sheet .stop"))
+  made = saved.customers[5].tanks[0].visits.filter(it => it.day == march(1))
+  var expected: List<Text> = ["Fatou"]
+  if not made.is_empty() {
+    is_waiting = made.size < stops and made.all(it => not it.is_left_empty)
+    expected.push(if is_waiting { "{made.size} of {stops} trips made" } else { "Done" })
+  }
+
+  expect tab.texts(css(".title")) == List.filled(max(stops, 1), expected.join(" "))
+  if stops > 0 {
+    expect told(tab, "Small", "Fatou").all(it => it == expected.join(" · "))
+  }
 }
 
 test "the example has a few bookings" {
