@@ -125,8 +125,13 @@ back the last 20 changes, until the page is reloaded or another tab changes the 
 - **The day that's suggested** is the first, from tomorrow through the tank's full date, on which it fits
   without adding a trip. Failing that, or with no full date, it's the first from tomorrow with room, if
   any of the 60 has. A day with no room, or after the full date, gets a warning but can be booked.
-- **Done.** Any visit dated on the booked day marks the job done, even one that was recorded first. It
-  keeps its place in that day's plan, and the tank can be booked again, but only for a later day.
+- **Done.** Any visit dated on the booked day settles the booking, even one that was recorded first, and these
+  rules then call the job *done*. It keeps its place in that day's plan, and the tank can be booked again, but
+  only for a later day.
+- Its stops only show "Done" once a visit that day left the tank empty, or it has as many visits that day as stops.
+  Until then each shows the count, as in "1 of 3 trips made", in the Diary and the driver's text. That's only
+  wording. All its loads are started, so a trip that's still to be made stays on a truck that stops working, and
+  isn't "Missed" the next day.
 - A visit dated later ends the booking. An earlier one ends it only if it left the tank empty, and isn't
   dated before the booking was first made, wherever it has been moved since. A visit on the booked day
   doesn't bring back a booking that has ended. One that's wrongly dated in the future settles nothing yet.
@@ -232,6 +237,7 @@ Only tested:
 - which load and truck each job gets
 - that a booking or a visit leaves today's other jobs their room, and that a visit changes no load
 - the reasons for "No room", the warnings, and which day is suggested
+- whether a stop shows "Done" or a count of trips
 
 **A booking that isn't canceled, and that no visit has settled, never drops out of sight.**
 Proved:

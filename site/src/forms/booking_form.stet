@@ -109,8 +109,10 @@ fn warnings(found: Forecast, day: Date) -> List<Text> {
     all.push("That's after the tank's full date, {words.date(outlook.full_on, store.today)}.")
   }
 
-  if found.tank.visits.any(it => it.day == day) {
-    all.push("A visit is already recorded for that day, so the job will be marked done.")
+  visits = found.tank.visits.filter(it => it.day == day)
+  if not visits.is_empty() {
+    unless = if visits.any(it => it.is_left_empty) { "" } else { ", unless it takes more trips" }
+    all.push("A visit is already recorded for that day, so the job will be marked done{unless}.")
   }
 
   all

@@ -1,6 +1,6 @@
 import test_tabs { BrowserTab, css }
-import ../books { awa, binta, cheikh, demba, diary_book, emma, open_with, save_day }
-import ../rules/samples { emptied, march }
+import ../books { awa, binta, cheikh, demba, diary_book, emma, fatou, open_with, save_day }
+import ../rules/samples { emptied, march, partly_emptied }
 
 with test_tabs
 
@@ -100,6 +100,18 @@ test "a job isn't done twice in a day, and stays in sight if its visit is remove
   expect badge(tab) == [
     "Booked for Sat, Mar 20 It was booked for Mon, Mar 1 before, and no visit has settled that.",
   ]
+}
+
+test "a partial emptying that's already recorded isn't promised to finish the job" {
+  var saved = diary_book()
+  saved.save_visit(fatou, partly_emptied("2027-03-01", 8000), march(1))
+  tab = open_with(saved, "/customers/60")
+  tab.click("Book Fatou")
+  tab.type("Day", "2027-03-01")
+  expect tab.has_text(css("dialog .alert"), "will be marked done, unless it takes more trips.")
+  tab.click("Save")
+  tab.click("Diary")
+  expect tab.texts(css("[aria-label=Big] .title")) == ["Fatou 1 of 3 trips made"]
 }
 
 test "removing a booked tank or its customer asks first" {

@@ -170,8 +170,20 @@ pub fn Day.household(self, tank_id: Int) -> read Forecast {
   @booked.first_where(it => it.tank.id == tank_id) else panic("a plan has only its day's tanks")
 }
 
+// Whether a visit has settled the booking and started its loads. It may have trips to come.
 pub fn Day.is_done(self, tank_id: Int, today: Date) -> Bool {
   @date == today and @household(tank_id).tank.done_today(today) is not none
+}
+
+// How far the trucks have got with a job, which is what its stops show.
+pub type Progress = waiting | under_way(made: Int, stops: Int) | finished
+
+pub fn Day.progress(self, tank_id: Int, today: Date) -> Progress {
+  if not @is_done(tank_id, today) { return :waiting }
+  made = @household(tank_id).tank.visits.filter(it => it.day == today)
+  stops = @plan.trips.count(trip => trip.load.stops.any(it => it.tank == tank_id))
+  if made.size >= stops or made.any(it => it.is_left_empty) { return :finished }
+  :under_way(made.size, stops)
 }
 
 // The households that have no room, and are still waiting for a truck.

@@ -7,7 +7,7 @@ import ../forms/visit_form { RecordVisitButton }
 import ../layout { Layout }
 import ../parts/booking_badge { BookingBadge, OlderBookings }
 import ../parts/phone { CallLink }
-import ../rules/diary { Day }
+import ../rules/diary { Day, Progress }
 import ../rules/forecasts { Forecast }
 import ../rules/trucks { Truck }
 import ../store
@@ -64,7 +64,7 @@ view NoRoom(day: Day) {
         <StopRow
           found={day.household(job.tank)}
           liters={job.size}
-          is_done={day.is_done(job.tank, store.today)}
+          progress={day.progress(job.tank, store.today)}
         >
           // A job that's done stays here even once there's room, so no reason would hold.
           if day.is_done(job.tank, store.today) {
@@ -108,7 +108,7 @@ view TruckSheet(day: Day, truck: Truck) {
             found={found}
             liters={stop.liters}
             truck_id={truck.id}
-            is_done={day.is_done(stop.tank, store.today)}
+            progress={day.progress(stop.tank, store.today)}
           >
             <OlderBookings tank={found.tank}/>
           </StopRow>
@@ -127,8 +127,13 @@ fn sheet_text(day: Day, truck: Truck) -> Text {
     paragraphs.push(words.load_title(i + 1, load))
     for stop in load.stops {
       found = day.household(stop.tank)
+      var heading = found.title()
+      if words.progress(day.progress(stop.tank, store.today)) is some(mark) {
+        heading.add(" · {mark}")
+      }
+
       lines: List<Text> = [
-        if day.is_done(stop.tank, store.today) { "{found.title()} · Done" } else { found.title() },
+        heading,
         if found.contact.phone.is_empty() { "No phone number" } else { found.contact.phone },
         words.whereabouts(found.contact),
         words.work(stop.liters, found.tank),
@@ -155,14 +160,16 @@ view StopRow(
   found: Forecast,
   liters: Int,
   truck_id: Int? = none,
-  is_done: Bool = false,
+  progress: Progress = :waiting,
   children: view(),
 ) {
   <li class="stop">
     <div class="about">
       <span class="title">
         <a class="name" href="/customers/{found.customer_id}">{found.title()}</a>
-        if is_done { " " <span class="badge success">"Done"</span> }
+        if words.progress(progress) is some(mark) {
+          " " <span class="badge" class.success={progress == :finished}>{mark}</span>
+        }
       </span>
       <span>{words.whereabouts(found.contact)}</span>
       <span class="muted">{words.work(liters, found.tank)}</span>
@@ -172,7 +179,7 @@ view StopRow(
       <CallLink contact={found.contact}/>
       // A job that's done keeps this, since it may take another trip.
       <RecordVisitButton found={found} planned_truck={truck_id}/>
-      if not is_done { <BookButton found={found} class="ghost"/> }
+      if progress == :waiting { <BookButton found={found} class="ghost"/> }
     </div>
   </li>
 }

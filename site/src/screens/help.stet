@@ -79,12 +79,16 @@ pub view Help() at "/help" in Layout {
       "had for it, whichever one the visit names. Correcting or removing a truck or a tank may plan "
       "the day afresh."
     </p>
+    <p>
+      "A job of several loads counts its visits, as in “1 of 3 trips made”. It shows “Done” once "
+      "they've all been recorded, or one has left the tank empty."
+    </p>
   </section>
   <section>
     <h2>"Nobody is forgotten"</h2>
     <p>
       "Someone who didn't answer comes up again tomorrow, and someone who said “not yet” in a week. "
-      "A booking for a day never lapses. A visit on that day marks it done, and without one it's "
+      "A booking for a day never lapses. A visit on that day settles it, and without one it's "
       "marked “Missed” and comes up first. A later visit ends it, and so does an earlier one that "
       "left the tank empty since you booked. One that shows “Needs a day” lapses after a week."
     </p>
