@@ -76,6 +76,26 @@ test "a job with no room is listed and warned of, until another is canceled" {
   expect plan(tab, "Mar 4") == "No room, Cheikh, {first_plan}"
 }
 
+test "a trip that a booking frees goes to the job that was waiting, and not to a later one" {
+  set_time_limit(120s)
+  day = each(2, 1)
+  var saved = diary_book()
+  saved.trucks[1].trips = 1
+  tab = open_with(saved, "/diary")
+  for (name, tank, is_warned) in [
+    ("Awa", awa, false),
+    ("Cheikh", cheikh, true),
+    ("Binta", binta, false),
+  ] {
+    expect book_on(tab, name, tank, day) == is_warned
+  }
+
+  full = "Big 1 of 1 trip, Awa, Binta, Small 1 of 1 trip, Cheikh"
+  expect plan(tab, "Mar {day}") == full
+  expect book_on(tab, "Emma", emma, day)
+  expect plan(tab, "Mar {day}") == "No room, Emma, {full}"
+}
+
 test "the plan follows a truck that another tab takes off the road, and a booking that's moved" {
   tab = open_with(diary_book([awa, binta, demba]), "/diary")
   yard = open_tab("/trucks")
@@ -141,15 +161,17 @@ fn save_visit(tab: BrowserTab) {
 }
 
 // Returns whether the form warned that there's no room.
-fn book_today(tab: BrowserTab, name: Str, tank: Int) -> Bool {
+fn book_on(tab: BrowserTab, name: Str, tank: Int, day: Int) -> Bool {
   tab.visit("/customers/{tank - 1}")
   tab.click("Book {name}")
-  tab.type("Day", "2027-03-01")
+  tab.type("Day", "{march(day)}")
   is_warned = tab.texts(role(:alert)).any(it => it.starts_with("There's no room that day."))
   tab.click("Save")
   tab.click("Diary")
   is_warned
 }
+
+fn book_today(tab: BrowserTab, name: Str, tank: Int) -> Bool { book_on(tab, name, tank, 1) }
 
 fn cancel(tab: BrowserTab, name: Str) {
   tab.click("Move or cancel {name}")
