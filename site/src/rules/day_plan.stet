@@ -299,7 +299,15 @@ spec fn are_within_trips(trips: [Trip]) -> Bool {
 // The trucks and the distances are the real ones. Each job is planned for exactly its size, or else
 // is listed and takes no room.
 pub spec fn Plan.is_for(self, jobs: [Job], fleet: [Truck], done: [Int]) -> Bool {
-  are_real(@trips, jobs, fleet) and @accounts_for(jobs) and @done == done
+  are_real(@trips, jobs, fleet)
+    and @accounts_for(jobs)
+    and @done == done
+    and @keeps_no_job_waiting(fleet)
+}
+
+// No job waits under "No room" while a truck that could take it has a trip left.
+spec fn Plan.keeps_no_job_waiting(self, fleet: [Truck]) -> Bool {
+  every job in @no_room { @done.has(job.tank) or not has_a_truck(job, @trips, fleet) }
 }
 
 spec fn Plan.accounts_for(self, jobs: [Job]) -> Bool {

@@ -154,12 +154,25 @@ fn expect_sound(sheet: Sheet, saved: Book) {
   for job in sheet.jobs {
     expected = if sheet.no_room.has(job.tank) { 0 } else { Int(job.size) }
     expect liters_of(job.tank, sheet.runs) == expected
+    if sheet.no_room.has(job.tank) and not sheet.done.has(job.tank) {
+      expect not could_take(job, sheet, saved)
+    }
   }
 }
 
-fn haul_left(job: Job, started: [Run], saved: Book) -> Int {
+fn haul_left(job: Job, runs: [Run], saved: Book) -> Int {
   able = saved.trucks.filter(it => it.is_working and job.hose <= it.hose)
-  able.sum(truck => truck.capacity * (truck.trips - started.count(it => it.truck == truck.id)))
+  able.sum(truck => truck.capacity * (truck.trips - runs.count(it => it.truck == truck.id)))
+}
+
+// Whether the trips that are left could haul it, with the space in one waiting load in its area.
+fn could_take(job: Job, sheet: Sheet, saved: Book) -> Bool {
+  nearby = sheet.jobs.filter(it => it.area == job.area and not sheet.done.has(it.tank))
+  spaces = sheet.runs
+    .filter(run => run.stops.all(((id, _)) => nearby.any(it => it.tank == id)))
+    .filter(run => job.hose <= truck_of(saved, run.truck).hose)
+    .map(run => truck_of(saved, run.truck).capacity - run.stops.sum(it => it.1))
+  job.size <= haul_left(job, sheet.runs, saved) + (spaces.max() else 0)
 }
 
 fn expect_done_work_kept(before: Sheet, after: Sheet, saved: Book) {
@@ -291,6 +304,28 @@ test "whatever happens in a day, work that's done keeps its truck and its trip" 
   var saved = morning(tanks, rigs)
   for step in [Step.visit_today(first_done, true)] + steps { take_step(step, edit saved) }
   expect backup.read_file(backup.write(saved, today))?.book == saved
+}
+
+// Small trucks have the long hoses here, so that a load which outgrows one often frees it for a
+// job.
+test "on a busy day no job waits while it could be hauled, and a day that's suggested has room" (
+  tanks: [(Thousands, Few, Bool); 6],
+  trips: [Few; 2],
+  is_today: Bool,
+) {
+  var saved = morning(tanks, [(8, 1, trips[0]), (4, 2, trips[1])])
+  for pick in 0..6 { saved.cancel_booking(tank_id(pick), today) }
+  for pick in 0..6 {
+    take_step(if is_today { :book_today(pick) } else { :book_tomorrow(pick) }, edit saved)
+  }
+
+  for found in forecasts.of(saved, today) {
+    date = diary_for(saved).suggest(found, saved.trucks, today) else continue
+    var moved = copy saved
+    diary.change(edit moved, today, it => it.save_booking(found.tank.id, date, today))
+    expect diary_for(moved).days
+      .all(day => not day.stranded(today).any(it => it.tank.id == found.tank.id))
+  }
 }
 
 test "a stop whose older booking reopens for today takes that booking's place in its started load" {
