@@ -118,13 +118,15 @@ back the last 20 changes, until the page is reloaded or another tab changes the 
     placed likewise. Ties go to the truck that's listed first.
   - A tank that can't be placed whole takes no room. It's listed under "No room" with the reason, and
     Calls warns of it until it's done or missed.
+  - A booking frees a trip if it moves a load to another truck. The waiting jobs under "No room" are then offered
+    it, in the order of booking, before any later booking is placed. That goes for today too.
   - Apart from today's started loads, plans follow every change to trucks, tanks and bookings, so a sheet
     that was copied can go out of date.
   - **A plan isn't always the best possible.** Another order could take fewer trips, or fit a tank that's
     under "No room". It knows nothing of distances or hours.
 - **The day that's suggested** is the first, from tomorrow through the tank's full date, on which it fits
   without adding a trip. Failing that, or with no full date, it's the first from tomorrow with room, if
-  any of the 60 has. A day with no room, or after the full date, gets a warning but can be booked.
+  any of the 60 has. It has room once it's saved. A day with no room, or after the full date, gets a warning but can be booked.
 - **Done.** Any visit dated on the booked day settles the booking, even one that was recorded first, and these
   rules then call the job *done*. It keeps its place in that day's plan, and the tank can be booked again, but
   only for a later day.
@@ -166,7 +168,8 @@ back the last 20 changes, until the page is reloaded or another tab changes the 
   planned again, in the order of booking, on the trips that are left. Started loads then come first on a
   truck's sheet. There are two exceptions:
   - If a new visit ends a booking, and planning again would take another job's room, the loads stay. One that's
-    left in two neighborhoods is planned again by itself, if every job then keeps its room.
+    left in two neighborhoods is planned again by itself, if every job then keeps its room. The waiting jobs
+    under "No room" are offered what's left.
   - If a tank is split, and planning again would take its stop out of a started load, the rest of it is
     planned first. If that still has no room, the whole job goes under "No room".
 - The book saves today's plan, so reloading, Undo and backups keep all of this. An older book has none, and
@@ -229,15 +232,19 @@ otherwise kept, even for a job of several trips, and which waiting stops stay in
 **Every job on a day is planned whole or listed under "No room". A new booking never takes another job's
 room, and nor does a recorded visit on today's plan.**
 Proved: each of a day's jobs is in its loads for exactly the tank's size, or else is under "No room" and in
-no load. Adding one job to a plan takes no other job's room, and it gets room if a truck that could take it
-whole has a trip left at that moment. A trip that's freed later isn't offered to it, so a job can be under "No
-room" while a truck stands idle (REVIEWS.md, bug 1).
+no load. Adding one job to a plan takes no other job's room.
 Only tested:
 - that a day has only its own bookings, and that each is added in that way, once, in the order of booking
 - which load and truck each job gets
 - that a booking or a visit leaves today's other jobs their room, and that a visit changes no load
 - the reasons for "No room", the warnings, and which day is suggested
 - whether a stop shows "Done" or a count of trips
+
+**No waiting job is under "No room" while the trips that are left could take it.**
+Proved: in every plan in the Diary, no job waits there while a working truck that could take it whole has a
+trip left.
+Only tested: the same for a job that would be split or would share a load, that a freed trip is offered in the
+order of booking, and that the day that's suggested has room once it's saved.
 
 **A booking that isn't canceled, and that no visit has settled, never drops out of sight.**
 Proved:

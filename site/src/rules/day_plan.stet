@@ -12,6 +12,8 @@ pub data Trip { area: Text?, load: Load }
 // Here and below, `done` has the ids of the tanks whose jobs are done.
 pub fn Trip.is_started(self, done: [Int]) -> Bool { @load.stops.any(stop => done.has(stop.tank)) }
 
+pub fn Trip.stops_at(self, tank_id: Int) -> Bool { @load.stops.any(stop => stop.tank == tank_id) }
+
 // Other files can't build or change one, so this holds of every plan that the page can show. A
 // Load has its own claims on capacity and hose.
 pub type Plan {
@@ -37,6 +39,9 @@ pub fn of(jobs: [Job], fleet: [Truck], done: [Int] = []) -> Plan {
     }
 
     invariant are_real(plan.trips, jobs, fleet) and keep_to_their_areas(plan.trips, jobs)
+    invariant plan.done.is_empty()
+      and is_among(plan.no_room, jobs)
+      and plan.keeps_no_job_waiting(fleet)
 
     plan.add(job, fleet)
   }
@@ -44,9 +49,10 @@ pub fn of(jobs: [Job], fleet: [Truck], done: [Int] = []) -> Plan {
   Plan { ..plan, done }
 }
 
-// Plans what's left of the jobs around the `kept` trips, apart from the tanks that are `left_out`.
+// Plans what's left of the jobs around the `kept` trips, apart from done ones that are `left_out`.
 // Gives none if those trips can't be part of a plan for these jobs.
 pub fn around(kept: [Trip], left_out: [Int], jobs: [Job], fleet: [Truck], done: [Int]) -> Plan? {
+  proved require every id in left_out { done.has(id) }
   claim (result is not none) == can_keep(kept, jobs, fleet, done)
   claim if result is some(plan) { plan.is_for(jobs, fleet, done) }
 
@@ -84,6 +90,7 @@ pub fn around(kept: [Trip], left_out: [Int], jobs: [Job], fleet: [Truck], done: 
     }
 
     invariant are_real(plan.trips, jobs, fleet) and plan.done == done
+    invariant plan.keeps_no_job_waiting(fleet)
     invariant keeps_started(kept, plan.trips, done) and spreads_no_load(kept, plan.trips, done)
     invariant if have_true_areas(kept, jobs) { have_true_areas(plan.trips, jobs) }
     invariant every it in plan.no_room { jobs.has(it) and planned_for(it.tank, kept) < it.size }
@@ -93,7 +100,10 @@ pub fn around(kept: [Trip], left_out: [Int], jobs: [Job], fleet: [Truck], done: 
 
     held = liters_for(job.tank, kept)
     if held > 0 {
-      if held < job.size { plan.add_rest(job, job.size - held, fleet) }
+      if held < job.size {
+        plan.add_rest(job, job.size - held, fleet)
+        plan.offer_trips(fleet)
+      }
     } else if left_out.has(job.tank) {
       plan.no_room.push(job)
     } else {
@@ -130,18 +140,48 @@ fn liters_for(tank_id: Int, trips: [Trip]) -> Int {
 }
 
 fn Plan.add(edit self, job: Job, fleet: [Truck]) {
-  // A later job never takes an earlier one's room.
+  // A later job never takes an earlier one's room. Only one that had none can gain any.
   claim every id: Int {
-    id == job.tank or planned_for(id, @trips) == planned_for(id, old @trips)
+    id == job.tank
+      or planned_for(id, @trips) == planned_for(id, old @trips)
+      or planned_for(id, @trips) > planned_for(id, old @trips) and asked_for(id, old @no_room) > 0
   }
 
-  claim @no_room == old @no_room or @no_room == old @no_room + [job] and @trips == old @trips
+  claim is_among(@no_room, old @no_room)
+    or @no_room == old @no_room + [job] and @trips == old @trips
 
   // Nor is a job turned away while a truck that could take it has a trip left.
-  claim if has_a_truck(job, old @trips, fleet) { @no_room == old @no_room }
+  claim if has_a_truck(job, old @trips, fleet) { is_among(@no_room, old @no_room) }
 
-  placed = place(job, job.size, @trips, fleet, @done)
-  if placed is some(trips) { @trips = trips } else { @no_room.push(job) }
+  if place(job, job.size, @trips, fleet, @done) is some(trips) {
+    @trips = trips
+    @offer_trips(fleet)
+  } else {
+    @no_room.push(job)
+  }
+}
+
+// A load that moves to another truck frees a trip, which the jobs that are waiting for room are
+// offered in turn. Placing one may free another, so the offer then starts again from the first.
+fn Plan.offer_trips(edit self, fleet: [Truck]) {
+  claim @keeps_no_job_waiting(fleet) and @follows_an_offer(old self, fleet)
+
+  var at = 0
+  while at < @no_room.size {
+    invariant 0 <= at <= @no_room.size and @follows_an_offer(old self, fleet)
+    invariant every job in @no_room[..at] {
+      @done.has(job.tank) or not has_a_truck(job, @trips, fleet)
+    }
+
+    job = copy @no_room[at]
+    if not @done.has(job.tank) and place(job, job.size, @trips, fleet, @done) is some(trips) {
+      @trips = trips
+      _ = @no_room.remove(at)
+      at = 0
+    } else {
+      at += 1
+    }
+  }
 }
 
 // A job is planned whole or not at all, so if the rest has no room, it gives up the stops it had.
@@ -314,6 +354,31 @@ spec fn Plan.accounts_for(self, jobs: [Job]) -> Bool {
   every id: Int {
     planned_for(id, @trips) + asked_for(id, @no_room) == asked_for(id, jobs)
   } and every job in @no_room { jobs.has(job) }
+}
+
+// It's the earlier plan, but that some of its waiting jobs have been given room.
+spec fn Plan.follows_an_offer(self, earlier: Plan, fleet: [Truck]) -> Bool {
+  @done == earlier.done
+    and is_among(@no_room, earlier.no_room)
+    and every job in earlier.no_room { @no_room.has(job) or not @done.has(job.tank) }
+    and every trip in earlier.trips { not trip.is_started(@done) or @trips.has(trip) }
+    and every id: Int {
+      planned_for(id, @trips) + asked_for(id, @no_room)
+          == planned_for(id, earlier.trips) + asked_for(id, earlier.no_room)
+        and 0 <= asked_for(id, @no_room) <= asked_for(id, earlier.no_room)
+    }
+    and every trip in @trips {
+      earlier.trips.has(trip)
+        or fleet.has(trip.load.truck) and trip.area is not none and every stop in trip.load.stops {
+          any job in earlier.no_room {
+            job.tank == stop.tank and job.hose == stop.hose and job.area == trip.area
+          } or any other in earlier.trips { other.area == trip.area and other.load.stops.has(stop) }
+        }
+    }
+}
+
+spec fn is_among(jobs: [Job], others: [Job]) -> Bool {
+  every job in jobs { others.has(job) }
 }
 
 spec fn are_real(trips: [Trip], jobs: [Job], fleet: [Truck]) -> Bool {

@@ -23,6 +23,13 @@ test "a load that moves to a larger truck gives back its trip" {
   expect planned(jobs, [big, small]) == ["Big 1:3000 2:3000", "Small 3:4000", "Small 3:2000"]
 }
 
+test "a freed trip goes to the first waiting job that it can take, before any later job" {
+  fleet = [big, Truck { ..small, trips: 1 }]
+  far = [job(2, 4001, hose: 40), job(3, 3000, hose: 40), job(4, 3000, hose: 40)]
+  expect planned([job(1, 3000)] + far[..] + [job(5, 3000), job(6, 1000, area: "ngor")], fleet)
+    == ["Big 1:3000 5:3000", "Small 3:3000", "No room 2", "No room 4", "No room 6"]
+}
+
 test "a truck with no trip left can still fill a load that it has" {
   expect planned([job(1, 3000), job(2, 5000), job(3, 100)], [big])
     == ["Big 1:3000 2:5000", "No room 3"]
@@ -131,6 +138,16 @@ fn model_place(
   model_place(Stop { ..stop, liters: stop.liters - fleet[truck].capacity }, area, day, fleet)
 }
 
+// The first of the waiting jobs that can be placed, and the day once it has been.
+fn model_next(waiting: [Job], day: [ModelLoad], fleet: [Truck]) -> (Int, List<ModelLoad>)? {
+  for at, it in waiting {
+    whole = Stop { tank: it.tank, hose: it.hose, liters: it.size }
+    if model_place(whole, it.area, day, fleet) is some(placed) { return (at, placed) }
+  }
+
+  none
+}
+
 type Thousands = Int where 1 <= it <= 8
 type Few = Int where 1 <= it <= 3
 
@@ -147,19 +164,19 @@ test "a plan is the model's, and each job leaves the earlier ones their room" (
     is_working: rigs[i].3 != 2,
   })
 
-  var jobs = List<Job>(), day = List<ModelLoad>(), left_out = List<Text>()
+  var jobs = List<Job>(), day = List<ModelLoad>(), waiting = List<Job>()
   for i, (size, hose, is_in_yoff) in drawn {
     next = job(i, size * 1000, area: if is_in_yoff { "yoff" } else { "ngor" }, hose: hose * 10)
-    whole = Stop { tank: i, hose: next.hose, liters: next.size }
-    if model_place(whole, next.area, day, fleet) is some(placed) {
+    waiting.push(next)
+    while model_next(waiting, day, fleet) is some((at, placed)) {
       day = placed
-    } else {
-      left_out.push("No room {i}")
+      _ = waiting.remove(at)
     }
 
     before = of(jobs, fleet).no_room
     jobs.push(next)
+    left_out = waiting.map(it => "No room {it.tank}")
     expect planned(jobs, fleet) == day.map(it => written(fleet[it.truck], it.stops)) + left_out
-    expect of(jobs, fleet).no_room.filter(it => it.tank != i) == before
+    expect of(jobs, fleet).no_room.all(it => it.tank == i or before.has(it))
   }
 }

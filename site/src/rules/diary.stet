@@ -4,6 +4,7 @@ import ./book { Book, Contact, Refusal }
 import ./bookings { Booking }
 import ./day_plan { Fit, Job, Plan }
 import ./forecasts { Forecast }
+import ./loads { Load, Stop }
 import ./saved_plan { SavedPlan, Work }
 import ./tanks { Tank }
 import ./trucks { Truck }
@@ -170,6 +171,16 @@ pub fn Day.household(self, tank_id: Int) -> read Forecast {
   @booked.first_where(it => it.tank.id == tank_id) else panic("a plan has only its day's tanks")
 }
 
+// In the order of booking, even if a job had to wait before it joined the load.
+pub fn Day.stops_of(self, load: Load) -> List<Stop> {
+  claim is_permutation(result, load.stops)
+
+  load.stops.sorted_by(
+    stop => @booked.find_where(it => it.tank.id == stop.tank)
+      else panic("a plan has only its day's tanks")
+  )
+}
+
 // Whether a visit has settled the booking and started its loads. It may have trips to come.
 pub fn Day.is_done(self, tank_id: Int, today: Date) -> Bool {
   @date == today and @household(tank_id).tank.done_today(today) is not none
@@ -181,7 +192,7 @@ pub type Progress = waiting | under_way(made: Int, stops: Int) | finished
 pub fn Day.progress(self, tank_id: Int, today: Date) -> Progress {
   if not @is_done(tank_id, today) { return :waiting }
   made = @household(tank_id).tank.visits.filter(it => it.day == today)
-  stops = @plan.trips.count(trip => trip.load.stops.any(it => it.tank == tank_id))
+  stops = @plan.trips.count(trip => trip.stops_at(tank_id))
   if made.size >= stops or made.any(it => it.is_left_empty) { return :finished }
   :under_way(made.size, stops)
 }

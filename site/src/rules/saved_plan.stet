@@ -117,31 +117,28 @@ fn SavedPlan.follow(self, work: Work, is_by_visit: Bool) -> Plan? {
   // Whatever has changed, a job that's done stays on each truck that had it.
   claim if result is some(plan) { keeps_done_jobs(@loads, plan.trips, work) }
 
-  had_no_room = @had_no_room()
-
   // Planning the waiting jobs again could move them, or even leave one out, since a started load
   // would come ahead of them. So a job that's done or newly booked doesn't bring that about.
-  if work.only_adds_to(@work) and @keep_loads(work, had_no_room) is some(plan) { return plan }
+  if work.only_adds_to(@work) and @keep_loads(work) is some(plan) { return plan }
 
   started = @loads.filter(load => work.has_started(load))
-  left_out = had_no_room.filter(id => work.done.has(id))
+  left_out = @done_with_no_room(work)
   replanned = try work.plan_around(started, left_out)
 
   // Planned again, an earlier job can take a later one's room. That mustn't come of a visit, so
   // then the loads stay as they were.
-  if is_by_visit and strands(replanned, @loads) { return @keep_loads(work, left_out) }
+  if is_by_visit and strands(replanned, @loads) { return @keep_loads(work) }
 
   // Nor should it take a waiting stop out of a started load, so then the rest of that job goes
   // first.
   running = started.filter(load => work.fleet.any(it => it.id == load.truck and it.is_working))
-  if not strands(replanned, running) { return replanned }
-  jobs = work.jobs.sorted_by(job => not running.any(load => load.has(job.tank)))
-  Work { ..work, jobs }.plan_around(started, left_out)
+  if running.all(load => work.is_whole_in(replanned, load)) { return replanned }
+  work.putting_first(running).plan_around(started, left_out)
 }
 
 // Leaves the loads as they are, but for any that's in two neighborhoods and is no longer started.
 // That's split, unless a job would lose its room.
-fn SavedPlan.keep_loads(self, work: Work, left_out: [Int]) -> Plan? {
+fn SavedPlan.keep_loads(self, work: Work) -> Plan? {
   claim if result is some(plan) { plan.is_for(work.jobs, work.fleet, work.done) }
   claim if result is some(plan) { keeps_done_jobs(@loads, plan.trips, work) }
   claim if result is some(plan) { work.keeps_to_areas(plan, self, true) }
@@ -151,15 +148,36 @@ fn SavedPlan.keep_loads(self, work: Work, left_out: [Int]) -> Plan? {
     if not strands(split, @loads) { return split }
   }
 
-  work.plan_around(@loads, left_out)
+  work.plan_around(@loads, @done_with_no_room(work))
 }
 
+// The jobs that had room go first, so that the others are only offered what's then left.
 fn SavedPlan.split(self, work: Work) -> Plan? {
-  work.plan_around(@loads.filter(load => not work.should_split(load)), @had_no_room())
+  claim if result is some(plan) {
+    every trip in plan.trips {
+      trip.keeps_to_its_area(work.jobs)
+        or trip.is_started(work.done) and any load in @loads { work.is_left_of_spread(trip, load) }
+    }
+  }
+
+  kept = @loads.filter(load => not work.should_split(load))
+  work.putting_first(@loads).plan_around(kept, @done_with_no_room(work))
 }
 
-fn SavedPlan.had_no_room(self) -> List<Int> {
-  @work.jobs.map(it => it.tank).filter(id => not @loads.any(it => it.has(id)))
+fn SavedPlan.done_with_no_room(self, work: Work) -> List<Int> {
+  @work.jobs.map(it => it.tank).filter(id => work.done.has(id) and not @loads.any(it => it.has(id)))
+}
+
+fn Work.putting_first(self, loads: [SavedLoad]) -> Work {
+  Work { ..self, jobs: @jobs.sorted_by(job => not loads.any(load => load.has(job.tank))) }
+}
+
+// Whether the load's truck still has all of its jobs that are booked, in one trip.
+fn Work.is_whole_in(self, plan: Plan, load: SavedLoad) -> Bool {
+  booked = @jobs.filter(job => load.has(job.tank))
+  plan.trips.any(
+    trip => trip.load.truck.id == load.truck and booked.all(job => trip.stops_at(job.tank))
+  )
 }
 
 fn Work.has_started(self, load: SavedLoad) -> Bool {
@@ -194,6 +212,7 @@ fn unnamed(truck: Truck) -> Truck { Truck { ..truck, name: "" } }
 
 // A stop is let go if its job has left the day, or is waiting for a truck that isn't working.
 fn Work.plan_around(self, loads: [SavedLoad], left_out: [Int]) -> Plan? {
+  proved require every id in left_out { @done.has(id) }
   claim if result is some(plan) { plan.is_for(@jobs, @fleet, @done) }
   claim if result is some(plan) { keeps_done_jobs(loads, plan.trips, self) }
   claim if result is some(plan) {

@@ -184,6 +184,26 @@ test "an older book has the plan that it had, and its done jobs stay put from th
   expect planned(saved) == ["Big: Awa 3000"]
 }
 
+test "a plan that was saved with a job waiting beside an idle truck gives it that truck" {
+  var saved = diary_book()
+  saved.trucks[1].trips = 1
+  for tank in [awa, cheikh, binta] { book_today(edit saved, tank) }
+  saved.plan = saved.plan.map(it => SavedPlan { ..it, loads: it.loads[..1] })
+  both: List<Text> = ["Big: Awa 3000, Binta 3000", "Small: Cheikh 3000"]
+  expect planned(saved) == both
+  book_today(edit saved, emma)
+  expect planned(saved) == both + ["No room: Emma"]
+}
+
+test "a job that's done under No room isn't offered a freed trip" {
+  var saved = diary_book()
+  saved.trucks[1].trips = 1
+  for tank in [awa, cheikh] { book_today(edit saved, tank) }
+  do_job(edit saved, cheikh)
+  book_today(edit saved, binta)
+  expect planned(saved) == ["Big: Awa 3000, Binta 3000", "No room: Cheikh"]
+}
+
 test "today's plan has no part in tomorrow's" {
   var saved = under_way()
   for tank in [awa, binta] {

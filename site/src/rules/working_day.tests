@@ -5,7 +5,7 @@ import ../books { customer }
 import ./backup
 import ./book { Book, Contact, new_id }
 import ./day_plan { Job }
-import ./diary { Diary }
+import ./diary { Day, Diary }
 import ./forecasts
 import ./samples { days_after, emptied, march }
 import ./tanks { Call, Tank, Visit }
@@ -50,10 +50,10 @@ fn diary_for(saved: Book) -> Diary {
   diary.of(forecasts.of(saved, today), saved.trucks, saved.plan, today)
 }
 
-fn runs_of(plan: day_plan.Plan) -> List<Run> {
+fn runs_of(plan: day_plan.Plan, day: Day) -> List<Run> {
   plan.trips.map(trip => Run {
     truck: trip.load.truck.id,
-    stops: trip.load.stops.map(it => (it.tank, Int(it.liters))),
+    stops: day.stops_of(trip.load).map(it => (it.tank, Int(it.liters))),
   })
 }
 
@@ -63,7 +63,7 @@ fn sheet_of(saved: Book) -> Sheet {
   Sheet {
     jobs: day.booked.map(diary.job_for),
     done: day.booked.map(it => it.tank.id).filter(id => day.is_done(id, today)),
-    runs: runs_of(day.plan),
+    runs: runs_of(day.plan, day),
     no_room: day.plan.no_room.map(it => it.tank),
   }
 }
@@ -179,7 +179,7 @@ fn expect_done_work_kept(before: Sheet, after: Sheet, saved: Book) {
   started = before.runs.filter(it => it.is_started(after.done))
 
   // A job is planned whole, so it's let go if the trips left can't haul the rest of it. Two such
-  // jobs may need the same trip.
+  // jobs may need the same trip. One that's let go may then get a trip that's freed.
   staying = started.filter(it => truck_of(saved, it.truck).is_working)
   split = after.jobs.filter(it => 0 < liters_of(it.tank, staying) < it.size)
   let_go = split
@@ -188,7 +188,7 @@ fn expect_done_work_kept(before: Sheet, after: Sheet, saved: Book) {
         or job.size - liters_of(job.tank, staying) > haul_left(job, started, saved)
     )
     .map(it => it.tank)
-    .filter(id => after.no_room.has(id))
+    .filter(id => liters_of(id, after.runs.filter(it => it.is_started(after.done))) == 0)
 
   // A load's stops are in the order of booking, which changes if an older booking reopens.
   expected = started.map(run => Run {
@@ -236,7 +236,7 @@ fn expect_planned_afresh(sheet: Sheet, saved: Book) {
     trips: try Trips.of(truck.trips - started.count(it => it.truck == truck.id)),
   })
 
-  expect sheet.runs == started + runs_of(day_plan.of(waiting, fleet))
+  expect sheet.runs == started + runs_of(day_plan.of(waiting, fleet), diary_for(saved).days[0])
 }
 
 fn take_step(step: Step, edit saved: Book) {
@@ -312,6 +312,7 @@ test "on a busy day no job waits while it could be hauled, and a day that's sugg
   tanks: [(Thousands, Few, Bool); 6],
   trips: [Few; 2],
   is_today: Bool,
+  steps: List<Step>,
 ) {
   var saved = morning(tanks, [(8, 1, trips[0]), (4, 2, trips[1])])
   for pick in 0..6 { saved.cancel_booking(tank_id(pick), today) }
@@ -319,7 +320,9 @@ test "on a busy day no job waits while it could be hauled, and a day that's sugg
     take_step(if is_today { :book_today(pick) } else { :book_tomorrow(pick) }, edit saved)
   }
 
+  for step in steps { take_step(step, edit saved) }
   for found in forecasts.of(saved, today) {
+    if found.is_former and found.tank.open_booking(today) is none { continue }
     date = diary_for(saved).suggest(found, saved.trucks, today) else continue
     var moved = copy saved
     diary.change(edit moved, today, it => it.save_booking(found.tank.id, date, today))

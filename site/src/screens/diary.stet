@@ -102,7 +102,7 @@ view TruckSheet(day: Day, truck: Truck) {
     for i, load in @loads key i {
       <h4>{words.load_title(i + 1, load)}</h4>
       <ul>
-        for stop in load.stops key stop.tank {
+        for stop in day.stops_of(load) key stop.tank {
           found = day.household(stop.tank)
           <StopRow
             found={found}
@@ -125,7 +125,7 @@ fn sheet_text(day: Day, truck: Truck) -> Text {
   ]
   for i, load in loads {
     paragraphs.push(words.load_title(i + 1, load))
-    for stop in load.stops {
+    for stop in day.stops_of(load) {
       found = day.household(stop.tank)
       var heading = found.title()
       if words.progress(day.progress(stop.tank, store.today)) is some(mark) {

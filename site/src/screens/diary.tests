@@ -96,6 +96,18 @@ test "a trip that a booking frees goes to the job that was waiting, and not to a
   expect plan(tab, "Mar {day}") == "No room, Emma, {full}"
 }
 
+test "a job that waited for a trip is listed in the order of booking, in the load that it joins" {
+  var saved = diary_book([awa, cheikh, demba, binta], day: 1)
+  saved.trucks[0].trips = 2
+  saved.trucks[1].trips = 1
+  saved.customers[3].tanks[0].size = 1000
+  tab = open_with(saved, "/diary")
+  expect plan(tab, "Mar 1") == "Big 1 of 2 trips, Awa, Binta, Small 1 of 1 trip, Cheikh, Demba"
+  tab.click("Copy for the driver of Small on Mar 1")
+  expect (tab.copied() else "").lines().filter(it => it is "Cheikh" | "Demba").join(", ")
+    == "Cheikh, Demba"
+}
+
 test "the plan follows a truck that another tab takes off the road, and a booking that's moved" {
   tab = open_with(diary_book([awa, binta, demba]), "/diary")
   yard = open_tab("/trucks")

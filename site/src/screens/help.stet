@@ -66,7 +66,8 @@ pub view Help() at "/help" in Layout {
     <p>
       "The Diary takes a day's bookings in the order that you made them or moved them there. Each "
       "load is one trip, and goes to the smallest truck that can take it and has a trip left. A tank "
-      "that doesn't fit whole is listed under “No room”. Another order might fit more."
+      "that doesn't fit whole is listed under “No room”, and is offered any trip that a later "
+      "booking frees. Another order might fit more."
     </p>
     <p>
       "The day that's suggested is the first on which the tank can share a trip by the time it's "
