@@ -162,3 +162,26 @@ test "it takes three lenders to make a tank slower than the rule of thumb" {
 
   expect estimate(open_with(saved, "/"), cheikh).join(", ") == expected
 }
+
+// Awa was left empty 30 days ago, and a rival has taken some since.
+fn after_a_rival(todays_liters: Int) -> BrowserTab {
+  rivals = Visit { ..emptied_by_another("2027-02-15"), is_left_empty: false }
+  visits = [emptied_by_another("2027-01-30"), rivals, emptied("2027-03-01", todays_liters)]
+  open_with(with_awas_visits(visits), "/")
+}
+
+test "a fill with blank liters isn't measured or lent, but its known liters raise the rates" {
+  tab = after_a_rival(3000)
+  expect estimate(tab, awa) == ["Full in 30 days Partly own history", "100 L", "150 L"]
+  expect tab.texts(css(".reasons")) == [
+    "This tank hasn't been measured from empty to empty yet, so its rates come from a rule of "
+      + "thumb, since no similar household has been measured. They've been raised, since its "
+      + "visits took more than they'd account for.",
+  ]
+
+  expect estimate(tab, binta) == ["Full in 10 days Rule of thumb", "30 L", "45 L"]
+}
+
+test "known liters that are no surprise don't make such a fill a history" {
+  expect estimate(after_a_rival(600), awa) == ["Full around Jun 9 Rule of thumb", "30 L", "45 L"]
+}
