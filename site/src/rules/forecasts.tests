@@ -249,6 +249,22 @@ test "within a job or beside blank liters, a partial emptying still makes only t
   }
 }
 
+test "at its rates, a tank held all the known liters of each fill that a blank left unmeasured" (
+  trips: List<Trip>,
+) {
+  visits = visits_on([Trip { gap: :same_day, hundreds: none, is_left_empty: true }] + trips)
+  estimate = forecast_after(visits).estimate
+  since = estimate.fills.last()?.to else first_day
+  empty_days = visits.filter(it => it.is_left_empty and it.day >= since).map(it => it.day)
+  for i in 1..empty_days.size {
+    (from, to) = (empty_days[i - 1], empty_days[i])
+    during = visits.filter(it => from < it.day <= to)
+    if during.any(it => it.liters is none) {
+      expect estimate.rates.inflow(from, to) >= during.sum(it => it.liters else 0)
+    }
+  }
+}
+
 type DryRate = Int where 50 <= it <= 100
 type Place = Int where 1 <= it <= 19
 type Missed = Int where 1 <= it <= 8
