@@ -71,8 +71,9 @@ back the last 20 changes, until the page is reloaded or another tab changes the 
 - For the level, a day's trips count as one visit, whose liters are those that are known.
 - A partial emptying that's wrongly dated in the future finds the tank full, even within a job or with
   blank liters. Otherwise recording today's could lower the level shown by more than it removed.
-- The rates are raised as far as it takes to have supplied every partial emptying, and stay raised until
-  the tank next completes a measured fill. One that's left out doesn't end that, which can mean early
+- The rates are raised as far as it takes to have supplied every partial emptying, and all the known liters
+  of a fill that has blank ones. Such a fill still isn't measured, and raised rates aren't lent. They stay raised
+  until the tank next completes a fill that counts. One that's left out doesn't end that, which can mean early
   calls. Nor does a day's last trip, so a job that measures no fill can give an earlier date if it's
   entered trip by trip.
 - Case, accents, extra spaces and hyphens make no difference to which neighborhood a name means.
@@ -208,7 +209,7 @@ Proved:
 Recording a visit can change the rates, and the proofs don't compare the estimates before and after. So it's
 only tested that recording today's partial emptying never lowers the level shown by more than it removed. Also
 only tested: that the number of trips makes no difference to what a job leaves, how far the rates are raised,
-that they stay raised until a fill counts, and the rest of the chart.
+for partial emptyings and for a fill with blank liters, that they stay raised until a fill counts, and the rest of the chart.
 
 **No suggested load exceeds the truck's capacity, or includes a tank beyond its hose's reach.**
 Proved:

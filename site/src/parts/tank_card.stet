@@ -118,7 +118,7 @@ fn reasons(estimate: Estimate) -> Text {
   }
 
   if not estimate.is_raised() { return story }
-  "{story} They've been raised, since its partial emptyings took more than they'd account for."
+  "{story} They've been raised, since its visits took more than they'd account for."
 }
 
 // Where the rates come from, as far as they aren't the tank's own.

@@ -50,7 +50,7 @@ pub type Floored = neither | dry | wet | both
 
 // Other files can't build or change one, so rates never get parted from their basis. `lenders` has
 // the ids of the tanks that lend to it, and `unraised` is what the rates were before
-// partial emptyings showed them to be too slow, if they did.
+// its visits showed them to be too slow, if they did.
 pub type Estimate {
   pub readonly rates: Rates,
   pub readonly unraised: Rates,
@@ -94,10 +94,8 @@ pub fn Study.estimate(self, book: [Study]) -> Estimate {
 
   claim result.floored == :neither or 0 < result.lenders.size < 3
 
-  // A tank with no fill counts as partly its own only if its partial emptyings show something.
-  claim if result.is_raised() {
-    any visit in @tank.visits { not visit.is_left_empty }
-  }
+  // A tank with no fill counts as partly its own only if visits that measure none show something.
+  claim if result.is_raised() { fills.has_partial_or_blank(@tank) }
 
   // It borrows from up to three similar tanks that were measured, and does so whenever it can.
   claim result.lenders.size <= 3

@@ -156,6 +156,22 @@ test "nor does a last trip that leaves the tank empty, if that measures no fill"
   expect estimate_in_yoff(visits + [emptied("2027-01-21", 900)], []).rates.dry == 100
 }
 
+test "what a fill with blank liters showed isn't lent, and stands until a fill counts" {
+  blank = Visit { ..partly_emptied("2027-01-11", 1), truck: none, liters: none }
+  visits = seasoned_visits(40, 20) + [blank, emptied("2027-01-31", 3000)]
+  found = estimate_in_yoff(visits, [])
+  expect found.basis == :own and found.fills.size == 3
+  expect found.rates == Rates { wet: 200, dry: 100 }
+
+  lenders = [2, 3, 4].map(id => Study(Tank { ..tank_with(visits), id }, "yoff"))
+  expect estimate_in_yoff([], lenders).rates == Rates { wet: 40, dry: 20 }
+
+  by_a_rival = Visit { ..emptied("2027-02-20", 1), truck: none, liters: none }
+  expect estimate_in_yoff(visits + [by_a_rival], []).rates == found.rates
+  expect estimate_in_yoff(visits + [emptied("2027-02-20", 400)], []).rates
+    == Rates { wet: 40, dry: 20 }
+}
+
 test "an emptying long ago doesn't hide what this year's partial emptyings show" {
   // 9,000 liters came out over 40 days, of which 4,000 may have been there at the start.
   partials = ["2027-01-01", "2027-01-21", "2027-02-10"].map(day => partly_emptied(day, 3000))

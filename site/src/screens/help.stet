@@ -50,7 +50,8 @@ pub view Help() at "/help" in Layout {
     </p>
     <p>
       "If more came out than the rates could have brought, the book raises them to match. They "
-      "stay raised until the tank completes a fill that counts."
+      "stay raised until the tank completes a fill that counts. That goes for the known liters of a "
+      "fill that has blank ones too, though such a fill isn't measured."
     </p>
   </section>
   <section>
