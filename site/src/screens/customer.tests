@@ -4,7 +4,7 @@ import ../books {
   small_book,
 }
 import ../rules/book { Book }
-import ../rules/samples { date, emptied, partly_emptied, seasoned_visits }
+import ../rules/samples { date, days_after, emptied, partly_emptied, seasoned_visits }
 import ../rules/tanks { Visit }
 
 with test_tabs
@@ -112,7 +112,12 @@ fn estimate(tab: BrowserTab, tank: Int) -> List<Text> {
 
 fn with_awas_visits(take visits: List<Visit>) -> Book {
   var saved = diary_book()
-  saved.customers[0] = customer(10, "Awa", "Yoff", 3000, 10, visits)
+  for edit visit in visits {
+    saved.last_id += 1
+    visit.id = saved.last_id
+  }
+
+  saved.customers[0].tanks[0].visits = visits
   saved
 }
 
@@ -184,4 +189,19 @@ test "a fill with blank liters isn't measured or lent, but its known liters rais
 
 test "known liters that are no surprise don't make such a fill a history" {
   expect estimate(after_a_rival(600), awa) == ["Full around Jun 9 Rule of thumb", "30 L", "45 L"]
+}
+
+test "a tank that fills ten times faster in the rains is learned from all of its fills" {
+  // That's exactly 30 liters a dry day and 300 a wet one.
+  rains = List.filled_by(13, n => emptied("{days_after(date("2026-07-01"), n * 10)}", 3000))
+  visits = [emptied_by_another("2026-03-23")] + rains + [emptied("2027-01-10", 3000)]
+  tab = open_with(with_awas_visits(visits), "/")
+  [when, dry, wet] = estimate(tab, awa) else panic("there's a date and two rates")
+  expect tab.texts(css(".reasons")) == [
+    "These rates rest on this tank's own history alone: 14 fills, measured from empty to empty.",
+  ]
+  expect when.starts_with("Full around Apr ") and when.ends_with(" Own history")
+  expect dry.replace(" L", "").to_int() is some(27..=33)
+  expect wet.replace(" L", "").to_int() is some(270..=330)
+  expect estimate(tab, binta)[1..] == [dry, wet]
 }
