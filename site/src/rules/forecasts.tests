@@ -286,6 +286,31 @@ test "wherever a steady tank's emptyings went unrecorded, it's called within a t
   expect truth.inflow(outlook.last.day, outlook.full_on) <= 4400
 }
 
+type SlowRate = Int where 20 <= it <= 100
+type WetTenths = Int where 10 <= it <= 100
+type Years = Int where 1 <= it <= 3
+
+test "up to ten times faster in the rains, a complete history gives the true rates, within a tenth" (
+  offset: u16,
+  dry: SlowRate,
+  tenths: WetTenths,
+  years: Years,
+) {
+  truth = Rates { wet: dry * tenths / 10, dry }
+  start = days_after(first_day, offset)
+  var visits: List<Visit> = [emptied("{start}", 4000)], day = start
+  while day < days_after(start, 365 * years) or visits.size <= 3 {
+    next = Level { day, liters: 0 }.full_on(3000, truth)
+    visits.push(emptied("{next}", truth.inflow(day, next)))
+    day = next
+  }
+
+  found = forecast_after(visits).estimate
+  expect found.basis == :own and found.left_out.is_empty()
+  expect (found.rates.wet - truth.wet).abs() * 10 <= truth.wet
+  expect (found.rates.dry - truth.dry).abs() * 10 <= truth.dry
+}
+
 test "only a new fill that counts can lower a tank's rates" (first: Trip, trips: List<Trip>) {
   visits = visits_on([first] + trips)
   for i in 1..visits.size {
