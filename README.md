@@ -35,6 +35,8 @@ back the last 20 changes, until the page is reloaded or another tab changes the 
 - A *fill* runs from one visit that left a tank empty to the next, and counts every liter pumped in
   between. The two rates are fitted to the last two years' fills, or the last three if that's more.
   They're whole liters a day, rounded so that none of what was measured is lost.
+- The wet rate can be from half to ten times the dry one. A tank that floods faster than that gets too high a dry
+  rate and too low a wet one, and may have sound dry fills left out.
 - An emptying that nobody recorded makes two fills look like one slow one. So the remembered fills are
   first fitted by themselves, and each that gave less than three quarters of what those rates would have
   brought is *left out*, unless more than half would be. That's done once, and no older fill comes back.
@@ -44,7 +46,8 @@ back the last 20 changes, until the page is reloaded or another tab changes the 
     only a little longer. With few fills the gap drags the first fit down, and so is harder to see.
   - A tank may seem slower in the rains, and that isn't questioned, so a gap can pass for a slow season.
     Two dry fills of 100 days, and one of 165 through the rains, are marked "Own history" at 40 liters a
-    dry day and 20 a wet one. In all of these the call can be late.
+    dry day and 20 a wet one. Likewise, a gap in its only dry fill can pass for flooding in the rains. In all
+    of these the call can be late.
   - It can't tell a gap from an overflow or a family that was away, and one fill that's far too fast can
     have sound ones left out. Those mostly make the call early.
 - A tank stands on its **own history** once it has three counted fills, with 30 days of each season.
@@ -311,7 +314,7 @@ week. One that's booked or "Needs a day" is in a round, and one with no visits i
 the days of a tank's counted fills, its rates bring in at least the liters that were pumped out, unless a
 rate is at its limit of 100,000 a day.
 Only tested: how that's shared between the seasons, and that the rates aren't too fast, against figures
-worked by hand. They've never been compared with real tanks, and a date is only as good as its rates. So a
+worked by hand and histories made from known rates. They've never been compared with real tanks, and a date is only as good as its rates. So a
 tank that's really full can be off the list, as when it borrows from neighbors who had unrecorded emptyings.
 
 **A visit that can't be right is refused, or warned of if it's already in the book.**

@@ -313,13 +313,13 @@ fn is_a_tenth_wetter(days: Days, other: Days) -> Bool {
 }
 
 // The rates that best explain these fills. Most fills run through both seasons, so this tries each
-// wet factor from 0.5 to 5, with the dry rate that makes the liters add up, and keeps the best.
+// wet factor from 0.5 to 10, with the dry rate that makes the liters add up, and keeps the best.
 pub fn fit(fills: [Fill], likely_factor: F64 = usual_wet_factor) -> Rates {
   require not fills.is_empty()
   claim account_for(result, fills)
 
   measured = fills.map(fill => (fill.days(), F64(fill.liters)))
-  factors = List.filled_by(46, step => F64(step + 5) / 10.0)
+  factors = List.filled_by(96, step => F64(step + 5) / 10.0)
   factor =
     factors.min_by(it => misfit(measured, it, likely_factor)) else panic("there are factors to try")
   dry = dry_rate(measured, factor)
