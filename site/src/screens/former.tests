@@ -172,6 +172,23 @@ test "a former customer's booking stays in the Diary, to be moved or canceled" {
   expect tab.texts(css("hgroup .badge")) == ["Former"] and not tab.is_visible("Book Awa")
 }
 
+test "a former customer's stop says so, and marking them says that it's still in the Diary" {
+  var tab = open_with(diary_book([awa]), "/customers/10")
+  tab.click("Mark as former")
+  expect tab.is_visible("Marked Awa as former. Their booking is still in the Diary.")
+  tab.click("Diary")
+  expect tab.texts(css("[aria-label=Small] .title")) == ["Awa Former"]
+  tab.click("Copy for the driver of Small on Mar 4")
+  expect (tab.copied() else "").contains("\nAwa · Former\n")
+  tab.close()
+  wait(24h * 4)
+  tab = open_tab("/diary")
+  expect tab.texts(css(".missed .title")) == ["Awa Former"]
+  bring_back(tab, awa)
+  tab.click("Diary")
+  expect tab.texts(css(".missed .title")) == ["Awa"]
+}
+
 test "Calls warns if a former customer's booking has no room, but has no call once it's missed" {
   var tab = open_with(diary_book([awa, binta, demba, cheikh], day: 1), "/")
   mark(tab, cheikh)
