@@ -1,8 +1,10 @@
 // Marking a customer as former and bringing them back, as each screen shows it.
 import test_tabs { BrowserTab, css, open_tab, role, wait }
-import ../books { awa, binta, cheikh, customer, demba, diary_book, emma, open_with, save_day }
+import ../books {
+  awa, binta, cheikh, customer, demba, diary_book, emma, fatou, open_with, save_day,
+}
 import ../rules/book { Book, Customer }
-import ../rules/samples { emptied, march }
+import ../rules/samples { date, emptied, march, partly_emptied }
 
 with test_tabs
 
@@ -187,6 +189,37 @@ test "a former customer's stop says so, and marking them says that it's still in
   bring_back(tab, awa)
   tab.click("Diary")
   expect tab.texts(css(".missed .title")) == ["Awa"]
+}
+
+// Fatou is under way today, Cheikh has no room, and Demba is done without any. Emma is missed, and
+// Awa and Binta share a load on March 4.
+fn with_every_kind_of_stop() -> Book {
+  var saved = diary_book([fatou, cheikh, demba], day: 1)
+  saved.save_visit(fatou, partly_emptied("2027-03-01", 8000), march(1))
+  saved.save_visit(demba, emptied("2027-03-01", 6000), march(1))
+  saved.save_booking(emma, date("2027-02-27"), date("2027-02-26"))
+  for tank in [awa, binta] { saved.save_booking(tank, march(4), march(1)) }
+  saved
+}
+
+test "whoever is marked, just their stops say Former, in the Diary and in each driver's text" {
+  saved = with_every_kind_of_stop()
+  customer = saved.customers[each(0..6)]
+  name = customer.contact.name
+  tab = open_with(saved, "/customers/{customer.id}")
+  tab.click("Mark as former")
+  is_open = name is not "Fatou" | "Demba"
+  expect tab.screen().contains("still in the Diary") == is_open
+
+  tab.click("Diary")
+  var lines = tab.texts(css(".title"))
+  for sheet in ["Big on Mar 1", "Small on Mar 1", "Big on Mar 4"] {
+    tab.click("Copy for the driver of {sheet}")
+    for line in (tab.copied() else "").lines() { lines.push(line.replace(" · ", " ")) }
+  }
+
+  expect lines.any(it => it.starts_with(name))
+  for line in lines { expect line.contains("Former") == line.starts_with(name) }
 }
 
 test "Calls warns if a former customer's booking has no room, but has no call once it's missed" {
