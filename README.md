@@ -105,6 +105,8 @@ back the last 20 changes, until the page is reloaded or another tab changes the 
 - They stay in Customers. There and on their own page they're marked "Former".
 - Their tanks can't be booked. A booking that's already open stays in the Diary and on their page, where it
   can be moved or canceled. Calls still warns if it has no room, but doesn't offer a call if it's missed.
+- Their stops say "Former" wherever the Diary lists them, and in the driver's text. Marking someone who has an
+  open booking says that it's still in the Diary.
 - Once brought back, they're on Calls by the usual rules, with any answer that hasn't lapsed.
 - Older books and backups open with nobody former.
 
@@ -284,7 +286,7 @@ that's edited by hand can put two neighborhoods in such a load, since the book d
 **Calls never suggests a call or a load for a former customer.**
 Proved: each forecast has its own customer's mark, and no former customer's tank is in a round, under "Not
 yet" or under "No date yet". The loads and "Call next" are taken from the rounds' tanks alone.
-Only tested: the list of former customers, that other changes keep the mark, and that a former customer's
+Only tested: the list of former customers, the mark on their stops, that other changes keep the mark, and that a former customer's
 tank can't be booked.
 
 **Marking a customer or bringing them back changes no visit and no estimate.**

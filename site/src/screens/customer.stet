@@ -27,7 +27,7 @@ view Details(customer: Customer) {
 
   fn set_former(is_former: Bool) {
     (id, name) = (customer.id, @contact.name)
-    what = if is_former { "Marked {name} as former" } else { "Brought back {name}" }
+    what = if is_former { marked(customer) } else { "Brought back {name}" }
     store.change(what, it => it.set_former(id, is_former))
   }
 
@@ -70,5 +70,15 @@ view Details(customer: Customer) {
   }
   if @is_adding_tank {
     <TankForm customer_id={customer.id} tank={none} on.close={@is_adding_tank = false}/>
+  }
+}
+
+// Marking cancels no booking, so the owner is told of any that's open.
+fn marked(customer: Customer) -> Text {
+  what = "Marked {customer.contact.name} as former"
+  match customer.tanks.count(it => it.open_booking(store.today) is not none) {
+    0 => what
+    1 => "{what}. Their booking is still in the Diary."
+    count => "{what}. Their {count} bookings are still in the Diary."
   }
 }

@@ -128,6 +128,7 @@ fn sheet_text(day: Day, truck: Truck) -> Text {
     for stop in day.stops_of(load) {
       found = day.household(stop.tank)
       var heading = found.title()
+      if found.is_former { heading.add(" · Former") }
       if words.progress(day.progress(stop.tank, store.today)) is some(mark) {
         heading.add(" · {mark}")
       }
@@ -167,6 +168,7 @@ view StopRow(
     <div class="about">
       <span class="title">
         <a class="name" href="/customers/{found.customer_id}">{found.title()}</a>
+        if found.is_former { " " <span class="badge warning">"Former"</span> }
         if words.progress(progress) is some(mark) {
           " " <span class="badge" class.success={progress == :finished}>{mark}</span>
         }

@@ -164,7 +164,7 @@ test "a former customer's booking stays in the Diary, to be moved or canceled" {
   expect tab.texts(css(".round .name")) == ["Cheikh", "Binta"]
   expect totals(tab) == ["1", "1", "1", "3,000 L"]
   tab.click("Diary")
-  expect tab.texts(css("[aria-label='Mar 4'] .title")) == ["Awa", "Binta"]
+  expect tab.texts(css("[aria-label='Mar 4'] .title")) == ["Awa Former", "Binta"]
   tab.click("Move or cancel Awa")
   save_day(tab, "2027-03-05")
   tab.click("Awa")
@@ -189,6 +189,17 @@ test "a former customer's stop says so, and marking them says that it's still in
   bring_back(tab, awa)
   tab.click("Diary")
   expect tab.texts(css(".missed .title")) == ["Awa"]
+}
+
+test "marking someone with several bookings counts them" {
+  var saved = diary_book([awa, binta, emma])
+  for other in [1, 2, 4] {
+    saved.customers[0].tanks.push(saved.customers[other].tanks.remove(0))
+  }
+
+  tab = open_with(saved, "/customers/10")
+  tab.click("Mark as former")
+  expect tab.is_visible("Marked Awa as former. Their 3 bookings are still in the Diary.")
 }
 
 // Fatou is under way today, Cheikh has no room, and Demba is done without any. Emma is missed, and

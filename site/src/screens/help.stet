@@ -100,7 +100,8 @@ pub view Help() at "/help" in Layout {
     <p>
       "Press “Mark as former” on their page. Calls then leaves their tanks out, and they can't be "
       "booked until you bring them back. Their history stays, and similar households still borrow "
-      "from it. A booking that they already have stays in the Diary, so cancel it if it's off."
+      "from it. A booking that they already have stays in the Diary, marked “Former”, and keeps its "
+      "room. So cancel it if it's off."
     </p>
   </section>
 }
