@@ -1,0 +1,39 @@
+import test_tabs { BrowserTab, css }
+import ../books { diary_book, open_with }
+
+with test_tabs
+
+table Liters | address: Str    | button: Str                | name: Str  | shown: Str {
+  removed    | "/customers/60" | "Record visit to Fatou"    | "liters"   | "tbody tr"
+  tank_size  | "/customers/60" | "Change the tank of Fatou" | "size"     | ".tank hgroup"
+  capacity   | "/trucks"       | "Change Big"               | "capacity" | ".truck:first-child dl"
+}
+
+// Opens the field's form, and fills in all the rest.
+fn Liters.open(self) -> BrowserTab {
+  var saved = diary_book()
+  saved.customers[5].tanks[0].size = 100_000
+  tab = open_with(saved, @address)
+  tab.click(@button)
+  if self == :removed { tab.click("Yes, it's empty") }
+  tab
+}
+
+fn Liters.save(self, tab: BrowserTab, typed: Str) {
+  tab.type(css("[name={@name}]"), typed)
+  tab.click("Save")
+}
+
+fn problems(tab: BrowserTab) -> List<Text> { tab.texts(css(".field-error")) }
+
+test "each field for liters takes thousands that are set off by a space or a comma" {
+  field = each(Liters.removed, :tank_size, :capacity)
+  tab = field.open()
+  for typed in ["3 00", "30 00"] {
+    field.save(tab, typed)
+    expect problems(tab) == ["Enter a whole number."]
+  }
+
+  field.save(tab, each("3 000", "3\u{a0}000", "3\u{202f}000", "3,000"))
+  expect problems(tab).is_empty() and tab.has_text(css(field.shown), "3,000 L")
+}
