@@ -37,3 +37,29 @@ test "each field for liters takes thousands that are set off by a space or a com
   field.save(tab, each("3 000", "3\u{a0}000", "3\u{202f}000", "3,000"))
   expect problems(tab).is_empty() and tab.has_text(css(field.shown), "3,000 L")
 }
+
+type Amount = Int where 1000 <= it <= 50_000
+type Digits = Int where 1 <= it <= 3
+
+table Space | text: Str {
+  plain     | " "
+  no_break  | "\u{a0}"
+  narrow    | "\u{202f}"
+}
+
+test "any amount with a space in it is saved as it was meant if that sets off thousands, or refused" (
+  field: Liters,
+  amount: Amount,
+  space: Space,
+  digits_after: Digits,
+) {
+  set_time_limit(180s)
+  unit = 10.pow(digits_after)
+  tab = field.open()
+  field.save(tab, "{amount / unit}{space.text}{(amount % unit).zero_pad(digits_after)}")
+  if digits_after == 3 {
+    expect problems(tab).is_empty() and tab.has_text(css(field.shown), " {amount.with_commas()} L")
+  } else {
+    expect problems(tab) == ["Enter a whole number."] and tab.is_disabled("Undo")
+  }
+}
