@@ -94,6 +94,8 @@ back the last 20 changes, until the page is reloaded or another tab changes the 
   file is refused.
 - If the browser's copy can't be read at all, the example stands in for it. The damaged copy can be
   downloaded from the warning, and from Backup once another book has been started or restored.
+- A field for liters takes thousands that are set off by a space, even a no-break one, as in "3 000". It takes
+  "3,000" too, unless the device's language has a decimal comma. "3 00" and "30 00" are refused.
 - The page is in English. Only the text message to a customer is French.
 
 ## Former customers

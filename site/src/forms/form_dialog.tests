@@ -58,8 +58,35 @@ test "any amount with a space in it is saved as it was meant if that sets off th
   tab = field.open()
   field.save(tab, "{amount / unit}{space.text}{(amount % unit).zero_pad(digits_after)}")
   if digits_after == 3 {
-    expect problems(tab).is_empty() and tab.has_text(css(field.shown), " {amount.with_commas()} L")
+    expect problems(tab).is_empty()
+    expect tab.texts(css(field.shown))[0].contains(" {amount.with_commas()} L")
   } else {
     expect problems(tab) == ["Enter a whole number."] and tab.is_disabled("Undo")
   }
+}
+
+test "only whole groups of three digits are joined" {
+  expect without_thousands_spaces(" 100\u{2009}000 ") == "100000"
+  expect without_thousands_spaces("1 000 000") == "1000000"
+  for typed in ["", "3000", "3000 000", "3 0000", "3  000", "3 00a", "- 000", "3 000 L"] {
+    expect without_thousands_spaces(typed) is none
+  }
+}
+
+test "what's saved is what the field holds last, and not an earlier entry with a space" {
+  field = each(Liters.removed, :tank_size, :capacity)
+  tab = field.open()
+  tab.type(css("[name={field.name}]"), "3 000")
+  tab.press("tab")
+  expect tab.value(css("[name={field.name}]")) == "3000"
+  field.save(tab, "2500")
+  expect tab.has_text(css(field.shown), "2,500 L")
+}
+
+test "an entry with a space is saved by Enter too" {
+  field = each(Liters.removed, :tank_size, :capacity)
+  tab = field.open()
+  tab.type(css("[name={field.name}]"), "12 500")
+  tab.press("enter")
+  expect tab.has_text(css(field.shown), "12,500 L")
 }

@@ -4,7 +4,7 @@ import unicode
 import ../rules/book { Book, Refusal, new_id }
 import ../rules/tanks { Kind, Meters, People, Tank, TankSize, Visit }
 import ../store
-import ./form_dialog { Buttons, Field, FormDialog, confirm_removal, explain }
+import ./form_dialog { Buttons, Field, FormDialog, LitersInput, confirm_removal, explain }
 
 // What TankFields asks for. `day` is when the tank was last emptied, which only a new one is asked.
 pub data TankEntry {
@@ -86,7 +86,7 @@ pub view TankFields(tank: Tank?) {
       </select>
     </Field>
     <Field label="Size in liters">
-      <input name="size" inputmode="numeric" value={tank?.size}/>
+      <LitersInput name="size" liters={tank?.size}/>
     </Field>
     <Field label="People using it">
       <input name="people" inputmode="numeric" value={tank?.people}/>

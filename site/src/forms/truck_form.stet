@@ -4,7 +4,7 @@ import ../rules/book { new_id }
 import ../rules/tanks { Meters }
 import ../rules/trucks { Capacity, Trips, Truck, usual_trips }
 import ../store
-import ./form_dialog { Buttons, Field, FormDialog, Name, explain }
+import ./form_dialog { Buttons, Field, FormDialog, LitersInput, Name, explain }
 
 // `truck` is none for a new one.
 pub view TruckForm(truck: Truck?, on.close) {
@@ -34,7 +34,7 @@ pub view TruckForm(truck: Truck?, on.close) {
       </Field>
       <div class="pair">
         <Field label="Capacity in liters">
-          <input name="capacity" inputmode="numeric" value={truck?.capacity}/>
+          <LitersInput name="capacity" liters={truck?.capacity}/>
         </Field>
         <Field label="Hose in meters">
           <input name="hose" inputmode="numeric" value={truck?.hose}/>

@@ -6,7 +6,7 @@ import ../rules/forecasts { Forecast }
 import ../rules/tanks { Visit, Volume }
 import ../store
 import ../words
-import ./form_dialog { Buttons, Field, FormDialog, explain }
+import ./form_dialog { Buttons, Field, FormDialog, LitersInput, explain }
 
 type Afterward = empty | not_empty
 
@@ -85,7 +85,7 @@ pub view VisitForm(found: Forecast, visit: Visit?, planned_truck: Int? = none, o
         </Field>
       </div>
       <Field label="Liters removed">
-        <input name="liters" inputmode="numeric" value={visit?.liters} autofocus/>
+        <LitersInput name="liters" liters={visit?.liters} autofocus/>
         <small>
           "The tank holds {words.liters(found.tank.size)}. For someone else's truck, this can be left blank."
         </small>
