@@ -21,14 +21,6 @@ It opens on a made-up example. Press **Start my own book** when you've seen enou
 The book is kept in this browser and nowhere else, so download a **backup** now and then. Undo takes
 back the last 20 changes, until the page is reloaded or another tab changes the book.
 
-## Open questions
-
-- **Should marking a customer as former cancel their bookings?** It doesn't, since a booking that nobody
-  canceled mustn't drop out of sight. It stays in the Diary and keeps its room until you cancel it.
-- **May a load that's no longer started stay in two neighborhoods, to save a job's room?** Say that you change
-  a neighborhood in a started load, and then record an earlier emptying that ends the booking of its done stop.
-  If splitting the load would leave a job with no room, it stays whole, since a visit mustn't take a job's room.
-
 ## How it decides
 
 - The rains are July 1 to October 31. The dates are fixed, in `rules/seasons.stet`.
@@ -105,8 +97,9 @@ back the last 20 changes, until the page is reloaded or another tab changes the 
 - Calls leaves their tanks out of the rounds, the loads, the totals, "Call next", "Not yet" and "No date yet".
   It ends with a folded list of them, which has each customer once, alphabetically, even one with no tank.
 - They stay in Customers. There and on their own page they're marked "Former".
-- Their tanks can't be booked. A booking that's already open stays in the Diary and on their page, where it
-  can be moved or canceled. Calls still warns if it has no room, but doesn't offer a call if it's missed.
+- Their tanks can't be booked. Marking cancels no booking, since one that nobody canceled mustn't drop out of
+  sight. It stays in the Diary and on their page, and keeps its room, until it's moved or canceled. Calls still
+  warns if it has no room, but doesn't offer a call if it's missed.
 - Their stops say "Former" wherever the Diary lists them, and in the driver's text. Marking someone who has an
   open booking says that it's still in the Diary.
 - Once brought back, they're on Calls by the usual rules, with any answer that hasn't lapsed.
@@ -168,7 +161,8 @@ back the last 20 changes, until the page is reloaded or another tab changes the 
   planned with the other waiting jobs, and don't go back when the truck is repaired. Undo does put them back.
 - It keeps its stops even if a customer's neighborhood is changed, which is the only way for a load to get into
   two neighborhoods. Once it's no longer started it's split, unless a new visit brought that about and a job
-  would lose its room. Then it stays, and no job joins it, until the waiting jobs are next planned again.
+  would lose its room, as when an earlier emptying ends the booking of its done stop. A visit mustn't take a
+  job's room, so then it stays whole, and no job joins it, until the waiting jobs are next planned again.
 - Recording the visit for one of today's jobs changes no load. A job that's done under "No room" stays
   there, and takes no trip.
 - A new booking is added to the plan as it stands, which is what the form's warning goes by. After any
@@ -275,7 +269,7 @@ booking or standing answer.
 Only tested: the order of the rounds.
 
 **No load leaves its neighborhood, except a started load in which a customer's neighborhood was changed.**
-There's a second exception, under Open questions: such a load can stay whole once it's no longer started.
+Once it's no longer started, such a load may stay in two neighborhoods to save a job's room.
 Proved:
 - Each load on Calls, on a later day, or in a plan that's made afresh is in one neighborhood.
 - A load of today's gets into two only when the neighborhood of one of its stops is changed. No job joins it then.

@@ -174,6 +174,14 @@ test "a former customer's booking stays in the Diary, to be moved or canceled" {
   expect tab.texts(css("hgroup .badge")) == ["Former"] and not tab.is_visible("Book Awa")
 }
 
+test "a former customer's booking keeps its room" {
+  tab = open_with(diary_book([awa, binta, demba, cheikh]), "/")
+  mark(tab, demba)
+  tab.click("Diary")
+  expect tab.texts(css(".no-room .title")) == ["Cheikh"]
+  expect tab.texts(css("[aria-label=Small] .title")) == ["Demba Former", "Demba Former"]
+}
+
 test "a former customer's stop says so, and marking them says that it's still in the Diary" {
   var tab = open_with(diary_book([awa]), "/customers/10")
   tab.click("Mark as former")
