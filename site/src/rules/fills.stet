@@ -312,18 +312,25 @@ fn is_a_tenth_wetter(days: Days, other: Days) -> Bool {
   10 * (days.wet * other.total() - other.wet * days.total()) >= days.total() * other.total()
 }
 
-// The rates that best explain these fills. Most fills run through both seasons, so this tries each
-// wet factor from 0.5 to 10, with the dry rate that makes the liters add up, and keeps the best.
+// The rates that best explain these fills. Most fills run through both seasons, so this tries
+// wet factors from 0.5 to 10, with the dry rate that makes the liters add up, and keeps the best.
 pub fn fit(fills: [Fill], likely_factor: F64 = usual_wet_factor) -> Rates {
   require not fills.is_empty()
   claim account_for(result, fills)
 
   measured = fills.map(fill => (fill.days(), F64(fill.liters)))
-  factors = List.filled_by(96, step => F64(step + 5) / 10.0)
-  factor =
-    factors.min_by(it => misfit(measured, it, likely_factor)) else panic("there are factors to try")
+
+  // Few tanks flood, so the higher half is only tried if the lower one wasn't enough.
+  var factor = best_factor(measured, 5, 50, likely_factor)
+  if factor >= 5.0 { factor = best_factor(measured, 50, 100, likely_factor) }
   dry = dry_rate(measured, factor)
   raised_to_account_for(fills, Rates { wet: nearest_rate(dry * factor), dry: nearest_rate(dry) })
+}
+
+// The bounds are in tenths.
+fn best_factor(measured: [(Days, F64)], low: Int, high: Int, likely_factor: F64) -> F64 {
+  factors = List.filled_by(high - low + 1, step => F64(low + step) / 10.0)
+  factors.min_by(it => misfit(measured, it, likely_factor)) else panic("there are factors to try")
 }
 
 // Half a liter a day is weeks for a slow tank, so rounding mustn't lose any of what was measured.
