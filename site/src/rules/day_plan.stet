@@ -153,9 +153,22 @@ fn Plan.add(edit self, job: Job, fleet: [Truck]) {
   // Nor is a job turned away while a truck that could take it has a trip left.
   claim if has_a_truck(job, old @trips, fleet) { is_among(@no_room, old @no_room) }
 
+  claim every jobs: List<Job> {
+    if jobs.has(job) and is_among(old @no_room, jobs) and are_real(old @trips, jobs, fleet) {
+      are_real(@trips, jobs, fleet)
+    }
+  }
+
+  claim every jobs: List<Job> {
+    if jobs.has(job) and is_among(old @no_room, jobs) and keep_to_their_areas(old @trips, jobs) {
+      keep_to_their_areas(@trips, jobs)
+    }
+  }
+
   if place(job, job.size, @trips, fleet, @done) is some(trips) {
+    frees_a_trip = fleet.any(it => trips_by(it, trips) < trips_by(it, @trips))
     @trips = trips
-    @offer_trips(fleet)
+    if frees_a_trip { @offer_trips(fleet) }
   } else {
     @no_room.push(job)
   }
