@@ -38,6 +38,7 @@ pub fn of(jobs: [Job], fleet: [Truck], done: [Int] = []) -> Plan {
       planned_for(id, plan.trips) + asked_for(id, plan.no_room) == asked_for(id, jobs[..i])
     }
 
+    // A job that had no room may be placed in a later round, so it has to be one of the jobs too.
     invariant are_real(plan.trips, jobs, fleet) and keep_to_their_areas(plan.trips, jobs)
     invariant plan.done.is_empty()
       and is_among(plan.no_room, jobs)

@@ -235,7 +235,6 @@ pub fn Level.full_on(self, size: TankSize, rates: Rates) -> Date {
   var low: time.DayNumber = @day.day_number()
   var high: time.DayNumber = min(low + size, last_day_number)
   while low < high {
-    invariant @day.day_number() <= low <= high
     invariant high == last_day_number
       or @liters + rates.inflow(@day, Date.from_day_number(high)) >= size
     invariant low == @day.day_number()

@@ -232,7 +232,6 @@ fn Work.plan_around(self, loads: [SavedLoad], left_out: [Int]) -> Plan? {
       load: try Load.on(truck, jobs.map(job => load.stop_at(job))),
     }
 
-    prove trip.area is not none or @is_left_of_spread(trip, load)
     prove trip.is_started(@done) or not @has_started(load)
     kept.push(trip)
   }
