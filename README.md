@@ -56,7 +56,9 @@ back the last 20 changes, until the page is reloaded or another tab changes the 
   page says where that stands in. If the lenders are below it in both seasons, they have no part in the rates, and
   a tank whose own visits show nothing is marked "Rule of thumb". Lenders that just equal it still count. This is
   a guess, and has these limits:
-  - Households that really are slower are called early, until they or three similar tanks have been measured.
+  - Households that really are slower are called early, until they have three fills or three lenders.
+  - A thin history takes the difference between its seasons from the rates as they're floored. So if only the dry
+    rate is raised, that difference is smaller than its lenders', and a call in the rains can be late.
   - A tank that's faster than the rule of thumb can still be called late. So can one with three lenders, if two of
     them are too slow, since there's no floor then.
 - A partial emptying is taken to have found the tank full, and leaves its size less the liters removed.
@@ -127,7 +129,8 @@ back the last 20 changes, until the page is reloaded or another tab changes the 
     under "No room". It knows nothing of distances or hours.
 - **The day that's suggested** is the first, from tomorrow through the tank's full date, on which it fits
   without adding a trip. Failing that, or with no full date, it's the first from tomorrow with room, if
-  any of the 60 has. It has room once it's saved. A day with no room, or after the full date, gets a warning but can be booked.
+  any of the 60 has. It has room once it's saved. A day with no room, or after the full date, gets a warning
+  but can be booked.
 - **Done.** Any visit dated on the booked day settles the booking, even one that was recorded first, and these
   rules then call the job *done*. It keeps its place in that day's plan, and the tank can be booked again, but
   only for a later day.
@@ -210,7 +213,8 @@ Proved:
 Recording a visit can change the rates, and the proofs don't compare the estimates before and after. So it's
 only tested that recording today's partial emptying never lowers the level shown by more than it removed. Also
 only tested: that the number of trips makes no difference to what a job leaves, how far the rates are raised,
-for partial emptyings and for a fill with blank liters, that they stay raised until a fill counts, and the rest of the chart.
+for partial emptyings and for a fill with blank liters, that they stay raised until a fill counts, and the rest
+of the chart.
 
 **No suggested load exceeds the truck's capacity, or includes a tank beyond its hose's reach.**
 Proved:
@@ -282,8 +286,8 @@ that's edited by hand can put two neighborhoods in such a load, since the book d
 **Calls never suggests a call or a load for a former customer.**
 Proved: each forecast has its own customer's mark, and no former customer's tank is in a round, under "Not
 yet" or under "No date yet". The loads and "Call next" are taken from the rounds' tanks alone.
-Only tested: the list of former customers, the mark on their stops, that other changes keep the mark, and that a former customer's
-tank can't be booked.
+Only tested: the list of former customers, the mark on their stops, that other changes keep the mark, and that
+a former customer's tank can't be booked.
 
 **Marking a customer or bringing them back changes no visit and no estimate.**
 Proved: it sets that customer's mark, and changes nothing else in the book. Each estimate is worked out from
@@ -299,11 +303,12 @@ Proved:
   left out has no part in the label, or in the rates that are then fitted and lent.
 - An estimate names at most three lenders. Each is another measured tank of its kind, with half to twice as
   many people.
-- With fewer than three lenders, no borrowed rate is below the rule of thumb's, and a tank with no counted fill is
-  never slower than that. One that's marked "Rule of thumb" has exactly those rates.
+- With fewer than three lenders, a tank with no counted fill is never slower than the rule of thumb. No other tank
+  has a part in the rates of one that's marked "Rule of thumb".
 
 Only tested: that leaving fills out catches a missed emptying, which of the similar tanks are chosen, that the
-borrowed rates are otherwise theirs, the reasons on a tank's page, and when the seasons are said to be assumed.
+borrowed rates are otherwise theirs, that a thin history borrows with the same floor, the reasons on a tank's page,
+and when the seasons are said to be assumed.
 
 **No tank that's due is left off the list, unless its customer is former.**
 Proved: every tank gets one forecast. Apart from former customers', one that's forecast to be full within
@@ -312,8 +317,9 @@ week. One that's booked or "Needs a day" is in a round, and one with no visits i
 the days of a tank's counted fills, its rates bring in at least the liters that were pumped out, unless a
 rate is at its limit of 100,000 a day.
 Only tested: how that's shared between the seasons, and that the rates aren't too fast, against figures
-worked by hand and histories made from known rates. They've never been compared with real tanks, and a date is only as good as its rates. So a
-tank that's really full can be off the list, as when it borrows from neighbors who had unrecorded emptyings.
+worked by hand and histories made from known rates. They've never been compared with real tanks, and a date is
+only as good as its rates. So a tank that's really full can be off the list, as when it borrows from neighbors who
+had unrecorded emptyings.
 
 **A visit that can't be right is refused, or warned of if it's already in the book.**
 Proved: the check on a typed visit passes just when the rules above allow it. A wrong visit is found in a

@@ -1,5 +1,7 @@
 # Reviews
 
+Bugs 1 and 3 and gaps 1, 2 and 9 have since been fixed. Gaps 7 and 8 are now rules in README.md.
+
 ## January 9, 2027, at 22ff102
 
 I read all of the code, and tried the page in Chromium and in the simulated browser: full days, split jobs,
