@@ -1,7 +1,5 @@
 // A small book whose figures can be worked out by hand, for the page's tests. In a test, today is
 // March 1, 2027.
-import json
-import test_tabs { BrowserTab, open_tab }
 import ./rules/book { Book, Contact, Customer }
 import ./rules/samples { date, emptied, march, partly_emptied, seasoned_visits }
 import ./rules/tanks { Kind, Tank, Visit }
@@ -86,17 +84,4 @@ pub fn diary_book(booked: [Int] = [], day: Int = 4) -> Book {
   }
 
   saved
-}
-
-// Fills in the booking form, which has to be open.
-pub fn save_day(tab: BrowserTab, day: Str) {
-  tab.type("Day", day)
-  tab.click("Save")
-}
-
-pub fn open_with(saved: Book, address: Str) -> BrowserTab {
-  tab = open_tab(address)
-  tab.store(:unsent, "book", json.encode(saved))
-  tab.reload()
-  tab
 }

@@ -1,6 +1,7 @@
 import json
 import test_tabs { BrowserTab, css, open_tab, wait }
-import ./books { open_with, small_book }
+import ./books { small_book }
+import ./steps { left_empty, open_with }
 
 with test_tabs
 
@@ -70,7 +71,7 @@ test "however two tabs take turns, Undo only takes back this tab's changes" (ste
       }
       :refuse_here => {
         tab.click("Record visit to {shown_name(tab)}")
-        tab.click("Yes, it's empty")
+        tab.click(left_empty)
         tab.click("Save")
         tab.click("Cancel")
       }

@@ -1,6 +1,7 @@
 import test_tabs { BrowserTab, css }
-import ../books { awa, binta, cheikh, demba, diary_book, emma, fatou, open_with, save_day }
+import ../books { awa, binta, cheikh, demba, diary_book, emma, fatou }
 import ../rules/samples { emptied, march, partly_emptied }
+import ../steps { open_with, save_day }
 
 with test_tabs
 

@@ -1,5 +1,6 @@
 import test_tabs { BrowserTab, css, open_tab, role, wait }
-import ../books { open_with, small_book }
+import ../books { small_book }
+import ../steps { open_with, problems }
 
 with test_tabs
 
@@ -16,8 +17,6 @@ fn fill_customer(tab: BrowserTab, name: Str, neighborhood: Str) {
   tab.type("Phone", "+221 77 123 45 67")
   fill_tank(tab, "1500", "6")
 }
-
-fn problems(tab: BrowserTab) -> List<Text> { tab.texts(css(".field-error")) }
 
 test "a new customer borrows a rate, and joins their neighborhood's load" {
   tab = open_with(small_book(), "/customers")

@@ -1,5 +1,6 @@
 import test_tabs { BrowserTab, css }
-import ../books { diary_book, open_with }
+import ../books { diary_book }
+import ../steps { left_empty, open_with, problems }
 
 with test_tabs
 
@@ -15,7 +16,7 @@ fn Liters.open(self) -> BrowserTab {
   saved.customers[5].tanks[0].size = 100_000
   tab = open_with(saved, @address)
   tab.click(@button)
-  if self == :removed { tab.click("Yes, it's empty") }
+  if self == :removed { tab.click(left_empty) }
   tab
 }
 
@@ -23,8 +24,6 @@ fn Liters.save(self, tab: BrowserTab, typed: Str) {
   tab.type(css("[name={@name}]"), typed)
   tab.click("Save")
 }
-
-fn problems(tab: BrowserTab) -> List<Text> { tab.texts(css(".field-error")) }
 
 test "each field for liters takes thousands that are set off by a space or a comma" {
   field = each(Liters.removed, :tank_size, :capacity)

@@ -1,26 +1,14 @@
 import test_tabs { BrowserTab, css, open_tab, wait }
-import ../books { open_with, small_book }
+import ../books { small_book }
+import ../steps { left_empty, not_empty, open_with, problems, record_visit, save_visit }
 
 with test_tabs
 
-const empty = "Yes, it's empty"
-const not_empty = "No, some is left"
-
-fn record(tab: BrowserTab, name: Str, liters: Str, afterward: Str, day: Str = "2027-03-01") {
-  if not tab.is_visible(css("dialog")) { tab.click("Record visit to {name}") }
-  tab.type("Date", day)
-  tab.type(css("[name=liters]"), liters)
-  tab.click(afterward)
-  tab.click("Save")
-}
-
 fn visits(tab: BrowserTab) -> List<Text> { tab.texts(css("tbody tr")) }
-
-fn problems(tab: BrowserTab) -> List<Text> { tab.texts(css(".field-error, .form-error")) }
 
 test "a tank that's emptied leaves the call list, and gains a fill of its own" {
   tab = open_with(small_book(), "/")
-  record(tab, "Cheikh", "2500", empty)
+  record_visit(tab, "Cheikh", 2500, left_empty)
 
   // Binta now borrows from Cheikh's 43 liters a day as well as Awa's 50, which makes 47.
   expect tab.texts(css(".round .name")) == ["Binta", "Awa"]
@@ -33,7 +21,7 @@ test "a tank that's emptied leaves the call list, and gains a fill of its own" {
 
 test "a tank that's partly emptied stays on the call list, with a later date" {
   tab = open_with(small_book(), "/")
-  record(tab, "Cheikh", "600", not_empty)
+  record_visit(tab, "Cheikh", 600, not_empty)
   expect tab.texts(css("[aria-label=Pikine] .gauge")) == ["76%"]
   expect tab.texts(css("[aria-label=Pikine] .when-full")) == ["Full in 12 days Similar households"]
 }
@@ -48,18 +36,18 @@ test "the form doesn't guess whether the tank was left empty" {
 
 test "mistakes are explained, and what was typed stays" {
   tab = open_with(small_book(), "/customers/30")
-  record(tab, "Cheikh", "", empty)
+  record_visit(tab, "Cheikh", none, left_empty)
   expect problems(tab) == ["Enter how many liters your truck removed."]
-  record(tab, "Cheikh", "0", empty)
+  save_visit(tab, 0, left_empty)
   expect problems(tab) == ["Enter from 50 to 100,000 liters. One cubic meter is 1,000 liters."]
-  record(tab, "Cheikh", "25000", empty)
+  save_visit(tab, 25000, left_empty)
   expect problems(tab)
     == ["This tank only holds 2,500 L. If it's really larger, change its size first."]
-  record(tab, "Cheikh", "2500", empty, day: "2027-03-02")
+  save_visit(tab, 2500, left_empty, day: "2027-03-02")
   expect problems(tab) == ["A visit can't be in the future."]
-  record(tab, "Cheikh", "2500", empty, day: "2027-01-01")
+  save_visit(tab, 2500, left_empty, day: "2027-01-01")
   expect problems(tab) == ["The book already has it left empty on that day."]
-  record(tab, "Cheikh", "2500", empty, day: "0027-01-01")
+  save_visit(tab, 2500, left_empty, day: "0027-01-01")
   expect problems(tab).size == 1 and tab.value(css("[name=liters]")) == "2500"
 
   tab.click("Cancel")
@@ -71,23 +59,21 @@ test "fewer than 50 liters are refused, whoever's truck it was" {
   tab = open_with(small_book(), "/customers/30")
   tab.click("Record visit to Cheikh")
   tab.type("Truck", truck)
-  for (liters, afterward) in [("4", empty), ("49", empty), ("49", not_empty)] {
-    record(tab, "Cheikh", liters, afterward)
+  for (liters, afterward) in [(4, left_empty), (49, left_empty), (49, not_empty)] {
+    save_visit(tab, liters, afterward)
     expect problems(tab) == ["Enter at least 50 liters. One cubic meter is 1,000 liters."]
   }
 
   expect visits(tab).size == 1
-  record(tab, "Cheikh", "50", empty)
+  save_visit(tab, 50, left_empty)
   expect visits(tab)[0] == "Mar 1, 2027 {truck} 50 L Left empty"
 }
 
 test "a date from the customer's memory puts an undated tank on the list" {
   tab = open_with(small_book(), "/")
-  tab.click("Record visit to Emma")
-  tab.type("Truck", "Someone else's")
 
   // 81 days at 50 liters would be 4,050.
-  record(tab, "Emma", "", empty, day: "2026-12-10")
+  record_visit(tab, "Emma", none, left_empty, day: "2026-12-10", truck: "Someone else's")
   expect tab.texts(css("[aria-label=Ngor] .when-full strong")) == ["Likely full since Feb 28"]
   expect tab.count(css(".aside")) == 0
 }
@@ -123,7 +109,7 @@ test "two tabs that correct different parts of a visit both have their way" {
   for tab in [office, yard] { tab.click("Change the visit of Feb 11, 2027") }
   office.type(css("[name=liters]"), "900")
   yard.type("Truck", "Small")
-  yard.click(empty)
+  yard.click(left_empty)
   yard.click("Save")
   wait(1s)
   office.click("Save")

@@ -1,5 +1,6 @@
 import test_tabs { BrowserTab, css, open_tab, role, wait }
-import ../books { diary_book, emma, open_with, save_day, small_book }
+import ../books { diary_book, emma, small_book }
+import ../steps { open_with, save_day, totals }
 
 with test_tabs
 
@@ -23,7 +24,7 @@ test "each answer moves on to the next household, until all have been tried" {
   tab.reload()
   expect tab.texts(css(".round .answer")) == ["Booked", "No answer"]
   expect tab.texts(css("[aria-label='Not yet'] .name")) == ["Awa"]
-  expect tab.texts(css(".totals dd")) == ["1", "1", "1", "3,000 L"]
+  expect totals(tab) == ["1", "1", "1", "3,000 L"]
 }
 
 test "a double click doesn't answer for the next household too" {

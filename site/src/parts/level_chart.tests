@@ -1,6 +1,7 @@
 import test_tabs { css }
-import ../books { open_with, small_book }
+import ../books { small_book }
 import ../rules/samples { date, partly_emptied }
+import ../steps { open_with }
 
 with test_tabs
 

@@ -1,8 +1,9 @@
 import test_tabs { css, role, wait }
-import ../books { open_with, small_book }
+import ../books { small_book }
 import ../rules/book { Book }
 import ../rules/samples { emptied }
 import ../rules/tanks { Visit }
+import ../steps { open_with }
 
 with test_tabs
 

@@ -1,14 +1,10 @@
 import test_tabs { BrowserTab, css, open_tab, role }
-import ../books { open_with, small_book }
+import ../books { small_book }
 import ../rules/samples { date, emptied }
 import ../rules/tanks { Visit }
+import ../steps { open_file, open_with }
 
 with test_tabs
-
-fn open_file(tab: BrowserTab, contents: [u8]) {
-  tab.add_file("backup.json", "application/json", contents)
-  tab.type(css("input[type=file]"), "backup.json")
-}
 
 fn customer_count(tab: BrowserTab) -> List<Text> {
   tab.click("Customers")

@@ -1,13 +1,12 @@
 import test_tabs { BrowserTab, css, open_tab, role, wait }
-import ../books { awa, binta, diary_book, emma, open_with, save_day, small_book }
+import ../books { awa, binta, diary_book, emma, small_book }
 import ../rules/samples { emptied }
 import ../rules/tanks { Visit }
+import ../steps { days_later, open_file, open_with, save_day, totals }
 
 with test_tabs
 
 fn listed(tab: BrowserTab) -> List<Text> { tab.texts(css(".round .name")) }
-
-fn totals(tab: BrowserTab) -> List<Text> { tab.texts(css(".totals dd")) }
 
 test "the most urgent household is next, with links to ring it and to write to it" {
   tab = open_with(small_book(), "/")
@@ -114,9 +113,7 @@ test "in the rains the page says so, and counts at the wet rate" {
     liters: none,
   })
 
-  open_with(saved, "/").close()
-  wait(24h * 122)
-  tab = open_tab("/")
+  tab = days_later(open_with(saved, "/"), 122, "/")
   expect tab.is_visible("Thursday, July 1, 2027 · wet season")
   tab.click("Customers")
   expect tab.is_visible("Full around Aug 5")
@@ -132,24 +129,18 @@ test "booked tanks show their day, and are in no suggested load" {
   expect totals(tab) == ["1", "2", "1", "3,000 L"]
 }
 
-fn days_later(tab: BrowserTab, days: Int) -> BrowserTab {
-  tab.close()
-  wait(24h * days)
-  open_tab("/")
-}
-
 fn next(tab: BrowserTab) -> List<Text> { tab.texts(css(".who h2, .who .booking")) }
 
 test "a missed booking is called first, day after day, until it's moved" {
   missed: List<Text> = ["Emma", "Missed Tue, Mar 2"]
-  var tab = days_later(open_with(diary_book([emma], day: 2), "/"), 1)
+  var tab = days_later(open_with(diary_book([emma], day: 2), "/"), 1, "/")
   expect next(tab) == ["Cheikh"]
-  tab = days_later(tab, 1)
+  tab = days_later(tab, 1, "/")
   expect next(tab) == missed and tab.texts(css("[aria-label=Ngor] .load li")) == ["Emma 4,000 L"]
   tab.click(css(".next button", text: "No answer"))
   expect next(tab) == ["Cheikh"] and tab.texts(css(".round .booking")) == ["Missed Tue, Mar 2"]
   for days in [1, 42] {
-    tab = days_later(tab, days)
+    tab = days_later(tab, days, "/")
     expect next(tab) == missed
   }
 
@@ -169,18 +160,13 @@ test "an older book's Booked needs a day, and lapses after a week unless it gets
   if each(true, false) {
     tab.store(:unsent, "book", older_book)
   } else {
-    tab.add_file(
-      "old.json",
-      "application/json",
-      `{"made_on":"2027-02-27","book":` + older_book + `}`,
-    )
-    tab.type(css("input[type=file]"), "old.json")
+    open_file(tab, `{"made_on":"2027-02-27","book":` + older_book + `}`)
     tab.click("Replace")
   }
 
   tab.visit("/trucks")
   expect tab.texts(css(".truck dd")) == ["8,000 L", "20 m", "4", "1 of 1"]
-  tab = days_later(tab, 3)
+  tab = days_later(tab, 3, "/")
   expect tab.texts(css(".round .booking, .load li")) == ["Needs a day", "Awa 3,000 L"]
   var expected = List<Text>()
   if each(true, false) {
@@ -190,5 +176,5 @@ test "an older book's Booked needs a day, and lapses after a week unless it gets
     expected = ["Booked for Mon, Mar 8"]
   }
 
-  expect days_later(tab, 1).texts(css(".round .booking, .load li")) == expected
+  expect days_later(tab, 1, "/").texts(css(".round .booking, .load li")) == expected
 }

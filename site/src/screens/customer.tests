@@ -1,11 +1,11 @@
 import test_tabs { BrowserTab, css, role }
 import ../books {
-  awa, binta, cheikh, customer, demba, diary_book, emma, emptied_by_another, fatou, open_with,
-  small_book,
+  awa, binta, cheikh, customer, demba, diary_book, emma, emptied_by_another, fatou, small_book,
 }
 import ../rules/book { Book }
 import ../rules/samples { date, days_after, emptied, partly_emptied, seasoned_visits }
 import ../rules/tanks { Visit }
+import ../steps { open_with }
 
 with test_tabs
 

@@ -1,6 +1,7 @@
 import test_tabs { css, open_tab, role }
-import ../books { open_with, small_book }
+import ../books { small_book }
 import ../rules/book { Book }
+import ../steps { open_with }
 
 with test_tabs
 

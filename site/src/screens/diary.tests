@@ -1,7 +1,10 @@
 import test_tabs { BrowserTab, css, open_tab, role, wait }
-import ../books { awa, binta, cheikh, demba, diary_book, emma, fatou, open_with, save_day }
+import ../books { awa, binta, cheikh, demba, diary_book, emma, fatou }
 import ../rules/samples { emptied, march }
 import ../rules/tanks { Call, Visit }
+import ../steps {
+  days_later, left_empty, not_empty, open_with, record_visit, restored_on_a_phone, save_day,
+}
 
 with test_tabs
 
@@ -11,21 +14,6 @@ fn plan(tab: BrowserTab, day: Str) -> Text {
 }
 
 fn days(tab: BrowserTab) -> List<Text> { tab.texts(css(".day h2")) }
-
-fn record(tab: BrowserTab, name: Str, day: Str, liters: Int, is_left_empty: Bool) {
-  tab.click("Record visit to {name}")
-  tab.type("Date", day)
-  tab.type(css("[name=liters]"), "{liters}")
-  tab.click(if is_left_empty { "Yes, it's empty" } else { "No, some is left" })
-  tab.click("Save")
-  tab.reload()
-}
-
-fn days_later(tab: BrowserTab, count: Int) -> BrowserTab {
-  tab.close()
-  wait(24h * count)
-  open_tab("/diary")
-}
 
 const first_plan = "Big 1 of 1 trip, Awa, Binta, Small 2 of 2 trips, Demba, Demba"
 
@@ -134,8 +122,9 @@ test "a visit from a stop has its truck chosen, and marks the job done until it'
   expect tab.value("Truck") == "2"
   tab.click("Cancel")
 
-  record(tab, "Awa", "2027-03-01", 2800, true)
-  record(tab, "Binta", "2027-03-01", 1000, false)
+  record_visit(tab, "Awa", 2800, left_empty, day: "2027-03-01")
+  record_visit(tab, "Binta", 1000, not_empty, day: "2027-03-01")
+  tab.reload()
   done = "Big 1 of 1 trip, Awa Done, Binta Done, Small 2 of 2 trips, Demba, Demba"
   expect plan(tab, "Mar 1") == done
   tab.visit("/customers/30")
@@ -161,15 +150,7 @@ test "a visit from a stop has its truck chosen, and marks the job done until it'
 
 // Records today's visit from the job's last stop, by the truck that the Diary has for it.
 fn do_job(tab: BrowserTab, name: Str) {
-  tab.click(css("ul:last-child [aria-label='Record visit to {name}']"))
-  save_visit(tab)
-}
-
-// Fills in the visit form, which has to be open.
-fn save_visit(tab: BrowserTab) {
-  tab.type(css("[name=liters]"), "2800")
-  tab.click("Yes, it's empty")
-  tab.click("Save")
+  record_visit(tab, name, 2800, left_empty, within: "ul:last-child")
 }
 
 // Returns whether the form warned that there's no room.
@@ -230,12 +211,7 @@ test "a new booking doesn't join a load that's done, or move it to another truck
   tab.reload()
   expect plan(tab, "Mar 1") == full
 
-  tab.click("Backup")
-  tab.click("Download a backup")
-  phone = open_tab("/backup", browser: "phone")
-  phone.add_file("backup.json", "application/json", tab.downloads()[0].body)
-  phone.type(css("input[type=file]"), "backup.json")
-  phone.click("Replace")
+  phone = restored_on_a_phone(tab)
   phone.click("Diary")
   expect plan(phone, "Mar 1") == full
 }
@@ -304,8 +280,7 @@ test "recording a visit changes no load, and the form's warning goes by the load
   saved.trucks[1].trips = 1
   tab = open_with(saved, "/diary")
   expect plan(tab, "Mar 1") == "Big 2 of 2 trips, Awa, Binta, Emma, Small 0 of 1 trip"
-  tab.click("Record visit to Awa")
-  save_visit(tab)
+  record_visit(tab, "Awa", 2800, left_empty)
   expect plan(tab, "Mar 1") == "Big 2 of 2 trips, Awa Done, Binta, Emma, Small 0 of 1 trip"
   expect not book_today(tab, "Cheikh", cheikh)
   expect plan(tab, "Mar 1") == "Big 2 of 2 trips, Awa Done, Binta, Emma, Small 1 of 1 trip, Cheikh"
@@ -314,9 +289,7 @@ test "recording a visit changes no load, and the form's warning goes by the load
 test "a job that's done under No room stays there, and takes no trip" {
   set_time_limit(120s)
   tab = open_with(diary_book([awa, binta, demba, cheikh], day: 1), "/diary")
-  tab.click("Record visit to Cheikh")
-  tab.type("Truck", "Someone else's")
-  save_visit(tab)
+  record_visit(tab, "Cheikh", 2800, left_empty, truck: "Someone else's")
   cancel(tab, "Binta")
   cancel(tab, "Demba")
   expect plan(tab, "Mar 1") == "No room, Cheikh Done, Big 0 of 1 trip, Small 1 of 2 trips, Awa"
@@ -327,9 +300,7 @@ test "a job that's done under No room stays there, and takes no trip" {
 test "a started load stays put whichever truck the visit names, and later days don't mind it" {
   set_time_limit(120s)
   tab = open_with(diary_book([awa], day: 1), "/diary")
-  tab.click("Record visit to Awa")
-  tab.type("Truck", "Big")
-  save_visit(tab)
+  record_visit(tab, "Awa", 2800, left_empty, truck: "Big")
   for (name, id) in [("Awa", 10), ("Binta", 20)] {
     tab.visit("/customers/{id}")
     tab.click("Book {name}")
@@ -343,7 +314,8 @@ test "a started load stays put whichever truck the visit names, and later days d
 
 test "a job with no room that's done anyway is no longer warned of" {
   tab = open_with(diary_book([awa, binta, demba, cheikh], day: 1), "/diary")
-  record(tab, "Cheikh", "2027-03-01", 3000, true)
+  record_visit(tab, "Cheikh", 3000, left_empty, day: "2027-03-01")
+  tab.reload()
   expect plan(tab, "Mar 1") == "No room, Cheikh Done, {first_plan}"
   tab.click("Calls")
   expect tab.count(role(:alert)) == 0
@@ -351,11 +323,13 @@ test "a job with no room that's done anyway is no longer warned of" {
 
 test "an early visit ends a booking only if it left the tank empty since that was made" {
   var tab = open_with(diary_book([emma], day: 20), "/diary")
-  record(tab, "Emma", "2027-02-20", 4000, true)
-  tab = days_later(tab, 9)
-  record(tab, "Emma", "2027-03-10", 500, false)
+  record_visit(tab, "Emma", 4000, left_empty, day: "2027-02-20")
+  tab = days_later(tab, 9, "/diary")
+  record_visit(tab, "Emma", 500, not_empty, day: "2027-03-10")
+  tab.reload()
   expect days(tab) == ["Today · Wednesday, March 10, 2027", "Saturday, March 20, 2027"]
-  record(tab, "Emma", "2027-03-10", 500, true)
+  record_visit(tab, "Emma", 500, left_empty, day: "2027-03-10")
+  tab.reload()
   expect days(tab) == ["Today · Wednesday, March 10, 2027"]
 }
 
@@ -365,7 +339,7 @@ test "a booking stays missed until it's moved, canceled or visited" {
   remedy = each(Remedy.move, :cancel, :visit_that_day, :later_visit)
   var tab = open_with(diary_book([emma], day: 2), "/diary")
   for count in [2, 43] {
-    tab = days_later(tab, count)
+    tab = days_later(tab, count, "/diary")
     expect tab.texts(css(".missed .about"))
       == ["Emma Ngor 4,000 L · 10 m of hose Missed Tue, Mar 2"]
   }
@@ -375,10 +349,12 @@ test "a booking stays missed until it's moved, canceled or visited" {
       tab.click("Move or cancel Emma")
       tab.click(if remedy == :move { "Save" } else { "Cancel booking" })
     }
-    :visit_that_day => record(tab, "Emma", "2027-03-02", 500, false)
-    :later_visit => record(tab, "Emma", "2027-04-01", 500, false)
+    :visit_that_day => record_visit(tab, "Emma", 500, not_empty, day: "2027-03-02")
+    :later_visit => record_visit(tab, "Emma", 500, not_empty, day: "2027-04-01")
   }
 
+  expect tab.count(css(".missed")) == 0
+  tab.reload()
   expect tab.count(css(".missed")) == 0
 }
 
@@ -411,14 +387,6 @@ test "one truck's day is copied as plain text, with all that its stops show" {
   expect (tab.copied() else "").ends_with("Pikine\n2,000 L of the tank's 6,000 L · 10 m of hose")
 }
 
-// Records one of Fatou's trips today, from her stop on Big.
-fn make_trip(tab: BrowserTab, liters: Int, is_left_empty: Bool) {
-  tab.click(css("[aria-label=Big] [aria-label='Record visit to Fatou']"))
-  tab.type(css("[name=liters]"), "{liters}")
-  tab.click(if is_left_empty { "Yes, it's empty" } else { "No, some is left" })
-  tab.click("Save")
-}
-
 // The lines of the driver's text for today that name this household.
 fn told(tab: BrowserTab, truck: Str, name: Str) -> List<Text> {
   tab.click("Copy for the driver of {truck} on Mar 1")
@@ -428,12 +396,12 @@ fn told(tab: BrowserTab, truck: Str, name: Str) -> List<Text> {
 test "a job of several loads counts its trips, and is only done after the last" {
   set_time_limit(120s)
   tab = open_with(diary_book([fatou], day: 1), "/diary")
-  for (liters, is_left_empty, mark) in [
-    (8000, false, "1 of 3 trips made"),
-    (4000, false, "2 of 3 trips made"),
-    (2000, each(true, false), "Done"),
+  for (liters, afterward, mark) in [
+    (8000, not_empty, "1 of 3 trips made"),
+    (4000, not_empty, "2 of 3 trips made"),
+    (2000, each(left_empty, not_empty), "Done"),
   ] {
-    make_trip(tab, liters, is_left_empty)
+    record_visit(tab, "Fatou", liters, afterward, within: "[aria-label=Big]")
     expect plan(tab, "Mar 1")
       == "Big 1 of 1 trip, Fatou {mark}, Small 2 of 2 trips, Fatou {mark}, Fatou {mark}"
     expect told(tab, "Small", "Fatou") == ["Fatou · {mark}", "Fatou · {mark}"]
@@ -443,7 +411,7 @@ test "a job of several loads counts its trips, and is only done after the last" 
 
 test "a job of several loads is done at once if its first trip leaves the tank empty" {
   tab = open_with(diary_book([fatou], day: 1), "/diary")
-  make_trip(tab, 8000, true)
+  record_visit(tab, "Fatou", 8000, left_empty, within: "[aria-label=Big]")
   expect tab.texts(css(".title")) == ["Fatou Done", "Fatou Done", "Fatou Done"]
 }
 

@@ -1,10 +1,11 @@
 // Marking a customer as former and bringing them back, as each screen shows it.
 import test_tabs { BrowserTab, css, open_tab, role, wait }
-import ../books {
-  awa, binta, cheikh, customer, demba, diary_book, emma, fatou, open_with, save_day,
-}
+import ../books { awa, binta, cheikh, customer, demba, diary_book, emma, fatou }
 import ../rules/book { Book, Customer }
 import ../rules/samples { date, emptied, march, partly_emptied }
+import ../steps {
+  days_later, left_empty, open_with, record_visit, restored_on_a_phone, save_day, totals,
+}
 
 with test_tabs
 
@@ -31,7 +32,6 @@ fn former(tab: BrowserTab) -> List<Text> {
   tab.texts(css("summary, .former a"))
 }
 
-fn totals(tab: BrowserTab) -> List<Text> { tab.texts(css(".totals dd")) }
 fn set_aside(tab: BrowserTab) -> List<Text> { tab.texts(css(".aside h2, .aside .name")) }
 
 test "a former customer leaves the rounds, the totals and Call next, until that's undone" {
@@ -111,11 +111,7 @@ test "changing a former customer's details or visits doesn't bring them back" {
   tab.click("Change customer")
   tab.type("Phone", "77 123 45 67")
   tab.click("Save")
-  tab.click("Record visit to Cheikh")
-  tab.type("Truck", "Someone else's")
-  tab.type(css("[name=liters]"), "")
-  tab.click("Yes, it's empty")
-  tab.click("Save")
+  record_visit(tab, "Cheikh", none, left_empty, truck: "Someone else's")
   expect tab.is_visible("77 123 45 67")
   expect tab.texts(css("hgroup .badge, .when-full strong")) == ["Former", "Full around Jun 9"]
 }
@@ -125,12 +121,7 @@ test "with everyone who's due marked there's nobody to call, after a reload or a
   tab = open_with(four_customers(), "/")
   for tank in [awa, binta, cheikh] { mark(tab, tank) }
   tab.reload()
-  tab.click("Backup")
-  tab.click("Download a backup")
-  phone = open_tab("/backup", browser: "phone")
-  phone.add_file("backup.json", "application/json", tab.downloads()[0].body)
-  phone.type(css("input[type=file]"), "backup.json")
-  phone.click("Replace")
+  phone = restored_on_a_phone(tab)
   for shown in [tab, phone] {
     shown.click("Calls")
     expect shown.is_visible(role(:heading, "Nobody to call"))
@@ -190,9 +181,7 @@ test "a former customer's stop says so, and marking them says that it's still in
   expect tab.texts(css("[aria-label=Small] .title")) == ["Awa Former"]
   tab.click("Copy for the driver of Small on Mar 4")
   expect (tab.copied() else "").contains("\nAwa · Former\n")
-  tab.close()
-  wait(24h * 4)
-  tab = open_tab("/diary")
+  tab = days_later(tab, 4, "/diary")
   expect tab.texts(css(".missed .title")) == ["Awa Former"]
   bring_back(tab, awa)
   tab.click("Diary")
@@ -245,9 +234,7 @@ test "Calls warns if a former customer's booking has no room, but has no call on
   var tab = open_with(diary_book([awa, binta, demba, cheikh], day: 1), "/")
   mark(tab, cheikh)
   expect tab.texts(role(:alert)) == ["No room on Mon, Mar 1 for Cheikh. See the Diary"]
-  tab.close()
-  wait(24h)
-  tab = open_tab("/")
+  tab = days_later(tab, 1, "/")
   expect tab.texts(css(".next h2, .round .name")) == ["Awa", "Awa", "Binta", "Demba"]
   tab.click("Diary")
   expect tab.texts(css(".missed .name")) == ["Awa", "Binta", "Cheikh", "Demba"]

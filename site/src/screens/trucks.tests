@@ -1,5 +1,6 @@
 import test_tabs { BrowserTab, css }
-import ../books { open_with, small_book }
+import ../books { small_book }
+import ../steps { open_with }
 
 with test_tabs
 
