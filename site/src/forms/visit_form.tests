@@ -1,10 +1,14 @@
 import test_tabs { BrowserTab, css, open_tab, wait }
-import ../books { small_book }
-import ../steps { left_empty, not_empty, open_with, problems, record_visit, save_visit }
+import ../books { awa, diary_book, small_book }
+import ../steps { days_later, left_empty, not_empty, open_with, problems, record_visit, save_visit }
 
 with test_tabs
 
 fn visits(tab: BrowserTab) -> List<Text> { tab.texts(css("tbody tr")) }
+
+fn chosen_truck(tab: BrowserTab) -> List<Text> {
+  tab.texts(css("[name=truck] option[value='{tab.value("Truck")}']"))
+}
 
 test "a tank that's emptied leaves the call list, and gains a fill of its own" {
   tab = open_with(small_book(), "/")
@@ -32,6 +36,24 @@ test "the form doesn't guess whether the tank was left empty" {
   tab.type(css("[name=liters]"), "2000")
   tab.click("Save")
   expect problems(tab).size == 1 and visits(tab).size == 1
+}
+
+test "the form starts with the first working truck that reaches the tank, or else someone else's" {
+  tab = open_with(diary_book(), "/customers/10")
+  tab.click("Record visit to Awa")
+  expect chosen_truck(tab) == ["Big"]
+  tab.visit("/trucks")
+  tab.click("Working: Small")
+  tab.visit("/customers/30")
+  tab.click("Record visit to Cheikh")
+  expect chosen_truck(tab) == ["Someone else's"]
+}
+
+test "for a missed booking it starts with that truck too, and with today's date" {
+  // The Diary had Awa on Small.
+  tab = days_later(open_with(diary_book([awa], day: 1), "/diary"), 1, "/diary")
+  tab.click(css(".missed button", text: "Record visit"))
+  expect chosen_truck(tab) == ["Big"] and tab.value("Date") == "2027-03-02"
 }
 
 test "mistakes are explained, and what was typed stays" {

@@ -1,8 +1,8 @@
 import test_tabs { BrowserTab, css, open_tab, role, wait }
-import ../books { awa, binta, diary_book, emma, small_book }
-import ../rules/samples { emptied }
-import ../rules/tanks { Visit }
-import ../steps { days_later, open_file, open_with, save_day, totals }
+import ../books { awa, binta, cheikh, diary_book, emma, small_book }
+import ../rules/samples { emptied, march }
+import ../rules/tanks { Call, Visit }
+import ../steps { days_later, not_empty, open_file, open_with, record_visit, save_day, totals }
 
 with test_tabs
 
@@ -147,6 +147,40 @@ test "a missed booking is called first, day after day, until it's moved" {
   tab.click(css(".next button", text: "Booked"))
   tab.click("Save")
   expect next(tab) == ["Cheikh"] and tab.texts(css(".round .booking")) == ["Booked for Fri, Apr 16"]
+}
+
+test "a missed booking counts as one to call, though its menu still says Booked" {
+  tab = days_later(open_with(diary_book([emma], day: 1), "/"), 1, "/")
+  expect next(tab) == ["Emma", "Missed Mon, Mar 1"]
+  expect tab.texts(css("[aria-label=Ngor] .booking, [aria-label=Ngor] .answer"))
+    == ["Missed Mon, Mar 1", "Booked"]
+  expect totals(tab) == ["4", "0", "3", "13,000 L"]
+}
+
+test "Not yet outlasts a visit that's dated before the call, but not one from that day" {
+  tab = open_with(diary_book(), "/")
+  tab.click("Answer from Cheikh: Not called")
+  tab.click(role(:menuitemradio, "Not yet"))
+  record_visit(tab, "Cheikh", 500, not_empty, day: "2027-02-20")
+  expect tab.texts(css("[aria-label='Not yet'] .name")) == ["Cheikh"]
+  expect listed(tab) == ["Awa", "Binta"]
+  record_visit(tab, "Cheikh", 100, not_empty)
+  expect tab.count(css("[aria-label='Not yet']")) == 0
+  expect tab.texts(
+    css(".round[aria-label=Pikine] .name, .round[aria-label=Pikine] .when-full strong")
+  ) == ["Cheikh", "Full in 4 days"]
+}
+
+test "an older book's Booked counts as booked and isn't called next, but is in no day's plan" {
+  var saved = diary_book()
+  saved.set_call(cheikh, Call { day: march(1), answer: :booked })
+  tab = open_with(saved, "/")
+  expect tab.texts(css("[aria-label=Pikine] .booking, [aria-label=Pikine] .answer"))
+    == ["Needs a day", "Booked"]
+  expect next(tab) == ["Awa"] and totals(tab) == ["2", "1", "2", "9,000 L"]
+  tab.click("Diary")
+  expect tab.has_text(css(".empty"), "Nothing is booked for today.")
+  expect tab.count(css(".day")) == 1 and tab.count(css(".stop")) == 0
 }
 
 // This is how a book was written before bookings had days, and trucks had trips.

@@ -5,7 +5,7 @@ import ../books {
 import ../rules/book { Book }
 import ../rules/samples { date, days_after, emptied, partly_emptied, seasoned_visits }
 import ../rules/tanks { Visit }
-import ../steps { open_with }
+import ../steps { left_empty, not_empty, open_with, record_visit }
 
 with test_tabs
 
@@ -189,6 +189,33 @@ test "a fill with blank liters isn't measured or lent, but its known liters rais
 
 test "known liters that are no surprise don't make such a fill a history" {
   expect estimate(after_a_rival(600), awa) == ["Full around Jun 9 Rule of thumb", "30 L", "45 L"]
+}
+
+test "once a fill has blank liters, its last days alone can raise the rates" {
+  tab = open_with(diary_book(), "/customers/10")
+  record_visit(tab, "Awa", 2000, not_empty, day: "2027-02-19")
+  record_visit(tab, "Awa", 3000, left_empty)
+  expect estimate(tab, awa) == ["Full around Apr 27 Partly own history", "53 L", "79 L"]
+
+  // February 19 left at most 1,000 liters, so at least 2,000 came in the last ten days.
+  record_visit(tab, "Awa", none, not_empty, day: "2027-02-24", truck: "Someone else's")
+  expect estimate(tab, awa) == ["Full in 15 days Partly own history", "200 L", "300 L"]
+}
+
+test "a tank that floods is learned on both sides of five times faster, but not beyond ten" {
+  (days_apart, count, basis, dry, wet, left_out) = each(
+    (20, 3, "Own history", "31 L", "148 L", 0),
+    (15, 3, "Own history", "32 L", "197 L", 0),
+    (5, 7, "Partly own history", "400 L", "600 L", 1),
+  )
+
+  rains =
+    List.filled_by(count, n => emptied("{days_after(date("2026-07-01"), n * days_apart)}", 3000))
+  tab = open_with(with_awas_visits([emptied_by_another("2026-03-23")] + rains), "/customers/10")
+  expect tab.texts(css(".basis, .rates b")) == [basis, dry, wet]
+  expect tab.count(css(".reasons", showing: "from Mar 23, 2026 to Jul 1, 2026 was left out"))
+    == left_out
+  expect tab.count(css(".reasons")) == 1 + left_out
 }
 
 test "a tank that fills ten times faster in the rains is learned from all of its fills" {

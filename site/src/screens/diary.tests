@@ -3,7 +3,7 @@ import ../books { awa, binta, cheikh, demba, diary_book, emma, fatou }
 import ../rules/samples { emptied, march }
 import ../rules/tanks { Call, Visit }
 import ../steps {
-  days_later, left_empty, not_empty, open_with, record_visit, restored_on_a_phone, save_day,
+  days_later, left_empty, not_empty, open_with, record_visit, restored_on_a_phone, save_day, told,
 }
 
 with test_tabs
@@ -387,12 +387,6 @@ test "one truck's day is copied as plain text, with all that its stops show" {
   expect (tab.copied() else "").ends_with("Pikine\n2,000 L of the tank's 6,000 L · 10 m of hose")
 }
 
-// The lines of the driver's text for today that name this household.
-fn told(tab: BrowserTab, truck: Str, name: Str) -> List<Text> {
-  tab.click("Copy for the driver of {truck} on Mar 1")
-  (tab.copied() else "").lines().filter(it => it.starts_with(name)).map(it => "{it}")
-}
-
 test "a job of several loads counts its trips, and is only done after the last" {
   set_time_limit(120s)
   tab = open_with(diary_book([fatou], day: 1), "/diary")
@@ -413,6 +407,19 @@ test "a job of several loads is done at once if its first trip leaves the tank e
   tab = open_with(diary_book([fatou], day: 1), "/diary")
   record_visit(tab, "Fatou", 8000, left_empty, within: "[aria-label=Big]")
   expect tab.texts(css(".title")) == ["Fatou Done", "Fatou Done", "Fatou Done"]
+}
+
+test "a job that's under way stays on a truck that stops working, and isn't missed the next day" {
+  set_time_limit(120s)
+  tab = open_with(diary_book([fatou], day: 1), "/diary")
+  record_visit(tab, "Fatou", 8000, not_empty, within: "[aria-label=Big]")
+  switch_truck(tab, "Small")
+  stop = "Fatou 1 of 3 trips made"
+  expect plan(tab, "Mar 1")
+    == "Big 1 of 1 trip, {stop}, Small 2 of 2 trips · Not working, {stop}, {stop}"
+  expect warnings_on_calls(tab).is_empty()
+  tomorrow = days_later(tab, 1, "/diary")
+  expect days(tomorrow) == ["Today · Tuesday, March 2, 2027"] and not tomorrow.is_visible("Missed")
 }
 
 // These take one, two and three loads, and the last has no room.

@@ -4,7 +4,8 @@ import ../books { awa, binta, cheikh, customer, demba, diary_book, emma, fatou }
 import ../rules/book { Book, Customer }
 import ../rules/samples { date, emptied, march, partly_emptied }
 import ../steps {
-  days_later, left_empty, open_with, record_visit, restored_on_a_phone, save_day, totals,
+  days_later, left_empty, not_empty, open_with, record_visit, restored_on_a_phone, save_day, told,
+  totals,
 }
 
 with test_tabs
@@ -186,6 +187,17 @@ test "a former customer's stop says so, and marking them says that it's still in
   bring_back(tab, awa)
   tab.click("Diary")
   expect tab.texts(css(".missed .title")) == ["Awa"]
+}
+
+test "a job that's under way isn't said to be still in the Diary, and its stops have both marks" {
+  tab = open_with(diary_book([fatou], day: 1), "/customers/60")
+  record_visit(tab, "Fatou", 8000, not_empty)
+  tab.click("Mark as former")
+  expect tab.is_visible("Marked Fatou as former")
+  expect not tab.screen().contains("still in the Diary")
+  tab.click("Diary")
+  marked = "Fatou · Former · 1 of 3 trips made"
+  expect told(tab, "Small", "Fatou") == [marked, marked]
 }
 
 test "marking someone with several bookings counts them" {
