@@ -6,13 +6,18 @@ import ./trucks { Truck }
 // `tank` is an id, and `area` stands for the tank's neighborhood.
 pub data Job { tank: Int, area: Text, size: TankSize, hose: Meters }
 
-// `area` is none if the stops are no longer all in one neighborhood, and then no job can join them.
-pub data Trip { area: Text?, load: Load }
+// A load is *local* if its stops are all within one neighborhood, and *mixed* if they no longer
+// are, since a customer's was changed. No job can join a mixed load.
+pub type Area = within(Text) | mixed
+
+pub data Trip { area: Area, load: Load }
 
 // Here and below, `done` has the ids of the tanks whose jobs are done.
 pub fn Trip.is_started(self, done: [Int]) -> Bool { @load.stops.any(stop => done.has(stop.tank)) }
 
 pub fn Trip.stops_at(self, tank_id: Int) -> Bool { @load.stops.any(stop => stop.tank == tank_id) }
+
+fn Trip.is_within(self, area: Str) -> Bool { @area is :within(ours) and ours == area }
 
 // Other files can't build or change one, so this holds of every plan that the page can show. A
 // Load has its own claims on capacity and hose.
@@ -30,7 +35,7 @@ pub fn of(jobs: [Job], fleet: [Truck], done: [Int] = []) -> Plan {
   claim result.is_for(jobs, fleet, done)
 
   // No load leaves its neighborhood.
-  claim keep_to_their_areas(result.trips, jobs)
+  claim are_local(result.trips, jobs)
 
   var plan = Plan { trips: [], no_room: [], done: [] }
   for i, job in jobs {
@@ -38,8 +43,8 @@ pub fn of(jobs: [Job], fleet: [Truck], done: [Int] = []) -> Plan {
       planned_for(id, plan.trips) + asked_for(id, plan.no_room) == asked_for(id, jobs[..i])
     }
 
-    // A job that had no room may be placed in a later round, so it has to be one of the jobs too.
-    invariant are_real(plan.trips, jobs, fleet) and keep_to_their_areas(plan.trips, jobs)
+    // A job with no room may be placed once a trip is freed, so it has to be one of the jobs too.
+    invariant are_real(plan.trips, jobs, fleet) and are_local(plan.trips, jobs)
     invariant plan.done.is_empty()
       and is_among(plan.no_room, jobs)
       and plan.keeps_no_job_waiting(fleet)
@@ -50,30 +55,38 @@ pub fn of(jobs: [Job], fleet: [Truck], done: [Int] = []) -> Plan {
   Plan { ..plan, done }
 }
 
-// Plans what's left of the jobs around the `kept` trips, apart from done ones that are `left_out`.
-// Gives none if those trips can't be part of a plan for these jobs.
-pub fn around(kept: [Trip], left_out: [Int], jobs: [Job], fleet: [Truck], done: [Int]) -> Plan? {
-  proved require every id in left_out { done.has(id) }
+// Plans what's left of the jobs around the `kept` trips, though one that was done with no room
+// stays without any. Gives none if those trips can't be part of a plan for these jobs.
+pub fn around(
+  kept: [Trip],
+  done_with_no_room: [Int],
+  jobs: [Job],
+  fleet: [Truck],
+  done: [Int],
+) -> Plan? {
+  proved require every id in done_with_no_room { done.has(id) }
   claim (result is not none) == can_keep(kept, jobs, fleet, done)
   claim if result is some(plan) { plan.is_for(jobs, fleet, done) }
 
   // A started load keeps its truck and its done stops, and no other job joins it.
   claim if result is some(plan) { keeps_started(kept, plan.trips, done) }
 
-  // No load leaves its neighborhood, apart from what's left of a kept one that already had.
-  claim if result is some(plan) and have_true_areas(kept, jobs) {
-    have_true_areas(plan.trips, jobs)
+  // Each load is local, apart from what's left of a kept one that was already mixed.
+  claim if result is some(plan) and are_local_or_mixed(kept, jobs) {
+    are_local_or_mixed(plan.trips, jobs)
   }
 
-  claim if result is some(plan) { spreads_no_load(kept, plan.trips, done) }
+  claim if result is some(plan) { mixes_no_load(kept, plan.trips, done) }
 
-  // A job that's whole in those trips keeps its room, and one that's left out takes none.
+  // A job that's whole in those trips keeps its room, and one that was done with none takes none.
   claim if result is some(plan) {
     every job in plan.no_room { planned_for(job.tank, kept) < job.size }
   }
 
   claim every job in jobs {
-    if result is some(plan) and left_out.has(job.tank) and planned_for(job.tank, kept) == 0 {
+    if result is some(plan)
+        and done_with_no_room.has(job.tank)
+        and planned_for(job.tank, kept) == 0 {
       plan.no_room.has(job)
     }
   }
@@ -92,20 +105,22 @@ pub fn around(kept: [Trip], left_out: [Int], jobs: [Job], fleet: [Truck], done: 
 
     invariant are_real(plan.trips, jobs, fleet) and plan.done == done
     invariant plan.keeps_no_job_waiting(fleet)
-    invariant keeps_started(kept, plan.trips, done) and spreads_no_load(kept, plan.trips, done)
-    invariant if have_true_areas(kept, jobs) { have_true_areas(plan.trips, jobs) }
+    invariant keeps_started(kept, plan.trips, done) and mixes_no_load(kept, plan.trips, done)
+    invariant if are_local_or_mixed(kept, jobs) { are_local_or_mixed(plan.trips, jobs) }
     invariant every it in plan.no_room { jobs.has(it) and planned_for(it.tank, kept) < it.size }
     invariant every it in jobs[..i] {
-      if left_out.has(it.tank) and planned_for(it.tank, kept) == 0 { plan.no_room.has(it) }
+      if done_with_no_room.has(it.tank) and planned_for(it.tank, kept) == 0 { plan.no_room.has(it) }
     }
 
     held = liters_for(job.tank, kept)
     if held > 0 {
       if held < job.size {
         plan.add_rest(job, job.size - held, fleet)
+
+        // That frees a trip if it moved a load to another truck, or if the job gave up its stops.
         plan.offer_trips(fleet)
       }
-    } else if left_out.has(job.tank) {
+    } else if done_with_no_room.has(job.tank) {
       plan.no_room.push(job)
     } else {
       plan.add(job, fleet)
@@ -161,8 +176,8 @@ fn Plan.add(edit self, job: Job, fleet: [Truck]) {
   }
 
   claim every jobs: List<Job> {
-    if jobs.has(job) and is_among(old @no_room, jobs) and keep_to_their_areas(old @trips, jobs) {
-      keep_to_their_areas(@trips, jobs)
+    if jobs.has(job) and is_among(old @no_room, jobs) and are_local(old @trips, jobs) {
+      are_local(@trips, jobs)
     }
   }
 
@@ -211,12 +226,12 @@ fn Plan.add_rest(edit self, job: Job, liters: Volume, fleet: [Truck]) {
   }
 
   claim every jobs: List<Job> {
-    if have_true_areas(old @trips, jobs) and jobs.has(job) { have_true_areas(@trips, jobs) }
+    if are_local_or_mixed(old @trips, jobs) and jobs.has(job) { are_local_or_mixed(@trips, jobs) }
   }
 
   claim every kept: List<Trip> {
-    if spreads_no_load(kept, old @trips, @done) and not @done.has(job.tank) {
-      spreads_no_load(kept, @trips, @done)
+    if mixes_no_load(kept, old @trips, @done) and not @done.has(job.tank) {
+      mixes_no_load(kept, @trips, @done)
     }
   }
 
@@ -296,14 +311,14 @@ fn place(job: Job, liters: Volume, earlier: [Trip], fleet: [Truck], done: [Int])
     largest = try in_reach.max_by(it => it.capacity)
     part = Stop { ..rest, liters: largest.capacity }
     load = Load.of([part], [largest]) else panic("the part is cut to fit")
-    trips.push(Trip { area: job.area, load })
+    trips.push(Trip { area: :within(job.area), load })
     left -= part.liters
   }
 }
 
 fn join(edit trips: List<Trip>, stop: Stop, area: Str, fleet: [Truck], done: [Int]) -> Bool {
   for i in 0..trips.size {
-    if trips[i].area != area or trips[i].is_started(done) { continue }
+    if not trips[i].is_within(area) or trips[i].is_started(done) { continue }
 
     // The truck that has the load now needs no other trip to keep it.
     free = fleet.filter(it => it == trips[i].load.truck or trips_by(it, trips) < it.trips)
@@ -318,7 +333,7 @@ fn join(edit trips: List<Trip>, stop: Stop, area: Str, fleet: [Truck], done: [In
 
 fn start(edit trips: List<Trip>, stop: Stop, area: Str, fleet: [Truck]) -> Bool {
   load = Load.of([stop], fleet.filter(it => trips_by(it, trips) < it.trips)) else return false
-  trips.push(Trip { area, load })
+  trips.push(Trip { area: :within(area), load })
   true
 }
 
@@ -383,9 +398,9 @@ spec fn Plan.follows_an_offer(self, earlier: Plan, fleet: [Truck]) -> Bool {
     }
     and every trip in @trips {
       earlier.trips.has(trip)
-        or fleet.has(trip.load.truck) and trip.area is not none and every stop in trip.load.stops {
+        or fleet.has(trip.load.truck) and trip.area != :mixed and every stop in trip.load.stops {
           any job in earlier.no_room {
-            job.tank == stop.tank and job.hose == stop.hose and job.area == trip.area
+            job.tank == stop.tank and job.hose == stop.hose and trip.is_within(job.area)
           } or any other in earlier.trips { other.area == trip.area and other.load.stops.has(stop) }
         }
     }
@@ -403,25 +418,25 @@ spec fn are_real(trips: [Trip], jobs: [Job], fleet: [Truck]) -> Bool {
   }
 }
 
-pub spec fn Trip.keeps_to_its_area(self, jobs: [Job]) -> Bool {
+pub spec fn Trip.is_local(self, jobs: [Job]) -> Bool {
   every stop in @load.stops {
-    any job in jobs { job.tank == stop.tank and job.area == @area }
+    any job in jobs { job.tank == stop.tank and @is_within(job.area) }
   }
 }
 
-pub spec fn keep_to_their_areas(trips: [Trip], jobs: [Job]) -> Bool {
-  every trip in trips { trip.keeps_to_its_area(jobs) }
+pub spec fn are_local(trips: [Trip], jobs: [Job]) -> Bool {
+  every trip in trips { trip.is_local(jobs) }
 }
 
-pub spec fn have_true_areas(trips: [Trip], jobs: [Job]) -> Bool {
-  every trip in trips { trip.area is none or trip.keeps_to_its_area(jobs) }
+pub spec fn are_local_or_mixed(trips: [Trip], jobs: [Job]) -> Bool {
+  every trip in trips { trip.area == :mixed or trip.is_local(jobs) }
 }
 
-// A trip with no area was kept that way. It has gained no stop, and is still started if it was.
-spec fn spreads_no_load(kept: [Trip], trips: [Trip], done: [Int]) -> Bool {
+// A mixed load was kept that way. It has gained no stop, and is still started if it was.
+spec fn mixes_no_load(kept: [Trip], trips: [Trip], done: [Int]) -> Bool {
   every trip in trips {
-    trip.area is not none or any ours in kept {
-      ours.area is none
+    trip.area != :mixed or any ours in kept {
+      ours.area == :mixed
         and every stop in trip.load.stops { ours.load.stops.has(stop) }
         and (trip.is_started(done) or not ours.is_started(done))
     }
@@ -458,10 +473,10 @@ spec fn has_a_truck(job: Job, trips: [Trip], fleet: [Truck]) -> Bool {
 // Each truck and each stop was there before, or else is the fleet's or the job's.
 spec fn only_adds(job: Job, earlier: [Trip], trips: [Trip], fleet: [Truck]) -> Bool {
   every trip in trips {
-    (fleet.has(trip.load.truck) and trip.load.truck.is_working and trip.area == job.area
+    (fleet.has(trip.load.truck) and trip.load.truck.is_working and trip.is_within(job.area)
         or earlier.has(trip))
       and every stop in trip.load.stops {
-        job.tank == stop.tank and job.hose == stop.hose and job.area == trip.area
+        job.tank == stop.tank and job.hose == stop.hose and trip.is_within(job.area)
           or any other in earlier { other.area == trip.area and other.load.stops.has(stop) }
       }
   }

@@ -61,19 +61,24 @@ test "the reason for having no room says whether another day would help" {
 // Each stop is a tank's id with its liters.
 fn trip(truck: Truck, stops: [(Int, Int)]) -> Trip {
   load = Load.on(truck, stops.map(((tank, liters)) => Stop { tank, hose: 10, liters }))
-  Trip { area: "yoff", load: load else panic("the stops fit the truck") }
+  Trip { area: :within("yoff"), load: load else panic("the stops fit the truck") }
 }
 
 // Tank 1's job is the one that's done.
-fn planned_around(kept: [Trip], jobs: [Job], fleet: [Truck], left_out: [Int] = []) -> List<Text>? {
-  lines_of(try around(kept, left_out, jobs, fleet, [1]))
+fn planned_around(
+  kept: [Trip],
+  jobs: [Job],
+  fleet: [Truck],
+  done_with_no_room: [Int] = [],
+) -> List<Text>? {
+  lines_of(try around(kept, done_with_no_room, jobs, fleet, [1]))
 }
 
 test "a started load uses a trip, and no job joins it" {
   jobs = [job(1, 1000), job(2, 1000), job(3, 1000), job(4, 1000, area: "ngor")]
   expect planned_around([trip(small, [(1, 1000)])], jobs, [small])
     == some(["Small 1:1000", "Small 2:1000 3:1000", "No room 4"])
-  expect planned_around([], jobs[..2], [small], left_out: [1])
+  expect planned_around([], jobs[..2], [small], done_with_no_room: [1])
     == some(["Small 2:1000", "No room 1"])
 }
 
@@ -175,8 +180,8 @@ test "a plan is the model's, and each job leaves the earlier ones their room" (
 
     before = of(jobs, fleet).no_room
     jobs.push(next)
-    left_out = waiting.map(it => "No room {it.tank}")
-    expect planned(jobs, fleet) == day.map(it => written(fleet[it.truck], it.stops)) + left_out
+    no_room = waiting.map(it => "No room {it.tank}")
+    expect planned(jobs, fleet) == day.map(it => written(fleet[it.truck], it.stops)) + no_room
     expect of(jobs, fleet).no_room.all(it => it.tank == i or before.has(it))
   }
 }

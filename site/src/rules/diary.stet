@@ -61,8 +61,8 @@ spec fn Day.is_planned(self, fleet: [Truck], saved: SavedPlan?, today: Date) -> 
   done = @booked.filter(it => @date == today and it.tank.done_today(today) is not none)
   work = Work { day: @date, jobs, done: done.map(it => it.tank.id), fleet }
   @plan.is_for(jobs, fleet, work.done)
-    and work.keeps_to_areas(@plan, saved, false)
-    and (@date == today or day_plan.keep_to_their_areas(@plan.trips, jobs))
+    and work.mixes_only_as_allowed(@plan, saved, false)
+    and (@date == today or day_plan.are_local(@plan.trips, jobs))
 }
 
 fn entries_of(all: [Forecast], today: Date) -> List<Entry> {

@@ -40,7 +40,7 @@ pub fn of(work: Work, plan: Plan) -> SavedPlan {
 // `is_by_visit` says that it's a new visit that has changed the work.
 pub fn Work.plan(self, saved: SavedPlan?, is_by_visit: Bool = false) -> Plan {
   claim result.is_for(@jobs, @fleet, @done)
-  claim @keeps_to_areas(result, saved, is_by_visit)
+  claim @mixes_only_as_allowed(result, saved, is_by_visit)
 
   if saved is some(earlier)
       and earlier.work.day == @day
@@ -51,18 +51,23 @@ pub fn Work.plan(self, saved: SavedPlan?, is_by_visit: Bool = false) -> Plan {
   day_plan.of(@jobs, @fleet, done: @done)
 }
 
-// No load leaves its neighborhood, apart from what's left of a saved load whose tanks
-// are now in different ones. That has to be started, or else needed to keep a job's room.
-pub spec fn Work.keeps_to_areas(self, plan: Plan, saved: SavedPlan?, is_by_visit: Bool) -> Bool {
+// Each load is local, apart from what's left of a saved load that's now mixed. That has to be
+// started, or else needed to keep a job's room.
+pub spec fn Work.mixes_only_as_allowed(
+  self,
+  plan: Plan,
+  saved: SavedPlan?,
+  is_by_visit: Bool,
+) -> Bool {
   every trip in plan.trips {
-    trip.keeps_to_its_area(@jobs)
+    trip.is_local(@jobs)
       or saved is some(earlier)
-        and any load in earlier.loads { @is_left_of_spread(trip, load) }
-        and (trip.is_started(@done) or earlier.cannot_be_split(self, is_by_visit))
+        and any load in earlier.loads { @is_left_of_mixed(trip, load) }
+        and (trip.is_started(@done) or earlier.may_stay_mixed(self, is_by_visit))
   }
 }
 
-spec fn Work.is_left_of_spread(self, trip: Trip, load: SavedLoad) -> Bool {
+spec fn Work.is_left_of_mixed(self, trip: Trip, load: SavedLoad) -> Bool {
   every stop in trip.load.stops { load.has(stop.tank) } and any job in @jobs {
     any other in @jobs {
       load.has(job.tank) and load.has(other.tank) and job.area != other.area
@@ -70,31 +75,30 @@ spec fn Work.is_left_of_spread(self, trip: Trip, load: SavedLoad) -> Bool {
   }
 }
 
-// Splitting would take a job's room. That only counts after a new visit, or for as long as none of
+// Unmixing would take a job's room. That only counts after a new visit, or for as long as none of
 // the saved jobs is changed, taken off the day or reopened.
-spec fn SavedPlan.cannot_be_split(self, work: Work, is_by_visit: Bool) -> Bool {
-  (is_by_visit or work.has_all_of(@work)) and @split(work) is some(plan) and strands(plan, @loads)
+spec fn SavedPlan.may_stay_mixed(self, work: Work, is_by_visit: Bool) -> Bool {
+  (is_by_visit or work.has_all_of(@work)) and @unmix(work) is some(plan) and strands(plan, @loads)
 }
 
 spec fn Work.has_all_of(self, earlier: Work) -> Bool {
   every job in earlier.jobs { @jobs.has(job) } and every id in earlier.done { @done.has(id) }
 }
 
-// From one plan to the next, a load gets into two neighborhoods only if one of its tanks' is
-// changed.
-pub proof fn only_a_move_spreads_a_load(
+// From one plan to the next, a load gets mixed only if one of its tanks' neighborhoods is changed.
+pub proof fn only_a_move_mixes_a_load(
   before: Work,
   plan: Plan,
   after: Work,
   next: Plan,
   is_by_visit: Bool,
 ) {
-  require after.keeps_to_areas(next, of(before, plan), is_by_visit)
+  require after.mixes_only_as_allowed(next, of(before, plan), is_by_visit)
   claim every trip in next.trips {
-    trip.keeps_to_its_area(after.jobs) or any ours in plan.trips {
+    trip.is_local(after.jobs) or any ours in plan.trips {
       every stop in trip.load.stops {
         any it in ours.load.stops { it.tank == stop.tank }
-      } and (not ours.keeps_to_its_area(before.jobs) or has_moved(ours, before, after))
+      } and (not ours.is_local(before.jobs) or has_moved(ours, before, after))
     }
   }
 }
@@ -112,7 +116,7 @@ spec fn has_moved(trip: Trip, before: Work, after: Work) -> Bool {
 // Gives none if a started load can't be kept, as when its truck is removed or is made too small.
 fn SavedPlan.follow(self, work: Work, is_by_visit: Bool) -> Plan? {
   claim if result is some(plan) { plan.is_for(work.jobs, work.fleet, work.done) }
-  claim if result is some(plan) { work.keeps_to_areas(plan, self, is_by_visit) }
+  claim if result is some(plan) { work.mixes_only_as_allowed(plan, self, is_by_visit) }
 
   // Whatever has changed, a job that's done stays on each truck that had it.
   claim if result is some(plan) { keeps_done_jobs(@loads, plan.trips, work) }
@@ -122,8 +126,8 @@ fn SavedPlan.follow(self, work: Work, is_by_visit: Bool) -> Plan? {
   if work.only_adds_to(@work) and @keep_loads(work) is some(plan) { return plan }
 
   started = @loads.filter(load => work.has_started(load))
-  left_out = @done_with_no_room(work)
-  replanned = try work.plan_around(started, left_out)
+  done_with_no_room = @done_with_no_room(work)
+  replanned = try work.plan_around(started, done_with_no_room)
 
   // Planned again, an earlier job can take a later one's room. That mustn't come of a visit, so
   // then the loads stay as they were.
@@ -133,34 +137,35 @@ fn SavedPlan.follow(self, work: Work, is_by_visit: Bool) -> Plan? {
   // first.
   running = started.filter(load => work.fleet.any(it => it.id == load.truck and it.is_working))
   if running.all(load => work.is_whole_in(replanned, load)) { return replanned }
-  work.putting_first(running).plan_around(started, left_out)
+  work.putting_first(running).plan_around(started, done_with_no_room)
 }
 
-// Leaves the loads as they are, but for any that's in two neighborhoods and is no longer started.
-// That's split, unless a job would lose its room.
+// Leaves the loads as they are, but for any mixed one that's no longer started. That's unmixed,
+// unless a job would lose its room.
 fn SavedPlan.keep_loads(self, work: Work) -> Plan? {
   claim if result is some(plan) { plan.is_for(work.jobs, work.fleet, work.done) }
   claim if result is some(plan) { keeps_done_jobs(@loads, plan.trips, work) }
-  claim if result is some(plan) { work.keeps_to_areas(plan, self, true) }
+  claim if result is some(plan) { work.mixes_only_as_allowed(plan, self, true) }
 
-  if @loads.any(load => work.should_split(load)) {
-    split = try @split(work)
-    if not strands(split, @loads) { return split }
+  if @loads.any(load => work.should_unmix(load)) {
+    unmixed = try @unmix(work)
+    if not strands(unmixed, @loads) { return unmixed }
   }
 
   work.plan_around(@loads, @done_with_no_room(work))
 }
 
-// The jobs that had room go first, so that the others are only offered what's then left.
-fn SavedPlan.split(self, work: Work) -> Plan? {
+// Plans the jobs of each mixed load again, unless it's started. The jobs that had room go first, so
+// that the others are only offered what's then left.
+fn SavedPlan.unmix(self, work: Work) -> Plan? {
   claim if result is some(plan) {
     every trip in plan.trips {
-      trip.keeps_to_its_area(work.jobs)
-        or trip.is_started(work.done) and any load in @loads { work.is_left_of_spread(trip, load) }
+      trip.is_local(work.jobs)
+        or trip.is_started(work.done) and any load in @loads { work.is_left_of_mixed(trip, load) }
     }
   }
 
-  kept = @loads.filter(load => not work.should_split(load))
+  kept = @loads.filter(load => not work.should_unmix(load))
   work.putting_first(@loads).plan_around(kept, @done_with_no_room(work))
 }
 
@@ -184,11 +189,11 @@ fn Work.has_started(self, load: SavedLoad) -> Bool {
   @jobs.any(job => load.has(job.tank) and @done.has(job.tank))
 }
 
-fn Work.should_split(self, load: SavedLoad) -> Bool {
-  not @has_started(load) and are_apart(@jobs.filter(job => load.has(job.tank)))
+fn Work.should_unmix(self, load: SavedLoad) -> Bool {
+  not @has_started(load) and are_mixed(@jobs.filter(job => load.has(job.tank)))
 }
 
-fn are_apart(jobs: [Job]) -> Bool { jobs.any(job => job.area != jobs[0].area) }
+fn are_mixed(jobs: [Job]) -> Bool { jobs.any(job => job.area != jobs[0].area) }
 
 fn strands(plan: Plan, loads: [SavedLoad]) -> Bool {
   plan.no_room.any(job => loads.any(load => load.has(job.tank)))
@@ -211,24 +216,24 @@ fn Work.only_adds_to(self, earlier: Work) -> Bool {
 fn unnamed(truck: Truck) -> Truck { Truck { ..truck, name: "" } }
 
 // A stop is let go if its job has left the day, or is waiting for a truck that isn't working.
-fn Work.plan_around(self, loads: [SavedLoad], left_out: [Int]) -> Plan? {
-  proved require every id in left_out { @done.has(id) }
+fn Work.plan_around(self, loads: [SavedLoad], done_with_no_room: [Int]) -> Plan? {
+  proved require every id in done_with_no_room { @done.has(id) }
   claim if result is some(plan) { plan.is_for(@jobs, @fleet, @done) }
   claim if result is some(plan) { keeps_done_jobs(loads, plan.trips, self) }
   claim if result is some(plan) {
-    day_plan.have_true_areas(plan.trips, @jobs) and @accounts_for_spread(plan.trips, loads)
+    day_plan.are_local_or_mixed(plan.trips, @jobs) and @accounts_for_mixed(plan.trips, loads)
   }
 
   var kept = List<Trip>()
   for i, load in loads {
     invariant keeps_done_jobs(loads[..i], kept, self)
-    invariant day_plan.have_true_areas(kept, @jobs) and @accounts_for_spread(kept, loads)
+    invariant day_plan.are_local_or_mixed(kept, @jobs) and @accounts_for_mixed(kept, loads)
 
     truck = try @fleet.first_where(it => it.id == load.truck)
     jobs = @jobs.filter(job => load.has(job.tank) and (truck.is_working or @done.has(job.tank)))
     first = jobs.first() else continue
     trip = Trip {
-      area: if are_apart(jobs) { none } else { first.area },
+      area: if are_mixed(jobs) { :mixed } else { :within(first.area) },
       load: try Load.on(truck, jobs.map(job => load.stop_at(job))),
     }
 
@@ -236,13 +241,13 @@ fn Work.plan_around(self, loads: [SavedLoad], left_out: [Int]) -> Plan? {
     kept.push(trip)
   }
 
-  day_plan.around(kept, left_out, @jobs, @fleet, @done)
+  day_plan.around(kept, done_with_no_room, @jobs, @fleet, @done)
 }
 
-spec fn Work.accounts_for_spread(self, trips: [Trip], loads: [SavedLoad]) -> Bool {
+spec fn Work.accounts_for_mixed(self, trips: [Trip], loads: [SavedLoad]) -> Bool {
   every trip in trips {
-    trip.area is not none or any load in loads {
-      @is_left_of_spread(trip, load) and (trip.is_started(@done) or not @has_started(load))
+    trip.area != :mixed or any load in loads {
+      @is_left_of_mixed(trip, load) and (trip.is_started(@done) or not @has_started(load))
     }
   }
 }

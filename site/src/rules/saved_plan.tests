@@ -111,7 +111,7 @@ fn with_a_stray(trips: Int) -> Book {
   saved
 }
 
-test "a load in two neighborhoods stays whole while it's started, and is split once it isn't" {
+test "a mixed load stays whole while it's started, and is unmixed once it isn't" {
   var saved = with_a_stray(3)
   expect planned(saved) == ["Big: Awa 2000, Binta 2000, Emma 2000", "No room: Fatou"]
   if each(true, false) {
@@ -124,7 +124,7 @@ test "a load in two neighborhoods stays whole while it's started, and is split o
   }
 }
 
-test "a visit doesn't split it if that takes a job's room, and then no other job joins it" {
+test "a visit doesn't unmix it if that takes a job's room, and then no other job joins it" {
   var saved = with_a_stray(1)
   do_job(edit saved, awa, on: days_after(today, -1))
   book_today(edit saved, demba)

@@ -206,20 +206,20 @@ fn expect_done_work_kept(before: Sheet, after: Sheet, saved: Book) {
   expect before.no_room.all(id => not after.done.has(id) or after.no_room.has(id))
 }
 
-fn Sheet.is_spread(self, run: Run) -> Bool {
+fn Sheet.is_mixed(self, run: Run) -> Bool {
   Set.of(@jobs.filter(job => run.stops.any(it => it.0 == job.tank)).map(it => it.area)).size > 1
 }
 
-// A load gets into two neighborhoods only when one is changed after it's started. It then gains no
+// A load gets mixed only when a neighborhood is changed after it's started. It then gains no
 // stop, and only a visit can leave it waiting.
 fn expect_loads_stay_local(step: Step, before: Sheet, after: Sheet) {
-  for run in after.runs.filter(it => after.is_spread(it)) {
+  for run in after.runs.filter(it => after.is_mixed(it)) {
     origins =
       before.runs.filter(ours => run.stops.all(((id, _)) => ours.stops.any(it => it.0 == id)))
 
-    expect origins.any(it => step is :change_area(_) or before.is_spread(it))
+    expect origins.any(it => step is :change_area(_) or before.is_mixed(it))
     if not run.is_started(after.done) {
-      was_waiting = origins.any(it => before.is_spread(it) and not it.is_started(before.done))
+      was_waiting = origins.any(it => before.is_mixed(it) and not it.is_started(before.done))
       expect step is :emptied_yesterday(_) or was_waiting
     }
   }
