@@ -5,7 +5,7 @@ import ./bookings { Booking }
 import ./day_plan { Fit, Job, Plan }
 import ./forecasts { Forecast }
 import ./loads { Load, Stop }
-import ./saved_plan { SavedPlan, Work }
+import ./saved_plan { Cause, SavedPlan, Work }
 import ./tanks { Tank }
 import ./trucks { Truck }
 
@@ -61,7 +61,7 @@ spec fn Day.is_planned(self, fleet: [Truck], saved: SavedPlan?, today: Date) -> 
   done = @booked.filter(it => @date == today and it.tank.done_today(today) is not none)
   work = Work { day: @date, jobs, done: done.map(it => it.tank.id), fleet }
   @plan.is_for(jobs, fleet, work.done)
-    and work.mixes_only_as_allowed(@plan, saved, false)
+    and work.mixes_only_as_allowed(@plan, saved, :other)
     and (@date == today or day_plan.are_local(@plan.trips, jobs))
 }
 
@@ -119,8 +119,8 @@ pub fn change<R: Owned>(
   after = todays_work(saved, today)
   if after != before {
     earlier = saved_plan.of(before, before.plan(saved.plan))
-    is_by_visit = visit_count(saved) > visits_before
-    saved.plan = saved_plan.of(after, after.plan(earlier, is_by_visit: is_by_visit))
+    cause: Cause = if visit_count(saved) > visits_before { :new_visit } else { :other }
+    saved.plan = saved_plan.of(after, after.plan(earlier, cause: cause))
   }
 
   answer

@@ -36,15 +36,18 @@ pub fn of(work: Work, plan: Plan) -> SavedPlan {
   SavedPlan { work, loads }
 }
 
+// What has changed the work since its plan was saved. A new visit mustn't take any job's room, but
+// other changes may.
+pub type Cause = new_visit | other
+
 // The plan for this work, which goes on from the saved one if that's for the same day.
-// `is_by_visit` says that it's a new visit that has changed the work.
-pub fn Work.plan(self, saved: SavedPlan?, is_by_visit: Bool = false) -> Plan {
+pub fn Work.plan(self, saved: SavedPlan?, cause: Cause = :other) -> Plan {
   claim result.is_for(@jobs, @fleet, @done)
-  claim @mixes_only_as_allowed(result, saved, is_by_visit)
+  claim @mixes_only_as_allowed(result, saved, cause)
 
   if saved is some(earlier)
       and earlier.work.day == @day
-      and earlier.follow(self, is_by_visit) is some(plan) {
+      and earlier.follow(self, cause) is some(plan) {
     return plan
   }
 
@@ -53,17 +56,12 @@ pub fn Work.plan(self, saved: SavedPlan?, is_by_visit: Bool = false) -> Plan {
 
 // Each load is local, apart from what's left of a saved load that's now mixed. That has to be
 // started, or else needed to keep a job's room.
-pub spec fn Work.mixes_only_as_allowed(
-  self,
-  plan: Plan,
-  saved: SavedPlan?,
-  is_by_visit: Bool,
-) -> Bool {
+pub spec fn Work.mixes_only_as_allowed(self, plan: Plan, saved: SavedPlan?, cause: Cause) -> Bool {
   every trip in plan.trips {
     trip.is_local(@jobs)
       or saved is some(earlier)
         and any load in earlier.loads { @is_left_of_mixed(trip, load) }
-        and (trip.is_started(@done) or earlier.may_stay_mixed(self, is_by_visit))
+        and (trip.is_started(@done) or earlier.may_stay_mixed(self, cause))
   }
 }
 
@@ -75,10 +73,14 @@ spec fn Work.is_left_of_mixed(self, trip: Trip, load: SavedLoad) -> Bool {
   }
 }
 
-// Unmixing would take a job's room. That only counts after a new visit, or for as long as none of
-// the saved jobs is changed, taken off the day or reopened.
-spec fn SavedPlan.may_stay_mixed(self, work: Work, is_by_visit: Bool) -> Bool {
-  (is_by_visit or work.has_all_of(@work)) and @unmix(work) is some(plan) and strands(plan, @loads)
+// A job's room is only a reason to stay mixed after a new visit, or for as long as none of the
+// saved jobs is changed, taken off the day or reopened.
+spec fn SavedPlan.may_stay_mixed(self, work: Work, cause: Cause) -> Bool {
+  (cause == :new_visit or work.has_all_of(@work)) and @unmixing_takes_room(work)
+}
+
+spec fn SavedPlan.unmixing_takes_room(self, work: Work) -> Bool {
+  @unmix(work) is some(plan) and @loses_room_in(plan)
 }
 
 spec fn Work.has_all_of(self, earlier: Work) -> Bool {
@@ -91,9 +93,9 @@ pub proof fn only_a_move_mixes_a_load(
   plan: Plan,
   after: Work,
   next: Plan,
-  is_by_visit: Bool,
+  cause: Cause,
 ) {
-  require after.mixes_only_as_allowed(next, of(before, plan), is_by_visit)
+  require after.mixes_only_as_allowed(next, of(before, plan), cause)
   claim every trip in next.trips {
     trip.is_local(after.jobs) or any ours in plan.trips {
       every stop in trip.load.stops {
@@ -113,31 +115,52 @@ spec fn has_moved(trip: Trip, before: Work, after: Work) -> Bool {
   }
 }
 
-// Gives none if a started load can't be kept, as when its truck is removed or is made too small.
-fn SavedPlan.follow(self, work: Work, is_by_visit: Bool) -> Plan? {
+// There are two ways to go on from a saved plan: keep its loads, or plan its waiting jobs again.
+// Either gives none if a load that has to stay can't, as when its truck is removed or made too
+// small.
+fn SavedPlan.follow(self, work: Work, cause: Cause) -> Plan? {
   claim if result is some(plan) { plan.is_for(work.jobs, work.fleet, work.done) }
-  claim if result is some(plan) { work.mixes_only_as_allowed(plan, self, is_by_visit) }
+  claim if result is some(plan) { work.mixes_only_as_allowed(plan, self, cause) }
 
   // Whatever has changed, a job that's done stays on each truck that had it.
   claim if result is some(plan) { keeps_done_jobs(@loads, plan.trips, work) }
 
-  // Planning the waiting jobs again could move them, or even leave one out, since a started load
-  // would come ahead of them. So a job that's done or newly booked doesn't bring that about.
+  // Planning again could move a waiting job, or even take its room, since a started load would come
+  // ahead of it. So a job that's done or newly booked doesn't bring that about.
   if work.only_adds_to(@work) and @keep_loads(work) is some(plan) { return plan }
 
-  started = @loads.filter(load => work.has_started(load))
-  done_with_no_room = @done_with_no_room(work)
-  replanned = try work.plan_around(started, done_with_no_room)
+  replanned = try @replan(work)
+  match @harm_in(replanned, work, cause) {
+    :harmless => replanned
+    :visit_takes_room => @keep_loads(work)
+    :breaks_up_started_load => @replan(work.putting_first(@running_loads(work)))
+  }
+}
 
-  // Planned again, an earlier job can take a later one's room. That mustn't come of a visit, so
-  // then the loads stay as they were.
-  if is_by_visit and strands(replanned, @loads) { return @keep_loads(work) }
+// Keeps the started loads, and plans the waiting jobs in their order on the trips that are left.
+fn SavedPlan.replan(self, work: Work) -> Plan? {
+  work.plan_around(@loads.filter(load => work.has_started(load)), @done_with_no_room(work))
+}
 
-  // Nor should it take a waiting stop out of a started load, so then the rest of that job goes
-  // first.
-  running = started.filter(load => work.fleet.any(it => it.id == load.truck and it.is_working))
-  if running.all(load => work.is_whole_in(replanned, load)) { return replanned }
-  work.putting_first(running).plan_around(started, done_with_no_room)
+// Planned again, an earlier job can take a later one's room. Or it can take the trip that the rest
+// of a split job needs, which then has to give up its stop in a started load.
+type Harm = harmless | visit_takes_room | breaks_up_started_load
+
+fn SavedPlan.harm_in(self, replanned: Plan, work: Work, cause: Cause) -> Harm {
+  if cause == :new_visit and @loses_room_in(replanned) {
+    :visit_takes_room
+  } else if @running_loads(work).any(load => not work.is_whole_in(replanned, load)) {
+    :breaks_up_started_load
+  } else {
+    :harmless
+  }
+}
+
+// The started loads whose trucks are working, so that their waiting stops should stay in them.
+fn SavedPlan.running_loads(self, work: Work) -> List<SavedLoad> {
+  @loads.filter(
+    load => work.has_started(load) and work.fleet.any(it => it.id == load.truck and it.is_working)
+  )
 }
 
 // Leaves the loads as they are, but for any mixed one that's no longer started. That's unmixed,
@@ -145,11 +168,17 @@ fn SavedPlan.follow(self, work: Work, is_by_visit: Bool) -> Plan? {
 fn SavedPlan.keep_loads(self, work: Work) -> Plan? {
   claim if result is some(plan) { plan.is_for(work.jobs, work.fleet, work.done) }
   claim if result is some(plan) { keeps_done_jobs(@loads, plan.trips, work) }
-  claim if result is some(plan) { work.mixes_only_as_allowed(plan, self, true) }
+  claim if result is some(plan) {
+    every trip in plan.trips {
+      trip.is_local(work.jobs)
+        or any load in @loads { work.is_left_of_mixed(trip, load) }
+          and (trip.is_started(work.done) or @unmixing_takes_room(work))
+    }
+  }
 
   if @loads.any(load => work.should_unmix(load)) {
     unmixed = try @unmix(work)
-    if not strands(unmixed, @loads) { return unmixed }
+    if not @loses_room_in(unmixed) { return unmixed }
   }
 
   work.plan_around(@loads, @done_with_no_room(work))
@@ -195,8 +224,9 @@ fn Work.should_unmix(self, load: SavedLoad) -> Bool {
 
 fn are_mixed(jobs: [Job]) -> Bool { jobs.any(job => job.area != jobs[0].area) }
 
-fn strands(plan: Plan, loads: [SavedLoad]) -> Bool {
-  plan.no_room.any(job => loads.any(load => load.has(job.tank)))
+// Whether a job that's in the saved loads has no room in this plan.
+fn SavedPlan.loses_room_in(self, plan: Plan) -> Bool {
+  plan.no_room.any(job => @loads.any(load => load.has(job.tank)))
 }
 
 fn SavedLoad.has(self, tank_id: Int) -> Bool { @stops.any(stop => stop.tank == tank_id) }
