@@ -37,7 +37,7 @@ pub fn progress(so_far: Progress) -> Text? {
   match so_far {
     :waiting => none
     :under_way(made, stops) => "{made} of {stops} trips made"
-    :finished => "Done"
+    :done => "Done"
   }
 }
 

@@ -93,7 +93,7 @@ pub fn explain(refusal: Refusal) -> CallError {
       "Choose a day from today to {bookings.most_days_ahead} days ahead.",
       field: "day",
     )
-    :already_done =>
+    :already_visited =>
       calls.invalid("Today's job at this tank is done. Choose a later day.", field: "day")
     :former_customer => calls.invalid("This is a former customer. Bring them back to book a day.")
   }

@@ -43,7 +43,7 @@ pub type Refusal =
   | more_than_tank(TankSize)
   | faulty(Fault)
   | unbookable_day
-  | already_done
+  | already_visited
   | former_customer
 
 // The id to give a tank, a visit or a truck that's to be added. It gets a real one as it's saved.
@@ -269,11 +269,11 @@ pub fn Book.save_booking(edit self, tank_id: Int, day: Date, today: Date) {
 pub fn check_booking(day: Date, tank: Tank, today: Date) {
   claim succeeds
     == (0 <= time.days_between(today, day) <= 60
-      and (day != today or tank.done_today(today) is none))
+      and (day != today or tank.visited_booking(today) is none))
 
   days_ahead = time.days_between(today, day)
   if days_ahead < 0 or days_ahead > bookings.most_days_ahead { fail Refusal.unbookable_day }
-  if day == today and tank.done_today(today) is not none { fail Refusal.already_done }
+  if day == today and tank.visited_booking(today) is not none { fail Refusal.already_visited }
 }
 
 fn put_booking(edit tank: Tank, id: Int, day: Date, today: Date) {
@@ -285,13 +285,13 @@ fn put_booking(edit tank: Tank, id: Int, day: Date, today: Date) {
     and it.day == day
     and it.outcome(tank.visits, today) != :ended
 
-  // Apart from the one that's moved, no booking is lost that's unsettled or was done today.
+  // Apart from the one that's moved, no booking is lost that's unsettled or was visited today.
   claim every it in old tank.bookings {
     tank.bookings.has(it)
       or (old tank).open_booking(today) == it
       or match it.outcome(tank.visits, today) {
         :unsettled => false
-        :done => it.day < today
+        :visited => it.day < today
         :ended => true
       }
   }
@@ -307,7 +307,7 @@ fn put_booking(edit tank: Tank, id: Int, day: Date, today: Date) {
   // Settled bookings are let go here, so that they don't pile up over the years.
   kept = tank.bookings.filter(it => match it.outcome(tank.visits, today) {
     :unsettled => open != it
-    :done => it.day == today
+    :visited => it.day == today
     :ended => false
   })
 

@@ -14,7 +14,9 @@ pub data Booking {
   follows_emptying: Bool = false,
 }
 
-pub type Outcome = unsettled | done | ended
+// Any visit on the booked day makes the job `visited`, even if it has trips to come. A job is only
+// called done once its stops say so, which `diary.Progress` decides.
+pub type Outcome = unsettled | visited | ended
 
 // A visit that's wrongly dated in the future hasn't happened, so it settles nothing yet.
 pub fn Booking.outcome(self, visits: [Visit], today: Date) -> Outcome {
@@ -25,14 +27,14 @@ pub fn Booking.outcome(self, visits: [Visit], today: Date) -> Outcome {
       and not (visit.day == @made_on and @follows_emptying)
   }
 
-  claim (result == :done)
+  claim (result == :visited)
     == (not is_needless and @day <= today and any visit in visits { visit.day == @day })
   claim (result == :unsettled)
     == (not is_needless and every visit in visits { not (@day <= visit.day <= today) })
 
   if visits.any(it => it.day <= today and @is_made_needless_by(it)) { return :ended }
   if @day > today { return :unsettled }
-  if visits.any(it => it.day == @day) { return :done }
+  if visits.any(it => it.day == @day) { return :visited }
   if visits.any(it => @day < it.day <= today) { :ended } else { :unsettled }
 }
 

@@ -29,8 +29,8 @@ test "which visits settle a booking that was made on March 1 for March 20" {
     (emptied("2027-03-01", 100), Outcome.ended),
     (partly_emptied("2027-03-19", 100), Outcome.unsettled),
     (emptied("2027-03-19", 100), Outcome.ended),
-    (partly_emptied("2027-03-20", 100), Outcome.done),
-    (emptied("2027-03-20", 100), Outcome.done),
+    (partly_emptied("2027-03-20", 100), Outcome.visited),
+    (emptied("2027-03-20", 100), Outcome.visited),
     (partly_emptied("2027-03-21", 100), Outcome.ended),
     (emptied("2028-03-01", 100), Outcome.unsettled),
   ] {
@@ -58,9 +58,9 @@ test "not yet cancels a booking, but no answer and a change to the tank don't" {
 test "a tank that was left empty today can be booked again, for a later day" {
   var saved = diary_book([emma], day: 1)
   saved.save_visit(emma, emptied("2027-03-01", 4000), march(1))
-  expect saved.save_booking(emma, march(1), march(1)) fails Refusal.already_done
+  expect saved.save_booking(emma, march(1), march(1)) fails Refusal.already_visited
   saved.save_booking(emma, march(20), march(1))
-  expect open_day(saved, 1) == march(20) and emmas(saved).done_today(march(1))?.id == 101
+  expect open_day(saved, 1) == march(20) and emmas(saved).visited_booking(march(1))?.id == 101
   saved.save_visit(emma, emptied("2027-03-02", 100), march(2))
   expect open_day(saved, 2) is none
 }

@@ -12,8 +12,10 @@ pub type Area = within(Text) | mixed
 
 pub data Trip { area: Area, load: Load }
 
-// Here and below, `done` has the ids of the tanks whose jobs are done.
-pub fn Trip.is_started(self, done: [Int]) -> Bool { @load.stops.any(stop => done.has(stop.tank)) }
+// Here and below, `visited` has the ids of the tanks whose jobs are visited.
+pub fn Trip.is_started(self, visited: [Int]) -> Bool {
+  @load.stops.any(stop => visited.has(stop.tank))
+}
 
 pub fn Trip.stops_at(self, tank_id: Int) -> Bool { @load.stops.any(stop => stop.tank == tank_id) }
 
@@ -24,20 +26,20 @@ fn Trip.is_within(self, area: Str) -> Bool { @area is :within(ours) and ours == 
 pub type Plan {
   pub readonly trips: List<Trip>,
   pub readonly no_room: List<Job>,
-  pub readonly done: List<Int>,
+  pub readonly visited: List<Int>,
 }
   claim are_within_trips(@trips)
   // No waiting job is on a truck that isn't working.
-  claim every trip in @trips { trip.can_be_made(@done) }
+  claim every trip in @trips { trip.can_be_made(@visited) }
 
-// Plans the day afresh, so a job that's done is placed like any other.
-pub fn of(jobs: [Job], fleet: [Truck], done: [Int] = []) -> Plan {
-  claim result.is_for(jobs, fleet, done)
+// Plans the day afresh, so a job that's visited is placed like any other.
+pub fn of(jobs: [Job], fleet: [Truck], visited: [Int] = []) -> Plan {
+  claim result.is_for(jobs, fleet, visited)
 
   // No load leaves its neighborhood.
   claim are_local(result.trips, jobs)
 
-  var plan = Plan { trips: [], no_room: [], done: [] }
+  var plan = Plan { trips: [], no_room: [], visited: [] }
   for i, job in jobs {
     invariant every id: Int {
       planned_for(id, plan.trips) + asked_for(id, plan.no_room) == asked_for(id, jobs[..i])
@@ -45,55 +47,56 @@ pub fn of(jobs: [Job], fleet: [Truck], done: [Int] = []) -> Plan {
 
     // A job with no room may be placed once a trip is freed, so it has to be one of the jobs too.
     invariant are_real(plan.trips, jobs, fleet) and are_local(plan.trips, jobs)
-    invariant plan.done.is_empty()
+    invariant plan.visited.is_empty()
       and is_among(plan.no_room, jobs)
       and plan.keeps_no_job_waiting(fleet)
 
     plan.add(job, fleet)
   }
 
-  Plan { ..plan, done }
+  Plan { ..plan, visited }
 }
 
-// Plans what's left of the jobs around the `kept` trips, though one that was done with no room
+// Plans what's left of the jobs around the `kept` trips, though one that was visited with no room
 // stays without any. Gives none if those trips can't be part of a plan for these jobs.
 pub fn around(
   kept: [Trip],
-  done_with_no_room: [Int],
+  visited_with_no_room: [Int],
   jobs: [Job],
   fleet: [Truck],
-  done: [Int],
+  visited: [Int],
 ) -> Plan? {
-  proved require every id in done_with_no_room { done.has(id) }
-  claim (result is not none) == can_keep(kept, jobs, fleet, done)
-  claim if result is some(plan) { plan.is_for(jobs, fleet, done) }
+  proved require every id in visited_with_no_room { visited.has(id) }
+  claim (result is not none) == can_keep(kept, jobs, fleet, visited)
+  claim if result is some(plan) { plan.is_for(jobs, fleet, visited) }
 
-  // A started load keeps its truck and its done stops, and no other job joins it.
-  claim if result is some(plan) { keeps_started(kept, plan.trips, done) }
+  // A started load keeps its truck and its visited stops, and no other job joins it.
+  claim if result is some(plan) { keeps_started(kept, plan.trips, visited) }
 
   // Each load is local, apart from what's left of a kept one that was already mixed.
   claim if result is some(plan) and are_local_or_mixed(kept, jobs) {
     are_local_or_mixed(plan.trips, jobs)
   }
 
-  claim if result is some(plan) { mixes_no_load(kept, plan.trips, done) }
+  claim if result is some(plan) { mixes_no_load(kept, plan.trips, visited) }
 
-  // A job that's whole in those trips keeps its room, and one that was done with none takes none.
+  // A job that's whole in those trips keeps its room, and one that was visited with none takes
+  // none.
   claim if result is some(plan) {
     every job in plan.no_room { planned_for(job.tank, kept) < job.size }
   }
 
   claim every job in jobs {
     if result is some(plan)
-        and done_with_no_room.has(job.tank)
+        and visited_with_no_room.has(job.tank)
         and planned_for(job.tank, kept) == 0 {
       plan.no_room.has(job)
     }
   }
 
-  if not can_keep(kept, jobs, fleet, done) { return none }
+  if not can_keep(kept, jobs, fleet, visited) { return none }
 
-  var plan = Plan { trips: kept, no_room: [], done }
+  var plan = Plan { trips: kept, no_room: [], visited }
   for i, job in jobs {
     invariant every id: Int {
       if asked_for(id, jobs[..i]) == 0 {
@@ -103,13 +106,15 @@ pub fn around(
       }
     }
 
-    invariant are_real(plan.trips, jobs, fleet) and plan.done == done
+    invariant are_real(plan.trips, jobs, fleet) and plan.visited == visited
     invariant plan.keeps_no_job_waiting(fleet)
-    invariant keeps_started(kept, plan.trips, done) and mixes_no_load(kept, plan.trips, done)
+    invariant keeps_started(kept, plan.trips, visited) and mixes_no_load(kept, plan.trips, visited)
     invariant if are_local_or_mixed(kept, jobs) { are_local_or_mixed(plan.trips, jobs) }
     invariant every it in plan.no_room { jobs.has(it) and planned_for(it.tank, kept) < it.size }
     invariant every it in jobs[..i] {
-      if done_with_no_room.has(it.tank) and planned_for(it.tank, kept) == 0 { plan.no_room.has(it) }
+      if visited_with_no_room.has(it.tank) and planned_for(it.tank, kept) == 0 {
+        plan.no_room.has(it)
+      }
     }
 
     held = liters_for(job.tank, kept)
@@ -120,7 +125,7 @@ pub fn around(
         // That frees a trip if it moved a load to another truck, or if the job gave up its stops.
         plan.offer_trips(fleet)
       }
-    } else if done_with_no_room.has(job.tank) {
+    } else if visited_with_no_room.has(job.tank) {
       plan.no_room.push(job)
     } else {
       plan.add(job, fleet)
@@ -130,18 +135,18 @@ pub fn around(
   plan
 }
 
-fn can_keep(kept: [Trip], jobs: [Job], fleet: [Truck], done: [Int]) -> Bool {
+fn can_keep(kept: [Trip], jobs: [Job], fleet: [Truck], visited: [Int]) -> Bool {
   kept.all(trip => trips_by(trip.load.truck, kept) <= trip.load.truck.trips)
-    and kept.all(trip => trip.can_be_made(done) and trip.is_real(jobs, fleet))
+    and kept.all(trip => trip.can_be_made(visited) and trip.is_real(jobs, fleet))
     and jobs.all(job => jobs.count(it => it.tank == job.tank) == 1)
     and jobs.all(job => {
       held = liters_for(job.tank, kept)
-      if done.has(job.tank) { held == 0 or held == job.size } else { held <= job.size }
+      if visited.has(job.tank) { held == 0 or held == job.size } else { held <= job.size }
     })
 }
 
-fn Trip.can_be_made(self, done: [Int]) -> Bool {
-  @load.truck.is_working or @load.stops.all(stop => done.has(stop.tank))
+fn Trip.can_be_made(self, visited: [Int]) -> Bool {
+  @load.truck.is_working or @load.stops.all(stop => visited.has(stop.tank))
 }
 
 fn Trip.is_real(self, jobs: [Job], fleet: [Truck]) -> Bool {
@@ -181,7 +186,7 @@ fn Plan.add(edit self, job: Job, fleet: [Truck]) {
     }
   }
 
-  if place(job, job.size, @trips, fleet, @done) is some(trips) {
+  if place(job, job.size, @trips, fleet, @visited) is some(trips) {
     frees_a_trip = fleet.any(it => trips_by(it, trips) < trips_by(it, @trips))
     @trips = trips
     if frees_a_trip { @offer_trips(fleet) }
@@ -199,11 +204,11 @@ fn Plan.offer_trips(edit self, fleet: [Truck]) {
   while at < @no_room.size {
     invariant 0 <= at <= @no_room.size and @follows_an_offer(old self, fleet)
     invariant every job in @no_room[..at] {
-      @done.has(job.tank) or not has_a_truck(job, @trips, fleet)
+      @visited.has(job.tank) or not has_a_truck(job, @trips, fleet)
     }
 
     job = copy @no_room[at]
-    if not @done.has(job.tank) and place(job, job.size, @trips, fleet, @done) is some(trips) {
+    if not @visited.has(job.tank) and place(job, job.size, @trips, fleet, @visited) is some(trips) {
       @trips = trips
       _ = @no_room.remove(at)
       at = 0
@@ -220,8 +225,8 @@ fn Plan.add_rest(edit self, job: Job, liters: Volume, fleet: [Truck]) {
   }
 
   claim every kept: List<Trip> {
-    if keeps_started(kept, old @trips, @done) and not @done.has(job.tank) {
-      keeps_started(kept, @trips, @done)
+    if keeps_started(kept, old @trips, @visited) and not @visited.has(job.tank) {
+      keeps_started(kept, @trips, @visited)
     }
   }
 
@@ -230,12 +235,12 @@ fn Plan.add_rest(edit self, job: Job, liters: Volume, fleet: [Truck]) {
   }
 
   claim every kept: List<Trip> {
-    if mixes_no_load(kept, old @trips, @done) and not @done.has(job.tank) {
-      mixes_no_load(kept, @trips, @done)
+    if mixes_no_load(kept, old @trips, @visited) and not @visited.has(job.tank) {
+      mixes_no_load(kept, @trips, @visited)
     }
   }
 
-  if place(job, liters, @trips, fleet, @done) is some(trips) {
+  if place(job, liters, @trips, fleet, @visited) is some(trips) {
     @trips = trips
   } else {
     @trips = without(job.tank, @trips)
@@ -273,7 +278,7 @@ fn without(tank_id: Int, trips: [Trip]) -> List<Trip> {
 }
 
 // The day's trips once these liters of the job are among them, or none if they can't all be placed.
-fn place(job: Job, liters: Volume, earlier: [Trip], fleet: [Truck], done: [Int]) -> List<Trip>? {
+fn place(job: Job, liters: Volume, earlier: [Trip], fleet: [Truck], visited: [Int]) -> List<Trip>? {
   claim every id: Int {
     if result is some(placed) {
       planned_for(id, placed)
@@ -283,7 +288,7 @@ fn place(job: Job, liters: Volume, earlier: [Trip], fleet: [Truck], done: [Int])
 
   claim if result is some(placed) { only_adds(job, earlier, placed, fleet) }
   claim if result is some(placed) {
-    every trip in earlier { not trip.is_started(done) or placed.has(trip) }
+    every trip in earlier { not trip.is_started(visited) or placed.has(trip) }
   }
 
   claim if are_within_trips(earlier) and result is some(placed) { are_within_trips(placed) }
@@ -292,7 +297,7 @@ fn place(job: Job, liters: Volume, earlier: [Trip], fleet: [Truck], done: [Int])
   var trips: List<Trip> = earlier, left = Int(liters)
   loop {
     invariant only_adds(job, earlier, trips, fleet)
-    invariant every trip in earlier { not trip.is_started(done) or trips.has(trip) }
+    invariant every trip in earlier { not trip.is_started(visited) or trips.has(trip) }
     invariant if liters <= job.size and has_a_truck(job, earlier, fleet) {
       left == liters and trips == earlier
     }
@@ -303,7 +308,8 @@ fn place(job: Job, liters: Volume, earlier: [Trip], fleet: [Truck], done: [Int])
     }
 
     rest = Stop { tank: job.tank, hose: job.hose, liters: left }
-    if join(edit trips, rest, job.area, fleet, done) or start(edit trips, rest, job.area, fleet) {
+    if join(edit trips, rest, job.area, fleet, visited)
+        or start(edit trips, rest, job.area, fleet) {
       return trips
     }
 
@@ -316,9 +322,9 @@ fn place(job: Job, liters: Volume, earlier: [Trip], fleet: [Truck], done: [Int])
   }
 }
 
-fn join(edit trips: List<Trip>, stop: Stop, area: Str, fleet: [Truck], done: [Int]) -> Bool {
+fn join(edit trips: List<Trip>, stop: Stop, area: Str, fleet: [Truck], visited: [Int]) -> Bool {
   for i in 0..trips.size {
-    if not trips[i].is_within(area) or trips[i].is_started(done) { continue }
+    if not trips[i].is_within(area) or trips[i].is_started(visited) { continue }
 
     // The truck that has the load now needs no other trip to keep it.
     free = fleet.filter(it => it == trips[i].load.truck or trips_by(it, trips) < it.trips)
@@ -349,7 +355,7 @@ pub fn Plan.loads_of(self, truck: Truck) -> List<Load> {
 pub type Fit = shares_a_trip | adds_a_trip | no_room
 
 pub fn Plan.fit(self, job: Job, fleet: [Truck]) -> Fit {
-  trips = place(job, job.size, @trips, fleet, @done) else return :no_room
+  trips = place(job, job.size, @trips, fleet, @visited) else return :no_room
   if trips.size == @trips.size { :shares_a_trip } else { :adds_a_trip }
 }
 
@@ -367,16 +373,18 @@ spec fn are_within_trips(trips: [Trip]) -> Bool {
 
 // The trucks and the distances are the real ones. Each job is planned for exactly its size, or else
 // is listed and takes no room.
-pub spec fn Plan.is_for(self, jobs: [Job], fleet: [Truck], done: [Int]) -> Bool {
+pub spec fn Plan.is_for(self, jobs: [Job], fleet: [Truck], visited: [Int]) -> Bool {
   are_real(@trips, jobs, fleet)
     and @accounts_for(jobs)
-    and @done == done
+    and @visited == visited
     and @keeps_no_job_waiting(fleet)
 }
 
 // No job waits under "No room" while a truck that could take it has a trip left.
 spec fn Plan.keeps_no_job_waiting(self, fleet: [Truck]) -> Bool {
-  every job in @no_room { @done.has(job.tank) or not has_a_truck(job, @trips, fleet) }
+  every job in @no_room {
+    @visited.has(job.tank) or not has_a_truck(job, @trips, fleet)
+  }
 }
 
 spec fn Plan.accounts_for(self, jobs: [Job]) -> Bool {
@@ -387,10 +395,10 @@ spec fn Plan.accounts_for(self, jobs: [Job]) -> Bool {
 
 // It's the earlier plan, but that some of its waiting jobs have been given room.
 spec fn Plan.follows_an_offer(self, earlier: Plan, fleet: [Truck]) -> Bool {
-  @done == earlier.done
+  @visited == earlier.visited
     and is_among(@no_room, earlier.no_room)
-    and every job in earlier.no_room { @no_room.has(job) or not @done.has(job.tank) }
-    and every trip in earlier.trips { not trip.is_started(@done) or @trips.has(trip) }
+    and every job in earlier.no_room { @no_room.has(job) or not @visited.has(job.tank) }
+    and every trip in earlier.trips { not trip.is_started(@visited) or @trips.has(trip) }
     and every id: Int {
       planned_for(id, @trips) + asked_for(id, @no_room)
           == planned_for(id, earlier.trips) + asked_for(id, earlier.no_room)
@@ -433,22 +441,24 @@ pub spec fn are_local_or_mixed(trips: [Trip], jobs: [Job]) -> Bool {
 }
 
 // A mixed load was kept that way. It has gained no stop, and is still started if it was.
-spec fn mixes_no_load(kept: [Trip], trips: [Trip], done: [Int]) -> Bool {
+spec fn mixes_no_load(kept: [Trip], trips: [Trip], visited: [Int]) -> Bool {
   every trip in trips {
     trip.area != :mixed or any ours in kept {
       ours.area == :mixed
         and every stop in trip.load.stops { ours.load.stops.has(stop) }
-        and (trip.is_started(done) or not ours.is_started(done))
+        and (trip.is_started(visited) or not ours.is_started(visited))
     }
   }
 }
 
-spec fn keeps_started(kept: [Trip], trips: [Trip], done: [Int]) -> Bool {
+spec fn keeps_started(kept: [Trip], trips: [Trip], visited: [Int]) -> Bool {
   every ours in kept {
-    not ours.is_started(done) or any trip in trips {
+    not ours.is_started(visited) or any trip in trips {
       trip.load.truck == ours.load.truck
         and every stop in trip.load.stops { ours.load.stops.has(stop) }
-        and every stop in ours.load.stops { trip.load.stops.has(stop) or not done.has(stop.tank) }
+        and every stop in ours.load.stops {
+          trip.load.stops.has(stop) or not visited.has(stop.tank)
+        }
     }
   }
 }

@@ -64,21 +64,21 @@ fn trip(truck: Truck, stops: [(Int, Int)]) -> Trip {
   Trip { area: :within("yoff"), load: load else panic("the stops fit the truck") }
 }
 
-// Tank 1's job is the one that's done.
+// Tank 1's job is the one that's visited.
 fn planned_around(
   kept: [Trip],
   jobs: [Job],
   fleet: [Truck],
-  done_with_no_room: [Int] = [],
+  visited_with_no_room: [Int] = [],
 ) -> List<Text>? {
-  lines_of(try around(kept, done_with_no_room, jobs, fleet, [1]))
+  lines_of(try around(kept, visited_with_no_room, jobs, fleet, [1]))
 }
 
 test "a started load uses a trip, and no job joins it" {
   jobs = [job(1, 1000), job(2, 1000), job(3, 1000), job(4, 1000, area: "ngor")]
   expect planned_around([trip(small, [(1, 1000)])], jobs, [small])
     == some(["Small 1:1000", "Small 2:1000 3:1000", "No room 4"])
-  expect planned_around([], jobs[..2], [small], done_with_no_room: [1])
+  expect planned_around([], jobs[..2], [small], visited_with_no_room: [1])
     == some(["Small 2:1000", "No room 1"])
 }
 

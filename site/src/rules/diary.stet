@@ -9,7 +9,7 @@ import ./saved_plan { Cause, SavedPlan, Work }
 import ./tanks { Tank }
 import ./trucks { Truck }
 
-// `booked` is in the order of booking, and includes the jobs that are done.
+// `booked` is in the order of booking, and includes the jobs that are visited.
 pub data Day { key date: Date, booked: List<Forecast>, plan: Plan }
 
 // `days` has today, and then each later day that has bookings.
@@ -19,7 +19,7 @@ pub data Diary { missed: List<Forecast>, days: List<Day> }
 data Entry { found: Forecast, booking: Booking }
 
 pub fn of(all: [Forecast], fleet: [Truck], saved: SavedPlan?, today: Date) -> Diary {
-  // No open booking is out of sight, and nor is a job that was done today.
+  // No open booking is out of sight, and nor is a job that was visited today.
   claim every found in all {
     if found.tank.open_booking(today) is some(booking) {
       if booking.day < today {
@@ -31,7 +31,7 @@ pub fn of(all: [Forecast], fleet: [Truck], saved: SavedPlan?, today: Date) -> Di
   }
 
   claim every found in all {
-    found.tank.done_today(today) is none or is_listed(found, today, result.days)
+    found.tank.visited_booking(today) is none or is_listed(found, today, result.days)
   }
 
   claim every day in result.days { day.is_planned(fleet, saved, today) }
@@ -58,16 +58,16 @@ spec fn is_listed(found: Forecast, date: Date, days: [Day]) -> Bool {
 spec fn Day.is_planned(self, fleet: [Truck], saved: SavedPlan?, today: Date) -> Bool {
   opaque
   jobs = @booked.map(job_for)
-  done = @booked.filter(it => @date == today and it.tank.done_today(today) is not none)
-  work = Work { day: @date, jobs, done: done.map(it => it.tank.id), fleet }
-  @plan.is_for(jobs, fleet, work.done)
+  visited = @booked.filter(it => @date == today and it.tank.visited_booking(today) is not none)
+  work = Work { day: @date, jobs, visited: visited.map(it => it.tank.id), fleet }
+  @plan.is_for(jobs, fleet, work.visited)
     and work.mixes_only_as_allowed(@plan, saved, :other)
     and (@date == today or day_plan.are_local(@plan.trips, jobs))
 }
 
 fn entries_of(all: [Forecast], today: Date) -> List<Entry> {
   claim every found in all {
-    if found.tank.done_today(today) is some(booking) { result.has(Entry { found, booking }) }
+    if found.tank.visited_booking(today) is some(booking) { result.has(Entry { found, booking }) }
   }
 
   claim every found in all {
@@ -78,7 +78,7 @@ fn entries_of(all: [Forecast], today: Date) -> List<Entry> {
 
   var entries = List<Entry>()
   for found in all {
-    if found.tank.done_today(today) is some(booking) { entries.push(Entry { found, booking }) }
+    if found.tank.visited_booking(today) is some(booking) { entries.push(Entry { found, booking }) }
     if found.tank.open_booking(today) is some(booking) and booking.day >= today {
       entries.push(Entry { found, booking })
     }
@@ -103,8 +103,14 @@ fn day_of(date: Date, entries: [Entry], fleet: [Truck], saved: SavedPlan?, today
   claim every entry in entries { entry.booking.day != date or result.booked.has(entry.found) }
 
   booked = entries.filter(it => it.booking.day == date).map(it => it.found)
-  done = booked.filter(it => date == today and it.tank.done_today(today) is not none)
-  work = Work { day: date, jobs: booked.map(job_for), done: done.map(it => it.tank.id), fleet }
+  visited = booked.filter(it => date == today and it.tank.visited_booking(today) is not none)
+  work = Work {
+    day: date,
+    jobs: booked.map(job_for),
+    visited: visited.map(it => it.tank.id),
+    fleet,
+  }
+
   Day { date, booked, plan: work.plan(if date == today { saved } else { none }) }
 }
 
@@ -135,10 +141,10 @@ fn todays_work(saved: Book, today: Date) -> Work {
   var booked = List<(Int, Job, Bool)>()
   for customer in saved.customers {
     for tank in customer.tanks {
-      done = tank.done_today(today)
-      booking = done else (tank.open_booking(today) else continue)
+      visited = tank.visited_booking(today)
+      booking = visited else (tank.open_booking(today) else continue)
       if booking.day == today {
-        booked.push((booking.id, job_at(tank, customer.contact), done is not none))
+        booked.push((booking.id, job_at(tank, customer.contact), visited is not none))
       }
     }
   }
@@ -147,7 +153,7 @@ fn todays_work(saved: Book, today: Date) -> Work {
   Work {
     day: today,
     jobs: booked.map(it => it.1),
-    done: booked.filter(it => it.2).map(it => it.1.tank),
+    visited: booked.filter(it => it.2).map(it => it.1.tank),
     fleet: saved.trucks,
   }
 }
@@ -182,24 +188,26 @@ pub fn Day.stops_of(self, load: Load) -> List<Stop> {
 }
 
 // Whether a visit has settled the booking and started its loads. It may have trips to come.
-pub fn Day.is_done(self, tank_id: Int, today: Date) -> Bool {
-  @date == today and @household(tank_id).tank.done_today(today) is not none
+pub fn Day.is_visited(self, tank_id: Int, today: Date) -> Bool {
+  @date == today and @household(tank_id).tank.visited_booking(today) is not none
 }
 
 // How far the trucks have got with a job, which is what its stops show.
-pub type Progress = waiting | under_way(made: Int, stops: Int) | finished
+pub type Progress = waiting | under_way(made: Int, stops: Int) | done
 
 pub fn Day.progress(self, tank_id: Int, today: Date) -> Progress {
-  if not @is_done(tank_id, today) { return :waiting }
+  if not @is_visited(tank_id, today) { return :waiting }
   made = @household(tank_id).tank.visits.filter(it => it.day == today)
   stops = @plan.trips.count(trip => trip.stops_at(tank_id))
-  if made.size >= stops or made.any(it => it.is_left_empty) { return :finished }
+  if made.size >= stops or made.any(it => it.is_left_empty) { return :done }
   :under_way(made.size, stops)
 }
 
 // The households that have no room, and are still waiting for a truck.
 pub fn Day.stranded(self, today: Date) -> List<Forecast> {
-  @plan.no_room.filter(job => not @is_done(job.tank, today)).map(job => copy @household(job.tank))
+  @plan.no_room
+    .filter(job => not @is_visited(job.tank, today))
+    .map(job => copy @household(job.tank))
 }
 
 // Whether the tank would be planned if its booking were saved with this date.

@@ -110,7 +110,7 @@ test "a booking goes last if it's moved away and back, but not if it's saved as 
   }
 }
 
-test "a job that's done keeps its place, even once the tank is booked again" {
+test "a job that's visited keeps its place, even once the tank is booked again" {
   var saved = diary_book([awa, binta, demba], day: 1)
   saved.save_visit(awa, emptied("2027-03-01", 2800), today)
   saved.save_visit(binta, partly_emptied("2027-03-01", 1000), today)
@@ -131,21 +131,22 @@ type Step =
   | next_day
 
 // An early emptying ends it from the day `since`.
-data ModelJob { tank: Int, day: Date, since: Date, is_done: Bool = false }
+data ModelJob { tank: Int, day: Date, since: Date, is_visited: Bool = false }
 
 const picks = [demba, emma, fatou]
 
 fn take_open(edit model: List<ModelJob>, tank: Int) -> ModelJob? {
-  model.remove(try model.find_where(it => it.tank == tank and not it.is_done))
+  model.remove(try model.find_where(it => it.tank == tank and not it.is_visited))
 }
 
 fn take_step(step: Step, edit saved: Book, edit model: List<ModelJob>, edit now: Date) {
   match step {
     :book_for(pick, days_ahead) => {
       (tank, day) = (picks[pick], days_after(now, days_ahead))
-      if model.first_where(it => it.tank == tank and it.day == day)?.is_done is some(is_done) {
-        if is_done {
-          expect saved.save_booking(tank, day, now) fails book.Refusal.already_done
+      if model.first_where(it => it.tank == tank and it.day == day)?.is_visited
+          is some(is_visited) {
+        if is_visited {
+          expect saved.save_booking(tank, day, now) fails book.Refusal.already_visited
         } else {
           saved.save_booking(tank, day, now)
         }
@@ -158,7 +159,7 @@ fn take_step(step: Step, edit saved: Book, edit model: List<ModelJob>, edit now:
       was_emptied = visits.any(it => it.day == now and it.is_left_empty)
       since =
         take_open(edit model, tank)?.since else days_after(now, if was_emptied { 1 } else { 0 })
-      model.push(ModelJob { tank, day, since, is_done: visits.any(it => it.day == day) })
+      model.push(ModelJob { tank, day, since, is_visited: visits.any(it => it.day == day) })
     }
     :cancel(pick) => {
       saved.cancel_booking(picks[pick], now)
@@ -180,7 +181,7 @@ fn take_step(step: Step, edit saved: Book, edit model: List<ModelJob>, edit now:
         it => it.tank != tank or not (day > it.day or is_left_empty and it.since <= day < it.day)
       )
       for edit job in model {
-        if job.tank == tank and job.day == day { job.is_done = true }
+        if job.tank == tank and job.day == day { job.is_visited = true }
       }
     }
     :next_day => now = days_after(now, 1)
@@ -198,7 +199,7 @@ test "whatever happens, the Diary has just the bookings that the model has, in i
     expect diary.days.flat_map(day => day.booked.map(it => (day.date, it.tank.id)))
       == model.filter(it => it.day >= now).sorted_by(it => it.day).map(it => (it.day, it.tank))
     expect diary.missed.map(it => it.tank.id)
-      == model.filter(it => it.day < now and not it.is_done).map(it => it.tank).sorted()
+      == model.filter(it => it.day < now and not it.is_visited).map(it => it.tank).sorted()
   }
 
   expect backup.read_file(backup.write(saved, now))?.book == saved

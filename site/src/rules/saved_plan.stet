@@ -1,13 +1,16 @@
 // Today's plan as the book keeps it, and how it follows a change. The bookings alone can't say
-// which truck has done a job, since that depends on what else was booked at the time.
+// which truck had a visited job, since that depends on what else was booked at the time.
+import json { Json }
 import time { Date }
 import ./day_plan { Job, Plan, Trip }
 import ./loads { Load, Stop }
 import ./tanks { Volume }
 import ./trucks { Truck }
 
-// All that a day's plan is made from. `jobs` is in the order of booking, and `done` has tanks' ids.
-pub data Work { day: Date, jobs: List<Job>, done: List<Int>, fleet: List<Truck> }
+// All that a day's plan is made from. `jobs` is in the order of booking, and `visited` has tanks'
+// ids.
+pub data Work { day: Date, jobs: List<Job>, visited: List<Int>, fleet: List<Truck> }
+pub Work is Json { visited as "done" }
 
 // `tank` and `truck` are ids. `part` is none if the stop takes the whole tank, whatever its size.
 pub data SavedStop { tank: Int, part: Volume? }
@@ -42,7 +45,7 @@ pub type Cause = new_visit | other
 
 // The plan for this work, which goes on from the saved one if that's for the same day.
 pub fn Work.plan(self, saved: SavedPlan?, cause: Cause = :other) -> Plan {
-  claim result.is_for(@jobs, @fleet, @done)
+  claim result.is_for(@jobs, @fleet, @visited)
   claim @mixes_only_as_allowed(result, saved, cause)
 
   if saved is some(earlier)
@@ -51,7 +54,7 @@ pub fn Work.plan(self, saved: SavedPlan?, cause: Cause = :other) -> Plan {
     return plan
   }
 
-  day_plan.of(@jobs, @fleet, done: @done)
+  day_plan.of(@jobs, @fleet, visited: @visited)
 }
 
 // Each load is local, apart from what's left of a saved load that's now mixed. That has to be
@@ -61,7 +64,7 @@ pub spec fn Work.mixes_only_as_allowed(self, plan: Plan, saved: SavedPlan?, caus
     trip.is_local(@jobs)
       or saved is some(earlier)
         and any load in earlier.loads { @is_left_of_mixed(trip, load) }
-        and (trip.is_started(@done) or earlier.may_stay_mixed(self, cause))
+        and (trip.is_started(@visited) or earlier.may_stay_mixed(self, cause))
   }
 }
 
@@ -84,7 +87,7 @@ spec fn SavedPlan.unmixing_takes_room(self, work: Work) -> Bool {
 }
 
 spec fn Work.has_all_of(self, earlier: Work) -> Bool {
-  every job in earlier.jobs { @jobs.has(job) } and every id in earlier.done { @done.has(id) }
+  every job in earlier.jobs { @jobs.has(job) } and every id in earlier.visited { @visited.has(id) }
 }
 
 // From one plan to the next, a load gets mixed only if one of its tanks' neighborhoods is changed.
@@ -119,14 +122,14 @@ spec fn has_moved(trip: Trip, before: Work, after: Work) -> Bool {
 // Either gives none if a load that has to stay can't, as when its truck is removed or made too
 // small.
 fn SavedPlan.follow(self, work: Work, cause: Cause) -> Plan? {
-  claim if result is some(plan) { plan.is_for(work.jobs, work.fleet, work.done) }
+  claim if result is some(plan) { plan.is_for(work.jobs, work.fleet, work.visited) }
   claim if result is some(plan) { work.mixes_only_as_allowed(plan, self, cause) }
 
-  // Whatever has changed, a job that's done stays on each truck that had it.
-  claim if result is some(plan) { keeps_done_jobs(@loads, plan.trips, work) }
+  // Whatever has changed, a job that's visited stays on each truck that had it.
+  claim if result is some(plan) { keeps_visited_jobs(@loads, plan.trips, work) }
 
   // Planning again could move a waiting job, or even take its room, since a started load would come
-  // ahead of it. So a job that's done or newly booked doesn't bring that about.
+  // ahead of it. So a job that's visited or newly booked doesn't bring that about.
   if work.only_adds_to(@work) and @keep_loads(work) is some(plan) { return plan }
 
   replanned = try @replan(work)
@@ -139,7 +142,7 @@ fn SavedPlan.follow(self, work: Work, cause: Cause) -> Plan? {
 
 // Keeps the started loads, and plans the waiting jobs in their order on the trips that are left.
 fn SavedPlan.replan(self, work: Work) -> Plan? {
-  work.plan_around(@loads.filter(load => work.has_started(load)), @done_with_no_room(work))
+  work.plan_around(@loads.filter(load => work.has_started(load)), @visited_with_no_room(work))
 }
 
 // Planned again, an earlier job can take a later one's room. Or it can take the trip that the rest
@@ -166,13 +169,13 @@ fn SavedPlan.running_loads(self, work: Work) -> List<SavedLoad> {
 // Leaves the loads as they are, but for any mixed one that's no longer started. That's unmixed,
 // unless a job would lose its room.
 fn SavedPlan.keep_loads(self, work: Work) -> Plan? {
-  claim if result is some(plan) { plan.is_for(work.jobs, work.fleet, work.done) }
-  claim if result is some(plan) { keeps_done_jobs(@loads, plan.trips, work) }
+  claim if result is some(plan) { plan.is_for(work.jobs, work.fleet, work.visited) }
+  claim if result is some(plan) { keeps_visited_jobs(@loads, plan.trips, work) }
   claim if result is some(plan) {
     every trip in plan.trips {
       trip.is_local(work.jobs)
         or any load in @loads { work.is_left_of_mixed(trip, load) }
-          and (trip.is_started(work.done) or @unmixing_takes_room(work))
+          and (trip.is_started(work.visited) or @unmixing_takes_room(work))
     }
   }
 
@@ -181,7 +184,7 @@ fn SavedPlan.keep_loads(self, work: Work) -> Plan? {
     if not @loses_room_in(unmixed) { return unmixed }
   }
 
-  work.plan_around(@loads, @done_with_no_room(work))
+  work.plan_around(@loads, @visited_with_no_room(work))
 }
 
 // Plans the jobs of each mixed load again, unless it's started. The jobs that had room go first, so
@@ -190,16 +193,19 @@ fn SavedPlan.unmix(self, work: Work) -> Plan? {
   claim if result is some(plan) {
     every trip in plan.trips {
       trip.is_local(work.jobs)
-        or trip.is_started(work.done) and any load in @loads { work.is_left_of_mixed(trip, load) }
+        or trip.is_started(work.visited)
+          and any load in @loads { work.is_left_of_mixed(trip, load) }
     }
   }
 
   kept = @loads.filter(load => not work.should_unmix(load))
-  work.putting_first(@loads).plan_around(kept, @done_with_no_room(work))
+  work.putting_first(@loads).plan_around(kept, @visited_with_no_room(work))
 }
 
-fn SavedPlan.done_with_no_room(self, work: Work) -> List<Int> {
-  @work.jobs.map(it => it.tank).filter(id => work.done.has(id) and not @loads.any(it => it.has(id)))
+fn SavedPlan.visited_with_no_room(self, work: Work) -> List<Int> {
+  @work.jobs
+    .map(it => it.tank)
+    .filter(id => work.visited.has(id) and not @loads.any(it => it.has(id)))
 }
 
 fn Work.putting_first(self, loads: [SavedLoad]) -> Work {
@@ -215,7 +221,7 @@ fn Work.is_whole_in(self, plan: Plan, load: SavedLoad) -> Bool {
 }
 
 fn Work.has_started(self, load: SavedLoad) -> Bool {
-  @jobs.any(job => load.has(job.tank) and @done.has(job.tank))
+  @jobs.any(job => load.has(job.tank) and @visited.has(job.tank))
 }
 
 fn Work.should_unmix(self, load: SavedLoad) -> Bool {
@@ -231,61 +237,61 @@ fn SavedPlan.loses_room_in(self, plan: Plan) -> Bool {
 
 fn SavedLoad.has(self, tank_id: Int) -> Bool { @stops.any(stop => stop.tank == tank_id) }
 
-// Nothing has changed, except that jobs may have been done, or booked after the others.
+// Nothing has changed, except that jobs may have been visited, or booked after the others.
 fn Work.only_adds_to(self, earlier: Work) -> Bool {
   claim if result { @has_all_of(earlier) }
 
-  // A visit can bring in an older booking, already done, from behind the tank's open one.
-  in_turn = @jobs.filter(job => not @done.has(job.tank) or earlier.jobs.has(job))
+  // A visit can bring in an older booking, already visited, from behind the tank's open one.
+  in_turn = @jobs.filter(job => not @visited.has(job.tank) or earlier.jobs.has(job))
   in_turn.size >= earlier.jobs.size
     and in_turn[..earlier.jobs.size] == earlier.jobs
-    and earlier.done.all(id => @done.has(id))
+    and earlier.visited.all(id => @visited.has(id))
     and @fleet.map(unnamed) == earlier.fleet.map(unnamed)
 }
 
 fn unnamed(truck: Truck) -> Truck { Truck { ..truck, name: "" } }
 
 // A stop is let go if its job has left the day, or is waiting for a truck that isn't working.
-fn Work.plan_around(self, loads: [SavedLoad], done_with_no_room: [Int]) -> Plan? {
-  proved require every id in done_with_no_room { @done.has(id) }
-  claim if result is some(plan) { plan.is_for(@jobs, @fleet, @done) }
-  claim if result is some(plan) { keeps_done_jobs(loads, plan.trips, self) }
+fn Work.plan_around(self, loads: [SavedLoad], visited_with_no_room: [Int]) -> Plan? {
+  proved require every id in visited_with_no_room { @visited.has(id) }
+  claim if result is some(plan) { plan.is_for(@jobs, @fleet, @visited) }
+  claim if result is some(plan) { keeps_visited_jobs(loads, plan.trips, self) }
   claim if result is some(plan) {
     day_plan.are_local_or_mixed(plan.trips, @jobs) and @accounts_for_mixed(plan.trips, loads)
   }
 
   var kept = List<Trip>()
   for i, load in loads {
-    invariant keeps_done_jobs(loads[..i], kept, self)
+    invariant keeps_visited_jobs(loads[..i], kept, self)
     invariant day_plan.are_local_or_mixed(kept, @jobs) and @accounts_for_mixed(kept, loads)
 
     truck = try @fleet.first_where(it => it.id == load.truck)
-    jobs = @jobs.filter(job => load.has(job.tank) and (truck.is_working or @done.has(job.tank)))
+    jobs = @jobs.filter(job => load.has(job.tank) and (truck.is_working or @visited.has(job.tank)))
     first = jobs.first() else continue
     trip = Trip {
       area: if are_mixed(jobs) { :mixed } else { :within(first.area) },
       load: try Load.on(truck, jobs.map(job => load.stop_at(job))),
     }
 
-    prove trip.is_started(@done) or not @has_started(load)
+    prove trip.is_started(@visited) or not @has_started(load)
     kept.push(trip)
   }
 
-  day_plan.around(kept, done_with_no_room, @jobs, @fleet, @done)
+  day_plan.around(kept, visited_with_no_room, @jobs, @fleet, @visited)
 }
 
 spec fn Work.accounts_for_mixed(self, trips: [Trip], loads: [SavedLoad]) -> Bool {
   every trip in trips {
     trip.area != :mixed or any load in loads {
-      @is_left_of_mixed(trip, load) and (trip.is_started(@done) or not @has_started(load))
+      @is_left_of_mixed(trip, load) and (trip.is_started(@visited) or not @has_started(load))
     }
   }
 }
 
-spec fn keeps_done_jobs(loads: [SavedLoad], trips: [Trip], work: Work) -> Bool {
+spec fn keeps_visited_jobs(loads: [SavedLoad], trips: [Trip], work: Work) -> Bool {
   every load in loads {
     every job in work.jobs {
-      if work.done.has(job.tank) and load.has(job.tank) { is_on(load.truck, job.tank, trips) }
+      if work.visited.has(job.tank) and load.has(job.tank) { is_on(load.truck, job.tank, trips) }
     }
   }
 }

@@ -21,7 +21,7 @@ fn planned(saved: Book, on: Date = today) -> List<Text> {
   loads + day.plan.no_room.map(job => "No room: {day.household(job.tank).title()}")
 }
 
-fn do_job(edit saved: Book, tank: Int, on: Date = today) {
+fn visit_job(edit saved: Book, tank: Int, on: Date = today) {
   diary.change(edit saved, today, it => it.save_visit(tank, emptied("{on}", 1800), today))
 }
 
@@ -49,7 +49,7 @@ fn with_three_trips(booked: [Int]) -> Book {
 test "a cancellation doesn't push a waiting stop out of a started load" {
   var saved = with_three_trips([emma, awa, fatou, binta])
   saved.customers[1].tanks[0].size = 10_000
-  do_job(edit saved, awa)
+  visit_job(edit saved, awa)
   shared = "Big: Awa 3000, Binta 2000"
   expect planned(saved) == ["Big: Emma 4000", shared, "Big: Binta 8000", "No room: Fatou"]
   cancel(edit saved, emma)
@@ -62,13 +62,13 @@ test "nor does another truck's breakdown, unless the rest of that job then has n
   saved.customers[1].tanks[0].size = 10_000
   saved.trucks.push(Truck { id: 3, name: "Spare", capacity: 4000, hose: 20, trips: 1 })
   var alone = Book { ..saved, trucks: saved.trucks[..2] }
-  do_job(edit saved, awa)
+  visit_job(edit saved, awa)
   shared = "Small: Awa 2000, Binta 2000"
   expect planned(saved) == [shared, "Small: Cheikh 3000", "Big: Binta 8000"]
   save_truck(edit saved, Truck { ..saved.trucks[0], is_working: false })
   expect planned(saved) == [shared, "Small: Binta 4000", "Spare: Binta 4000", "No room: Cheikh"]
 
-  do_job(edit alone, awa)
+  visit_job(edit alone, awa)
   save_truck(edit alone, Truck { ..alone.trucks[0], is_working: false })
   expect planned(alone) == ["Small: Awa 2000", "Small: Cheikh 3000", "No room: Binta"]
 }
@@ -76,7 +76,7 @@ test "nor does another truck's breakdown, unless the rest of that job then has n
 test "a visit that ends a booking takes no other job's room, though a cancellation can" {
   var saved = with_three_trips([emma, awa, fatou, demba])
   var canceled = copy saved
-  do_job(edit saved, emma, on: days_after(today, -1))
+  visit_job(edit saved, emma, on: days_after(today, -1))
   expect planned(saved) == ["Big: Awa 3000", "Big: Demba 6000", "No room: Fatou"]
   cancel(edit canceled, emma)
   expect planned(canceled)
@@ -85,12 +85,12 @@ test "a visit that ends a booking takes no other job's room, though a cancellati
 
 test "a visit that brings back an older booking takes no other job's room" {
   var saved = with_three_trips([fatou])
-  do_job(edit saved, fatou)
+  visit_job(edit saved, fatou)
   visit = saved.last_id
   diary.change(edit saved, today, it => it.save_booking(fatou, march(2), today))
   diary.change(edit saved, today, it => it.remove_visit(fatou, visit))
   for tank in [awa, demba] { book_today(edit saved, tank) }
-  do_job(edit saved, fatou)
+  visit_job(edit saved, fatou)
   expect planned(saved) == ["Big: Awa 3000", "Big: Demba 6000", "No room: Fatou"]
 }
 
@@ -105,7 +105,7 @@ fn with_a_stray(trips: Int) -> Book {
   }
 
   saved.customers[5].tanks[0].size = 8000 * trips
-  do_job(edit saved, awa)
+  visit_job(edit saved, awa)
   contact = Contact { ..saved.customers[4].contact, neighborhood: "Ngor" }
   diary.change(edit saved, today, it => it.set_contact(50, contact))
   saved
@@ -115,7 +115,7 @@ test "a mixed load stays whole while it's started, and is unmixed once it isn't"
   var saved = with_a_stray(3)
   expect planned(saved) == ["Big: Awa 2000, Binta 2000, Emma 2000", "No room: Fatou"]
   if each(true, false) {
-    do_job(edit saved, awa, on: days_after(today, -1))
+    visit_job(edit saved, awa, on: days_after(today, -1))
     expect planned(saved) == ["Big: Binta 2000", "Big: Emma 2000", "No room: Fatou"]
   } else {
     visit = saved.last_id
@@ -126,17 +126,17 @@ test "a mixed load stays whole while it's started, and is unmixed once it isn't"
 
 test "a visit doesn't unmix it if that takes a job's room, and then no other job joins it" {
   var saved = with_a_stray(1)
-  do_job(edit saved, awa, on: days_after(today, -1))
+  visit_job(edit saved, awa, on: days_after(today, -1))
   book_today(edit saved, demba)
   expect planned(saved) == ["Big: Binta 2000, Emma 2000", "No room: Fatou", "No room: Demba"]
   cancel(edit saved, fatou)
   expect planned(saved) == ["Big: Binta 2000, Demba 2000", "No room: Emma"]
 }
 
-// Small has done Awa, and has Binta next. Planned afresh, they'd share a load on Big.
+// Small has visited Awa, and has Binta next. Planned afresh, they'd share a load on Big.
 fn under_way() -> Book {
   var saved = diary_book([awa], day: 1)
-  do_job(edit saved, awa)
+  visit_job(edit saved, awa)
   book_today(edit saved, binta)
   saved
 }
@@ -167,7 +167,7 @@ test "a correction keeps the started loads if they still fit, and else plans the
 
 test "a waiting stop doesn't go back to its started load when the truck is working again" {
   var saved = diary_book([awa, binta], day: 1)
-  do_job(edit saved, awa)
+  visit_job(edit saved, awa)
   for is_working in [false, true] {
     save_truck(edit saved, Truck { ..saved.trucks[0], is_working })
   }
@@ -175,13 +175,18 @@ test "a waiting stop doesn't go back to its started load when the truck is worki
   expect planned(saved) == ["Big: Awa 3000", "Small: Binta 3000"]
 }
 
-test "an older book has the plan that it had, and its done jobs stay put from then on" {
+test "an older book has the plan that it had, and its visited jobs stay put from then on" {
   text = json.encode(Book { ..under_way(), plan: none }).replace(`,"plan":null`, "")
   expect not text.contains("plan")
   var saved = backup.read_book(text) else panic("an older book opens")
   expect planned(saved) == afresh
   cancel(edit saved, binta)
   expect planned(saved) == ["Big: Awa 3000"]
+}
+
+test "the book keeps the visited jobs under the name that it always has" {
+  text = json.encode(under_way())
+  expect text.contains(`"done":[11]`) and backup.read_book(text) == under_way()
 }
 
 test "a plan that was saved with a job waiting beside an idle truck gives it that truck" {
@@ -195,11 +200,11 @@ test "a plan that was saved with a job waiting beside an idle truck gives it tha
   expect planned(saved) == both + ["No room: Emma"]
 }
 
-test "a job that's done under No room isn't offered a freed trip" {
+test "a job that's visited under No room isn't offered a freed trip" {
   var saved = diary_book()
   saved.trucks[1].trips = 1
   for tank in [awa, cheikh] { book_today(edit saved, tank) }
-  do_job(edit saved, cheikh)
+  visit_job(edit saved, cheikh)
   book_today(edit saved, binta)
   expect planned(saved) == ["Big: Awa 3000, Binta 3000", "No room: Cheikh"]
 }

@@ -95,14 +95,15 @@ pub fn Tank.is_missed(self, today: Date) -> Bool {
   @open_booking(today) is some(booking) and booking.day < today
 }
 
-// It's booked for today or later, and that job isn't done yet.
+// It's booked for today or later, and no visit has settled that.
 pub fn Tank.is_booked_ahead(self, today: Date) -> Bool {
   @open_booking(today) is some(booking) and booking.day >= today
 }
 
-pub fn Tank.done_today(self, today: Date) -> Booking? {
+// Today's booking, once a visit today has settled it.
+pub fn Tank.visited_booking(self, today: Date) -> Booking? {
   claim (result is not none)
-    == any it in @bookings { it.day == today and it.outcome(@visits, today) == :done }
+    == any it in @bookings { it.day == today and it.outcome(@visits, today) == :visited }
 
-  @bookings.last_where(it => it.day == today and it.outcome(@visits, today) == :done)
+  @bookings.last_where(it => it.day == today and it.outcome(@visits, today) == :visited)
 }

@@ -44,7 +44,7 @@ type Correction =
 
 // Each stop is a tank's id with its liters.
 data Run { truck: Int, stops: List<(Int, Int)> }
-data Sheet { jobs: List<Job>, done: List<Int>, runs: List<Run>, no_room: List<Int> }
+data Sheet { jobs: List<Job>, visited: List<Int>, runs: List<Run>, no_room: List<Int> }
 
 fn diary_for(saved: Book) -> Diary {
   diary.of(forecasts.of(saved, today), saved.trucks, saved.plan, today)
@@ -62,13 +62,13 @@ fn sheet_of(saved: Book) -> Sheet {
   day = days[0]
   Sheet {
     jobs: day.booked.map(diary.job_for),
-    done: day.booked.map(it => it.tank.id).filter(id => day.is_done(id, today)),
+    visited: day.booked.map(it => it.tank.id).filter(id => day.is_visited(id, today)),
     runs: runs_of(day.plan, day),
     no_room: day.plan.no_room.map(it => it.tank),
   }
 }
 
-fn Run.is_started(self, done: [Int]) -> Bool { @stops.any(it => done.has(it.0)) }
+fn Run.is_started(self, visited: [Int]) -> Bool { @stops.any(it => visited.has(it.0)) }
 fn Sheet.is_booked(self, id: Int) -> Bool { @jobs.any(it => it.tank == id) }
 fn Sheet.has_room(self, id: Int) -> Bool { @is_booked(id) and not @no_room.has(id) }
 
@@ -145,7 +145,7 @@ fn expect_sound(sheet: Sheet, saved: Book) {
     truck = truck_of(saved, run.truck)
     expect 0 < run.stops.sum(it => it.1) <= truck.capacity
     for (id, _) in run.stops {
-      expect truck.is_working or sheet.done.has(id)
+      expect truck.is_working or sheet.visited.has(id)
       expect sheet.jobs.any(it => it.tank == id and it.hose <= truck.hose)
       expect run.stops.count(it => it.0 == id) == 1
     }
@@ -154,7 +154,7 @@ fn expect_sound(sheet: Sheet, saved: Book) {
   for job in sheet.jobs {
     expected = if sheet.no_room.has(job.tank) { 0 } else { Int(job.size) }
     expect liters_of(job.tank, sheet.runs) == expected
-    if sheet.no_room.has(job.tank) and not sheet.done.has(job.tank) {
+    if sheet.no_room.has(job.tank) and not sheet.visited.has(job.tank) {
       expect not could_take(job, sheet, saved)
     }
   }
@@ -167,7 +167,7 @@ fn haul_left(job: Job, runs: [Run], saved: Book) -> Int {
 
 // Whether the trips that are left could haul it, with the space in one waiting load in its area.
 fn could_take(job: Job, sheet: Sheet, saved: Book) -> Bool {
-  nearby = sheet.jobs.filter(it => it.area == job.area and not sheet.done.has(it.tank))
+  nearby = sheet.jobs.filter(it => it.area == job.area and not sheet.visited.has(it.tank))
   spaces = sheet.runs
     .filter(run => run.stops.all(((id, _)) => nearby.any(it => it.tank == id)))
     .filter(run => job.hose <= truck_of(saved, run.truck).hose)
@@ -175,8 +175,8 @@ fn could_take(job: Job, sheet: Sheet, saved: Book) -> Bool {
   job.size <= haul_left(job, sheet.runs, saved) + (spaces.max() else 0)
 }
 
-fn expect_done_work_kept(before: Sheet, after: Sheet, saved: Book) {
-  started = before.runs.filter(it => it.is_started(after.done))
+fn expect_visited_jobs_kept(before: Sheet, after: Sheet, saved: Book) {
+  started = before.runs.filter(it => it.is_started(after.visited))
 
   // A job is planned whole, so it's let go if the trips left can't haul the rest of it. Two such
   // jobs may need the same trip. One that's let go may then get a trip that's freed.
@@ -188,22 +188,22 @@ fn expect_done_work_kept(before: Sheet, after: Sheet, saved: Book) {
         or job.size - liters_of(job.tank, staying) > haul_left(job, started, saved)
     )
     .map(it => it.tank)
-    .filter(id => liters_of(id, after.runs.filter(it => it.is_started(after.done))) == 0)
+    .filter(id => liters_of(id, after.runs.filter(it => it.is_started(after.visited))) == 0)
 
   // A load's stops are in the order of booking, which changes if an older booking reopens.
   expected = started.map(run => Run {
     ..run,
     stops: run.stops
       .filter(
-        ((id, _)) => after.done.has(id)
+        ((id, _)) => after.visited.has(id)
           or after.is_booked(id) and truck_of(saved, run.truck).is_working and not let_go.has(id)
       )
       .sorted_by(((id, _)) => after.jobs.find_where(it => it.tank == id) else panic("it's booked")),
   })
 
-  was_booked_and_done = after.done.filter(id => before.is_booked(id))
-  expect after.runs.filter(it => it.is_started(was_booked_and_done)) == expected
-  expect before.no_room.all(id => not after.done.has(id) or after.no_room.has(id))
+  was_booked_and_visited = after.visited.filter(id => before.is_booked(id))
+  expect after.runs.filter(it => it.is_started(was_booked_and_visited)) == expected
+  expect before.no_room.all(id => not after.visited.has(id) or after.no_room.has(id))
 }
 
 fn Sheet.is_mixed(self, run: Run) -> Bool {
@@ -218,8 +218,8 @@ fn expect_loads_stay_local(step: Step, before: Sheet, after: Sheet) {
       before.runs.filter(ours => run.stops.all(((id, _)) => ours.stops.any(it => it.0 == id)))
 
     expect origins.any(it => step is :change_area(_) or before.is_mixed(it))
-    if not run.is_started(after.done) {
-      was_waiting = origins.any(it => before.is_mixed(it) and not it.is_started(before.done))
+    if not run.is_started(after.visited) {
+      was_waiting = origins.any(it => before.is_mixed(it) and not it.is_started(before.visited))
       expect step is :emptied_yesterday(_) or was_waiting
     }
   }
@@ -227,10 +227,10 @@ fn expect_loads_stay_local(step: Step, before: Sheet, after: Sheet) {
 
 // The waiting jobs are planned as a day of their own would be, for trucks with the trips left.
 fn expect_planned_afresh(sheet: Sheet, saved: Book) {
-  started = sheet.runs.filter(it => it.is_started(sheet.done))
+  started = sheet.runs.filter(it => it.is_started(sheet.visited))
   if sheet.jobs.any(it => 0 < liters_of(it.tank, started) < it.size) { return }
   waiting =
-    sheet.jobs.filter(it => not sheet.done.has(it.tank) and liters_of(it.tank, started) == 0)
+    sheet.jobs.filter(it => not sheet.visited.has(it.tank) and liters_of(it.tank, started) == 0)
   fleet = saved.trucks.filter_map(truck => Truck {
     ..truck,
     trips: try Trips.of(truck.trips - started.count(it => it.truck == truck.id)),
@@ -252,7 +252,7 @@ fn take_step(step: Step, edit saved: Book) {
   expect_sound(after, saved)
   expect_loads_stay_local(step, before, after)
   if step is :switch_former(_) { expect after == before }
-  if step is not :correct(_) { expect_done_work_kept(before, after, saved) }
+  if step is not :correct(_) { expect_visited_jobs_kept(before, after, saved) }
   if step is :book_today(pick) { expect after.has_room(tank_id(pick)) == is_promised_room }
   if step is :book_today(_) | :visit_today(_, _) | :emptied_yesterday(_) {
     expect after.no_room.all(id => not before.has_room(id))
@@ -262,7 +262,7 @@ fn take_step(step: Step, edit saved: Book) {
     :switch_truck(pick) => pick < saved.trucks.size
     :add_truck => true
     :cancel(_) => after.jobs.size < before.jobs.size
-    :remove_visit(_) => after.done.size < before.done.size
+    :remove_visit(_) => after.visited.size < before.visited.size
     else => false
   }
 
@@ -295,14 +295,14 @@ fn morning(tanks: [(Thousands, Few, Bool)], rigs: [(Thousands, Few, Few)]) -> Bo
   saved
 }
 
-test "whatever happens in a day, work that's done keeps its truck and its trip" (
+test "whatever happens in a day, a visited job keeps its truck and its trip" (
   tanks: [(Thousands, Few, Bool); 6],
   rigs: [(Thousands, Few, Few); 3],
-  first_done: TankPick,
+  first_visited: TankPick,
   steps: List<Step>,
 ) {
   var saved = morning(tanks, rigs)
-  for step in [Step.visit_today(first_done, true)] + steps { take_step(step, edit saved) }
+  for step in [Step.visit_today(first_visited, true)] + steps { take_step(step, edit saved) }
   expect backup.read_file(backup.write(saved, today))?.book == saved
 }
 

@@ -66,8 +66,8 @@ view NoRoom(day: Day) {
           liters={job.size}
           progress={day.progress(job.tank, store.today)}
         >
-          // A job that's done stays here even once there's room, so no reason would hold.
-          if day.is_done(job.tank, store.today) {
+          // A visited job stays here even once there's room, so no reason would hold.
+          if day.is_visited(job.tank, store.today) {
             <span class="reason muted">"It takes none of the trucks' trips."</span>
           } else {
             <span class="reason danger">{words.no_room(job.why_no_room(store.book.trucks))}</span>
@@ -170,7 +170,7 @@ view StopRow(
         <a class="name" href="/customers/{found.customer_id}">{found.title()}</a>
         if found.is_former { " " <span class="badge warning">"Former"</span> }
         if words.progress(progress) is some(mark) {
-          " " <span class="badge" class.success={progress == :finished}>{mark}</span>
+          " " <span class="badge" class.success={progress == :done}>{mark}</span>
         }
       </span>
       <span>{words.whereabouts(found.contact)}</span>
@@ -179,7 +179,7 @@ view StopRow(
     </div>
     <div class="buttons">
       <CallLink contact={found.contact}/>
-      // A job that's done keeps this, since it may take another trip.
+      // A visited job keeps this, since it may take another trip.
       <RecordVisitButton found={found} planned_truck={truck_id}/>
       if progress == :waiting { <BookButton found={found} class="ghost"/> }
     </div>
