@@ -15,8 +15,12 @@ pub data Day { key date: Date, booked: List<Forecast>, plan: Plan }
 // `days` has today, and then each later day that has bookings.
 pub data Diary { missed: List<Forecast>, days: List<Day> }
 
-// A booking that has a place in a day's plan.
-data Entry { found: Forecast, booking: Booking }
+// All that a tank's jobs are made from. A change to the book needs today's work too, and mustn't
+// wait for a forecast of every tank.
+data Home { tank: read Tank, contact: read Contact }
+
+// A booking that has a place in a day's plan. `home` is a position among the homes.
+data Entry { home: Size, booking: Booking, is_visited: Bool }
 
 pub fn of(all: [Forecast], fleet: [Truck], saved: SavedPlan?, today: Date) -> Diary {
   // No open booking is out of sight, and nor is a job that was visited today.
@@ -36,18 +40,21 @@ pub fn of(all: [Forecast], fleet: [Truck], saved: SavedPlan?, today: Date) -> Di
 
   claim every day in result.days { day.is_planned(fleet, saved, today) }
 
-  entries = entries_of(all, today).sorted_by(it => it.booking.id)
+  homes = all.map(it => Home { tank: it.tank, contact: it.contact })
+  entries = entries_of(homes, today)
   dates = dates_of(entries, today)
   var days = List<Day>()
   for i, date in dates {
     invariant every entry in entries {
-      not dates[..i].has(entry.booking.day) or is_listed(entry.found, entry.booking.day, days)
+      not dates[..i].has(entry.booking.day) or is_listed(all[entry.home], entry.booking.day, days)
     }
 
-    days.push(day_of(date, entries, fleet, saved, today))
+    booked = in_turn_on(date, entries)
+    work = work_on(date, booked, homes, fleet)
+    plan = work.plan(if date == today { saved } else { none })
+    days.push(Day { date, booked: booked.map(it => copy all[it.home]), plan })
   }
 
-  prove every entry in entries { is_listed(entry.found, entry.booking.day, days) }
   Diary { missed: all.filter(it => it.tank.is_missed(today)), days }
 }
 
@@ -65,22 +72,28 @@ spec fn Day.is_planned(self, fleet: [Truck], saved: SavedPlan?, today: Date) -> 
     and (@date == today or day_plan.are_local(@plan.trips, jobs))
 }
 
-fn entries_of(all: [Forecast], today: Date) -> List<Entry> {
-  claim every found in all {
-    if found.tank.visited_booking(today) is some(booking) { result.has(Entry { found, booking }) }
+// A tank has two if its job was visited today, and it's booked again for a later day.
+fn entries_of(homes: [Home], today: Date) -> List<Entry> {
+  claim every home, it in homes {
+    if it.tank.visited_booking(today) is some(booking) {
+      result.has(Entry { home, booking, is_visited: true })
+    }
   }
 
-  claim every found in all {
-    if found.tank.open_booking(today) is some(booking) and booking.day >= today {
-      result.has(Entry { found, booking })
+  claim every home, it in homes {
+    if it.tank.open_booking(today) is some(booking) and booking.day >= today {
+      result.has(Entry { home, booking, is_visited: false })
     }
   }
 
   var entries = List<Entry>()
-  for found in all {
-    if found.tank.visited_booking(today) is some(booking) { entries.push(Entry { found, booking }) }
-    if found.tank.open_booking(today) is some(booking) and booking.day >= today {
-      entries.push(Entry { found, booking })
+  for home, it in homes {
+    if it.tank.visited_booking(today) is some(booking) {
+      entries.push(Entry { home, booking, is_visited: true })
+    }
+
+    if it.tank.open_booking(today) is some(booking) and booking.day >= today {
+      entries.push(Entry { home, booking, is_visited: false })
     }
   }
 
@@ -98,20 +111,18 @@ fn dates_of(entries: [Entry], today: Date) -> List<Date> {
   dates.sorted()
 }
 
-fn day_of(date: Date, entries: [Entry], fleet: [Truck], saved: SavedPlan?, today: Date) -> Day {
-  claim result.date == date and result.is_planned(fleet, saved, today)
-  claim every entry in entries { entry.booking.day != date or result.booked.has(entry.found) }
+// One day's entries, in the order of booking.
+fn in_turn_on(date: Date, entries: [Entry]) -> List<Entry> {
+  entries.filter(it => it.booking.day == date).sorted_by(it => it.booking.id)
+}
 
-  booked = entries.filter(it => it.booking.day == date).map(it => it.found)
-  visited = booked.filter(it => date == today and it.tank.visited_booking(today) is not none)
-  work = Work {
+fn work_on(date: Date, booked: [Entry], homes: [Home], fleet: [Truck]) -> Work {
+  Work {
     day: date,
-    jobs: booked.map(job_for),
-    visited: visited.map(it => it.tank.id),
+    jobs: booked.map(it => job_at(homes[it.home].tank, homes[it.home].contact)),
+    visited: booked.filter(it => it.is_visited).map(it => homes[it.home].tank.id),
     fleet,
   }
-
-  Day { date, booked, plan: work.plan(if date == today { saved } else { none }) }
 }
 
 // Makes a change to the book, and has today's plan go on from what it was just before.
@@ -132,30 +143,15 @@ pub fn change<R: Owned>(
   answer
 }
 
-fn visit_count(saved: Book) -> Int {
-  saved.customers.sum(customer => customer.tanks.sum(tank => Int(tank.visits.size)))
+fn todays_work(saved: Book, today: Date) -> Work {
+  homes = saved.customers.flat_map(it => it.tanks.map(tank => Home { tank, contact: it.contact }))
+  work_on(today, in_turn_on(today, entries_of(homes, today)), homes, saved.trucks)
 }
 
-// What `of` finds for today, without the cost of a forecast for every tank.
-fn todays_work(saved: Book, today: Date) -> Work {
-  var booked = List<(Int, Job, Bool)>()
-  for customer in saved.customers {
-    for tank in customer.tanks {
-      visited = tank.visited_booking(today)
-      booking = visited else (tank.open_booking(today) else continue)
-      if booking.day == today {
-        booked.push((booking.id, job_at(tank, customer.contact), visited is not none))
-      }
-    }
-  }
-
-  booked.sort_by(it => it.0)
-  Work {
-    day: today,
-    jobs: booked.map(it => it.1),
-    visited: booked.filter(it => it.2).map(it => it.1.tank),
-    fleet: saved.trucks,
-  }
+// A change doesn't say what it did, so a new visit is told by there being one more. Those of every
+// day are counted, since an emptying that's dated earlier can end a booking for today.
+fn visit_count(saved: Book) -> Int {
+  saved.customers.sum(customer => customer.tanks.sum(tank => Int(tank.visits.size)))
 }
 
 pub fn job_for(found: Forecast) -> Job {
@@ -187,27 +183,23 @@ pub fn Day.stops_of(self, load: Load) -> List<Stop> {
   )
 }
 
-// Whether a visit has settled the booking and started its loads. It may have trips to come.
-pub fn Day.is_visited(self, tank_id: Int, today: Date) -> Bool {
-  @date == today and @household(tank_id).tank.visited_booking(today) is not none
-}
+// Whether a visit has settled the booking and started its loads. It may not be done yet.
+pub fn Day.is_visited(self, tank_id: Int) -> Bool { @plan.visited.has(tank_id) }
 
 // How far the trucks have got with a job, which is what its stops show.
 pub type Progress = waiting | under_way(made: Int, stops: Int) | done
 
-pub fn Day.progress(self, tank_id: Int, today: Date) -> Progress {
-  if not @is_visited(tank_id, today) { return :waiting }
-  made = @household(tank_id).tank.visits.filter(it => it.day == today)
+pub fn Day.progress(self, tank_id: Int) -> Progress {
+  if not @is_visited(tank_id) { return :waiting }
+  made = @household(tank_id).tank.visits.filter(it => it.day == @date)
   stops = @plan.trips.count(trip => trip.stops_at(tank_id))
   if made.size >= stops or made.any(it => it.is_left_empty) { return :done }
   :under_way(made.size, stops)
 }
 
 // The households that have no room, and are still waiting for a truck.
-pub fn Day.stranded(self, today: Date) -> List<Forecast> {
-  @plan.no_room
-    .filter(job => not @is_visited(job.tank, today))
-    .map(job => copy @household(job.tank))
+pub fn Day.stranded(self) -> List<Forecast> {
+  @plan.no_room.filter(job => not @is_visited(job.tank)).map(job => copy @household(job.tank))
 }
 
 // Whether the tank would be planned if its booking were saved with this date.

@@ -62,7 +62,7 @@ fn sheet_of(saved: Book) -> Sheet {
   day = days[0]
   Sheet {
     jobs: day.booked.map(diary.job_for),
-    visited: day.booked.map(it => it.tank.id).filter(id => day.is_visited(id, today)),
+    visited: day.booked.map(it => it.tank.id).filter(id => day.is_visited(id)),
     runs: runs_of(day.plan, day),
     no_room: day.plan.no_room.map(it => it.tank),
   }
@@ -327,7 +327,7 @@ test "on a busy day no job waits while it could be hauled, and a day that's sugg
     var moved = copy saved
     diary.change(edit moved, today, it => it.save_booking(found.tank.id, date, today))
     expect diary_for(moved).days
-      .all(day => not day.stranded(today).any(it => it.tank.id == found.tank.id))
+      .all(day => not day.stranded().any(it => it.tank.id == found.tank.id))
   }
 }
 

@@ -70,7 +70,7 @@ pub view Calls() at "/" in Layout {
 }
 
 view NoRoomWarning(day: Day) {
-  live names = day.stranded(store.today).map(it => it.title())
+  live names = day.stranded().map(it => it.title())
 
   if not @names.is_empty() {
     <p class="alert danger" role="alert">

@@ -64,10 +64,10 @@ view NoRoom(day: Day) {
         <StopRow
           found={day.household(job.tank)}
           liters={job.size}
-          progress={day.progress(job.tank, store.today)}
+          progress={day.progress(job.tank)}
         >
           // A visited job stays here even once there's room, so no reason would hold.
-          if day.is_visited(job.tank, store.today) {
+          if day.is_visited(job.tank) {
             <span class="reason muted">"It takes none of the trucks' trips."</span>
           } else {
             <span class="reason danger">{words.no_room(job.why_no_room(store.book.trucks))}</span>
@@ -108,7 +108,7 @@ view TruckSheet(day: Day, truck: Truck) {
             found={found}
             liters={stop.liters}
             truck_id={truck.id}
-            progress={day.progress(stop.tank, store.today)}
+            progress={day.progress(stop.tank)}
           >
             <OlderBookings tank={found.tank}/>
           </StopRow>
@@ -129,7 +129,7 @@ fn sheet_text(day: Day, truck: Truck) -> Text {
       found = day.household(stop.tank)
       var heading = found.title()
       if found.is_former { heading.add(" · Former") }
-      if words.progress(day.progress(stop.tank, store.today)) is some(mark) {
+      if words.progress(day.progress(stop.tank)) is some(mark) {
         heading.add(" · {mark}")
       }
 
