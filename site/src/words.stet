@@ -3,7 +3,6 @@ import locale
 import time { Date }
 import ./rules/book { Contact, Fault, Mistake }
 import ./rules/day_plan { Reason }
-import ./rules/diary { Progress }
 import ./rules/loads { Load }
 import ./rules/tanks { Tank }
 import ./rules/trucks { Truck }
@@ -31,14 +30,6 @@ pub table no_room(reason: Reason) -> Str {
 
 pub fn trips_used(count: Int, truck: Truck) -> Text {
   "{count} of {truck.trips.with_noun("trip", "trips")}"
-}
-
-pub fn progress(so_far: Progress) -> Text? {
-  match so_far {
-    :waiting => none
-    :under_way(made, stops) => "{made} of {stops} trips made"
-    :done => "Done"
-  }
 }
 
 pub fn load_title(number: Int, load: Load) -> Text {

@@ -118,6 +118,22 @@ view TruckSheet(day: Day, truck: Truck) {
   </article>
 }
 
+// What follows a household's name at a stop, on the screen and in the driver's text alike. `tone`
+// is the class that colors its badge.
+data Mark { key text: Text, tone: Literal = "" }
+
+fn marks_of(found: Forecast, progress: Progress) -> List<Mark> {
+  var marks = List<Mark>()
+  if found.is_former { marks.push(Mark { text: "Former", tone: "warning" }) }
+  match progress {
+    :waiting => {}
+    :under_way(made, stops) => marks.push(Mark { text: "{made} of {stops} trips made" })
+    :done => marks.push(Mark { text: "Done", tone: "success" })
+  }
+
+  marks
+}
+
 fn sheet_text(day: Day, truck: Truck) -> Text {
   loads = day.plan.loads_of(truck)
   var paragraphs: List<Text> = [
@@ -127,14 +143,9 @@ fn sheet_text(day: Day, truck: Truck) -> Text {
     paragraphs.push(words.load_title(i + 1, load))
     for stop in day.stops_of(load) {
       found = day.household(stop.tank)
-      var heading = found.title()
-      if found.is_former { heading.add(" · Former") }
-      if words.progress(day.progress(stop.tank)) is some(mark) {
-        heading.add(" · {mark}")
-      }
-
+      marks = marks_of(found, day.progress(stop.tank)).map(it => it.text)
       lines: List<Text> = [
-        heading,
+        ([found.title()] + marks).join(" · "),
         if found.contact.phone.is_empty() { "No phone number" } else { found.contact.phone },
         words.whereabouts(found.contact),
         words.work(stop.liters, found.tank),
@@ -168,9 +179,8 @@ view StopRow(
     <div class="about">
       <span class="title">
         <a class="name" href="/customers/{found.customer_id}">{found.title()}</a>
-        if found.is_former { " " <span class="badge warning">"Former"</span> }
-        if words.progress(progress) is some(mark) {
-          " " <span class="badge" class.success={progress == :done}>{mark}</span>
+        for mark in marks_of(found, progress) {
+          " " <span class="badge {mark.tone}">{mark.text}</span>
         }
       </span>
       <span>{words.whereabouts(found.contact)}</span>
