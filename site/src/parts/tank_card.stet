@@ -5,7 +5,7 @@ import ../forms/booking_form { BookButton }
 import ../forms/tank_form { TankForm }
 import ../forms/visit_form { RecordVisitButton }
 import ../rules/estimates { Estimate }
-import ../rules/fills
+import ../rules/fitting
 import ../rules/forecasts { Forecast, Outlook }
 import ../rules/tanks { Tank }
 import ../store
@@ -104,7 +104,7 @@ fn level_in_words(outlook: Outlook, tank: Tank) -> Text {
 fn reasons(estimate: Estimate) -> Text {
   own = estimate.fills.size.with_noun("fill", "fills")
   source = source_of(estimate)
-  story = if estimate.basis == :own and fills.tell_seasons_apart(estimate.fills) {
+  story = if estimate.basis == :own and fitting.tell_seasons_apart(estimate.fills) {
     "These rates rest on this tank's own history alone: {own}, measured from empty to empty."
   } else if estimate.basis == :own {
     "This tank has {own} of its own, measured from empty to empty. Each had about the same share "

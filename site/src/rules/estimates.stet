@@ -1,7 +1,10 @@
 // A tank's filling rates, from its own fills where they're enough and from similar households where
 // they aren't. Each estimate carries what it rests on.
-import ./fills { Fill, Sifted }
+import ./fills { Fill }
+import ./fitting
+import ./raising
 import ./seasons { Days, Rate, Rates }
+import ./sifting { Sifted }
 import ./tanks { Tank }
 
 // A history is thin until it has this many fills, with this many days in each season.
@@ -16,15 +19,15 @@ const enough_lenders = 3
 // What one tank's visits show, before anything is borrowed. `area` stands for its neighborhood, and
 // `fills` has just those that count.
 pub type Study { tank: Tank, area: Text, fills: List<Fill>, left_out: List<Fill>, measured: Rates? }
-  claim @fills == fills.sift(fills.of(@tank)).counted
-  claim @left_out == fills.sift(fills.of(@tank)).left_out
-  claim @measured == (if @fills.is_empty() { none } else { some(fills.fit(@fills)) })
-  claim if @measured is some(rates) { fills.account_for(rates, @fills) }
+  claim @fills == sifting.sift(fills.of(@tank)).counted
+  claim @left_out == sifting.sift(fills.of(@tank)).left_out
+  claim @measured == (if @fills.is_empty() { none } else { some(fitting.fit(@fills)) })
+  claim if @measured is some(rates) { fitting.account_for(rates, @fills) }
 
 pub fn Study.new(take tank: Tank, area: Str) -> Study {
   claim result.tank == tank
 
-  Sifted { counted, left_out, rates } = fills.sift(fills.of(tank))
+  Sifted { counted, left_out, rates } = sifting.sift(fills.of(tank))
   Study { tank, area, fills: counted, left_out, measured: rates }
 }
 
@@ -65,12 +68,12 @@ pub fn Estimate.is_raised(self) -> Bool { @rates != @unraised }
 
 // `book` has a study of every tank, and may include this one's.
 pub fn Study.estimate(self, book: [Study]) -> Estimate {
-  spec own = fills.sift(fills.of(@tank)).counted
-  claim result.fills == own and result.left_out == fills.sift(fills.of(@tank)).left_out
-  claim result.rates == fills.keep_up(result.unraised, @tank, own)
+  spec own = sifting.sift(fills.of(@tank)).counted
+  claim result.fills == own and result.left_out == sifting.sift(fills.of(@tank)).left_out
+  claim result.rates == raising.keep_up(result.unraised, @tank, own)
 
   // Neither rounding nor slower neighbors make a tank slower than it was measured to be.
-  claim fills.account_for(result.rates, own)
+  claim fitting.account_for(result.rates, own)
 
   // One or two other tanks can't make an unmeasured one slower than the rule of thumb.
   claim if own.is_empty() and result.lenders.size < 3 {
@@ -81,7 +84,7 @@ pub fn Study.estimate(self, book: [Study]) -> Estimate {
   // It says "own" just when the history is enough, and then no other tank has any part in it.
   claim (result.basis == :own) == covers_both_seasons(own)
   claim if result.basis == :own {
-    result.rates == fills.keep_up(fills.fit(own), @tank, own) and result.lenders.is_empty()
+    result.rates == raising.keep_up(fitting.fit(own), @tank, own) and result.lenders.is_empty()
   }
 
   // It credits the tank's history only if that has shown something, and similar households only if
@@ -95,7 +98,7 @@ pub fn Study.estimate(self, book: [Study]) -> Estimate {
   claim result.floored == :neither or 0 < result.lenders.size < 3
 
   // A tank with no fill counts as partly its own only if visits that measure none show something.
-  claim if result.is_raised() { fills.has_partial_or_blank(@tank) }
+  claim if result.is_raised() { raising.has_partial_or_blank(@tank) }
 
   // It borrows from up to three similar tanks that were measured, and does so whenever it can.
   claim result.lenders.size <= 3
@@ -116,8 +119,8 @@ pub fn Study.estimate(self, book: [Study]) -> Estimate {
     borrowed
   }
 
-  rates = fills.keep_up(unraised, @tank, @fills)
-  proof fills.faster_rates_account_too(unraised, rates, @fills)
+  rates = raising.keep_up(unraised, @tank, @fills)
+  proof fitting.faster_rates_account_too(unraised, rates, @fills)
   is_raised = rates != unraised
   uses_lenders = not lenders.is_empty() and floored != :both
   basis = basis_for(stands_alone, is_raised or not @fills.is_empty(), uses_lenders)
@@ -164,15 +167,15 @@ table floored_in(wet: Bool, dry: Bool) -> Floored {
 // Makes the most of a thin history. The borrowed rates suggest how the seasons differ, and have a
 // say in how fast the tank fills.
 fn eke_out(thin: [Fill], borrowed: Rates) -> Rates {
-  claim fills.account_for(result, thin)
+  claim fitting.account_for(result, thin)
 
-  own = fills.fit(thin, likely_factor: F64(borrowed.wet) / F64(borrowed.dry))
+  own = fitting.fit(thin, likely_factor: F64(borrowed.wet) / F64(borrowed.dry))
   blended = Rates {
     wet: blend(own.wet, borrowed.wet, thin.size),
     dry: blend(own.dry, borrowed.dry, thin.size),
   }
 
-  proof fills.faster_rates_account_too(own, blended, thin)
+  proof fitting.faster_rates_account_too(own, blended, thin)
   blended
 }
 
@@ -249,5 +252,5 @@ fn rounded_up(liters_a_day: F64) -> Rate { liters_a_day.ceil().to_int_clamped(1,
 
 fn rule_of_thumb(tank: Tank) -> Rates {
   dry = tank.kind.usual_per_person * tank.people
-  Rates { wet: (dry * fills.usual_wet_tenths).ceil_div(10), dry }
+  Rates { wet: (dry * fitting.usual_wet_tenths).ceil_div(10), dry }
 }

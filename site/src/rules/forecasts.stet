@@ -3,7 +3,10 @@ import time { Date }
 import ./book { Book, Contact, Customer }
 import ./estimates { Estimate, Study }
 import ./fills
+import ./fitting
 import ./levels { Level }
+import ./raising
+import ./sifting
 import ./tanks { Tank }
 
 // `last` is the level after the latest visit, from which the rest is worked out.
@@ -42,8 +45,8 @@ pub fn of(saved: Book, today: Date) -> List<Forecast> {
   }
 
   claim every it in result {
-    it.estimate.fills == fills.sift(fills.of(it.tank)).counted
-      and it.estimate.left_out == fills.sift(fills.of(it.tank)).left_out
+    it.estimate.fills == sifting.sift(fills.of(it.tank)).counted
+      and it.estimate.left_out == sifting.sift(fills.of(it.tank)).left_out
       and it.outlook == outlook_of(it.tank, it.estimate, today)
   }
 
@@ -62,7 +65,8 @@ pub fn of(saved: Book, today: Date) -> List<Forecast> {
     (it.estimate.basis == :own) == estimates.covers_both_seasons(it.estimate.fills)
       and (it.estimate.fills.is_empty() or it.estimate.basis is :own | :partly_own)
       and if it.estimate.basis == :own {
-        it.estimate.rates == fills.keep_up(fills.fit(it.estimate.fills), it.tank, it.estimate.fills)
+        it.estimate.rates
+          == raising.keep_up(fitting.fit(it.estimate.fills), it.tank, it.estimate.fills)
       }
   }
 

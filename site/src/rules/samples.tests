@@ -1,5 +1,6 @@
 // Short ways to write the values that the tests need.
 import time { Date }
+import ./fills { Fill }
 import ./tanks { Tank, Visit }
 
 pub fn date(text: Str) -> Date { Date.parse(text) else panic("that isn't a date") }
@@ -16,6 +17,10 @@ pub fn emptied(day: Str, liters: Int) -> Visit {
 
 pub fn partly_emptied(day: Str, liters: Int) -> Visit {
   Visit { ..emptied(day, liters), is_left_empty: false }
+}
+
+pub fn fill(from: Str, to: Str, liters: Int) -> Fill {
+  Fill { from: date(from), to: date(to), liters }
 }
 
 // A septic tank of 4,000 liters, which ten people use.
