@@ -5,7 +5,14 @@ import ./seasons { Days, Rate, Rates }
 
 // The wet factor is how many times faster a tank fills in the rains. This is a rule of thumb.
 pub const usual_wet_tenths = 15
-const usual_wet_factor = F64(usual_wet_tenths) / 10.0
+const usual_wet_factor = from_tenths(usual_wet_tenths)
+
+// A fit goes from half as fast in the rains to ten times as fast. Over five times, the tank floods.
+const least_wet_tenths = 5
+const flooding_wet_tenths = 50
+const most_wet_tenths = 100
+
+fn from_tenths(tenths: Int) -> F64 { F64(tenths) / 10.0 }
 
 // Over the days of these fills, the rates bring in all the liters that were pumped out.
 pub spec fn account_for(rates: Rates, fills: [Fill]) -> Bool {
@@ -36,24 +43,27 @@ fn is_a_tenth_wetter(days: Days, other: Days) -> Bool {
   10 * (days.wet * other.total() - other.wet * days.total()) >= days.total() * other.total()
 }
 
-// The rates that best explain these fills. Most fills run through both seasons, so this tries
-// wet factors from 0.5 to 10, with the dry rate that makes the liters add up, and keeps the best.
+// The rates that best explain these fills. Most fills run through both seasons, so this tries each
+// wet factor, with the dry rate that makes the liters add up, and keeps the best.
 pub fn fit(fills: [Fill], likely_factor: F64 = usual_wet_factor) -> Rates {
   require not fills.is_empty()
   claim account_for(result, fills)
 
   measured = fills.map(fill => (fill.days(), F64(fill.liters)))
 
-  // Few tanks flood, so the higher half is only tried if the lower one wasn't enough.
-  var factor = best_factor(measured, 5, 50, likely_factor)
-  if factor >= 5.0 { factor = best_factor(measured, 50, 100, likely_factor) }
+  // Few tanks flood, so those factors are only tried if the lower ones weren't enough.
+  var factor = best_factor(measured, least_wet_tenths, flooding_wet_tenths, likely_factor)
+  if factor >= from_tenths(flooding_wet_tenths) {
+    factor = best_factor(measured, flooding_wet_tenths, most_wet_tenths, likely_factor)
+  }
+
   dry = dry_rate(measured, factor)
   raised_to_account_for(fills, Rates { wet: nearest_rate(dry * factor), dry: nearest_rate(dry) })
 }
 
 // The bounds are in tenths.
 fn best_factor(measured: [(Days, F64)], low: Int, high: Int, likely_factor: F64) -> F64 {
-  factors = List.filled_by(high - low + 1, step => F64(low + step) / 10.0)
+  factors = List.filled_by(high - low + 1, step => from_tenths(low + step))
   factors.min_by(it => misfit(measured, it, likely_factor)) else panic("there are factors to try")
 }
 

@@ -2,7 +2,7 @@
 import time { Date }
 import ./fills { Fill }
 import ./seasons { Days, Rates }
-import ./tanks { Tank, Visit }
+import ./tanks { Tank, TankSize, Visit }
 
 // Raises the rates if more has been pumped out than they could have brought in. Without this, a
 // tank that's only ever partly emptied could overflow time after time, and teach the book nothing.
@@ -15,38 +15,61 @@ pub fn keep_up(rates: Rates, tank: Tank, counted: [Fill]) -> Rates {
   history = tank.history()
   measured_to = counted.last()?.to
   unmeasured = history[history.find_last_where(visit => visit.day == measured_to) else 0..]
-  blank_ends = ends_of_blank_fills(tank, unmeasured.filter(visit => visit.is_left_empty))
-
-  // Each stretch between two visits is tried, since a long one may include time that the tank stood
-  // full. Unless it was left empty, it may have been full as the stretch began.
   var raised = rates
-  for i, first in unmeasured {
-    var least = if first.is_left_empty { 0 } else { (first.liters else 0) - tank.size }
-    end = unmeasured[i + 1..].first_where(visit => visit.is_left_empty)?.day
-    for last in unmeasured[i + 1..] {
-      if end is some(day) and last.day > day { break }
-      if last.is_left_empty and not blank_ends.has(last.day) { break }
+  for run in runs_in(unmeasured, tank) {
+    raised = faster_of(raised, raised_to_supply(run, tank.size, rates))
+  }
+
+  raised
+}
+
+// Cuts the visits into runs, with a new one at each full emptying. A run stops short of the next,
+// unless they make a fill with blank liters. Nothing else has measured that fill, so its run takes
+// in all of its last day too.
+fn runs_in(visits: [Visit], tank: Tank) -> List<[Visit]> {
+  proved require every visit in visits { tank.visits.has(visit) }
+  claim has_partial_or_blank(tank) or every run in result { run.size <= 1 }
+
+  var runs = List<[Visit]>(), start = 0
+  for i in 1..visits.size {
+    if not visits[i].is_left_empty { continue }
+    (from, to) = (visits[start].day, visits[i].day)
+    if visits[start].is_left_empty and has_blank_liters(tank, from, to) {
+      runs.push(visits[start..visits.partition_point(visit => visit.day <= to)])
+    } else {
+      runs.push(visits[start..i])
+    }
+
+    start = i
+  }
+
+  runs.push(visits[start..])
+  runs
+}
+
+fn has_blank_liters(tank: Tank, after: Date, through: Date) -> Bool {
+  fills.visits_between(tank, after, through).any(visit => visit.liters is none)
+}
+
+// Each stretch between two of the visits is tried, since a long one may include time that the tank
+// stood full. Unless it was left empty, it may have been full as the stretch began.
+fn raised_to_supply(run: [Visit], size: TankSize, rates: Rates) -> Rates {
+  claim if run.size <= 1 { result == rates }
+
+  var raised = rates
+  for i, first in run {
+    var least = if first.is_left_empty { 0 } else { (first.liters else 0) - size }
+    for last in run[i + 1..] {
       least += last.liters else 0
-      needed = raised_to_bring(least, Days.between(first.day, last.day), rates)
-      raised = Rates { wet: max(raised.wet, needed.wet), dry: max(raised.dry, needed.dry) }
+      raised = faster_of(raised, raised_to_bring(least, Days.between(first.day, last.day), rates))
     }
   }
 
   raised
 }
 
-// The last day of each fill between these emptyings that has blank liters.
-fn ends_of_blank_fills(tank: Tank, empties: [Visit]) -> List<Date> {
-  proved require every visit in empties { visit.is_left_empty and tank.visits.has(visit) }
-  claim result.is_empty() or has_partial_or_blank(tank)
-
-  var ends = List<Date>()
-  for i in 1..empties.size {
-    (from, to) = (empties[i - 1].day, empties[i].day)
-    if fills.visits_between(tank, from, to).any(visit => visit.liters is none) { ends.push(to) }
-  }
-
-  ends
+fn faster_of(ours: Rates, theirs: Rates) -> Rates {
+  Rates { wet: max(ours.wet, theirs.wet), dry: max(ours.dry, theirs.dry) }
 }
 
 // It has a partial emptying, or a visit with blank liters since it was first left empty.
