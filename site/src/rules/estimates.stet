@@ -52,8 +52,9 @@ pub type Basis = own | partly_own | similar | rule_of_thumb
 pub type Floored = neither | dry | wet | both
 
 // Other files can't build or change one, so rates never get parted from their basis. `lenders` has
-// the ids of the tanks that lend to it, and `unraised` is what the rates were before
-// its visits showed them to be too slow, if they did.
+// the ids of the tanks that it could borrow from. They may have no part in the rates, as when both
+// seasons are `floored`.
+// `unraised` is what the rates were before its visits showed them to be too slow, if they did.
 pub type Estimate {
   pub readonly rates: Rates,
   pub readonly unraised: Rates,

@@ -11,8 +11,8 @@ pub type People = Int where 1 <= it <= 500, "Enter from 1 to 500 people."
 pub type Volume = Int
   where 1 <= it <= 100_000, "Enter from 50 to 100,000 liters. One cubic meter is 1,000 liters."
 
-// The last column is a rule of thumb for the dry season, in liters a day for each person. It's only
-// used while the book has nothing measured to go by.
+// The last column is a rule of thumb for the dry season, in liters a day for each person. While
+// fewer than three similar tanks have been measured, it's the least that a tank borrows.
 pub table Kind | label: Str    | usual_per_person: Int {
   septic       | "Septic tank" | 3
   sealed       | "Sealed tank" | 8
