@@ -3,24 +3,42 @@ import icons { Icon }
 import widgets/menus
 import ../forms/booking_form { BookingForm, cancel_booking }
 import ../rules/forecasts { Forecast }
+import ../rules/standings { Standing }
 import ../rules/tanks { Answer, Call }
 import ../store
 
+// What the buttons and the menu offer. `book` notes no answer, and opens the booking form.
+table Choice | label: Str  | answer: Answer? {
+  book       | "Booked"    | none
+  no_answer  | "No answer" | :no_answer
+  not_yet    | "Not yet"   | :not_yet
+}
+
+// The choice that a menu has ticked, and is labeled with.
+fn ticked_for(standing: Standing) -> Choice? {
+  match standing {
+    :not_called => none
+    :no_answer => :no_answer
+    :not_yet => :not_yet
+    :needs_a_day => :book
+    :booked(_, answer) | :missed(_, answer) => if answer == :no_answer { :no_answer } else { :book }
+  }
+}
+
+fn label_of(choice: Choice?) -> Str { choice?.label else "Not called" }
+
 // None takes the last answer back.
-fn note(found: Forecast, answer: Answer?) {
-  call = answer.map(it => Call { day: store.today, answer: it })
+fn note(found: Forecast, choice: Choice?) {
+  call = (choice?.answer).map(answer => Call { day: store.today, answer })
   id = found.tank.id
-  store.change(
-    "{found.title()}: {answer?.label else "Not called"}",
-    book => book.set_call(id, call),
-  )
+  store.change("{found.title()}: {label_of(choice)}", it => it.set_call(id, call))
 }
 
 // Answering brings up the next household under the same buttons, so a double press is ignored.
-action note_and_pause(found: Forecast, answer: Answer) {
+action note_and_pause(found: Forecast, choice: Choice) {
   skip if running
 
-  note(found, answer)
+  note(found, choice)
   await sleep(600ms)
 }
 
@@ -29,11 +47,11 @@ pub view AnswerButtons(found: Forecast) {
   var to_book: Forecast? = none
 
   <div class="row answers" role="group" aria-label="How the call went">
-    for answer in Answer.all {
+    for choice in Choice.all {
       <button
-        on.click={if answer == :booked { @to_book = found } else { note_and_pause(found, answer) }}
+        on.click={if choice == :book { @to_book = found } else { note_and_pause(found, choice) }}
       >
-        <AnswerIcon answer={answer}/>{answer.label}
+        <ChoiceIcon choice={choice}/>{choice.label}
       </button>
     }
   </div>
@@ -44,34 +62,33 @@ pub view AnswerButtons(found: Forecast) {
 
 pub view AnswerMenu(found: Forecast) {
   var is_booking = false
-  live is_booked = found.tank.open_booking(store.today) is not none
-  live said = found.tank.answer(store.today)
-  live current = if @is_booked and @said != :no_answer { some(Answer.booked) } else { @said }
+  live standing = standings.of(found.tank, store.today)
+  live ticked = ticked_for(@standing)
 
   <menus.Menu
     class="ghost answer"
-    data-answer={@current}
-    aria-label="Answer from {found.title()}: {@current?.label else "Not called"}"
+    data-answer={@ticked}
+    aria-label="Answer from {found.title()}: {label_of(@ticked)}"
   >
     view label() {
-      if @current is some(answer) { <AnswerIcon answer={answer}/> }
-      {@current?.label else "Not called"}
+      if @ticked is some(choice) { <ChoiceIcon choice={choice}/> }
+      {label_of(@ticked)}
       <Icon name={icons.chevron_down}/>
     }
-    for answer in Answer.all {
+    for choice in Choice.all {
       <menus.RadioItem
-        checked={@current == answer}
-        on.click={if answer == :booked { @is_booking = true } else { note(found, answer) }}
+        checked={@ticked == choice}
+        on.click={if choice == :book { @is_booking = true } else { note(found, choice) }}
       >
-        {answer.label}
+        {choice.label}
       </menus.RadioItem>
     }
-    if not @is_booked or @current == :no_answer {
-      <menus.RadioItem checked={@current is none} on.click={note(found, none)}>
-        "Not called"
+    if not @standing.has_booking() or @ticked == :no_answer {
+      <menus.RadioItem checked={@ticked is none} on.click={note(found, none)}>
+        {label_of(none)}
       </menus.RadioItem>
     }
-    if @is_booked {
+    if @standing.has_booking() {
       <menus.MenuItem on.click={@is_booking = true}>"Move booking"</menus.MenuItem>
       <menus.MenuItem on.click={cancel_booking(found)}>"Cancel booking"</menus.MenuItem>
     }
@@ -81,9 +98,9 @@ pub view AnswerMenu(found: Forecast) {
   }
 }
 
-view AnswerIcon(answer: Answer) {
-  match answer {
-    :booked => <Icon name={icons.calendar_check}/>
+view ChoiceIcon(choice: Choice) {
+  match choice {
+    :book => <Icon name={icons.calendar_check}/>
     :no_answer => <Icon name={icons.phone_missed}/>
     :not_yet => <Icon name={icons.clock}/>
   }

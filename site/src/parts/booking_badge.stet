@@ -1,21 +1,21 @@
 // Where a tank's booking stands, wherever the tank is listed.
+import ../rules/standings
 import ../rules/tanks { Tank }
 import ../store
 import ../words
 
 pub view BookingBadge(tank: Tank) {
-  if tank.open_booking(store.today) is some(booking) {
-    day = words.day(booking.day, store.today)
-    <span class="booking">
-      if tank.is_missed(store.today) {
-        <span class="badge danger">"Missed"</span>" {day}"
-      } else {
-        <span class="badge success">"Booked for {day}"</span>
-      }
+  match standings.of(tank, store.today) {
+    :booked(day, _) => <span class="booking">
+      <span class="badge success">"Booked for {words.day(day, store.today)}"</span>
       <OlderBookings tank={tank}/>
     </span>
-  } else if tank.answer(store.today) == :booked {
-    <span class="booking"><span class="badge warning">"Needs a day"</span></span>
+    :missed(day, _) => <span class="booking">
+      <span class="badge danger">"Missed"</span>" {words.day(day, store.today)}"
+      <OlderBookings tank={tank}/>
+    </span>
+    :needs_a_day => <span class="booking"><span class="badge warning">"Needs a day"</span></span>
+    :not_called | :no_answer | :not_yet => {}
   }
 }
 

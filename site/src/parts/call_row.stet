@@ -1,6 +1,7 @@
 // One household on the call list.
 import ../forms/visit_form { RecordVisitButton }
 import ../rules/forecasts { Forecast }
+import ../rules/standings
 import ../store
 import ./answers { AnswerMenu }
 import ./booking_badge { BookingBadge }
@@ -9,8 +10,7 @@ import ./phone { CallLink }
 
 // The children are a line of small print under the estimate.
 pub view CallRow(found: Forecast, children: view()) {
-  live has_answer =
-    found.tank.answer(store.today) is not none or found.tank.open_booking(store.today) is not none
+  live is_called = standings.of(found.tank, store.today) != :not_called
 
   <li class="call">
     <Gauge forecast={found}/>
@@ -22,7 +22,7 @@ pub view CallRow(found: Forecast, children: view()) {
     </div>
     <div class="buttons">
       <CallLink contact={found.contact}/>
-      if found.outlook is not none or @has_answer { <AnswerMenu found={found}/> }
+      if found.outlook is not none or @is_called { <AnswerMenu found={found}/> }
       <RecordVisitButton found={found} class="ghost record"/>
     </div>
   </li>

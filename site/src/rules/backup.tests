@@ -8,10 +8,16 @@ const today = date("2027-03-01")
 
 test "a book reads back as it was written" {
   var called = small_book()
-  called.set_call(11, Call { day: today, answer: :booked })
+  called.set_call(11, Call { day: today, answer: :needs_a_day })
   for saved in [Book {}, called, diary_book([binta, awa]), example.book_on(today)] {
     expect read_file(write(saved, today)) == Backup { made_on: today, book: saved }
   }
+}
+
+test "an older book's Booked is written back as it was" {
+  var saved = small_book()
+  saved.set_call(awa, Call { day: today, answer: :needs_a_day })
+  expect write(saved, today).contains(`"last_call":{"day":"2027-03-01","answer":"booked"}`)
 }
 
 test "a file that isn't a sound backup is refused" {

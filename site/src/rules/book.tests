@@ -41,26 +41,26 @@ test "a corrected visit replaces the old one" {
   expect book.save_visit(2, corrected, today) fails Refusal.gone
 }
 
-test "a tank keeps its visits and its booking when its description changes" {
+test "a tank keeps its visits and its last answer when its description changes" {
   var book = small_book()
-  book.set_call(2, Call { day: today, answer: :booked })
+  book.set_call(2, Call { day: today, answer: :needs_a_day })
   _ = book.save_tank(1, Tank { ..tank_with([]), id: 2, size: 5000 })
   expect book.tank(2).size == 5000 and book.tank(2).visits.size == 1
-  expect book.tank(2).answer(today) == :booked
+  expect book.tank(2).answer(today) == :needs_a_day
 }
 
-test "a visit settles a booking, unless it's from before the call" {
+test "a visit ends an answer, unless it's from before the call" {
   var book = small_book()
-  book.set_call(2, Call { day: date("2027-01-07"), answer: :booked })
+  book.set_call(2, Call { day: date("2027-01-07"), answer: :needs_a_day })
   book.save_visit(2, emptied("2027-01-06", 100), today)
-  expect book.tank(2).answer(today) == :booked
+  expect book.tank(2).answer(today) == :needs_a_day
   book.save_visit(2, emptied("2027-01-07", 100), today)
   expect book.tank(2).answer(today) is none
 }
 
-test "a visit that's given the wrong date settles the booking once that's corrected" {
+test "a visit that's given the wrong date ends the answer once that's corrected" {
   var book = small_book()
-  book.set_call(2, Call { day: date("2027-01-07"), answer: :booked })
+  book.set_call(2, Call { day: date("2027-01-07"), answer: :needs_a_day })
   book.save_visit(2, emptied("2026-12-08", 3000), today)
   book.save_visit(2, Visit { ..emptied("2027-01-08", 3000), id: 4 }, today)
   expect book.tank(2).answer(today) is none
@@ -99,7 +99,7 @@ test "a change to something that's gone is refused, and doesn't land on somethin
   expect book.set_contact(9, awa) fails Refusal.gone
   expect book.save_tank(9, Tank { ..tank_with([]), id: new_id }) fails Refusal.gone
   expect book.save_tank(1, Tank { ..tank_with([]), id: 9 }) fails Refusal.gone
-  expect book.set_call(9, Call { day: today, answer: :booked }) fails Refusal.gone
+  expect book.set_call(9, Call { day: today, answer: :needs_a_day }) fails Refusal.gone
   expect book.save_truck(Truck { id: 9, name: "Big", capacity: 8000, hose: 20 }) fails Refusal.gone
   expect book == small_book()
 }

@@ -3,6 +3,7 @@ import time { Date }
 import ./book
 import ./forecasts { Forecast }
 import ./loads { Load }
+import ./standings
 import ./tanks { Tank }
 import ./trucks { Truck }
 
@@ -44,7 +45,7 @@ pub fn of(all: [Forecast], fleet: [Truck], today: Date, days_ahead: Size) -> Cal
   }
 
   claim every found in all {
-    if found.tank.open_booking(today) is not none or found.tank.answer(today) == :booked {
+    if found.tank.open_booking(today) is not none or found.tank.answer(today) == :needs_a_day {
       found.is_former or any round in result.rounds { round.calls.has(found) }
     }
   }
@@ -67,29 +68,23 @@ pub fn of(all: [Forecast], fleet: [Truck], today: Date, days_ahead: Size) -> Cal
   claim every round in result.rounds { is_most_urgent_first(round.calls) }
 
   sorted = all.sorted_by(urgency)
-  due = sorted.filter(
-    it => not it.is_former and is_due(it, today, days_ahead) and not is_put_off(it, today)
-  )
+  due = sorted.filter(it => not it.is_former and is_due(it, today, days_ahead))
 
   prove is_most_urgent_first(due)
   CallList {
     rounds: rounds_of(due, fleet, today),
-    put_off: sorted.filter(it => not it.is_former and is_put_off(it, today)),
+    put_off: sorted.filter(it => not it.is_former and standings.of(it.tank, today) == :not_yet),
     undated: all.filter(it => not it.is_former and it.outlook is none),
   }
 }
 
 fn is_due(found: Forecast, today: Date, days_ahead: Size) -> Bool {
-  if found.tank.open_booking(today) is not none or found.tank.answer(today) == :booked {
-    return true
+  match standings.of(found.tank, today) {
+    :booked(_, _) | :missed(_, _) | :needs_a_day => true
+    :not_yet => false
+    :not_called | :no_answer =>
+      found.outlook is some(outlook) and time.days_between(today, outlook.full_on) <= days_ahead
   }
-
-  found.outlook is some(outlook) and time.days_between(today, outlook.full_on) <= days_ahead
-}
-
-// "Not yet" cancels a booking, but removing a visit afterward can reopen one.
-fn is_put_off(found: Forecast, today: Date) -> Bool {
-  found.tank.answer(today) == :not_yet and found.tank.open_booking(today) is none
 }
 
 // A smaller number is more urgent.
@@ -135,7 +130,7 @@ spec fn is_wanted(found: Forecast, today: Date, days_ahead: Size) -> Bool {
   if found.is_former { return false }
   if found.tank.open_booking(today) is not none { return true }
   match found.tank.answer(today) {
-    some(:booked) => true
+    some(:needs_a_day) => true
     some(:not_yet) => false
     else =>
       found.outlook is some(outlook) and time.days_between(today, outlook.full_on) <= days_ahead
@@ -184,8 +179,7 @@ pub proof fn loads_are_for_calls(round: Round, fleet: [Truck], today: Date) {
 
 pub fn CallList.calls(self) -> List<Forecast> { @rounds.flat_map(round => round.calls) }
 
-// The most urgent missed booking, or else the most urgent household that hasn't been booked. Nobody
-// is tried twice in a day.
+// The most urgent missed booking, or else the most urgent household that hasn't been booked.
 pub fn CallList.next(self, today: Date) -> Forecast? {
   claim if result is some(first) { @calls().has(first) and awaits_a_call(first.tank, today) }
   claim every round in @rounds {
@@ -195,13 +189,8 @@ pub fn CallList.next(self, today: Date) -> Forecast? {
     }
   }
 
-  waiting = @calls().filter(it => needs_a_call(it.tank, today))
+  waiting = @calls().filter(it => standings.of(it.tank, today).needs_a_call())
   waiting.min_by(it => (not it.tank.is_missed(today), urgency(it)))
-}
-
-fn needs_a_call(tank: Tank, today: Date) -> Bool {
-  if tank.is_missed(today) { return tank.answer(today) != :no_answer }
-  tank.answer(today) is none and not tank.is_booked_ahead(today)
 }
 
 spec fn awaits_a_call(tank: Tank, today: Date) -> Bool {

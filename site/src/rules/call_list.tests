@@ -69,10 +69,10 @@ test "someone who said not yet is set aside for a week" {
   expect after_call(31, "2027-02-22", :not_yet).next(today)?.contact.name == "Cheikh"
 }
 
-test "a booked tank is listed before it's due, and a forgotten booking lapses" {
-  expect rounds(after_call(41, "2027-03-01", :booked))[0] == "Pikine: Cheikh Demba"
-  expect after_call(31, "2027-02-23", :booked).next(today)?.contact.name == "Binta"
-  expect after_call(31, "2027-02-22", :booked).next(today)?.contact.name == "Cheikh"
+test "a tank that needs a day is listed before it's due, until that lapses after a week" {
+  expect rounds(after_call(41, "2027-03-01", :needs_a_day))[0] == "Pikine: Cheikh Demba"
+  expect after_call(31, "2027-02-23", :needs_a_day).next(today)?.contact.name == "Binta"
+  expect after_call(31, "2027-02-22", :needs_a_day).next(today)?.contact.name == "Cheikh"
 }
 
 test "a call dated in the future, by a wrong clock, hides nobody" {

@@ -33,7 +33,7 @@ type Step =
   | note_call(Pick)
   | replace_truck
 
-data ModelTank { id: Int, size: Int, visits: List<Visit>, is_booked: Bool = false }
+data ModelTank { id: Int, size: Int, visits: List<Visit>, needs_a_day: Bool = false }
 
 fn visit_of(entry: Entry, id: Int) -> Visit {
   unit = if entry.is_slip { 1 } else { 1000 }
@@ -84,7 +84,7 @@ fn take_step(step: Step, edit saved: Book, edit model: List<ModelTank>) {
       expect is_saved(edit saved, tank.id, visit) == is_expected
       if not is_expected { return }
       tank.visits.push(Visit { ..visit, id: saved.last_id })
-      if visit.day == today { tank.is_booked = false }
+      if visit.day == today { tank.needs_a_day = false }
     }
     :correct_visit(pick, which, entry) => {
       edit tank = model[pick % model.size]
@@ -95,8 +95,8 @@ fn take_step(step: Step, edit saved: Book, edit model: List<ModelTank>) {
       expect is_saved(edit saved, tank.id, visit) == is_expected
       if not is_expected { return }
 
-      // A booking that was made after today's visit is for another one.
-      if visit.day == today and tank.visits[place].day != today { tank.is_booked = false }
+      // An answer that was given after today's visit is about another one.
+      if visit.day == today and tank.visits[place].day != today { tank.needs_a_day = false }
       tank.visits[place] = visit
     }
     :remove_visit(pick, which) => {
@@ -106,8 +106,8 @@ fn take_step(step: Step, edit saved: Book, edit model: List<ModelTank>) {
     }
     :note_call(pick) => {
       edit tank = model[pick % model.size]
-      tank.is_booked = true
-      saved.set_call(tank.id, Call { day: today, answer: :booked })
+      tank.needs_a_day = true
+      saved.set_call(tank.id, Call { day: today, answer: :needs_a_day })
     }
     :replace_truck => {
       if saved.trucks.first()?.id is some(id) { saved.remove_truck(id) }
@@ -122,7 +122,7 @@ test "each change lands on its own tank, and leaves a book that can be restored"
   var saved = Book {}, model = List<ModelTank>()
   for _ in 0..3 { add_tank(edit saved, edit model) }
 
-  // Each tank starts with a visit for later ones to clash with, and a booking for them to settle.
+  // Each tank starts with a visit for later ones to clash with, and an answer for them to end.
   first = Entry { days_ago: 1, is_own_truck: true, thousands: 3, is_left_empty: true }
   opening = [0, 1, 2].flat_map(pick => [Step.add_visit(pick, first), :note_call(pick)])
   for step in opening + steps {
@@ -132,7 +132,7 @@ test "each change lands on its own tank, and leaves a book that can be restored"
       id: it.id,
       size: it.size,
       visits: it.visits,
-      is_booked: it.answer(today) == :booked,
+      needs_a_day: it.answer(today) == :needs_a_day,
     }) == model
 
     expect backup.read_file(backup.write(saved, today))?.book == saved

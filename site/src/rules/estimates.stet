@@ -53,8 +53,8 @@ pub type Floored = neither | dry | wet | both
 
 // Other files can't build or change one, so rates never get parted from their basis. `lenders` has
 // the ids of the tanks that it could borrow from. They may have no part in the rates, as when both
-// seasons are `floored`.
-// `unraised` is what the rates were before its visits showed them to be too slow, if they did.
+// seasons are `floored`. `unraised` is what the rates were before its visits showed them to be too
+// slow, if they did.
 pub type Estimate {
   pub readonly rates: Rates,
   pub readonly unraised: Rates,

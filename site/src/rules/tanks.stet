@@ -1,4 +1,5 @@
 // What the owner writes down about a tank and the visits to it.
+import json { Json }
 import time { Date }
 import ./bookings { Booking }
 
@@ -23,12 +24,15 @@ pub table Kind | label: Str    | usual_per_person: Int {
 pub data Visit { key id: Int, day: Date, truck: Int?, liters: Volume?, is_left_empty: Bool }
 
 // How a phone call went, and for how many days that stands. Each lapses, so that no tank drops out
-// of sight for good. Only an older book has a call that says `booked`, since that has no day.
-pub table Answer | label: Str  | days: Int {
-  booked         | "Booked"    | 7
-  no_answer      | "No answer" | 1
-  not_yet        | "Not yet"   | 7
+// of sight for good. Only an older book has `needs_a_day`, which was "Booked" before bookings had
+// days, and is still saved as that.
+pub table Answer | days: Int {
+  needs_a_day    | 7
+  no_answer      | 1
+  not_yet        | 7
 }
+
+pub Answer is Json { needs_a_day as "booked" }
 
 pub data Call { day: Date, answer: Answer }
 

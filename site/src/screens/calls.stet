@@ -13,6 +13,7 @@ import ../rules/call_list { CallList, Round }
 import ../rules/diary { Day }
 import ../rules/forecasts { Forecast }
 import ../rules/seasons { Season }
+import ../rules/standings
 import ../store
 import ../words
 
@@ -126,9 +127,7 @@ view AllTried() {
 view Totals(list: CallList) {
   live calls = list.calls()
   live loads = list.rounds.flat_map(round => round.loads)
-  live booked = @calls.count(
-    it => it.tank.is_booked_ahead(store.today) or it.tank.answer(store.today) == :booked
-  )
+  live booked = @calls.count(it => standings.of(it.tank, store.today).counts_as_booked())
 
   <dl class="totals">
     <div><dt>"To call"</dt><dd>{@calls.size - @booked}</dd></div>

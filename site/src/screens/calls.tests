@@ -173,7 +173,7 @@ test "Not yet outlasts a visit that's dated before the call, but not one from th
 
 test "an older book's Booked counts as booked and isn't called next, but is in no day's plan" {
   var saved = diary_book()
-  saved.set_call(cheikh, Call { day: march(1), answer: :booked })
+  saved.set_call(cheikh, Call { day: march(1), answer: :needs_a_day })
   tab = open_with(saved, "/")
   expect tab.texts(css("[aria-label=Pikine] .booking, [aria-label=Pikine] .answer"))
     == ["Needs a day", "Booked"]

@@ -20,7 +20,7 @@ const first_plan = "Big 1 of 1 trip, Awa, Binta, Small 2 of 2 trips, Demba, Demb
 test "the Diary has today, and each later day that has bookings" {
   var saved = diary_book([awa], day: 9)
   saved.save_booking(emma, march(4), march(1))
-  saved.set_call(binta, Call { day: march(1), answer: :booked })
+  saved.set_call(binta, Call { day: march(1), answer: :needs_a_day })
   tab = open_with(saved, "/diary")
   expect days(tab)
     == ["Today · Monday, March 1, 2027", "Thursday, March 4, 2027", "Tuesday, March 9, 2027"]
