@@ -5,10 +5,12 @@ import time { Date }
 import extra/undo
 import widgets/toasts
 import ./rules/backup
-import ./rules/book { Book, Refusal }
+import ./rules/book { Book }
 import ./rules/diary
 import ./rules/example
 import ./rules/forecasts
+import ./rules/refusals { Refusal }
+import ./rules/visit_checks
 
 const slot_name = "book"
 
@@ -42,7 +44,7 @@ pub live has_damaged_copy = @slot.is_unreadable or not @unread.value.is_empty()
 pub live has_save_failed = @slot.has_failed
 pub live can_undo = @history.can_undo()
 pub live book = @slot.value
-pub live mistake = @book.first_mistake(@today)
+pub live mistake = visit_checks.first_mistake(@book, @today)
 pub live all_forecasts = forecasts.of(@book, @today)
 pub live diary = diary.of(@all_forecasts, @book.trucks, @book.plan, @today)
 

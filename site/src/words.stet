@@ -1,11 +1,13 @@
 // How the page puts amounts and dates into words.
 import locale
 import time { Date }
-import ./rules/book { Contact, Fault, Mistake }
+import ./rules/book { Contact }
 import ./rules/day_plan { Reason }
 import ./rules/loads { Load }
+import ./rules/refusals { Fault }
 import ./rules/tanks { Tank }
 import ./rules/trucks { Truck }
+import ./rules/visit_checks { Mistake }
 
 pub fn liters(amount: Int) -> Text { "{amount.with_commas()} L" }
 

@@ -2,7 +2,6 @@
 import icons { Icon }
 import time { Date }
 import ../parts/forecast { WhenFull }
-import ../rules/book
 import ../rules/bookings
 import ../rules/diary
 import ../rules/forecasts { Forecast }
@@ -98,7 +97,7 @@ pub view BookingForm(opened: Forecast, on.close) {
 
 // None of these stops the booking. A day that's refused is explained when it's saved.
 fn warnings(found: Forecast, day: Date) -> List<Text> {
-  book.check_booking(day, found.tank, store.today) catch _ { return [] }
+  bookings.check_booking(day, found.tank, store.today) catch _ { return [] }
   var all = List<Text>()
   if not store.diary.has_room(found, day, store.book.trucks) {
     reason = diary.job_for(found).why_no_room(store.book.trucks)

@@ -5,6 +5,7 @@ import text_search
 import unicode
 import widgets/combobox
 import ../rules/book { Contact, Customer, new_id }
+import ../rules/neighborhoods { area_of }
 import ../store
 import ./form_dialog { Buttons, Field, FormDialog, Name, confirm_removal, explain }
 import ./tank_form { TankEntry, TankFields, save_entry }
@@ -21,11 +22,11 @@ fn contact_from(entry: ContactEntry, current: Str?) -> Contact {
 
   // A new spelling of their own neighborhood is a correction, so it's kept as it's typed.
   typed = unicode.trim(entry.neighborhood)
-  is_same_place = current is some(known) and book.area_of(known) == book.area_of(typed)
+  is_same_place = current is some(known) and area_of(known) == area_of(typed)
   Contact {
     name: unicode.trim(entry.name),
     phone,
-    neighborhood: if is_same_place { typed } else { store.book.spelling_of(typed) },
+    neighborhood: if is_same_place { typed } else { neighborhoods.spelling_of(typed, store.book) },
     directions: unicode.trim(entry.directions),
   }
 }
@@ -87,7 +88,7 @@ pub view ContactForm(customer: Customer, on.close) {
 view ContactFields(contact: Contact) {
   var typed_place: Text? = none
   live place = @typed_place else contact.neighborhood
-  live places = store.book.neighborhoods().filter(it => text_search.contains(it, @place))
+  live places = neighborhoods.of(store.book).filter(it => text_search.contains(it, @place))
 
   <div class="pair">
     <Field label="Name">

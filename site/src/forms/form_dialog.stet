@@ -2,9 +2,10 @@
 import calls { CallError }
 import unicode
 import widgets/dialog
-import ../rules/book { Refusal }
 import ../rules/bookings
+import ../rules/refusals { Refusal }
 import ../rules/tanks { Tank }
+import ../rules/visit_checks
 import ../store
 import ../words
 
@@ -80,7 +81,7 @@ pub fn explain(refusal: Refusal) -> CallError {
     :faulty(:no_volume) =>
       calls.invalid("Enter how many liters your truck removed.", field: "liters")
     :faulty(:too_little) => calls.invalid(
-      "Enter at least {book.least_liters} liters. One cubic meter is 1,000 liters.",
+      "Enter at least {visit_checks.least_liters} liters. One cubic meter is 1,000 liters.",
       field: "liters",
     )
     :more_than_tank(size) => calls.invalid(

@@ -1,7 +1,7 @@
 // Adding a tank, or changing its description.
 import time { Date }
 import unicode
-import ../rules/book { Book, Refusal, new_id }
+import ../rules/book { Book, new_id }
 import ../rules/tanks { Kind, Meters, People, Tank, TankSize, Visit }
 import ../store
 import ./form_dialog { Buttons, Field, FormDialog, LitersInput, confirm_removal, explain }

@@ -1,8 +1,9 @@
 import ../books { awa, binta, customer, diary_book, small_book }
-import ./book { Fault, Mistake }
 import ./example
+import ./refusals { Fault }
 import ./samples { date, days_after, emptied, partly_emptied }
 import ./tanks { Call, Visit }
+import ./visit_checks { Mistake }
 
 const today = date("2027-03-01")
 
@@ -51,7 +52,7 @@ fn with_visit_to_binta(visit: Visit) -> Book {
 fn mistake_once_restored(saved: Book, made_on: Date = today) -> Mistake? {
   found = read_file(write(saved, made_on)) else panic("every backup can be restored")
   expect found.book == saved
-  found.book.first_mistake(today)
+  visit_checks.first_mistake(found.book, today)
 }
 
 test "a backup is restored with a visit that couldn't have been typed, and that's found" {
@@ -101,7 +102,8 @@ test "the browser's own copy is unreadable if two things share an id, but not fo
 test "on any day, the example passes the checks that a backup gets" (offset: u16) {
   day = days_after(date("2020-01-01"), offset)
   saved = example.book_on(day)
-  expect read_file(write(saved, day))?.book == saved and saved.first_mistake(day) is none
+  expect read_file(write(saved, day))?.book == saved
+    and visit_checks.first_mistake(saved, day) is none
 }
 
 test "a backup is restored whatever its visits and its names say" (

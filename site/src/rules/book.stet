@@ -1,12 +1,12 @@
 // The customer book, which is all that the page saves, and the ways to change it.
 import json { Json }
-import text_search
 import time { Date }
-import unicode
-import ./bookings { Booking }
+import ./bookings { check_booking, put_booking }
+import ./refusals { Refusal }
 import ./saved_plan { SavedPlan }
-import ./tanks { Call, Tank, TankSize, Visit }
+import ./tanks { Call, Tank, Visit }
 import ./trucks { Truck }
+import ./visit_checks { check_visit }
 
 pub data Contact { name: Text, phone: Text, neighborhood: Text, directions: Text = "" }
 
@@ -25,51 +25,12 @@ pub data Book {
 
 pub Book is Json
 
-// Why a visit can't have happened as it's written down.
-pub type Fault = future_day | long_ago | no_volume | too_little | already_emptied
-
-// A visit with a fault, in a book that was restored or was kept while the clock was wrong.
-pub data Mistake { customer_id: Int, name: Text, day: Date, fault: Fault }
-
-// An earlier year is a slip of the finger.
-const first_year = 2000
-
-// A smaller volume was most likely meant as cubic meters.
-pub const least_liters = 50
-
-// `gone` means that the thing to change was removed meanwhile, as from another tab.
-pub type Refusal =
-  | gone
-  | more_than_tank(TankSize)
-  | faulty(Fault)
-  | unbookable_day
-  | already_visited
-  | former_customer
-
 // The id to give a tank, a visit or a truck that's to be added. It gets a real one as it's saved.
 pub const new_id = 0
 
 fn Book.take_id(edit self) -> Int {
   @last_id += 1
   @last_id
-}
-
-// "Médina" and " medina" are one neighborhood, and so are "Grand Yoff" and "Grand-Yoff".
-pub fn area_of(neighborhood: Str) -> Text {
-  text_search.fold(unicode.trim(neighborhood)).replace("-", " ").words().list().join(" ")
-}
-
-pub fn Book.neighborhoods(self) -> List<Text> {
-  var found = Set<Text>()
-  for customer in @customers { found.add(customer.contact.neighborhood) }
-  var names = List<Text>()
-  for name in found { names.push(name) }
-  names.sorted_by(name => area_of(name))
-}
-
-// A neighborhood's name as the book already spells it, if it does.
-pub fn Book.spelling_of(self, typed: Str) -> Text {
-  @neighborhoods().first_where(known => area_of(known) == area_of(typed)) else unicode.trim(typed)
 }
 
 pub fn Book.customer(self, id: Int) -> read Customer? { @customers.first_where(it => it.id == id) }
@@ -144,7 +105,7 @@ pub fn Book.remove_tank(edit self, id: Int) {
 
 // Adds a visit, or corrects one.
 pub fn Book.save_visit(edit self, tank_id: Int, visit: Visit, today: Date) {
-  claim if succeeds { is_possible(visit, today) }
+  claim if succeeds { visit_checks.is_possible(visit, today) }
 
   check_visit(visit, @tank(tank_id), today)
   id = if visit.id == new_id { @take_id() } else { visit.id }
@@ -163,81 +124,6 @@ pub fn Book.save_visit(edit self, tank_id: Int, visit: Visit, today: Date) {
   if tank.last_call is some(call) and call.day <= visit.day {
     if not (replaced_day is some(day) and call.day <= day) { tank.last_call = none }
   }
-}
-
-fn check_visit(visit: Visit, tank: Tank, today: Date) {
-  spec is_second_emptying = any other in tank.visits {
-    other.id != visit.id and are_twins(visit, other)
-  }
-
-  claim succeeds
-    == (is_possible(visit, today) and (visit.liters else 0) <= tank.size and not is_second_emptying)
-
-  others = tank.visits.filter(other => other.id != visit.id)
-  if fault_in(visit, others, today) is some(fault) { fail Refusal.faulty(fault) }
-  if (visit.liters else 0) > tank.size { fail Refusal.more_than_tank(tank.size) }
-}
-
-// `others` are visits to the same tank.
-fn fault_in(visit: Visit, others: [Visit], today: Date) -> Fault? {
-  claim (result is none)
-    == (is_possible(visit, today) and every other in others { not are_twins(visit, other) })
-
-  if visit.day > today { return :future_day }
-  if visit.day.year < first_year { return :long_ago }
-  if visit.liters is none and visit.truck is not none { return :no_volume }
-  if visit.liters is some(liters) and liters < least_liters { return :too_little }
-
-  // This is most likely one visit written down twice, which would double the tank's rate.
-  if visit.is_left_empty and others.any(it => it.is_left_empty and it.day == visit.day) {
-    return :already_emptied
-  }
-
-  none
-}
-
-// Gives every visit the checks that a typed one gets, apart from the tank's size. A tank can be
-// rebuilt, so it may be smaller now than a visit that was right.
-pub fn Book.first_mistake(self, today: Date) -> Mistake? {
-  claim (result is none) == @has_sound_visits(today)
-
-  for customer in @customers {
-    for tank in customer.tanks {
-      for i, visit in tank.visits {
-        fault = fault_in(visit, tank.visits[..i], today) else continue
-        return Mistake {
-          customer_id: customer.id,
-          name: customer.contact.name,
-          day: visit.day,
-          fault,
-        }
-      }
-    }
-  }
-
-  none
-}
-
-spec fn Book.has_sound_visits(self, today: Date) -> Bool {
-  every customer in @customers {
-    every tank in customer.tanks {
-      every i, visit in tank.visits {
-        is_possible(visit, today)
-          and every other in tank.visits[..i] { not are_twins(visit, other) }
-      }
-    }
-  }
-}
-
-spec fn is_possible(visit: Visit, today: Date) -> Bool {
-  visit.day.year >= 2000
-    and visit.day <= today
-    and (if visit.liters is some(liters) { liters >= 50 } else { visit.truck is none })
-}
-
-// Both left the tank empty, on the same day.
-spec fn are_twins(visit: Visit, other: Visit) -> Bool {
-  visit.is_left_empty and other.is_left_empty and visit.day == other.day
 }
 
 pub fn Book.remove_visit(edit self, tank_id: Int, id: Int) {
@@ -264,54 +150,6 @@ pub fn Book.save_booking(edit self, tank_id: Int, day: Date, today: Date) {
   }
 
   @tank(tank_id).last_call = none
-}
-
-pub fn check_booking(day: Date, tank: Tank, today: Date) {
-  claim succeeds
-    == (0 <= time.days_between(today, day) <= 60
-      and (day != today or tank.visited_booking(today) is none))
-
-  days_ahead = time.days_between(today, day)
-  if days_ahead < 0 or days_ahead > bookings.most_days_ahead { fail Refusal.unbookable_day }
-  if day == today and tank.visited_booking(today) is not none { fail Refusal.already_visited }
-}
-
-fn put_booking(edit tank: Tank, id: Int, day: Date, today: Date) {
-  require day >= today
-
-  // No visit that's already recorded makes the booking vanish as it's saved.
-  claim tank.bookings.last() is some(it)
-    and it.id == id
-    and it.day == day
-    and it.outcome(tank.visits, today) != :ended
-
-  // Apart from the one that's moved, no booking is lost that's unsettled or was visited today.
-  claim every it in old tank.bookings {
-    tank.bookings.has(it)
-      or (old tank).open_booking(today) == it
-      or match it.outcome(tank.visits, today) {
-        :unsettled => false
-        :visited => it.day < today
-        :ended => true
-      }
-  }
-
-  open = tank.open_booking(today)
-  booking = if open is some(moved) {
-    Booking { ..moved, id, day }
-  } else {
-    follows_emptying = tank.visits.any(it => it.is_left_empty and it.day == today)
-    Booking { id, day, made_on: today, follows_emptying }
-  }
-
-  // Settled bookings are let go here, so that they don't pile up over the years.
-  kept = tank.bookings.filter(it => match it.outcome(tank.visits, today) {
-    :unsettled => open != it
-    :visited => it.day == today
-    :ended => false
-  })
-
-  tank.bookings = kept + [booking]
 }
 
 pub fn Book.cancel_booking(edit self, tank_id: Int, today: Date) {

@@ -1,5 +1,5 @@
 import ../books { awa, binta, diary_book, emma }
-import ./book { Book, Refusal }
+import ./book { Book }
 import ./forecasts
 import ./samples { date, emptied, march, partly_emptied }
 import ./tanks { Call, Tank }

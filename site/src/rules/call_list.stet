@@ -1,8 +1,8 @@
 // Whom to call, by neighborhood, and the loads that their tanks would make.
 import time { Date }
-import ./book
 import ./forecasts { Forecast }
 import ./loads { Load }
+import ./neighborhoods { area_of }
 import ./standings
 import ./tanks { Tank }
 import ./trucks { Truck }
@@ -92,7 +92,7 @@ fn urgency(found: Forecast) -> Int {
   if found.outlook is some(outlook) { outlook.full_on.day_number() } else { Int.max_value() }
 }
 
-fn area(found: Forecast) -> Text { book.area_of(found.contact.neighborhood) }
+fn area(found: Forecast) -> Text { area_of(found.contact.neighborhood) }
 
 fn rounds_of(due: [Forecast], fleet: [Truck], today: Date) -> List<Round> {
   claim every found in due {
@@ -138,14 +138,14 @@ spec fn is_wanted(found: Forecast, today: Date, days_ahead: Size) -> Bool {
 }
 
 spec fn is_in(found: Forecast, round: Round) -> Bool {
-  book.area_of(found.contact.neighborhood) == book.area_of(round.neighborhood)
+  area_of(found.contact.neighborhood) == area_of(round.neighborhood)
 }
 
 // No round is empty, and no neighborhood has two.
 spec fn have_a_neighborhood_each(rounds: [Round]) -> Bool {
   every j, later in rounds {
     not later.calls.is_empty() and every earlier in rounds[..j] {
-      book.area_of(earlier.neighborhood) != book.area_of(later.neighborhood)
+      area_of(earlier.neighborhood) != area_of(later.neighborhood)
     }
   }
 }

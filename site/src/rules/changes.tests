@@ -5,6 +5,7 @@ import ./book { Book, Contact, new_id }
 import ./samples { date, days_after, tank_with }
 import ./tanks { Call, Tank, Visit }
 import ./trucks { Truck }
+import ./visit_checks
 
 const today = date("2027-03-01")
 const contact = Contact { name: "Awa", phone: "", neighborhood: "Yoff" }
@@ -136,6 +137,6 @@ test "each change lands on its own tank, and leaves a book that can be restored"
     }) == model
 
     expect backup.read_file(backup.write(saved, today))?.book == saved
-    expect saved.first_mistake(today) is none
+    expect visit_checks.first_mistake(saved, today) is none
   }
 }

@@ -1,10 +1,12 @@
 // The booked days with their plans, and the choice of a day for another booking.
 import time { Date }
-import ./book { Book, Contact, Refusal }
+import ./book { Book, Contact }
 import ./bookings { Booking }
 import ./day_plan { Fit, Job, Plan }
 import ./forecasts { Forecast }
 import ./loads { Load, Stop }
+import ./neighborhoods { area_of }
+import ./refusals { Refusal }
 import ./saved_plan { Cause, SavedPlan, Work }
 import ./tanks { Tank }
 import ./trucks { Truck }
@@ -160,13 +162,13 @@ pub fn job_for(found: Forecast) -> Job {
     and result.size == found.tank.size
     and result.hose == found.tank.hose
 
-  claim result.area == book.area_of(found.contact.neighborhood)
+  claim result.area == area_of(found.contact.neighborhood)
 
   job_at(found.tank, found.contact)
 }
 
 fn job_at(tank: Tank, contact: Contact) -> Job {
-  Job { tank: tank.id, area: book.area_of(contact.neighborhood), size: tank.size, hose: tank.hose }
+  Job { tank: tank.id, area: area_of(contact.neighborhood), size: tank.size, hose: tank.hose }
 }
 
 pub fn Day.household(self, tank_id: Int) -> read Forecast {

@@ -146,7 +146,7 @@ fn take_step(step: Step, edit saved: Book, edit model: List<ModelJob>, edit now:
       if model.first_where(it => it.tank == tank and it.day == day)?.is_visited
           is some(is_visited) {
         if is_visited {
-          expect saved.save_booking(tank, day, now) fails book.Refusal.already_visited
+          expect saved.save_booking(tank, day, now) fails Refusal.already_visited
         } else {
           saved.save_booking(tank, day, now)
         }

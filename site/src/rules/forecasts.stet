@@ -5,6 +5,7 @@ import ./estimates { Estimate, Study }
 import ./fills
 import ./fitting
 import ./levels { Level }
+import ./neighborhoods { area_of }
 import ./raising
 import ./sifting
 import ./tanks { Tank }
@@ -78,9 +79,7 @@ pub fn of(saved: Book, today: Date) -> List<Forecast> {
 
 // Each tank with its neighborhood, which is all that the estimates are made from.
 fn homes_in(saved: Book) -> List<(Tank, Text)> {
-  saved.customers.flat_map(
-    it => it.tanks.map(tank => (tank, book.area_of(it.contact.neighborhood)))
-  )
+  saved.customers.flat_map(it => it.tanks.map(tank => (tank, area_of(it.contact.neighborhood))))
 }
 
 // So marking a customer or bringing them back changes no estimate, theirs or anyone else's.
@@ -90,20 +89,20 @@ pub proof fn marks_change_no_estimate(saved: Book, marked: Book) {
 
   flat_map_same(
     marked.customers,
-    it => it.tanks.map(tank => (tank, book.area_of(it.contact.neighborhood))),
+    it => it.tanks.map(tank => (tank, area_of(it.contact.neighborhood))),
     saved.customers,
-    it => it.tanks.map(tank => (tank, book.area_of(it.contact.neighborhood))),
+    it => it.tanks.map(tank => (tank, area_of(it.contact.neighborhood))),
   )
 }
 
 // This is only for a claim of `of`. Its result is optional, since a proof can't rule out a panic.
 fn estimate_among(homes: [(Tank, Text)], found: Forecast) -> Estimate? {
-  Study(found.tank, book.area_of(found.contact.neighborhood))
+  Study(found.tank, area_of(found.contact.neighborhood))
     .estimate(homes.map(it => Study(it.0, it.1)))
 }
 
 fn study(customer: Customer, tank: Tank) -> Study {
-  Study(tank, book.area_of(customer.contact.neighborhood))
+  Study(tank, area_of(customer.contact.neighborhood))
 }
 
 fn for_tank(customer: Customer, tank: Tank, studies: [Study], today: Date) -> Forecast {

@@ -7,6 +7,7 @@ import ./book { Book, Contact, new_id }
 import ./day_plan { Job }
 import ./diary { Day, Diary }
 import ./forecasts
+import ./refusals { Refusal }
 import ./samples { days_after, emptied, march }
 import ./tanks { Call, Tank, Visit }
 import ./trucks { Trips, Truck }
@@ -83,7 +84,7 @@ fn truck_of(saved: Book, id: Int) -> read Truck {
 }
 
 fn tank_of(saved: Book, pick: Int) -> read Tank {
-  saved.customers[pick].tanks.first() else fail book.Refusal.gone
+  saved.customers[pick].tanks.first() else fail Refusal.gone
 }
 
 fn make(step: Step, edit saved: Book) {

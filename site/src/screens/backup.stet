@@ -7,6 +7,7 @@ import widgets/dialog
 import ../layout { Layout }
 import ../parts/notices
 import ../rules/backup { Backup }
+import ../rules/visit_checks
 import ../store
 import ../words
 
@@ -18,7 +19,7 @@ fn confirm_restore(found: Backup) -> Bool {
   theirs = found.book.customers.size.with_noun("customer", "customers")
   var detail = "It's from {locale.date(found.made_on)}, and has {theirs}. "
     + "The book that's here has {store.book.customers.size}."
-  if found.book.first_mistake(store.today) is some(mistake) {
+  if visit_checks.first_mistake(found.book, store.today) is some(mistake) {
     detail += " {words.mistake(mistake)} You can correct that once the backup is restored."
   }
 
