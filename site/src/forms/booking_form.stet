@@ -7,7 +7,8 @@ import ../rules/diary
 import ../rules/forecasts { Forecast }
 import ../store
 import ../words
-import ./form_dialog { Buttons, Field, FormDialog, explain }
+import ./explanations { explain }
+import ./form_dialog { Buttons, Field, FormDialog }
 
 pub view BookButton(found: Forecast, ...button) {
   var is_open = false

@@ -7,7 +7,8 @@ import widgets/combobox
 import ../rules/book { Contact, Customer, new_id }
 import ../rules/neighborhoods { area_of }
 import ../store
-import ./form_dialog { Buttons, Field, FormDialog, Name, confirm_removal, explain }
+import ./explanations { explain }
+import ./form_dialog { Buttons, Field, FormDialog, Name, confirm_removal }
 import ./tank_form { TankEntry, TankFields, save_entry }
 
 type Neighborhood = Text where not unicode.trim(it).is_empty(), "Enter a neighborhood."

@@ -4,7 +4,9 @@ import unicode
 import ../rules/book { Book, new_id }
 import ../rules/tanks { Kind, Meters, People, Tank, TankSize, Visit }
 import ../store
-import ./form_dialog { Buttons, Field, FormDialog, LitersInput, confirm_removal, explain }
+import ./explanations { explain }
+import ./form_dialog { Buttons, Field, FormDialog, confirm_removal }
+import ./liters_input { LitersInput }
 
 // What TankFields asks for. `day` is when the tank was last emptied, which only a new one is asked.
 pub data TankEntry {

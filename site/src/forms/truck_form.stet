@@ -4,7 +4,9 @@ import ../rules/book { new_id }
 import ../rules/tanks { Meters }
 import ../rules/trucks { Capacity, Trips, Truck, usual_trips }
 import ../store
-import ./form_dialog { Buttons, Field, FormDialog, LitersInput, Name, explain }
+import ./explanations { explain }
+import ./form_dialog { Buttons, Field, FormDialog, Name }
+import ./liters_input { LitersInput }
 
 // `truck` is none for a new one.
 pub view TruckForm(truck: Truck?, on.close) {

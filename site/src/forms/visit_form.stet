@@ -6,7 +6,9 @@ import ../rules/forecasts { Forecast }
 import ../rules/tanks { Visit, Volume }
 import ../store
 import ../words
-import ./form_dialog { Buttons, Field, FormDialog, LitersInput, explain }
+import ./explanations { explain }
+import ./form_dialog { Buttons, Field, FormDialog }
+import ./liters_input { LitersInput }
 
 type Afterward = empty | not_empty
 
