@@ -117,6 +117,9 @@ pub fn around(
       }
     }
 
+    // No earlier job was for this tank.
+    prove asked_for(job.tank, jobs[..i]) == 0
+    spec before = plan
     held = liters_for(job.tank, kept)
     if held > 0 {
       if held < job.size {
@@ -130,6 +133,8 @@ pub fn around(
     } else {
       plan.add(job, fleet)
     }
+
+    prove plan.takes_on(job.size - held, job.tank, before)
   }
 
   plan
@@ -161,6 +166,8 @@ fn liters_for(tank_id: Int, trips: [Trip]) -> Int {
 }
 
 fn Plan.add(edit self, job: Job, fleet: [Truck]) {
+  claim @takes_on(job.size, job.tank, old self)
+
   // A later job never takes an earlier one's room. Only one that had none can gain any.
   claim every id: Int {
     id == job.tank
@@ -184,6 +191,16 @@ fn Plan.add(edit self, job: Job, fleet: [Truck]) {
     if jobs.has(job) and is_among(old @no_room, jobs) and are_local(old @trips, jobs) {
       are_local(@trips, jobs)
     }
+  }
+
+  claim every jobs: List<Job> {
+    if jobs.has(job) and is_among(old @no_room, jobs) and are_local_or_mixed(old @trips, jobs) {
+      are_local_or_mixed(@trips, jobs)
+    }
+  }
+
+  claim every kept: List<Trip> {
+    if keeps_started(kept, old @trips, @visited) { keeps_started(kept, @trips, @visited) }
   }
 
   if place(job, job.size, @trips, fleet, @visited) is some(trips) {
@@ -220,6 +237,10 @@ fn Plan.offer_trips(edit self, fleet: [Truck]) {
 
 // A job is planned whole or not at all, so if the rest has no room, it gives up the stops it had.
 fn Plan.add_rest(edit self, job: Job, liters: Volume, fleet: [Truck]) {
+  claim if planned_for(job.tank, old @trips) + liters == job.size {
+    @takes_on(liters, job.tank, old self)
+  }
+
   claim every jobs: List<Job> {
     if are_real(old @trips, jobs, fleet) and jobs.has(job) { are_real(@trips, jobs, fleet) }
   }
@@ -391,6 +412,17 @@ spec fn Plan.accounts_for(self, jobs: [Job]) -> Bool {
   every id: Int {
     planned_for(id, @trips) + asked_for(id, @no_room) == asked_for(id, jobs)
   } and every job in @no_room { jobs.has(job) }
+}
+
+// It accounts for these liters of the tank beside what the earlier plan did. Any other tank is as
+// it was, unless that had no room.
+spec fn Plan.takes_on(self, liters: Int, tank_id: Int, earlier: Plan) -> Bool {
+  every id: Int {
+    (planned, listed) = (planned_for(id, @trips), asked_for(id, @no_room))
+    (was_planned, was_listed) = (planned_for(id, earlier.trips), asked_for(id, earlier.no_room))
+    planned + listed == was_planned + was_listed + (if id == tank_id { liters } else { 0 })
+      and (id == tank_id or was_listed > 0 or listed == 0)
+  }
 }
 
 // It's the earlier plan, but that some of its waiting jobs have been given room.

@@ -22,7 +22,7 @@ pub data Diary { missed: List<Forecast>, days: List<Day> }
 data Home { tank: read Tank, contact: read Contact }
 
 // A booking that has a place in a day's plan. `home` is a position among the homes.
-data Entry { home: Size, booking: Booking, is_visited: Bool }
+data Entry { home: Size, booking: Booking }
 
 pub fn of(all: [Forecast], fleet: [Truck], saved: SavedPlan?, today: Date) -> Diary {
   // No open booking is out of sight, and nor is a job that was visited today.
@@ -42,8 +42,7 @@ pub fn of(all: [Forecast], fleet: [Truck], saved: SavedPlan?, today: Date) -> Di
 
   claim every day in result.days { day.is_planned(fleet, saved, today) }
 
-  homes = all.map(it => Home { tank: it.tank, contact: it.contact })
-  entries = entries_of(homes, today)
+  entries = entries_of(all.map(it => home_of(it)), today)
   dates = dates_of(entries, today)
   var days = List<Day>()
   for i, date in dates {
@@ -51,10 +50,8 @@ pub fn of(all: [Forecast], fleet: [Truck], saved: SavedPlan?, today: Date) -> Di
       not dates[..i].has(entry.booking.day) or is_listed(all[entry.home], entry.booking.day, days)
     }
 
-    booked = in_turn_on(date, entries)
-    work = work_on(date, booked, homes, fleet)
-    plan = work.plan(if date == today { saved } else { none })
-    days.push(Day { date, booked: booked.map(it => copy all[it.home]), plan })
+    booked = in_turn_on(date, entries).map(it => copy all[it.home])
+    days.push(day_of(date, booked, fleet, saved, today))
   }
 
   Diary { missed: all.filter(it => it.tank.is_missed(today)), days }
@@ -77,25 +74,21 @@ spec fn Day.is_planned(self, fleet: [Truck], saved: SavedPlan?, today: Date) -> 
 // A tank has two if its job was visited today, and it's booked again for a later day.
 fn entries_of(homes: [Home], today: Date) -> List<Entry> {
   claim every home, it in homes {
-    if it.tank.visited_booking(today) is some(booking) {
-      result.has(Entry { home, booking, is_visited: true })
-    }
+    if it.tank.visited_booking(today) is some(booking) { result.has(Entry { home, booking }) }
   }
 
   claim every home, it in homes {
     if it.tank.open_booking(today) is some(booking) and booking.day >= today {
-      result.has(Entry { home, booking, is_visited: false })
+      result.has(Entry { home, booking })
     }
   }
 
   var entries = List<Entry>()
   for home, it in homes {
-    if it.tank.visited_booking(today) is some(booking) {
-      entries.push(Entry { home, booking, is_visited: true })
-    }
+    if it.tank.visited_booking(today) is some(booking) { entries.push(Entry { home, booking }) }
 
     if it.tank.open_booking(today) is some(booking) and booking.day >= today {
-      entries.push(Entry { home, booking, is_visited: false })
+      entries.push(Entry { home, booking })
     }
   }
 
@@ -118,13 +111,40 @@ fn in_turn_on(date: Date, entries: [Entry]) -> List<Entry> {
   entries.filter(it => it.booking.day == date).sorted_by(it => it.booking.id)
 }
 
-fn work_on(date: Date, booked: [Entry], homes: [Home], fleet: [Truck]) -> Work {
-  Work {
-    day: date,
-    jobs: booked.map(it => job_at(homes[it.home].tank, homes[it.home].contact)),
-    visited: booked.filter(it => it.is_visited).map(it => homes[it.home].tank.id),
-    fleet,
+fn day_of(
+  date: Date,
+  take booked: List<Forecast>,
+  fleet: [Truck],
+  saved: SavedPlan?,
+  today: Date,
+) -> Day {
+  claim result.date == date and result.booked == booked and result.is_planned(fleet, saved, today)
+
+  work = work_on(date, booked.map(it => home_of(it)), fleet, today)
+  proof homes_show_who_is_visited(booked, date, today)
+  plan = work.plan(if date == today { saved } else { none })
+  Day { date, booked, plan }
+}
+
+proof fn homes_show_who_is_visited(booked: [Forecast], date: Date, today: Date) {
+  claim booked
+      .map(it => home_of(it))
+      .filter(it => date == today and it.tank.visited_booking(today) is not none)
+      .map(it => it.tank.id)
+    == booked
+      .filter(it => date == today and it.tank.visited_booking(today) is not none)
+      .map(it => it.tank.id)
+
+  if booked.size > 0 {
+    last = booked.size - 1
+    homes_show_who_is_visited(booked[..last], date, today)
+    prove booked == booked[..last] + [booked[last]]
   }
+}
+
+fn work_on(date: Date, booked: [Home], fleet: [Truck], today: Date) -> Work {
+  visited = booked.filter(it => date == today and it.tank.visited_booking(today) is not none)
+  Work { day: date, jobs: booked.map(job_at), visited: visited.map(it => it.tank.id), fleet }
 }
 
 // Makes a change to the book, and has today's plan go on from what it was just before.
@@ -147,7 +167,8 @@ pub fn change<R: Owned>(
 
 fn todays_work(saved: Book, today: Date) -> Work {
   homes = saved.customers.flat_map(it => it.tanks.map(tank => Home { tank, contact: it.contact }))
-  work_on(today, in_turn_on(today, entries_of(homes, today)), homes, saved.trucks)
+  booked = in_turn_on(today, entries_of(homes, today)).map(it => homes[it.home])
+  work_on(today, booked, saved.trucks, today)
 }
 
 // A change doesn't say what it did, so a new visit is told by there being one more. Those of every
@@ -164,10 +185,13 @@ pub fn job_for(found: Forecast) -> Job {
 
   claim result.area == area_of(found.contact.neighborhood)
 
-  job_at(found.tank, found.contact)
+  job_at(home_of(found))
 }
 
-fn job_at(tank: Tank, contact: Contact) -> Job {
+fn home_of(found: Forecast) -> Home { Home { tank: found.tank, contact: found.contact } }
+
+fn job_at(home: Home) -> Job {
+  Home { tank, contact } = home
   Job { tank: tank.id, area: area_of(contact.neighborhood), size: tank.size, hose: tank.hose }
 }
 
