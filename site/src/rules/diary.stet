@@ -86,7 +86,6 @@ fn entries_of(homes: [Home], today: Date) -> List<Entry> {
   var entries = List<Entry>()
   for home, it in homes {
     if it.tank.visited_booking(today) is some(booking) { entries.push(Entry { home, booking }) }
-
     if it.tank.open_booking(today) is some(booking) and booking.day >= today {
       entries.push(Entry { home, booking })
     }

@@ -130,7 +130,7 @@ spec fn is_forgotten(ended: Date, later: [Fill]) -> Bool {
     and time.days_between(ended, later[later.size - 1].to) >= 730
 }
 
-pub fn visits_between(tank: Tank, after: Date, through: Date) -> List<Visit> {
+fn visits_between(tank: Tank, after: Date, through: Date) -> List<Visit> {
   tank.visits.filter(visit => after < visit.day <= through)
 }
 

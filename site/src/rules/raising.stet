@@ -48,7 +48,7 @@ fn runs_in(visits: [Visit], tank: Tank) -> List<[Visit]> {
 }
 
 fn has_blank_liters(tank: Tank, after: Date, through: Date) -> Bool {
-  fills.visits_between(tank, after, through).any(visit => visit.liters is none)
+  tank.visits.any(visit => after < visit.day <= through and visit.liters is none)
 }
 
 // Each stretch between two of the visits is tried, since a long one may include time that the tank

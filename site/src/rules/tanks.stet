@@ -92,7 +92,7 @@ pub fn Tank.open_booking(self, today: Date) -> Booking? {
     @bookings.has(it) and it.outcome(@visits, today) == :unsettled
   }
 
-  @unsettled(today).last()
+  @bookings.last_where(it => it.outcome(@visits, today) == :unsettled)
 }
 
 pub fn Tank.is_missed(self, today: Date) -> Bool {
