@@ -1,7 +1,7 @@
 // A small book whose figures can be worked out by hand, for the page's tests. In a test, today is
 // March 1, 2027.
 import ./rules/book { Book, Contact, Customer }
-import ./rules/samples { date, emptied, march, partly_emptied, seasoned_visits }
+import ./rules/samples { emptied, emptied_by_another, march, partly_emptied, seasoned_visits }
 import ./rules/tanks { Kind, Tank, Visit }
 import ./rules/trucks { Truck }
 
@@ -55,10 +55,6 @@ pub const cheikh = 31
 pub const demba = 41
 pub const emma = 51
 pub const fatou = 61
-
-pub fn emptied_by_another(day: Str) -> Visit {
-  Visit { id: 0, day: date(day), truck: none, liters: none, is_left_empty: true }
-}
 
 // A book with few trips to go round. Awa is full on March 6, Binta on the 11th and Cheikh on the
 // 3rd. On March 1, the `booked` tanks are booked in turn for `day` of that month.

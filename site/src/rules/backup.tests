@@ -1,7 +1,7 @@
 import ../books { awa, binta, customer, diary_book, small_book }
 import ./example
 import ./refusals { Fault }
-import ./samples { date, days_after, emptied, partly_emptied }
+import ./samples { date, days_after, emptied, emptied_by_another, partly_emptied }
 import ./tanks { Call, Visit }
 import ./visit_checks { Mistake }
 
@@ -61,7 +61,7 @@ test "a backup is restored with a visit that couldn't have been typed, and that'
     (partly_emptied("2027-03-02", 100), Fault.future_day),
     (emptied("1999-12-31", 100), Fault.long_ago),
     (emptied("2027-01-01", 100), Fault.already_emptied),
-    (Visit { ..emptied("2027-02-10", 1), liters: none }, Fault.no_volume),
+    (Visit { ..emptied_by_another("2027-02-10"), truck: 1 }, Fault.no_volume),
     (partly_emptied("2027-02-10", 49), Fault.too_little),
   ] {
     expect mistake_once_restored(with_visit_to_binta(visit))
@@ -76,7 +76,7 @@ test "a backup has no mistake if its visits only come close to being refused" {
     emptied("2027-02-11", 100),
     partly_emptied("2027-01-01", 100),
     partly_emptied("2027-02-10", 50),
-    Visit { ..emptied("2027-02-10", 1), truck: none, liters: none },
+    emptied_by_another("2027-02-10"),
   ] {
     expect mistake_once_restored(with_visit_to_binta(visit)) is none
   }

@@ -1,3 +1,5 @@
+import ./plans { written }
+
 const big = Truck { id: 1, name: "Big", capacity: 8000, hose: 20, trips: 1 }
 const small = Truck { id: 2, name: "Small", capacity: 4000, hose: 40, trips: 2 }
 
@@ -5,50 +7,50 @@ fn job(tank: Int, size: Int, area: Str = "yoff", hose: Int = 10) -> Job {
   Job { tank, area, size, hose }
 }
 
-// Writes each load as "Big 1:4000 2:3000", and then each job that has no room.
-fn planned(jobs: [Job], fleet: [Truck]) -> List<Text> { lines_of(of(jobs, fleet)) }
-
+// Each load, and then each job that has no room.
 fn lines_of(plan: Plan) -> List<Text> {
   plan.trips.map(it => written(it.load.truck, it.load.stops))
     + plan.no_room.map(it => "No room {it.tank}")
 }
 
-fn written(truck: Truck, stops: [Stop]) -> Text {
-  "{truck.name} {stops.map(it => "{it.tank}:{it.liters}").join(" ")}"
-}
+fn planned_afresh(jobs: [Job], fleet: [Truck]) -> List<Text> { lines_of(of(jobs, fleet)) }
 
 test "a load that moves to a larger truck gives back its trip" {
   jobs = [job(1, 3000), job(2, 3000), job(3, 6000, area: "pikine")]
-  expect planned(jobs[..1], [big, small]) == ["Small 1:3000"]
-  expect planned(jobs, [big, small]) == ["Big 1:3000 2:3000", "Small 3:4000", "Small 3:2000"]
+  expect planned_afresh(jobs[..1], [big, small]) == ["Small 1:3000"]
+  expect planned_afresh(jobs, [big, small]) == ["Big 1:3000 2:3000", "Small 3:4000", "Small 3:2000"]
 }
 
 test "a freed trip goes to the first waiting job that it can take, before any later job" {
   fleet = [big, Truck { ..small, trips: 1 }]
   far = [job(2, 4001, hose: 40), job(3, 3000, hose: 40), job(4, 3000, hose: 40)]
-  expect planned([job(1, 3000)] + far[..] + [job(5, 3000), job(6, 1000, area: "ngor")], fleet)
-    == ["Big 1:3000 5:3000", "Small 3:3000", "No room 2", "No room 4", "No room 6"]
+  expect planned_afresh(
+    [job(1, 3000)] + far[..] + [job(5, 3000), job(6, 1000, area: "ngor")],
+    fleet,
+  ) == ["Big 1:3000 5:3000", "Small 3:3000", "No room 2", "No room 4", "No room 6"]
 }
 
 test "a truck with no trip left can still fill a load that it has" {
-  expect planned([job(1, 3000), job(2, 5000), job(3, 100)], [big])
+  expect planned_afresh([job(1, 3000), job(2, 5000), job(3, 100)], [big])
     == ["Big 1:3000 2:5000", "No room 3"]
 }
 
 test "a large tank fills the largest truck first, and its rest can join a load" {
-  expect planned([job(1, 14_000)], [big, small]) == ["Big 1:8000", "Small 1:4000", "Small 1:2000"]
-  expect planned([job(1, 2000), job(2, 14_000)], [big, small])
+  expect planned_afresh([job(1, 14_000)], [big, small])
+    == ["Big 1:8000", "Small 1:4000", "Small 1:2000"]
+  expect planned_afresh([job(1, 2000), job(2, 14_000)], [big, small])
     == ["Small 1:2000 2:2000", "Big 2:8000", "Small 2:4000"]
 }
 
 test "a tank that can't be placed whole takes no room" {
   jobs = [job(1, 3000, area: "pikine", hose: 40), job(2, 14_000), job(3, 4000)]
-  expect planned(jobs, [big, small]) == ["Small 1:3000", "Small 3:4000", "No room 2"]
+  expect planned_afresh(jobs, [big, small]) == ["Small 1:3000", "Small 3:4000", "No room 2"]
 }
 
 test "ties go to the truck that's listed first" {
   twin = Truck { ..small, id: 3, name: "Twin" }
-  expect planned([job(1, 9000)], [twin, small]) == ["Twin 1:4000", "Twin 1:4000", "Small 1:1000"]
+  expect planned_afresh([job(1, 9000)], [twin, small])
+    == ["Twin 1:4000", "Twin 1:4000", "Small 1:1000"]
 }
 
 test "the reason for having no room says whether another day would help" {
@@ -181,7 +183,8 @@ test "a plan is the model's, and each job leaves the earlier ones their room" (
     before = of(jobs, fleet).no_room
     jobs.push(next)
     no_room = waiting.map(it => "No room {it.tank}")
-    expect planned(jobs, fleet) == day.map(it => written(fleet[it.truck], it.stops)) + no_room
+    expect planned_afresh(jobs, fleet)
+      == day.map(it => written(fleet[it.truck], it.stops)) + no_room
     expect of(jobs, fleet).no_room.all(it => it.tank == i or before.has(it))
   }
 }

@@ -1,25 +1,11 @@
 import ../books { awa, binta, cheikh, demba, diary_book, emma, fatou }
 import ./backup
 import ./book { Book }
+import ./plans { diary_for, planned }
 import ./samples { days_after, emptied, march, partly_emptied }
 import ./tanks { Call, Visit }
 
 const today = march(1)
-
-fn diary_for(saved: Book, on: Date = today) -> Diary {
-  of(forecasts.of(saved, on), saved.trucks, saved.plan, on)
-}
-
-fn planned(saved: Book, date: Int) -> List<Text> {
-  days = diary_for(saved).days
-  day = days.first_where(it => it.date == march(date)) else return []
-  loads = day.plan.trips.map(trip => {
-    stops = trip.load.stops.map(it => "{day.household(it.tank).title()} {it.liters}")
-    "{trip.load.truck.name}: {stops.join(", ")}"
-  })
-
-  loads + day.plan.no_room.map(job => "No room: {day.household(job.tank).title()}")
-}
 
 fn suggested(saved: Book, tank_id: Int) -> Date? {
   all = forecasts.of(saved, today)
@@ -35,7 +21,7 @@ const first_plan: List<Text> = [
 
 test "a day that shares a trip is suggested, up to the day that the tank is full" {
   expect suggested(diary_book(), awa) == march(2)
-  expect planned(diary_book([awa]), 4) == ["Small: Awa 3000"]
+  expect planned(diary_book([awa]), on: march(4)) == ["Small: Awa 3000"]
   for (awas, bintas) in [(1, 2), (4, 4), (11, 11), (12, 2)] {
     expect suggested(diary_book([awa], day: awas), binta) == march(bintas)
   }
@@ -58,16 +44,17 @@ test "a tank doesn't wait to share a trip with itself, or if it has no full date
 
 test "a late booking has no room until an earlier one is canceled" {
   var saved = diary_book([awa, binta, demba, cheikh])
-  expect planned(saved, 4) == first_plan + ["No room: Cheikh"]
+  expect planned(saved, on: march(4)) == first_plan + ["No room: Cheikh"]
   saved.cancel_booking(binta, today)
-  expect planned(saved, 4) == ["Small: Awa 3000", "Big: Demba 6000", "Small: Cheikh 3000"]
+  expect planned(saved, on: march(4))
+    == ["Small: Awa 3000", "Big: Demba 6000", "Small: Cheikh 3000"]
 }
 
 test "an early emptying plans its later day again, as a cancellation does" {
   var saved = diary_book([emma, awa, fatou, demba])
   saved.trucks[0].trips = 3
   saved.trucks[1].is_working = false
-  expect planned(saved, 4)
+  expect planned(saved, on: march(4))
     == ["Big: Emma 4000", "Big: Awa 3000", "Big: Demba 6000", "No room: Fatou"]
   if each(true, false) {
     change(edit saved, today, it => it.save_visit(emma, emptied("2027-03-01", 4000), today))
@@ -75,38 +62,39 @@ test "an early emptying plans its later day again, as a cancellation does" {
     change(edit saved, today, it => it.cancel_booking(emma, today))
   }
 
-  expect planned(saved, 4)
+  expect planned(saved, on: march(4))
     == ["Big: Awa 3000", "Big: Fatou 8000", "Big: Fatou 6000", "No room: Demba"]
 }
 
 test "a large tank takes several trucks, or none" {
-  expect planned(diary_book([fatou], day: 5), 5)
+  expect planned(diary_book([fatou], day: 5), on: march(5))
     == ["Big: Fatou 8000", "Small: Fatou 4000", "Small: Fatou 2000"]
-  expect planned(diary_book([cheikh, fatou, emma], day: 5), 5)
+  expect planned(diary_book([cheikh, fatou, emma], day: 5), on: march(5))
     == ["Small: Cheikh 3000", "Small: Emma 4000", "No room: Fatou"]
 }
 
 test "a plan follows the trucks, the tanks and the spelling of a neighborhood" {
   var saved = diary_book([awa, binta, demba])
   saved.trucks[0].is_working = false
-  expect planned(saved, 4) == ["Small: Awa 3000", "Small: Binta 3000", "No room: Demba"]
+  expect planned(saved, on: march(4)) == ["Small: Awa 3000", "Small: Binta 3000", "No room: Demba"]
   saved.trucks[0].is_working = true
   saved.customers[0].contact.neighborhood = "YOFF "
-  expect planned(saved, 4) == first_plan
+  expect planned(saved, on: march(4)) == first_plan
   saved.customers[0].tanks[0].size = 1000
-  expect planned(saved, 4) == ["Small: Awa 1000, Binta 3000", "Big: Demba 6000"]
+  expect planned(saved, on: march(4)) == ["Small: Awa 1000, Binta 3000", "Big: Demba 6000"]
   saved.customers[3].tanks[0].hose = 21
-  expect planned(saved, 4) == ["Small: Awa 1000, Binta 3000", "No room: Demba"]
+  expect planned(saved, on: march(4)) == ["Small: Awa 1000, Binta 3000", "No room: Demba"]
 }
 
 test "a booking goes last if it's moved away and back, but not if it's saved as it was" {
   var saved = diary_book([awa, binta, demba])
   saved.save_booking(awa, march(4), today)
-  expect planned(saved, 4) == first_plan
+  expect planned(saved, on: march(4)) == first_plan
   for day in [5, 4] { saved.save_booking(awa, march(day), today) }
   restored = backup.read_file(backup.write(saved, today)) else panic("every backup can be restored")
   for each_book in [saved, restored.book] {
-    expect planned(each_book, 4) == ["Small: Binta 3000", "Big: Demba 6000", "Small: Awa 3000"]
+    expect planned(each_book, on: march(4))
+      == ["Small: Binta 3000", "Big: Demba 6000", "Small: Awa 3000"]
   }
 }
 
@@ -116,7 +104,7 @@ test "a job that's visited keeps its place, even once the tank is booked again" 
   saved.save_visit(binta, partly_emptied("2027-03-01", 1000), today)
   saved.save_booking(binta, march(2), today)
   saved.set_call(awa, Call { day: today, answer: :not_yet })
-  expect planned(saved, 1) == first_plan and planned(saved, 2) == ["Small: Binta 3000"]
+  expect planned(saved) == first_plan and planned(saved, on: march(2)) == ["Small: Binta 3000"]
 }
 
 // The rest makes changes at random to a book, and to a plain model of three tanks' bookings.
@@ -194,7 +182,7 @@ test "whatever happens, the Diary has just the bookings that the model has, in i
   var saved = diary_book(), model = List<ModelJob>(), now = today
   for step in [0, 1, 2].map(pick => Step.book_for(pick, pick)) + steps {
     take_step(step, edit saved, edit model, edit now)
-    diary = diary_for(saved, on: now)
+    diary = diary_for(saved, today: now)
     expect diary.days[0].date == now and diary.days[1..].all(day => not day.booked.is_empty())
     expect diary.days.flat_map(day => day.booked.map(it => (day.date, it.tank.id)))
       == model.filter(it => it.day >= now).sorted_by(it => it.day).map(it => (it.day, it.tank))

@@ -1,5 +1,8 @@
 import time
-import ./samples { date, emptied, partly_emptied, seasoned_visits, tank_with }
+import ./samples {
+  date, emptied, emptied_by_another, partly_emptied, partly_emptied_by_another, seasoned_visits,
+  tank_with,
+}
 import ./tanks { Visit }
 
 fn neighbor(id: Int, area: Str, people: Int, wet: Int, dry: Int) -> Study {
@@ -157,7 +160,7 @@ test "nor does a last trip that leaves the tank empty, if that measures no fill"
 }
 
 test "what a fill with blank liters showed isn't lent, and stands until a fill counts" {
-  blank = Visit { ..partly_emptied("2027-01-11", 1), truck: none, liters: none }
+  blank = partly_emptied_by_another("2027-01-11")
   visits = seasoned_visits(40, 20) + [blank, emptied("2027-01-31", 3000)]
   found = estimate_in_yoff(visits, [])
   expect found.basis == :own and found.fills.size == 3
@@ -166,7 +169,7 @@ test "what a fill with blank liters showed isn't lent, and stands until a fill c
   lenders = [2, 3, 4].map(id => Study(Tank { ..tank_with(visits), id }, "yoff"))
   expect estimate_in_yoff([], lenders).rates == Rates { wet: 40, dry: 20 }
 
-  by_a_rival = Visit { ..emptied("2027-02-20", 1), truck: none, liters: none }
+  by_a_rival = emptied_by_another("2027-02-20")
   expect estimate_in_yoff(visits + [by_a_rival], []).rates == found.rates
   expect estimate_in_yoff(visits + [emptied("2027-02-20", 400)], []).rates
     == Rates { wet: 40, dry: 20 }

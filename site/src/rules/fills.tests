@@ -1,4 +1,4 @@
-import ./samples { date, days_after, emptied, fill, partly_emptied, tank_with }
+import ./samples { date, days_after, emptied, emptied_by_another, fill, partly_emptied, tank_with }
 
 test "a fill runs from empty to empty, and counts the partial emptyings in between" {
   tank = tank_with([
@@ -24,7 +24,7 @@ test "trips on one day all count toward the fill that they end" {
 }
 
 test "an unknown volume spoils the fill that it ends, but not the next" {
-  unknown = Visit { ..emptied("2026-01-01", 1), truck: none, liters: none }
+  unknown = emptied_by_another("2026-01-01")
   tank = tank_with([emptied("2025-06-01", 4000), unknown, emptied("2026-06-01", 3000)])
   expect of(tank) == [fill("2026-01-01", "2026-06-01", 3000)]
 }

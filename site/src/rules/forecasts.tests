@@ -1,6 +1,9 @@
 import ../books { customer }
 import ./example
-import ./samples { date, days_after, emptied, partly_emptied, seasoned_visits, tank_with }
+import ./samples {
+  date, days_after, emptied, emptied_by_another, partly_emptied, partly_emptied_by_another,
+  seasoned_visits, tank_with,
+}
 import ./seasons { Rates }
 import ./tanks { Visit }
 
@@ -45,7 +48,7 @@ fn level_and_date(found: Forecast) -> Text {
 test "a partial emptying found the tank full, whatever was expected" {
   // 900 liters are expected today.
   start = emptied("2027-01-30", 4000)
-  blank = Visit { ..partly_emptied("2027-03-01", 1), truck: none, liters: none }
+  blank = partly_emptied_by_another("2027-03-01")
   for (visit, expected) in [
     (partly_emptied("2027-03-01", 890), "3110 2027-03-31"),
     (partly_emptied("2027-03-01", 900), "3100 2027-03-31"),
@@ -84,7 +87,7 @@ test "no fill is left out if more than half of them would be" {
 }
 
 test "raised rates last until the tank next completes a measured fill" {
-  blank = Visit { ..emptied("2027-02-20", 1), truck: none, liters: none }
+  blank = emptied_by_another("2027-02-20")
   visits: List<Visit> = [emptied("2027-01-01", 4000), partly_emptied("2027-01-11", 2000), blank]
   found = forecast(visits, "2027-03-01")
   expect found.estimate.basis == :partly_own
@@ -118,9 +121,9 @@ test "today's partial emptying doesn't join an earlier job to one that's dated i
 }
 
 test "today's partial emptying doesn't lower a future visit's level by changing the rates" {
-  blank = Visit { ..partly_emptied("2027-04-20", 1), truck: none, liters: none }
+  blank = partly_emptied_by_another("2027-04-20")
   visits: List<Visit> = [emptied("2027-01-20", 4000), emptied("2027-03-01", 4000), blank]
-  todays = Visit { ..blank, day: date("2027-03-01") }
+  todays = partly_emptied_by_another("2027-03-01")
   expect forecast(visits, "2027-03-01").outlook?.liters == 4000
   expect forecast(visits + [todays], "2027-03-01").outlook?.liters == 4000
 }

@@ -1,4 +1,4 @@
-import ./samples { date, days_after, emptied, partly_emptied, tank_with }
+import ./samples { date, days_after, emptied, partly_emptied, partly_emptied_by_another, tank_with }
 
 const rates = Rates { wet: 40, dry: 20 }
 
@@ -30,14 +30,14 @@ test "two trips on one day both make room" {
 }
 
 test "a partial emptying of unknown volume makes no room" {
-  unknown = Visit { ..partly_emptied("2026-04-11", 1), liters: none }
+  unknown = partly_emptied_by_another("2026-04-11")
   expect liters_left([emptied("2026-01-01", 4000), unknown]) == [0, 2000]
 }
 
 test "a job goes on from day to day, until a day's liters are blank or the tank is left empty" {
   (first, last) = (partly_emptied("2026-04-11", 1000), partly_emptied("2026-04-14", 500))
   between = partly_emptied("2026-04-12", 700)
-  blank = Visit { ..between, liters: none }
+  blank = partly_emptied_by_another("2026-04-12")
   expect liters_left([first, between, last]) == [3000, 2320, 1860]
   expect liters_left([first, blank, last]) == [3000, 3020, 3500]
   expect liters_left([first, emptied("2026-04-12", 3000), last]) == [3000, 0, 3500]

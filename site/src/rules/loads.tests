@@ -1,15 +1,12 @@
+import ./plans { written }
 import ./samples { tank_with }
 
 const big = Truck { id: 1, name: "Big", capacity: 10_000, hose: 20 }
 const small = Truck { id: 2, name: "Small", capacity: 6000, hose: 50 }
 
-// Takes each tank's size and hose, numbers them from 1, and writes each load as "Big 1:4000
-// 2:3000".
-fn planned(jobs: [(Int, Int)], fleet: [Truck]) -> List<Text> {
-  plan(tanks_of(jobs), fleet).map(load => {
-    stops = load.stops.map(stop => "{stop.tank}:{stop.liters}")
-    "{load.truck.name} {stops.join(" ")}"
-  })
+// Takes each tank's size and hose, and numbers them from 1.
+fn packed(jobs: [(Int, Int)], fleet: [Truck]) -> List<Text> {
+  plan(tanks_of(jobs), fleet).map(load => written(load.truck, load.stops))
 }
 
 fn tanks_of(jobs: [(Int, Int)]) -> List<Tank> {
@@ -22,33 +19,33 @@ fn tanks_of(jobs: [(Int, Int)]) -> List<Tank> {
 }
 
 test "small jobs share a load, up to the last liter" {
-  expect planned([(4000, 10), (6000, 10)], [big]) == ["Big 1:4000 2:6000"]
-  expect planned([(4000, 10), (6001, 10)], [big]) == ["Big 1:4000", "Big 2:6001"]
+  expect packed([(4000, 10), (6000, 10)], [big]) == ["Big 1:4000 2:6000"]
+  expect packed([(4000, 10), (6001, 10)], [big]) == ["Big 1:4000", "Big 2:6001"]
 }
 
 test "a later job goes back to an earlier load that has room" {
-  expect planned([(7000, 10), (8000, 10), (3000, 10)], [big]) == ["Big 1:7000 3:3000", "Big 2:8000"]
+  expect packed([(7000, 10), (8000, 10), (3000, 10)], [big]) == ["Big 1:7000 3:3000", "Big 2:8000"]
 }
 
 test "a load goes to the smallest truck that can take it" {
-  expect planned([(3000, 10), (3000, 10)], [big, small]) == ["Small 1:3000 2:3000"]
-  expect planned([(3000, 10), (3500, 10)], [big, small]) == ["Big 1:3000 2:3500"]
+  expect packed([(3000, 10), (3000, 10)], [big, small]) == ["Small 1:3000 2:3000"]
+  expect packed([(3000, 10), (3500, 10)], [big, small]) == ["Big 1:3000 2:3500"]
 }
 
 test "a hose has to reach every tank in its load, to the meter" {
-  expect planned([(4000, 20), (4000, 20)], [big, small]) == ["Big 1:4000 2:4000"]
-  expect planned([(4000, 20), (4000, 21)], [big, small]) == ["Small 1:4000", "Small 2:4000"]
-  expect planned([(4000, 51)], [big, small]).is_empty()
+  expect packed([(4000, 20), (4000, 20)], [big, small]) == ["Big 1:4000 2:4000"]
+  expect packed([(4000, 20), (4000, 21)], [big, small]) == ["Small 1:4000", "Small 2:4000"]
+  expect packed([(4000, 51)], [big, small]).is_empty()
 }
 
 test "a tank that's larger than the truck takes several trips, and its last can be shared" {
-  expect planned([(14_000, 30), (4000, 10)], [big, small])
+  expect packed([(14_000, 30), (4000, 10)], [big, small])
     == ["Small 1:6000", "Small 1:6000", "Small 1:2000 2:4000"]
 }
 
 test "a truck that's off the road gets no loads" {
-  expect planned([(3000, 10)], [big, Truck { ..small, is_working: false }]) == ["Big 1:3000"]
-  expect planned([(3000, 10)], []).is_empty()
+  expect packed([(3000, 10)], [big, Truck { ..small, is_working: false }]) == ["Big 1:3000"]
+  expect packed([(3000, 10)], []).is_empty()
 }
 
 type Thousands = Int where 1 <= it <= 12

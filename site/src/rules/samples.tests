@@ -19,6 +19,15 @@ pub fn partly_emptied(day: Str, liters: Int) -> Visit {
   Visit { ..emptied(day, liters), is_left_empty: false }
 }
 
+// Someone else's truck came, and nobody knows how many liters it took.
+pub fn emptied_by_another(day: Str) -> Visit {
+  Visit { id: 0, day: date(day), truck: none, liters: none, is_left_empty: true }
+}
+
+pub fn partly_emptied_by_another(day: Str) -> Visit {
+  Visit { ..emptied_by_another(day), is_left_empty: false }
+}
+
 pub fn fill(from: Str, to: Str, liters: Int) -> Fill {
   Fill { from: date(from), to: date(to), liters }
 }

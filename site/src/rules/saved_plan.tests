@@ -3,23 +3,12 @@ import ../books { awa, binta, cheikh, demba, diary_book, emma, fatou }
 import ./backup
 import ./book { Book, Contact }
 import ./diary
-import ./forecasts
+import ./plans { diary_for, planned }
 import ./samples { days_after, emptied, march }
 import ./tanks { Tank }
 import ./trucks { Truck }
 
 const today = march(1)
-
-fn planned(saved: Book, on: Date = today) -> List<Text> {
-  days = diary.of(forecasts.of(saved, on), saved.trucks, saved.plan, on).days
-  day = days[0]
-  loads = day.plan.trips.map(trip => {
-    stops = trip.load.stops.map(it => "{day.household(it.tank).title()} {it.liters}")
-    "{trip.load.truck.name}: {stops.join(", ")}"
-  })
-
-  loads + day.plan.no_room.map(job => "No room: {day.household(job.tank).title()}")
-}
 
 fn visit_job(edit saved: Book, tank: Int, on: Date = today) {
   diary.change(edit saved, today, it => it.save_visit(tank, emptied("{on}", 1800), today))
@@ -215,7 +204,7 @@ test "today's plan has no part in tomorrow's" {
     diary.change(edit saved, today, it => it.save_booking(tank, march(2), today))
   }
 
-  expect planned(saved, on: march(2)) == afresh
+  expect planned(saved, on: march(2), today: march(2)) == afresh
 }
 
 test "a change that leaves today's work alone doesn't touch the saved plan" {
@@ -236,7 +225,7 @@ test "whatever loads a file holds, every job is planned whole or has no room" (
   })
 
   saved.plan = saved.plan.map(it => SavedPlan { ..it, loads })
-  plan = diary.of(forecasts.of(saved, today), saved.trucks, saved.plan, today).days[0].plan
+  plan = diary_for(saved).days[0].plan
   for tank in [awa, binta] {
     stops = plan.trips.flat_map(it => it.load.stops).filter(it => it.tank == tank)
     expect stops.sum(it => Int(it.liters)) + plan.no_room.count(it => it.tank == tank) * 3000

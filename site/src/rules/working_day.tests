@@ -5,8 +5,9 @@ import ../books { customer }
 import ./backup
 import ./book { Book, Contact, new_id }
 import ./day_plan { Job }
-import ./diary { Day, Diary }
+import ./diary { Day }
 import ./forecasts
+import ./plans { diary_for }
 import ./refusals { Refusal }
 import ./samples { days_after, emptied, march }
 import ./tanks { Call, Tank, Visit }
@@ -46,10 +47,6 @@ type Correction =
 // Each stop is a tank's id with its liters.
 data Run { truck: Int, stops: List<(Int, Int)> }
 data Sheet { jobs: List<Job>, visited: List<Int>, runs: List<Run>, no_room: List<Int> }
-
-fn diary_for(saved: Book) -> Diary {
-  diary.of(forecasts.of(saved, today), saved.trucks, saved.plan, today)
-}
 
 fn runs_of(plan: day_plan.Plan, day: Day) -> List<Run> {
   plan.trips.map(trip => Run {

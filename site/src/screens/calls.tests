@@ -1,6 +1,6 @@
 import test_tabs { BrowserTab, css, open_tab, role, wait }
 import ../books { awa, binta, cheikh, diary_book, emma, small_book }
-import ../rules/samples { emptied, march }
+import ../rules/samples { emptied_by_another, march }
 import ../rules/tanks { Call, Visit }
 import ../steps { days_later, not_empty, open_file, open_with, record_visit, save_day, totals }
 
@@ -106,12 +106,7 @@ test "in the rains the page says so, and counts at the wet rate" {
   // Awa's tank is emptied on July 1, and takes 35 days at 100 liters.
   var saved = small_book()
   saved.customers.truncate(1)
-  saved.customers[0].tanks[0].visits.push(Visit {
-    ..emptied("2027-07-01", 1),
-    id: 99,
-    truck: none,
-    liters: none,
-  })
+  saved.customers[0].tanks[0].visits.push(Visit { ..emptied_by_another("2027-07-01"), id: 99 })
 
   tab = days_later(open_with(saved, "/"), 122, "/")
   expect tab.is_visible("Thursday, July 1, 2027 · wet season")

@@ -1,9 +1,10 @@
 import test_tabs { BrowserTab, css, role }
-import ../books {
-  awa, binta, cheikh, customer, demba, diary_book, emma, emptied_by_another, fatou, small_book,
-}
+import ../books { awa, binta, cheikh, customer, demba, diary_book, emma, fatou, small_book }
 import ../rules/book { Book }
-import ../rules/samples { date, days_after, emptied, partly_emptied, seasoned_visits }
+import ../rules/samples {
+  date, days_after, emptied, emptied_by_another, partly_emptied, partly_emptied_by_another,
+  seasoned_visits,
+}
 import ../rules/tanks { Visit }
 import ../steps { left_empty, not_empty, open_with, record_visit }
 
@@ -33,7 +34,7 @@ test "a partly emptied tank says what was left, and whose rates it borrows" {
 
 test "a partial emptying with blank liters isn't said to have found the tank full" {
   var saved = small_book()
-  blank = Visit { ..partly_emptied("2027-02-20", 1), truck: none, liters: none }
+  blank = partly_emptied_by_another("2027-02-20")
   saved.save_visit(11, blank, date("2027-03-01"))
   expect open_with(saved, "/customers/10").is_visible(
     "About 2,950 L today. It was only partly emptied on Feb 20, which left about 2,500 L. "
@@ -170,7 +171,7 @@ test "it takes three lenders to make a tank slower than the rule of thumb" {
 
 // Awa was left empty 30 days ago, and a rival has taken some since.
 fn after_a_rival(todays_liters: Int) -> BrowserTab {
-  rivals = Visit { ..emptied_by_another("2027-02-15"), is_left_empty: false }
+  rivals = partly_emptied_by_another("2027-02-15")
   visits = [emptied_by_another("2027-01-30"), rivals, emptied("2027-03-01", todays_liters)]
   open_with(with_awas_visits(visits), "/")
 }
