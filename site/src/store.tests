@@ -1,6 +1,6 @@
 import json
 import test_tabs { BrowserTab, css, open_tab, wait }
-import ./books { small_book }
+import ./books { awa, customer_in, page_of, small_book }
 import ./steps { left_empty, open_with }
 
 with test_tabs
@@ -12,7 +12,7 @@ fn saved_book(tab: BrowserTab) -> Book {
 // A tab that's frozen in the background doesn't hear of what another saves.
 fn rename_awa_elsewhere(tab: BrowserTab, name: Str, is_heard: Bool) {
   var changed = saved_book(tab)
-  changed.customers[0].contact.name = name
+  customer_in(edit changed, awa).contact.name = name
   tab.hide()
   tab.store(:unsent, "book", json.encode(changed), is_heard: is_heard)
   tab.show()
@@ -23,7 +23,7 @@ test "Undo doesn't erase what was saved while this tab was frozen" {
   tab.click("Working: Big")
   rename_awa_elsewhere(tab, "Awa Diop", is_heard: false)
   tab.click("Undo")
-  expect saved_book(tab).customers[0].contact.name == "Awa Diop"
+  expect customer_in(saved_book(tab), awa).contact.name == "Awa Diop"
   expect tab.is_visible("Another tab has changed the book, so nothing was undone.")
 }
 
@@ -32,7 +32,7 @@ test "nor does undoing a change that was made afterward" {
   rename_awa_elsewhere(tab, "Awa Diop", is_heard: false)
   tab.click("Working: Big")
   tab.click("Undo")
-  expect saved_book(tab).customers[0].contact.name == "Awa Diop"
+  expect customer_in(saved_book(tab), awa).contact.name == "Awa Diop"
   expect tab.is_checked("Working: Big")
 }
 
@@ -60,7 +60,7 @@ test "the date is right as soon as the page is looked at again" {
 type Step = change_here | refuse_here | undo | change_elsewhere(is_heard: Bool)
 
 test "however two tabs take turns, Undo only takes back this tab's changes" (steps: List<Step>) {
-  tab = open_with(small_book(), "/customers/10")
+  tab = open_with(small_book(), page_of(awa))
   var name = "Awa"
   for i, step in steps[..min(steps.size, 8)] {
     match step {
@@ -82,7 +82,7 @@ test "however two tabs take turns, Undo only takes back this tab's changes" (ste
       }
     }
 
-    expect saved_book(tab).customers[0].contact.name == name
+    expect customer_in(saved_book(tab), awa).contact.name == name
   }
 }
 

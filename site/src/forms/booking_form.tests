@@ -1,5 +1,7 @@
 import test_tabs { BrowserTab, css }
-import ../books { awa, binta, cheikh, demba, diary_book, emma, fatou }
+import ../books {
+  awa, big, binta, cheikh, demba, diary_book, emma, fatou, page_of, small, truck_in,
+}
 import ../rules/samples { emptied, march, partly_emptied }
 import ../steps { open_with, save_day }
 
@@ -13,7 +15,7 @@ const day_is_full =
   "There's no room that day. The working trucks that reach it have too few trips left."
 
 test "a tank that isn't due is booked from its page, moved and canceled, and each can be undone" {
-  tab = open_with(diary_book(), "/customers/50")
+  tab = open_with(diary_book(), page_of(emma))
   tab.click("Book Emma")
   save_day(tab, "2027-03-01")
   tab.click("Move or cancel Emma")
@@ -31,14 +33,14 @@ test "a tank that isn't due is booked from its page, moved and canceled, and eac
 }
 
 test "a day that's blank, past or over 60 days ahead is refused" {
-  tab = open_with(diary_book(), "/customers/50")
+  tab = open_with(diary_book(), page_of(emma))
   tab.click("Book Emma")
   save_day(tab, each("", "2027-02-28", "2027-05-01"))
   expect tab.count(css(".field-error")) == 1 and tab.is_disabled("Undo")
 }
 
 test "the form opens on the suggested day, and warns of one after the full date" {
-  tab = open_with(diary_book([awa]), "/customers/20")
+  tab = open_with(diary_book([awa]), page_of(binta))
   tab.click("Book Binta")
   expect tab.value("Day") == "2027-03-04"
   tab.type("Day", "2027-03-11")
@@ -53,7 +55,7 @@ test "the form opens on the suggested day, and warns of one after the full date"
 }
 
 test "a day with no room is warned of, and can be booked anyway" {
-  tab = open_with(diary_book([awa, binta, demba]), "/customers/30")
+  tab = open_with(diary_book([awa, binta, demba]), page_of(cheikh))
   tab.click("Book Cheikh")
   expect warned(tab).is_empty()
   tab.type("Day", "2027-03-04")
@@ -66,16 +68,16 @@ test "a day with no room is warned of, and can be booked anyway" {
 
 test "a booking that has its place isn't warned that the day is full" {
   var saved = diary_book([awa, binta, cheikh])
-  saved.trucks[0].is_working = false
-  tab = open_with(saved, "/customers/10")
+  truck_in(edit saved, big).is_working = false
+  tab = open_with(saved, page_of(awa))
   tab.click("Move or cancel Awa")
   expect tab.value("Day") == "2027-03-04" and warned(tab).is_empty()
 }
 
 test "no day is suggested for a tank that no truck reaches" {
   var saved = diary_book()
-  saved.trucks[1].is_working = false
-  tab = open_with(saved, "/customers/30")
+  truck_in(edit saved, small).is_working = false
+  tab = open_with(saved, page_of(cheikh))
   tab.click("Book Cheikh")
   expect tab.value("Day") == "" and tab.is_visible("None of the next 60 days has room for it.")
   tab.type("Day", "2027-03-02")
@@ -85,7 +87,7 @@ test "no day is suggested for a tank that no truck reaches" {
 test "a job isn't done twice in a day, and stays in sight if its visit is removed" {
   var saved = diary_book()
   saved.save_visit(emma, emptied("2027-03-01", 4000), march(1))
-  tab = open_with(saved, "/customers/50")
+  tab = open_with(saved, page_of(emma))
   tab.click("Book Emma")
   tab.type("Day", "2027-03-01")
   expect warned(tab)
@@ -106,7 +108,7 @@ test "a job isn't done twice in a day, and stays in sight if its visit is remove
 test "a partial emptying that's already recorded isn't promised to finish the job" {
   var saved = diary_book()
   saved.save_visit(fatou, partly_emptied("2027-03-01", 8000), march(1))
-  tab = open_with(saved, "/customers/60")
+  tab = open_with(saved, page_of(fatou))
   tab.click("Book Fatou")
   tab.type("Day", "2027-03-01")
   expect tab.has_text(css("dialog .alert"), "will be marked done, unless it takes more trips.")
@@ -118,7 +120,7 @@ test "a partial emptying that's already recorded isn't promised to finish the jo
 test "removing a booked tank or its customer asks first" {
   (change, remove) =
     each(("Change customer", "Remove customer"), ("Change the tank of Emma", "Remove tank"))
-  tab = open_with(diary_book([emma]), "/customers/50")
+  tab = open_with(diary_book([emma]), page_of(emma))
   tab.click(change)
   tab.click(remove)
   expect tab.is_visible("That takes 1 booking out of the book too.")

@@ -1,5 +1,5 @@
 import test_tabs { BrowserTab, css, open_tab, role, wait }
-import ../books { small_book }
+import ../books { awa, binta, emma, page_of, small_book }
 import ../steps { open_with, problems }
 
 with test_tabs
@@ -57,7 +57,7 @@ test "a form with a mistake adds nobody, not even the half that was right" {
 }
 
 test "a customer can move to a neighborhood that's suggested" {
-  tab = open_with(small_book(), "/customers/10")
+  tab = open_with(small_book(), page_of(awa))
   tab.click("Change customer")
   tab.type("Neighborhood", "pik")
   tab.click(role(:option, "Pikine"))
@@ -67,7 +67,7 @@ test "a customer can move to a neighborhood that's suggested" {
 }
 
 test "a neighborhood's spelling can be corrected" {
-  tab = open_with(small_book(), "/customers/50")
+  tab = open_with(small_book(), page_of(emma))
   tab.click("Change customer")
   tab.type("Neighborhood", "NGor")
   tab.click("Save")
@@ -75,7 +75,7 @@ test "a neighborhood's spelling can be corrected" {
 }
 
 test "a removed customer can be brought back, with their history" {
-  tab = open_with(small_book(), "/customers/10")
+  tab = open_with(small_book(), page_of(awa))
   tab.click("Change customer")
   tab.click("Remove customer")
   expect tab.is_visible("That takes 4 visits out of the book too.")
@@ -86,7 +86,7 @@ test "a removed customer can be brought back, with their history" {
 }
 
 test "a customer can have a second tank, or none" {
-  tab = open_with(small_book(), "/customers/50")
+  tab = open_with(small_book(), page_of(emma))
   tab.click("Add tank")
   tab.type("Label", "shop")
   tab.type("Kind of tank", "Pit latrine")
@@ -105,7 +105,7 @@ test "a customer can have a second tank, or none" {
 }
 
 test "a tank that turns out to be larger keeps its history, and is full later" {
-  tab = open_with(small_book(), "/customers/10")
+  tab = open_with(small_book(), page_of(awa))
   tab.click("Change the tank of Awa")
   tab.type("Size in liters", "4000")
   tab.click("Save")
@@ -113,7 +113,7 @@ test "a tank that turns out to be larger keeps its history, and is full later" {
 }
 
 test "a tank with a history is only removed once that's confirmed" {
-  tab = open_with(small_book(), "/customers/20")
+  tab = open_with(small_book(), page_of(binta))
   tab.click("Change the tank of Binta")
   tab.click("Remove tank")
   tab.press("escape")
@@ -124,8 +124,8 @@ test "a tank with a history is only removed once that's confirmed" {
 }
 
 test "a form that was left open doesn't undo another tab's change" {
-  office = open_with(small_book(), "/customers/10")
-  yard = open_tab("/customers/10")
+  office = open_with(small_book(), page_of(awa))
+  yard = open_tab(page_of(awa))
   for tab in [office, yard] { tab.click("Change customer") }
   office.type("Name", "Awa Diop")
   yard.type("Neighborhood", "Ouakam")

@@ -1,19 +1,19 @@
 import test_tabs { BrowserTab, css }
-import ../books { diary_book }
+import ../books { diary_book, fatou, page_of, tank_in }
 import ../steps { left_empty, open_with, problems }
 
 with test_tabs
 
-table Liters | address: Str    | button: Str                | name: Str  | shown: Str {
-  removed    | "/customers/60" | "Record visit to Fatou"    | "liters"   | "tbody tr"
-  tank_size  | "/customers/60" | "Change the tank of Fatou" | "size"     | ".tank hgroup"
-  capacity   | "/trucks"       | "Change Big"               | "capacity" | ".truck:first-child dl"
+table Liters | address: Text  | button: Str                | name: Str  | shown: Str {
+  removed    | page_of(fatou) | "Record visit to Fatou"    | "liters"   | "tbody tr"
+  tank_size  | page_of(fatou) | "Change the tank of Fatou" | "size"     | ".tank hgroup"
+  capacity   | "/trucks"      | "Change Big"               | "capacity" | ".truck:first-child dl"
 }
 
 // Opens the field's form, and fills in all the rest.
 fn Liters.open(self) -> BrowserTab {
   var saved = diary_book()
-  saved.customers[5].tanks[0].size = 100_000
+  tank_in(edit saved, fatou).size = 100_000
   tab = open_with(saved, @address)
   tab.click(@button)
   if self == :removed { tab.click(left_empty) }

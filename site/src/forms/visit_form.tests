@@ -1,5 +1,5 @@
 import test_tabs { BrowserTab, css, open_tab, wait }
-import ../books { awa, diary_book, small_book }
+import ../books { awa, binta, cheikh, diary_book, page_of, small_book }
 import ../steps { days_later, left_empty, not_empty, open_with, problems, record_visit, save_visit }
 
 with test_tabs
@@ -18,7 +18,7 @@ test "a tank that's emptied leaves the call list, and gains a fill of its own" {
   expect tab.texts(css(".round .name")) == ["Binta", "Awa"]
   expect tab.texts(css(".round .when-full strong")) == ["Full in 9 days", "Full in 11 days"]
 
-  tab.visit("/customers/30")
+  tab.visit(page_of(cheikh))
   expect visits(tab)[0] == "Mar 1, 2027 Small 2,500 L Left empty"
   expect tab.texts(css(".gauge")) == ["0%"] and tab.is_visible("Partly own history")
 }
@@ -31,7 +31,7 @@ test "a tank that's partly emptied stays on the call list, with a later date" {
 }
 
 test "the form doesn't guess whether the tank was left empty" {
-  tab = open_with(small_book(), "/customers/30")
+  tab = open_with(small_book(), page_of(cheikh))
   tab.click("Record visit to Cheikh")
   tab.type(css("[name=liters]"), "2000")
   tab.click("Save")
@@ -39,12 +39,12 @@ test "the form doesn't guess whether the tank was left empty" {
 }
 
 test "the form starts with the first working truck that reaches the tank, or else someone else's" {
-  tab = open_with(diary_book(), "/customers/10")
+  tab = open_with(diary_book(), page_of(awa))
   tab.click("Record visit to Awa")
   expect chosen_truck(tab) == ["Big"]
   tab.visit("/trucks")
   tab.click("Working: Small")
-  tab.visit("/customers/30")
+  tab.visit(page_of(cheikh))
   tab.click("Record visit to Cheikh")
   expect chosen_truck(tab) == ["Someone else's"]
 }
@@ -57,7 +57,7 @@ test "for a missed booking it starts with that truck too, and with today's date"
 }
 
 test "mistakes are explained, and what was typed stays" {
-  tab = open_with(small_book(), "/customers/30")
+  tab = open_with(small_book(), page_of(cheikh))
   record_visit(tab, "Cheikh", none, left_empty)
   expect problems(tab) == ["Enter how many liters your truck removed."]
   save_visit(tab, 0, left_empty)
@@ -78,7 +78,7 @@ test "mistakes are explained, and what was typed stays" {
 
 test "fewer than 50 liters are refused, whoever's truck it was" {
   truck = each("Small", "Someone else's")
-  tab = open_with(small_book(), "/customers/30")
+  tab = open_with(small_book(), page_of(cheikh))
   tab.click("Record visit to Cheikh")
   tab.type("Truck", truck)
   for (liters, afterward) in [(4, left_empty), (49, left_empty), (49, not_empty)] {
@@ -101,7 +101,7 @@ test "a date from the customer's memory puts an undated tank on the list" {
 }
 
 test "a visit can be corrected or removed" {
-  tab = open_with(small_book(), "/customers/20")
+  tab = open_with(small_book(), page_of(binta))
   tab.click("Change the visit of Feb 11, 2027")
   expect tab.value(css("[name=liters]")) == "1250" and tab.is_checked(not_empty)
   tab.type(css("[name=liters]"), "1000")
@@ -115,8 +115,8 @@ test "a visit can be corrected or removed" {
 }
 
 test "a visit that another tab removed isn't brought back by a form that was left open" {
-  office = open_with(small_book(), "/customers/20")
-  yard = open_tab("/customers/20")
+  office = open_with(small_book(), page_of(binta))
+  yard = open_tab(page_of(binta))
   for tab in [office, yard] { tab.click("Change the visit of Feb 11, 2027") }
   yard.click("Remove visit")
   wait(1s)
@@ -126,8 +126,8 @@ test "a visit that another tab removed isn't brought back by a form that was lef
 }
 
 test "two tabs that correct different parts of a visit both have their way" {
-  office = open_with(small_book(), "/customers/20")
-  yard = open_tab("/customers/20")
+  office = open_with(small_book(), page_of(binta))
+  yard = open_tab(page_of(binta))
   for tab in [office, yard] { tab.click("Change the visit of Feb 11, 2027") }
   office.type(css("[name=liters]"), "900")
   yard.type("Truck", "Small")

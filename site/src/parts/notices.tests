@@ -1,5 +1,5 @@
 import test_tabs { css, role, wait }
-import ../books { small_book }
+import ../books { cheikh, page_of, small_book, tank_in }
 import ../rules/book { Book }
 import ../rules/samples { emptied }
 import ../rules/tanks { Visit }
@@ -10,7 +10,7 @@ with test_tabs
 // Cheikh's tank was left empty on January 1, and is full by now.
 fn with_cheikh_emptied(day: Str) -> Book {
   var saved = small_book()
-  saved.customers[2].tanks[0].visits.push(Visit { ..emptied(day, 2000), id: 99 })
+  tank_in(edit saved, cheikh).visits.push(Visit { ..emptied(day, 2000), id: 99 })
   saved
 }
 
@@ -33,9 +33,9 @@ test "a saved book with a tank left empty twice in a day still opens, and says s
 
 test "a saved visit of 4 liters counts, and every screen warns of it until it's corrected" {
   var saved = with_cheikh_emptied("2027-02-20")
-  saved.customers[2].tanks[0].visits[1].liters = 4
+  tank_in(edit saved, cheikh).visits[1].liters = 4
   tab = open_with(saved, "/")
-  for address in ["/", "/customers", "/trucks", "/backup", "/help", "/customers/30"] {
+  for address in ["/", "/customers", "/trucks", "/backup", "/help", page_of(cheikh)] {
     tab.visit(address)
     expect tab.has_text(role(:alert), "Cheikh on Feb 20, 2027 removed fewer than 50 liters")
   }

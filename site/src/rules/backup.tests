@@ -1,4 +1,4 @@
-import ../books { awa, binta, customer, diary_book, small_book }
+import ../books { awa, binta, customer, diary_book, owner_of, small_book, tank_in }
 import ./example
 import ./refusals { Fault }
 import ./samples { date, days_after, emptied, emptied_by_another, partly_emptied }
@@ -9,7 +9,7 @@ const today = date("2027-03-01")
 
 test "a book reads back as it was written" {
   var called = small_book()
-  called.set_call(11, Call { day: today, answer: :needs_a_day })
+  called.set_call(awa, Call { day: today, answer: :needs_a_day })
   for saved in [Book {}, called, diary_book([binta, awa]), example.book_on(today)] {
     expect read_file(write(saved, today)) == Backup { made_on: today, book: saved }
   }
@@ -44,7 +44,7 @@ test "a backup whose count of ids has run out is damaged" {
 // Binta's tank was left empty on January 1, and partly emptied on February 11.
 fn with_visit_to_binta(visit: Visit) -> Book {
   var saved = small_book()
-  saved.customers[1].tanks[0].visits.push(Visit { ..visit, id: 99 })
+  tank_in(edit saved, binta).visits.push(Visit { ..visit, id: 99 })
   saved
 }
 
@@ -65,7 +65,7 @@ test "a backup is restored with a visit that couldn't have been typed, and that'
     (partly_emptied("2027-02-10", 49), Fault.too_little),
   ] {
     expect mistake_once_restored(with_visit_to_binta(visit))
-      == Mistake { customer_id: 20, name: "Binta", day: visit.day, fault }
+      == Mistake { customer_id: owner_of(binta), name: "Binta", day: visit.day, fault }
   }
 }
 
@@ -89,7 +89,7 @@ test "a visit is judged by today's date, and not by the day that the backup says
 
 test "a tank that was made smaller than its old visits doesn't spoil the backup" {
   var saved = small_book()
-  _ = saved.save_tank(20, tanks.Tank { ..saved.customers[1].tanks[0], size: 2000 })
+  _ = saved.save_tank(owner_of(binta), tanks.Tank { ..tank_in(saved, binta), size: 2000 })
   expect mistake_once_restored(saved) is none
 }
 
@@ -112,7 +112,7 @@ test "a backup is restored whatever its visits and its names say" (
   made_on: Date,
 ) {
   saved = Book {
-    customers: [customer(10, name, name, 4000, 10, visits)],
+    customers: [customer(awa, name, name, 4000, 10, visits)],
     last_id: 12 + visits.size,
   }
 
@@ -133,7 +133,7 @@ test "a backup is damaged if its trips or its bookings' ids can't be right" {
 
 test "a backup keeps who is former, and an older book or backup has nobody former" {
   var saved = small_book()
-  saved.set_former(20, true)
+  saved.set_former(owner_of(binta), true)
   expect read_file(write(saved, today))?.book == saved
   older = json.encode(small_book()).replace(`,"is_former":false`, "")
   expect not older.contains("former") and read_book(older) == small_book()

@@ -1,12 +1,12 @@
-import ../books { awa, binta, diary_book, emma }
+import ../books { awa, binta, diary_book, emma, owner_of, tank_in }
 import ./book { Book }
 import ./forecasts
 import ./samples { date, emptied, march, partly_emptied }
 import ./tanks { Call, Tank }
 
-fn emmas(saved: Book) -> Tank { saved.customers[4].tanks[0] }
-
-fn open_day(saved: Book, today: Int) -> Date? { emmas(saved).open_booking(march(today))?.day }
+fn open_day(saved: Book, today: Int) -> Date? {
+  tank_in(saved, emma).open_booking(march(today))?.day
+}
 
 test "a booking can be for today or up to 60 days ahead, and booking again moves it" {
   var saved = diary_book()
@@ -18,7 +18,7 @@ test "a booking can be for today or up to 60 days ahead, and booking again moves
   expect saved == diary_book()
   for day in ["2027-03-01", "2027-04-30"] {
     saved.save_booking(emma, date(day), march(1))
-    expect emmas(saved).bookings.map(it => it.day) == [date(day)]
+    expect tank_in(saved, emma).bookings.map(it => it.day) == [date(day)]
   }
 }
 
@@ -45,14 +45,14 @@ test "not yet cancels a booking, but no answer and a change to the tank don't" {
   var saved = diary_book([emma])
   saved.set_call(emma, Call { day: march(1), answer: :no_answer })
   saved.set_call(emma, none)
-  _ = saved.save_tank(50, Tank { ..emmas(diary_book()), size: 5000 })
+  _ = saved.save_tank(owner_of(emma), Tank { ..tank_in(diary_book(), emma), size: 5000 })
   expect open_day(saved, 1) == march(4)
   saved.set_call(emma, Call { day: march(1), answer: :not_yet })
   expect open_day(saved, 1) is none
 
   saved.save_booking(emma, march(5), march(1))
   saved.cancel_booking(emma, march(1))
-  expect open_day(saved, 1) is none and emmas(saved).answer(march(1)) is none
+  expect open_day(saved, 1) is none and tank_in(saved, emma).answer(march(1)) is none
 }
 
 test "a tank that was left empty today can be booked again, for a later day" {
@@ -60,7 +60,8 @@ test "a tank that was left empty today can be booked again, for a later day" {
   saved.save_visit(emma, emptied("2027-03-01", 4000), march(1))
   expect saved.save_booking(emma, march(1), march(1)) fails Refusal.already_visited
   saved.save_booking(emma, march(20), march(1))
-  expect open_day(saved, 1) == march(20) and emmas(saved).visited_booking(march(1))?.id == 101
+  expect open_day(saved, 1) == march(20)
+    and tank_in(saved, emma).visited_booking(march(1))?.id == 101
   saved.save_visit(emma, emptied("2027-03-02", 100), march(2))
   expect open_day(saved, 2) is none
 }
@@ -90,7 +91,7 @@ test "settled bookings don't pile up" {
     saved.save_visit(emma, emptied("{march(day)}", 100), march(day))
   }
 
-  expect emmas(saved).bookings.size == 1
+  expect tank_in(saved, emma).bookings.size == 1
 }
 
 test "bookings change no estimate" {

@@ -1,4 +1,4 @@
-import ../books { awa, binta, cheikh, diary_book, emma, small_book }
+import ../books { awa, binta, cheikh, customer_in, demba, diary_book, emma, owner_of, small_book }
 import ./book { Book }
 import ./example
 import ./samples { date, emptied, march }
@@ -36,15 +36,15 @@ test "the list looks ahead to the day" {
 
 test "two spellings of a neighborhood make one round" {
   var saved = small_book()
-  saved.customers[0].contact.neighborhood = "YOFF "
+  customer_in(edit saved, awa).contact.neighborhood = "YOFF "
   expect rounds(list_for(saved, 14)) == ["Pikine: Cheikh", "Yoff: Binta Awa"]
 }
 
 test "an extra space or a hyphen doesn't split a neighborhood's load" {
   var saved = small_book()
-  saved.customers[1].contact.neighborhood = "Grand Yoff"
+  customer_in(edit saved, binta).contact.neighborhood = "Grand Yoff"
   for spelling in ["Grand  Yoff", "Grand-Yoff"] {
-    saved.customers[0].contact.neighborhood = spelling
+    customer_in(edit saved, awa).contact.neighborhood = spelling
     expect rounds(list_for(saved, 14)) == ["Pikine: Cheikh", "Grand Yoff: Binta Awa"]
   }
 }
@@ -52,31 +52,31 @@ test "an extra space or a hyphen doesn't split a neighborhood's load" {
 test "tanks that would fit together aren't paired across neighborhoods" {
   var saved = small_book()
   expect list_for(saved, 14).rounds.map(it => it.loads.size) == [1, 1]
-  saved.customers[0].contact.neighborhood = "Ngor"
+  customer_in(edit saved, awa).contact.neighborhood = "Ngor"
   expect list_for(saved, 14).rounds.map(it => it.loads.size) == [1, 1, 1]
 }
 
 test "someone who didn't answer stays on the list, and is next again tomorrow" {
-  tried = after_call(31, "2027-03-01", :no_answer)
+  tried = after_call(cheikh, "2027-03-01", :no_answer)
   expect rounds(tried) == ["Pikine: Cheikh", "Yoff: Binta Awa"]
   expect tried.next(today)?.contact.name == "Binta"
-  expect after_call(31, "2027-02-28", :no_answer).next(today)?.contact.name == "Cheikh"
+  expect after_call(cheikh, "2027-02-28", :no_answer).next(today)?.contact.name == "Cheikh"
 }
 
 test "someone who said not yet is set aside for a week" {
-  waiting = after_call(31, "2027-02-23", :not_yet)
+  waiting = after_call(cheikh, "2027-02-23", :not_yet)
   expect rounds(waiting) == ["Yoff: Binta Awa"] and names(waiting.put_off) == "Cheikh"
-  expect after_call(31, "2027-02-22", :not_yet).next(today)?.contact.name == "Cheikh"
+  expect after_call(cheikh, "2027-02-22", :not_yet).next(today)?.contact.name == "Cheikh"
 }
 
 test "a tank that needs a day is listed before it's due, until that lapses after a week" {
-  expect rounds(after_call(41, "2027-03-01", :needs_a_day))[0] == "Pikine: Cheikh Demba"
-  expect after_call(31, "2027-02-23", :needs_a_day).next(today)?.contact.name == "Binta"
-  expect after_call(31, "2027-02-22", :needs_a_day).next(today)?.contact.name == "Cheikh"
+  expect rounds(after_call(demba, "2027-03-01", :needs_a_day))[0] == "Pikine: Cheikh Demba"
+  expect after_call(cheikh, "2027-02-23", :needs_a_day).next(today)?.contact.name == "Binta"
+  expect after_call(cheikh, "2027-02-22", :needs_a_day).next(today)?.contact.name == "Cheikh"
 }
 
 test "a call dated in the future, by a wrong clock, hides nobody" {
-  expect after_call(31, "2031-01-01", :not_yet).next(today)?.contact.name == "Cheikh"
+  expect after_call(cheikh, "2031-01-01", :not_yet).next(today)?.contact.name == "Cheikh"
 }
 
 fn list_on(day: Date, saved: Book) -> CallList {
@@ -120,11 +120,11 @@ test "a former customer is nowhere on the list, whether due, missed, put off or 
   saved.set_call(awa, Call { day: today, answer: :not_yet })
   before = list_on(march(2), saved)
   expect rounds(before) == ["Pikine: Cheikh", "Yoff: Binta"] and names(before.put_off) == "Awa"
-  for id in [10, 20, 30, 50] { saved.set_former(id, true) }
+  for tank in [awa, binta, cheikh, emma] { saved.set_former(owner_of(tank), true) }
   list = list_on(march(2), saved)
   expect list.rounds.is_empty() and list.put_off.is_empty() and names(list.undated) == "Demba Fatou"
   expect list.next(march(2)) is none
-  for id in [10, 20, 30, 50] { saved.set_former(id, false) }
+  for tank in [awa, binta, cheikh, emma] { saved.set_former(owner_of(tank), false) }
   expect list_on(march(2), saved) == before
 }
 

@@ -1,5 +1,4 @@
 // Makes changes at random, as the forms would, to a book and to a plain model of its visits.
-import time { Date }
 import ./backup
 import ./book { Book, Contact, new_id }
 import ./samples { date, days_after, tank_with }

@@ -1,4 +1,6 @@
-import ../books { awa, binta, cheikh, demba, diary_book, emma, fatou }
+import ../books {
+  awa, big, binta, cheikh, customer_in, demba, diary_book, emma, fatou, small, tank_in, truck_in,
+}
 import ./backup
 import ./book { Book }
 import ./plans { diary_for, planned }
@@ -31,14 +33,14 @@ test "failing that, the first day with room is suggested, if there's one" {
   var saved = diary_book([awa, binta, demba], day: 2)
   saved.save_booking(fatou, march(3), today)
   expect suggested(saved, cheikh) == march(4)
-  saved.trucks[1].is_working = false
+  truck_in(edit saved, small).is_working = false
   expect suggested(saved, cheikh) is none
 }
 
 test "a tank doesn't wait to share a trip with itself, or if it has no full date" {
   expect suggested(diary_book([awa]), awa) == march(2)
   var saved = diary_book([fatou])
-  saved.customers[4].tanks[0].size = 2000
+  tank_in(edit saved, emma).size = 2000
   expect suggested(saved, emma) == march(2)
 }
 
@@ -52,8 +54,8 @@ test "a late booking has no room until an earlier one is canceled" {
 
 test "an early emptying plans its later day again, as a cancellation does" {
   var saved = diary_book([emma, awa, fatou, demba])
-  saved.trucks[0].trips = 3
-  saved.trucks[1].is_working = false
+  truck_in(edit saved, big).trips = 3
+  truck_in(edit saved, small).is_working = false
   expect planned(saved, on: march(4))
     == ["Big: Emma 4000", "Big: Awa 3000", "Big: Demba 6000", "No room: Fatou"]
   if each(true, false) {
@@ -75,14 +77,14 @@ test "a large tank takes several trucks, or none" {
 
 test "a plan follows the trucks, the tanks and the spelling of a neighborhood" {
   var saved = diary_book([awa, binta, demba])
-  saved.trucks[0].is_working = false
+  truck_in(edit saved, big).is_working = false
   expect planned(saved, on: march(4)) == ["Small: Awa 3000", "Small: Binta 3000", "No room: Demba"]
-  saved.trucks[0].is_working = true
-  saved.customers[0].contact.neighborhood = "YOFF "
+  truck_in(edit saved, big).is_working = true
+  customer_in(edit saved, awa).contact.neighborhood = "YOFF "
   expect planned(saved, on: march(4)) == first_plan
-  saved.customers[0].tanks[0].size = 1000
+  tank_in(edit saved, awa).size = 1000
   expect planned(saved, on: march(4)) == ["Small: Awa 1000, Binta 3000", "Big: Demba 6000"]
-  saved.customers[3].tanks[0].hose = 21
+  tank_in(edit saved, demba).hose = 21
   expect planned(saved, on: march(4)) == ["Small: Awa 1000, Binta 3000", "No room: Demba"]
 }
 
@@ -143,7 +145,7 @@ fn take_step(step: Step, edit saved: Book, edit model: List<ModelJob>, edit now:
       }
 
       saved.save_booking(tank, day, now)
-      visits = saved.customers[3 + pick].tanks[0].visits
+      visits = tank_in(saved, tank).visits
       was_emptied = visits.any(it => it.day == now and it.is_left_empty)
       since =
         take_open(edit model, tank)?.since else days_after(now, if was_emptied { 1 } else { 0 })

@@ -21,7 +21,7 @@ test "a tank fills from its last emptying at its own rates" {
 
 test "a slow tank that's been full every New Year's Day isn't forecast to last longer" {
   visits = List.filled_by(4, n => emptied("{2024 + n}-01-01", 1450))
-  saved = Book { customers: [customer(10, "", "Yoff", 1450, 10, visits, kind: :pit)] }
+  saved = Book { customers: [customer(11, "", "Yoff", 1450, 10, visits, kind: :pit)] }
   outlook = of(saved, date("2027-03-01"))[0].outlook else panic("it has visits")
   expect outlook.full_on <= date("2028-01-01")
 }
@@ -60,7 +60,7 @@ test "a partial emptying found the tank full, whatever was expected" {
 
 test "partial emptyings are one job if they're at most three days apart" {
   for (began, left) in [("2027-02-25", 8000), ("2027-02-26", 2225), ("2027-03-01", 2000)] {
-    var home = customer(10, "", "Yoff", 14_000, 10, [
+    var home = customer(11, "", "Yoff", 14_000, 10, [
       emptied("2026-07-01", 14_000),
       partly_emptied(began, 6000),
       partly_emptied("2027-03-01", 6000),
@@ -99,9 +99,9 @@ test "raised rates last until the tank next completes a measured fill" {
 }
 
 test "a new tank borrows from its own neighborhood, however that's spelled" {
-  homes = [("Yoff", 10), ("Yoff", 20), ("Yoff", 30), ("Médina", 40), ("medina", 50)]
+  homes = [("Yoff", 11), ("Yoff", 21), ("Yoff", 31), ("Médina", 41), ("medina", 51)]
   measured = homes.map(((area, id)) => customer(id, "", area, 4000, 10, seasoned_visits(40, 20)))
-  saved = Book { customers: [customer(60, "", "MEDINA", 4000, 10, [])] + measured }
+  saved = Book { customers: [customer(61, "", "MEDINA", 4000, 10, [])] + measured }
   expect of(saved, date("2027-03-01"))[0].estimate.lenders == [41, 51, 11]
 }
 

@@ -1,5 +1,8 @@
 import json
-import ../books { awa, binta, cheikh, demba, diary_book, emma, fatou }
+import ../books {
+  awa, big, binta, cheikh, customer_in, demba, diary_book, emma, fatou, owner_of, small, tank_in,
+  truck_in,
+}
 import ./backup
 import ./book { Book, Contact }
 import ./diary
@@ -29,15 +32,15 @@ fn save_truck(edit saved: Book, take truck: Truck) {
 // Big alone is working, and makes three trips. The jobs were booked yesterday.
 fn with_three_trips(booked: [Int]) -> Book {
   var saved = diary_book()
-  saved.trucks[0].trips = 3
-  saved.trucks[1].is_working = false
+  truck_in(edit saved, big).trips = 3
+  truck_in(edit saved, small).is_working = false
   for tank in booked { saved.save_booking(tank, today, days_after(today, -1)) }
   saved
 }
 
 test "a cancellation doesn't push a waiting stop out of a started load" {
   var saved = with_three_trips([emma, awa, fatou, binta])
-  saved.customers[1].tanks[0].size = 10_000
+  tank_in(edit saved, binta).size = 10_000
   visit_job(edit saved, awa)
   shared = "Big: Awa 3000, Binta 2000"
   expect planned(saved) == ["Big: Emma 4000", shared, "Big: Binta 8000", "No room: Fatou"]
@@ -47,18 +50,18 @@ test "a cancellation doesn't push a waiting stop out of a started load" {
 
 test "nor does another truck's breakdown, unless the rest of that job then has no room at all" {
   var saved = diary_book([awa, cheikh, binta], day: 1)
-  saved.customers[0].tanks[0].size = 2000
-  saved.customers[1].tanks[0].size = 10_000
+  tank_in(edit saved, awa).size = 2000
+  tank_in(edit saved, binta).size = 10_000
   saved.trucks.push(Truck { id: 3, name: "Spare", capacity: 4000, hose: 20, trips: 1 })
   var alone = Book { ..saved, trucks: saved.trucks[..2] }
   visit_job(edit saved, awa)
   shared = "Small: Awa 2000, Binta 2000"
   expect planned(saved) == [shared, "Small: Cheikh 3000", "Big: Binta 8000"]
-  save_truck(edit saved, Truck { ..saved.trucks[0], is_working: false })
+  save_truck(edit saved, Truck { ..truck_in(saved, big), is_working: false })
   expect planned(saved) == [shared, "Small: Binta 4000", "Spare: Binta 4000", "No room: Cheikh"]
 
   visit_job(edit alone, awa)
-  save_truck(edit alone, Truck { ..alone.trucks[0], is_working: false })
+  save_truck(edit alone, Truck { ..truck_in(alone, big), is_working: false })
   expect planned(alone) == ["Small: Awa 2000", "Small: Cheikh 3000", "No room: Binta"]
 }
 
@@ -87,16 +90,16 @@ test "a visit that brings back an older booking takes no other job's room" {
 // Fatou was booked second, and would take all of Big's trips.
 fn with_a_stray(trips: Int) -> Book {
   var saved = with_three_trips([awa, fatou, binta, emma])
-  saved.trucks[0].trips = trips
-  for i in [0, 1, 3, 4] {
-    saved.customers[i].tanks[0].size = 2000
-    saved.customers[i].contact.neighborhood = "Yoff"
+  truck_in(edit saved, big).trips = trips
+  for tank in [awa, binta, demba, emma] {
+    tank_in(edit saved, tank).size = 2000
+    customer_in(edit saved, tank).contact.neighborhood = "Yoff"
   }
 
-  saved.customers[5].tanks[0].size = 8000 * trips
+  tank_in(edit saved, fatou).size = 8000 * trips
   visit_job(edit saved, awa)
-  contact = Contact { ..saved.customers[4].contact, neighborhood: "Ngor" }
-  diary.change(edit saved, today, it => it.set_contact(50, contact))
+  contact = Contact { ..customer_in(saved, emma).contact, neighborhood: "Ngor" }
+  diary.change(edit saved, today, it => it.set_contact(owner_of(emma), contact))
   saved
 }
 
@@ -134,9 +137,9 @@ const afresh: List<Text> = ["Big: Awa 3000, Binta 3000"]
 
 test "a correction keeps the started loads if they still fit, and else plans the day afresh" {
   var saved = under_way()
-  save_truck(edit saved, Truck { ..saved.trucks[1], name: "Little", trips: 1 })
+  save_truck(edit saved, Truck { ..truck_in(saved, small), name: "Little", trips: 1 })
   expect planned(saved) == ["Little: Awa 3000", "Big: Binta 3000"]
-  save_truck(edit saved, Truck { ..saved.trucks[1], capacity: 2900 })
+  save_truck(edit saved, Truck { ..truck_in(saved, small), capacity: 2900 })
   expect planned(saved) == afresh
 
   for (size, loads) in [
@@ -144,13 +147,13 @@ test "a correction keeps the started loads if they still fit, and else plans the
     (4500, "Big: Awa 4500, Binta 3000"),
   ] {
     saved = under_way()
-    tank = Tank { ..saved.customers[0].tanks[0], size }
-    _ = diary.change(edit saved, today, it => it.save_tank(10, tank))
+    tank = Tank { ..tank_in(saved, awa), size }
+    _ = diary.change(edit saved, today, it => it.save_tank(owner_of(awa), tank))
     expect planned(saved).join("; ") == loads
   }
 
   saved = under_way()
-  diary.change(edit saved, today, it => it.remove_truck(2))
+  diary.change(edit saved, today, it => it.remove_truck(small))
   expect planned(saved) == afresh
 }
 
@@ -158,7 +161,7 @@ test "a waiting stop doesn't go back to its started load when the truck is worki
   var saved = diary_book([awa, binta], day: 1)
   visit_job(edit saved, awa)
   for is_working in [false, true] {
-    save_truck(edit saved, Truck { ..saved.trucks[0], is_working })
+    save_truck(edit saved, Truck { ..truck_in(saved, big), is_working })
   }
 
   expect planned(saved) == ["Big: Awa 3000", "Small: Binta 3000"]
@@ -175,12 +178,12 @@ test "an older book has the plan that it had, and its visited jobs stay put from
 
 test "the book keeps the visited jobs under the name that it always has" {
   text = json.encode(under_way())
-  expect text.contains(`"done":[11]`) and backup.read_book(text) == under_way()
+  expect text.contains("\"done\":[{awa}]") and backup.read_book(text) == under_way()
 }
 
 test "a plan that was saved with a job waiting beside an idle truck gives it that truck" {
   var saved = diary_book()
-  saved.trucks[1].trips = 1
+  truck_in(edit saved, small).trips = 1
   for tank in [awa, cheikh, binta] { book_today(edit saved, tank) }
   saved.plan = saved.plan.map(it => SavedPlan { ..it, loads: it.loads[..1] })
   both: List<Text> = ["Big: Awa 3000, Binta 3000", "Small: Cheikh 3000"]
@@ -191,7 +194,7 @@ test "a plan that was saved with a job waiting beside an idle truck gives it tha
 
 test "a job that's visited under No room isn't offered a freed trip" {
   var saved = diary_book()
-  saved.trucks[1].trips = 1
+  truck_in(edit saved, small).trips = 1
   for tank in [awa, cheikh] { book_today(edit saved, tank) }
   visit_job(edit saved, cheikh)
   book_today(edit saved, binta)
@@ -221,7 +224,7 @@ test "whatever loads a file holds, every job is planned whole or has no room" (
   var saved = under_way()
   loads = drawn.map(((truck, stops)) => SavedLoad {
     truck,
-    stops: stops.map(((pick, part)) => SavedStop { tank: pick * 10 + 1, part }),
+    stops: stops.map(((pick, part)) => SavedStop { tank: [awa, binta, cheikh][pick - 1], part }),
   })
 
   saved.plan = saved.plan.map(it => SavedPlan { ..it, loads })

@@ -1,7 +1,6 @@
 // Goes through a day's work at random, and compares today's plan after each change with the one
 // before it. It only looks at what the Diary shows.
-import time { Date }
-import ../books { customer }
+import ../books { customer, customer_in, owner_of, truck_in }
 import ./backup
 import ./book { Book, Contact, new_id }
 import ./day_plan { Job }
@@ -76,12 +75,8 @@ fn liters_of(id: Int, runs: [Run]) -> Int {
 
 fn tank_id(pick: Int) -> Int { pick * 10 + 11 }
 
-fn truck_of(saved: Book, id: Int) -> read Truck {
-  saved.trucks.first_where(it => it.id == id) else panic("a plan has only the book's trucks")
-}
-
 fn tank_of(saved: Book, pick: Int) -> read Tank {
-  saved.customers[pick].tanks.first() else fail Refusal.gone
+  customer_in(saved, tank_id(pick)).tanks.first() else fail Refusal.gone
 }
 
 fn make(step: Step, edit saved: Book) {
@@ -113,14 +108,15 @@ fn make(step: Step, edit saved: Book) {
       saved.save_truck(Truck { ..truck, name: "{truck.name} II" })
     }
     :change_area(pick) => {
-      contact = copy saved.customers[pick].contact
+      contact = copy customer_in(saved, tank_id(pick)).contact
       neighborhood = if contact.neighborhood == "Yoff" { "Ngor" } else { "Yoff" }
-      saved.set_contact(tank_id(pick) - 1, Contact { ..contact, neighborhood })
+      saved.set_contact(owner_of(tank_id(pick)), Contact { ..contact, neighborhood })
     }
-    :switch_former(pick) => saved.set_former(tank_id(pick) - 1, not saved.customers[pick].is_former)
+    :switch_former(pick) =>
+      saved.set_former(owner_of(tank_id(pick)), not customer_in(saved, tank_id(pick)).is_former)
     :correct(:tank_figures(pick, size, hose)) => {
       tank = Tank { ..tank_of(saved, pick), size: size * 1000, hose: hose * 10 }
-      _ = saved.save_tank(tank.id - 1, tank)
+      _ = saved.save_tank(owner_of(tank.id), tank)
     }
     :correct(:truck_figures(pick, capacity, hose, trips)) => {
       truck = copy saved.trucks.get(pick) else return
@@ -140,7 +136,7 @@ fn expect_sound(sheet: Sheet, saved: Book) {
   }
 
   for run in sheet.runs {
-    truck = truck_of(saved, run.truck)
+    truck = truck_in(saved, run.truck)
     expect 0 < run.stops.sum(it => it.1) <= truck.capacity
     for (id, _) in run.stops {
       expect truck.is_working or sheet.visited.has(id)
@@ -168,8 +164,8 @@ fn could_take(job: Job, sheet: Sheet, saved: Book) -> Bool {
   nearby = sheet.jobs.filter(it => it.area == job.area and not sheet.visited.has(it.tank))
   spaces = sheet.runs
     .filter(run => run.stops.all(((id, _)) => nearby.any(it => it.tank == id)))
-    .filter(run => job.hose <= truck_of(saved, run.truck).hose)
-    .map(run => truck_of(saved, run.truck).capacity - run.stops.sum(it => it.1))
+    .filter(run => job.hose <= truck_in(saved, run.truck).hose)
+    .map(run => truck_in(saved, run.truck).capacity - run.stops.sum(it => it.1))
   job.size <= haul_left(job, sheet.runs, saved) + (spaces.max() else 0)
 }
 
@@ -178,7 +174,7 @@ fn expect_visited_jobs_kept(before: Sheet, after: Sheet, saved: Book) {
 
   // A job is planned whole, so it's let go if the trips left can't haul the rest of it. Two such
   // jobs may need the same trip. One that's let go may then get a trip that's freed.
-  staying = started.filter(it => truck_of(saved, it.truck).is_working)
+  staying = started.filter(it => truck_in(saved, it.truck).is_working)
   split = after.jobs.filter(it => 0 < liters_of(it.tank, staying) < it.size)
   let_go = split
     .filter(
@@ -194,7 +190,7 @@ fn expect_visited_jobs_kept(before: Sheet, after: Sheet, saved: Book) {
     stops: run.stops
       .filter(
         ((id, _)) => after.visited.has(id)
-          or after.is_booked(id) and truck_of(saved, run.truck).is_working and not let_go.has(id)
+          or after.is_booked(id) and truck_in(saved, run.truck).is_working and not let_go.has(id)
       )
       .sorted_by(((id, _)) => after.jobs.find_where(it => it.tank == id) else panic("it's booked")),
   })
@@ -286,7 +282,7 @@ fn morning(tanks: [(Thousands, Few, Bool)], rigs: [(Thousands, Few, Few)]) -> Bo
 
   for i, (size, hose, is_in_yoff) in tanks {
     area = if is_in_yoff { "Yoff" } else { "Ngor" }
-    saved.customers.push(customer(tank_id(i) - 1, "Awa", area, size * 1000, hose * 10, []))
+    saved.customers.push(customer(tank_id(i), "Awa", area, size * 1000, hose * 10, []))
     if i < tanks.size - 1 { saved.save_booking(tank_id(i), today, yesterday) }
   }
 
@@ -344,7 +340,7 @@ test "a stop whose older booking reopens for today takes that booking's place in
   ]
 
   for step in steps { take_step(step, edit saved) }
-  expect sheet_of(saved).runs.any(it => it.stops == [(51, 1000), (21, 1000)])
+  expect sheet_of(saved).runs.any(it => it.stops == [(tank_id(4), 1000), (tank_id(1), 1000)])
   take_step(:cancel(1), edit saved)
-  expect sheet_of(saved).runs.any(it => it.stops == [(21, 1000), (51, 1000)])
+  expect sheet_of(saved).runs.any(it => it.stops == [(tank_id(1), 1000), (tank_id(4), 1000)])
 }

@@ -1,5 +1,5 @@
 import test_tabs { BrowserTab, css, open_tab, role }
-import ../books { small_book }
+import ../books { awa, binta, emma, page_of, small_book, tank_in }
 import ../rules/samples { date, emptied }
 import ../rules/tanks { Visit }
 import ../steps { open_file, open_with }
@@ -64,7 +64,7 @@ test "a backup with a wrong visit is restored, and the page warns until that's c
   open_file(tab, file)
   tab.click("Replace")
   expect customer_count(tab) == ["5 customers, 5 tanks"]
-  for address in ["/", "/customers", "/trucks", "/backup", "/help", "/customers/20"] {
+  for address in ["/", "/customers", "/trucks", "/backup", "/help", page_of(binta)] {
     tab.visit(address)
     expect tab.has_text(role(:alert), "{wrong} Until that's put right, the estimate may be off.")
   }
@@ -86,9 +86,9 @@ test "the dialog names the first of several wrong visits" {
 test "a restored visit from either end of the calendar can be reached and removed" {
   day = each("0000-01-01", "9999-12-31")
   is_left_empty = each(true, false)
-  place = each(0, 4)
+  tank = each(awa, emma)
   var saved = small_book()
-  saved.customers[place].tanks[0].visits.push(Visit { ..emptied(day, 2000), id: 99, is_left_empty })
+  tank_in(edit saved, tank).visits.push(Visit { ..emptied(day, 2000), id: 99, is_left_empty })
   tab = open_tab("/backup")
   open_file(tab, backup.write(saved, date("2027-03-01")))
   tab.click("Replace")

@@ -1,5 +1,7 @@
 import test_tabs { BrowserTab, css, open_tab, role, wait }
-import ../books { awa, binta, cheikh, diary_book, emma, small_book }
+import ../books {
+  awa, binta, cheikh, demba, diary_book, emma, small, small_book, tank_in, truck_in,
+}
 import ../rules/samples { emptied_by_another, march }
 import ../rules/tanks { Call, Visit }
 import ../steps { days_later, not_empty, open_file, open_with, record_visit, save_day, totals }
@@ -52,7 +54,7 @@ test "looking further ahead brings in more tanks" {
 
 test "a tank that no hose reaches is still to be called, but is in no load" {
   var saved = small_book()
-  saved.customers[2].tanks[0].hose = 41
+  tank_in(edit saved, cheikh).hose = 41
   tab = open_with(saved, "/")
   expect listed(tab)[0] == "Cheikh"
     and tab.count(css("strong", text: "No working truck reaches it")) == 2
@@ -61,7 +63,7 @@ test "a tank that no hose reaches is still to be called, but is in no load" {
 
 test "a tank that's larger than the truck is split over loads" {
   var saved = small_book()
-  saved.trucks[1].capacity = 1500
+  truck_in(edit saved, small).capacity = 1500
   tab = open_with(saved, "/")
   expect tab.texts(css("[aria-label=Pikine] .load li"))
     == ["Cheikh, in part 1,500 L", "Cheikh, in part 1,000 L"]
@@ -86,7 +88,7 @@ test "with nobody due, the list says so" {
 
 test "a load needs the hose of its farthest tank" {
   var saved = small_book()
-  saved.customers[0].tanks[0].hose = 18
+  tank_in(edit saved, awa).hose = 18
   expect open_with(saved, "/").texts(css("[aria-label=Yoff] .fit"))
     == ["6,500 of 8,000 L · 18 of 20 m of hose"]
 }
@@ -94,8 +96,8 @@ test "a load needs the hose of its farthest tank" {
 test "a tank turns amber in its last week, and red on the day that it's full" {
   // These two are full today and tomorrow, Binta in 7 days and Awa in 11.
   var saved = small_book()
-  saved.customers[2].tanks[0].size = 2950
-  saved.customers[3].tanks[0].size = 4800
+  tank_in(edit saved, cheikh).size = 2950
+  tank_in(edit saved, demba).size = 4800
   tab = open_with(saved, "/")
   expect tab.texts(css(".round strong.full")) == ["Full today"]
   expect tab.texts(css(".round strong.soon")) == ["Full tomorrow", "Full in 7 days"]
@@ -106,7 +108,7 @@ test "in the rains the page says so, and counts at the wet rate" {
   // Awa's tank is emptied on July 1, and takes 35 days at 100 liters.
   var saved = small_book()
   saved.customers.truncate(1)
-  saved.customers[0].tanks[0].visits.push(Visit { ..emptied_by_another("2027-07-01"), id: 99 })
+  tank_in(edit saved, awa).visits.push(Visit { ..emptied_by_another("2027-07-01"), id: 99 })
 
   tab = days_later(open_with(saved, "/"), 122, "/")
   expect tab.is_visible("Thursday, July 1, 2027 · wet season")

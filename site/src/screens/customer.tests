@@ -1,5 +1,7 @@
 import test_tabs { BrowserTab, css, role }
-import ../books { awa, binta, cheikh, customer, demba, diary_book, emma, fatou, small_book }
+import ../books {
+  awa, binta, cheikh, customer, demba, diary_book, emma, fatou, page_of, small_book, tank_in,
+}
 import ../rules/book { Book }
 import ../rules/samples {
   date, days_after, emptied, emptied_by_another, partly_emptied, partly_emptied_by_another,
@@ -22,7 +24,7 @@ test "a measured tank shows its rates, its visits, and that they're its own" {
 }
 
 test "a partly emptied tank says what was left, and whose rates it borrows" {
-  tab = open_with(small_book(), "/customers/20")
+  tab = open_with(small_book(), page_of(binta))
   expect tab.is_visible(
     "About 2,650 L today. It was only partly emptied on Feb 11, which left about 1,750 L. "
       + "It's taken to have been full when that job began."
@@ -35,8 +37,8 @@ test "a partly emptied tank says what was left, and whose rates it borrows" {
 test "a partial emptying with blank liters isn't said to have found the tank full" {
   var saved = small_book()
   blank = partly_emptied_by_another("2027-02-20")
-  saved.save_visit(11, blank, date("2027-03-01"))
-  expect open_with(saved, "/customers/10").is_visible(
+  saved.save_visit(awa, blank, date("2027-03-01"))
+  expect open_with(saved, page_of(awa)).is_visible(
     "About 2,950 L today. It was only partly emptied on Feb 20, which left about 2,500 L. "
       + "The liters removed aren't known, so nothing was taken off."
   )
@@ -44,23 +46,23 @@ test "a partial emptying with blank liters isn't said to have found the tank ful
 
 test "a thin history and a rule of thumb are each owned up to" {
   var saved = small_book()
-  saved.save_visit(31, emptied("2027-02-20", 2000), date("2027-03-01"))
-  tab = open_with(saved, "/customers/30")
+  saved.save_visit(cheikh, emptied("2027-02-20", 2000), date("2027-03-01"))
+  tab = open_with(saved, page_of(cheikh))
   expect tab.is_visible("Partly own history")
   expect tab.has_text(css(".reasons"), "thin, with 1 fill measured")
 
   // It measured 40 liters a day, and Awa's 50 have half the say.
   expect tab.texts(css(".rates b")) == ["45 L", "90 L"]
 
-  tab.visit("/customers/40")
+  tab.visit(page_of(demba))
   expect tab.has_text(css(".reasons"), "its rates come from a rule of thumb")
   expect tab.texts(css(".rates b")) == ["80 L", "120 L"]
 }
 
 // The page of the only customer in the book, whose 4,000-liter tank was full on each of these days.
 fn open_emptied_on(days: [Str]) -> BrowserTab {
-  home = customer(10, "Awa", "Yoff", 4000, 10, days.map(day => emptied(day, 4000)))
-  open_with(Book { customers: [home], last_id: 100 }, "/customers/10")
+  home = customer(awa, "Awa", "Yoff", 4000, 10, days.map(day => emptied(day, 4000)))
+  open_with(Book { customers: [home], last_id: 100 }, page_of(awa))
 }
 
 test "a fill that's left out is named, and isn't counted" {
@@ -93,8 +95,8 @@ test "fills in different seasons measure the difference, so nothing is said to b
 test "a surprisingly large partial emptying raises the rates, and the page says why" {
   // 2,000 liters came out after 20 days, so it takes 20 more to be full again.
   var saved = small_book()
-  saved.save_visit(41, partly_emptied("2027-01-21", 2000), date("2027-03-01"))
-  tab = open_with(saved, "/customers/40")
+  saved.save_visit(demba, partly_emptied("2027-01-21", 2000), date("2027-03-01"))
+  tab = open_with(saved, page_of(demba))
   expect tab.texts(css(".rates b")) == ["100 L", "150 L"]
   expect tab.texts(css(".when-full")) == ["Likely full since Feb 10 Partly own history"]
   expect tab.has_text(css(".reasons"), "They've been raised")
@@ -107,7 +109,7 @@ test "an address that names no customer says so" {
 
 // The date with its label, and then the dry rate and the wet one.
 fn estimate(tab: BrowserTab, tank: Int) -> List<Text> {
-  tab.visit("/customers/{tank - 1}")
+  tab.visit(page_of(tank))
   tab.texts(css(".when-full, .rates b"))
 }
 
@@ -118,7 +120,7 @@ fn with_awas_visits(take visits: List<Visit>) -> Book {
     visit.id = saved.last_id
   }
 
-  saved.customers[0].tanks[0].visits = visits
+  tank_in(edit saved, awa).visits = visits
   saved
 }
 
@@ -145,7 +147,7 @@ test "one tank that's faster than the rule of thumb still lends" {
 
 test "the page names the season in which the rule of thumb stands in for a lender" {
   (wet, dry, season) = each((50, 25, "dry"), (40, 40, "wet"))
-  tab = open_with(with_awas_visits(seasoned_visits(wet, dry)), "/customers/20")
+  tab = open_with(with_awas_visits(seasoned_visits(wet, dry)), page_of(binta))
   expect tab.is_visible("Similar households")
   expect tab.has_text(
     css(".reasons"),
@@ -193,7 +195,7 @@ test "known liters that are no surprise don't make such a fill a history" {
 }
 
 test "once a fill has blank liters, its last days alone can raise the rates" {
-  tab = open_with(diary_book(), "/customers/10")
+  tab = open_with(diary_book(), page_of(awa))
   record_visit(tab, "Awa", 2000, not_empty, day: "2027-02-19")
   record_visit(tab, "Awa", 3000, left_empty)
   expect estimate(tab, awa) == ["Full around Apr 27 Partly own history", "53 L", "79 L"]
@@ -212,7 +214,7 @@ test "a tank that floods is learned on both sides of five times faster, but not 
 
   rains =
     List.filled_by(count, n => emptied("{days_after(date("2026-07-01"), n * days_apart)}", 3000))
-  tab = open_with(with_awas_visits([emptied_by_another("2026-03-23")] + rains), "/customers/10")
+  tab = open_with(with_awas_visits([emptied_by_another("2026-03-23")] + rains), page_of(awa))
   expect tab.texts(css(".basis, .rates b")) == [basis, dry, wet]
   expect tab.count(css(".reasons", showing: "from Mar 23, 2026 to Jul 1, 2026 was left out"))
     == left_out

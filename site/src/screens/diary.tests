@@ -1,5 +1,8 @@
 import test_tabs { BrowserTab, css, open_tab, role, wait }
-import ../books { awa, binta, cheikh, demba, diary_book, emma, fatou }
+import ../books {
+  awa, big, binta, cheikh, customer_in, demba, diary_book, emma, fatou, page_of, small, tank_in,
+  truck_in,
+}
 import ../rules/samples { emptied, march }
 import ../rules/tanks { Call, Visit }
 import ../steps {
@@ -30,8 +33,8 @@ test "the Diary has today, and each later day that has bookings" {
 
 test "each stop has all that the driver needs" {
   var saved = diary_book([awa, binta, demba])
-  saved.customers[0].tanks[0].label = "Yard"
-  saved.customers[0].contact.directions = "Behind the mosque"
+  tank_in(edit saved, awa).label = "Yard"
+  customer_in(edit saved, awa).contact.directions = "Behind the mosque"
   tab = open_with(saved, "/diary")
   expect tab.texts(css("h4, .about, .stop a.button")) == [
     "Load 1: 6,000 of 8,000 L",
@@ -68,7 +71,7 @@ test "a trip that a booking frees goes to the job that was waiting, and not to a
   set_time_limit(120s)
   day = each(2, 1)
   var saved = diary_book()
-  saved.trucks[1].trips = 1
+  truck_in(edit saved, small).trips = 1
   tab = open_with(saved, "/diary")
   for (name, tank, is_warned) in [
     ("Awa", awa, false),
@@ -86,9 +89,9 @@ test "a trip that a booking frees goes to the job that was waiting, and not to a
 
 test "a job that waited for a trip is listed in the order of booking, in the load that it joins" {
   var saved = diary_book([awa, cheikh, demba, binta], day: 1)
-  saved.trucks[0].trips = 2
-  saved.trucks[1].trips = 1
-  saved.customers[3].tanks[0].size = 1000
+  truck_in(edit saved, big).trips = 2
+  truck_in(edit saved, small).trips = 1
+  tank_in(edit saved, demba).size = 1000
   tab = open_with(saved, "/diary")
   expect plan(tab, "Mar 1") == "Big 1 of 2 trips, Awa, Binta, Small 1 of 1 trip, Cheikh, Demba"
   tab.click("Copy for the driver of Small on Mar 1")
@@ -119,7 +122,7 @@ test "a visit from a stop has its truck chosen, and marks the job done until it'
   set_time_limit(120s)
   tab = open_with(diary_book([awa, binta, demba], day: 1), "/diary")
   tab.click(css("[aria-label=Small] ul:last-child button", text: "Record visit"))
-  expect tab.value("Truck") == "2"
+  expect tab.value("Truck") == "{small}"
   tab.click("Cancel")
 
   record_visit(tab, "Awa", 2800, left_empty, day: "2027-03-01")
@@ -127,12 +130,12 @@ test "a visit from a stop has its truck chosen, and marks the job done until it'
   tab.reload()
   done = "Big 1 of 1 trip, Awa Done, Binta Done, Small 2 of 2 trips, Demba, Demba"
   expect plan(tab, "Mar 1") == done
-  tab.visit("/customers/30")
+  tab.visit(page_of(cheikh))
   tab.click("Book Cheikh")
   tab.type("Day", "2027-03-01")
   expect tab.has_text(role(:alert), "There's no room that day.")
 
-  tab.visit("/customers/20")
+  tab.visit(page_of(binta))
   expect tab.has_text(css(".level"), "About 2,000 L today.")
   tab.click("Book Binta")
   save_day(tab, "2027-03-02")
@@ -140,7 +143,7 @@ test "a visit from a stop has its truck chosen, and marks the job done until it'
   expect plan(tab, "Mar 1") == done
   expect plan(tab, "Mar 2") == "Big 0 of 1 trip, Small 1 of 2 trips, Binta"
 
-  tab.visit("/customers/10")
+  tab.visit(page_of(awa))
   tab.click("Change the visit of Mar 1, 2027")
   tab.click("Remove visit")
   expect tab.texts(css(".booking")) == ["Booked for Mon, Mar 1"]
@@ -155,7 +158,7 @@ fn do_job(tab: BrowserTab, name: Str) {
 
 // Returns whether the form warned that there's no room.
 fn book_on(tab: BrowserTab, name: Str, tank: Int, day: Int) -> Bool {
-  tab.visit("/customers/{tank - 1}")
+  tab.visit(page_of(tank))
   tab.click("Book {name}")
   tab.type("Day", "{march(day)}")
   is_warned = tab.texts(role(:alert)).any(it => it.starts_with("There's no room that day."))
@@ -276,8 +279,8 @@ test "a load is no longer started once its visit is removed" {
 test "recording a visit changes no load, and the form's warning goes by the loads as they are" {
   set_time_limit(120s)
   var saved = diary_book([awa, emma, binta], day: 1)
-  saved.trucks[0].trips = 2
-  saved.trucks[1].trips = 1
+  truck_in(edit saved, big).trips = 2
+  truck_in(edit saved, small).trips = 1
   tab = open_with(saved, "/diary")
   expect plan(tab, "Mar 1") == "Big 2 of 2 trips, Awa, Binta, Emma, Small 0 of 1 trip"
   record_visit(tab, "Awa", 2800, left_empty)
@@ -301,8 +304,8 @@ test "a started load stays put whichever truck the visit names, and later days d
   set_time_limit(120s)
   tab = open_with(diary_book([awa], day: 1), "/diary")
   record_visit(tab, "Awa", 2800, left_empty, truck: "Big")
-  for (name, id) in [("Awa", 10), ("Binta", 20)] {
-    tab.visit("/customers/{id}")
+  for (name, tank) in [("Awa", awa), ("Binta", binta)] {
+    tab.visit(page_of(tank))
     tab.click("Book {name}")
     save_day(tab, "2027-03-04")
   }
@@ -360,9 +363,9 @@ test "a booking stays missed until it's moved, canceled or visited" {
 
 test "one truck's day is copied as plain text, with all that its stops show" {
   var saved = diary_book([awa, binta, demba], day: 1)
-  saved.customers[0].tanks[0].label = "Yard"
-  saved.customers[0].contact.directions = "Behind the mosque"
-  saved.customers[1].contact.phone = ""
+  tank_in(edit saved, awa).label = "Yard"
+  customer_in(edit saved, awa).contact.directions = "Behind the mosque"
+  customer_in(edit saved, binta).contact.phone = ""
   saved.save_visit(binta, emptied("2027-03-01", 2800), march(1))
   tab = open_with(saved, "/diary")
   tab.click("Copy for the driver of Big on Mar 1")
@@ -439,10 +442,10 @@ test "whatever visits are recorded, no stop says Done while its tank waits for a
 ) {
   set_time_limit(180s)
   var saved = diary_book([fatou], day: 1)
-  saved.customers[5].tanks[0].size = bulk.liters
+  tank_in(edit saved, fatou).size = bulk.liters
   for trip in trips {
     day = if trip.is_today { "2027-03-01" } else { "2027-02-28" }
-    truck = if trip.is_own_truck { some(1) } else { none }
+    truck = if trip.is_own_truck { some(big) } else { none }
     visit = Visit { ..emptied(day, 1000), truck, is_left_empty: trip.is_left_empty }
     saved.save_visit(fatou, visit, march(1)) catch refusal {
       expect refusal == :faulty(:already_emptied)
@@ -451,7 +454,7 @@ test "whatever visits are recorded, no stop says Done while its tank waits for a
 
   tab = open_with(saved, "/diary")
   stops = tab.count(css(".sheet .stop"))
-  made = saved.customers[5].tanks[0].visits.filter(it => it.day == march(1))
+  made = tank_in(saved, fatou).visits.filter(it => it.day == march(1))
   var expected: List<Text> = ["Fatou"]
   if not made.is_empty() {
     is_waiting = made.size < stops and made.all(it => not it.is_left_empty)

@@ -1,6 +1,8 @@
 // Marking a customer as former and bringing them back, as each screen shows it.
 import test_tabs { BrowserTab, css, open_tab, role, wait }
-import ../books { awa, binta, cheikh, customer, demba, diary_book, emma, fatou }
+import ../books {
+  awa, binta, cheikh, customer, customer_in, demba, diary_book, emma, fatou, owner_of, page_of,
+}
 import ../rules/book { Book, Customer }
 import ../rules/samples { date, emptied, march, partly_emptied }
 import ../steps {
@@ -13,13 +15,13 @@ with test_tabs
 // Awa, Binta and Cheikh are due, and Emma has no date.
 fn four_customers() -> Book {
   var saved = diary_book()
-  for id in [40, 60] { saved.remove_customer(id) }
+  for tank in [demba, fatou] { saved.remove_customer(owner_of(tank)) }
   saved
 }
 
 // Presses a button on the page of this tank's customer, and goes back to Calls.
 fn press(tab: BrowserTab, tank: Int, button: Str) {
-  tab.visit("/customers/{tank - 1}")
+  tab.visit(page_of(tank))
   tab.click(button)
   tab.click("Calls")
 }
@@ -43,7 +45,7 @@ test "a former customer leaves the rounds, the totals and Call next, until that'
   expect tab.texts(css(".next h2")) == ["Awa"] and totals(tab) == ["2", "0", "1", "6,000 L"]
   expect not tab.is_visible(css(".former a"))
   expect former(tab) == ["Former customers (1)", "Cheikh"]
-  expect tab.attribute(css("main > :last-child a"), "href") == "/customers/30"
+  expect tab.attribute(css("main > :last-child a"), "href") == page_of(cheikh)
   tab.click("Undo")
   expect tab.texts(css(".next h2")) == ["Cheikh"] and former(tab).is_empty()
 }
@@ -70,7 +72,7 @@ test "a former customer is still found, and keeps an estimate, but can't be book
 test "a tank that's added later is former too, and its customer is listed once" {
   tab = open_with(four_customers(), "/")
   for tank in [emma, awa] { mark(tab, tank) }
-  tab.visit("/customers/10")
+  tab.visit(page_of(awa))
   tab.click("Add tank")
   tab.type(css("[name=label]"), "Yard")
   tab.type("Size in liters", "2000")
@@ -100,14 +102,14 @@ test "a former customer's history still lends" {
   saved.save_visit(awa, emptied("2027-01-25", 3000), march(1))
   tab = open_with(saved, "/")
   if each(false, true) { mark(tab, awa) }
-  tab.visit("/customers/20")
+  tab.visit(page_of(binta))
   expect tab.texts(css(".when-full, .rates b"))
     == ["Likely full since Jan 30 Similar households", "50 L", "75 L"]
   expect tab.has_text(css(".reasons"), "similar households: Awa.")
 }
 
 test "changing a former customer's details or visits doesn't bring them back" {
-  tab = open_with(four_customers(), "/customers/30")
+  tab = open_with(four_customers(), page_of(cheikh))
   tab.click("Mark as former")
   tab.click("Change customer")
   tab.type("Phone", "77 123 45 67")
@@ -134,7 +136,7 @@ test "with everyone who's due marked there's nobody to call, after a reload or a
 test "the list is alphabetical whatever the case or accents, and has namesakes and those with no tank" {
   var saved = Book { last_id: 100 }
   for i, name in ["Fatou", "Émile", "awa", "Binta", "Fatou"] {
-    known = customer(i * 10 + 10, name, "Yoff", 3000, 10, [])
+    known = customer(i * 10 + 11, name, "Yoff", 3000, 10, [])
     saved.customers.push(Customer { ..known, tanks: [], is_former: true })
   }
 
@@ -145,7 +147,7 @@ test "the list is alphabetical whatever the case or accents, and has namesakes a
 }
 
 test "a double press marks a customer, and doesn't bring them back" {
-  tab = open_with(four_customers(), "/customers/10")
+  tab = open_with(four_customers(), page_of(awa))
   tab.double_click("Mark as former")
   expect tab.is_visible("Former")
 }
@@ -175,7 +177,7 @@ test "a former customer's booking keeps its room" {
 }
 
 test "a former customer's stop says so, and marking them says that it's still in the Diary" {
-  var tab = open_with(diary_book([awa]), "/customers/10")
+  var tab = open_with(diary_book([awa]), page_of(awa))
   tab.click("Mark as former")
   expect tab.is_visible("Marked Awa as former. Their booking is still in the Diary.")
   tab.click("Diary")
@@ -190,7 +192,7 @@ test "a former customer's stop says so, and marking them says that it's still in
 }
 
 test "a job that's under way isn't said to be still in the Diary, and its stops have both marks" {
-  tab = open_with(diary_book([fatou], day: 1), "/customers/60")
+  tab = open_with(diary_book([fatou], day: 1), page_of(fatou))
   record_visit(tab, "Fatou", 8000, not_empty)
   tab.click("Mark as former")
   expect tab.is_visible("Marked Fatou as former")
@@ -202,11 +204,12 @@ test "a job that's under way isn't said to be still in the Diary, and its stops 
 
 test "marking someone with several bookings counts them" {
   var saved = diary_book([awa, binta, emma])
-  for other in [1, 2, 4] {
-    saved.customers[0].tanks.push(saved.customers[other].tanks.remove(0))
+  for other in [binta, cheikh, emma] {
+    tank = customer_in(edit saved, other).tanks.remove(0)
+    customer_in(edit saved, awa).tanks.push(tank)
   }
 
-  tab = open_with(saved, "/customers/10")
+  tab = open_with(saved, page_of(awa))
   tab.click("Mark as former")
   expect tab.is_visible("Marked Awa as former. Their 3 bookings are still in the Diary.")
 }
@@ -224,9 +227,9 @@ fn with_every_kind_of_stop() -> Book {
 
 test "whoever is marked, just their stops say Former, in the Diary and in each driver's text" {
   saved = with_every_kind_of_stop()
-  customer = saved.customers[each(0..6)]
-  name = customer.contact.name
-  tab = open_with(saved, "/customers/{customer.id}")
+  tank = each(awa, binta, cheikh, demba, emma, fatou)
+  name = customer_in(saved, tank).contact.name
+  tab = open_with(saved, page_of(tank))
   tab.click("Mark as former")
   is_open = name is not "Fatou" | "Demba"
   expect tab.screen().contains("still in the Diary") == is_open
@@ -253,7 +256,7 @@ test "Calls warns if a former customer's booking has no room, but has no call on
 }
 
 test "a form that's open doesn't book a customer whom another tab has marked" {
-  tab = open_with(four_customers(), "/customers/10")
+  tab = open_with(four_customers(), page_of(awa))
   tab.click("Book Awa")
   mark(open_tab("/"), awa)
   wait(1s)

@@ -1,5 +1,5 @@
 import test_tabs { BrowserTab, css }
-import ../books { small_book }
+import ../books { cheikh, page_of, small_book }
 import ../steps { open_with }
 
 with test_tabs
@@ -50,7 +50,7 @@ test "a removed truck's visits stay in the book, and can still be corrected" {
   tab = open_with(small_book(), "/trucks")
   tab.click("Change Big")
   tab.click("Remove truck")
-  tab.visit("/customers/30")
+  tab.visit(page_of(cheikh))
   tab.click("Change the visit of Jan 1, 2027")
   tab.type(css("[name=liters]"), "2400")
   tab.click("Save")
