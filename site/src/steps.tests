@@ -74,12 +74,6 @@ pub fn restored_on_a_phone(tab: BrowserTab) -> BrowserTab {
   phone
 }
 
-// The lines of the driver's text for today that name this household.
-pub fn told(tab: BrowserTab, truck: Str, name: Str) -> List<Text> {
-  tab.click("Copy for the driver of {truck} on Mar 1")
-  (tab.copied() else "").lines().filter(it => it.starts_with(name)).map(it => "{it}")
-}
-
 // What the open form says is wrong.
 pub fn problems(tab: BrowserTab) -> List<Text> { tab.texts(css(".field-error, .form-error")) }
 

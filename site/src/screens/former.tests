@@ -6,9 +6,9 @@ import ../books {
 import ../rules/book { Book, Customer }
 import ../rules/samples { date, emptied, march, partly_emptied }
 import ../steps {
-  days_later, left_empty, not_empty, open_with, record_visit, restored_on_a_phone, save_day, told,
-  totals,
+  days_later, left_empty, not_empty, open_with, record_visit, restored_on_a_phone, save_day, totals,
 }
+import ./diary_steps { told }
 
 with test_tabs
 
