@@ -44,6 +44,31 @@ test "on every screen, each tank's level has a label beside it that says what it
   }
 }
 
+test "README.md's example leads from an empty book to a call and its load" {
+  set_time_limit(120s)
+  tab = open_tab("/")
+  for button in ["Start my own book", "Erase and start", "Trucks", "Add truck"] {
+    tab.click(button)
+  }
+
+  tab.type("Name", "Big")
+  tab.type("Capacity in liters", "8000")
+  tab.type("Hose in meters", "20")
+  for button in ["Save", "Customers", "Add customer"] { tab.click(button) }
+  tab.type("Name", "Awa")
+  tab.type("Phone", "74 555 01 01")
+  tab.type("Neighborhood", "Yoff")
+  tab.type("Size in liters", "3000")
+  tab.type("People using it", "10")
+  tab.type("Meters of hose", "10")
+  tab.type(css("[name=day]"), "2026-01-01")
+  for button in ["Save", "Calls"] { tab.click(button) }
+  expect tab.texts(css(".next .who, .load")) == [
+    "Call next · Yoff Awa Likely full since Apr 11, 2026 Rule of thumb",
+    "Load 1 Big Awa 3,000 L 3,000 of 8,000 L · 10 of 20 m of hose",
+  ]
+}
+
 test "an unknown address leads back to the call list" {
   tab = open_tab("/nowhere")
   tab.click("Go to the call list")
