@@ -19,8 +19,8 @@ The page opens on a made-up book. These steps lead from an empty one to a call a
 2. In **Trucks**, press **Add truck**. Name it Big, give it 8000 liters and 20 meters of hose, and
    save.
 3. In **Customers**, press **Add customer**. Enter Awa, on 74 555 01 01, in Yoff. Her tank holds
-   3000 liters, is used by 10 people, needs 10 meters of hose, and was last left empty on January 1,
-   2026. Save.
+   3000 liters, is used by 10 people, needs 10 meters of hose, and was last left empty on
+   January 1, 2026. Then save.
 4. Open **Calls**. It shows the call, and below that its load:
 
        Call next · Yoff
