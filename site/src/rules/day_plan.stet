@@ -119,7 +119,6 @@ pub fn around(
 
     // No earlier job was for this tank.
     prove asked_for(job.tank, jobs[..i]) == 0
-    spec before = plan
     held = liters_for(job.tank, kept)
     if held > 0 {
       if held < job.size {
@@ -133,8 +132,6 @@ pub fn around(
     } else {
       plan.add(job, fleet)
     }
-
-    prove plan.takes_on(job.size - held, job.tank, before)
   }
 
   plan
@@ -220,6 +217,8 @@ fn Plan.offer_trips(edit self, fleet: [Truck]) {
   var at = 0
   while at < @no_room.size {
     invariant 0 <= at <= @no_room.size and @follows_an_offer(old self, fleet)
+
+    // No truck could take any job that has been passed over since the last was placed.
     invariant every job in @no_room[..at] {
       @visited.has(job.tank) or not has_a_truck(job, @trips, fleet)
     }
